@@ -1,0 +1,107 @@
+// Cuts a text into sentences. Each keeps the space that follows it, so that together they are the
+// whole text.
+//
+// A doubtful break isn't taken. If "at most approx. 5 mg" were cut in two, its first half could be
+// reported as moved while the number changed in the second.
+import unicode
+
+const spaces = ascii_set_where(byte => byte.is_space())
+const stops = ascii_set(".!?")
+const stops_or_newline = ascii_set(".!?\n")
+const byte_order_mark = "\u{feff}"
+
+// Words whose period doesn't end a sentence, even before a capital. Each is packed into a number.
+const abbreviations: List<u64> = """
+  approx art ca cat cf ch co corp dr eq eur fig figs inc incl ltd max min mr mrs no nos nr para ph
+  prof ref resp rev sec sect std tab ver vol vs
+  """.words()
+  .map(word => word.bytes.load_le64_padded())
+
+// Returns the offset at which each sentence starts, and then the size of the text. Any space or
+// byte-order mark before the first sentence is a piece of its own.
+pub fn bounds(text: [u8]) -> List<Size> {
+  // The sentences cover the text, in order, and none is empty.
+  tested claim result.first() == 0 and result.last() == text.size
+  tested claim every i in 1..result.size { result[i - 1] < result[i] }
+
+  var starts: List<Size> = [0]
+  var at =
+    text.skip(if text.starts_with(byte_order_mark) { byte_order_mark.size } else { 0 }, spaces)
+  if 0 < at < text.size { starts.push(at) }
+
+  while at < text.size {
+    at += first_sentence_size(text[at..])
+    if at < text.size { starts.push(at) }
+  }
+
+  if not text.is_empty() { starts.push(text.size) }
+  starts
+}
+
+// Only a gap that follows a stop or holds a newline can end a sentence, so the search skips to
+// those.
+fn first_sentence_size(text: [u8]) -> Size {
+  var at = 0
+  loop {
+    mark = at + text[at..].find_in_or_end(stops_or_newline)
+    if mark == text.size { return text.size }
+
+    gap_start = if text[mark] == '\n' { mark } else { skip_closers(text, mark + 1) }
+    at = text.skip(gap_start, spaces)
+    if at > gap_start and is_break(text[..gap_start], text[gap_start..at], text[at..]) { return at }
+  }
+}
+
+fn is_break(sentence: [u8], gap: [u8], rest: [u8]) -> Bool {
+  is_paragraph_end = gap.count(byte => byte == '\n') >= 2
+  is_paragraph_end or (starts_with_capital(rest) and is_final_word(last_word(sentence)))
+}
+
+fn skip_closers(text: [u8], start: Size) -> Size {
+  var at = start
+  while text.decode_char(at) is some((char, size)) and is_closer(char) { at += size }
+  at
+}
+
+fn is_closer(char: Char) -> Bool { char is ')' | ']' | '"' | '\'' | '”' | '’' | '»' }
+fn is_opener(char: Char) -> Bool { char is '(' | '[' | '"' | '\'' | '“' | '‘' | '«' | '„' }
+
+fn skip_openers(text: [u8]) -> Size {
+  var at = 0
+  while text.decode_char(at) is some((char, size)) and is_opener(char) { at += size }
+  at
+}
+
+// A letter of a script that has no capitals counts as one.
+fn starts_with_capital(text: [u8]) -> Bool {
+  if text.first() is some('A'..='Z') { return true }
+  (char, _) = text.decode_char(skip_openers(text)) else return false
+  unicode.is_letter(char) and not unicode.is_lower(char)
+}
+
+fn last_word(text: [u8]) -> [u8] {
+  var end = text.size
+  while end > 0 and text[end - 1].is_space() { end -= 1 }
+  var start = end
+  while start > 0 and not text[start - 1].is_space() { start -= 1 }
+  text[start..end]
+}
+
+// Returns whether a word ends with a stop that isn't an abbreviation's.
+fn is_final_word(word: [u8]) -> Bool {
+  stop = word.find_last_where(byte => stops.has(byte)) else return false
+  if skip_closers(word, stop + 1) < word.size { return false }
+  word[stop] != '.' or not is_abbreviation(word[skip_openers(word)..stop])
+}
+
+// The word comes without its last period.
+fn is_abbreviation(word: [u8]) -> Bool {
+  if word.size > 8 { return false }
+  if word.size >= 3 and word[word.size - 2] == '.' and word[word.size - 1].is_letter() {
+    return word[word.size - 3].is_letter()  // As in "e.g." and "U.S."
+  }
+
+  var packed: u64 = 0
+  for i, byte in word { packed |= u64(byte.lower_ascii()) << (8 * i) }
+  abbreviations.has(packed)
+}

@@ -1,0 +1,45 @@
+// Returns the text with a slash between its sentences.
+fn cut(text: Str) -> Text {
+  starts = bounds(text)
+  List.filled_by(starts.size - 1, i => copy text[starts[i]..starts[i + 1]]).join("/")
+}
+
+test "a stop before a capital ends a sentence" {
+  expect cut("It pumps. Is it safe? Yes! Good.") == "It pumps. /Is it safe? /Yes! /Good."
+  expect cut("It pumps.\r\nIt stops.\r\n") == "It pumps.\r\n/It stops.\r\n"
+  expect cut("It pumps.  \nIt stops.") == "It pumps.  \n/It stops."
+  expect cut("It says “Stop.” (See below.) Él para.") == "It says “Stop.” /(See below.) /Él para."
+  expect cut("Keep at 37 °C. See Annex A. Done.") == "Keep at 37 °C. /See Annex A. /Done."
+}
+
+test "a blank line ends a sentence, and a wrapped line doesn't" {
+  expect cut("Scope\n\nThe pump\nis Class\nII.\n \nend")
+    == "Scope\n\n/The pump\nis Class\nII.\n \n/end"
+}
+
+test "a sentence isn't cut off from its number" {
+  text = each(
+    "The dose is 2.5 mg.",
+    "The dose is approx. 5 mg.",
+    "The dose is approx.\n5 mg.",
+    "Siehe Abschn. 4 unten.",
+    "Keep it at temp. -20 or temp. ±5 or temp. (5).",
+    "It meets Rev. B of 2018 (cf. ISO 10993).",
+    "It meets U.S. FDA rule 820, e.g. Part 30.",
+    "It kills E. coli in 5 s.",
+  )
+
+  expect cut(text) == text
+}
+
+test "what comes before the first sentence is a piece of its own" {
+  expect bounds("") == [0]
+  expect cut(" \n") == " \n"
+  expect cut("\n It pumps.") == "\n /It pumps."
+  expect cut("\u{feff}It pumps.") == "\u{feff}/It pumps."
+}
+
+test "any bytes are covered exactly" (text: List<u8>) {
+  starts = bounds(text)
+  expect List.filled_by(starts.size - 1, i => copy text[starts[i]..starts[i + 1]]).join([]) == text
+}
