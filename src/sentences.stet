@@ -4,6 +4,7 @@
 // A doubtful break isn't taken. If "at most approx. 5 mg" were cut in two, its first half could be
 // reported as moved while the number changed in the second.
 import unicode
+import ./markers
 
 const spaces = ascii_set_where(byte => byte.is_space())
 const stops = ascii_set(".!?")
@@ -41,20 +42,49 @@ pub fn bounds(text: [u8]) -> List<Size> {
 // Only a gap that follows a stop or holds a newline can end a sentence, so the search skips to
 // those.
 fn first_sentence_size(text: [u8]) -> Size {
-  var at = 0
+  var at = 0, line_start = 0, item = markers.read(text)
   loop {
     mark = at + text[at..].find_in_or_end(stops_or_newline)
     if mark == text.size { return text.size }
 
     gap_start = if text[mark] == '\n' { mark } else { skip_closers(text, mark + 1) }
     at = text.skip(gap_start, spaces)
-    if at > gap_start and is_break(text[..gap_start], text[gap_start..at], text[at..]) { return at }
+    if at == gap_start { continue }
+
+    newlines = text[gap_start..at].count(byte => byte == '\n')
+    if newlines >= 2 { return at }
+
+    // The period of a line's "4.2." belongs to the marker.
+    word = last_word(text[..gap_start])
+    is_marker = word.size == gap_start - line_start and markers.read(text[line_start..]) is not none
+    has_stopped = not is_marker and is_final_word(word)
+    if has_stopped and starts_with_capital(text[at..]) { return at }
+    if newlines == 0 { continue }
+
+    if item is some(:row) { return at }
+    line_start = at
+    next = markers.read(text[at..]) else continue
+    has_paused = has_stopped or word.ends_with(":") or word.ends_with(";")
+    if starts_item(next, text[at..], item, has_paused) { return at }
+    item = next
   }
 }
 
-fn is_break(sentence: [u8], gap: [u8], rest: [u8]) -> Bool {
-  is_paragraph_end = gap.count(byte => byte == '\n') >= 2
-  is_paragraph_end or (starts_with_capital(rest) and is_final_word(last_word(sentence)))
+// Decides whether a line that starts with a marker is a new item, or the rest of a wrapped sentence
+// as in "at most\n2.5 mg". `current` is the latest marker of the sentence so far.
+fn starts_item(
+  next: markers.Marker,
+  line: [u8],
+  current: markers.Marker?,
+  has_paused: Bool,
+) -> Bool {
+  match next {
+    :row => true
+    :bullet => has_paused or current is not none
+    :number(_) => (current is some(marker) and next.follows(marker))
+      or (has_paused
+        and starts_with_capital(line[line.skip(line.find_in_or_end(spaces), spaces)..]))
+  }
 }
 
 fn skip_closers(text: [u8], start: Size) -> Size {

@@ -43,3 +43,33 @@ test "any bytes are covered exactly" (text: List<u8>) {
   starts = bounds(text)
   expect List.filled_by(starts.size - 1, i => copy text[starts[i]..starts[i + 1]]).join([]) == text
 }
+
+test "a clause keeps its number" {
+  expect cut("4.2. The pump runs.\n4.7 The pump stops.")
+    == "4.2. The pump runs.\n/4.7 The pump stops."
+}
+
+test "each item of a list is a sentence" {
+  expect cut("It has:\n- steel\n- glass, and\n(a) tin")
+    == "It has:\n/- steel\n/- glass, and\n/(a) tin"
+  expect cut("Steps\n1. Open\n2. Fill it\nup\n3) close")
+    == "Steps\n1. Open\n/2. Fill it\nup\n/3) close"
+}
+
+test "a Markdown heading or table row is a sentence" {
+  expect cut("# Doses\nby age\n| a | 5 |\n| b | 6 |\nend")
+    == "# Doses\n/by age\n/| a | 5 |\n/| b | 6 |\n/end"
+}
+
+test "a number that was wrapped onto a new line isn't an item" {
+  text = each(
+    "The dose is at most\n2.5 MBq.",
+    "The dose is approx.\n2.5 MBq.",
+    "The dose is:\n2.5 mg.",
+    "The range is 5\n- 10 mg.",
+    "1. The dose is at most\n2.5 MBq.",
+    "1. The count is at most\n5.",
+  )
+
+  expect cut(text) == text
+}
