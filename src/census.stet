@@ -1,0 +1,46 @@
+// Counts the sentences of both revisions in one table, and finds the anchors.
+import ./revision { Revision }
+import ./tally { Slot, Tally }
+import ./wording
+
+// Two sentences have the same id exactly when they have the same wording. An id is a slot's index.
+pub type Census { tally: Tally, pub readonly old_ids: List<Size>, pub readonly new_ids: List<Size> }
+
+// The table is far larger than the cache, so its slots are fetched this many sentences ahead.
+const lookahead = 16
+
+pub fn Census.new(before: Revision, after: Revision) -> Census {
+  var tally = Tally.new(before.count() + after.count())
+  old_ids = List.filled_by(before.count(), at => {
+    id = find(tally, before, after, before, at)
+    tally.count_old(id, before.hashes[at], at)
+    id
+  })
+
+  new_ids = List.filled_by(after.count(), at => {
+    id = find(tally, before, after, after, at)
+    tally.count_new(id, after.hashes[at], at)
+    id
+  })
+
+  Census { tally, old_ids, new_ids }
+}
+
+// Finds the slot for a sentence of `side`. Equal hashes aren't trusted: the words are compared.
+inline fn find(tally: Tally, before: Revision, after: Revision, side: Revision, at: Size) -> Size {
+  if side.hashes.get(at + lookahead) is some(hash) { tally.prefetch(hash) }
+  tally.find(
+    side.hashes[at],
+    slot => wording.is_same(side.sentence(at), first_seen(slot, before, after)),
+  )
+}
+
+fn first_seen(slot: Slot, before: Revision, after: Revision) -> [u8] {
+  if slot.old_count == :zero { after.sentence(slot.new_at) } else { before.sentence(slot.old_at) }
+}
+
+// If a sentence of the new revision is an anchor, returns its position in the old one.
+pub fn Census.anchor(self, new_at: Int) -> u32? {
+  slot = @tally.slots[@new_ids[new_at]]
+  if slot.is_unique_to_both() { slot.old_at } else { none }
+}
