@@ -1,0 +1,61 @@
+// Which sentence of the old revision became which sentence of the new one.
+import ./census { Census }
+
+pub type Matching { pub readonly new_of: List<u32?>, pub readonly old_of: List<u32?> }
+
+// A place in both revisions, and the way that a match may spread from it.
+pub data Frontier { old_at: Int, new_at: Int, step: Int }
+
+// Heckel's method: pairs the anchors, and spreads each match to neighbors that are the same.
+pub fn Matching.new(census: Census) -> Matching {
+  var matching = Matching {
+    new_of: List.filled(census.old_ids.size, none),
+    old_of: List.filled(census.new_ids.size, none),
+  }
+
+  for new_at in 0..census.new_ids.size {
+    if census.anchor(new_at) is some(old_at) { matching.pair(old_at, new_at) }
+  }
+
+  matching.spread((edit growing, next) => {
+    if census.old_ids[next.old_at] == census.new_ids[next.new_at] {
+      growing.pair(next.old_at, next.new_at)
+    }
+  })
+
+  matching
+}
+
+pub fn Matching.is_old_free(self, at: Int) -> Bool {
+  0 <= at < @new_of.size and @new_of[at] is none
+}
+
+pub fn Matching.is_new_free(self, at: Int) -> Bool {
+  0 <= at < @old_of.size and @old_of[at] is none
+}
+
+pub fn Matching.are_free(self, old_at: Int, new_at: Int) -> Bool {
+  @is_new_free(new_at) and @is_old_free(old_at)
+}
+
+pub fn Matching.pair(edit self, old_at: Int, new_at: Int) {
+  require @are_free(old_at, new_at)
+
+  @new_of[old_at] = u32(new_at)
+  @old_of[new_at] = u32(old_at)
+}
+
+// Offers `grow` each place where two free sentences follow a pair, and then each place where two
+// precede one. That includes the pairs that it adds. The texts' two ends count as pairs.
+pub fn Matching.spread(edit self, grow: fn(edit Matching, Frontier)) {
+  for new_at in 0..@old_of.size {
+    old_at = if new_at == 0 { 0 } else { Int(@old_of[new_at - 1] else continue) + 1 }
+    if @are_free(old_at, new_at) { grow(edit self, Frontier { old_at, new_at, step: 1 }) }
+  }
+
+  for new_at in reverse 0..@old_of.size {
+    is_last = new_at + 1 == @old_of.size
+    old_at = (if is_last { @new_of.size } else { Int(@old_of[new_at + 1] else continue) }) - 1
+    if @are_free(old_at, new_at) { grow(edit self, Frontier { old_at, new_at, step: -1 }) }
+  }
+}
