@@ -1,0 +1,86 @@
+// Lists the changes between two revisions.
+import ./census { Census }
+import ./matching { Matching }
+import ./passages { Passage }
+import ./revision { Revision }
+
+pub table Kind | label: Str {
+  moved        | "moved"
+  inserted     | "inserted"
+  removed      | "removed"
+  respaced     | "respaced"
+}
+
+// `count` sentences, and where they start in each revision that has them.
+pub data Change { kind: Kind, old_at: Size?, new_at: Size?, count: Size }
+
+// Returns the changes in reading order, except that mere changes of spacing come last.
+pub fn list(before: Revision, after: Revision) -> List<Change> {
+  matching = Matching(Census(before, after))
+  var changes = List<Change>(), respacings = List<Change>(), old_done = 0, new_done = 0
+  for passage in passages.find(matching) {
+    if not passage.is_moved {
+      add_removals(edit changes, matching, old_done, passage.old_at)
+      old_done = passage.old_end()
+    }
+
+    add_insertion(edit changes, new_done, passage.new_at)
+    new_done = passage.new_end()
+    if passage.is_moved {
+      changes.push(whole(passage, :moved))
+    } else {
+      add_respacings(edit respacings, before, after, passage)
+    }
+  }
+
+  add_removals(edit changes, matching, old_done, before.count())
+  add_insertion(edit changes, new_done, after.count())
+  changes.append(respacings)
+  changes
+}
+
+fn whole(passage: Passage, kind: Kind) -> Change {
+  Change { kind, old_at: passage.old_at, new_at: passage.new_at, count: passage.count }
+}
+
+fn add_insertion(edit changes: List<Change>, start: Int, end: Int) {
+  if start == end { return }
+  changes.push(Change { kind: :inserted, old_at: none, new_at: start, count: end - start })
+}
+
+// The range may also hold sentences that moved away.
+fn add_removals(edit changes: List<Change>, matching: Matching, start: Int, end: Int) {
+  for_each_run(
+    end - start,
+    i => matching.is_old_free(start + i),
+    (first, count) => {
+      changes.push(Change { kind: :removed, old_at: start + first, new_at: none, count })
+    },
+  )
+}
+
+fn add_respacings(edit changes: List<Change>, before: Revision, after: Revision, passage: Passage) {
+  Passage { old_at, new_at, .. } = passage
+  for_each_run(
+    passage.count,
+    i => before.sentence(old_at + i) != after.sentence(new_at + i),
+    (first, count) => {
+      changes.push(Change {
+        kind: :respaced,
+        old_at: old_at + first,
+        new_at: new_at + first,
+        count,
+      })
+    },
+  )
+}
+
+// Passes on the start and the length of each run of numbers below `size` that pass the test.
+fn for_each_run(size: Int, test: fn(Int) -> Bool, handle: fn(Int, Int)) {
+  var start = 0
+  for at in 0..=size {
+    if at < size and test(at) { continue }
+    if at > start { handle(start, at - start) }
+    start = at + 1
+  }
+}

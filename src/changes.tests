@@ -1,0 +1,62 @@
+import ./samples { Sample, text_of, words_of }
+
+// Describes each change by its kind and its text, without the spacing.
+fn summary(old_text: Str, new_text: Str) -> List<Text> {
+  (before, after) = (Revision(old_text), Revision(new_text))
+  list(before, after).map(change => {
+    texts = [quote(before, change.old_at, change.count), quote(after, change.new_at, change.count)]
+    var shown = texts.filter(text => not text.is_empty())
+    shown.dedup()
+    "{change.kind.label}: {shown.join(" > ")}"
+  })
+}
+
+fn quote(revision: Revision, start: Size?, count: Size) -> Text {
+  at = start else return ""
+  revision.text[revision.bounds[at]..revision.bounds[at + count]].utf8_lossy()
+    .words()
+    .list()
+    .join(" ")
+}
+
+test "a text has no changes from itself" (sample: Sample) {
+  expect summary(text_of(sample), text_of(sample)).is_empty()
+}
+
+test "removals come before the insertions that take their place" {
+  expect summary("Aa. Bb. Cc. Dd. ", "Aa. Xx. Yy. Dd. ")
+    == ["removed: Bb. Cc.", "inserted: Xx. Yy."]
+  expect summary("", "Aa. Bb.") == ["inserted: Aa. Bb."]
+  expect summary("Aa. Bb.", "") == ["removed: Aa. Bb."]
+}
+
+test "the shorter of two swapped sections is the one that moved, with its boilerplate" {
+  expect summary("Aa. None. Bb. Cc. None. Zz.", "Bb. Cc. None. Aa. None. Zz.")
+    == ["moved: Aa. None."]
+  expect summary("Aa. Bb. None. Cc. None. Zz.", "Cc. None. Aa. Bb. None. Zz.")
+    == ["moved: Cc. None."]
+}
+
+test "boilerplate alone is never said to have moved" {
+  expect summary("None. Aa. None. Bb. ", "Aa. Bb. None. None. ")
+    == ["removed: None.", "removed: None.", "inserted: None. None."]
+}
+
+test "changes of spacing come last" {
+  expect summary("A b. C d. Ee. Ff. ", "A\nb. C d.\n\nEe. ")
+    == ["removed: Ff.", "respaced: A b. C d."]
+}
+
+test "what's reported as merely moved or respaced has the same words and numbers" (
+  first: Sample,
+  second: Sample,
+) {
+  (old_text, new_text) = (text_of(first), text_of(second))
+  for change in list(Revision(old_text), Revision(new_text)) {
+    if change.kind is not :moved | :respaced { continue }
+    for i in 0..change.count {
+      (old_at, new_at) = (try change.old_at, try change.new_at)
+      expect words_of(first[old_at + i].0.text) == words_of(second[new_at + i].0.text)
+    }
+  }
+}

@@ -1,0 +1,87 @@
+// Groups matched sentences into passages, and decides which of those moved.
+import ./matching { Matching }
+
+// Sentences that follow one another in both revisions.
+pub data Passage { old_at: Size, new_at: Size, count: Size, is_moved: Bool = true }
+
+pub fn Passage.old_end(self) -> Int { @old_at + @count }
+pub fn Passage.new_end(self) -> Int { @new_at + @count }
+
+// Returns the passages in the order of the new revision.
+pub fn find(matching: Matching) -> List<Passage> {
+  var passages = List<Passage>()
+  for new_at, origin in matching.old_of {
+    old_at = Int(origin else continue)
+    if passages.last() is some(last) and last.old_end() == old_at and last.new_end() == new_at {
+      passages[passages.size - 1].count += 1
+    } else {
+      passages.push(Passage { old_at, new_at, count: 1 })
+    }
+  }
+
+  keep_heaviest_chain(edit passages, passage => passage.count)
+  passages
+}
+
+// A series of passages that are in the same order in both revisions.
+data Chain { weight: Int = 0, last: Size? = none }
+
+// When a sentence passes a section, either could be said to have moved. This leaves the heaviest
+// chain in place. A Fenwick tree gives the best chain that ends before each passage.
+fn keep_heaviest_chain(edit passages: [Passage], weight: fn(Passage) -> Int) {
+  var in_old_order = List.filled_by(passages.size, index => (passages[index].old_at, index))
+  in_old_order.sort_by_int(entry => entry.0)
+
+  var tree = List.filled(passages.size, Chain {})
+  var previous: List<Size?> = List.filled(passages.size, none)
+  for (_, index) in in_old_order {
+    best = heaviest_before(tree, index)
+    previous[index] = best.last
+    chain = Chain { weight: best.weight + weight(passages[index]), last: index }
+    var node = Int(index)
+    while node < tree.size {
+      if chain.weight > tree[node].weight { tree[node] = chain }
+      node |= node + 1
+    }
+  }
+
+  var kept = heaviest_before(tree, tree.size).last
+  while kept is some(index) {
+    passages[index].is_moved = false
+    kept = previous[index]
+  }
+}
+
+fn heaviest_before(tree: [Chain], end: Int) -> Chain {
+  var best = Chain {}, rest = end
+  while rest > 0 {
+    if tree[rest - 1].weight > best.weight { best = tree[rest - 1] }
+    rest &= rest - 1
+  }
+
+  best
+}
+
+test "as few sentences move as possible, and the rest keep their order" (sizes: List<(u8, u8)>) {
+  var passages = List.filled_by(sizes.size, i => Passage {
+    old_at: Int(sizes[i].0) * sizes.size + i,
+    new_at: i,
+    count: Int(sizes[i].1) + 1,
+  })
+
+  // The plain way: the heaviest chain that ends at each passage.
+  var heaviest = List<Int>()
+  for i, passage in passages {
+    var best = 0
+    for j in 0..i {
+      if passages[j].old_at < passage.old_at { best = max(best, heaviest[j]) }
+    }
+
+    heaviest.push(best + passage.count)
+  }
+
+  keep_heaviest_chain(edit passages, passage => passage.count)
+  kept = passages.filter(passage => not passage.is_moved)
+  expect kept.map(passage => passage.old_at).is_sorted()
+  expect kept.sum(passage => passage.count) == (heaviest.max() else 0)
+}
