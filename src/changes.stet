@@ -17,23 +17,20 @@ pub data Change { kind: Kind, old_at: Size?, new_at: Size?, count: Size }
 // Returns the changes in reading order, except that mere changes of spacing come last.
 pub fn list(before: Revision, after: Revision) -> List<Change> {
   matching = Matching(Census(before, after))
-  var changes = List<Change>(), respacings = List<Change>(), old_done = 0, new_done = 0
-  for passage in passages.find(matching) {
-    if not passage.is_moved {
-      add_removals(edit changes, matching, old_done, passage.old_at)
-      old_done = passage.old_end()
-    }
-
+  found = passages.find(matching)
+  var changes = List<Change>(), respacings = List<Change>(), new_done = 0
+  add_removals(edit changes, matching, 0, found)
+  for index, passage in found {
     add_insertion(edit changes, new_done, passage.new_at)
     new_done = passage.new_end()
     if passage.is_moved {
       changes.push(whole(passage, :moved))
     } else {
       add_respacings(edit respacings, before, after, passage)
+      add_removals(edit changes, matching, passage.old_end(), found[index + 1..])
     }
   }
 
-  add_removals(edit changes, matching, old_done, before.count())
   add_insertion(edit changes, new_done, after.count())
   changes.append(respacings)
   changes
@@ -48,8 +45,9 @@ fn add_insertion(edit changes: List<Change>, start: Int, end: Int) {
   changes.push(Change { kind: :inserted, old_at: none, new_at: start, count: end - start })
 }
 
-// The range may also hold sentences that moved away.
-fn add_removals(edit changes: List<Change>, matching: Matching, start: Int, end: Int) {
+// Adds what was removed from `start` up to the first of the later passages that stayed in place.
+fn add_removals(edit changes: List<Change>, matching: Matching, start: Int, later: [Passage]) {
+  end = later.first_where(passage => not passage.is_moved)?.old_at else matching.new_of.size
   for_each_run(
     end - start,
     i => matching.is_old_free(start + i),

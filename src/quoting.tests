@@ -1,0 +1,16 @@
+fn quoted(text: [u8]) -> Text {
+  var out = List<u8>()
+  add_quoted(edit out, text)
+  out.into_text() else panic("a quoted text is UTF-8")
+}
+
+test "only what can't be seen is escaped" {
+  expect quoted("37 °C, “5 µg”") == `"37 °C, “5 µg”"`
+  expect quoted("a\"b\\c\t\r\n") == `"a\"b\\c\t\r\n"`
+  expect quoted("\u{1b}[0m 5\u{a0}mg\u{200b}") == `"\x1b[0m 5\xc2\xa0mg\xe2\x80\x8b"`
+  expect quoted([0xb5, 'g', 0]) == `"\xb5g\x00"`
+}
+
+test "any bytes become safe to print" (text: List<u8>) {
+  expect not quoted(text).char_list().any(char => char.is_unsafe_to_print())
+}

@@ -1,0 +1,65 @@
+// Writes the changes as a report for people to read, which also has all that's needed to apply
+// them.
+import xxh
+import ./changes { Change, Kind }
+import ./line_index { LineIndex }
+import ./quoting
+import ./revision { Revision }
+
+pub const title = "clausediff report 1"
+
+// Identifies a text, to catch a report that's used with the wrong one.
+pub fn fingerprint(text: [u8]) -> Text { "{text.size} bytes, xxh64 {xxh.xxh64(text).hex(16)}" }
+
+pub fn write(before: Revision, after: Revision, all_changes: [Change]) -> List<u8> {
+  var out = List<u8>()
+  out.extend("{title}\nold: {fingerprint(before.text)}\nnew: {fingerprint(after.text)}\n")
+  add_totals(edit out, all_changes)
+
+  (old_lines, new_lines) = (LineIndex(before.text), LineIndex(after.text))
+  for index, change in all_changes {
+    out.extend("\n{index + 1}. {change.kind.label}:")
+    if change.old_at is some(at) { add_place(edit out, "old", old_lines, before.bounds[at]) }
+    if change.new_at is some(at) { add_place(edit out, "new", new_lines, after.bounds[at]) }
+    out.push('\n')
+    for i in 0..change.count {
+      add_rows(
+        edit out,
+        if change.old_at is some(at) { before.sentence(at + i) } else { [] },
+        if change.new_at is some(at) { after.sentence(at + i) } else { [] },
+      )
+    }
+  }
+
+  out
+}
+
+fn add_totals(edit out: List<u8>, all_changes: [Change]) {
+  if all_changes.is_empty() { out.extend("# no changes\n") }
+  for kind in Kind.all {
+    total = all_changes.count(change => change.kind == kind)
+    if total > 0 { out.extend("# {total} {kind.label}\n") }
+  }
+}
+
+fn add_place(edit out: List<u8>, side: Str, lines: LineIndex, offset: Size) {
+  out.extend(" {side} line {lines.line_at(offset)} (byte {offset})")
+}
+
+// A sentence isn't written twice just because the space after it changed.
+fn add_rows(edit out: List<u8>, before: [u8], after: [u8]) {
+  if before == after { return add_row(edit out, '=', before) }
+
+  body = before.trim_end()
+  kept = if body == after.trim_end() { body.size } else { 0 }
+  add_row(edit out, '=', before[..kept])
+  add_row(edit out, '-', before[kept..])
+  add_row(edit out, '+', after[kept..])
+}
+
+fn add_row(edit out: List<u8>, mark: u8, text: [u8]) {
+  if text.is_empty() { return }
+  out.extend([' ', ' ', mark, ' '])
+  quoting.add_quoted(edit out, text)
+  out.push('\n')
+}
