@@ -14,5 +14,5 @@
 2. Repeated boilerplate is never an anchor. Every sentence that occurs once in each revision is one.
 3. A sentence with a changed number is never reported as merely moved.
 4. A passage that was only moved is reported as moved, and what stayed put isn't reported.
-5. A damaged report, or the wrong old text, is refused. It never gives a wrong new text.
+5. A damaged report, or the wrong old text, never gives a wrong new text.
 6. A file twice as long takes about twice as long, however it was rearranged.

@@ -1,5 +1,6 @@
 // The whole comparison, from two texts to their report.
 import ./changes
+import ./patch
 import ./report
 import ./revision { Revision }
 
@@ -7,8 +8,16 @@ import ./revision { Revision }
 pub data TooManySentences {}
 
 pub fn compare(old_text: [u8], new_text: [u8]) -> List<u8> {
+  claim if succeeds { rebuilds(old_text, result, new_text) }
+
   (before, after) = (Revision(old_text), Revision(new_text))
   if max(before.count(), after.count()) > u32.max_value() { fail TooManySentences {} }
 
-  report.write(before, after, changes.list(before, after))
+  written = report.write(before, after, changes.list(before, after))
+  if not rebuilds(old_text, written, new_text) { panic("the report doesn't give the new text") }
+  written
+}
+
+pub fn rebuilds(old_text: [u8], written: [u8], new_text: [u8]) -> Bool {
+  (patch.apply(old_text, written) == new_text) catch _ { false }
 }

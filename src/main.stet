@@ -1,10 +1,12 @@
 // clausediff compare OLD NEW
+// clausediff apply OLD REPORT
 //
-// As with diff, the exit code is 0 if the revisions are the same, 1 if they differ and 2 for
-// trouble.
+// As with diff, compare exits with 0 if the revisions are the same and 1 if they differ. Either
+// command exits with 2 for trouble.
 import cli
 import io
 import ./comparison
+import ./patch
 
 // Compares two revisions of a submission, and tells moved passages from rewritten ones.
 data Options { command: Command }
@@ -12,6 +14,8 @@ data Options { command: Command }
 type Command =
   // report the changes from one file to the other
   | compare(old_file: cli.File, new_file: cli.File)
+  // print the new text, given the old one and a report
+  | apply(old_file: cli.File, report: cli.File)
 
 Options is cli.Cli { command as "COMMAND" }
 
@@ -25,9 +29,15 @@ fn compare(old_file: Path, new_file: Path) -> u8 {
   if old_text == new_text { 0 } else { 1 }
 }
 
+fn apply(old_file: Path, report: Path) -> u8 {
+  io.write_stdout(patch.apply(io.read(old_file), io.read(report)))
+  0
+}
+
 fn run(command: Command) -> u8 {
   match command {
     :compare(old_file, new_file) => compare(old_file.path(), new_file.path())
+    :apply(old_file, report) => apply(old_file.path(), report.path())
   }
 }
 

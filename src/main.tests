@@ -1,5 +1,5 @@
 // These tests run the real main on a simulated machine.
-import server/scenarios { CommandResult, run_command, start_command }
+import server/scenarios { CommandResult, run_command, start_command, write_file }
 import ./report { fingerprint }
 
 const old_text = "Scope\n\nIt pumps. It beeps.\n\nIt has a lid. It is blue. It is old.\n"
@@ -59,5 +59,19 @@ test "trouble exits with 2" with scenarios {
     process = start_command("compare old new")
     process.close_output()
     expect process.wait_for_exit(1m) == 2
+  })
+}
+
+test "apply prints the new text, or nothing at all" with scenarios {
+  with_tool(() => {
+    write_file("report", header(old_text, new_text) + listed_changes)
+    expect run_command("apply old report") == CommandResult { stdout: new_text }
+    expect run_command("apply new report") == CommandResult {
+      exit_code: 2,
+      stderr: "clausediff: the report was made from a different old text\n",
+    }
+
+    expect run_command("apply old new")
+      == CommandResult { exit_code: 2, stderr: "clausediff: line 1 of the report can't be read\n" }
   })
 }

@@ -38,3 +38,27 @@ fn add_escaped(edit out: List<u8>, byte: u8) {
     else => out.extend("\\x{Int(byte).hex(2)}")
   }
 }
+
+// Adds the bytes that a quoted text stands for. Returns false if it's malformed.
+pub fn add_unquoted(edit out: List<u8>, quoted: [u8]) -> Bool {
+  var rest = quoted.strip_prefix(`"`)?.strip_suffix(`"`) else return false
+  loop {
+    (ordinary, escaped) = rest.cut('\\')
+    out.extend(ordinary)
+    (byte, unread) = read_escape(escaped else return true) else return false
+    out.push(byte)
+    rest = unread
+  }
+}
+
+// Reads what follows a backslash, and returns its byte and the rest.
+fn read_escape(text: [u8]) -> (u8, [u8])? {
+  match try text.first() {
+    'n' => ('\n', text[1..])
+    'r' => ('\r', text[1..])
+    't' => ('\t', text[1..])
+    '"' | '\\' => (text[0], text[1..])
+    'x' if text.size >= 3 => (try u8.of(try text[1..3].parse_digits(16)), text[3..])
+    else => none
+  }
+}

@@ -14,3 +14,13 @@ test "only what can't be seen is escaped" {
 test "any bytes become safe to print" (text: List<u8>) {
   expect not quoted(text).char_list().any(char => char.is_unsafe_to_print())
 }
+
+test "any bytes read back the same" (text: List<u8>) {
+  var out = List<u8>()
+  expect add_unquoted(edit out, quoted(text)) and out == text
+}
+
+test "a malformed quotation is refused" {
+  var out = List<u8>()
+  expect not add_unquoted(edit out, each("", `"`, `"a`, `a"`, `"\"`, `"\q"`, `"\x1"`, `"\xg0"`))
+}

@@ -24,6 +24,12 @@ expect_exit 0 "$PROGRAM" compare old old
 expect_exit 1 "$PROGRAM" compare old new
 expect_text out '1. moved: old line 1 (byte 0) new line 1 (byte 20)'
 
+mv out report
+expect_exit 0 "$PROGRAM" apply old report
+cmp out new
+expect_exit 2 "$PROGRAM" apply new report
+expect_text err 'a different old text'
+
 expect_exit 2 "$PROGRAM" compare old missing
 expect_text err 'no such file or folder'
 

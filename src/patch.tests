@@ -1,0 +1,45 @@
+import ./comparison { compare }
+import ./samples { Sample, text_of }
+
+test "the report rebuilds any document" (first: Sample, second: Sample) {
+  (old_text, new_text) = (text_of(first), text_of(second))
+  expect apply(old_text, compare(old_text, new_text)) == new_text.bytes
+}
+
+test "the report rebuilds any bytes" (a: List<u8>, b: List<u8>, c: List<u8>) {
+  (old_text, new_text) = (concat([a, ". X", b, "\n\n", c]), concat([c, "\n\n", a]))
+  expect apply(old_text, compare(old_text, new_text)) == new_text
+  expect apply(a, compare(a, b)) == b
+}
+
+const old_sample = "Aa. Bb. Cc. Dd. Ee. "
+const new_sample = "Cc. Dd.\nXx. Ee. Aa. "
+
+fn sample_report() -> Text { compare(old_sample, new_sample).utf8_lossy() }
+
+test "a report with a changed byte, or cut short, gives the right text or none" {
+  var written = sample_report().into_bytes()
+  at = each(0..written.size)
+  byte: u8? = each(none, '0', '9', '\n', '"', '\\', '=', 0xff)
+  if byte is some(other) { written[at] = other } else { written.truncate(at) }
+  rebuilt = apply(old_sample, written) catch _ { return }
+  expect rebuilt == new_sample.bytes
+}
+
+test "each kind of damage is named" {
+  written = sample_report()
+  expect apply(old_sample, written.replace("Xx", "Yy")) fails :wrong_result
+  expect apply(old_sample, written.replace("Bb", "Yy")) fails :does_not_fit(_)
+  expect apply(
+    old_sample,
+    written.replace(each("(byte 4)", "(byte 8)"), "(byte 9223372036854775807)"),
+  ) fails :does_not_fit(_)
+  expect apply(old_sample, written.replace("(byte 8)", "(byte 0)")) fails :wrong_result
+  expect apply(old_sample, written.replace("(byte 8)", "(byte 5)")) fails :does_not_fit(_)
+  expect apply(old_sample, written.replace("- \"Bb", "+ \"Bb")) fails :unreadable(_)
+}
+
+test "a report survives comments and Windows line endings" {
+  written = sample_report() + "  # Agreed with the notified body.\n"
+  expect apply(old_sample, written.replace("\n", "\r\n")) == new_sample.bytes
+}
