@@ -39,6 +39,10 @@ fn first_seen(slot: Slot, before: Revision, after: Revision) -> [u8] {
   if slot.old_count == :zero { after.sentence(slot.new_at) } else { before.sentence(slot.old_at) }
 }
 
+pub fn Census.is_same(self, old_at: Int, new_at: Int) -> Bool {
+  @old_ids[old_at] == @new_ids[new_at]
+}
+
 // If a sentence of the new revision is an anchor, returns its position in the old one.
 pub fn Census.anchor(self, new_at: Int) -> u32? {
   slot = @tally.slots[@new_ids[new_at]]

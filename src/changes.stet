@@ -1,14 +1,17 @@
 // Lists the changes between two revisions.
 import ./census { Census }
+import ./edits
 import ./matching { Matching }
 import ./passages { Passage }
 import ./revision { Revision }
 
-pub table Kind | label: Str {
-  moved        | "moved"
-  inserted     | "inserted"
-  removed      | "removed"
-  respaced     | "respaced"
+pub table Kind     | label: Str {
+  moved            | "moved"
+  moved_and_edited | "moved and edited"
+  edited           | "edited"
+  inserted         | "inserted"
+  removed          | "removed"
+  respaced         | "respaced"
 }
 
 // `count` sentences, and where they start in each revision that has them.
@@ -16,17 +19,23 @@ pub data Change { kind: Kind, old_at: Size?, new_at: Size?, count: Size }
 
 // Returns the changes in reading order, except that mere changes of spacing come last.
 pub fn list(before: Revision, after: Revision) -> List<Change> {
-  matching = Matching(Census(before, after))
-  found = passages.find(matching)
+  census = Census(before, after)
+  var matching = Matching(census)
+  edits.pair_up(edit matching, census, before, after)
+  found = passages.find(matching, census)
+
   var changes = List<Change>(), respacings = List<Change>(), new_done = 0
   add_removals(edit changes, matching, 0, found)
   for index, passage in found {
     add_insertion(edit changes, new_done, passage.new_at)
     new_done = passage.new_end()
-    if passage.is_moved {
-      changes.push(whole(passage, :moved))
+    if kind_of(passage.is_moved, passage.is_edited) is some(kind) {
+      changes.push(whole(passage, kind))
     } else {
       add_respacings(edit respacings, before, after, passage)
+    }
+
+    if not passage.is_moved {
       add_removals(edit changes, matching, passage.old_end(), found[index + 1..])
     }
   }
@@ -34,6 +43,13 @@ pub fn list(before: Revision, after: Revision) -> List<Change> {
   add_insertion(edit changes, new_done, after.count())
   changes.append(respacings)
   changes
+}
+
+table kind_of(is_moved: Bool, is_edited: Bool) -> Kind? {
+  false | false => none
+  true  | false => :moved
+  false | true  => :edited
+  true  | true  => :moved_and_edited
 }
 
 fn whole(passage: Passage, kind: Kind) -> Change {

@@ -60,3 +60,35 @@ test "what's reported as merely moved or respaced has the same words and numbers
     }
   }
 }
+
+test "a sentence that keeps half of its words is edited, and any other is replaced" {
+  expect summary("Aa. The pump stops now. Zz.", "Aa. The pump halts soon. Zz.")
+    == ["edited: The pump stops now. > The pump halts soon."]
+  expect summary("Aa. The pump stops now. Zz.", "Aa. The motor halts soon. Zz.")
+    == ["removed: The pump stops now.", "inserted: The motor halts soon."]
+}
+
+test "an edit inside a moved section is set apart from the move" {
+  expect summary("Aa. It is red. Bb. Vv. Ww. Xx. Yy. ", "Vv. Ww. Xx. Yy. Aa. It is blue. Bb. ")
+    == ["moved: Aa.", "moved and edited: It is red. > It is blue.", "moved: Bb."]
+}
+
+test "boilerplate between two edits isn't reported" {
+  expect summary("It is red. None. None. Lid is on.", "It is blue. None. None. Lid is off.")
+    == ["edited: It is red. > It is blue.", "edited: Lid is on. > Lid is off."]
+}
+
+test "a row that's added to a table of edited rows doesn't shift their pairs" {
+  added = each(0, 7, 8, 15, 16, 17, 49)
+  var old_text = "", new_text = ""
+  for row in 0..50 {
+    if row == added { new_text.add("| Lot X | is | good |\n") }
+    old_text.add("| Lot {row} | is | fair |\n")
+    new_text.add("| Lot {row} | is | good |\n")
+  }
+
+  var expected =
+    List.filled_by(50, row => "edited: | Lot {row} | is | fair | > | Lot {row} | is | good |")
+  expected.insert(added, "inserted: | Lot X | is | good |")
+  expect summary(old_text, new_text) == expected
+}

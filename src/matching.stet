@@ -18,9 +18,7 @@ pub fn Matching.new(census: Census) -> Matching {
   }
 
   matching.spread((edit growing, next) => {
-    if census.old_ids[next.old_at] == census.new_ids[next.new_at] {
-      growing.pair(next.old_at, next.new_at)
-    }
+    if census.is_same(next.old_at, next.new_at) { growing.pair(next.old_at, next.new_at) }
   })
 
   matching

@@ -1,21 +1,34 @@
 // Groups matched sentences into passages, and decides which of those moved.
+import ./census { Census }
 import ./matching { Matching }
 
-// Sentences that follow one another in both revisions.
-pub data Passage { old_at: Size, new_at: Size, count: Size, is_moved: Bool = true }
+// Sentences that follow one another in both revisions, with the same wording, or one edited
+// sentence.
+pub data Passage {
+  old_at: Size,
+  new_at: Size,
+  count: Size,
+  is_edited: Bool = false,
+  is_moved: Bool = true,
+}
 
 pub fn Passage.old_end(self) -> Int { @old_at + @count }
 pub fn Passage.new_end(self) -> Int { @new_at + @count }
 
+fn Passage.continues_at(self, old_at: Int, new_at: Int) -> Bool {
+  not @is_edited and @old_end() == old_at and @new_end() == new_at
+}
+
 // Returns the passages in the order of the new revision.
-pub fn find(matching: Matching) -> List<Passage> {
+pub fn find(matching: Matching, census: Census) -> List<Passage> {
   var passages = List<Passage>()
   for new_at, origin in matching.old_of {
     old_at = Int(origin else continue)
-    if passages.last() is some(last) and last.old_end() == old_at and last.new_end() == new_at {
+    is_edited = not census.is_same(old_at, new_at)
+    if not is_edited and passages.last() is some(last) and last.continues_at(old_at, new_at) {
       passages[passages.size - 1].count += 1
     } else {
-      passages.push(Passage { old_at, new_at, count: 1 })
+      passages.push(Passage { old_at, new_at, count: 1, is_edited })
     }
   }
 
