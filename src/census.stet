@@ -6,9 +6,6 @@ import ./wording
 // Two sentences have the same id exactly when they have the same wording. An id is a slot's index.
 pub type Census { tally: Tally, pub readonly old_ids: List<Size>, pub readonly new_ids: List<Size> }
 
-// The table is far larger than the cache, so its slots are fetched this many sentences ahead.
-const lookahead = 16
-
 pub fn Census.new(before: Revision, after: Revision) -> Census {
   var tally = Tally.new(before.count() + after.count())
   old_ids = List.filled_by(before.count(), at => {
@@ -28,7 +25,7 @@ pub fn Census.new(before: Revision, after: Revision) -> Census {
 
 // Finds the slot for a sentence of `side`. Equal hashes aren't trusted: the words are compared.
 inline fn find(tally: Tally, before: Revision, after: Revision, side: Revision, at: Size) -> Size {
-  if side.hashes.get(at + lookahead) is some(hash) { tally.prefetch(hash) }
+  tally.prefetch(side.hashes, at)
   tally.find(
     side.hashes[at],
     slot => wording.is_same(side.sentence(at), first_seen(slot, before, after)),
@@ -41,6 +38,12 @@ fn first_seen(slot: Slot, before: Revision, after: Revision) -> [u8] {
 
 pub fn Census.is_same(self, old_at: Int, new_at: Int) -> Bool {
   @old_ids[old_at] == @new_ids[new_at]
+}
+
+// Returns whether the two revisions together have more than one sentence with this id.
+pub fn Census.is_repeated(self, id: Size) -> Bool {
+  slot = @tally.slots[id]
+  (slot.old_count, slot.new_count) is not (:one, :zero) | (:zero, :one)
 }
 
 // If a sentence of the new revision is an anchor, returns its position in the old one.

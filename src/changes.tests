@@ -92,3 +92,17 @@ test "a row that's added to a table of edited rows doesn't shift their pairs" {
   expected.insert(added, "inserted: | Lot X | is | good |")
   expect summary(old_text, new_text) == expected
 }
+
+test "a sentence that was moved alone and edited is found, and takes its boilerplate along" {
+  expect summary(
+    "The lid is red. None. Aa. Bb. Cc. None. ",
+    "Aa. Bb. Cc. None. The lid is blue. None. ",
+  ) == ["moved and edited: The lid is red. > The lid is blue.", "moved: None."]
+}
+
+test "boilerplate isn't paired with something like it far away" {
+  expect summary(
+    "The lid is red. Aa. The lid is red. Bb. ",
+    "Aa. The lid is red. Bb. The lid is blue. ",
+  ) == ["removed: The lid is red.", "inserted: The lid is blue."]
+}

@@ -2,12 +2,16 @@
 // other.
 import parallel
 import ./census { Census }
+import ./clues
 import ./likeness { Bag }
 import ./matching { Frontier, Matching }
 import ./revision { Revision }
 
 // How far an edit is looked for from a match, in sentences. A fixed limit keeps the time linear.
 const window = 16
+
+// With no neighbor to vouch for it, a pair has to be more alike than usual.
+const distant_threshold = 60
 
 // The bags of one revision's leftover sentences. `ranks` has each one's index in `bags`.
 type Leftovers { bags: List<Bag>, ranks: List<u32> }
@@ -42,6 +46,51 @@ pub fn pair_up(edit matching: Matching, census: Census, before: Revision, after:
   }
 
   matching.spread((edit growing, next) => align(edit growing, scorer, next))
+  has_new_pairs = pair_distant(edit matching, scorer, before, after)
+  if has_new_pairs {
+    matching.spread((edit growing, next) => align(edit growing, scorer, next))
+  }
+}
+
+// Pairs the sentences that clues point to, the most alike first. Returns whether there were any.
+fn pair_distant(
+  edit matching: Matching,
+  scorer: Scorer,
+  before: Revision,
+  after: Revision,
+) -> Bool {
+  census = scorer.census
+  suggestions = clues.suggest(
+    unrepeated(before, matching.new_of, at => census.is_repeated(census.old_ids[at])),
+    unrepeated(after, matching.old_of, at => census.is_repeated(census.new_ids[at])),
+  )
+
+  var pairs = suggestions.filter_map(((old_at, new_at)) => {
+    percent = try likeness.percent(scorer.olds.bag(old_at), scorer.news.bag(new_at))
+    if percent >= distant_threshold { (percent, old_at, new_at) } else { none }
+  })
+
+  pairs.sort_by_int(pair => -pair.0)
+  for (_, old_at, new_at) in pairs {
+    if matching.are_free(old_at, new_at) { matching.pair(old_at, new_at) }
+  }
+
+  not pairs.is_empty()
+}
+
+// Matches spread from a distant pair as they do from an anchor, so boilerplate can't be in one.
+fn unrepeated(
+  revision: Revision,
+  partners: [u32?],
+  is_repeated: fn(Int) -> Bool,
+) -> List<clues.Leftover> {
+  var leftovers = List<clues.Leftover>()
+  for at, partner in partners {
+    if partner is not none or is_repeated(at) { continue }
+    leftovers.push(clues.Leftover { at, sentence: revision.sentence(at) })
+  }
+
+  leftovers
 }
 
 // Lines up the free sentences beyond a frontier, in order, for the greatest total gain. That also

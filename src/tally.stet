@@ -24,7 +24,13 @@ pub fn Tally.new(keys: Size) -> Tally { Tally { slots: List.filled(keys + keys /
 // The high bits of a hash choose the slot, and the low ones are its tag.
 fn Tally.home(self, hash: u64) -> Int { Int(hash.mul_high(u64(@slots.size))) }
 
-pub fn Tally.prefetch(self, hash: u64) { @slots.prefetch(@home(hash)) }
+// The table is far larger than the cache, so slots are fetched this many keys ahead.
+const lookahead = 16
+
+// Call this before finding hashes[at], when they're looked up in order.
+pub fn Tally.prefetch(self, hashes: [u64], at: Int) {
+  if hashes.get(at + lookahead) is some(hash) { @slots.prefetch(@home(hash)) }
+}
 
 // Returns the index of a key's slot, or of the empty one where it belongs. `has_key` is only asked
 // about slots with the right tag.
