@@ -2,20 +2,29 @@
 import ./census { Census }
 import ./edits
 import ./matching { Matching }
+import ./numbers
 import ./passages { Passage }
 import ./revision { Revision }
 
-pub table Kind     | label: Str {
-  moved            | "moved"
-  moved_and_edited | "moved and edited"
-  edited           | "edited"
-  inserted         | "inserted"
-  removed          | "removed"
-  respaced         | "respaced"
+pub table Kind          | label: Str {
+  moved_with_new_number | "moved and edited, number changed"
+  new_number            | "edited, number changed"
+  moved_and_edited      | "moved and edited"
+  edited                | "edited"
+  moved                 | "moved"
+  inserted              | "inserted"
+  removed               | "removed"
+  respaced              | "respaced"
 }
 
 // `count` sentences, and where they start in each revision that has them.
-pub data Change { kind: Kind, old_at: Size?, new_at: Size?, count: Size }
+pub data Change {
+  kind: Kind,
+  old_at: Size?,
+  new_at: Size?,
+  count: Size,
+  new_numbers: List<numbers.Difference> = [],
+}
 
 // Returns the changes in reading order, except that mere changes of spacing come last.
 pub fn list(before: Revision, after: Revision) -> List<Change> {
@@ -29,8 +38,8 @@ pub fn list(before: Revision, after: Revision) -> List<Change> {
   for index, passage in found {
     add_insertion(edit changes, new_done, passage.new_at)
     new_done = passage.new_end()
-    if kind_of(passage.is_moved, passage.is_edited) is some(kind) {
-      changes.push(whole(passage, kind))
+    if describe(passage, before, after) is some(change) {
+      changes.push(change)
     } else {
       add_respacings(edit respacings, before, after, passage)
     }
@@ -45,15 +54,26 @@ pub fn list(before: Revision, after: Revision) -> List<Change> {
   changes
 }
 
-table kind_of(is_moved: Bool, is_edited: Bool) -> Kind? {
-  false | false => none
-  true  | false => :moved
-  false | true  => :edited
-  true  | true  => :moved_and_edited
+// Returns none for a passage that kept its place and its wording.
+fn describe(passage: Passage, before: Revision, after: Revision) -> Change? {
+  Passage { old_at, new_at, count, is_moved, is_edited } = passage
+  var new_numbers = List<numbers.Difference>()
+  if is_edited
+      and numbers.difference(before.sentence(old_at), after.sentence(new_at)) is some(found) {
+    new_numbers.push(found)
+  }
+
+  kind = try kind_of(is_moved, is_edited, not new_numbers.is_empty())
+  Change { kind, old_at, new_at, count, new_numbers }
 }
 
-fn whole(passage: Passage, kind: Kind) -> Change {
-  Change { kind, old_at: passage.old_at, new_at: passage.new_at, count: passage.count }
+table kind_of(is_moved: Bool, is_edited: Bool, has_new_number: Bool) -> Kind? {
+  false | false | _     => none
+  true  | false | _     => :moved
+  false | true  | false => :edited
+  false | true  | true  => :new_number
+  true  | true  | false => :moved_and_edited
+  true  | true  | true  => :moved_with_new_number
 }
 
 fn add_insertion(edit changes: List<Change>, start: Int, end: Int) {

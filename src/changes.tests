@@ -106,3 +106,14 @@ test "boilerplate isn't paired with something like it far away" {
     "Aa. The lid is red. Bb. The lid is blue. ",
   ) == ["removed: The lid is red.", "inserted: The lid is blue."]
 }
+
+test "a changed number is called out, wherever its sentence went" {
+  expect summary("Use 5 mg. Aa. Bb. ", "Use 6 mg. Aa. Bb. ")
+    == ["edited, number changed: Use 5 mg. > Use 6 mg."]
+  expect summary("Use 5 mg. Aa. Bb. ", "Aa. Bb. Use 6 mg. ")
+    == ["moved and edited, number changed: Use 5 mg. > Use 6 mg."]
+  expect summary(
+    "Aa. Use 5 mg. Use 5 mg. Ww. Xx. Yy. Zz. ",
+    "Ww. Xx. Yy. Zz. Aa. Use 5 mg. Use 6 mg. ",
+  ) == ["moved: Aa. Use 5 mg.", "moved and edited, number changed: Use 5 mg. > Use 6 mg."]
+}

@@ -75,3 +75,20 @@ test "apply prints the new text, or nothing at all" with scenarios {
       == CommandResult { exit_code: 2, stderr: "clausediff: line 1 of the report can't be read\n" }
   })
 }
+
+test "the report names the numbers that changed" with scenarios {
+  with_tool(() => {
+    (before, after) = ("Pump 2 gives 5 mg.", "Pump 2 gives 5.5 mg.")
+    write_file("old", before)
+    write_file("new", after)
+    expect run_command("compare old new").stdout == header(before, after) + """
+      # 1 edited, number changed
+
+      1. edited, number changed: old line 1 (byte 0) new line 1 (byte 0)
+        # numbers: "5" -> "5.5"
+        - "Pump 2 gives 5 mg."
+        + "Pump 2 gives 5.5 mg."
+
+      """
+  })
+}

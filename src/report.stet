@@ -3,6 +3,7 @@
 import xxh
 import ./changes { Change, Kind }
 import ./line_index { LineIndex }
+import ./numbers
 import ./quoting
 import ./revision { Revision }
 
@@ -22,6 +23,7 @@ pub fn write(before: Revision, after: Revision, all_changes: [Change]) -> List<u
     if change.old_at is some(at) { add_place(edit out, "old", old_lines, before.bounds[at]) }
     if change.new_at is some(at) { add_place(edit out, "new", new_lines, after.bounds[at]) }
     out.push('\n')
+    for difference in change.new_numbers { add_numbers(edit out, difference) }
     for i in 0..change.count {
       add_rows(
         edit out,
@@ -44,6 +46,14 @@ fn add_totals(edit out: List<u8>, all_changes: [Change]) {
 
 fn add_place(edit out: List<u8>, side: Str, lines: LineIndex, offset: Size) {
   out.extend(" {side} line {lines.line_at(offset)} (byte {offset})")
+}
+
+fn add_numbers(edit out: List<u8>, difference: numbers.Difference) {
+  out.extend("  # numbers: ")
+  quoting.add_quoted(edit out, difference.before)
+  out.extend(" -> ")
+  quoting.add_quoted(edit out, difference.after)
+  out.push('\n')
 }
 
 // A sentence isn't written twice just because the space after it changed.
