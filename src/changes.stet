@@ -1,6 +1,7 @@
 // Lists the changes between two revisions.
 import ./census { Census }
 import ./edits
+import ./look_alikes
 import ./matching { Matching }
 import ./numbers
 import ./passages { Passage }
@@ -9,6 +10,7 @@ import ./revision { Revision }
 pub table Kind          | label: Str {
   moved_with_new_number | "moved and edited, number changed"
   new_number            | "edited, number changed"
+  moved_onto_number     | "moved, in place of another number"
   moved_and_edited      | "moved and edited"
   edited                | "edited"
   moved                 | "moved"
@@ -31,7 +33,10 @@ pub fn list(before: Revision, after: Revision) -> List<Change> {
   census = Census(before, after)
   var matching = Matching(census)
   edits.pair_up(edit matching, census, before, after)
-  found = passages.find(matching, census)
+
+  var found = passages.find(matching, census)
+  look_alikes.mark(edit found, before, after)
+  passages.decide_moves(edit found)
 
   var changes = List<Change>(), respacings = List<Change>(), new_done = 0
   add_removals(edit changes, matching, 0, found)
@@ -56,22 +61,28 @@ pub fn list(before: Revision, after: Revision) -> List<Change> {
 
 // Returns none for a passage that kept its place and its wording.
 fn describe(passage: Passage, before: Revision, after: Revision) -> Change? {
-  Passage { old_at, new_at, count, is_moved, is_edited } = passage
+  Passage { old_at, new_at, count, is_moved, is_edited, .. } = passage
+  if not is_moved and not is_edited { return none }
+
   var new_numbers = List<numbers.Difference>()
-  if is_edited
-      and numbers.difference(before.sentence(old_at), after.sentence(new_at)) is some(found) {
-    new_numbers.push(found)
+  replaced = if is_edited { old_at } else { passage.displaced }
+  if replaced is some(start) {
+    for i in 0..count {
+      new_numbers.push(
+        numbers.difference(before.sentence(start + i), after.sentence(new_at + i)) else continue
+      )
+    }
   }
 
-  kind = try kind_of(is_moved, is_edited, not new_numbers.is_empty())
+  kind = kind_of(is_edited, is_moved, not new_numbers.is_empty())
   Change { kind, old_at, new_at, count, new_numbers }
 }
 
-table kind_of(is_moved: Bool, is_edited: Bool, has_new_number: Bool) -> Kind? {
-  false | false | _     => none
-  true  | false | _     => :moved
-  false | true  | false => :edited
-  false | true  | true  => :new_number
+table kind_of(is_edited: Bool, is_moved: Bool, has_new_number: Bool) -> Kind {
+  false | _     | false => :moved
+  false | _     | true  => :moved_onto_number
+  true  | false | false => :edited
+  true  | false | true  => :new_number
   true  | true  | false => :moved_and_edited
   true  | true  | true  => :moved_with_new_number
 }

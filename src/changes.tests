@@ -117,3 +117,50 @@ test "a changed number is called out, wherever its sentence went" {
     "Ww. Xx. Yy. Zz. Aa. Use 5 mg. Use 6 mg. ",
   ) == ["moved: Aa. Use 5 mg.", "moved and edited, number changed: Use 5 mg. > Use 6 mg."]
 }
+
+test "two sections that trade numbers aren't merely moves" {
+  expect summary(
+    "Aa. Use 5 mg. Wait 1 h. Bb. Use 9 mg. Wait 2 h. ",
+    "Aa. Use 9 mg. Wait 2 h. Bb. Use 5 mg. Wait 1 h. ",
+  )
+    == [
+      "moved, in place of another number: Use 9 mg. Wait 2 h.",
+      "moved, in place of another number: Use 5 mg. Wait 1 h.",
+    ]
+}
+
+test "a number that changes to one from another section isn't merely a move" {
+  expect summary("Aa. Use 5 mg. Bb. Cc. Use 9 mg. Dd. ", "Aa. Use 9 mg. New. Bb. Cc. Dd. ")
+    == ["removed: Use 5 mg.", "moved, in place of another number: Use 9 mg.", "inserted: New."]
+}
+
+test "sections that take their numbers with them are merely moved" {
+  expect summary("Aa. Use 5 mg. Bb. Use 9 mg. Cc. ", "Bb. Use 9 mg. Cc. Aa. Use 5 mg. ")
+    == ["moved: Aa. Use 5 mg."]
+}
+
+test "a guessed edit doesn't push a sentence out of its place" {
+  expect summary("Aa. Use 3 mg. Bb. Use 1 mg. ", "Aa. Use 1 mg. Bb. Use 2 mg. ") == [
+    "moved, in place of another number: Use 1 mg.",
+    "moved and edited, number changed: Use 3 mg. > Use 2 mg.",
+  ]
+}
+
+// Each pump has a dose, and only the doses change. They often change to another pump's.
+test "whatever the doses become, nothing is merely moved" (doses: List<(Dose, Dose)>) {
+  var old_text = "", new_text = ""
+  for pump, (was, now) in doses {
+    name = "x".repeat(pump + 1)
+    old_text.add("Pump {name}. Use {was} mg. ")
+    new_text.add("Pump {name}. Use {now} mg. ")
+  }
+
+  found = list(Revision(old_text), Revision(new_text))
+  expect not found.any(change => change.kind == :moved)
+  for pump, (was, now) in doses {
+    if was == now { continue }
+    expect found.any(change => change.new_at == 2 * pump + 1)
+  }
+}
+
+type Dose = Int where 1 <= it <= 6

@@ -56,3 +56,14 @@ pub fn difference(before: [u8], after: [u8]) -> Difference? {
     after: news[head..news.size - tail].join(" "),
   }
 }
+
+// Returns whether two sentences read the same once their numbers are left out.
+pub fn are_look_alikes(a: [u8], b: [u8]) -> Bool {
+  var others = b.words()
+  for word in a.words() {
+    other = others.next() else return false
+    if word != other and (as_number(word) is none or as_number(other) is none) { return false }
+  }
+
+  others.next() is none
+}

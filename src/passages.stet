@@ -10,6 +10,8 @@ pub data Passage {
   count: Size,
   is_edited: Bool = false,
   is_moved: Bool = true,
+  displaced: Size? = none,    // Where the old revision has the look-alike whose place this took.
+  is_in_doubt: Bool = false,  // Both of its neighbors say that it's really that look-alike.
 }
 
 pub fn Passage.old_end(self) -> Int { @old_at + @count }
@@ -32,8 +34,15 @@ pub fn find(matching: Matching, census: Census) -> List<Passage> {
     }
   }
 
-  keep_heaviest_chain(edit passages, passage => passage.count)
   passages
+}
+
+pub fn decide_moves(edit passages: [Passage]) { keep_heaviest_chain(edit passages, right_to_stay) }
+
+// An edit is a guess, so it counts for half a sentence. A passage that's in doubt has no say, since
+// its new numbers would go unreported if it stayed in place.
+fn right_to_stay(passage: Passage) -> Int {
+  if passage.is_in_doubt { 0 } else if passage.is_edited { 1 } else { 2 * passage.count }
 }
 
 // A series of passages that are in the same order in both revisions.
@@ -93,7 +102,7 @@ test "as few sentences move as possible, and the rest keep their order" (sizes: 
     heaviest.push(best + passage.count)
   }
 
-  keep_heaviest_chain(edit passages, passage => passage.count)
+  decide_moves(edit passages)
   kept = passages.filter(passage => not passage.is_moved)
   expect kept.map(passage => passage.old_at).is_sorted()
   expect kept.sum(passage => passage.count) == (heaviest.max() else 0)
