@@ -164,3 +164,9 @@ test "whatever the doses become, nothing is merely moved" (doses: List<(Dose, Do
 }
 
 type Dose = Int where 1 <= it <= 6
+
+test "a long run of boilerplate survives changes at both of its ends" {
+  run = "None. ".repeat(each(15, 16, 17, 40))
+  expect summary(run, "Aa. {run}Zz. ") == ["inserted: Aa.", "inserted: Zz."]
+  expect summary("Aa. {run}Zz. ", run) == ["removed: Aa.", "removed: Zz."]
+}

@@ -121,10 +121,12 @@ fn align(edit matching: Matching, scorer: Scorer, start: Frontier) {
     if gain > 0 and best[row][column] == best[row + 1][column + 1] + gain {
       matching.pair(old_at + row * step, new_at + column * step)
       (row, column, has_paired) = (row + 1, column + 1, true)
-    } else if best[row][column] == best[row + 1][column] {
-      row += 1
-    } else {
-      column += 1
+      continue
     }
+
+    // The window's edge can make it a tie. An old sentence that has a possible partner is kept
+    // then.
+    has_partner = gains[row][column..].any(other => other > 0)
+    if has_partner and best[row][column] == best[row][column + 1] { column += 1 } else { row += 1 }
   }
 }
