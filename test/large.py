@@ -1,0 +1,118 @@
+#!/usr/bin/env python3
+"""Runs the built program on long files, and on the shapes that would make a diff quadratic.
+
+Each report is applied both by the program and by a reader here that shares no code with it.
+An argument sets the number of sentences. The default is about 5,000 pages.
+"""
+import codecs
+import os
+import random
+import re
+import subprocess
+import sys
+import time
+
+PROGRAM = os.environ["PROGRAM"]
+SENTENCES = int(sys.argv[1]) if len(sys.argv) > 1 else 100_000
+SECTION = 50
+BOILERPLATE = "This section is not applicable. "
+
+rng = random.Random(1)
+WORDS = ["".join(rng.choices("bdgklmnprstaeiou", k=rng.randint(2, 9))) for _ in range(20_000)]
+
+
+def sentence(number):
+    first, second = (" ".join(rng.choices(WORDS, k=rng.randint(4, 9))) for _ in range(2))
+    return f"The {first}\n{second} is {number} mg. "
+
+
+def apply_plainly(old, report):
+    cuts, puts = [], []
+    for change in report.split(b"\n\n")[1:]:
+        heading, *rows = change.splitlines()
+        rows = [(row[2], codecs.escape_decode(row[5:-1])[0]) for row in rows if row[2] != ord("#")]
+        for side, marks, splices in (b"old", b"=-", cuts), (b"new", b"=+", puts):
+            if place := re.search(side + rb" line \d+ \(byte (\d+)\)", heading):
+                splices.append((int(place[1]), b"".join(text for mark, text in rows if mark in marks)))
+
+    kept, done = bytearray(), 0
+    for at, text in sorted(cuts):
+        assert at >= done and old.startswith(text, at)
+        kept += old[done:at]
+        done = at + len(text)
+    kept += old[done:]
+
+    new, done = bytearray(), 0
+    for at, text in sorted(puts):
+        gap = at - len(new)
+        new += kept[done : done + gap] + text
+        done += gap
+    return new + kept[done:]
+
+
+def check(name, old, new, expected=None):
+    """Compares two lists of sentences. `expected` is the number of changes of each kind."""
+    old, new = "".join(old).encode(), "".join(new).encode()
+    for path, text in ("old", old), ("new", new):
+        with open(path, "wb") as file:
+            file.write(text)
+
+    with open("report", "w+b") as file:
+        start = time.monotonic()
+        run = subprocess.run([PROGRAM, "compare", "old", "new"], stdout=file, timeout=60)
+        print(f"{name}: {len(old) / 1e6:.1f} MB in {time.monotonic() - start:.2f} s", flush=True)
+        file.seek(0)
+        report = file.read()
+
+    assert run.returncode == 1
+    totals = {kind.decode(): int(n) for n, kind in re.findall(rb"^# (\d+) (.*)", report, re.M)}
+    assert expected is None or totals == expected, totals
+    assert apply_plainly(old, report) == new
+    assert subprocess.check_output([PROGRAM, "apply", "old", "report"], timeout=60) == new
+    return totals
+
+
+def revise(old):
+    """In each ten sections, moves one and makes one change of every other kind."""
+    new = []
+    for start in range(0, len(old), 10 * SECTION):
+        part = old[start : start + 10 * SECTION]
+        part[115] = part[115].replace(" mg", ".5 mg")
+        part[165] = part[165].replace(" is ", " was ")
+        part[215] = part[215].replace("\n", " ")
+        part[265] += sentence(0)
+        part[315] = ""
+        part[415] += part[365].replace(" mg", "0 mg")
+        part[365] = ""
+        new += part[SECTION : 9 * SECTION] + part[:SECTION] + part[9 * SECTION :]
+    return new
+
+
+unique = [sentence(number) for number in range(SENTENCES)]
+filed = [BOILERPLATE if at % 10 == 9 else text for at, text in enumerate(unique)]
+kinds = ["moved", "edited", "inserted", "removed", "respaced"]
+kinds += ["edited, number changed", "moved and edited, number changed"]
+check("revised", filed, revise(filed), {kind: SENTENCES // (10 * SECTION) for kind in kinds})
+
+check("reversed", unique, unique[::-1], {"moved": SENTENCES - 1})
+check("shuffled", filed, rng.sample(filed, SENTENCES))
+
+renumbered = [text.replace(" mg", ".5 mg") for text in unique]
+check("every number changed", unique, renumbered, {"edited, number changed": SENTENCES})
+totals = check("and shuffled too", unique, rng.sample(renumbered, SENTENCES))
+assert "moved" not in totals and totals["moved and edited, number changed"] > 0.9 * SENTENCES
+
+unrelated = [sentence(0) for _ in range(SENTENCES)]
+check("unrelated", unique, unrelated, {"inserted": 1, "removed": 1})
+
+rows = [f"| Lot {number} | passed | {number % 97} N |\n" for number in range(SENTENCES)]
+retested = [row.replace(" N", ".1 N") for row in rows]
+check("one long table", rows, retested, {"edited, number changed": SENTENCES})
+
+repeated = [BOILERPLATE] * SENTENCES
+check("all boilerplate", repeated, ["Start. "] + repeated + ["End. "], {"inserted": 2})
+
+endless = [text.lower() for text in unique]
+check("one long sentence", endless, endless + ["5"], {"edited, number changed": 1})
+for filler in ".", ". ", ".)", "(", "\n", "1.\n", "e.g. A", ". (":
+    check(f"only {filler!r}", ["A", filler * 10 * SENTENCES], ["B", filler * 10 * SENTENCES])
