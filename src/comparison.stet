@@ -2,7 +2,7 @@
 import ./changes
 import ./patch
 import ./report
-import ./revision { Revision }
+import ./revision
 
 // The tables keep a sentence's position in 32 bits.
 pub data TooManySentences {}
@@ -10,7 +10,7 @@ pub data TooManySentences {}
 pub fn compare(old_text: [u8], new_text: [u8]) -> List<u8> {
   claim if succeeds { rebuilds(old_text, result, new_text) }
 
-  (before, after) = (Revision(old_text), Revision(new_text))
+  (before, after) = revision.both(old_text, new_text)
   if max(before.count(), after.count()) > u32.max_value() { fail TooManySentences {} }
 
   written = report.write(before, after, changes.list(before, after))

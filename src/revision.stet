@@ -1,4 +1,5 @@
 // One revision of the submission, cut into sentences.
+import parallel
 import ./sentences
 import ./wording
 
@@ -7,8 +8,16 @@ pub data Revision { text: [u8], bounds: List<Size>, hashes: List<u64> }
 
 const sentences_per_job = 4096
 
-pub fn Revision.new(text: [u8]) -> Revision {
-  bounds = sentences.bounds(text)
+pub fn Revision.new(text: [u8]) -> Revision { with_hashes(text, sentences.bounds(text)) }
+
+// Cuts two texts at the same time.
+pub fn both(old_text: [u8], new_text: [u8]) -> (Revision, Revision) {
+  (old_bounds, new_bounds) =
+    parallel.both_complete(() => sentences.bounds(old_text), () => sentences.bounds(new_text))
+  (with_hashes(old_text, old_bounds), with_hashes(new_text, new_bounds))
+}
+
+fn with_hashes(text: [u8], take bounds: List<Size>) -> Revision {
   var hashes = List.filled(bounds.size - 1, u64(0))
   hashes.parallel_chunks(sentences_per_job, (first, edit chunk) => {
     var scratch = List<u8>()
