@@ -66,7 +66,7 @@ fn first_sentence_size(text: [u8]) -> Size {
     next = markers.read(text[at..]) else continue
     has_paused = has_stopped or word.ends_with(":") or word.ends_with(";")
     if starts_item(next, text[at..], item, has_paused) { return at }
-    item = next
+    if next is not :row { item = next }
   }
 }
 
@@ -79,8 +79,8 @@ fn starts_item(
   has_paused: Bool,
 ) -> Bool {
   match next {
-    :row => true
-    :bullet => has_paused or current is not none
+    :row if line[0] == '|' => true
+    :row | :bullet => has_paused or current is not none
     :number(_) => (current is some(marker) and next.follows(marker))
       or (has_paused
         and starts_with_capital(line[line.skip(line.find_in_or_end(spaces), spaces)..]))

@@ -66,6 +66,7 @@ test "a number that was wrapped onto a new line isn't an item" {
     "The dose is at most\n2.5 MBq.",
     "The dose is approx.\n2.5 MBq.",
     "The dose is:\n2.5 mg.",
+    "It fits catalog\n# 5012 and\n# 5013.",
     "The range is 5\n- 10 mg.",
     "1. The dose is at most\n2.5 MBq.",
     "1. The count is at most\n5.",
