@@ -1,6 +1,6 @@
 // These tests run the real main on a simulated machine.
 import server/scenarios { CommandResult, run_command, start_command, write_file }
-import ./report { fingerprint }
+import ./header { fingerprint }
 
 const old_text = "Scope\n\nIt pumps. It beeps.\n\nIt has a lid. It is blue. It is old.\n"
 const new_text = "Scope\n\nIt has a lid. It is\nblue. New model.\n\nIt pumps.\n"

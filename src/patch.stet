@@ -2,8 +2,10 @@
 //
 // Each change cuts its "=" and "-" rows out of the old text, and puts its "=" and "+" rows into the
 // new one. What's left of the old text fills the rest of the new one, in order.
+must not panic
+
+import ./header
 import ./quoting
-import ./report
 
 pub type Error = wrong_old_text | unreadable(line: Int) | does_not_fit(line: Int) | wrong_result
 
@@ -19,21 +21,29 @@ Error is Shown {
 }
 
 // The rows of one change on one side, which belong at offset `at`. `line` is in the report.
-data Splice { at: Int, text: List<u8> = [], line: Int }
+data Splice { at: Size, text: List<u8> = [], line: Int }
 
-data Patch {
+// `has_cut` and `has_put` say which sides the latest change has.
+type Patch {
   cuts: List<Splice> = [],
   puts: List<Splice> = [],
   has_cut: Bool = false,
   has_put: Bool = false,
 }
+  claim if @has_cut { not @cuts.is_empty() }
+  claim if @has_put { not @puts.is_empty() }
 
 pub fn apply(old_text: [u8], written: [u8]) -> List<u8> {
+  // No text is returned unless it's the one that the report names.
+  claim if succeeds {
+    written.lines()[2].strip_prefix("new: ") == header.fingerprint(result).bytes
+  }
+
   lines = written.lines()
-  if lines.first() != report.title.bytes { fail Error.unreadable(1) }
+  if lines.first() != header.title.bytes { fail Error.unreadable(1) }
   old_print = lines.get(1)?.strip_prefix("old: ") else fail Error.unreadable(2)
   new_print = lines.get(2)?.strip_prefix("new: ") else fail Error.unreadable(3)
-  if report.fingerprint(old_text).bytes != old_print { fail Error.wrong_old_text }
+  if header.fingerprint(old_text).bytes != old_print { fail Error.wrong_old_text }
 
   var patch = Patch {}
   for index in 3..lines.size {
@@ -44,7 +54,7 @@ pub fn apply(old_text: [u8], written: [u8]) -> List<u8> {
   patch.puts.sort_by_int(put => put.at)
   var text = without_cuts(old_text, patch.cuts)
   insert_puts(edit text, patch.puts)
-  if report.fingerprint(text).bytes != new_print { fail Error.wrong_result }
+  if header.fingerprint(text).bytes != new_print { fail Error.wrong_result }
   text
 }
 
@@ -74,14 +84,16 @@ fn Patch.read_heading(edit self, line: [u8], number: Int) -> Bool {
 }
 
 // If the text starts with a place on this side, returns its offset. Also returns what's left.
-fn read_place(text: [u8], side: Str) -> (Int?, [u8]) {
+fn read_place(text: [u8], side: Str) -> (Size?, [u8]) {
   (place, some(rest)) = text.cut(')') else return (none, text)
   (_, some(digits)) = place.cut_bytes(" (byte ") else return (none, text)
-  offset = digits.parse_digits(10)
-  if place.starts_with(side) and offset is not none { (offset, rest) } else { (none, text) }
+  offset = digits.parse_digits(10) else return (none, text)
+  if place.starts_with(side) and Size.of(offset) is some(at) { (at, rest) } else { (none, text) }
 }
 
 fn add_row(edit splices: List<Splice>, quoted: [u8]) -> Bool {
+  require not splices.is_empty()
+
   quoting.add_unquoted(edit splices[splices.size - 1].text, quoted)
 }
 
@@ -104,7 +116,7 @@ fn without_cuts(text: [u8], cuts: [Splice]) -> List<u8> {
 // Works in place, from the end, so that each byte moves once.
 fn insert_puts(edit text: List<u8>, puts: [Splice]) {
   var unplaced = text.size
-  text.grow_by(puts.sum(put => put.text.size), 0)
+  for put in puts { text.grow_by(put.text.size, 0) }
   var end = text.size
   for put in reverse puts {
     if put.at > end - put.text.size { fail Error.does_not_fit(put.line) }

@@ -32,10 +32,14 @@ test "each kind of damage is named" {
   expect apply(old_sample, written.replace("Bb", "Yy")) fails :does_not_fit(_)
   expect apply(
     old_sample,
-    written.replace(each("(byte 4)", "(byte 8)"), "(byte 9223372036854775807)"),
+    written.replace(each("(byte 4)", "(byte 8)"), "(byte 72057594037927936)"),
   ) fails :does_not_fit(_)
   expect apply(old_sample, written.replace("(byte 8)", "(byte 0)")) fails :wrong_result
   expect apply(old_sample, written.replace("(byte 8)", "(byte 5)")) fails :does_not_fit(_)
+  expect apply(
+    old_sample,
+    written.replace("(byte 4)", "(byte 9223372036854775807)"),
+  ) fails :unreadable(_)
   expect apply(old_sample, written.replace("- \"Bb", "+ \"Bb")) fails :unreadable(_)
 }
 

@@ -1,16 +1,11 @@
 // Writes the changes as a report for people to read, which also has all that's needed to apply
 // them.
-import xxh
 import ./changes { Change, Kind }
+import ./header { fingerprint, title }
 import ./line_index { LineIndex }
 import ./numbers
 import ./quoting
 import ./revision { Revision }
-
-pub const title = "clausediff report 1"
-
-// Identifies a text, to catch a report that's used with the wrong one.
-pub fn fingerprint(text: [u8]) -> Text { "{text.size} bytes, xxh64 {xxh.xxh64(text).hex(16)}" }
 
 pub fn write(before: Revision, after: Revision, all_changes: [Change]) -> List<u8> {
   var out = List<u8>()
