@@ -170,3 +170,17 @@ test "a long run of boilerplate survives changes at both of its ends" {
   expect summary(run, "Aa. {run}Zz. ") == ["inserted: Aa.", "inserted: Zz."]
   expect summary("Aa. {run}Zz. ", run) == ["removed: Aa.", "removed: Zz."]
 }
+
+// A section is a title and up to three sentences of boilerplate. Sorting by the keys rearranges
+// them.
+test "rearranged sections are only ever moves" (keys: List<(u8, u8)>) {
+  sections = List.filled_by(
+    keys.size,
+    i => (keys[i].0, "T{"x".repeat(i)}. {"None. ".repeat(keys[i].1 % 4)}"),
+  )
+  old_text = sections.map(section => section.1).join("")
+  new_text = sections.sorted_by(section => section.0).map(section => section.1).join("")
+  found = summary(old_text, new_text)
+  expect found.all(line => line.starts_with("moved: T"))
+  expect found.is_empty() == (old_text == new_text)
+}
