@@ -16,3 +16,30 @@
 4. A passage that was only moved is reported as moved, and what stayed put isn't reported.
 5. A damaged report, or the wrong old text, never gives a wrong new text.
 6. A file twice as long takes about twice as long, however it was rearranged.
+
+## Other rules that a user would notice
+- Any bytes can be compared, but sentences are found in UTF-8 or ASCII text. PDF and Word files have
+  to be converted first. A revision can have up to 4,294,967,295 sentences.
+- A sentence ends at a blank line, or at `.`, `!` or `?` before a space and a capital. So one that
+  starts with a digit or a small letter is joined to the one before it, and Chinese or Japanese text
+  is compared by paragraphs.
+- A period after "e.g.", "U.S." or one of the abbreviations in src/sentences.stet doesn't end a
+  sentence. An unlisted abbreviation before a capital does, as in "Mod. X200", and so does a page
+  break with blank lines. Each half is then reported by itself.
+- A list item, a numbered clause, and a Markdown heading or table row each start a sentence, unless
+  the line may be the rest of a wrapped one. A clause's number is part of its first sentence, so
+  renumbering is a changed number.
+- Sentences are the same if only their ASCII spacing differs. Case and punctuation count.
+- Boilerplate is any sentence that occurs more than once in either revision. It's matched only from a
+  nearby match, or from the start or end of the text. Otherwise it's removed and inserted.
+- When passages pass each other, the one with fewer sentences is the one that moved. An edited
+  sentence counts for half.
+- Two sentences are a likely edit if they share 50% of their words, within 16 sentences of a match.
+  Elsewhere it takes 60%, and two words in a row that no other leftover sentence has. Two different
+  numbers count as half alike. Of a sentence that was split or joined, one part at most is an edit.
+- A number is a word with a digit or another numeral in it, or an English number such as "two". A
+  unit or sign that stands apart isn't part of it, so "5 mg" to "5 g" is a plain edit.
+- A move is only said to be in place of another number if the whole passage reads like the one that
+  it displaced, numbers aside. Sections that differ only in their numbers get that label when swapped.
+- The report escapes control characters, invisible characters and invalid UTF-8, as in `\n` and `\xa0`.
+- Hashes aren't keyed, so a file that's crafted to collide could be slow, though its report is right.

@@ -124,8 +124,7 @@ fn align(edit matching: Matching, scorer: Scorer, start: Frontier) {
       continue
     }
 
-    // The window's edge can make it a tie. An old sentence that has a possible partner is kept
-    // then.
+    // The window's edge can make it a tie, which goes to an old sentence that has a partner.
     has_partner = gains[row][column..].any(other => other > 0)
     if has_partner and best[row][column] == best[row][column + 1] { column += 1 } else { row += 1 }
   }
