@@ -184,3 +184,45 @@ test "rearranged sections are only ever moves" (keys: List<(u8, u8)>) {
   expect found.all(line => line.starts_with("moved: T"))
   expect found.is_empty() == (old_text == new_text)
 }
+
+type Style = heading | bold | caption | annex | clause | letter | roman
+
+fn Style.label(self, index: Int) -> Text {
+  number = index + 1
+  match self {
+    :heading => "## {number}."
+    :bold => "**{number}."
+    :caption => "Table {number}."
+    :annex => "A.{number}."
+    :clause => "4.{number}."
+    :letter => "Annex {Char(u8(index) + 'A')}."
+    :roman => "{["I", "II", "III", "IV", "V", "VI", "VII", "VIII", "IX", "X"][index]}."
+  }
+}
+
+type Outline = List<(Style, u8)> where it.size <= 10
+
+// Sorting by the keys rearranges the sections, and each is then numbered by its new place.
+test "a renumbered title is one edit, however its label is written" (outline: Outline) {
+  order = List.filled_by(outline.size, i => i).sorted_by(i => outline[i].1)
+  old_text = List.filled_by(outline.size, i => section(outline[i].0, i, i)).join("")
+  new_text = List.filled_by(order.size, at => section(outline[order[at]].0, at, order[at])).join("")
+  found = summary(old_text, new_text)
+  for place, i in order {
+    if place == i { continue }
+    style = outline[i].0
+    kind = if style is :letter | :roman { "edited" } else { "edited, number changed" }
+    edit_line = "{kind}: {style.label(i)} {title(i)} > {style.label(place)} {title(i)}"
+    mentions = found.filter(line => line.contains(title(i)))
+    expect mentions.map(line => copy line.trim_prefix("moved and ")) == [edit_line]
+  }
+}
+
+// No two titles have a word in common.
+fn title(id: Int) -> Text {
+  ["Ta", "tb", "tc", "td"].map(word => word + "x".repeat(id)).join(" ")
+}
+
+fn section(style: Style, place: Int, id: Int) -> Text {
+  "{style.label(place)} {title(id)}\n\nBody{"x".repeat(id)}.\n\n"
+}

@@ -74,3 +74,36 @@ test "a number that was wrapped onto a new line isn't an item" {
 
   expect cut(text) == text
 }
+
+table Word     | text: Str | is_label: Bool {
+  digit        | "7"       | true
+  dotted       | "A.2"     | true
+  bold         | "**2"     | true
+  code         | "R1b"     | true
+  wide_digit   | "２"      | true
+  capital      | "B"       | true
+  cyrillic     | "Б"       | true
+  roman        | "XIV"     | true
+  quoted_roman | "“II"     | true
+  small        | "b"       | false
+  small_roman  | "iv"      | false
+  capitals     | "AB"      | false
+  large_roman  | "XL"      | false
+  bold_roman   | "**II"    | false
+  plain        | "Safety"  | false
+  nothing      | ""        | false
+}
+
+test "only a label's period, in the first two words, doesn't end a sentence" {
+  (word, place, gap) = (each(Word.all), each(0..4), each(" ", "\r\n"))
+  stop = each(".", ".)", "!", "?")
+  head = "It pumps.\n\n{"Part{gap}".repeat(place)}{word.text}{stop}{gap}"
+  is_whole = word.is_label and place < 2 and stop.starts_with(".")
+  expect bounds("{head}Next").has(head.size) == not is_whole
+}
+
+test "a blank line, an item, a clause, a heading or a row still ends a label" {
+  label = each("Table 3.", "A.2.", "II.")
+  next = each("\nNext", "- next", "(a) next", "4.1 Next", "## Next", "| next |")
+  expect bounds("{label}\n{next}").size == 3
+}
