@@ -26,6 +26,8 @@
 - A period after "e.g.", "U.S." or one of the abbreviations in src/sentences.stet doesn't end a
   sentence. An unlisted abbreviation before a capital does, as in "Mod. X200", and so does a page
   break with blank lines. Each half is then reported by itself.
+- In the rule for labels, a word's brackets and quotes aren't part of it, so "2.)" is a label. Digits
+  and capitals of any script count.
 - A list item, a numbered clause, and a Markdown heading or table row each start a sentence, unless
   the line may be the rest of a wrapped one. A clause's number is part of its first sentence, so
   renumbering is a changed number.

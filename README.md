@@ -52,7 +52,21 @@ you can write your explanations into the report.
 | `inserted`, `removed` | Sentences with no counterpart. |
 | `respaced` | Only spaces and line breaks changed. These come last. |
 
-NOTES.md says what counts as a sentence, a number and an edit.
+## Labels
+
+A period doesn't end a sentence if it closes the sentence's first or second word, and that word has a
+digit, or is one capital letter, or is made only of I, V and X. So "Table 3. Leakage currents",
+"A.2. Labels are printed." and "II. Safety" are each one sentence. A blank line still ends it, and so
+does a line that starts an item, a clause, a heading or a row. The rule has its limits:
+
+- Any other label is cut off from its title, which may then show as moved. That goes for a third
+  word, as in "Annex Table 3. Currents", and for "iv. Safety", "XL. Safety" and `**II. Safety**`.
+- Words count from the start of the sentence, and not of the line. So put a blank line before a
+  label, if the line above it has no stop or the label starts with `**`.
+- A real sentence that looks like a label, such as "Class II." or "See 4.2.", is joined to the next.
+- A letter or a Roman numeral isn't a number, so "II" to "I" is a plain edit.
+
+NOTES.md says what else counts as a sentence, a number and an edit.
 
 ## What's proved, checked and tested
 

@@ -176,7 +176,7 @@ test "a long run of boilerplate survives changes at both of its ends" {
 test "rearranged sections are only ever moves" (keys: List<(u8, u8)>) {
   sections = List.filled_by(
     keys.size,
-    i => (keys[i].0, "T{"x".repeat(i)}. {"None. ".repeat(keys[i].1 % 4)}"),
+    i => (keys[i].0, "Tx{"x".repeat(i)}. {"None. ".repeat(keys[i].1 % 4)}"),
   )
   old_text = sections.map(section => section.1).join("")
   new_text = sections.sorted_by(section => section.0).map(section => section.1).join("")

@@ -58,7 +58,10 @@ fn first_sentence_size(text: [u8]) -> Size {
     word = last_word(text[..gap_start])
     is_marker = word.size == gap_start - line_start and markers.read(text[line_start..]) is not none
     has_stopped = not is_marker and is_final_word(word)
-    if has_stopped and starts_with_capital(text[at..]) { return at }
+    if has_stopped and starts_with_capital(text[at..]) and not is_label(text[..gap_start], word) {
+      return at
+    }
+
     if newlines == 0 { continue }
 
     if item is some(:row) { return at }
@@ -122,6 +125,26 @@ fn is_final_word(word: [u8]) -> Bool {
   stop = word.find_last_where(byte => stops.has(byte)) else return false
   if skip_closers(word, stop + 1) < word.size { return false }
   word[stop] != '.' or not is_abbreviation(word[skip_openers(word)..stop])
+}
+
+// Returns whether the sentence so far, whose last word is `word`, is only a label such as "A.2.",
+// "Table 3." or "II.".
+fn is_label(sentence: [u8], word: [u8]) -> Bool {
+  (head, some(tail)) = word.cut_last('.') else return false
+  name = head[skip_openers(head)..]
+  is_numbering(name) and skip_closers(tail, 0) == tail.size and sentence.words().get(2) is none
+}
+
+// Returns whether a word has a digit, or is one capital letter, or is made of I, V and X.
+fn is_numbering(word: [u8]) -> Bool {
+  if has_digit(word) { return true }
+  (first, size) = word.decode_char(0) else return false
+  (size == word.size and unicode.is_upper(first)) or word.all(byte => byte is 'I' | 'V' | 'X')
+}
+
+fn has_digit(word: [u8]) -> Bool {
+  if word.is_ascii() { return word.any(byte => byte.is_digit()) }
+  word.utf8_lossy().chars.any(char => unicode.category(char) is :decimal_number)
 }
 
 // The word comes without its last period.

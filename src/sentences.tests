@@ -98,7 +98,8 @@ test "only a label's period, in the first two words, doesn't end a sentence" {
   (word, place, gap) = (each(Word.all), each(0..4), each(" ", "\r\n"))
   stop = each(".", ".)", "!", "?")
   head = "It pumps.\n\n{"Part{gap}".repeat(place)}{word.text}{stop}{gap}"
-  is_whole = word.is_label and place < 2 and stop.starts_with(".")
+  is_item = word == :digit and gap == "\r\n" and stop == "."  // A line that starts with "7."
+  is_whole = is_item or (word.is_label and place < 2 and stop.starts_with("."))
   expect bounds("{head}Next").has(head.size) == not is_whole
 }
 
