@@ -218,3 +218,25 @@ test "a number later in a sentence still ends it" with scenarios {
       """,
   )
 }
+
+test "a row that's moved and edited is one change" with scenarios {
+  expect_report(
+    "| ID | Hazard | Severity |\n|---|---|---|\n"
+      + "| R1 | Air enters the line. The patient is harmed. | 4 |\n"
+      + "| R2 | Battery runs flat. Therapy stops. | 2 |\n"
+      + "| R3 | Door opens in use. Fluid runs freely. | 3 |\n",
+    "| ID | Hazard | Severity |\n|---|---|---|\n"
+      + "| R2 | Battery runs flat. Therapy stops. | 2 |\n"
+      + "| R3 | Door opens in use. Fluid runs freely. | 3 |\n"
+      + "| R1 | Air enters the line. The patient is harmed. | 2 |\n",
+    """
+      # 1 moved and edited, number changed
+
+      1. moved and edited, number changed: old line 3 (byte 41) new line 5 (byte 139)
+        # numbers: "4" -> "2"
+        - "| R1 | Air enters the line. The patient is harmed. | 4 |\\n"
+        + "| R1 | Air enters the line. The patient is harmed. | 2 |\\n"
+
+      """,
+  )
+}
