@@ -108,3 +108,34 @@ test "a blank line, an item, a clause, a heading or a row still ends a label" {
   next = each("\nNext", "- next", "(a) next", "4.1 Next", "## Next", "| next |")
   expect bounds("{label}\n{next}").size == 3
 }
+
+table Cell | text: Str {
+  plain    | "Air enters"
+  period   | "It stops."
+  question | "Is it safe?"
+  quoted   | "“Stop!”"
+  numbered | "See step 4."
+  item     | "- a:"
+  border   | "|"
+}
+
+table Opening | text: Str {
+  row         | "|"
+  indented    | "  |"
+  heading     | "#"
+  subheading  | "###"
+}
+
+test "a row or a heading is never cut within its line" (opening: Opening, cells: List<Cell>) {
+  above = each("", "\u{feff}", "It pumps.\n", "Scope\n\n", "| a |\r\n", "- a\n", "No stop\n")
+  line = "{opening.text} {cells.map(cell => cell.text).join(" ")}"
+  (start, end) = (above.size + line.size - line.trim_start().size, above.size + line.size)
+  expect not bounds("{above}{line}\nNext.").any(at => start < at <= end)
+}
+
+test "the lines around a row or a heading are still cut" {
+  expect cut("It pumps. Good.\n| Air. Harm. |\nIt stops. Good.")
+    == "It pumps. /Good.\n/| Air. Harm. |\n/It stops. /Good."
+  expect cut("It fits catalog\n# 5012 and\nothers. Good.")
+    == "It fits catalog\n# 5012 and\nothers. /Good."
+}
