@@ -31,6 +31,9 @@
 - A list item, a numbered clause, and a Markdown heading or table row each start a sentence, unless
   the line may be the rest of a wrapped one. A clause's number is part of its first sentence, so
   renumbering is a changed number.
+- A line that starts with `|`, or with `#`s and a space, is never cut within itself, even where it's
+  taken for the rest of a wrapped sentence. A row with no leading `|`, or an underlined heading, is
+  ordinary text.
 - Sentences are the same if only their ASCII spacing differs. Case and punctuation count.
 - Boilerplate is any sentence that occurs more than once in either revision. It's matched only from a
   nearby match, or from the start or end of the text. Otherwise it's removed and inserted.

@@ -52,7 +52,7 @@ you can write your explanations into the report.
 | `inserted`, `removed` | Sentences with no counterpart. |
 | `respaced` | Only spaces and line breaks changed. These come last. |
 
-## Labels
+## Labels, headings and rows
 
 A period doesn't end a sentence if it closes the sentence's first or second word, and that word has a
 digit, or is one capital letter, or is made only of I, V and X. So "Table 3. Leakage currents",
@@ -65,6 +65,8 @@ does a line that starts an item, a clause, a heading or a row. The rule has its 
   label, if the line above it has no stop or the label starts with `**`.
 - A real sentence that looks like a label, such as "Class II." or "See 4.2.", is joined to the next.
 - A letter or a Roman numeral isn't a number, so "II" to "I" is a plain edit.
+
+A Markdown heading or table row is never cut within its line, whatever stops it holds.
 
 NOTES.md says what else counts as a sentence, a number and an edit.
 

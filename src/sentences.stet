@@ -43,6 +43,7 @@ pub fn bounds(text: [u8]) -> List<Size> {
 // those.
 fn first_sentence_size(text: [u8]) -> Size {
   var at = 0, line_start = 0, item = markers.read(text)
+  var line_marker = item
   loop {
     mark = at + text[at..].find_in_or_end(stops_or_newline)
     if mark == text.size { return text.size }
@@ -53,10 +54,11 @@ fn first_sentence_size(text: [u8]) -> Size {
 
     newlines = text[gap_start..at].count(byte => byte == '\n')
     if newlines >= 2 { return at }
+    if newlines == 0 and line_marker is some(:row) { continue }
 
     // The period of a line's "4.2." belongs to the marker.
     word = last_word(text[..gap_start])
-    is_marker = word.size == gap_start - line_start and markers.read(text[line_start..]) is not none
+    is_marker = word.size == gap_start - line_start and line_marker is not none
     has_stopped = not is_marker and is_final_word(word)
     if has_stopped and starts_with_capital(text[at..]) and not is_label(text[..gap_start], word) {
       return at
@@ -65,8 +67,8 @@ fn first_sentence_size(text: [u8]) -> Size {
     if newlines == 0 { continue }
 
     if item is some(:row) { return at }
-    line_start = at
-    next = markers.read(text[at..]) else continue
+    (line_start, line_marker) = (at, markers.read(text[at..]))
+    next = line_marker else continue
     has_paused = has_stopped or word.ends_with(":") or word.ends_with(";")
     if starts_item(next, text[at..], item, has_paused) { return at }
     if next is not :row { item = next }
