@@ -1,4 +1,4 @@
-import ./samples { Sample, text_of, words_of }
+import ./samples { Gap, Sample, text_of, words_of }
 
 // Describes each change by its kind and its text, without the spacing.
 fn summary(old_text: Str, new_text: Str) -> List<Text> {
@@ -225,4 +225,61 @@ fn title(id: Int) -> Text {
 
 fn section(style: Style, place: Int, id: Int) -> Text {
   "{style.label(place)} {title(id)}\n\nBody{"x".repeat(id)}.\n\n"
+}
+
+// Words that start or end a sentence or don't, depending on the space around them.
+type Token = small | capital | stop | colon | clause | bullet | heading | row
+
+// The id keeps each word unique, so that no piece of a text can pass for another.
+fn Token.text(self, id: Int) -> Text {
+  match self {
+    :small => "w{id}"
+    :capital => "W{id}"
+    :stop => "w{"x".repeat(id)}."
+    :colon => "w{id}:"
+    :clause => "4.{id}."
+    :bullet => "- w{id}"
+    :heading => "# w{id}"
+    :row => "|w{id}"
+  }
+}
+
+// Each word has the gap that follows it in the old text, and the one in the new.
+type Rewrapping = List<(Token, Gap, Gap)>
+
+fn both_wrappings(words: Rewrapping) -> (Text, Text) {
+  var old_text = "", new_text = ""
+  for id, (token, old_gap, new_gap) in words {
+    old_text.add(token.text(id) + old_gap.text)
+    new_text.add(token.text(id) + new_gap.text)
+  }
+
+  (old_text, new_text)
+}
+
+test "however a text is rewrapped, it's only respaced" (words: Rewrapping) {
+  (old_text, new_text) = both_wrappings(words)
+  found = summary(old_text, new_text)
+  expect found.all(line => line.starts_with("respaced: ") and not line.contains(" > "))
+  expect found.is_empty() == (old_text == new_text)
+}
+
+test "however a passage is rewrapped inside, it moves as one" (words: Rewrapping) {
+  (old_text, new_text) = both_wrappings(words)
+  rest = "Aa. {"None. ".repeat(words.size + 2)}\n\n"
+  found = summary("Top.\n\n{old_text}\n\nEnd.\n\n{rest}", "{rest}Top.\n\n{new_text}\n\nEnd.\n\n")
+  expect found == ["moved: {"Top. {old_text} End.".words().list().join(" ")}"]
+}
+
+test "rewrapping never hides a changed number" (words: Rewrapping, place: Size) {
+  (old_text, new_text) = both_wrappings(words)
+  number = "{place % max(words.size, 1)}"
+  if not new_text.contains(number) { return }
+  found = summary(old_text, new_text.replace(number, "{number}½"))
+  expect found.any(line => line.contains("½"))
+  for line in found {
+    if line.starts_with("moved: ") or line.starts_with("respaced: ") {
+      expect not line.contains("½") and not line.contains(" > ")
+    }
+  }
 }
