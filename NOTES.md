@@ -15,7 +15,10 @@
 3. A sentence with a changed number is never reported as merely moved.
 4. A passage that was only moved is reported as moved, and what stayed put isn't reported.
 5. A damaged report, or the wrong old text, never gives a wrong new text.
-6. A file twice as long takes about twice as long, however it was rearranged.
+6. A heading, caption, clause or row that's kept whole is never reported as merely moved, even in
+   part, when its number changed.
+7. Whatever is called moved or respaced has the same words and numbers in both revisions.
+8. A file twice as long takes about twice as long, however it was rearranged.
 
 ## Other rules that a user would notice
 - Any bytes can be compared, but sentences are found in UTF-8 or ASCII text. PDF and Word files have
@@ -25,7 +28,7 @@
   is compared by paragraphs.
 - A period after "e.g.", "U.S." or one of the abbreviations in src/sentences.stet doesn't end a
   sentence. An unlisted abbreviation before a capital does, as in "Mod. X200", and so does a page
-  break with blank lines. Each half is then reported by itself.
+  break with blank lines. Each half is then reported by itself, unless it was only rewrapped.
 - In the rule for labels, a word's brackets and quotes aren't part of it, so "2.)" is a label. Digits
   and capitals of any script count.
 - A list item, a numbered clause, and a Markdown heading or table row each start a sentence, unless
@@ -37,6 +40,8 @@
 - Sentences are the same if only their ASCII spacing differs. Case and punctuation count.
 - Boilerplate is any sentence that occurs more than once in either revision. It's matched only from a
   nearby match, or from the start or end of the text. Otherwise it's removed and inserted.
+- Sentences are counted before rewrapped stretches are joined, so joining never makes an anchor. A
+  stretch's two neighbors have to be in the same order in both revisions.
 - When passages pass each other, the one with fewer sentences is the one that moved. An edited
   sentence counts for half.
 - Two sentences are a likely edit if they share 50% of their words, within 16 sentences of a match.

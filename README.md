@@ -68,6 +68,20 @@ does a line that starts an item, a clause, a heading or a row. The rule has its 
 
 A Markdown heading or table row is never cut within its line, whatever stops it holds.
 
+## Rewrapped text
+
+A line break or a page break can change where sentences are cut. So if the unmatched sentences between
+the same two matched neighbors have the same words in the same order, they count as one sentence. The
+start and the end of the text count as neighbors. Such a stretch is `respaced` where it stayed, and
+part of the move inside a passage that moved.
+
+In these cases the pieces are compared one by one, and may show as edited, removed or inserted:
+
+- Any word between the two neighbors differs. An edited, inserted or removed sentence right next to
+  the rewrapped one is enough, and so is a page number or a hyphen that came with the break.
+- The neighbors differ, as when the stretch moved alone, or is at either end of a moved passage.
+- One of the pieces was matched with a sentence elsewhere that has the same words.
+
 NOTES.md says what else counts as a sentence, a number and an edit.
 
 ## What's proved, checked and tested

@@ -1,9 +1,11 @@
 // Counts the sentences of both revisions in one table, and finds the anchors.
 import ./revision { Revision }
+import ./stretch { Stretch, keep_firsts }
 import ./tally { Slot, Tally }
 import ./wording
 
 // Two sentences have the same id exactly when they have the same wording. An id is a slot's index.
+// The exception is a stretch that `join` has made a sentence, which has no slot.
 pub type Census { tally: Tally, pub readonly old_ids: List<Size>, pub readonly new_ids: List<Size> }
 
 pub fn Census.new(before: Revision, after: Revision) -> Census {
@@ -50,4 +52,17 @@ pub fn Census.is_repeated(self, id: Size) -> Bool {
 pub fn Census.anchor(self, new_at: Int) -> u32? {
   slot = @tally.slots[@new_ids[new_at]]
   if slot.is_unique_to_both() { slot.old_at } else { none }
+}
+
+// Makes olds[i] and news[i] one sentence each, with an id that only they have. Nothing is counted
+// again, since that could turn boilerplate into an anchor. So find the anchors before this.
+pub fn Census.join(edit self, olds: [Stretch], news: [Stretch]) {
+  for i in 0..olds.size {
+    id = @tally.slots.size + i
+    @old_ids[olds[i].start] = id
+    @new_ids[news[i].start] = id
+  }
+
+  keep_firsts(edit @old_ids, olds)
+  keep_firsts(edit @new_ids, news)
 }

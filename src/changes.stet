@@ -6,6 +6,7 @@ import ./matching { Matching }
 import ./numbers
 import ./passages { Passage }
 import ./revision { Revision }
+import ./rewraps
 
 pub table Kind          | label: Str {
   moved_with_new_number | "moved and edited, number changed"
@@ -28,10 +29,12 @@ pub data Change {
   new_numbers: List<numbers.Difference> = [],
 }
 
-// Returns the changes in reading order, except that mere changes of spacing come last.
-pub fn list(before: Revision, after: Revision) -> List<Change> {
-  census = Census(before, after)
+// Returns the changes in reading order, except that mere changes of spacing come last. Each
+// rewrapped stretch becomes one sentence of its revision, and the changes count it as one.
+pub fn list(edit before: Revision, edit after: Revision) -> List<Change> {
+  var census = Census(before, after)
   var matching = Matching(census)
+  rewraps.join(edit matching, edit census, edit before, edit after)
   edits.pair_up(edit matching, census, before, after)
 
   var found = passages.find(matching, census)

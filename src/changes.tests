@@ -2,8 +2,9 @@ import ./samples { Gap, Sample, text_of, words_of }
 
 // Describes each change by its kind and its text, without the spacing.
 fn summary(old_text: Str, new_text: Str) -> List<Text> {
-  (before, after) = (Revision(old_text), Revision(new_text))
-  list(before, after).map(change => {
+  var before = Revision(old_text), after = Revision(new_text)
+  found = list(edit before, edit after)
+  found.map(change => {
     texts = [quote(before, change.old_at, change.count), quote(after, change.new_at, change.count)]
     var shown = texts.filter(text => not text.is_empty())
     shown.dedup()
@@ -52,7 +53,8 @@ test "what's reported as merely moved or respaced has the same words and numbers
   second: Sample,
 ) {
   (old_text, new_text) = (text_of(first), text_of(second))
-  for change in list(Revision(old_text), Revision(new_text)) {
+  var before = Revision(old_text), after = Revision(new_text)
+  for change in list(edit before, edit after) {
     if change.kind is not :moved | :respaced { continue }
     for i in 0..change.count {
       (old_at, new_at) = (try change.old_at, try change.new_at)
@@ -155,7 +157,8 @@ test "whatever the doses become, nothing is merely moved" (doses: List<(Dose, Do
     new_text.add("Pump {name}. Use {now} mg. ")
   }
 
-  found = list(Revision(old_text), Revision(new_text))
+  var before = Revision(old_text), after = Revision(new_text)
+  found = list(edit before, edit after)
   expect not found.any(change => change.kind == :moved)
   for pump, (was, now) in doses {
     if was == now { continue }
@@ -282,4 +285,34 @@ test "rewrapping never hides a changed number" (words: Rewrapping, place: Size) 
       expect not line.contains("½") and not line.contains(" > ")
     }
   }
+}
+
+test "a rewrapped stretch counts as one sentence when passages pass each other" {
+  expect summary(
+    "Aa. B\n\nc\n\nd\n\ne. Ff. Ww. Xx. Yy. Zz. ",
+    "Ww. Xx. Yy. Zz. Aa. B c\n\nd e. Ff. ",
+  ) == ["moved: Aa. B c d e. Ff."]
+}
+
+test "rewrapped stretches are found in passages that changed places" {
+  expect summary(
+    "Aa. B\n\nc. Dd. Ww. X y. Yy. Zz. Use 5 mg. ",
+    "Ww. X\n\ny. Yy. Zz. Use 6 mg. Aa. B c. Dd. ",
+  ) == ["edited, number changed: Use 5 mg. > Use 6 mg.", "moved: Aa. B c. Dd.", "respaced: X y."]
+}
+
+test "stretches that differ in a word or in a neighbor are compared sentence by sentence" {
+  expect summary("Aa. It is red\n\nnow. Zz. ", "Aa. It is red today. Zz. ")
+    == ["edited: It is red > It is red today.", "removed: now."]
+  expect summary("Aa. It is red\n\nnow. Zz. ", "Aa. It is red now. New. Zz. ")
+    == ["edited: It is red > It is red now.", "removed: now.", "inserted: New."]
+  expect summary("Aa. It is red\n\nnow. Yy. Zz. ", "Aa. It is red now. Zz. Yy. ")
+    == ["edited: It is red > It is red now.", "removed: now.", "moved: Zz."]
+  expect summary("Aa. It is 1\n\n000 mg. Zz. ", "Aa. It is 1000 mg. Zz. ")
+    == ["edited, number changed: It is 1 > It is 1000 mg.", "removed: 000 mg."]
+}
+
+test "joining a stretch doesn't make an anchor of boilerplate" {
+  expect summary("Aa. It is\n\nNone. Bb. None. Cc. Dd. ", "Aa. It is None. Bb. Cc. Dd. None. Zz. ")
+    == ["removed: None.", "inserted: None. Zz.", "respaced: It is None."]
 }

@@ -10,10 +10,11 @@ pub data TooManySentences {}
 pub fn compare(old_text: [u8], new_text: [u8]) -> List<u8> {
   claim if succeeds { rebuilds(old_text, result, new_text) }
 
-  (before, after) = revision.both(old_text, new_text)
+  var (before, after) = revision.both(old_text, new_text)
   if max(before.count(), after.count()) > u32.max_value() { fail TooManySentences {} }
 
-  written = report.write(before, after, changes.list(before, after))
+  found = changes.list(edit before, edit after)
+  written = report.write(before, after, found)
   if not rebuilds(old_text, written, new_text) { panic("the report doesn't give the new text") }
   written
 }

@@ -1,5 +1,6 @@
 // Which sentence of the old revision became which sentence of the new one.
 import ./census { Census }
+import ./stretch { Stretch, keep_firsts }
 
 pub type Matching { pub readonly new_of: List<u32?>, pub readonly old_of: List<u32?> }
 
@@ -55,5 +56,36 @@ pub fn Matching.spread(edit self, grow: fn(edit Matching, Frontier)) {
     is_last = new_at + 1 == @old_of.size
     old_at = (if is_last { @new_of.size } else { Int(@old_of[new_at + 1] else continue) }) - 1
     if @are_free(old_at, new_at) { grow(edit self, Frontier { old_at, new_at, step: -1 }) }
+  }
+}
+
+// Passes on each old stretch and new stretch that are free, and that follow the same pair and
+// precede the same pair. The texts' two ends count as pairs.
+pub fn Matching.for_each_gap(self, handle: fn(Stretch, Stretch)) {
+  var old_start = 0, new_start = 0
+  for new_end in 0..=@old_of.size {
+    is_last = new_end == @old_of.size
+    old_end = if is_last { @new_of.size } else { Int(@old_of[new_end] else continue) }
+    has_both = old_start < old_end and new_start < new_end
+    if has_both and @new_of[old_start..old_end].all(partner => partner is none) {
+      handle(Stretch { start: old_start, end: old_end }, Stretch { start: new_start, end: new_end })
+    }
+
+    (old_start, new_start) = (old_end + 1, new_end + 1)
+  }
+}
+
+// Makes olds[i] and news[i] one sentence each, and pairs them.
+pub fn Matching.join(edit self, olds: [Stretch], news: [Stretch]) {
+  for i in 0..olds.size { @pair(olds[i].start, news[i].start) }
+  renumber(edit @new_of, edit @old_of, olds)
+  renumber(edit @old_of, edit @new_of, news)
+}
+
+// Joins the stretches of one side, and points the other side at the positions that this gives.
+fn renumber(edit side: List<u32?>, edit other: [u32?], stretches: [Stretch]) {
+  keep_firsts(edit side, stretches)
+  for at, partner in side {
+    if partner is some(index) { other[index] = u32(at) }
   }
 }

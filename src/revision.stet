@@ -1,6 +1,7 @@
 // One revision of the submission, cut into sentences.
 import parallel
 import ./sentences
+import ./stretch { Stretch, keep_firsts }
 import ./wording
 
 // Sentence i is text[bounds[i]..bounds[i + 1]], and hashes[i] is the hash of its wording.
@@ -31,3 +32,18 @@ fn with_hashes(text: [u8], take bounds: List<Size>) -> Revision {
 
 pub fn Revision.count(self) -> Size { @hashes.size }
 pub fn Revision.sentence(self, at: Int) -> [u8] { @text[@bounds[at]..@bounds[at + 1]] }
+
+pub fn Revision.text_of(self, stretch: Stretch) -> [u8] {
+  @text[@bounds[stretch.start]..@bounds[stretch.end]]
+}
+
+// Makes each stretch one sentence.
+pub fn Revision.join(edit self, stretches: [Stretch]) {
+  var scratch = List<u8>()
+  for stretch in stretches {
+    @hashes[stretch.start] = wording.hash(@text_of(stretch), edit scratch)
+  }
+
+  keep_firsts(edit @hashes, stretches)
+  keep_firsts(edit @bounds, stretches)
+}
