@@ -316,3 +316,14 @@ test "joining a stretch doesn't make an anchor of boilerplate" {
   expect summary("Aa. It is\n\nNone. Bb. None. Cc. Dd. ", "Aa. It is None. Bb. Cc. Dd. None. Zz. ")
     == ["removed: None.", "inserted: None. Zz.", "respaced: It is None."]
 }
+
+test "a page break doesn't let traded numbers pass for a move" {
+  expect summary(
+    "Aa. Use 5 mg. It is\n\nred. Wait 1 h. Bb. Use 9 mg. It is\n\nred. Wait 2 h. ",
+    "Aa. Use 9 mg. It is red. Wait 2 h. Bb. Use 5 mg. It is\n\nred. Wait 1 h. ",
+  )
+    == [
+      "moved, in place of another number: Use 9 mg. It is red. Wait 2 h.",
+      "moved, in place of another number: Use 5 mg. It is red. Wait 1 h.",
+    ]
+}
