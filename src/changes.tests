@@ -327,3 +327,18 @@ test "a page break doesn't let traded numbers pass for a move" {
       "moved, in place of another number: Use 5 mg. It is red. Wait 1 h.",
     ]
 }
+
+test "wherever the pages break, a changed dose is never merely moved" {
+  texts = [(5, 9), each((9, 5), (9, 7), (7, 5))].map(((a, b)) => dosing("Aa", a) + dosing("Bb", b))
+  found = summary(texts[0], texts[1])
+  expect not found.any(
+    line => line.starts_with("moved: ") and line.bytes.any(byte => byte.is_digit())
+  )
+  expect found.count(line => line.contains("number") and line.contains("Use")) == 2
+}
+
+// A section with a page break at each place that it could be, or none.
+fn dosing(name: Str, dose: Int) -> Text {
+  middle = each("It is red.", "It\n\nis red.", "It is\n\nred.", "It\n\nis\n\nred.")
+  "{name}. Use {dose} mg. {middle} Wait {dose} h. "
+}
