@@ -7,6 +7,7 @@ import ./numbers
 import ./passages { Passage }
 import ./revision { Revision }
 import ./rewraps
+import ./stretch { Stretch }
 
 pub table Kind          | label: Str {
   moved_with_new_number | "moved and edited, number changed"
@@ -67,18 +68,43 @@ fn describe(passage: Passage, before: Revision, after: Revision) -> Change? {
   Passage { old_at, new_at, count, is_moved, is_edited, .. } = passage
   if not is_moved and not is_edited { return none }
 
-  var new_numbers = List<numbers.Difference>()
-  replaced = if is_edited { old_at } else { passage.displaced }
-  if replaced is some(start) {
-    for i in 0..count {
-      new_numbers.push(
-        numbers.difference(before.sentence(start + i), after.sentence(new_at + i)) else continue
-      )
-    }
+  replaced = if is_edited {
+    Stretch { start: old_at, end: passage.old_end() }
+  } else {
+    passage.displaced
+  }
+
+  new_numbers = if replaced is some(was) {
+    changed_numbers(was, Stretch { start: new_at, end: passage.new_end() }, before, after)
+  } else {
+    []
   }
 
   kind = kind_of(is_edited, is_moved, not new_numbers.is_empty())
   Change { kind, old_at, new_at, count, new_numbers }
+}
+
+// Compares the numbers sentence by sentence, or all at once if the two were cut differently.
+fn changed_numbers(
+  was: Stretch,
+  now: Stretch,
+  before: Revision,
+  after: Revision,
+) -> List<numbers.Difference> {
+  var found = List<numbers.Difference>()
+  if was.count() != now.count() {
+    if numbers.difference(before.text_of(was), after.text_of(now)) is some(all) { found.push(all) }
+    return found
+  }
+
+  for i in 0..now.count() {
+    found.push(
+      numbers.difference(before.sentence(was.start + i), after.sentence(now.start + i))
+        else continue
+    )
+  }
+
+  found
 }
 
 table kind_of(is_edited: Bool, is_moved: Bool, has_new_number: Bool) -> Kind {

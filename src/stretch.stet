@@ -2,6 +2,8 @@
 
 pub data Stretch { start: Size, end: Size } where start < end
 
+pub fn Stretch.count(self) -> Int { @end - @start }
+
 // Of a list with an item for each sentence, drops all but the first item of each stretch.
 pub fn keep_firsts<T: Copy + Owned>(edit items: List<T>, stretches: [Stretch]) {
   var is_dropped = List.filled(items.size, false), size = 0
