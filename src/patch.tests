@@ -47,3 +47,23 @@ test "a report survives comments and Windows line endings" {
   written = sample_report() + "  # Agreed with the notified body.\n"
   expect apply(old_sample, written.replace("\n", "\r\n")) == new_sample.bytes
 }
+
+test "a report that cuts sentences elsewhere than compare does now still applies" {
+  written = """
+    clausediff report 1
+    old: 48 bytes, xxh64 88fc4a5f457f5b40
+    new: 48 bytes, xxh64 bc534c09a817355d
+    # 1 moved, in place of another number
+    # 1 moved
+
+    1. moved: old line 5 (byte 40) new line 1 (byte 6)
+      = "Safety\\n\\n"
+
+    2. moved, in place of another number: old line 5 (byte 34) new line 3 (byte 14)
+      # numbers: "1" -> "2"
+      = "## 2. "
+
+    """
+  expect apply("## 1. Scope\n\nIt pumps. It beeps.\n\n## 2. Safety\n\n", written)
+    == "## 1. Safety\n\n## 2. Scope\n\nIt pumps. It beeps.\n\n".bytes
+}

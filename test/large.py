@@ -109,10 +109,24 @@ rows = [f"| Lot {number} | passed | {number % 97} N |\n" for number in range(SEN
 retested = [row.replace(" N", ".1 N") for row in rows]
 check("one long table", rows, retested, {"edited, number changed": SENTENCES})
 
+long_row = ["| Air enters. It stops. "] * SENTENCES
+check("one long row", long_row, long_row + ["| 5 |"], {"edited, number changed": 1})
+
+titles = [text.replace("\n", " ").rsplit(" is ", 1)[0] for text in unique]
+outlines = [[f"## {at + first}. {title}\n" for at, title in enumerate(titles)] for first in (1, 2)]
+check("every heading renumbered", *outlines, {"edited, number changed": SENTENCES})
+
+broken = [text.replace("\n", "\n\n") for text in unique]
+check("every sentence broken", unique, broken, {"respaced": 1})
+paged = [broken[at] if at % 10 == 5 else text for at, text in enumerate(unique)]
+check("page breaks", unique, paged, {"respaced": SENTENCES // 10})
+check("and halves swapped", unique, paged[SENTENCES // 2 :] + paged[: SENTENCES // 2],
+      {"moved": 1, "respaced": SENTENCES // 20})
+
 repeated = [BOILERPLATE] * SENTENCES
 check("all boilerplate", repeated, ["Start. "] + repeated + ["End. "], {"inserted": 2})
 
 endless = [text.lower() for text in unique]
 check("one long sentence", endless, endless + ["5"], {"edited, number changed": 1})
-for filler in ".", ". ", ".)", "(", "\n", "1.\n", "e.g. A", ". (":
+for filler in ".", ". ", ".)", "(", "\n", "1.\n", "e.g. A", ". (", "I. ":
     check(f"only {filler!r}", ["A", filler * 10 * SENTENCES], ["B", filler * 10 * SENTENCES])
