@@ -3,7 +3,7 @@
 // If pump A's "The limit is 5 mg." becomes "The limit is 10 mg.", and pump B's goes the other way,
 // then both sentences are anchors, and seem just to have changed places. What gives this away is
 // that each now stands where the same words stood with another number.
-import ./numbers
+import ./numbers { as_number }
 import ./passages { Passage }
 import ./revision { Revision }
 import ./stretch { Stretch }
@@ -54,8 +54,8 @@ fn look_alike(
       (new_word, new_rest) = split_word(now, step)
       (was, now) = (old_rest, new_rest)
       if old_word != new_word {
-        if not numbers.are_look_alikes(old_word, new_word) { return none }
-        has_new_number = has_new_number or numbers.difference(old_word, new_word) is not none
+        (old_number, new_number) = (try as_number(old_word), try as_number(new_word))
+        has_new_number = has_new_number or old_number != new_number
       }
 
       // The passage may stop partway through an old sentence, whose numbers then don't count.

@@ -14,7 +14,7 @@ const openers = ascii_set("([\"'")
 const closers = ascii_set(".,;:!?)]\"'")
 
 // A number is a whole word, so it keeps any sign, unit or prefix that's joined to it.
-fn as_number(word: [u8]) -> [u8]? {
+pub fn as_number(word: [u8]) -> [u8]? {
   bare = word.trim_start_chars(openers).trim_end_chars(closers)
   if has_numeral(bare) or bare.split('-').any(is_number_word) { bare } else { none }
 }
@@ -55,15 +55,4 @@ pub fn difference(before: [u8], after: [u8]) -> Difference? {
     before: olds[head..olds.size - tail].join(" "),
     after: news[head..news.size - tail].join(" "),
   }
-}
-
-// Returns whether two sentences read the same once their numbers are left out.
-pub fn are_look_alikes(a: [u8], b: [u8]) -> Bool {
-  var others = b.words()
-  for word in a.words() {
-    other = others.next() else return false
-    if word != other and (as_number(word) is none or as_number(other) is none) { return false }
-  }
-
-  others.next() is none
 }

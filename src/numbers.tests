@@ -26,6 +26,3 @@ test "any change to a number counts" {
 expect shown("Use 5 mg.", "Take 5, at most.") == "same"
 expect shown("Use 5 and 5.", "Use 5.") == "5 > "
 expect shown("Use some.", "Use 5.") == " > 5"
-
-expect are_look_alikes("Use 5 mg for two days.", "Use 7.5\nmg for 3 days. ")
-expect not are_look_alikes("Use 5 mg.", each("Use 5 g.", "Use no mg.", "Use 5", "Use 5 mg. now"))

@@ -1,0 +1,18 @@
+// Reads both texts from their starts, or from their ends.
+fn are_look_alikes(was: Str, now: Str) -> Bool {
+  (before, after) = (Revision(was), Revision(now))
+  elsewhere = Passage { old_at: before.count() + 1, new_at: 0, count: after.count() }
+  (edge, step) = each((0, 1), (before.count(), -1))
+  look_alike(elsewhere, edge, step, before, after) is not none
+}
+
+test "look-alikes differ in their numbers, and otherwise only in spacing" {
+  expect are_look_alikes(
+    "Use 5 mg for two days.",
+    each("Use 7.5\nmg for 3 days. ", "Use 5\n\nmg for 3 days."),
+  )
+  expect not are_look_alikes(
+    "Use 5 mg.",
+    each("Use 6 g.", "Use no mg.", "Use 6", "Use 6 mg. now", "Use (5) mg."),
+  )
+}
