@@ -8,6 +8,9 @@
 - **What if two sentences trade numbers?** "The limit is 5 mg" and "The limit is 10 mg" then occur
   once in each revision, so the spec makes them anchors, and yet says that they aren't merely moved.
   They stay anchors, and their moves are reported with the numbers that they displaced.
+- **Does a short title go with its label or with its words?** When "1. Scope" and "2. Safety" swap
+  places and numbers, either pairing shares as much. The one in the same place is taken, so they show
+  as "1. Scope" edited to "1. Safety", with no changed number.
 
 ## Rules that must always hold
 1. Applying the report to the old text gives the new text, byte for byte.

@@ -64,6 +64,8 @@ does a line that starts an item, a clause, a heading or a row. The rule has its 
 - Words count from the start of the sentence, and not of the line. So put a blank line before a
   label, if the line above it has no stop or the label starts with `**`.
 - A real sentence that looks like a label, such as "Class II." or "See 4.2.", is joined to the next.
+- Titles are paired like any other sentences. If "1. Scope" and "2. Safety" swap places and numbers,
+  they're alike enough to show as "1. Scope" edited to "1. Safety".
 - A letter or a Roman numeral isn't a number, so "II" to "I" is a plain edit.
 
 A Markdown heading or table row is never cut within its line, whatever stops it holds.
@@ -93,7 +95,8 @@ NOTES.md says what else counts as a sentence, a number and an edit.
   not forgery, and doesn't cover the report's labels, line numbers or comments.
 - **Only tested:** that the anchors are exactly the sentences unique to both revisions, even when
   hashes collide. That a changed number is never reported as merely moved. That rearranged sections
-  are reported as moves. Where sentences end, which ones are paired as edits, and the speed.
+  are reported as moves, and rewrapped text as respaced. That what's moved or respaced has the same
+  words in both revisions. Where sentences end, which ones are paired as edits, and the speed.
 
 ## Speed
 
