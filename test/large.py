@@ -12,6 +12,8 @@ import subprocess
 import sys
 import time
 
+import technical_file
+
 PROGRAM = os.environ["PROGRAM"]
 SENTENCES = int(sys.argv[1]) if len(sys.argv) > 1 else 100_000
 SECTION = 50
@@ -94,6 +96,7 @@ kinds = ["moved", "edited", "inserted", "removed", "respaced"]
 kinds += ["edited, number changed", "moved and edited, number changed"]
 check("revised", filed, revise(filed), {kind: SENTENCES // (10 * SECTION) for kind in kinds})
 
+check("technical file", *([text] for text in technical_file.revisions(SENTENCES // 1000)))
 check("reversed", unique, unique[::-1], {"moved": SENTENCES - 1})
 check("shuffled", filed, rng.sample(filed, SENTENCES))
 
