@@ -1,0 +1,160 @@
+// Lists the changes between two revisions.
+import ./census { Census }
+import ./edits
+import ./look_alikes
+import ./matching { Matching }
+import ./numbers
+import ./passages { Passage }
+import ./revision { Revision }
+import ./rewraps
+import ./stretch { Stretch }
+
+pub table Kind          | label: Str {
+  moved_with_new_number | "moved and edited, number changed"
+  new_number            | "edited, number changed"
+  moved_onto_number     | "moved, in place of another number"
+  moved_and_edited      | "moved and edited"
+  edited                | "edited"
+  moved                 | "moved"
+  inserted              | "inserted"
+  removed               | "removed"
+  respaced              | "respaced"
+}
+
+// `count` sentences, and where they start in each revision that has them.
+pub data Change {
+  kind: Kind,
+  old_at: Size?,
+  new_at: Size?,
+  count: Size,
+  new_numbers: List<numbers.Difference> = [],
+}
+
+// Returns the changes in reading order, except that mere changes of spacing come last. Each
+// rewrapped stretch becomes one sentence of its revision, and the changes count it as one.
+pub fn list(edit before: Revision, edit after: Revision) -> List<Change> {
+  var census = Census(before, after)
+  var matching = Matching(census)
+  rewraps.join(edit matching, edit census, edit before, edit after)
+  edits.pair_up(edit matching, census, before, after)
+
+  var found = passages.find(matching, census)
+  look_alikes.mark(edit found, before, after)
+  passages.decide_moves(edit found)
+
+  var changes = List<Change>(), respacings = List<Change>(), new_done = 0
+  add_removals(edit changes, matching, 0, found)
+  for index, passage in found {
+    add_insertion(edit changes, new_done, passage.new_at)
+    new_done = passage.new_end()
+    if describe(passage, before, after) is some(change) {
+      changes.push(change)
+    } else {
+      add_respacings(edit respacings, before, after, passage)
+    }
+
+    if not passage.is_moved {
+      add_removals(edit changes, matching, passage.old_end(), found[index + 1..])
+    }
+  }
+
+  add_insertion(edit changes, new_done, after.count())
+  changes.append(respacings)
+  changes
+}
+
+// Returns none for a passage that kept its place and its wording.
+fn describe(passage: Passage, before: Revision, after: Revision) -> Change? {
+  Passage { old_at, new_at, count, is_moved, is_edited, .. } = passage
+  if not is_moved and not is_edited { return none }
+
+  replaced = if is_edited {
+    Stretch { start: old_at, end: passage.old_end() }
+  } else {
+    passage.displaced
+  }
+
+  new_numbers = if replaced is some(was) {
+    changed_numbers(was, Stretch { start: new_at, end: passage.new_end() }, before, after)
+  } else {
+    []
+  }
+
+  kind = kind_of(is_edited, is_moved, not new_numbers.is_empty())
+  Change { kind, old_at, new_at, count, new_numbers }
+}
+
+// Compares the numbers sentence by sentence, or all at once if the two were cut differently.
+fn changed_numbers(
+  was: Stretch,
+  now: Stretch,
+  before: Revision,
+  after: Revision,
+) -> List<numbers.Difference> {
+  var found = List<numbers.Difference>()
+  if was.count() != now.count() {
+    if numbers.difference(before.text_of(was), after.text_of(now)) is some(all) { found.push(all) }
+    return found
+  }
+
+  for i in 0..now.count() {
+    found.push(
+      numbers.difference(before.sentence(was.start + i), after.sentence(now.start + i))
+        else continue
+    )
+  }
+
+  found
+}
+
+table kind_of(is_edited: Bool, is_moved: Bool, has_new_number: Bool) -> Kind {
+  false | _     | false => :moved
+  false | _     | true  => :moved_onto_number
+  true  | false | false => :edited
+  true  | false | true  => :new_number
+  true  | true  | false => :moved_and_edited
+  true  | true  | true  => :moved_with_new_number
+}
+
+fn add_insertion(edit changes: List<Change>, start: Int, end: Int) {
+  if start == end { return }
+  changes.push(Change { kind: :inserted, old_at: none, new_at: start, count: end - start })
+}
+
+// Adds what was removed from `start` up to the first of the later passages that stayed in place.
+fn add_removals(edit changes: List<Change>, matching: Matching, start: Int, later: [Passage]) {
+  end = later.first_where(passage => not passage.is_moved)?.old_at else matching.new_of.size
+  for_each_run(
+    end - start,
+    i => matching.is_old_free(start + i),
+    (first, count) => {
+      changes.push(Change { kind: :removed, old_at: start + first, new_at: none, count })
+    },
+  )
+}
+
+fn add_respacings(edit changes: List<Change>, before: Revision, after: Revision, passage: Passage) {
+  Passage { old_at, new_at, .. } = passage
+  for_each_run(
+    passage.count,
+    i => before.sentence(old_at + i) != after.sentence(new_at + i),
+    (first, count) => {
+      changes.push(Change {
+        kind: :respaced,
+        old_at: old_at + first,
+        new_at: new_at + first,
+        count,
+      })
+    },
+  )
+}
+
+// Passes on the start and the length of each run of numbers below `size` that pass the test.
+fn for_each_run(size: Int, test: fn(Int) -> Bool, handle: fn(Int, Int)) {
+  var start = 0
+  for at in 0..=size {
+    if at < size and test(at) { continue }
+    if at > start { handle(start, at - start) }
+    start = at + 1
+  }
+}

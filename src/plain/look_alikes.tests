@@ -1,0 +1,79 @@
+// Catches a changed number that passes for a move.
+//
+// If pump A's "The limit is 5 mg." becomes "The limit is 10 mg.", and pump B's goes the other way,
+// then both sentences are anchors, and seem just to have changed places. What gives this away is
+// that each now stands where the same words stood with another number.
+import ./numbers { as_number }
+import ./passages { Passage }
+import ./revision { Revision }
+import ./stretch { Stretch }
+
+// Marks each passage that took the place of a look-alike. That place is the one next to either of
+// its new neighbors, in the old revision.
+pub fn mark(edit found: [Passage], before: Revision, after: Revision) {
+  var after_previous = 0, after_displaced = 0
+  for index in 0..found.size {
+    passage = found[index]
+    before_next = found.get(index + 1)?.old_at else before.count()
+    displaced = look_alike(passage, after_previous, 1, before, after)
+      else look_alike(passage, before_next, -1, before, after)
+      else look_alike(passage, after_displaced, 1, before, after)
+
+    found[index].displaced = displaced
+    found[index].is_in_doubt = displaced?.count() == before_next - after_previous
+    after_previous = passage.old_end()
+    after_displaced = displaced?.end else passage.old_end()
+  }
+}
+
+// Returns the old sentences that differ from the passage in their numbers, and only in them. They
+// start at `edge` if `step` is 1, and end there if it's -1. The two are read word by word, since a
+// page break may have cut them into different sentences.
+fn look_alike(
+  passage: Passage,
+  edge: Int,
+  step: Int,
+  before: Revision,
+  after: Revision,
+) -> Stretch? {
+  own_edge = if step > 0 { passage.old_at } else { passage.old_end() }
+  if passage.is_edited or edge == own_edge { return none }
+
+  var reached = edge, was: [u8] = [], has_new_number = false, is_look_alike = false
+  for i in 0..passage.count {
+    var now =
+      after.sentence(if step > 0 { passage.new_at + i } else { passage.new_end() - 1 - i }).trim()
+    while not now.is_empty() {
+      if was.is_empty() {
+        if not (0 <= reached + step <= before.count()) { return none }
+        was = before.sentence(min(reached, reached + step)).trim()
+        reached += step
+      }
+
+      (old_word, old_rest) = split_word(was, step)
+      (new_word, new_rest) = split_word(now, step)
+      (was, now) = (old_rest, new_rest)
+      if old_word != new_word {
+        (old_number, new_number) = (try as_number(old_word), try as_number(new_word))
+        has_new_number = has_new_number or old_number != new_number
+      }
+
+      // The passage may stop partway through an old sentence, whose numbers then don't count.
+      if was.is_empty() { is_look_alike = has_new_number }
+    }
+  }
+
+  if not is_look_alike { return none }
+  Stretch { start: min(edge, reached), end: max(edge, reached) }
+}
+
+// Returns the first word of a trimmed text, or the last if `step` is -1, and then the other words.
+fn split_word(text: [u8], step: Int) -> ([u8], [u8]) {
+  if step > 0 {
+    end = text.find_where(byte => byte.is_space()) else text.size
+    return (text[..end], text[end..].trim_start())
+  }
+
+  start = (text.find_last_where(byte => byte.is_space()) else -1) + 1
+  (text[start..], text[..start].trim_end())
+}

@@ -1,0 +1,69 @@
+// Writes the changes as a report for people to read, which also has all that's needed to apply
+// them.
+import ./changes { Change, Kind }
+import ./header { fingerprint, title }
+import ./numbers
+import ./quoting
+import ./revision { Revision }
+
+pub fn write(before: Revision, after: Revision, all_changes: [Change]) -> List<u8> {
+  var out = List<u8>()
+  out.extend("{title}\nold: {fingerprint(before.text)}\nnew: {fingerprint(after.text)}\n")
+  add_totals(edit out, all_changes)
+
+  for index, change in all_changes {
+    out.extend("\n{index + 1}. {change.kind.label}:")
+    if change.old_at is some(at) { add_place(edit out, "old", before.text, before.bounds[at]) }
+    if change.new_at is some(at) { add_place(edit out, "new", after.text, after.bounds[at]) }
+    out.push('\n')
+    for difference in change.new_numbers { add_numbers(edit out, difference) }
+    for i in 0..change.count {
+      add_rows(
+        edit out,
+        if change.old_at is some(at) { before.sentence(at + i) } else { [] },
+        if change.new_at is some(at) { after.sentence(at + i) } else { [] },
+      )
+    }
+  }
+
+  out
+}
+
+fn add_totals(edit out: List<u8>, all_changes: [Change]) {
+  if all_changes.is_empty() { out.extend("# no changes\n") }
+  for kind in Kind.all {
+    total = all_changes.count(change => change.kind == kind)
+    if total > 0 { out.extend("# {total} {kind.label}\n") }
+  }
+}
+
+fn add_place(edit out: List<u8>, side: Str, text: [u8], offset: Size) {
+  line = 1 + text[..offset].count(byte => byte == '\n')
+  out.extend(" {side} line {line} (byte {offset})")
+}
+
+fn add_numbers(edit out: List<u8>, difference: numbers.Difference) {
+  out.extend("  # numbers: ")
+  quoting.add_quoted(edit out, difference.before)
+  out.extend(" -> ")
+  quoting.add_quoted(edit out, difference.after)
+  out.push('\n')
+}
+
+// A sentence isn't written twice just because the space after it changed.
+fn add_rows(edit out: List<u8>, before: [u8], after: [u8]) {
+  if before == after { return add_row(edit out, '=', before) }
+
+  body = before.trim_end()
+  kept = if body == after.trim_end() { body.size } else { 0 }
+  add_row(edit out, '=', before[..kept])
+  add_row(edit out, '-', before[kept..])
+  add_row(edit out, '+', after[kept..])
+}
+
+fn add_row(edit out: List<u8>, mark: u8, text: [u8]) {
+  if text.is_empty() { return }
+  out.extend([' ', ' ', mark, ' '])
+  quoting.add_quoted(edit out, text)
+  out.push('\n')
+}
