@@ -14,7 +14,7 @@ fn summary(old_text: Str, new_text: Str) -> List<Text> {
 
 fn quote(revision: Revision, start: Size?, count: Size) -> Text {
   at = start else return ""
-  revision.text[revision.bounds[at]..revision.bounds[at + count]].utf8_lossy()
+  revision.text[revision.bounds.at(at)..revision.bounds.at(at + count)].utf8_lossy()
     .words()
     .list()
     .join(" ")

@@ -2,7 +2,7 @@
 import ./changes
 import ./patch
 import ./report
-import ./revision
+import ./revision { Revision }
 
 // The tables keep a sentence's position in 32 bits.
 pub data TooManySentences {}
@@ -10,7 +10,7 @@ pub data TooManySentences {}
 pub fn compare(old_text: [u8], new_text: [u8]) -> List<u8> {
   claim if succeeds { rebuilds(old_text, result, new_text) }
 
-  var (before, after) = revision.both(old_text, new_text)
+  var before = Revision(old_text), after = Revision(new_text)
   if max(before.count(), after.count()) > u32.max_value() { fail TooManySentences {} }
 
   found = changes.list(edit before, edit after)

@@ -2,7 +2,6 @@
 // them.
 import ./changes { Change, Kind }
 import ./header { fingerprint, title }
-import ./line_index { LineIndex }
 import ./numbers
 import ./quoting
 import ./revision { Revision }
@@ -12,11 +11,10 @@ pub fn write(before: Revision, after: Revision, all_changes: [Change]) -> List<u
   out.extend("{title}\nold: {fingerprint(before.text)}\nnew: {fingerprint(after.text)}\n")
   add_totals(edit out, all_changes)
 
-  (old_lines, new_lines) = (LineIndex(before.text), LineIndex(after.text))
   for index, change in all_changes {
     out.extend("\n{index + 1}. {change.kind.label}:")
-    if change.old_at is some(at) { add_place(edit out, "old", old_lines, before.bounds[at]) }
-    if change.new_at is some(at) { add_place(edit out, "new", new_lines, after.bounds[at]) }
+    if change.old_at is some(at) { add_place(edit out, "old", before, at) }
+    if change.new_at is some(at) { add_place(edit out, "new", after, at) }
     out.push('\n')
     for difference in change.new_numbers { add_numbers(edit out, difference) }
     for i in 0..change.count {
@@ -39,8 +37,8 @@ fn add_totals(edit out: List<u8>, all_changes: [Change]) {
   }
 }
 
-fn add_place(edit out: List<u8>, side: Str, lines: LineIndex, offset: Size) {
-  out.extend(" {side} line {lines.line_at(offset)} (byte {offset})")
+fn add_place(edit out: List<u8>, side: Str, revision: Revision, at: Size) {
+  out.extend(" {side} line {revision.lines.at(at)} (byte {revision.bounds.at(at)})")
 }
 
 fn add_numbers(edit out: List<u8>, difference: numbers.Difference) {

@@ -1,40 +1,46 @@
 // One revision of the submission, cut into sentences.
 import parallel
+import ./rising { Rising }
 import ./sentences
 import ./stretch { Stretch, keep_firsts }
 import ./wording
 
-// Sentence i is text[bounds[i]..bounds[i + 1]], and hashes[i] is the hash of its wording.
-pub data Revision { text: [u8], bounds: List<Size>, hashes: List<u64> }
+// Sentence i is the text from bounds[i] to bounds[i + 1], and starts on lines[i]. hashes[i] is the
+// hash of its wording.
+pub data Revision { text: [u8], bounds: Rising, lines: Rising, hashes: List<u64> }
 
-const sentences_per_job = 4096
+// A block of this size stays in a core's cache while it's worked on.
+const usual_block_size = 512 * 1024
 
-pub fn Revision.new(text: [u8]) -> Revision { with_hashes(text, sentences.bounds(text)) }
-
-// Cuts two texts at the same time.
-pub fn both(old_text: [u8], new_text: [u8]) -> (Revision, Revision) {
-  (old_bounds, new_bounds) =
-    parallel.both_complete(() => sentences.bounds(old_text), () => sentences.bounds(new_text))
-  (with_hashes(old_text, old_bounds), with_hashes(new_text, new_bounds))
-}
-
-fn with_hashes(text: [u8], take bounds: List<Size>) -> Revision {
-  var hashes = List.filled(bounds.size - 1, u64(0))
-  hashes.parallel_chunks(sentences_per_job, (first, edit chunk) => {
+pub fn Revision.new(text: [u8], block_size: sentences.BlockSize = usual_block_size) -> Revision {
+  parts = parallel.map(sentences.blocks(text, block_size), block => {
+    cut = sentences.cut(block)
     var scratch = List<u8>()
-    for i, edit hash in chunk {
-      hash = wording.hash(text[bounds[first + i]..bounds[first + i + 1]], edit scratch)
-    }
+    hashes = List.filled_by(cut.ends.size, i => {
+      wording.hash(
+        block.text[(if i == 0 { 0 } else { cut.ends[i - 1] })..cut.ends[i]],
+        edit scratch,
+      )
+    })
+
+    (cut, hashes)
   })
 
-  Revision { text, bounds, hashes }
+  var revision = Revision { text, bounds: Rising.from(0), lines: Rising.from(1), hashes: [] }
+  for (cut, hashes) in parts {
+    revision.bounds.extend(revision.bounds.last(), cut.ends)
+    revision.lines.extend(revision.lines.last(), cut.lines)
+    revision.hashes.extend(hashes)
+  }
+
+  revision
 }
 
 pub fn Revision.count(self) -> Size { @hashes.size }
-pub fn Revision.sentence(self, at: Int) -> [u8] { @text[@bounds[at]..@bounds[at + 1]] }
+pub fn Revision.sentence(self, at: Int) -> [u8] { @text[@bounds.at(at)..@bounds.at(at + 1)] }
 
 pub fn Revision.text_of(self, stretch: Stretch) -> [u8] {
-  @text[@bounds[stretch.start]..@bounds[stretch.end]]
+  @text[@bounds.at(stretch.start)..@bounds.at(stretch.end)]
 }
 
 // Makes each stretch one sentence.
@@ -45,5 +51,6 @@ pub fn Revision.join(edit self, stretches: [Stretch]) {
   }
 
   keep_firsts(edit @hashes, stretches)
-  keep_firsts(edit @bounds, stretches)
+  @bounds.keep_firsts(stretches)
+  @lines.keep_firsts(stretches)
 }

@@ -3,8 +3,10 @@
 //
 // A doubtful break isn't taken. If "at most approx. 5 mg" were cut in two, its first half could be
 // reported as moved while the number changed in the second.
+import masks
 import unicode
 import ./markers
+import ./marks { Marks }
 
 const spaces = ascii_set_where(byte => byte.is_space())
 const stops = ascii_set(".!?")
@@ -18,25 +20,103 @@ const abbreviations: List<u64> = """
   """.words()
   .map(word => word.bytes.load_le64_padded())
 
-// Returns the offset at which each sentence starts, and then the size of the text. Any space or
-// byte-order mark before the first sentence is a piece of its own.
-pub fn bounds(text: [u8]) -> List<Size> {
-  // The sentences cover the text, in order, and none is empty.
-  tested claim result.first() == 0 and result.last() == text.size
-  tested claim every i in 1..result.size { result[i - 1] < result[i] }
+// Part of a text, from the start of one sentence to the start of another. `text` goes on for two
+// words after its `size`, if there are any, since no rule looks further ahead.
+pub data Block { text: [u8], size: Size, is_first: Bool }
 
-  var starts: List<Size> = [0]
-  var at =
-    text.skip(if text.starts_with(byte_order_mark) { byte_order_mark.size } else { 0 }, spaces)
-  if 0 < at < text.size { starts.push(at) }
+pub type BlockSize = Size where it > 0
 
-  while at < text.size {
-    at += first_sentence_size(text[at..])
-    if at < text.size { starts.push(at) }
+// Sentence i of a block ends at ends[i], and the block has lines[i] newlines before that.
+pub data Cut { ends: List<Size> = [], lines: List<Size> = [] }
+
+// Any space or byte-order mark before a text's first sentence is a piece of its own.
+pub simd fn cut(block: Block) -> Cut {
+  Block { text, size, is_first } = block
+  marks = Marks(text, size)
+  var found = Cut {}, next = 0
+  var at = if is_first { margin_size(text) } else { 0 }
+  found.ends.reserve(size / 64)
+  if at > 0 { found.ends.push(at) }
+  while at < size {
+    if starts_row(text[at..]) {
+      at = text.skip(at + text[at..].find_or_end('\n'), spaces)
+    } else {
+      while marks.offsets[next] < at { next += 1 }
+      at = ordinary_end(text, at, marks.offsets[next]) else (at + first_sentence_size(text[at..]))
+    }
+
+    found.ends.push(at)
   }
 
-  if not text.is_empty() { starts.push(text.size) }
-  starts
+  found.lines = found.ends.map(end => marks.newlines_before(end))
+  found
+}
+
+fn margin_size(text: [u8]) -> Size {
+  text.skip(if text.starts_with(byte_order_mark) { byte_order_mark.size } else { 0 }, spaces)
+}
+
+inline fn starts_row(text: [u8]) -> Bool {
+  text[0] == '|' or (text[0] == '#' and markers.read(text) is some(:row))
+}
+
+// Nearly every sentence ends at its first mark, which is a stop after three words or more. Returns
+// none if that's in any doubt.
+inline fn ordinary_end(text: [u8], start: Size, mark: Size) -> Size? {
+  if mark < 16 or mark + 33 > text.size { return none }
+  (head, around) = (text[start..start + 32], text[mark - 16..mark + 18])
+
+  gap = (~masks.bitmask_x16(k => around[k + 17].is_space())).trailing_zeros()
+  newlines = u32(masks.bitmask_x16(k => around[k + 17] == '\n')) & ((u32(1) << gap) - 1)
+
+  blanks = masks.bitmask_x32(k => head[k].is_space())
+  later_words = u64((blanks <<% 1) & ~blanks) & ((u64(1) << min(mark - start, 32)) - 1)
+
+  letters = (~masks.bitmask_x16(k => (around[k] | 32) -% 'a' < 26)).leading_zeros()
+  word = (around.load_le64(8) | 0x2020_2020_2020_2020) >> (64 - 8 * letters.clamp(1, 8))
+  may_be_abbreviation = abbreviation_filter[filter_index(word)] | (around[15] == 0)
+
+  has_stopped = (later_words.count_ones() >= 2) & (not may_be_abbreviation)
+  has_ended = (newlines.count_ones() >= 2) | (has_stopped & (around[17 + gap] -% 'A' < 26))
+  if has_ended & (around[16] != '\n') & (gap > 0) & (gap < 16) { mark + 1 + gap } else { none }
+}
+
+// This is true at the index of each abbreviation, and of few other words.
+const abbreviation_filter: List<Bool> =
+  List.filled_by(4096, index => abbreviations.any(word => filter_index(word) == index))
+
+inline fn filter_index(word: u64) -> Int { Int((word *% 0x9e37_79b9_7f4a_7c15) >> 52) }
+
+// Given the start of what's left of a text, returns the size of a block that it has all of. Returns
+// none if there's no sentence that's sure to have ended.
+pub fn block_size(text: [u8], is_first: Bool) -> Size? {
+  // The last word may be unfinished.
+  var settled = text
+  for _ in 0..3 {
+    settled = settled[..settled.trim_end().size - last_word(settled).size]
+  }
+
+  // A blank line ends a sentence, whatever came before it.
+  tail = settled.last_items(16 * 1024)
+  if (tail.find_last_bytes("\n\n") else tail.find_last_bytes("\n\r\n")) is some(blank) {
+    return text.skip(settled.size - tail.size + blank, spaces)
+  }
+
+  ends = cut(Block { text, size: text.size, is_first }).ends
+  ends.last_where(end => end <= settled.size)
+}
+
+// Divides a text into blocks of about `usual_size` bytes.
+pub fn blocks(text: [u8], usual_size: BlockSize) -> List<Block> {
+  var found = List<Block>(), at = 0, wanted: Int = usual_size
+  while at < text.size {
+    (ahead, is_first) = (text[at..].first_items(wanted), at == 0)
+    size = if ahead.size < wanted { ahead.size } else { block_size(ahead, is_first) else 0 }
+    if size > 0 { found.push(Block { text: text[at..], size, is_first }) }
+    (at, wanted) = (at + size, if size > 0 { usual_size } else { 4 * wanted })
+  }
+
+  found
 }
 
 // Only a gap that follows a stop or holds a newline can end a sentence, so the search skips to

@@ -1,19 +1,38 @@
+import ./drafts { any_revisions, odd_words }
+import ./plain/sentences as plain
+
+// Returns the offset at which each sentence starts, and then the size of the text.
+fn bounds(text: [u8], usual_size: BlockSize = 1000) -> List<Size> {
+  // The sentences cover the text, in order, and none is empty.
+  tested claim result.first() == 0 and result.last() == text.size
+  tested claim every i in 1..result.size { result[i - 1] < result[i] }
+
+  var starts: List<Size> = [0]
+  for block in blocks(text, usual_size) {
+    base = starts[starts.size - 1]
+    for end in cut(block).ends { starts.push(base + end) }
+  }
+
+  starts
+}
+
 // Returns the text with a slash between its sentences.
-fn cut(text: Str) -> Text {
+fn slashed(text: Str) -> Text {
   starts = bounds(text)
   List.filled_by(starts.size - 1, i => copy text[starts[i]..starts[i + 1]]).join("/")
 }
 
 test "a stop before a capital ends a sentence" {
-  expect cut("It pumps. Is it safe? Yes! Good.") == "It pumps. /Is it safe? /Yes! /Good."
-  expect cut("It pumps.\r\nIt stops.\r\n") == "It pumps.\r\n/It stops.\r\n"
-  expect cut("It pumps.  \nIt stops.") == "It pumps.  \n/It stops."
-  expect cut("It says “Stop.” (See below.) Él para.") == "It says “Stop.” /(See below.) /Él para."
-  expect cut("Keep at 37 °C. See Annex A. Done.") == "Keep at 37 °C. /See Annex A. /Done."
+  expect slashed("It pumps. Is it safe? Yes! Good.") == "It pumps. /Is it safe? /Yes! /Good."
+  expect slashed("It pumps.\r\nIt stops.\r\n") == "It pumps.\r\n/It stops.\r\n"
+  expect slashed("It pumps.  \nIt stops.") == "It pumps.  \n/It stops."
+  expect slashed("It says “Stop.” (See below.) Él para.")
+    == "It says “Stop.” /(See below.) /Él para."
+  expect slashed("Keep at 37 °C. See Annex A. Done.") == "Keep at 37 °C. /See Annex A. /Done."
 }
 
 test "a blank line ends a sentence, and a wrapped line doesn't" {
-  expect cut("Scope\n\nThe pump\nis Class\nII.\n \nend")
+  expect slashed("Scope\n\nThe pump\nis Class\nII.\n \nend")
     == "Scope\n\n/The pump\nis Class\nII.\n \n/end"
 }
 
@@ -29,14 +48,14 @@ test "a sentence isn't cut off from its number" {
     "It kills E. coli in 5 s.",
   )
 
-  expect cut(text) == text
+  expect slashed(text) == text
 }
 
 test "what comes before the first sentence is a piece of its own" {
   expect bounds("") == [0]
-  expect cut(" \n") == " \n"
-  expect cut("\n It pumps.") == "\n /It pumps."
-  expect cut("\u{feff}It pumps.") == "\u{feff}/It pumps."
+  expect slashed(" \n") == " \n"
+  expect slashed("\n It pumps.") == "\n /It pumps."
+  expect slashed("\u{feff}It pumps.") == "\u{feff}/It pumps."
 }
 
 test "any bytes are covered exactly" (text: List<u8>) {
@@ -45,19 +64,19 @@ test "any bytes are covered exactly" (text: List<u8>) {
 }
 
 test "a clause keeps its number" {
-  expect cut("4.2. The pump runs.\n4.7 The pump stops.")
+  expect slashed("4.2. The pump runs.\n4.7 The pump stops.")
     == "4.2. The pump runs.\n/4.7 The pump stops."
 }
 
 test "each item of a list is a sentence" {
-  expect cut("It has:\n- steel\n- glass, and\n(a) tin")
+  expect slashed("It has:\n- steel\n- glass, and\n(a) tin")
     == "It has:\n/- steel\n/- glass, and\n/(a) tin"
-  expect cut("Steps\n1. Open\n2. Fill it\nup\n3) close")
+  expect slashed("Steps\n1. Open\n2. Fill it\nup\n3) close")
     == "Steps\n1. Open\n/2. Fill it\nup\n/3) close"
 }
 
 test "a Markdown heading or table row is a sentence" {
-  expect cut("# Doses\nby age\n| a | 5 |\n| b | 6 |\nend")
+  expect slashed("# Doses\nby age\n| a | 5 |\n| b | 6 |\nend")
     == "# Doses\n/by age\n/| a | 5 |\n/| b | 6 |\n/end"
 }
 
@@ -72,7 +91,7 @@ test "a number that was wrapped onto a new line isn't an item" {
     "1. The count is at most\n5.",
   )
 
-  expect cut(text) == text
+  expect slashed(text) == text
 }
 
 table Word     | text: Str | is_label: Bool {
@@ -134,8 +153,25 @@ test "a row or a heading is never cut within its line" (opening: Opening, cells:
 }
 
 test "the lines around a row or a heading are still cut" {
-  expect cut("It pumps. Good.\n| Air. Harm. |\nIt stops. Good.")
+  expect slashed("It pumps. Good.\n| Air. Harm. |\nIt stops. Good.")
     == "It pumps. /Good.\n/| Air. Harm. |\n/It stops. /Good."
-  expect cut("It fits catalog\n# 5012 and\nothers. Good.")
+  expect slashed("It fits catalog\n# 5012 and\nothers. Good.")
     == "It fits catalog\n# 5012 and\nothers. /Good."
+}
+
+test "a text is cut as the plain program cuts it, in blocks of any size" (
+  size: u8,
+  usual_size: u8,
+) {
+  (text, _) = any_revisions(size % 40)
+  expect bounds(text, Int(usual_size) + 1) == plain.bounds(text)
+  expect bounds(text, 100_000) == plain.bounds(text)
+}
+
+test "no odd word misleads the shortcut for ordinary sentences" {
+  (word, gap) = (each(odd_words), each(" ", "\n", "\r\n", "\n\n", " ".repeat(16)))
+  filler = "The pump stops on a fault and then sounds an alarm"
+  text = "{filler}. {word}{gap}Next. It {word}{gap}Next. {filler} {word}{gap}Next. "
+    + "{filler}{gap}{word} Next. It has:{gap}{word} Next. {filler} no\u{0}.{gap}{filler}."
+  expect bounds(text) == plain.bounds(text)
 }
