@@ -15,14 +15,7 @@ const usual_block_size = 512 * 1024
 pub fn Revision.new(text: [u8], block_size: sentences.BlockSize = usual_block_size) -> Revision {
   parts = parallel.map(sentences.blocks(text, block_size), block => {
     cut = sentences.cut(block)
-    var scratch = List<u8>()
-    hashes = List.filled_by(cut.ends.size, i => {
-      wording.hash(
-        block.text[(if i == 0 { 0 } else { cut.ends[i - 1] })..cut.ends[i]],
-        edit scratch,
-      )
-    })
-
+    hashes = hash_each(block.text, cut.ends)
     (cut, hashes)
   })
 
@@ -36,6 +29,13 @@ pub fn Revision.new(text: [u8], block_size: sentences.BlockSize = usual_block_si
   revision
 }
 
+simd fn hash_each(text: [u8], ends: [Size]) -> List<u64> {
+  var start = 0
+  ends.map(end => spread(wording.hash(text[replace(edit start, end)..end])))
+}
+
+fn spread(hash: u32) -> u64 { (u64(hash) << 32) | u64(hash) }
+
 pub fn Revision.count(self) -> Size { @hashes.size }
 pub fn Revision.sentence(self, at: Int) -> [u8] { @text[@bounds.at(at)..@bounds.at(at + 1)] }
 
@@ -45,11 +45,6 @@ pub fn Revision.text_of(self, stretch: Stretch) -> [u8] {
 
 // Makes each stretch one sentence.
 pub fn Revision.join(edit self, stretches: [Stretch]) {
-  var scratch = List<u8>()
-  for stretch in stretches {
-    @hashes[stretch.start] = wording.hash(@text_of(stretch), edit scratch)
-  }
-
   keep_firsts(edit @hashes, stretches)
   @bounds.keep_firsts(stretches)
   @lines.keep_firsts(stretches)

@@ -6,6 +6,7 @@ import ./census { Census }
 import ./matching { Matching }
 import ./revision { Revision }
 import ./stretch { Stretch }
+import ./wording
 
 // Where all the free sentences between two neighbors have the same words in both revisions, makes
 // them one matched sentence. That renumbers the sentences after them.
@@ -17,7 +18,7 @@ pub fn join(
 ) {
   var olds = List<Stretch>(), news = List<Stretch>()
   matching.for_each_gap((was, now) => {
-    if not have_same_words(before.text_of(was), after.text_of(now)) { return }
+    if not wording.is_same(before.text_of(was), after.text_of(now)) { return }
     olds.push(was)
     news.push(now)
   })
@@ -27,14 +28,4 @@ pub fn join(
   census.join(olds, news)
   before.join(olds)
   after.join(news)
-}
-
-// A gap may be the whole text, so unlike `wording.is_same` this stops at the first difference.
-fn have_same_words(a: [u8], b: [u8]) -> Bool {
-  var others = b.words()
-  for word in a.words() {
-    if others.next() != word { return false }
-  }
-
-  others.next() is none
 }

@@ -1,31 +1,71 @@
 // A sentence's wording is its words with one space between them, so rewrapping doesn't change it.
-import xxh
+import hint
+import ./overlap
 
-const lanes = 16
+const lanes = 32
 
-// Writes the wording at the start of `out`, and returns its size.
-simd fn write(sentence: [u8], edit out: [u8]) -> Size {
-  require out.size >= sentence.size
+pub fn is_same(first: [u8], second: [u8]) -> Bool {
+  var a = first.trim(), b = second.trim()
+  loop {
+    shared = overlap.head_but_for_spaces(a, b)
+    if shared == min(a.size, b.size) { return a.size == b.size }
 
-  // Most sentences have no two spaces in a row, and then each byte stays where it is.
+    // Only a longer gap can explain a difference.
+    if shared == 0 or not a[shared - 1].is_space() { return false }
+    (a, b) = (a[shared..].trim_start(), b[shared..].trim_start())
+  }
+}
+
+// Hashes the wording. Most sentences have no two spaces in a row, and are hashed where they lie.
+pub inline fn hash(sentence: [u8]) -> u32 {
   body = sentence.trim()
-  if body.size <= lanes { return compact(body, edit out) }
+  if body.size <= lanes { return hash_short(body) }
+  (hashed, has_long_gap) = hash_rows(body)
+  if has_long_gap { hash_compacted(body) } else { hashed }
+}
 
-  var doubles = [u8(0); lanes]
+// Takes any control character for a space. Also returns whether two of those are in a row.
+inline fn hash_rows(body: [u8]) -> (u32, Bool) {
+  require body.size > lanes
+
+  var state = u64(body.size), lowest_pair = [u8(255); lanes], row = [u8(0); lanes]
   for start in 0..body.size - 1 by lanes {
-    at = min(start, body.size - 1 - lanes)  // The last block overlaps the one before it.
-    (block, following) = (body[at..at + lanes], body[at + 1..at + 1 + lanes])
-    edit target = out[at..at + lanes]
+    at = min(start, body.size - 1 - lanes)  // The last row overlaps the one before it.
+    bytes = body[at..at + lanes + 1]
     for k in 0..lanes {
-      target[k] = if block[k].is_space() { ' ' } else { block[k] }
-      doubles[k] |= u8((block[k] <= ' ') & (following[k] <= ' '))
+      row[k] = max(bytes[k], ' ')
+      lowest_pair[k] = min(lowest_pair[k], max(bytes[k], bytes[k + 1]))
     }
+
+    state = absorb(state, row)
   }
 
-  if doubles != [u8(0); lanes] { return compact(body, edit out) }
-  out[body.size - 1] = body[body.size - 1]
-  body.size
+  var has_long_gap = false
+  for k in 0..lanes { has_long_gap |= lowest_pair[k] <= ' ' }
+  (finish(state ^ u64(body[body.size - 1])), has_long_gap)
 }
+
+fn hash_short(body: [u8]) -> u32 {
+  var row = [u8(0); lanes]
+  size = compact(body, edit row)
+  row[size..].fill(0)
+  finish(absorb(0, row))
+}
+
+fn hash_compacted(body: [u8]) -> u32 {
+  hint.no_inline()
+  var words = List.filled(body.size, u8(0))
+  words.truncate(compact(body, edit words))
+  if words.size <= lanes { hash_short(words) } else { hash_rows(words).0 }
+}
+
+inline fn absorb(state: u64, row: [u8; lanes]) -> u64 {
+  mix(row.load_le64(0) ^ 0xa076_1d64_78bd_642f, row.load_le64(8) ^ 0xe703_7ed1_a0b4_28db ^ state)
+    ^ mix(row.load_le64(16) ^ 0x8ebc_6af0_9c88_c6e3, row.load_le64(24) ^ 0x5899_65cc_7537_4cc3)
+}
+
+inline fn mix(a: u64, b: u64) -> u64 { (a *% b) ^ a.mul_high(b) }
+inline fn finish(state: u64) -> u32 { u32((state *% 0x9e37_79b9_7f4a_7c15) >> 32) }
 
 // Copies the text with one space for each run of them. It has no branch on the bytes.
 fn compact(text: [u8], edit out: [u8]) -> Size {
@@ -42,21 +82,6 @@ fn compact(text: [u8], edit out: [u8]) -> Size {
   size
 }
 
-fn of(sentence: [u8]) -> List<u8> {
-  var out = List.filled(sentence.size, u8(0))
-  out.truncate(write(sentence, edit out))
-  out
-}
-
-pub fn is_same(a: [u8], b: [u8]) -> Bool { a == b or of(a) == of(b) }
-
-// Hashes the wording. `scratch` is only there to be reused from one call to the next.
-pub fn hash(sentence: [u8], edit scratch: List<u8>) -> u64 {
-  if scratch.size < sentence.size { scratch.grow_to(sentence.size, 0) }
-  size = write(sentence, edit scratch)
-  xxh.xxh64(scratch[..size])
-}
-
 expect is_same("At most\r\n  5 mg.\n\n", "At most 5 mg. ")
 expect not is_same("At most 1 000 mg.", "At most 1000 mg.")
 
@@ -68,16 +93,26 @@ table Piece | text: Str {
   tab       | "\t"
 }
 
-test "the wording is the words, and only it is hashed" (pieces: List<Piece>) {
-  sentence = pieces.map(piece => piece.text).join("")
-  plain = sentence.words().list().join(" ")
-  var scratch = List<u8>()
-  expect of(sentence) == plain.bytes
-  expect hash(sentence, edit scratch) == xxh.xxh64(plain)
+fn plain_wording(sentence: Str) -> Text { sentence.words().list().join(" ") }
+
+test "the wording is the words, and only it is hashed" (pieces: List<Piece>, others: List<Piece>) {
+  (sentence, other) =
+    (pieces.map(piece => piece.text).join(""), others.map(piece => piece.text).join(""))
+  expect is_same(sentence, plain_wording(sentence))
+  expect hash(sentence) == hash(plain_wording(sentence))
+  expect is_same(sentence, other) == (plain_wording(sentence) == plain_wording(other))
 }
 
 test "a gap is found at any offset" {
-  (head, tail) = ("a".repeat(each(0..36)), "b".repeat(each(0, 1, 2, 15, 16, 17)))
+  (head, tail) = ("a".repeat(each(0..68)), "b".repeat(each(0, 1, 2, 15, 16, 17, 31, 32, 33)))
   sentence = "{head}{each("\n", "\r\n", "\u{1}", "\u{1} ")}{tail}"
-  expect of(sentence) == sentence.words().list().join(" ").bytes
+  expect is_same(sentence, plain_wording(sentence))
+  expect hash(sentence) == hash(plain_wording(sentence))
+}
+
+test "every byte of a word counts" {
+  sentence = "a".repeat(each(1, 31, 32, 33, 64, 65, 100)).into_bytes()
+  var other = copy sentence
+  other[each(0..other.size)] = 'b'
+  expect not is_same(sentence, other) and hash(sentence) != hash(other)
 }
