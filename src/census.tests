@@ -1,33 +1,41 @@
+import ./intake { Pair }
 import ./samples { Sample, text_of, words_of }
 
 test "the anchors are exactly the sentences that occur once in each revision" (
   first: Sample,
   second: Sample,
-  forced_hash: u64?,
+  forced_hash: u32?,
+  block_size: u8,
 ) {
   (old_text, new_text) = (text_of(first), text_of(second))
-  var before = Revision(old_text), after = Revision(new_text)
-  if forced_hash is some(hash) {
-    before.hashes.fill(hash)
-    after.hashes.fill(hash)
-  }
-
-  census = Census(before, after)
+  var census = Pair(
+    old_text,
+    new_text,
+    Int(block_size) + 1,
+    text => forced_hash else wording.hash(text),
+  ).census
+  (new_of, old_of) = census.take_anchors()
   olds = first.map(((sentence, _)) => words_of(sentence.text))
   news = second.map(((sentence, _)) => words_of(sentence.text))
   for new_at, words in news {
     is_unique =
       olds.count(other => other == words) == 1 and news.count(other => other == words) == 1
-    expect census.anchor(new_at).map(at => Int(at))
-      == if is_unique { olds.find(words) } else { none }
+    expect old_of[new_at] == ((if is_unique { olds.find(words) } else { none }) else Int(nowhere))
+    if is_unique { expect new_of[old_of[new_at]] == new_at }
+    expect census.is_new_repeated(new_at)
+      == (olds.has(words) or news.count(other => other == words) > 1)
     for old_at, other in olds {
       expect (census.old_ids[old_at] == census.new_ids[new_at]) == (other == words)
     }
   }
+
+  expect new_of.count(at => at != nowhere) == old_of.count(at => at != nowhere)
 }
 
 test "a sentence that's repeated in either revision isn't an anchor" {
   many = "Not applicable. ".repeat(each(2, 3, 256, 257))
-  expect Census(Revision(many), Revision("Not applicable.")).anchor(0) is none
-  expect Census(Revision("Not applicable."), Revision(many)).anchor(0) is none
+  (old_text, new_text) = each((many, "Not applicable."), ("Not applicable.", many))
+  var census = Pair(old_text, new_text).census
+  (new_of, old_of) = census.take_anchors()
+  expect (new_of + old_of).all(at => at == nowhere)
 }

@@ -1,6 +1,6 @@
 // Lists the changes between two revisions.
-import ./census { Census }
 import ./edits
+import ./intake { Pair }
 import ./look_alikes
 import ./matching { Matching }
 import ./numbers
@@ -32,9 +32,11 @@ pub data Change {
 
 // Returns the changes in reading order, except that mere changes of spacing come last. Each
 // rewrapped stretch becomes one sentence of its revision, and the changes count it as one.
-pub fn list(edit before: Revision, edit after: Revision) -> List<Change> {
-  var census = Census(before, after)
-  var matching = Matching(census)
+pub fn list(edit pair: Pair) -> List<Change> {
+  edit before = pair.before
+  edit after = pair.after
+  edit census = pair.census
+  var matching = Matching(edit census)
   rewraps.join(edit matching, edit census, edit before, edit after)
   edits.pair_up(edit matching, census, before, after)
 

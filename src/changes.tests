@@ -2,10 +2,13 @@ import ./samples { Gap, Sample, text_of, words_of }
 
 // Describes each change by its kind and its text, without the spacing.
 fn summary(old_text: Str, new_text: Str) -> List<Text> {
-  var before = Revision(old_text), after = Revision(new_text)
-  found = list(edit before, edit after)
+  var pair = Pair(old_text, new_text)
+  found = list(edit pair)
   found.map(change => {
-    texts = [quote(before, change.old_at, change.count), quote(after, change.new_at, change.count)]
+    texts = [
+      quote(pair.before, change.old_at, change.count),
+      quote(pair.after, change.new_at, change.count),
+    ]
     var shown = texts.filter(text => not text.is_empty())
     shown.dedup()
     "{change.kind.label}: {shown.join(" > ")}"
@@ -14,10 +17,7 @@ fn summary(old_text: Str, new_text: Str) -> List<Text> {
 
 fn quote(revision: Revision, start: Size?, count: Size) -> Text {
   at = start else return ""
-  revision.text[revision.bounds.at(at)..revision.bounds.at(at + count)].utf8_lossy()
-    .words()
-    .list()
-    .join(" ")
+  revision.text_of(Stretch { start: at, end: at + count }).utf8_lossy().words().list().join(" ")
 }
 
 test "a text has no changes from itself" (sample: Sample) {
@@ -53,8 +53,8 @@ test "what's reported as merely moved or respaced has the same words and numbers
   second: Sample,
 ) {
   (old_text, new_text) = (text_of(first), text_of(second))
-  var before = Revision(old_text), after = Revision(new_text)
-  for change in list(edit before, edit after) {
+  var pair = Pair(old_text, new_text)
+  for change in list(edit pair) {
     if change.kind is not :moved | :respaced { continue }
     for i in 0..change.count {
       (old_at, new_at) = (try change.old_at, try change.new_at)
@@ -157,8 +157,8 @@ test "whatever the doses become, nothing is merely moved" (doses: List<(Dose, Do
     new_text.add("Pump {name}. Use {now} mg. ")
   }
 
-  var before = Revision(old_text), after = Revision(new_text)
-  found = list(edit before, edit after)
+  var pair = Pair(old_text, new_text)
+  found = list(edit pair)
   expect not found.any(change => change.kind == :moved)
   for pump, (was, now) in doses {
     if was == now { continue }

@@ -1,20 +1,15 @@
 // The whole comparison, from two texts to their report.
 import ./changes
+import ./intake { Pair }
 import ./patch
 import ./report
-import ./revision { Revision }
-
-// The tables keep a sentence's position in 32 bits.
-pub data TooManySentences {}
 
 pub fn compare(old_text: [u8], new_text: [u8]) -> List<u8> {
   claim if succeeds { rebuilds(old_text, result, new_text) }
 
-  var before = Revision(old_text), after = Revision(new_text)
-  if max(before.count(), after.count()) > u32.max_value() { fail TooManySentences {} }
-
-  found = changes.list(edit before, edit after)
-  written = report.write(before, after, found)
+  var pair = Pair(old_text, new_text)
+  found = changes.list(edit pair)
+  written = report.write(old_text, new_text, pair.before, pair.after, found)
   if not rebuilds(old_text, written, new_text) { panic("the report doesn't give the new text") }
   written
 }

@@ -61,8 +61,8 @@ fn pair_distant(
 ) -> Bool {
   census = scorer.census
   suggestions = clues.suggest(
-    unrepeated(before, matching.new_of, at => census.is_repeated(census.old_ids[at])),
-    unrepeated(after, matching.old_of, at => census.is_repeated(census.new_ids[at])),
+    unrepeated(before, matching.new_of, at => census.is_old_repeated(at)),
+    unrepeated(after, matching.old_of, at => census.is_new_repeated(at)),
   )
 
   var pairs = suggestions.filter_map(((old_at, new_at)) => {

@@ -1,5 +1,5 @@
 // Which sentence of the old revision became which sentence of the new one.
-import ./census { Census }
+import ./census { Census, nowhere }
 import ./stretch { Stretch, keep_firsts }
 
 pub type Matching { pub readonly new_of: List<u32?>, pub readonly old_of: List<u32?> }
@@ -8,14 +8,11 @@ pub type Matching { pub readonly new_of: List<u32?>, pub readonly old_of: List<u
 pub data Frontier { old_at: Int, new_at: Int, step: Int }
 
 // Heckel's method: pairs the anchors, and spreads each match to neighbors that are the same.
-pub fn Matching.new(census: Census) -> Matching {
+pub fn Matching.new(edit census: Census) -> Matching {
+  (new_of, old_of) = census.take_anchors()
   var matching = Matching {
-    new_of: List.filled(census.old_ids.size, none),
-    old_of: List.filled(census.new_ids.size, none),
-  }
-
-  for new_at in 0..census.new_ids.size {
-    if census.anchor(new_at) is some(old_at) { matching.pair(old_at, new_at) }
+    new_of: new_of.map(at => if at == nowhere { none } else { at }),
+    old_of: old_of.map(at => if at == nowhere { none } else { at }),
   }
 
   matching.spread((edit growing, next) => {

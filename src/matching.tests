@@ -1,10 +1,11 @@
-import ./revision { Revision }
+import ./intake { Pair }
 import ./samples { Sample, text_of, words_of }
 
 // Each letter is a sentence. Returns the old position of each new one, or a dash.
 fn origins(before: Str, after: Str) -> Text {
   (old_text, new_text) = (paragraphs(before), paragraphs(after))
-  matching = Matching(Census(Revision(old_text), Revision(new_text)))
+  var pair = Pair(old_text, new_text)
+  matching = Matching(edit pair.census)
   matching.old_of.map(origin => if origin is some(at) { "{at}" } else { "-" }).join("")
 }
 
@@ -31,22 +32,24 @@ test "a pair is an anchor, or is joined to one or to an end by other pairs" (
   second: Sample,
 ) {
   (old_text, new_text) = (text_of(first), text_of(second))
-  census = Census(Revision(old_text), Revision(new_text))
-  matching = Matching(census)
+  var census = Pair(old_text, new_text).census
+  var recount = copy census
+  (_, anchors) = recount.take_anchors()
+  matching = Matching(edit census)
   for new_at, origin in matching.old_of {
-    if census.anchor(new_at) is some(anchor) { expect origin == anchor }
+    if anchors[new_at] != nowhere { expect origin == anchors[new_at] }
     old_at = Int(origin else continue)
     expect matching.new_of[old_at] == u32(new_at)
     expect words_of(first[old_at].0.text) == words_of(second[new_at].0.text)
-    expect [1, -1].any(step => reaches_anchor(matching, census, old_at, new_at, step))
+    expect [1, -1].any(step => reaches_anchor(matching, anchors, old_at, new_at, step))
   }
 }
 
-fn reaches_anchor(matching: Matching, census: Census, old_at: Int, new_at: Int, step: Int) -> Bool {
+fn reaches_anchor(matching: Matching, anchors: [u32], old_at: Int, new_at: Int, step: Int) -> Bool {
   if (old_at, new_at) == (-1, -1) { return true }
   if (old_at, new_at) == (matching.new_of.size, matching.old_of.size) { return true }
   some(some(origin)) = matching.old_of.get(new_at) else return false
   if origin != old_at { return false }
-  census.anchor(new_at) is not none
-    or reaches_anchor(matching, census, old_at + step, new_at + step, step)
+  anchors[new_at] != nowhere
+    or reaches_anchor(matching, anchors, old_at + step, new_at + step, step)
 }

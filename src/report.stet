@@ -6,9 +6,15 @@ import ./numbers
 import ./quoting
 import ./revision { Revision }
 
-pub fn write(before: Revision, after: Revision, all_changes: [Change]) -> List<u8> {
+pub fn write(
+  old_text: [u8],
+  new_text: [u8],
+  before: Revision,
+  after: Revision,
+  all_changes: [Change],
+) -> List<u8> {
   var out = List<u8>()
-  out.extend("{title}\nold: {fingerprint(before.text)}\nnew: {fingerprint(after.text)}\n")
+  out.extend("{title}\nold: {fingerprint(old_text)}\nnew: {fingerprint(new_text)}\n")
   add_totals(edit out, all_changes)
 
   for index, change in all_changes {
@@ -38,7 +44,7 @@ fn add_totals(edit out: List<u8>, all_changes: [Change]) {
 }
 
 fn add_place(edit out: List<u8>, side: Str, revision: Revision, at: Size) {
-  out.extend(" {side} line {revision.lines.at(at)} (byte {revision.bounds.at(at)})")
+  out.extend(" {side} line {revision.line(at)} (byte {revision.offset(at)})")
 }
 
 fn add_numbers(edit out: List<u8>, difference: numbers.Difference) {

@@ -1,51 +1,87 @@
 // One revision of the submission, cut into sentences.
-import parallel
+//
+// Most of the new revision is in the old one byte for byte, so only the rest of it is kept.
 import ./rising { Rising }
-import ./sentences
+import ./sentences { Cut }
 import ./stretch { Stretch, keep_firsts }
-import ./wording
 
-// Sentence i is the text from bounds[i] to bounds[i + 1], and starts on lines[i]. hashes[i] is the
-// hash of its wording.
-pub data Revision { text: [u8], bounds: Rising, lines: Rising, hashes: List<u64> }
+// Where a sentence's bytes are kept: at an offset of the old text, or if it's negative, in a page.
+pub type Place = Int
 
-// A block of this size stays in a core's cache while it's worked on.
-const usual_block_size = 512 * 1024
+const page_bits = 40
 
-pub fn Revision.new(text: [u8], block_size: sentences.BlockSize = usual_block_size) -> Revision {
-  parts = parallel.map(sentences.blocks(text, block_size), block => {
-    cut = sentences.cut(block)
-    hashes = hash_each(block.text, cut.ends)
-    (cut, hashes)
-  })
+pub inline fn page_place(offset: Size) -> Place { ~offset }
 
-  var revision = Revision { text, bounds: Rising.from(0), lines: Rising.from(1), hashes: [] }
-  for (cut, hashes) in parts {
-    revision.bounds.extend(revision.bounds.last(), cut.ends)
-    revision.lines.extend(revision.lines.last(), cut.lines)
-    revision.hashes.extend(hashes)
+// Sentence i is the bytes from offset bounds[i] to bounds[i + 1], and starts on lines[i]. The old
+// revision has no places or pages, since each of its sentences is at its own offset.
+pub type Index {
+  bounds: Rising = Rising.from(0),
+  lines: Rising = Rising.from(1),
+  places: List<Place> = [],
+  pages: List<List<u8>> = [],
+}
+
+pub fn Index.new() -> Index { Index {} }
+pub fn Index.count(self) -> Size { @bounds.count() - 1 }
+
+// Adds the next block of the old revision.
+pub fn Index.add(edit self, cut: Cut) {
+  @bounds.extend(@bounds.last(), cut.ends)
+  @lines.extend(@lines.last(), cut.lines)
+}
+
+// Adds the next block of the new revision, with the page that its places refer to.
+pub fn Index.add_placed(edit self, cut: Cut, take places: List<Place>, take page: List<u8>) {
+  @add(cut)
+  first_place = @pages.size << page_bits
+  for edit place in places {
+    place -= if place < 0 { first_place } else { 0 }
   }
 
-  revision
+  @places.append(places)
+  @pages.push(page)
 }
 
-simd fn hash_each(text: [u8], ends: [Size]) -> List<u64> {
-  var start = 0
-  ends.map(end => spread(wording.hash(text[replace(edit start, end)..end])))
+pub data Revision { old_text: [u8], index: Index }
+
+pub inline fn Revision.count(self) -> Size { @index.count() }
+pub inline fn Revision.offset(self, at: Int) -> Size { @index.bounds.at(at) }
+pub inline fn Revision.line(self, at: Int) -> Size { @index.lines.at(at) }
+
+pub inline fn Revision.place(self, at: Int) -> Place {
+  if @index.places.is_empty() { @offset(at) } else { @index.places[at] }
 }
 
-fn spread(hash: u32) -> u64 { (u64(hash) << 32) | u64(hash) }
+pub inline fn Revision.sentence(self, at: Int) -> [u8] {
+  @bytes_at(@place(at))[..@offset(at + 1) - @offset(at)]
+}
 
-pub fn Revision.count(self) -> Size { @hashes.size }
-pub fn Revision.sentence(self, at: Int) -> [u8] { @text[@bounds.at(at)..@bounds.at(at + 1)] }
+inline fn Revision.bytes_at(self, place: Place) -> [u8] {
+  if place >= 0 { return @old_text[place..] }
+  @index.pages[~place >> page_bits][~place & ((1 << page_bits) - 1)..]
+}
 
-pub fn Revision.text_of(self, stretch: Stretch) -> [u8] {
-  @text[@bounds.at(stretch.start)..@bounds.at(stretch.end)]
+pub fn Revision.text_of(self, stretch: Stretch) -> List<u8> {
+  var text = List<u8>()
+  text.reserve(@offset(stretch.end) - @offset(stretch.start))
+  for at in stretch.start..stretch.end { text.extend(@sentence(at)) }
+  text
 }
 
 // Makes each stretch one sentence.
 pub fn Revision.join(edit self, stretches: [Stretch]) {
-  keep_firsts(edit @hashes, stretches)
-  @bounds.keep_firsts(stretches)
-  @lines.keep_firsts(stretches)
+  if not @index.places.is_empty() {
+    var page = List<u8>()
+    for stretch in stretches {
+      text = @text_of(stretch)
+      @index.places[stretch.start] = page_place((@index.pages.size << page_bits) + page.size)
+      page.append(text)
+    }
+
+    @index.pages.push(page)
+    keep_firsts(edit @index.places, stretches)
+  }
+
+  @index.bounds.keep_firsts(stretches)
+  @index.lines.keep_firsts(stretches)
 }

@@ -29,6 +29,10 @@ pub type BlockSize = Size where it > 0
 // Sentence i of a block ends at ends[i], and the block has lines[i] newlines before that.
 pub data Cut { ends: List<Size> = [], lines: List<Size> = [] }
 
+pub inline fn Cut.start(self, at: Int) -> Size {
+  if at == 0 { 0 } else { @ends[at - 1] }
+}
+
 // Any space or byte-order mark before a text's first sentence is a piece of its own.
 pub simd fn cut(block: Block) -> Cut {
   Block { text, size, is_first } = block

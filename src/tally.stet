@@ -1,4 +1,4 @@
-// Heckel's symbol table: one flat hash table, with a count and a position for each revision.
+// A flat hash table with a count and a position for each revision, for the clues.
 //
 // It uses linear probing, and never grows. It stores no keys, since a position leads back to one.
 
