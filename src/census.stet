@@ -126,7 +126,7 @@ inline fn unless_anchor(counts: Counts) -> u32 {
 // that could turn boilerplate into an anchor.
 pub fn Census.join(edit self, olds: [Stretch], news: [Stretch]) {
   for i in 0..olds.size { @new_ids[news[i].start] = @old_ids[olds[i].start] }
-  keep_firsts(edit @old_ids, olds)
+  keep_firsts(edit @old_ids, olds.sorted_by(stretch => stretch.start))
   keep_firsts(edit @new_ids, news)
   keep_firsts(edit @is_repeated_stranger, news)
 }

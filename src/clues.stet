@@ -3,6 +3,7 @@
 //
 // This is Heckel's idea one level down. A clue is two words in a row that only one leftover
 // sentence of each revision has.
+import parallel
 import ./likeness
 import ./tally { Tally }
 
@@ -53,19 +54,28 @@ type Keys { hashes: List<u64>, bounds: List<Size> }
 
 // A sentence's start and end count as words, so that even a short one has several keys.
 fn Keys.new(leftovers: [Leftover]) -> Keys {
-  var hashes = List<u64>(), bounds: List<Size> = [0]
-  for leftover in leftovers {
-    var previous: u32 = 0
-    likeness.for_each_word(leftover.sentence, (word, _) => {
-      hashes.push(mix(previous, word))
-      previous = word
-    })
+  batches = parallel.map(leftovers.chunks(256).list(), batch => {
+    var hashes = List<u64>(), ends = List<Size>(), words = List<u32>()
+    for leftover in batch {
+      words.clear()
+      _ = likeness.add_words(edit words, leftover.sentence)
+      words.push(0)
+      var previous: u32 = 0
+      for word in words { hashes.push(mix(replace(edit previous, word), word)) }
+      ends.push(hashes.size)
+    }
 
-    hashes.push(mix(previous, 0))
-    bounds.push(hashes.size)
+    (hashes, ends)
+  })
+
+  var keys = Keys { hashes: [], bounds: [0] }
+  keys.hashes.reserve_exact(batches.sum(batch => batch.0.size))
+  for (hashes, ends) in take batches {
+    for end in ends { keys.bounds.push(keys.hashes.size + end) }
+    keys.hashes.extend(hashes)
   }
 
-  Keys { hashes, bounds }
+  keys
 }
 
 fn mix(first: u32, second: u32) -> u64 {

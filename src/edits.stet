@@ -4,7 +4,7 @@ import parallel
 import ./census { Census }
 import ./clues
 import ./likeness { Bag }
-import ./matching { Frontier, Matching }
+import ./matching { Frontier, Match, Matching, free_positions }
 import ./revision { Revision }
 
 // How far an edit is looked for from a match, in sentences. A fixed limit keeps the time linear.
@@ -13,63 +13,78 @@ const window = 16
 // With no neighbor to vouch for it, a pair has to be more alike than usual.
 const distant_threshold = 60
 
-// The bags of one revision's leftover sentences. `ranks` has each one's index in `bags`.
-type Leftovers { bags: List<Bag>, ranks: List<u32> }
-
-fn Leftovers.new(revision: Revision, partners: [u32?]) -> Leftovers {
-  var positions = List<Size>(), ranks = List.filled(partners.size, u32(0))
-  for at, partner in partners {
-    if partner is not none { continue }
-    ranks[at] = u32(positions.size)
-    positions.push(at)
-  }
-
-  Leftovers { bags: parallel.map(positions, at => Bag(revision.sentence(at))), ranks }
+// The bags of the sentences that were last looked at in one revision.
+type Bags {
+  positions: [Int; window] = [-1; window],
+  bags: List<Bag> = List.filled(window, Bag("")),
 }
 
-fn Leftovers.bag(self, at: Int) -> read Bag { @bags[@ranks[at]] }
+inline fn Bags.fill(edit self, revision: Revision, at: Int) {
+  if replace(edit @positions[at % window], at) != at {
+    @bags[at % window].refill(revision.sentence(at))
+  }
+}
 
-type Scorer { census: read Census, olds: Leftovers, news: Leftovers }
+inline fn Bags.bag(self, at: Int) -> read Bag { @bags[at % window] }
+
+type Aligner {
+  census: read Census,
+  before: read Revision,
+  after: read Revision,
+  matching: read Matching,
+  olds: Bags = Bags {},
+  news: Bags = Bags {},
+  found: List<Match> = [],
+}
 
 // What a pair is worth, or 0 if it isn't alike. One close pair outweighs several doubtful ones.
-fn Scorer.gain(self, old_at: Int, new_at: Int) -> Int {
-  if @census.is_same(old_at, new_at) { return 102 - likeness.threshold }
-  percent = likeness.percent(@olds.bag(old_at), @news.bag(new_at)) else return 0
+inline fn Aligner.gain(self, at: Frontier) -> Int {
+  if @census.is_same(at.old_at, at.new_at) { return 102 - likeness.threshold }
+  percent = likeness.percent(@olds.bag(at.old_at), @news.bag(at.new_at)) else return 0
   percent + 1 - likeness.threshold
 }
 
 pub fn pair_up(edit matching: Matching, census: Census, before: Revision, after: Revision) {
-  scorer = Scorer {
-    census,
-    olds: Leftovers(before, matching.new_of),
-    news: Leftovers(after, matching.old_of),
-  }
+  pair_neighbors(edit matching, census, before, after)
+  has_new_pairs = pair_distant(edit matching, census, before, after)
+  if has_new_pairs { pair_neighbors(edit matching, census, before, after) }
+}
 
-  matching.spread((edit growing, next) => align(edit growing, scorer, next))
-  has_new_pairs = pair_distant(edit matching, scorer, before, after)
-  if has_new_pairs {
-    matching.spread((edit growing, next) => align(edit growing, scorer, next))
-  }
+fn pair_neighbors(edit matching: Matching, census: Census, before: Revision, after: Revision) {
+  matching.spread((so_far, frontiers) => {
+    var aligner = Aligner { census, before, after, matching: so_far }
+    for i, frontier in frontiers {
+      if frontiers.get(i + 4) is some(later) {
+        before.prefetch(later.old_at)
+        after.prefetch(later.new_at)
+      }
+
+      var next = frontier
+      while so_far.are_free(next.old_at, next.new_at) { next = aligner.align(next) else break }
+    }
+
+    take aligner.found
+  })
 }
 
 // Pairs the sentences that clues point to, the most alike first. Returns whether there were any.
 fn pair_distant(
   edit matching: Matching,
-  scorer: Scorer,
+  census: Census,
   before: Revision,
   after: Revision,
 ) -> Bool {
-  census = scorer.census
   suggestions = clues.suggest(
     unrepeated(before, matching.new_of, at => census.is_old_repeated(at)),
     unrepeated(after, matching.old_of, at => census.is_new_repeated(at)),
   )
 
-  var pairs = suggestions.filter_map(((old_at, new_at)) => {
-    percent = try likeness.percent(scorer.olds.bag(old_at), scorer.news.bag(new_at))
-    if percent >= distant_threshold { (percent, old_at, new_at) } else { none }
+  var pairs = parallel.map(suggestions, ((old_at, new_at)) => {
+    percent = likeness.percent(Bag(before.sentence(old_at)), Bag(after.sentence(new_at))) else 0
+    (percent, old_at, new_at)
   })
 
+  pairs.retain(pair => pair.0 >= distant_threshold)
   pairs.sort_by_int(pair => -pair.0)
   for (_, old_at, new_at) in pairs {
     if matching.are_free(old_at, new_at) { matching.pair(old_at, new_at) }
@@ -81,46 +96,53 @@ fn pair_distant(
 // Matches spread from a distant pair as they do from an anchor, so boilerplate can't be in one.
 fn unrepeated(
   revision: Revision,
-  partners: [u32?],
+  partners: [u32],
   is_repeated: fn(Int) -> Bool,
 ) -> List<clues.Leftover> {
-  var leftovers = List<clues.Leftover>()
-  for at, partner in partners {
-    if partner is not none or is_repeated(at) { continue }
-    leftovers.push(clues.Leftover { at, sentence: revision.sentence(at) })
-  }
-
-  leftovers
+  free_positions(partners).filter_map(at => {
+    if is_repeated(at) { none } else { clues.Leftover { at, sentence: revision.sentence(at) } }
+  })
 }
 
 // Lines up the free sentences beyond a frontier, in order, for the greatest total gain. That also
 // keeps boilerplate that's between two edits from being reported as removed and inserted.
-fn align(edit matching: Matching, scorer: Scorer, start: Frontier) {
+// Returns the place after the last pair, unless there's nothing more to find from there.
+simd fn Aligner.align(edit self, start: Frontier) -> Frontier? {
   Frontier { old_at, new_at, step } = start
-  if scorer.census.is_same(old_at, new_at) { return matching.pair(old_at, new_at) }
+  if @census.is_same(old_at, new_at) { return @pair(start) }
 
-  var rows = 0, columns = 0
-  while rows < window and matching.is_old_free(old_at + rows * step) { rows += 1 }
-  while columns < window and matching.is_new_free(new_at + columns * step) { columns += 1 }
+  var rows = 1, columns = 1
+  while rows < window and @matching.is_old_free(old_at + rows * step) { rows += 1 }
+  while columns < window and @matching.is_new_free(new_at + columns * step) { columns += 1 }
+
+  // With no rival, it doesn't matter how alike they are.
+  if rows + columns == 2
+      and likeness.is_plainly_alike(@before.sentence(old_at), @after.sentence(new_at)) {
+    _ = @pair(start)
+    return none
+  }
+
+  for i in 0..rows { @olds.fill(@before, old_at + i * step) }
+  for j in 0..columns { @news.fill(@after, new_at + j * step) }
 
   // best[i][j] is the most to be gained after passing i old sentences and j new ones.
   var best = [[u16(0); window + 1]; window + 1], gains = [[u16(0); window]; window]
   for i in reverse 0..rows {
     for j in reverse 0..columns {
-      gains[i][j] = u16(scorer.gain(old_at + i * step, new_at + j * step))
+      gains[i][j] = u16(@gain(start.past(i, j)))
       best[i][j] = max(best[i + 1][j + 1] + gains[i][j], max(best[i + 1][j], best[i][j + 1]))
     }
   }
 
-  var row = 0, column = 0, has_paired = false
+  var row = 0, column = 0, next: Frontier? = none
   while best[row][column] > 0 {
     // The far half may have better partners just out of sight, so it waits for the next window.
-    if has_paired and max(row, column) >= window / 2 { break }
+    if next is not none and max(row, column) >= window / 2 { break }
 
     gain = gains[row][column]
     if gain > 0 and best[row][column] == best[row + 1][column + 1] + gain {
-      matching.pair(old_at + row * step, new_at + column * step)
-      (row, column, has_paired) = (row + 1, column + 1, true)
+      next = @pair(start.past(row, column))
+      (row, column) = (row + 1, column + 1)
       continue
     }
 
@@ -128,4 +150,11 @@ fn align(edit matching: Matching, scorer: Scorer, start: Frontier) {
     has_partner = gains[row][column..].any(other => other > 0)
     if has_partner and best[row][column] == best[row][column + 1] { column += 1 } else { row += 1 }
   }
+
+  next
+}
+
+inline fn Aligner.pair(edit self, at: Frontier) -> Frontier {
+  @found.push(at.as_match())
+  at.past(1, 1)
 }

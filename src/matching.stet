@@ -1,40 +1,60 @@
 // Which sentence of the old revision became which sentence of the new one.
+import masks
+import parallel
 import ./census { Census, nowhere }
 import ./stretch { Stretch, keep_firsts }
 
-pub type Matching { pub readonly new_of: List<u32?>, pub readonly old_of: List<u32?> }
+// A free sentence has `nowhere` for its partner.
+pub type Matching { pub readonly new_of: List<u32>, pub readonly old_of: List<u32> }
 
 // A place in both revisions, and the way that a match may spread from it.
 pub data Frontier { old_at: Int, new_at: Int, step: Int }
 
+pub inline fn Frontier.past(self, old_count: Int, new_count: Int) -> Frontier {
+  Frontier { old_at: @old_at + old_count * @step, new_at: @new_at + new_count * @step, step: @step }
+}
+
+pub data Match { old_at: u32, new_at: u32 }
+
+pub inline fn Frontier.as_match(self) -> Match {
+  Match { old_at: u32(@old_at), new_at: u32(@new_at) }
+}
+
+const sentences_per_job = 16 * 1024
+
 // Heckel's method: pairs the anchors, and spreads each match to neighbors that are the same.
 pub fn Matching.new(edit census: Census) -> Matching {
   (new_of, old_of) = census.take_anchors()
-  var matching = Matching {
-    new_of: new_of.map(at => if at == nowhere { none } else { at }),
-    old_of: old_of.map(at => if at == nowhere { none } else { at }),
-  }
+  var matching = Matching { new_of, old_of }
+  matching.spread((so_far, frontiers) => {
+    var found = List<Match>()
+    for frontier in frontiers {
+      var next = frontier
+      while so_far.are_free(next.old_at, next.new_at) and census.is_same(next.old_at, next.new_at) {
+        found.push(next.as_match())
+        next = next.past(1, 1)
+      }
+    }
 
-  matching.spread((edit growing, next) => {
-    if census.is_same(next.old_at, next.new_at) { growing.pair(next.old_at, next.new_at) }
+    found
   })
 
   matching
 }
 
-pub fn Matching.is_old_free(self, at: Int) -> Bool {
-  0 <= at < @new_of.size and @new_of[at] is none
+pub inline fn Matching.is_old_free(self, at: Int) -> Bool {
+  0 <= at < @new_of.size and @new_of[at] == nowhere
 }
 
-pub fn Matching.is_new_free(self, at: Int) -> Bool {
-  0 <= at < @old_of.size and @old_of[at] is none
+pub inline fn Matching.is_new_free(self, at: Int) -> Bool {
+  0 <= at < @old_of.size and @old_of[at] == nowhere
 }
 
-pub fn Matching.are_free(self, old_at: Int, new_at: Int) -> Bool {
+pub inline fn Matching.are_free(self, old_at: Int, new_at: Int) -> Bool {
   @is_new_free(new_at) and @is_old_free(old_at)
 }
 
-pub fn Matching.pair(edit self, old_at: Int, new_at: Int) {
+pub inline fn Matching.pair(edit self, old_at: Int, new_at: Int) {
   require @are_free(old_at, new_at)
 
   @new_of[old_at] = u32(new_at)
@@ -42,47 +62,125 @@ pub fn Matching.pair(edit self, old_at: Int, new_at: Int) {
 }
 
 // Offers `grow` each place where two free sentences follow a pair, and then each place where two
-// precede one. That includes the pairs that it adds. The texts' two ends count as pairs.
-pub fn Matching.spread(edit self, grow: fn(edit Matching, Frontier)) {
-  for new_at in 0..@old_of.size {
-    old_at = if new_at == 0 { 0 } else { Int(@old_of[new_at - 1] else continue) + 1 }
-    if @are_free(old_at, new_at) { grow(edit self, Frontier { old_at, new_at, step: 1 }) }
-  }
-
-  for new_at in reverse 0..@old_of.size {
-    is_last = new_at + 1 == @old_of.size
-    old_at = (if is_last { @new_of.size } else { Int(@old_of[new_at + 1] else continue) }) - 1
-    if @are_free(old_at, new_at) { grow(edit self, Frontier { old_at, new_at, step: -1 }) }
+// precede one. The texts' two ends count as pairs. `grow` returns the matches that it finds among
+// the free sentences that lead on from those places. Going one way, no two places lead to the same
+// sentence, so they're shared among the cores.
+pub inline fn Matching.spread(edit self, grow: pure fn(Matching, [Frontier]) -> List<Match>) {
+  for step in [1, -1] {
+    found = parallel.filled_by(@job_count(), job => grow(self, @frontiers(job, step)))
+    for matches in found {
+      for Match { old_at, new_at } in matches { @pair(old_at, new_at) }
+    }
   }
 }
 
-// Passes on each old stretch and new stretch that are free, and that follow the same pair and
-// precede the same pair. The texts' two ends count as pairs.
-pub fn Matching.for_each_gap(self, handle: fn(Stretch, Stretch)) {
-  var old_start = 0, new_start = 0
-  for new_end in 0..=@old_of.size {
-    is_last = new_end == @old_of.size
-    old_end = if is_last { @new_of.size } else { Int(@old_of[new_end] else continue) }
-    has_both = old_start < old_end and new_start < new_end
-    if has_both and @new_of[old_start..old_end].all(partner => partner is none) {
-      handle(Stretch { start: old_start, end: old_end }, Stretch { start: new_start, end: new_end })
+fn Matching.job_count(self) -> Size { @old_of.size.ceil_div(sentences_per_job) }
+
+fn Matching.frontiers(self, job: Int, step: Int) -> List<Frontier> {
+  free_runs(@old_of, job).filter_map(run => {
+    old_at = if step > 0 { @old_start(run) } else { @old_end(run) - 1 }
+    new_at = if step > 0 { run.start } else { run.end - 1 }
+    if @is_old_free(old_at) { Frontier { old_at, new_at, step } } else { none }
+  })
+}
+
+// These return where a run of free new sentences would start and end in the old revision, going by
+// its neighbors.
+inline fn Matching.old_start(self, run: Stretch) -> Int {
+  if run.start == 0 { 0 } else { Int(@old_of[run.start - 1]) + 1 }
+}
+
+inline fn Matching.old_end(self, run: Stretch) -> Int {
+  if run.end == @old_of.size { @new_of.size } else { Int(@old_of[run.end]) }
+}
+
+// Returns the runs of free sentences that start among a job's sentences.
+simd fn free_runs(partners: [u32], job: Int) -> List<Stretch> {
+  first = job * sentences_per_job
+  var runs = List<Stretch>(), was_free = u64(first > 0 and partners[first - 1] == nowhere)
+  for at in first..min(first + sentences_per_job, partners.size) by 64 {
+    row = partners[at..].first_items(64)
+    free = if row.size == 64 {
+      masks.bitmask_x64(k => row[k] == nowhere)
+    } else {
+      masks.bitmask_x64(k => row.get(k) == nowhere)
     }
 
-    (old_start, new_start) = (old_end + 1, new_end + 1)
+    var starts = free & ~((free <<% 1) | was_free)
+    while starts != 0 {
+      start = at + masks.first_set_bit(starts)
+      var end = start + (~(free >> (start - at))).trailing_zeros()
+      while end < partners.size and partners[end] == nowhere { end += 1 }
+      runs.push(Stretch { start, end })
+      starts = masks.clear_first_set_bit(starts)
+    }
+
+    was_free = free >> 63
   }
+
+  runs
+}
+
+// Returns the positions of one revision's free sentences.
+pub fn free_positions(partners: [u32]) -> List<u32> {
+  parallel
+    .filled_by(partners.size.ceil_div(sentences_per_job), job => {
+      var positions = List<u32>()
+      for run in free_runs(partners, job) {
+        for at in run.start..run.end { positions.push(u32(at)) }
+      }
+
+      positions
+    })
+    .flatten()
+}
+
+// A gap is an old stretch and a new stretch that are free, and that follow the same pair and
+// precede the same pair. The texts' two ends count as pairs. Returns those that pass the test, in
+// the new revision's order.
+pub inline fn Matching.gaps_where(
+  self,
+  test: pure fn(Stretch, Stretch) -> Bool,
+) -> List<(Stretch, Stretch)> {
+  parallel
+    .filled_by(@job_count(), job => free_runs(@old_of, job).filter_map(now => {
+      (start, end) = (@old_start(now), @old_end(now))
+      if start >= end or not @new_of[start..end].all(partner => partner == nowhere) { return none }
+      was = Stretch { start, end }
+      if test(was, now) { (was, now) } else { none }
+    }))
+    .flatten()
 }
 
 // Makes olds[i] and news[i] one sentence each, and pairs them.
 pub fn Matching.join(edit self, olds: [Stretch], news: [Stretch]) {
   for i in 0..olds.size { @pair(olds[i].start, news[i].start) }
-  renumber(edit @new_of, edit @old_of, olds)
-  renumber(edit @old_of, edit @new_of, news)
+  old_order = olds.sorted_by(stretch => stretch.start)
+  _ = parallel.both_complete(
+    () => keep_firsts(edit @new_of, old_order),
+    () => keep_firsts(edit @old_of, news),
+  )
+
+  renumber(edit @new_of, news)
+  renumber(edit @old_of, old_order)
 }
 
-// Joins the stretches of one side, and points the other side at the positions that this gives.
-fn renumber(edit side: List<u32?>, edit other: [u32?], stretches: [Stretch]) {
-  keep_firsts(edit side, stretches)
-  for at, partner in side {
-    if partner is some(index) { other[index] = u32(at) }
-  }
+// Lowers each position by the number of sentences that joining has dropped before it.
+fn renumber(edit positions: [u32], joined: [Stretch]) {
+  var dropped: List<Int> = [0]
+  for i, stretch in joined { dropped.push(dropped[i] + stretch.count() - 1) }
+  positions.parallel_chunks(sentences_per_job, (_, edit chunk) => {
+    // Positions from `low` to `high` all fall by `fall`, and neighbors are seldom far apart.
+    var low = 1, high = 0, fall = 0
+    for edit position in chunk {
+      is_free = position == nowhere
+      if (not is_free) & ((position < low) | (position > high)) {
+        earlier = joined.partition_point(stretch => stretch.start < position)
+        low = if earlier == 0 { 0 } else { joined[earlier - 1].end }
+        (high, fall) = (joined.get(earlier)?.start else Int(nowhere), dropped[earlier])
+      }
+
+      position -= u32(fall) * u32(not is_free)
+    }
+  })
 }

@@ -6,7 +6,7 @@ fn origins(before: Str, after: Str) -> Text {
   (old_text, new_text) = (paragraphs(before), paragraphs(after))
   var pair = Pair(old_text, new_text)
   matching = Matching(edit pair.census)
-  matching.old_of.map(origin => if origin is some(at) { "{at}" } else { "-" }).join("")
+  matching.old_of.map(origin => if origin == nowhere { "-" } else { "{origin}" }).join("")
 }
 
 fn paragraphs(letters: Str) -> Text { letters.char_list().map(letter => "{letter}\n\n").join("") }
@@ -38,7 +38,8 @@ test "a pair is an anchor, or is joined to one or to an end by other pairs" (
   matching = Matching(edit census)
   for new_at, origin in matching.old_of {
     if anchors[new_at] != nowhere { expect origin == anchors[new_at] }
-    old_at = Int(origin else continue)
+    if origin == nowhere { continue }
+    old_at = Int(origin)
     expect matching.new_of[old_at] == u32(new_at)
     expect words_of(first[old_at].0.text) == words_of(second[new_at].0.text)
     expect [1, -1].any(step => reaches_anchor(matching, anchors, old_at, new_at, step))
@@ -48,7 +49,7 @@ test "a pair is an anchor, or is joined to one or to an end by other pairs" (
 fn reaches_anchor(matching: Matching, anchors: [u32], old_at: Int, new_at: Int, step: Int) -> Bool {
   if (old_at, new_at) == (-1, -1) { return true }
   if (old_at, new_at) == (matching.new_of.size, matching.old_of.size) { return true }
-  some(some(origin)) = matching.old_of.get(new_at) else return false
+  origin = matching.old_of.get(new_at) else return false
   if origin != old_at { return false }
   anchors[new_at] != nowhere
     or reaches_anchor(matching, anchors, old_at + step, new_at + step, step)

@@ -1,5 +1,5 @@
 // Groups matched sentences into passages, and decides which of those moved.
-import ./census { Census }
+import ./census { Census, nowhere }
 import ./matching { Matching }
 import ./stretch { Stretch }
 
@@ -26,7 +26,8 @@ fn Passage.continues_at(self, old_at: Int, new_at: Int) -> Bool {
 pub fn find(matching: Matching, census: Census) -> List<Passage> {
   var passages = List<Passage>()
   for new_at, origin in matching.old_of {
-    old_at = Int(origin else continue)
+    if origin == nowhere { continue }
+    old_at = Int(origin)
     is_edited = not census.is_same(old_at, new_at)
     if not is_edited and passages.last() is some(last) and last.continues_at(old_at, new_at) {
       passages[passages.size - 1].count += 1

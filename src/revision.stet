@@ -56,6 +56,11 @@ pub inline fn Revision.sentence(self, at: Int) -> [u8] {
   @bytes_at(@place(at))[..@offset(at + 1) - @offset(at)]
 }
 
+pub inline fn Revision.prefetch(self, at: Int) {
+  bytes = @bytes_at(@place(at))
+  for line in 0..3 { bytes.prefetch(64 * line) }
+}
+
 inline fn Revision.bytes_at(self, place: Place) -> [u8] {
   if place >= 0 { return @old_text[place..] }
   @index.pages[~place >> page_bits][~place & ((1 << page_bits) - 1)..]

@@ -2,8 +2,10 @@
 //
 // A page break, or a line break before "4.2.", can move a sentence's end though no word changed.
 // The pieces then match nothing, but the stretch that they make up still has the same words.
+import parallel
 import ./census { Census }
 import ./matching { Matching }
+import ./overlap
 import ./revision { Revision }
 import ./stretch { Stretch }
 import ./wording
@@ -16,16 +18,32 @@ pub fn join(
   edit before: Revision,
   edit after: Revision,
 ) {
-  var olds = List<Stretch>(), news = List<Stretch>()
-  matching.for_each_gap((was, now) => {
-    if not wording.is_same(before.text_of(was), after.text_of(now)) { return }
-    olds.push(was)
-    news.push(now)
-  })
+  // If one sentence had the same words as another, they would have been matched.
+  gaps = matching.gaps_where(
+    (was, now) => was.count() + now.count() > 2 and have_same_words(before, was, after, now)
+  )
 
-  if olds.is_empty() { return }
+  if gaps.is_empty() { return }
+  (olds, news) = (gaps.map(gap => gap.0), gaps.map(gap => gap.1))
   matching.join(olds, news)
-  census.join(olds, news)
-  before.join(olds)
-  after.join(news)
+  _ = parallel.both_complete(
+    () => after.join(news),
+    () => parallel.both_complete(
+      () => census.join(olds, news),
+      () => before.join(olds.sorted_by(stretch => stretch.start)),
+    ),
+  )
+}
+
+fn have_same_words(before: Revision, was: Stretch, after: Revision, now: Stretch) -> Bool {
+  // Most gaps are edits, and differ before either of their first sentences ends.
+  (first, other) = (before.sentence(was.start).trim(), after.sentence(now.start).trim())
+  shared = overlap.head_but_for_spaces(first, other)
+  if shared < min(first.size, other.size)
+      and not first[shared].is_space()
+      and not other[shared].is_space() {
+    return false
+  }
+
+  wording.is_same(before.text_of(was), after.text_of(now))
 }
