@@ -1,11 +1,12 @@
 // Lists the changes between two revisions.
+import parallel
+import ./census { Census, nowhere }
 import ./edits
-import ./intake { Pair }
 import ./look_alikes
 import ./matching { Matching }
-import ./numbers
+import ./numbers { add_difference }
 import ./passages { Passage }
-import ./revision { Revision }
+import ./revision { Revision, has_same_bytes }
 import ./rewraps
 import ./stretch { Stretch }
 
@@ -21,92 +22,105 @@ pub table Kind          | label: Str {
   respaced              | "respaced"
 }
 
-// `count` sentences, and where they start in each revision that has them.
-pub data Change {
-  kind: Kind,
-  old_at: Size?,
-  new_at: Size?,
-  count: Size,
-  new_numbers: List<numbers.Difference> = [],
-}
+// `count` sentences, and where they start in each revision, which is `nowhere` if it lacks them.
+pub data Change { kind: Kind, old_at: u32, new_at: u32, count: u32, differences: u32 = 0 }
+
+// Changes that follow one another. `numbers` has two lines for each of their differences, which
+// `numbers.add_difference` describes.
+pub data Batch { changes: List<Change> = [], numbers: List<u8> = [] }
+
+const passages_per_job = 1024
 
 // Returns the changes in reading order, except that mere changes of spacing come last. Each
 // rewrapped stretch becomes one sentence of its revision, and the changes count it as one.
-pub fn list(edit pair: Pair) -> List<Change> {
-  edit before = pair.before
-  edit after = pair.after
-  edit census = pair.census
+pub fn list(edit before: Revision, edit after: Revision, take census: Census) -> List<Batch> {
   var matching = Matching(edit census)
   rewraps.join(edit matching, edit census, edit before, edit after)
   edits.pair_up(edit matching, census, before, after)
 
   var found = passages.find(matching, census)
-  look_alikes.mark(edit found, before, after)
+  displaced = look_alikes.mark(edit found, before, after)
   passages.decide_moves(edit found)
 
-  var changes = List<Change>(), respacings = List<Change>(), new_done = 0
-  add_removals(edit changes, matching, 0, found)
-  for index, passage in found {
-    add_insertion(edit changes, new_done, passage.new_at)
-    new_done = passage.new_end()
-    if describe(passage, before, after) is some(change) {
-      changes.push(change)
-    } else {
-      add_respacings(edit respacings, before, after, passage)
-    }
-
-    if not passage.is_moved {
-      add_removals(edit changes, matching, passage.old_end(), found[index + 1..])
-    }
+  lister = Lister { before, after, matching, found, displaced }
+  jobs = parallel.filled_by(found.size / passages_per_job + 1, job => lister.list(job))
+  var batches = List<Batch>(), last_batches = List<Batch>()
+  for (batch, respacings) in take jobs {
+    batches.push(batch)
+    last_batches.push(Batch { changes: respacings })
   }
 
-  add_insertion(edit changes, new_done, after.count())
-  changes.append(respacings)
-  changes
+  batches.append(last_batches)
+  batches.into_filtered(batch => not batch.changes.is_empty())
 }
 
-// Returns none for a passage that kept its place and its wording.
-fn describe(passage: Passage, before: Revision, after: Revision) -> Change? {
-  Passage { old_at, new_at, count, is_moved, is_edited, .. } = passage
-  if not is_moved and not is_edited { return none }
+type Lister {
+  before: read Revision,
+  after: read Revision,
+  matching: read Matching,
+  found: [Passage],
+  displaced: read Map<Int, Stretch>,
+}
 
-  replaced = if is_edited {
-    Stretch { start: old_at, end: passage.old_end() }
-  } else {
-    passage.displaced
+// Returns the changes in and around one job's passages, and then their respacings.
+fn Lister.list(self, job: Int) -> (Batch, List<Change>) {
+  (first, end) = (job * passages_per_job, (job + 1) * passages_per_job)
+  var batch = Batch {}, respacings = List<Change>()
+  var new_done = if first == 0 { 0 } else { @found[first - 1].new_end() }
+  if job == 0 { @add_removals(edit batch.changes, 0, @found) }
+  for index in first..min(end, @found.size) {
+    if @found.get(index + 8) is some(later) and later.is_edited {
+      @before.prefetch(later.old_at)
+      @after.prefetch(later.new_at)
+    }
+
+    passage = @found[index]
+    add_insertion(edit batch.changes, new_done, passage.new_at)
+    new_done = passage.new_end()
+    if passage.stays and not passage.is_edited {
+      @add_respacings(edit respacings, passage)
+    } else {
+      @describe(edit batch, index)
+    }
+
+    if passage.stays {
+      @add_removals(edit batch.changes, passage.old_end(), @found[index + 1..])
+    }
   }
 
-  new_numbers = if replaced is some(was) {
-    changed_numbers(was, Stretch { start: new_at, end: passage.new_end() }, before, after)
+  if end > @found.size { add_insertion(edit batch.changes, new_done, @after.count()) }
+  batch.changes.shrink_to_fit()
+  (batch, respacings)
+}
+
+inline fn Lister.describe(self, edit batch: Batch, index: Int) {
+  Passage { old_at, new_at, count, stays, is_edited, .. } = @found[index]
+  differences = if is_edited {
+    u32(add_difference(edit batch.numbers, @before.sentence(old_at), @after.sentence(new_at)))
+  } else if @displaced.get(index) is some(was) {
+    @add_differences(edit batch.numbers, was, Stretch { start: new_at, end: new_at + count })
   } else {
-    []
+    0
   }
 
-  kind = kind_of(is_edited, is_moved, not new_numbers.is_empty())
-  Change { kind, old_at, new_at, count, new_numbers }
+  kind = kind_of(is_edited, not stays, differences > 0)
+  batch.changes.push(Change { kind, old_at, new_at, count, differences })
 }
 
 // Compares the numbers sentence by sentence, or all at once if the two were cut differently.
-fn changed_numbers(
-  was: Stretch,
-  now: Stretch,
-  before: Revision,
-  after: Revision,
-) -> List<numbers.Difference> {
-  var found = List<numbers.Difference>()
+fn Lister.add_differences(self, edit out: List<u8>, was: Stretch, now: Stretch) -> u32 {
   if was.count() != now.count() {
-    if numbers.difference(before.text_of(was), after.text_of(now)) is some(all) { found.push(all) }
-    return found
+    return u32(add_difference(edit out, @before.text_of(was), @after.text_of(now)))
   }
 
+  var count: u32 = 0
   for i in 0..now.count() {
-    found.push(
-      numbers.difference(before.sentence(was.start + i), after.sentence(now.start + i))
-        else continue
+    count += u32(
+      add_difference(edit out, @before.sentence(was.start + i), @after.sentence(now.start + i))
     )
   }
 
-  found
+  count
 }
 
 table kind_of(is_edited: Bool, is_moved: Bool, has_new_number: Bool) -> Kind {
@@ -118,28 +132,34 @@ table kind_of(is_edited: Bool, is_moved: Bool, has_new_number: Bool) -> Kind {
   true  | true  | true  => :moved_with_new_number
 }
 
-fn add_insertion(edit changes: List<Change>, start: Int, end: Int) {
+inline fn add_insertion(edit changes: List<Change>, start: Int, end: Int) {
   if start == end { return }
-  changes.push(Change { kind: :inserted, old_at: none, new_at: start, count: end - start })
+  changes.push(Change {
+    kind: :inserted,
+    old_at: nowhere,
+    new_at: u32(start),
+    count: u32(end - start),
+  })
 }
 
 // Adds what was removed from `start` up to the first of the later passages that stayed in place.
-fn add_removals(edit changes: List<Change>, matching: Matching, start: Int, later: [Passage]) {
-  end = later.first_where(passage => not passage.is_moved)?.old_at else matching.new_of.size
+inline fn Lister.add_removals(self, edit changes: List<Change>, start: Int, later: [Passage]) {
+  end = later.first_where(passage => passage.stays).map(next => Int(next.old_at))
+    else @before.count()
   for_each_run(
-    end - start,
-    i => matching.is_old_free(start + i),
+    u32(end - start),
+    i => @matching.is_old_free(start + i),
     (first, count) => {
-      changes.push(Change { kind: :removed, old_at: start + first, new_at: none, count })
+      changes.push(Change { kind: :removed, old_at: u32(start) + first, new_at: nowhere, count })
     },
   )
 }
 
-fn add_respacings(edit changes: List<Change>, before: Revision, after: Revision, passage: Passage) {
+inline fn Lister.add_respacings(self, edit changes: List<Change>, passage: Passage) {
   Passage { old_at, new_at, .. } = passage
   for_each_run(
     passage.count,
-    i => before.sentence(old_at + i) != after.sentence(new_at + i),
+    i => not has_same_bytes(@before, old_at + i, @after, new_at + i),
     (first, count) => {
       changes.push(Change {
         kind: :respaced,
@@ -152,11 +172,13 @@ fn add_respacings(edit changes: List<Change>, before: Revision, after: Revision,
 }
 
 // Passes on the start and the length of each run of numbers below `size` that pass the test.
-fn for_each_run(size: Int, test: fn(Int) -> Bool, handle: fn(Int, Int)) {
-  var start = 0
-  for at in 0..=size {
-    if at < size and test(at) { continue }
+inline fn for_each_run(size: u32, test: fn(u32) -> Bool, handle: fn(u32, u32)) {
+  var start: u32 = 0
+  for at in 0..size {
+    if test(at) { continue }
     if at > start { handle(start, at - start) }
     start = at + 1
   }
+
+  if size > start { handle(start, size - start) }
 }

@@ -1,22 +1,26 @@
+import ./intake { Pair }
 import ./samples { Gap, Sample, text_of, words_of }
+
+// Returns both revisions and their changes.
+fn compared(old_text: Str, new_text: Str) -> (Revision, Revision, List<Change>) {
+  var Pair { before, after, census } = Pair(old_text, new_text)
+  found = list(edit before, edit after, census).flat_map(batch => copy batch.changes)
+  (before, after, found)
+}
 
 // Describes each change by its kind and its text, without the spacing.
 fn summary(old_text: Str, new_text: Str) -> List<Text> {
-  var pair = Pair(old_text, new_text)
-  found = list(edit pair)
+  (before, after, found) = compared(old_text, new_text)
   found.map(change => {
-    texts = [
-      quote(pair.before, change.old_at, change.count),
-      quote(pair.after, change.new_at, change.count),
-    ]
+    texts = [quote(before, change.old_at, change.count), quote(after, change.new_at, change.count)]
     var shown = texts.filter(text => not text.is_empty())
     shown.dedup()
     "{change.kind.label}: {shown.join(" > ")}"
   })
 }
 
-fn quote(revision: Revision, start: Size?, count: Size) -> Text {
-  at = start else return ""
+fn quote(revision: Revision, at: u32, count: u32) -> Text {
+  if at == nowhere { return "" }
   revision.text_of(Stretch { start: at, end: at + count }).utf8_lossy().words().list().join(" ")
 }
 
@@ -53,11 +57,10 @@ test "what's reported as merely moved or respaced has the same words and numbers
   second: Sample,
 ) {
   (old_text, new_text) = (text_of(first), text_of(second))
-  var pair = Pair(old_text, new_text)
-  for change in list(edit pair) {
+  for change in compared(old_text, new_text).2 {
     if change.kind is not :moved | :respaced { continue }
     for i in 0..change.count {
-      (old_at, new_at) = (try change.old_at, try change.new_at)
+      (old_at, new_at) = (change.old_at, change.new_at)
       expect words_of(first[old_at + i].0.text) == words_of(second[new_at + i].0.text)
     }
   }
@@ -157,8 +160,7 @@ test "whatever the doses become, nothing is merely moved" (doses: List<(Dose, Do
     new_text.add("Pump {name}. Use {now} mg. ")
   }
 
-  var pair = Pair(old_text, new_text)
-  found = list(edit pair)
+  found = compared(old_text, new_text).2
   expect not found.any(change => change.kind == :moved)
   for pump, (was, now) in doses {
     if was == now { continue }

@@ -7,9 +7,9 @@ import ./report
 pub fn compare(old_text: [u8], new_text: [u8]) -> List<u8> {
   claim if succeeds { rebuilds(old_text, result, new_text) }
 
-  var pair = Pair(old_text, new_text)
-  found = changes.list(edit pair)
-  written = report.write(old_text, new_text, pair.before, pair.after, found)
+  var Pair { before, after, census } = Pair(old_text, new_text)
+  found = changes.list(edit before, edit after, census)
+  written = report.write(old_text, new_text, before, after, found)
   if not rebuilds(old_text, written, new_text) { panic("the report doesn't give the new text") }
   written
 }

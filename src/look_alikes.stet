@@ -3,27 +3,60 @@
 // If pump A's "The limit is 5 mg." becomes "The limit is 10 mg.", and pump B's goes the other way,
 // then both sentences are anchors, and seem just to have changed places. What gives this away is
 // that each now stands where the same words stood with another number.
+import parallel
 import ./numbers { as_number }
 import ./passages { Passage }
 import ./revision { Revision }
 import ./stretch { Stretch }
 
-// Marks each passage that took the place of a look-alike. That place is the one next to either of
-// its new neighbors, in the old revision.
-pub fn mark(edit found: [Passage], before: Revision, after: Revision) {
-  var after_previous = 0, after_displaced = 0
-  for index in 0..found.size {
-    passage = found[index]
-    before_next = found.get(index + 1)?.old_at else before.count()
-    displaced = look_alike(passage, after_previous, 1, before, after)
-      else look_alike(passage, before_next, -1, before, after)
-      else look_alike(passage, after_displaced, 1, before, after)
+const passages_per_job = 2048
 
-    found[index].displaced = displaced
-    found[index].is_in_doubt = displaced?.count() == before_next - after_previous
-    after_previous = passage.old_end()
-    after_displaced = displaced?.end else passage.old_end()
+// Finds each passage that took the place of a look-alike. That place is the one next to either of
+// its new neighbors, in the old revision. Returns the look-alikes by their passages' indexes.
+pub fn mark(edit found: [Passage], before: Revision, after: Revision) -> Map<Int, Stretch> {
+  direct = parallel
+    .filled_by(found.size.ceil_div(passages_per_job), job => {
+      var displaced = List<(Int, Stretch)>()
+      for index in job * passages_per_job..min((job + 1) * passages_per_job, found.size) {
+        (passage, (start, end)) = (found[index], place_between_neighbors(found, index, before))
+        if passage.is_edited | ((start == passage.old_at) & (end == passage.old_end())) { continue }
+        displaced.push(
+          (
+            index,
+            look_alike(passage, start, 1, before, after)
+              else look_alike(passage, end, -1, before, after)
+              else continue,
+          )
+        )
+      }
+
+      displaced
+    })
+    .flatten()
+
+  // Failing that, it may be next to the look-alike that its neighbor displaced.
+  var displaced = Map.of_pairs(direct)
+  for (first, stretch) in direct {
+    var index = first + 1, edge = stretch.end
+    while index < found.size and not displaced.has(index) {
+      next = look_alike(found[index], edge, 1, before, after) else break
+      displaced[index] = next
+      (index, edge) = (index + 1, next.end)
+    }
   }
+
+  for index, stretch in displaced {
+    (start, end) = place_between_neighbors(found, index, before)
+    found[index].is_in_doubt = stretch.count() == end - start
+  }
+
+  displaced
+}
+
+// Returns where the previous passage ends in the old revision, and where the next one starts.
+inline fn place_between_neighbors(found: [Passage], index: Int, before: Revision) -> (Int, Int) {
+  start = if index == 0 { 0 } else { found[index - 1].old_end() }
+  (start, if index + 1 == found.size { before.count() } else { Int(found[index + 1].old_at) })
 }
 
 // Returns the old sentences that differ from the passage in their numbers, and only in them. They
@@ -36,11 +69,11 @@ fn look_alike(
   before: Revision,
   after: Revision,
 ) -> Stretch? {
-  own_edge = if step > 0 { passage.old_at } else { passage.old_end() }
+  own_edge = if step > 0 { Int(passage.old_at) } else { passage.old_end() }
   if passage.is_edited or edge == own_edge { return none }
 
   var reached = edge, was: [u8] = [], has_new_number = false, is_look_alike = false
-  for i in 0..passage.count {
+  for i in 0..Int(passage.count) {
     var now =
       after.sentence(if step > 0 { passage.new_at + i } else { passage.new_end() - 1 - i }).trim()
     while not now.is_empty() {

@@ -3,7 +3,7 @@ import ./intake { Pair }
 // Reads both texts from their starts, or from their ends.
 fn are_look_alikes(was: Str, now: Str) -> Bool {
   Pair { before, after, .. } = Pair(was, now)
-  elsewhere = Passage { old_at: before.count() + 1, new_at: 0, count: after.count() }
+  elsewhere = Passage { old_at: u32(before.count() + 1), new_at: 0, count: u32(after.count()) }
   (edge, step) = each((0, 1), (before.count(), -1))
   look_alike(elsewhere, edge, step, before, after) is not none
 }

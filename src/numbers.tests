@@ -1,6 +1,11 @@
+import sim
+import ./drafts { odd_words }
+import ./plain/numbers as plain
+
 fn shown(before: Str, after: Str) -> Text {
-  found = difference(before, after) else return "same"
-  "{found.before.utf8_lossy()} > {found.after.utf8_lossy()}"
+  var lines = List<u8>()
+  if not add_difference(edit lines, before, after) { return "same" }
+  lines.lines().join(" > ").utf8_lossy()
 }
 
 test "any change to a number counts" {
@@ -26,3 +31,25 @@ test "any change to a number counts" {
 expect shown("Use 5 mg.", "Take 5, at most.") == "same"
 expect shown("Use 5 and 5.", "Use 5.") == "5 > "
 expect shown("Use some.", "Use 5.") == " > 5"
+
+test "the numbers that differ are those that the plain program finds" (size: u8) {
+  (head, tail) = (any_words(size % 4), any_words(size / 64))
+  (before, after) = (head + any_words(Sim.below(3)) + tail, head + any_words(Sim.below(3)) + tail)
+  found = plain.difference(before, after)
+  expect shown(before, after)
+    == (found.map(both => "{both.before.utf8_lossy()} > {both.after.utf8_lossy()}") else "same")
+}
+
+fn any_words(count: Int) -> Text {
+  words = List.filled_by(count, _ => if Sim.below(2) == 0 {
+    "{Sim.below(2)}"
+  } else {
+    sim.one_of(odd_words)
+  })
+
+  words.map(word => word + sim.one_of([" ", " ", "\n", "  ", ""])).join("")
+}
+
+test "every number word gets past the filter, in any case" {
+  for word in number_words { expect as_number(word.upper_ascii()) is not none }
+}

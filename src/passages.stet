@@ -1,85 +1,151 @@
 // Groups matched sentences into passages, and decides which of those moved.
+import parallel
 import ./census { Census, nowhere }
 import ./matching { Matching }
-import ./stretch { Stretch }
 
 // Sentences that follow one another in both revisions, with the same wording, or one edited
 // sentence.
 pub data Passage {
-  old_at: Size,
-  new_at: Size,
-  count: Size,
+  old_at: u32,
+  new_at: u32,
+  count: u32,
   is_edited: Bool = false,
-  is_moved: Bool = true,
-  displaced: Stretch? = none,  // The look-alike in the old revision whose place this took.
-  is_in_doubt: Bool = false,   // Both of its neighbors say that it's really that look-alike.
+  stays: Bool = false,
+  is_in_doubt: Bool = false,  // Both of its neighbors say that it's really a look-alike.
 }
 
-pub fn Passage.old_end(self) -> Int { @old_at + @count }
-pub fn Passage.new_end(self) -> Int { @new_at + @count }
+pub inline fn Passage.old_end(self) -> Int { Int(@old_at) + @count }
+pub inline fn Passage.new_end(self) -> Int { Int(@new_at) + @count }
 
-fn Passage.continues_at(self, old_at: Int, new_at: Int) -> Bool {
-  not @is_edited and @old_end() == old_at and @new_end() == new_at
-}
+const sentences_per_job = 16 * 1024
 
 // Returns the passages in the order of the new revision.
 pub fn find(matching: Matching, census: Census) -> List<Passage> {
-  var passages = List<Passage>()
-  for new_at, origin in matching.old_of {
-    if origin == nowhere { continue }
-    old_at = Int(origin)
-    is_edited = not census.is_same(old_at, new_at)
-    if not is_edited and passages.last() is some(last) and last.continues_at(old_at, new_at) {
-      passages[passages.size - 1].count += 1
-    } else {
-      passages.push(Passage { old_at, new_at, count: 1, is_edited })
+  origins = matching.old_of[..]
+  jobs = parallel.filled_by(
+    origins.size.ceil_div(sentences_per_job),
+    job => edges_of(origins, census, job * sentences_per_job),
+  )
+
+  var starts: List<Int> = [0]
+  for i, edges in jobs { starts.push(starts[i] + edges.passage_count) }
+  var passages = List.filled(starts[jobs.size], Passage { old_at: 0, new_at: 0, count: 0 })
+  parallel.parts(edit passages, starts, (job, edit part) => {
+    edges = jobs[job].positions[..]
+    var next = 0
+    for i, new_at in edges {
+      old_at = origins[new_at]
+      if old_at == nowhere { continue }
+      end = edges.get(i + 1) else first_edge(jobs[job + 1..]) else u32(origins.size)
+      part[next] = Passage {
+        old_at,
+        new_at,
+        count: end - new_at,
+        is_edited: not census.is_same(old_at, new_at),
+      }
+
+      next += 1
     }
-  }
+  })
 
   passages
 }
 
-pub fn decide_moves(edit passages: [Passage]) { keep_heaviest_chain(edit passages, right_to_stay) }
+// The new sentences that don't go on with the passage before them. Those that aren't free start
+// one.
+data Edges { positions: List<u32>, passage_count: Size }
+
+fn first_edge(jobs: [Edges]) -> u32? {
+  jobs.first_where(edges => not edges.positions.is_empty())?.positions.first()
+}
+
+// This has no branch on the data.
+fn edges_of(origins: [u32], census: Census, first: Size) -> Edges {
+  var positions = List.filled(sentences_per_job, u32(0)), count = 0, passage_count = 0
+  if census.old_ids.is_empty() { return Edges { positions: [], passage_count } }
+
+  var expected = if first == 0 { -1 } else { sequel(origins, census, first - 1) }
+  for new_at in first..min(first + sentences_per_job, origins.size) {
+    next = sequel(origins, census, new_at)
+    is_edge = (next < 0) | (origins[new_at] != expected)
+    positions[count] = u32(new_at)
+    count += Int(is_edge)
+    passage_count += Int(is_edge & (origins[new_at] != nowhere))
+    expected = next
+  }
+
+  Edges { positions: copy positions[..count], passage_count }
+}
+
+// Returns the old position that would go on with a sentence's passage, or -1 if it's edited or
+// free.
+inline fn sequel(origins: [u32], census: Census, new_at: Int) -> Int {
+  old_at = Int(origins[new_at])
+  is_kept = (old_at != nowhere) & census.is_same(min(old_at, census.old_ids.size - 1), new_at)
+  (old_at + 1) | (Int(is_kept) - 1)
+}
 
 // An edit is a guess, so it counts for half a sentence. A passage that's in doubt has no say, since
 // its new numbers would go unreported if it stayed in place.
-fn right_to_stay(passage: Passage) -> Int {
-  if passage.is_in_doubt { 0 } else if passage.is_edited { 1 } else { 2 * passage.count }
+inline fn right_to_stay(passage: Passage) -> Int {
+  (2 * Int(passage.count) - Int(passage.is_edited)) * Int(not passage.is_in_doubt)
 }
 
-// A series of passages that are in the same order in both revisions.
-data Chain { weight: Int = 0, last: Size? = none }
+// Passages with nothing between them in the old revision, which stay or move together. `chain` is
+// the weight of the heaviest series that's in the same order in both revisions and ends with these.
+data Group { first: Size, last: Size, chain: Int, previous: u32 = 0 }
+
+// The first group is a stand-in for none.
+fn groups_of(passages: [Passage]) -> List<Group> {
+  var groups: List<Group> = [Group { first: 0, last: 0, chain: 0 }], first = 0, weight = 0
+  for last, passage in passages {
+    weight += right_to_stay(passage)
+    if passages.get(last + 1) is some(next)
+        and next.old_at == passage.old_end()
+        and not next.is_in_doubt
+        and not passage.is_in_doubt {
+      continue
+    }
+
+    groups.push(Group { first, last, chain: weight })
+    (first, weight) = (last + 1, 0)
+  }
+
+  groups
+}
 
 // When a sentence passes a section, either could be said to have moved. This leaves the heaviest
-// chain in place. A Fenwick tree gives the best chain that ends before each passage.
-fn keep_heaviest_chain(edit passages: [Passage], weight: fn(Passage) -> Int) {
-  var in_old_order = List.filled_by(passages.size, index => (passages[index].old_at, index))
+// chain in place. A Fenwick tree gives the best chain that ends before each passage. Its shape
+// settles ties, so it has a place for every passage and not only for every group.
+pub fn decide_moves(edit passages: [Passage]) {
+  var groups = groups_of(passages)
+  var in_old_order =
+    List.filled_by(groups.size - 1, i => (passages[groups[i + 1].first].old_at, u32(i + 1)))
   in_old_order.sort_by_int(entry => entry.0)
 
-  var tree = List.filled(passages.size, Chain {})
-  var previous: List<Size?> = List.filled(passages.size, none)
-  for (_, index) in in_old_order {
-    best = heaviest_before(tree, index)
-    previous[index] = best.last
-    chain = Chain { weight: best.weight + weight(passages[index]), last: index }
-    var node = Int(index)
+  var tree = List.filled(passages.size, u32(0))
+  for (_, group) in in_old_order {
+    best = heaviest_before(tree, groups, groups[group].first)
+    groups[group].previous = best
+    groups[group].chain += groups[best].chain
+    var node = Int(groups[group].last)
     while node < tree.size {
-      if chain.weight > tree[node].weight { tree[node] = chain }
+      if groups[group].chain > groups[tree[node]].chain { tree[node] = group }
       node |= node + 1
     }
   }
 
-  var kept = heaviest_before(tree, tree.size).last
-  while kept is some(index) {
-    passages[index].is_moved = false
-    kept = previous[index]
+  var kept = heaviest_before(tree, groups, tree.size)
+  while kept != 0 {
+    for edit passage in passages[groups[kept].first..groups[kept].last + 1] { passage.stays = true }
+    kept = groups[kept].previous
   }
 }
 
-fn heaviest_before(tree: [Chain], end: Int) -> Chain {
-  var best = Chain {}, rest = end
+fn heaviest_before(tree: [u32], groups: [Group], end: Int) -> u32 {
+  var best: u32 = 0, rest = end
   while rest > 0 {
-    if tree[rest - 1].weight > best.weight { best = tree[rest - 1] }
+    if groups[tree[rest - 1]].chain > groups[best].chain { best = tree[rest - 1] }
     rest &= rest - 1
   }
 
@@ -88,10 +154,16 @@ fn heaviest_before(tree: [Chain], end: Int) -> Chain {
 
 test "as few sentences move as possible, and the rest keep their order" (sizes: List<(u8, u8)>) {
   var passages = List.filled_by(sizes.size, i => Passage {
-    old_at: Int(sizes[i].0) * sizes.size + i,
-    new_at: i,
-    count: Int(sizes[i].1) + 1,
+    old_at: 0,
+    new_at: u32(i),
+    count: u32(sizes[i].1) + 1,
   })
+
+  var old_at: u32 = 0
+  for i in sizes.sorted_indexes((a, b) => a.0 < b.0) {
+    passages[i].old_at = old_at
+    old_at += passages[i].count
+  }
 
   // The plain way: the heaviest chain that ends at each passage.
   var heaviest = List<Int>()
@@ -105,7 +177,7 @@ test "as few sentences move as possible, and the rest keep their order" (sizes: 
   }
 
   decide_moves(edit passages)
-  kept = passages.filter(passage => not passage.is_moved)
+  kept = passages.filter(passage => passage.stays)
   expect kept.map(passage => passage.old_at).is_sorted()
-  expect kept.sum(passage => passage.count) == (heaviest.max() else 0)
+  expect kept.sum(passage => Int(passage.count)) == (heaviest.max() else 0)
 }

@@ -1,8 +1,8 @@
 // Writes the changes as a report for people to read, which also has all that's needed to apply
 // them.
-import ./changes { Change, Kind }
+import ./census { nowhere }
+import ./changes { Batch, Change, Kind }
 import ./header { fingerprint, title }
-import ./numbers
 import ./quoting
 import ./revision { Revision }
 
@@ -11,34 +11,45 @@ pub fn write(
   new_text: [u8],
   before: Revision,
   after: Revision,
-  all_changes: [Change],
+  batches: [Batch],
 ) -> List<u8> {
   var out = List<u8>()
   out.extend("{title}\nold: {fingerprint(old_text)}\nnew: {fingerprint(new_text)}\n")
-  add_totals(edit out, all_changes)
+  add_totals(edit out, batches)
 
-  for index, change in all_changes {
-    out.extend("\n{index + 1}. {change.kind.label}:")
-    if change.old_at is some(at) { add_place(edit out, "old", before, at) }
-    if change.new_at is some(at) { add_place(edit out, "new", after, at) }
-    out.push('\n')
-    for difference in change.new_numbers { add_numbers(edit out, difference) }
-    for i in 0..change.count {
-      add_rows(
-        edit out,
-        if change.old_at is some(at) { before.sentence(at + i) } else { [] },
-        if change.new_at is some(at) { after.sentence(at + i) } else { [] },
-      )
+  var number = 0
+  for batch in batches {
+    var numbers = batch.numbers.split('\n')
+    for change in batch.changes {
+      number += 1
+      Change { old_at, new_at, .. } = change
+      out.extend("\n{number}. {change.kind.label}:")
+      if old_at != nowhere { add_place(edit out, "old", before, old_at) }
+      if new_at != nowhere { add_place(edit out, "new", after, new_at) }
+      out.push('\n')
+      for _ in 0..change.differences {
+        (some(was), some(now)) =
+          (numbers.next(), numbers.next()) else panic("a difference has two lines")
+        add_numbers(edit out, was, now)
+      }
+
+      for i in 0..change.count {
+        add_rows(
+          edit out,
+          if old_at != nowhere { before.sentence(old_at + i) } else { [] },
+          if new_at != nowhere { after.sentence(new_at + i) } else { [] },
+        )
+      }
     }
   }
 
   out
 }
 
-fn add_totals(edit out: List<u8>, all_changes: [Change]) {
-  if all_changes.is_empty() { out.extend("# no changes\n") }
+fn add_totals(edit out: List<u8>, batches: [Batch]) {
+  if batches.is_empty() { out.extend("# no changes\n") }
   for kind in Kind.all {
-    total = all_changes.count(change => change.kind == kind)
+    total = batches.sum(batch => batch.changes.count(change => change.kind == kind))
     if total > 0 { out.extend("# {total} {kind.label}\n") }
   }
 }
@@ -47,11 +58,11 @@ fn add_place(edit out: List<u8>, side: Str, revision: Revision, at: Size) {
   out.extend(" {side} line {revision.line(at)} (byte {revision.offset(at)})")
 }
 
-fn add_numbers(edit out: List<u8>, difference: numbers.Difference) {
+fn add_numbers(edit out: List<u8>, was: [u8], now: [u8]) {
   out.extend("  # numbers: ")
-  quoting.add_quoted(edit out, difference.before)
+  quoting.add_quoted(edit out, was)
   out.extend(" -> ")
-  quoting.add_quoted(edit out, difference.after)
+  quoting.add_quoted(edit out, now)
   out.push('\n')
 }
 

@@ -56,6 +56,13 @@ pub inline fn Revision.sentence(self, at: Int) -> [u8] {
   @bytes_at(@place(at))[..@offset(at + 1) - @offset(at)]
 }
 
+pub inline fn has_same_bytes(before: Revision, old_at: Int, after: Revision, new_at: Int) -> Bool {
+  size = before.offset(old_at + 1) - before.offset(old_at)
+  size == after.offset(new_at + 1) - after.offset(new_at)
+    and (after.place(new_at) == before.offset(old_at)
+      or before.sentence(old_at) == after.sentence(new_at))
+}
+
 pub inline fn Revision.prefetch(self, at: Int) {
   bytes = @bytes_at(@place(at))
   for line in 0..3 { bytes.prefetch(64 * line) }
