@@ -1,15 +1,18 @@
 // The whole comparison, from two texts to their report.
+import parallel
 import ./changes
+import ./header { fingerprint }
 import ./intake { Pair }
 import ./patch
-import ./report
+import ./report { Report }
 
 pub fn compare(old_text: [u8], new_text: [u8]) -> List<u8> {
   claim if succeeds { rebuilds(old_text, result, new_text) }
 
   var Pair { before, after, census } = Pair(old_text, new_text)
   found = changes.list(edit before, edit after, census)
-  written = report.write(old_text, new_text, before, after, found)
+  report = Report(fingerprint(old_text), fingerprint(new_text), before, after, found)
+  written = parallel.filled_by(report.part_count(), index => report.part(index)).flatten()
   if not rebuilds(old_text, written, new_text) { panic("the report doesn't give the new text") }
   written
 }

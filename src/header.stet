@@ -4,4 +4,21 @@ import xxh
 pub const title = "clausediff report 1"
 
 // Identifies a text, to catch a report that's used with the wrong one.
-pub fn fingerprint(text: [u8]) -> Text { "{text.size} bytes, xxh64 {xxh.xxh64(text).hex(16)}" }
+pub type Fingerprint { pub readonly size: Size = 0, hash: xxh.Xxh64 = xxh.Xxh64.new() }
+
+pub fn Fingerprint.new() -> Fingerprint { Fingerprint {} }
+
+pub fn Fingerprint.add(edit self, piece: [u8]) {
+  @size += piece.size
+  @hash.add(piece)
+}
+
+pub Fingerprint is Shown {
+  fn text(self) -> Text { "{@size} bytes, xxh64 {@hash.digest().hex(16)}" }
+}
+
+pub fn fingerprint(text: [u8]) -> Fingerprint {
+  var print = Fingerprint()
+  print.add(text)
+  print
+}

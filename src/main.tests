@@ -13,7 +13,7 @@ fn header(before: Str, after: Str) -> Text {
   "clausediff report 1\nold: {fingerprint(before)}\nnew: {fingerprint(after)}\n"
 }
 
-expect fingerprint("") == "0 bytes, xxh64 ef46db3751d8e999"
+expect fingerprint("").text() == "0 bytes, xxh64 ef46db3751d8e999"
 
 const listed_changes = """
   # 1 moved

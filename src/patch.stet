@@ -36,14 +36,14 @@ type Patch {
 pub fn apply(old_text: [u8], written: [u8]) -> List<u8> {
   // No text is returned unless it's the one that the report names.
   claim if succeeds {
-    written.lines()[2].strip_prefix("new: ") == header.fingerprint(result).bytes
+    written.lines()[2].strip_prefix("new: ") == header.fingerprint(result).text().bytes
   }
 
   lines = written.lines()
   if lines.first() != header.title.bytes { fail Error.unreadable(1) }
   old_print = lines.get(1)?.strip_prefix("old: ") else fail Error.unreadable(2)
   new_print = lines.get(2)?.strip_prefix("new: ") else fail Error.unreadable(3)
-  if header.fingerprint(old_text).bytes != old_print { fail Error.wrong_old_text }
+  if header.fingerprint(old_text).text().bytes != old_print { fail Error.wrong_old_text }
 
   var patch = Patch {}
   for index in 3..lines.size {
@@ -54,7 +54,7 @@ pub fn apply(old_text: [u8], written: [u8]) -> List<u8> {
   patch.puts.sort_by_int(put => put.at)
   var text = without_cuts(old_text, patch.cuts)
   insert_puts(edit text, patch.puts)
-  if header.fingerprint(text).bytes != new_print { fail Error.wrong_result }
+  if header.fingerprint(text).text().bytes != new_print { fail Error.wrong_result }
   text
 }
 

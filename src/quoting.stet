@@ -1,26 +1,55 @@
 // Writes any bytes as one line of UTF-8 in quotes, which is safe to show and hides nothing.
+import masks
 import unicode
+import ./buffer { Buffer, store }
 
-const plain = ascii_set_where(byte => byte is ' '..='~' and byte != '"' and byte != '\\')
+const row_size = 64
 
-pub fn add_quoted(edit out: List<u8>, text: [u8]) {
-  out.push('"')
+inline fn is_plain(byte: u8) -> Bool { (byte -% ' ' < 95) & (byte != '"') & (byte != '\\') }
+
+// Quotes the first `size` bytes of `source`. It copies whole rows where it can, even past those.
+pub inline fn add_quoted(edit out: Buffer, source: [u8], size: Size) {
+  out.add(`"`)
   var at = 0
-  loop {
-    end = text.skip(at, plain)
-    out.extend(text[at..end])
-    if end == text.size { break }
+  while at < size {
+    // A byte takes at most four to write, and a row's worth may be written after the last.
+    end = min(size, at + 1024)
+    out.add_with(4 * (end - at) + 2 * row_size, (edit room) => {
+      var written = 0
+      while at < end {
+        if at + row_size < source.size {
+          (row, to) = (source[at..at + row_size + 1], written)
+          edit target = room[to..to + row_size + 2]
+          for k in 0..row_size { target[k] = row[k] }
+          special = masks.first_set_bit(~masks.bitmask_x64(k => is_plain(row[k])))
+          run = min(special, end - at)
 
-    if text.decode_char(end) is some((char, size)) and size > 1 and is_visible(char) {
-      out.extend(text[end..end + size])
-      at = end + size
-    } else {
-      add_escaped(edit out, text[end])
-      at = end + 1
-    }
+          // Most runs end with a line, so that's written without asking.
+          target.store_le16(run, 0x6e5c)
+          is_newline = (row[run] == '\n') & (run < end - at)
+          (at, written) = (at + run + Int(is_newline), to + run + 2 * Int(is_newline))
+          if is_newline | (special == row_size) | (at == end) { continue }
+        }
+
+        (at, written) = store_char(edit room, written, source[..size], at)
+      }
+
+      written
+    })
   }
 
-  out.push('"')
+  out.add(`"`)
+}
+
+// Writes one character or byte. Returns where it ended in the text, and then in `out`.
+fn store_char(edit out: [u8], to: Size, text: [u8], at: Size) -> (Size, Size) {
+  byte = text[at]
+  if is_plain(byte) { return (at + 1, store(edit out, to, [byte])) }
+  if text.decode_char(at) is some((char, size)) and size > 1 and is_visible(char) {
+    return (at + size, store(edit out, to, text[at..at + size]))
+  }
+
+  (at + 1, store_escaped(edit out, to, byte))
 }
 
 // If a no-break or zero-width space were shown as it is, two different sentences would look alike.
@@ -28,14 +57,14 @@ fn is_visible(char: Char) -> Bool {
   not (char.is_unsafe_to_print() or char.is_space() or unicode.is_default_ignorable(char))
 }
 
-fn add_escaped(edit out: List<u8>, byte: u8) {
+fn store_escaped(edit out: [u8], to: Size, byte: u8) -> Size {
+  digits = "0123456789abcdef"
   match byte {
-    '\n' => out.extend(`\n`)
-    '\r' => out.extend(`\r`)
-    '\t' => out.extend(`\t`)
-    '"' => out.extend(`\"`)
-    '\\' => out.extend(`\\`)
-    else => out.extend("\\x{Int(byte).hex(2)}")
+    '\n' => store(edit out, to, `\n`)
+    '\r' => store(edit out, to, `\r`)
+    '\t' => store(edit out, to, `\t`)
+    '"' | '\\' => store(edit out, to, ['\\', byte])
+    else => store(edit out, to, ['\\', 'x', digits[byte >> 4], digits[byte & 15]])
   }
 }
 

@@ -1,7 +1,10 @@
-fn quoted(text: [u8]) -> Text {
-  var out = List<u8>()
-  add_quoted(edit out, text)
-  out.into_text() else panic("a quoted text is UTF-8")
+import ./drafts { any_revisions }
+import ./plain/quoting as plain
+
+fn quoted(text: [u8], after: [u8] = []) -> Text {
+  var out = Buffer()
+  add_quoted(edit out, concat([text, after]), text.size)
+  out.into_bytes().into_text() else panic("a quoted text is UTF-8")
 }
 
 test "only what can't be seen is escaped" {
@@ -23,4 +26,19 @@ test "any bytes read back the same" (text: List<u8>) {
 test "a malformed quotation is refused" {
   var out = List<u8>()
   expect not add_unquoted(edit out, each("", `"`, `"a`, `a"`, `"\"`, `"\q"`, `"\x1"`, `"\xg0"`))
+}
+
+test "a text is quoted as the plain program quotes it, whatever follows it" (
+  bytes: List<u8>,
+  size: u8,
+) {
+  (prose, after) = any_revisions(size % 30)
+  text = concat([prose.bytes.first_items(size), bytes, prose])
+  var expected = List<u8>()
+  plain.add_quoted(edit expected, text)
+  expect quoted(text).bytes == expected and quoted(text, after).bytes == expected
+}
+
+test "a character that's cut short isn't finished by what follows it" {
+  expect quoted("µ".bytes[..1], concat(["µ".bytes[1..], "a".repeat(80)])) == `"\xc2"`
 }

@@ -1,85 +1,147 @@
 // Writes the changes as a report for people to read, which also has all that's needed to apply
-// them.
+// them. Each batch of changes is a part of the report, and can be written by itself.
+import ./buffer { Buffer, store, store_number }
 import ./census { nowhere }
 import ./changes { Batch, Change, Kind }
-import ./header { fingerprint, title }
+import ./header { Fingerprint, title }
 import ./quoting
 import ./revision { Revision }
 
-pub fn write(
-  old_text: [u8],
-  new_text: [u8],
-  before: Revision,
-  after: Revision,
-  batches: [Batch],
-) -> List<u8> {
-  var out = List<u8>()
-  out.extend("{title}\nold: {fingerprint(old_text)}\nnew: {fingerprint(new_text)}\n")
-  add_totals(edit out, batches)
+// `firsts` has the number of each batch's first change.
+pub type Report {
+  pub readonly opening: Text,
+  pub readonly before: Revision,
+  pub readonly after: Revision,
+  batches: List<Batch>,
+  firsts: List<Size>,
+}
 
-  var number = 0
+pub fn Report.new(
+  old_print: Fingerprint,
+  new_print: Fingerprint,
+  take before: Revision,
+  take after: Revision,
+  take batches: List<Batch>,
+) -> Report {
+  var firsts = List<Size>(), first = 1, totals = List.filled(Kind.all.size, 0)
   for batch in batches {
-    var numbers = batch.numbers.split('\n')
-    for change in batch.changes {
-      number += 1
-      Change { old_at, new_at, .. } = change
-      out.extend("\n{number}. {change.kind.label}:")
-      if old_at != nowhere { add_place(edit out, "old", before, old_at) }
-      if new_at != nowhere { add_place(edit out, "new", after, new_at) }
-      out.push('\n')
-      for _ in 0..change.differences {
-        (some(was), some(now)) =
-          (numbers.next(), numbers.next()) else panic("a difference has two lines")
-        add_numbers(edit out, was, now)
-      }
+    firsts.push(first)
+    first += batch.changes.size
+    for change in batch.changes { totals[Int(change.kind)] += 1 }
+  }
 
-      for i in 0..change.count {
-        add_rows(
-          edit out,
-          if old_at != nowhere { before.sentence(old_at + i) } else { [] },
-          if new_at != nowhere { after.sentence(new_at + i) } else { [] },
-        )
-      }
+  var opening = "{title}\nold: {old_print}\nnew: {new_print}\n"
+  if batches.is_empty() { opening.add("# no changes\n") }
+  for i, kind in Kind.all {
+    if totals[i] > 0 { opening.add("# {totals[i]} {kind.label}\n") }
+  }
+
+  Report { opening, before, after, batches, firsts }
+}
+
+pub fn Report.has_changes(self) -> Bool { not @batches.is_empty() }
+pub fn Report.part_count(self) -> Size { @batches.size + 1 }
+
+// The first part is the opening.
+pub simd fn Report.part(self, index: Int) -> List<u8> {
+  if index == 0 { return copy @opening.bytes }
+
+  batch = @batches[index - 1]
+  var out = Buffer(batch.changes.sum(change => @likely_size(change)))
+  var numbers = batch.numbers[..]
+  for i, change in batch.changes {
+    if batch.changes.get(i + 4) is some(later) {
+      if later.old_at != nowhere { @before.prefetch(later.old_at) }
+      if later.new_at != nowhere { @after.prefetch(later.new_at) }
+    }
+
+    @add_heading(edit out, @firsts[index - 1] + i, change)
+    for _ in 0..change.differences {
+      out.add("  # numbers: ")
+      numbers = add_quoted_line(edit out, numbers)
+      out.add(" -> ")
+      numbers = add_quoted_line(edit out, numbers)
+      out.add("\n")
+    }
+
+    for k in 0..change.count {
+      add_rows(edit out, row_of(@before, change.old_at, k), row_of(@after, change.new_at, k))
     }
   }
 
-  out
+  out.into_bytes()
 }
 
-fn add_totals(edit out: List<u8>, batches: [Batch]) {
-  if batches.is_empty() { out.extend("# no changes\n") }
-  for kind in Kind.all {
-    total = batches.sum(batch => batch.changes.count(change => change.kind == kind))
-    if total > 0 { out.extend("# {total} {kind.label}\n") }
-  }
+inline fn Report.likely_size(self, change: Change) -> Size {
+  old_size = size_of(@before, change.old_at, change.count)
+  new_size = size_of(@after, change.new_at, change.count)
+  170 + 16 * Int(change.count) + if change.kind is :moved { old_size } else { old_size + new_size }
 }
 
-fn add_place(edit out: List<u8>, side: Str, revision: Revision, at: Size) {
-  out.extend(" {side} line {revision.line(at)} (byte {revision.offset(at)})")
+inline fn size_of(revision: Revision, at: u32, count: u32) -> Size {
+  if at == nowhere { 0 } else { revision.offset(at + count) - revision.offset(at) }
 }
 
-fn add_numbers(edit out: List<u8>, was: [u8], now: [u8]) {
-  out.extend("  # numbers: ")
-  quoting.add_quoted(edit out, was)
-  out.extend(" -> ")
-  quoting.add_quoted(edit out, now)
-  out.push('\n')
+inline fn Report.add_heading(self, edit out: Buffer, number: Size, change: Change) {
+  out.add_with(256, (edit room) => {
+    var at = store_number(edit room, store(edit room, 0, "\n"), number)
+    at = store(edit room, store(edit room, at, ". "), change.kind.label)
+    at = store(edit room, at, ":")
+    if change.old_at != nowhere {
+      at = store_place(edit room, store(edit room, at, " old line "), @before, change.old_at)
+    }
+
+    if change.new_at != nowhere {
+      at = store_place(edit room, store(edit room, at, " new line "), @after, change.new_at)
+    }
+
+    store(edit room, at, "\n")
+  })
+}
+
+inline fn store_place(edit out: [u8], start: Size, revision: Revision, sentence: u32) -> Size {
+  var at = store_number(edit out, start, revision.line(sentence))
+  at = store_number(edit out, store(edit out, at, " (byte "), revision.offset(sentence))
+  store(edit out, at, ")")
+}
+
+// Adds the first line, and returns the others.
+inline fn add_quoted_line(edit out: Buffer, lines: [u8]) -> [u8] {
+  size = lines.find_or_end('\n')
+  quoting.add_quoted(edit out, lines, size)
+  lines[size + 1..]
+}
+
+// A row's text is the first `size` bytes of `onward`. It's quicker to quote with more behind it.
+data Row { onward: [u8], size: Size }
+
+inline fn Row.text(self) -> [u8] { @onward[..@size] }
+
+inline fn row_of(revision: Revision, first: u32, index: u32) -> Row {
+  if first == nowhere { return Row { onward: [], size: 0 } }
+  Row { onward: revision.onward(first + index), size: size_of(revision, first + index, 1) }
 }
 
 // A sentence isn't written twice just because the space after it changed.
-fn add_rows(edit out: List<u8>, before: [u8], after: [u8]) {
-  if before == after { return add_row(edit out, '=', before) }
+inline fn add_rows(edit out: Buffer, before: Row, after: Row) {
+  (was, now) = (before.text(), after.text())
+  body = was.trim_end()
+  kept = if body != now.trim_end() {
+    0
+  } else if was[body.size..] == now[body.size..] {
+    was.size
+  } else {
+    body.size
+  }
 
-  body = before.trim_end()
-  kept = if body == after.trim_end() { body.size } else { 0 }
-  add_row(edit out, '=', before[..kept])
-  add_row(edit out, '-', before[kept..])
-  add_row(edit out, '+', after[kept..])
+  add_row(edit out, '=', before.onward, kept)
+  add_row(edit out, '-', before.onward[kept..], before.size - kept)
+  add_row(edit out, '+', after.onward[kept..], after.size - kept)
 }
 
-fn add_row(edit out: List<u8>, mark: u8, text: [u8]) {
-  if text.is_empty() { return }
-  out.extend([' ', ' ', mark, ' '])
-  quoting.add_quoted(edit out, text)
-  out.push('\n')
+inline fn add_row(edit out: Buffer, mark: u8, onward: [u8], size: Size) {
+  if size == 0 { return }
+  out.add([' ', ' ', mark, ' '])
+  quoting.add_quoted(edit out, onward, size)
+  out.add("\n")
 }

@@ -52,8 +52,11 @@ pub inline fn Revision.place(self, at: Int) -> Place {
   if @index.places.is_empty() { @offset(at) } else { @index.places[at] }
 }
 
+// Returns a sentence's bytes, and whatever happens to be kept after them.
+pub inline fn Revision.onward(self, at: Int) -> [u8] { @bytes_at(@place(at)) }
+
 pub inline fn Revision.sentence(self, at: Int) -> [u8] {
-  @bytes_at(@place(at))[..@offset(at + 1) - @offset(at)]
+  @onward(at)[..@offset(at + 1) - @offset(at)]
 }
 
 pub inline fn has_same_bytes(before: Revision, old_at: Int, after: Revision, new_at: Int) -> Bool {
@@ -64,7 +67,7 @@ pub inline fn has_same_bytes(before: Revision, old_at: Int, after: Revision, new
 }
 
 pub inline fn Revision.prefetch(self, at: Int) {
-  bytes = @bytes_at(@place(at))
+  bytes = @onward(at)
   for line in 0..3 { bytes.prefetch(64 * line) }
 }
 
