@@ -1,11 +1,12 @@
 // Applies a report to the old text. It works on bytes alone, and knows nothing about sentences.
 //
-// Each change cuts its "=" and "-" rows out of the old text, and puts its "=" and "+" rows into the
-// new one. What's left of the old text fills the rest of the new one, in order.
-must not panic
-
-import ./header
-import ./quoting
+// The new text is never held whole. A put mostly repeats its own cut, so only the rest of it is
+// kept, and any block of the new text can be made from those and the old text.
+import parallel
+import ./header { Fingerprint }
+import ./layout { Layout }
+import ./overlap
+import ./splices { Change, Put, Splices }
 
 pub type Error = wrong_old_text | unreadable(line: Int) | does_not_fit(line: Int) | wrong_result
 
@@ -20,112 +21,132 @@ Error is Shown {
   }
 }
 
-// The rows of one change on one side, which belong at offset `at`. `line` is in the report.
-data Splice { at: Size, text: List<u8> = [], line: Int }
+const header_lines = 3
 
-// `has_cut` and `has_put` say which sides the latest change has.
-type Patch {
-  cuts: List<Splice> = [],
-  puts: List<Splice> = [],
-  has_cut: Bool = false,
-  has_put: Bool = false,
-}
-  claim if @has_cut { not @cuts.is_empty() }
-  claim if @has_put { not @puts.is_empty() }
-
-pub fn apply(old_text: [u8], written: [u8]) -> List<u8> {
-  // No text is returned unless it's the one that the report names.
-  claim if succeeds {
-    written.lines()[2].strip_prefix("new: ") == header.fingerprint(result).text().bytes
+// Returns what a report calls its new text, and the size of its header.
+pub fn read_header(text: [u8], old_print: Fingerprint) -> (List<u8>, Size) {
+  var size: Size = 0
+  for _ in 0..header_lines {
+    size = min(size + text[size..].find_or_end('\n') + 1, text.size)
   }
 
-  lines = written.lines()
+  lines = text[..size].lines()
   if lines.first() != header.title.bytes { fail Error.unreadable(1) }
-  old_print = lines.get(1)?.strip_prefix("old: ") else fail Error.unreadable(2)
-  new_print = lines.get(2)?.strip_prefix("new: ") else fail Error.unreadable(3)
-  if header.fingerprint(old_text).text().bytes != old_print { fail Error.wrong_old_text }
+  old_name = lines.get(1)?.strip_prefix("old: ") else fail Error.unreadable(2)
+  new_name = lines.get(2)?.strip_prefix("new: ") else fail Error.unreadable(3)
+  if old_print.text().bytes != old_name { fail Error.wrong_old_text }
+  (copy new_name, size)
+}
 
-  var patch = Patch {}
-  for index in 3..lines.size {
-    if not patch.read_line(lines[index], index + 1) { fail Error.unreadable(index + 1) }
+// What's been read of one part of a report. `page` has a recipe for each put, at its place.
+pub data Part { new_name: List<u8>, splices: Splices, page: List<u8> }
+
+pub fn Part.new(text: [u8], is_first: Bool, old_text: [u8], old_print: Fingerprint) -> Part {
+  (new_name, start) = if is_first { read_header(text, old_print) } else { ([], 0) }
+  var page = List<u8>()
+  page.reserve(text.size / 4)
+  found = splices.read(text[start..], old_text, (change, _) => add_recipe(edit page, change))
+  Part { new_name, splices: found, page: copy page[..] }
+}
+
+// A recipe is four numbers and then a middle. The put starts with the first `head` bytes of the old
+// text from `head_at`, and ends with `tail` bytes from `tail_at`.
+const recipe_size = 32
+
+// Returns the recipe's place.
+inline fn add_recipe(edit page: List<u8>, change: Change) -> Size {
+  (cut, put, head_at, place) =
+    (change.cut.written(), change.put.written(), change.old_at else 0, page.size)
+  head = overlap.head(cut, put)
+  tail = overlap.tail(cut[head..], put[head..])
+  for number in [head_at, head, head_at + cut.size - tail, tail] { page.put_le64(u64(number)) }
+  page.extend(put[head..put.size - tail])
+  place
+}
+
+const page_bits = 40
+
+// The parts of a report so far.
+pub data Parts {
+  new_name: List<u8> = [],
+  splices: Splices = Splices { lines: header_lines },
+  pages: List<List<u8>> = [],
+}
+
+pub fn Parts.add(edit self, take part: Part) {
+  layout.add_part(edit @splices, part.splices, @pages.size << page_bits)
+  @new_name.extend(part.new_name)
+  @pages.push(take part.page)
+}
+
+pub type NewText { old_text: [u8], pub readonly layout: Layout, pages: List<List<u8>> }
+
+pub fn NewText.new(old_text: [u8], take all: Splices, take pages: List<List<u8>>) -> NewText {
+  NewText { old_text, layout: Layout(all, old_text.size), pages }
+}
+
+// Returns the bytes from `start` up to `end`.
+pub fn NewText.bytes(self, start: Size, end: Size) -> List<u8> {
+  var out = Copier { old_text: @old_text }
+  out.bytes.reserve_exact(end - start)
+  @layout.for_each_piece(start, end, piece => match piece {
+    :kept(old_at, size) => out.add_old(old_at, old_at + size)
+    :put(put, from, to) => @add_put(edit out, put, from, to)
+  })
+
+  out.flush()
+  take out.bytes
+}
+
+inline fn NewText.add_put(self, edit out: Copier, put: Put, from: Size, to: Size) {
+  recipe = @pages[put.place >> page_bits][put.place & ((1 << page_bits) - 1)..]
+  (head_at, head) = (Size(recipe.load_le64(0)), Size(recipe.load_le64(8)))
+  (tail_at, middle_end) = (Size(recipe.load_le64(16)), put.size - Size(recipe.load_le64(24)))
+  if from < head { out.add_old(head_at + from, head_at + min(to, head)) }
+  if max(from, head) < min(to, middle_end) {
+    out.flush()
+    out.bytes.extend(recipe[recipe_size..][max(from, head) - head..min(to, middle_end) - head])
   }
 
-  patch.cuts.sort_by_int(cut => cut.at)
-  patch.puts.sort_by_int(put => put.at)
-  var text = without_cuts(old_text, patch.cuts)
-  insert_puts(edit text, patch.puts)
-  if header.fingerprint(text).text().bytes != new_print { fail Error.wrong_result }
+  if to > middle_end {
+    out.add_old(tail_at + max(from - middle_end, 0), tail_at + to - middle_end)
+  }
+}
+
+// Pieces of the old text that follow one another are copied as one, from `start` up to `end`.
+data Copier { old_text: [u8], bytes: List<u8> = [], start: Size = 0, end: Size = 0 }
+
+inline fn Copier.add_old(edit self, start: Size, end: Size) {
+  if start != @end {
+    @flush()
+    @start = start
+  }
+
+  @end = end
+}
+
+inline fn Copier.flush(edit self) {
+  @bytes.extend(@old_text[@start..@end])
+  @start = @end
+}
+
+pub fn apply(old_text: [u8], written: [u8], part_size: Size = 512 * 1024) -> List<u8> {
+  old_print = header.fingerprint(old_text)
+  var texts = List<[u8]>(), rest = written
+  while rest.size > part_size and splices.part_size(rest[..part_size]) is some(size) {
+    texts.push(rest[..size])
+    rest = rest[size..]
+  }
+
+  texts.push(rest)
+  var parts = Parts {}
+  for part in parallel.filled_by(texts.size, i => Part(texts[i], i == 0, old_text, old_print)) {
+    parts.add(part)
+  }
+
+  Parts { new_name, splices: all, pages } = take parts
+  new_text = NewText(old_text, all, pages)
+  text = new_text.bytes(0, new_text.layout.size)
+  if header.fingerprint(text).text().bytes != new_name { fail Error.wrong_result }
   text
-}
-
-// Returns false if the line is malformed. A line that starts with # is a comment.
-fn Patch.read_line(edit self, line: [u8], number: Int) -> Bool {
-  row = line.trim()
-  match row {
-    [] | ['#', ..] => true
-    ['=', ' ', ..] =>
-      @has_cut and @has_put and add_row(edit @cuts, row[2..]) and add_row(edit @puts, row[2..])
-    ['-', ' ', ..] => @has_cut and add_row(edit @cuts, row[2..])
-    ['+', ' ', ..] => @has_put and add_row(edit @puts, row[2..])
-    else => @read_heading(row, number)
-  }
-}
-
-// Reads a line such as "3. moved: old line 5 (byte 40) new line 9 (byte 200)".
-fn Patch.read_heading(edit self, line: [u8], number: Int) -> Bool {
-  places = line.cut(':').1 else return false
-  (old_at, after_old) = read_place(places, " old line ")
-  (new_at, rest) = read_place(after_old, " new line ")
-  if old_at is some(at) { @cuts.push(Splice { at, line: number }) }
-  if new_at is some(at) { @puts.push(Splice { at, line: number }) }
-  @has_cut = old_at is not none
-  @has_put = new_at is not none
-  rest.is_empty() and (@has_cut or @has_put)
-}
-
-// If the text starts with a place on this side, returns its offset. Also returns what's left.
-fn read_place(text: [u8], side: Str) -> (Size?, [u8]) {
-  (place, some(rest)) = text.cut(')') else return (none, text)
-  (_, some(digits)) = place.cut_bytes(" (byte ") else return (none, text)
-  offset = digits.parse_digits(10) else return (none, text)
-  if place.starts_with(side) and Size.of(offset) is some(at) { (at, rest) } else { (none, text) }
-}
-
-fn add_row(edit splices: List<Splice>, quoted: [u8]) -> Bool {
-  require not splices.is_empty()
-
-  quoting.add_unquoted(edit splices[splices.size - 1].text, quoted)
-}
-
-fn without_cuts(text: [u8], cuts: [Splice]) -> List<u8> {
-  var kept = List<u8>(), done = 0
-  kept.reserve(text.size)
-  for cut in cuts {
-    if not (done <= cut.at <= text.size and text[cut.at..].starts_with(cut.text)) {
-      fail Error.does_not_fit(cut.line)
-    }
-
-    kept.extend(text[done..cut.at])
-    done = cut.at + cut.text.size
-  }
-
-  kept.extend(text[done..])
-  kept
-}
-
-// Works in place, from the end, so that each byte moves once.
-fn insert_puts(edit text: List<u8>, puts: [Splice]) {
-  var unplaced = text.size
-  for put in puts { text.grow_by(put.text.size, 0) }
-  var end = text.size
-  for put in reverse puts {
-    if put.at > end - put.text.size { fail Error.does_not_fit(put.line) }
-    put_end = put.at + put.text.size
-    if end - put_end > unplaced { fail Error.does_not_fit(put.line) }
-
-    unplaced -= end - put_end
-    text.copy_items(unplaced, put_end, end - put_end)
-    text[put.at..put_end].copy_from(put.text)
-    end = put.at
-  }
 }

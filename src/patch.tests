@@ -1,4 +1,7 @@
+import sim
 import ./comparison { compare }
+import ./drafts { any_revisions }
+import ./plain/patch as plain
 import ./samples { Sample, text_of }
 
 test "the report rebuilds any document" (first: Sample, second: Sample) {
@@ -66,4 +69,58 @@ test "a report that cuts sentences elsewhere than compare does now still applies
     """
   expect apply("## 1. Scope\n\nIt pumps. It beeps.\n\n## 2. Safety\n\n", written)
     == "## 1. Safety\n\n## 2. Scope\n\nIt pumps. It beeps.\n\n".bytes
+}
+
+// Each is text that means something in a report.
+const scraps: List<Text> = [
+  "",
+  "0",
+  "9",
+  "\n",
+  "\r\n",
+  " ",
+  "\"",
+  "\\",
+  "\\x4",
+  "=",
+  "-",
+  "+",
+  "#",
+  ":",
+  ")",
+  " (byte ",
+  "\n1",
+  " old line 1 (byte 0)",
+  " new line 1 (byte 3)",
+  "\n  = \"\"\n",
+  "\n1: new line 1 (byte 0)\n",
+]
+
+fn damaged(take report: List<u8>) -> List<u8> {
+  if Sim.below(2) == 0 {
+    at = Sim.below(report.size + 1)
+    report.replace_range(at, min(at + Sim.below(3), report.size), sim.one_of(scraps).into_bytes())
+    return report
+  }
+
+  var changes = report.split_bytes("\n\n")
+  (at, other) = (Sim.below(changes.size), Sim.below(changes.size))
+  match Sim.below(3) {
+    0 => changes.swap(at, other)
+    1 => changes.insert(at, changes[other])
+    else => _ = changes.remove(at)
+  }
+
+  changes.join("\n\n")
+}
+
+test "any report is applied or refused as the plain program would" (size: u8, part_size: u16) {
+  (old_text, new_text) = any_revisions(size % 30)
+  report = compare(old_text, new_text)
+  expect apply(old_text, report, part_size % 2000) == new_text.bytes
+  for _ in 0..10 {
+    written = damaged(if Sim.below(4) == 0 { damaged(report) } else { report })
+    expect (apply(old_text, written, part_size % 2000).utf8_lossy() catch e { "{e}" })
+      == (plain.apply(old_text, written).utf8_lossy() catch e { "{e}" })
+  }
 }

@@ -4,6 +4,8 @@ import unicode
 import ./buffer { Buffer, store }
 
 const row_size = 64
+const escaped_newline = `\n`.bytes.load_le16(0)
+const quote_and_newline = "\"\n".bytes.load_le16(0)
 
 inline fn is_plain(byte: u8) -> Bool { (byte -% ' ' < 95) & (byte != '"') & (byte != '\\') }
 
@@ -25,7 +27,7 @@ pub inline fn add_quoted(edit out: Buffer, source: [u8], size: Size) {
           run = min(special, end - at)
 
           // Most runs end with a line, so that's written without asking.
-          target.store_le16(run, 0x6e5c)
+          target.store_le16(run, escaped_newline)
           is_newline = (row[run] == '\n') & (run < end - at)
           (at, written) = (at + run + Int(is_newline), to + run + 2 * Int(is_newline))
           if is_newline | (special == row_size) | (at == end) { continue }
@@ -69,15 +71,50 @@ fn store_escaped(edit out: [u8], to: Size, byte: u8) -> Size {
 }
 
 // Adds the bytes that a quoted text stands for. Returns false if it's malformed.
-pub fn add_unquoted(edit out: List<u8>, quoted: [u8]) -> Bool {
+pub fn add_unquoted(edit out: Buffer, quoted: [u8]) -> Bool {
   var rest = quoted.strip_prefix(`"`)?.strip_suffix(`"`) else return false
   loop {
     (ordinary, escaped) = rest.cut('\\')
-    out.extend(ordinary)
+    out.add(ordinary)
     (byte, unread) = read_escape(escaped else return true) else return false
-    out.push(byte)
+    out.add([byte])
     rest = unread
   }
+}
+
+// A shortcut for a text that starts with a quotation and a newline, and goes on for a row after
+// them. Adds what that stands for and returns its size, or else adds nothing.
+pub inline fn add_usual_line(edit out: Buffer, text: [u8]) -> Size? {
+  if text is not ['"', ..] { return none }
+  start = out.size
+  var at: Size = 1
+  while at + row_size + 4 <= text.size {
+    row = text[at..at + row_size + 4]
+    run = masks.first_set_bit(
+      masks.bitmask_x64(k => (row[k] == '\\') | (row[k] == '"') | (row[k] == '\n'))
+    )
+
+    // Most runs end with an escaped newline, so that's written without asking.
+    pair = row.load_le16(run)
+    is_newline = pair == escaped_newline
+    out.add_with(row_size + 1, (edit room) => {
+      edit target = room[..row_size + 1]
+      for k in 0..row_size { target[k] = row[k] }
+      target[run] = '\n'
+      run + Int(is_newline)
+    })
+
+    at += run + 2 * Int(is_newline)
+    if is_newline | (run == row_size) { continue }
+    if pair == quote_and_newline { return at + 2 }
+    if row[run] != '\\' { break }
+    (byte, unread) = read_escape(text[at + 1..]) else break
+    out.add([byte])
+    at = text.size - unread.size
+  }
+
+  out.truncate(start)
+  none
 }
 
 // Reads what follows a backslash, and returns its byte and the rest.

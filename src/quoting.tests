@@ -19,12 +19,14 @@ test "any bytes become safe to print" (text: List<u8>) {
 }
 
 test "any bytes read back the same" (text: List<u8>) {
-  var out = List<u8>()
-  expect add_unquoted(edit out, quoted(text)) and out == text
+  var out = Buffer(), other = Buffer()
+  expect add_unquoted(edit out, quoted(text)) and out.written() == text
+  expect add_usual_line(edit other, quoted(text) + "\n".repeat(80)) == quoted(text).size + 1
+  expect other.written() == text
 }
 
 test "a malformed quotation is refused" {
-  var out = List<u8>()
+  var out = Buffer()
   expect not add_unquoted(edit out, each("", `"`, `"a`, `a"`, `"\"`, `"\q"`, `"\x1"`, `"\xg0"`))
 }
 
