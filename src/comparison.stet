@@ -1,14 +1,12 @@
 // The whole comparison, from two texts to their report.
 import parallel
+import ./application
 import ./changes
 import ./header { fingerprint }
 import ./intake { Pair }
-import ./patch
 import ./report { Report }
 
 pub fn compare(old_text: [u8], new_text: [u8]) -> List<u8> {
-  claim if succeeds { rebuilds(old_text, result, new_text) }
-
   var Pair { before, after, census } = Pair(old_text, new_text)
   found = changes.list(edit before, edit after, census)
   report = Report(fingerprint(old_text), fingerprint(new_text), before, after, found)
@@ -18,5 +16,5 @@ pub fn compare(old_text: [u8], new_text: [u8]) -> List<u8> {
 }
 
 pub fn rebuilds(old_text: [u8], written: [u8], new_text: [u8]) -> Bool {
-  (patch.apply(old_text, written) == new_text) catch _ { false }
+  (application.in_memory(old_text, written) == new_text) catch _ { false }
 }

@@ -5,8 +5,9 @@
 // command exits with 2 for trouble.
 import cli
 import io
+import ./application
 import ./comparison
-import ./patch
+import ./input { usual_block_size, with_input }
 
 // Compares two revisions of a submission, and tells moved passages from rewritten ones.
 data Options { command: Command }
@@ -30,7 +31,19 @@ fn compare(old_file: Path, new_file: Path) -> u8 {
 }
 
 fn apply(old_file: Path, report: Path) -> u8 {
-  io.write_stdout(patch.apply(io.read(old_file), io.read(report)))
+  (old_text, old_print) =
+    with_input(old_file, (take input) => application.load(input, usual_block_size))
+  parts = with_input(
+    report,
+    (take input) => application.read_report(input, old_text, old_print, usual_block_size),
+  )
+  new_text = application.apply(old_text, parts, usual_block_size)
+  _ = application.fold_blocks(
+    new_text,
+    usual_block_size,
+    0,
+    (edit _, take block) => io.write_stdout(block),
+  )
   0
 }
 

@@ -2,7 +2,6 @@
 //
 // The new text is never held whole. A put mostly repeats its own cut, so only the rest of it is
 // kept, and any block of the new text can be made from those and the old text.
-import parallel
 import ./header { Fingerprint }
 import ./layout { Layout }
 import ./overlap
@@ -128,25 +127,4 @@ inline fn Copier.add_old(edit self, start: Size, end: Size) {
 inline fn Copier.flush(edit self) {
   @bytes.extend(@old_text[@start..@end])
   @start = @end
-}
-
-pub fn apply(old_text: [u8], written: [u8], part_size: Size = 512 * 1024) -> List<u8> {
-  old_print = header.fingerprint(old_text)
-  var texts = List<[u8]>(), rest = written
-  while rest.size > part_size and splices.part_size(rest[..part_size]) is some(size) {
-    texts.push(rest[..size])
-    rest = rest[size..]
-  }
-
-  texts.push(rest)
-  var parts = Parts {}
-  for part in parallel.filled_by(texts.size, i => Part(texts[i], i == 0, old_text, old_print)) {
-    parts.add(part)
-  }
-
-  Parts { new_name, splices: all, pages } = take parts
-  new_text = NewText(old_text, all, pages)
-  text = new_text.bytes(0, new_text.layout.size)
-  if header.fingerprint(text).text().bytes != new_name { fail Error.wrong_result }
-  text
 }

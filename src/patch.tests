@@ -1,8 +1,13 @@
 import sim
+import ./application
 import ./comparison { compare }
 import ./drafts { any_revisions }
 import ./plain/patch as plain
 import ./samples { Sample, text_of }
+
+fn apply(old_text: [u8], written: [u8], block_size: Size = 1000) -> List<u8> {
+  application.in_memory(old_text, written, block_size)
+}
 
 test "the report rebuilds any document" (first: Sample, second: Sample) {
   (old_text, new_text) = (text_of(first), text_of(second))
@@ -117,10 +122,10 @@ fn damaged(take report: List<u8>) -> List<u8> {
 test "any report is applied or refused as the plain program would" (size: u8, part_size: u16) {
   (old_text, new_text) = any_revisions(size % 30)
   report = compare(old_text, new_text)
-  expect apply(old_text, report, part_size % 2000) == new_text.bytes
+  expect apply(old_text, report, part_size % 2000 + 1) == new_text.bytes
   for _ in 0..10 {
     written = damaged(if Sim.below(4) == 0 { damaged(report) } else { report })
-    expect (apply(old_text, written, part_size % 2000).utf8_lossy() catch e { "{e}" })
+    expect (apply(old_text, written, part_size % 2000 + 1).utf8_lossy() catch e { "{e}" })
       == (plain.apply(old_text, written).utf8_lossy() catch e { "{e}" })
   }
 }
