@@ -61,13 +61,3 @@ pub inline fn fold_blocks<S: Owned, E: Copy>(
     add,
   )
 }
-
-pub fn in_memory(
-  old_text: [u8],
-  written: [u8],
-  block_size: BlockSize = input.usual_block_size,
-) -> List<u8> {
-  parts = read_report(:memory(copy written), old_text, header.fingerprint(old_text), block_size)
-  text = apply(old_text, parts, block_size)
-  fold_blocks(text, block_size, List<u8>(), (edit all, take block) => all.append(block))
-}

@@ -1,4 +1,4 @@
-import ./intake { Pair }
+import ./runs { pair_of }
 import ./samples { Sample, text_of, words_of }
 
 test "the anchors are exactly the sentences that occur once in each revision" (
@@ -8,7 +8,7 @@ test "the anchors are exactly the sentences that occur once in each revision" (
   block_size: u8,
 ) {
   (old_text, new_text) = (text_of(first), text_of(second))
-  var census = Pair(
+  var census = pair_of(
     old_text,
     new_text,
     Int(block_size) + 1,
@@ -35,7 +35,7 @@ test "the anchors are exactly the sentences that occur once in each revision" (
 test "a sentence that's repeated in either revision isn't an anchor" {
   many = "Not applicable. ".repeat(each(2, 3, 256, 257))
   (old_text, new_text) = each((many, "Not applicable."), ("Not applicable.", many))
-  var census = Pair(old_text, new_text).census
+  var census = pair_of(old_text, new_text).census
   (new_of, old_of) = census.take_anchors()
   expect (new_of + old_of).all(at => at == nowhere)
 }

@@ -1,9 +1,10 @@
 import ./intake { Pair }
+import ./runs { pair_of }
 import ./samples { Gap, Sample, text_of, words_of }
 
 // Returns both revisions and their changes.
 fn compared(old_text: Str, new_text: Str) -> (Revision, Revision, List<Change>) {
-  var Pair { before, after, census } = Pair(old_text, new_text)
+  var Pair { before, after, census, .. } = pair_of(old_text, new_text)
   found = list(edit before, edit after, census).flat_map(batch => copy batch.changes)
   (before, after, found)
 }

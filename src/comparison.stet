@@ -1,20 +1,25 @@
-// The whole comparison, from two texts to their report.
-import parallel
-import ./application
+// The whole comparison, from two revisions to a report that has been checked.
+import ./audit
 import ./changes
-import ./header { fingerprint }
 import ./intake { Pair }
 import ./report { Report }
 
-pub fn compare(old_text: [u8], new_text: [u8]) -> List<u8> {
-  var Pair { before, after, census } = Pair(old_text, new_text)
+pub fn compare(take pair: Pair) -> Report {
+  var Pair { before, after, census, old_print, new_print } = take pair
   found = changes.list(edit before, edit after, census)
-  report = Report(fingerprint(old_text), fingerprint(new_text), before, after, found)
-  written = parallel.filled_by(report.part_count(), index => report.part(index)).flatten()
-  if not rebuilds(old_text, written, new_text) { panic("the report doesn't give the new text") }
-  written
+  report = Report(old_print, new_print, before, after, found)
+  if not rebuilds(report) { panic("the report doesn't give the new text") }
+  report
 }
 
-pub fn rebuilds(old_text: [u8], written: [u8], new_text: [u8]) -> Bool {
-  (application.in_memory(old_text, written) == new_text) catch _ { false }
+fn rebuilds(report: Report) -> Bool {
+  Report { before, after, old_print, new_print, .. } = report
+  audit.is_right(
+    before,
+    after,
+    old_print,
+    new_print,
+    report.part_count(),
+    index => report.part(index),
+  )
 }

@@ -2,41 +2,78 @@
 // core, and the results are then added in order.
 import parallel
 import ./census { Arrivals, Census, nowhere }
+import ./header { Fingerprint }
+import ./input { BlockSize, Input }
 import ./revision { Index, Place, Revision, page_place }
-import ./sentences { Block, Cut }
+import ./sentences { Block, Cut, Divider }
 import ./wording
-
-// A block of this size stays in a core's cache while it's worked on.
-pub const usual_block_size = 512 * 1024
 
 // The tables keep a sentence's position in 32 bits.
 pub data TooManySentences {}
+
+pub TooManySentences is Shown {
+  fn text(self) -> LogLine { "a revision has more than 4,294,967,295 sentences" }
+}
 
 fn check_room(index: Index, cut: Cut) {
   if index.count() + cut.ends.size > u32.max_value() { fail TooManySentences {} }
 }
 
-pub data OldBlock { cut: Cut, hashes: List<u32> }
+data OldBlock { cut: Cut, hashes: List<u32> }
 
-// `hash` is wording.hash, except in tests of collisions.
-pub simd fn OldBlock.new(block: Block, hash: fn([u8]) -> u32) -> OldBlock {
+simd fn OldBlock.new(block: Block, hash: fn([u8]) -> u32) -> OldBlock {
   cut = sentences.cut(block)
   hashes = List.filled_by(cut.ends.size, i => hash(block.text[cut.start(i)..cut.ends[i]]))
   OldBlock { cut, hashes }
 }
 
-pub data OldIntake { index: Index = Index(), hashes: List<u32> = [] }
+// The old revision's sentences so far.
+pub type Olds {
+  divider: Divider,
+  print: Fingerprint = Fingerprint(),
+  index: Index = Index(),
+  hashes: List<u32> = [],
+}
 
-pub fn OldIntake.add(edit self, block: OldBlock) {
-  check_room(@index, block.cut)
-  @index.add(block.cut)
-  @hashes.extend(block.hashes)
+// Returns the old text and its sentences. `hash` is wording.hash, except in tests of collisions.
+pub fn read_old(
+  take file: Input,
+  block_size: BlockSize,
+  hash: pure fn([u8]) -> u32,
+) -> (List<u8>, Olds) {
+  var olds = Olds { divider: Divider(block_size) }
+  text = file.load(block_size, edit olds, (edit so_far, read_so_far, is_whole) => {
+    blocks = so_far.divider.next_blocks(read_so_far, is_whole)
+    edit print = so_far.print
+    (_, found) = parallel.both_complete(
+      () => print.add(read_so_far[print.size..]),
+      () => parallel.map(blocks, block => OldBlock(block, hash)),
+    )
+
+    for block in found {
+      check_room(so_far.index, block.cut)
+      so_far.index.add(block.cut)
+      so_far.hashes.extend(block.hashes)
+    }
+  })
+
+  (text, olds)
+}
+
+// The old revision, once it's in the table.
+pub type Counted { before: Revision, census: Census, old_print: Fingerprint }
+
+pub fn Olds.count(take self, old_text: [u8]) -> Counted {
+  Olds { print, index, hashes, .. } = take self
+  before = Revision { old_text, index }
+  census = Census(before, hashes)
+  Counted { before, census, old_print: print }
 }
 
 // The positions in `arrivals` count from the start of the block.
-pub data NewBlock { cut: Cut, arrivals: Arrivals, places: List<Place>, page: List<u8> }
+data NewBlock { cut: Cut, arrivals: Arrivals, places: List<Place>, page: List<u8> }
 
-pub simd fn NewBlock.new(
+simd fn NewBlock.new(
   block: Block,
   before: Revision,
   census: Census,
@@ -89,9 +126,41 @@ pub simd fn NewBlock.new(
   NewBlock { cut, arrivals, places, page }
 }
 
-pub data NewIntake { index: Index = Index(), arrivals: Arrivals = Arrivals {} }
+// The new revision's sentences so far.
+pub type News {
+  print: Fingerprint = Fingerprint(),
+  index: Index = Index(),
+  arrivals: Arrivals = Arrivals {},
+}
 
-pub fn NewIntake.add(edit self, take block: NewBlock) {
+pub fn read_new(
+  file: Input,
+  olds: Counted,
+  block_size: BlockSize,
+  hash: pure fn([u8]) -> u32,
+) -> News {
+  file.fold_blocks(
+    block_size,
+    sentences.block_size,
+    News {},
+    (take raw) => {
+      found = NewBlock(
+        Block { text: raw.bytes, size: raw.size, is_first: raw.is_first },
+        olds.before,
+        olds.census,
+        hash,
+      )
+      (raw, found)
+    },
+    (edit news, take next) => {
+      (raw, found) = take next
+      news.print.add(raw.bytes[..raw.size])
+      news.add(found)
+    },
+  )
+}
+
+fn News.add(edit self, take block: NewBlock) {
   NewBlock { cut, arrivals, places, page } = take block
   check_room(@index, cut)
   first = u32(@index.count())
@@ -102,32 +171,18 @@ pub fn NewIntake.add(edit self, take block: NewBlock) {
 }
 
 // Both revisions, and the count of their sentences.
-pub data Pair { before: Revision, after: Revision, census: Census }
+pub data Pair {
+  before: Revision,
+  after: Revision,
+  census: Census,
+  old_print: Fingerprint,
+  new_print: Fingerprint,
+}
 
-// Takes in two texts that are in memory.
-pub fn Pair.new(
-  old_text: [u8],
-  new_text: [u8],
-  block_size: sentences.BlockSize = usual_block_size,
-  hash: pure fn([u8]) -> u32 = wording.hash,
-) -> Pair {
-  var olds = OldIntake {}, news = NewIntake {}
-  for block in parallel.map(
-    sentences.blocks(old_text, block_size),
-    block => OldBlock(block, hash),
-  ) {
-    olds.add(block)
-  }
-
-  before = Revision { old_text, index: take olds.index }
-  var census = Census(before, olds.hashes)
-  blocks = parallel.map(
-    sentences.blocks(new_text, block_size),
-    block => NewBlock(block, before, census, hash),
-  )
-  for block in take blocks { news.add(block) }
-
-  after = Revision { old_text, index: take news.index }
-  census.add_new(after, take news.arrivals)
-  Pair { before, after, census }
+pub fn Counted.pair_with(take self, take news: News) -> Pair {
+  var Counted { before, census, old_print } = take self
+  News { print, index, arrivals } = take news
+  after = Revision { old_text: before.old_text, index }
+  census.add_new(after, arrivals)
+  Pair { before, after, census, old_print, new_print: print }
 }

@@ -1,8 +1,9 @@
 import ./intake { Pair }
+import ./runs { pair_of }
 
 // Reads both texts from their starts, or from their ends.
 fn are_look_alikes(was: Str, now: Str) -> Bool {
-  Pair { before, after, .. } = Pair(was, now)
+  Pair { before, after, .. } = pair_of(was, now)
   elsewhere = Passage { old_at: u32(before.count() + 1), new_at: 0, count: u32(after.count()) }
   (edge, step) = each((0, 1), (before.count(), -1))
   look_alike(elsewhere, edge, step, before, after) is not none

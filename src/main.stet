@@ -4,10 +4,13 @@
 // As with diff, compare exits with 0 if the revisions are the same and 1 if they differ. Either
 // command exits with 2 for trouble.
 import cli
+import cores
 import io
 import ./application
 import ./comparison
 import ./input { usual_block_size, with_input }
+import ./intake
+import ./wording
 
 // Compares two revisions of a submission, and tells moved passages from rewritten ones.
 data Options { command: Command }
@@ -21,13 +24,26 @@ type Command =
 Options is cli.Cli { command as "COMMAND" }
 
 fn compare(old_file: Path, new_file: Path) -> u8 {
-  (old_text, new_text) = (io.read(old_file), io.read(new_file))
-  report = comparison.compare(old_text, new_text) catch _ {
-    return io.report(2, "clausediff: a revision has more than 4,294,967,295 sentences")
-  }
+  (old_text, olds) =
+    with_input(old_file, (take file) => intake.read_old(file, usual_block_size, wording.hash))
+  counted = olds.count(old_text)
+  news = with_input(
+    new_file,
+    (take file) => intake.read_new(file, counted, usual_block_size, wording.hash),
+  )
+  report = comparison.compare(counted.pair_with(news))
 
-  io.write_stdout(report)
-  if old_text == new_text { 0 } else { 1 }
+  // The report was written to be checked, but not kept. Writing it again costs no time, since the
+  // other cores would only be waiting for this one to print.
+  parts = List.filled_by(report.part_count(), index => index)
+  _ = cores.fold(
+    parts,
+    :in_order,
+    0,
+    index => report.part(index),
+    (edit _, take part) => io.write_stdout(part),
+  )
+  u8(report.has_changes())
 }
 
 fn apply(old_file: Path, report: Path) -> u8 {

@@ -1,10 +1,10 @@
-import ./intake { Pair }
+import ./runs { pair_of }
 import ./samples { Sample, text_of, words_of }
 
 // Each letter is a sentence. Returns the old position of each new one, or a dash.
 fn origins(before: Str, after: Str) -> Text {
   (old_text, new_text) = (paragraphs(before), paragraphs(after))
-  var pair = Pair(old_text, new_text)
+  var pair = pair_of(old_text, new_text)
   matching = Matching(edit pair.census)
   matching.old_of.map(origin => if origin == nowhere { "-" } else { "{origin}" }).join("")
 }
@@ -32,7 +32,7 @@ test "a pair is an anchor, or is joined to one or to an end by other pairs" (
   second: Sample,
 ) {
   (old_text, new_text) = (text_of(first), text_of(second))
-  var census = Pair(old_text, new_text).census
+  var census = pair_of(old_text, new_text).census
   var recount = copy census
   (_, anchors) = recount.take_anchors()
   matching = Matching(edit census)

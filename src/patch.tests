@@ -1,13 +1,8 @@
 import sim
-import ./application
-import ./comparison { compare }
 import ./drafts { any_revisions }
 import ./plain/patch as plain
+import ./runs { apply, compare }
 import ./samples { Sample, text_of }
-
-fn apply(old_text: [u8], written: [u8], block_size: Size = 1000) -> List<u8> {
-  application.in_memory(old_text, written, block_size)
-}
 
 test "the report rebuilds any document" (first: Sample, second: Sample) {
   (old_text, new_text) = (text_of(first), text_of(second))

@@ -9,16 +9,18 @@ import ./revision { Revision }
 
 // `firsts` has the number of each batch's first change.
 pub type Report {
-  pub readonly opening: Text,
+  pub readonly old_print: Fingerprint,
+  pub readonly new_print: Fingerprint,
   pub readonly before: Revision,
   pub readonly after: Revision,
+  opening: Text,
   batches: List<Batch>,
   firsts: List<Size>,
 }
 
 pub fn Report.new(
-  old_print: Fingerprint,
-  new_print: Fingerprint,
+  take old_print: Fingerprint,
+  take new_print: Fingerprint,
   take before: Revision,
   take after: Revision,
   take batches: List<Batch>,
@@ -36,7 +38,7 @@ pub fn Report.new(
     if totals[i] > 0 { opening.add("# {totals[i]} {kind.label}\n") }
   }
 
-  Report { opening, before, after, batches, firsts }
+  Report { old_print, new_print, before, after, opening, batches, firsts }
 }
 
 pub fn Report.has_changes(self) -> Bool { not @batches.is_empty() }

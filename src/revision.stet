@@ -76,6 +76,56 @@ inline fn Revision.bytes_at(self, place: Place) -> [u8] {
   @index.pages[~place >> page_bits][~place & ((1 << page_bits) - 1)..]
 }
 
+// The sentence that was last looked at.
+pub data Cursor { at: Size = 0 }
+
+// Returns whether the revision has this text at an offset. If the text is a piece of the old one,
+// `old_at` says where, and then bytes that are kept right there needn't be compared with
+// themselves.
+pub inline fn Revision.has_text(
+  self,
+  edit cursor: Cursor,
+  offset: Size,
+  text: [u8],
+  old_at: Size?,
+) -> Bool {
+  end = offset + text.size
+  if end > @offset(@count()) { return false }
+  if text.is_empty() { return true }
+
+  var at = @sentence_at(offset, cursor.at), done = offset
+  while done < end {
+    (skipped, next) = (done - @offset(at), min(@offset(at + 1), end))
+    is_itself =
+      old_at is some(first) and @place(at) >= 0 and @place(at) + skipped == first + done - offset
+    if not is_itself
+        and not @onward(at)[skipped..].starts_with(text[done - offset..next - offset]) {
+      return false
+    }
+
+    (cursor.at, at, done) = (at, at + 1, next)
+  }
+
+  true
+}
+
+// Returns the sentence that has the byte at an offset. It's usually a few after `near`.
+inline fn Revision.sentence_at(self, offset: Size, near: Size) -> Size {
+  var low = 0, high = @count()
+  if near + 16 <= high and @offset(near) <= offset < @offset(near + 16) {
+    (low, high) = (near, near + 16)
+  }
+
+  var size = high - low
+  while size > 1 {
+    half = size / 2
+    low += half * Int(@offset(low + half) <= offset)
+    size -= half
+  }
+
+  low
+}
+
 pub fn Revision.text_of(self, stretch: Stretch) -> List<u8> {
   var text = List<u8>()
   text.reserve(@offset(stretch.end) - @offset(stretch.start))

@@ -5,6 +5,7 @@
 // reported as moved while the number changed in the second.
 import masks
 import unicode
+import ./input { BlockSize }
 import ./markers
 import ./marks { Marks }
 
@@ -23,8 +24,6 @@ const abbreviations: List<u64> = """
 // Part of a text, from the start of one sentence to the start of another. `text` goes on for two
 // words after its `size`, if there are any, since no rule looks further ahead.
 pub data Block { text: [u8], size: Size, is_first: Bool }
-
-pub type BlockSize = Size where it > 0
 
 // Sentence i of a block ends at ends[i], and the block has lines[i] newlines before that.
 pub data Cut { ends: List<Size> = [], lines: List<Size> = [] }
@@ -110,14 +109,25 @@ pub fn block_size(text: [u8], is_first: Bool) -> Size? {
   ends.last_where(end => end <= settled.size)
 }
 
-// Divides a text into blocks of about `usual_size` bytes.
-pub fn blocks(text: [u8], usual_size: BlockSize) -> List<Block> {
-  var found = List<Block>(), at = 0, wanted: Int = usual_size
-  while at < text.size {
-    (ahead, is_first) = (text[at..].first_items(wanted), at == 0)
-    size = if ahead.size < wanted { ahead.size } else { block_size(ahead, is_first) else 0 }
-    if size > 0 { found.push(Block { text: text[at..], size, is_first }) }
-    (at, wanted) = (at + size, if size > 0 { usual_size } else { 4 * wanted })
+// Divides a text into blocks of about `usual_size` bytes, as more of it is read. It has got as far
+// as `at`, and needs `wanted` bytes from there before it tries again.
+pub type Divider { usual_size: BlockSize, at: Size = 0, wanted: Size }
+
+pub fn Divider.new(usual_size: BlockSize) -> Divider { Divider { usual_size, wanted: usual_size } }
+
+pub fn Divider.next_blocks(edit self, text: [u8], is_whole: Bool) -> List<Block> {
+  var found = List<Block>()
+  while @at < text.size {
+    (rest, is_first) = (text[@at..], @at == 0)
+    if rest.size <= @wanted and not is_whole { break }
+    size = if rest.size <= @wanted {
+      rest.size
+    } else {
+      block_size(rest[..@wanted], is_first) else 0
+    }
+
+    if size > 0 { found.push(Block { text: rest, size, is_first }) }
+    (@at, @wanted) = (@at + size, if size > 0 { @usual_size } else { 4 * @wanted })
   }
 
   found

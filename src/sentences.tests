@@ -8,7 +8,9 @@ fn bounds(text: [u8], usual_size: BlockSize = 1000) -> List<Size> {
   tested claim every i in 1..result.size { result[i - 1] < result[i] }
 
   var starts: List<Size> = [0]
-  for block in blocks(text, usual_size) {
+  var divider = Divider(usual_size)
+  early = divider.next_blocks(text[..text.size / 2], false)
+  for block in early + divider.next_blocks(text, true) {
     base = starts[starts.size - 1]
     for end in cut(block).ends { starts.push(base + end) }
   }

@@ -1,0 +1,79 @@
+// Checks a report before it's printed: applied to the old text, it has to give the new one.
+//
+// The report is read and laid out by the code that `apply` uses. Each piece is then compared with
+// the new revision, where `apply` would copy it.
+import cores
+import parallel
+import ./header { Fingerprint }
+import ./layout { Layout }
+import ./patch
+import ./revision { Cursor, Revision }
+import ./splices { Splices }
+
+// `part` writes each of the report's parts.
+pub inline fn is_right(
+  before: Revision,
+  after: Revision,
+  old_print: Fingerprint,
+  new_print: Fingerprint,
+  part_count: Size,
+  part: pure fn(Int) -> List<u8>,
+) -> Bool {
+  {
+    all = cores.fold(
+      List.filled_by(part_count, index => index),
+      :in_order,
+      Splices {},
+      index => {
+        text = part(index)
+        if index > 0 { return read_checked(text, before, after) }
+        (new_name, start) = patch.read_header(text, old_print)
+        if new_name != new_print.text().bytes { fail patch.Error.wrong_result }
+        read_checked(text[start..], before, after)
+      },
+      (edit so_far, take next) => layout.add_part(edit so_far, next, 0),
+    )
+
+    keeps_the_rest(Layout(all, before.old_text.size), after)
+  } catch patch.Error(_) {
+    false
+  }
+}
+
+// Fails if something that's put isn't in the new revision at that offset.
+fn read_checked(text: [u8], before: Revision, after: Revision) -> Splices {
+  var cursor = Cursor {}, are_puts_right = true
+  found = splices.read(text, before.old_text, (change, at) => {
+    are_puts_right &= after.has_text(edit cursor, at, change.put.written(), none)
+    0
+  })
+
+  if not are_puts_right { fail patch.Error.wrong_result }
+  found
+}
+
+const bytes_per_job = 1024 * 1024
+
+fn keeps_the_rest(laid_out: Layout, after: Revision) -> Bool {
+  size = laid_out.size
+  size == after.offset(after.count())
+    and not parallel
+      .filled_by(size.ceil_div(bytes_per_job), job => {
+        var at = job * bytes_per_job, cursor = Cursor {}, is_kept = true
+        laid_out.for_each_piece(at, min(at + bytes_per_job, size), piece => match piece {
+          :kept(old_at, kept) => {
+            is_kept &= after.has_text(
+              edit cursor,
+              at,
+              after.old_text[old_at..old_at + kept],
+              old_at,
+            )
+            at += kept
+          }
+          :put(_, from, to) => at += to - from
+        })
+
+        is_kept
+      })
+      .has(false)
+}

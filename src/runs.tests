@@ -1,0 +1,36 @@
+// Runs either command on texts that are in memory, by the steps that main takes.
+import ./application
+import ./comparison
+import ./input { BlockSize }
+import ./intake { Pair }
+import ./wording
+
+const small_block = 1000
+
+pub fn pair_of(
+  old_text: [u8],
+  new_text: [u8],
+  block_size: BlockSize = small_block,
+  hash: pure fn([u8]) -> u32 = wording.hash,
+) -> Pair {
+  counted = intake.read_old(:memory(copy old_text), block_size, hash).1.count(old_text)
+  news = intake.read_new(:memory(copy new_text), counted, block_size, hash)
+  counted.pair_with(news)
+}
+
+pub fn compare(old_text: [u8], new_text: [u8], block_size: BlockSize = small_block) -> List<u8> {
+  report = comparison.compare(pair_of(old_text, new_text, block_size))
+  List.filled_by(report.part_count(), index => report.part(index)).flatten()
+}
+
+pub fn apply(old_text: [u8], written: [u8], block_size: BlockSize = small_block) -> List<u8> {
+  (text, old_print) = application.load(:memory(copy old_text), block_size)
+  parts = application.read_report(:memory(copy written), text, old_print, block_size)
+  new_text = application.apply(text, parts, block_size)
+  application.fold_blocks(
+    new_text,
+    block_size,
+    List<u8>(),
+    (edit all, take block) => all.append(block),
+  )
+}
