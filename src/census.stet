@@ -33,16 +33,15 @@ pub fn Census.new(before: Revision, hashes: [u32]) -> Census {
   repeats = symbols.add_all(
     hashes,
     at => at,
+    at => before.prefetch(at),
     (first, at) => wording.is_same(before.sentence(first), before.sentence(at)),
   )
 
   var old_ids = parallel.filled_by(hashes.size, at => u32(at))
   var counts = List.filled(hashes.size + 1, Counts { in_old: 1 })
-  for region in repeats {
-    for repeat in region {
-      old_ids[repeat.at] = u32(repeat.first)
-      counts[repeat.first].in_old = 2
-    }
+  for repeat in repeats {
+    old_ids[repeat.at] = u32(repeat.first)
+    counts[repeat.first].in_old = 2
   }
 
   Census { symbols, old_ids, counts }
@@ -60,6 +59,7 @@ pub fn Census.add_new(edit self, after: Revision, take arrivals: Arrivals) {
     () => symbols.add_all(
       hashes,
       at => old_count + strangers[at],
+      key => after.prefetch(key - old_count),
       (first, key) => first >= old_count
         and wording.is_same(after.sentence(first - old_count), after.sentence(key - old_count)),
     ),
@@ -67,11 +67,9 @@ pub fn Census.add_new(edit self, after: Revision, take arrivals: Arrivals) {
   )
 
   @is_repeated_stranger = List.filled(ids.size, false)
-  for region in repeats {
-    for repeat in region {
-      @is_repeated_stranger[strangers[repeat.at]] = true
-      @is_repeated_stranger[repeat.first - old_count] = true
-    }
+  for repeat in repeats {
+    @is_repeated_stranger[strangers[repeat.at]] = true
+    @is_repeated_stranger[repeat.first - old_count] = true
   }
 
   (@new_ids, @new_positions) = (ids, new_positions)

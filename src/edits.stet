@@ -10,6 +10,8 @@ import ./revision { Revision }
 // How far an edit is looked for from a match, in sentences. A fixed limit keeps the time linear.
 const window = 16
 
+const most_gain = 102 - likeness.threshold
+
 // With no neighbor to vouch for it, a pair has to be more alike than usual.
 const distant_threshold = 60
 
@@ -39,7 +41,7 @@ type Aligner {
 
 // What a pair is worth, or 0 if it isn't alike. One close pair outweighs several doubtful ones.
 inline fn Aligner.gain(self, at: Frontier) -> Int {
-  if @census.is_same(at.old_at, at.new_at) { return 102 - likeness.threshold }
+  if @census.is_same(at.old_at, at.new_at) { return most_gain }
   percent = likeness.percent(@olds.bag(at.old_at), @news.bag(at.new_at)) else return 0
   percent + 1 - likeness.threshold
 }
@@ -115,12 +117,7 @@ simd fn Aligner.align(edit self, start: Frontier) -> Frontier? {
   while rows < window and @matching.is_old_free(old_at + rows * step) { rows += 1 }
   while columns < window and @matching.is_new_free(new_at + columns * step) { columns += 1 }
 
-  // With no rival, it doesn't matter how alike they are.
-  if rows + columns == 2
-      and likeness.is_plainly_alike(@before.sentence(old_at), @after.sentence(new_at)) {
-    _ = @pair(start)
-    return none
-  }
+  if rows == columns and rows <= window / 2 and @pair_in_order(start, rows) { return none }
 
   for i in 0..rows { @olds.fill(@before, old_at + i * step) }
   for j in 0..columns { @news.fill(@after, new_at + j * step) }
@@ -152,6 +149,29 @@ simd fn Aligner.align(edit self, start: Frontier) -> Frontier? {
   }
 
   next
+}
+
+// Pairs each sentence with the one across from it, if a glance shows that nothing could gain more.
+// Any other way would have at least one pair fewer.
+inline fn Aligner.pair_in_order(edit self, start: Frontier, count: Int) -> Bool {
+  var total = 0
+  for i in 0..count {
+    Frontier { old_at, new_at, .. } = start.past(i, i)
+    gain = if @census.is_same(old_at, new_at) {
+      most_gain
+    } else {
+      likeness.least_percent(@before.sentence(old_at), @after.sentence(new_at))
+        + 1
+        - likeness.threshold
+    }
+
+    if gain <= 0 { return false }
+    total += gain
+  }
+
+  if total < (count - 1) * most_gain { return false }
+  for i in 0..count { _ = @pair(start.past(i, i)) }
+  true
 }
 
 inline fn Aligner.pair(edit self, at: Frontier) -> Frontier {

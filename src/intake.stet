@@ -4,6 +4,7 @@ import parallel
 import ./census { Arrivals, Census, nowhere }
 import ./header { Fingerprint }
 import ./input { BlockSize, Input }
+import ./overlap
 import ./revision { Index, Place, Revision, page_place }
 import ./sentences { Block, Cut, Divider }
 import ./wording
@@ -83,24 +84,42 @@ simd fn NewBlock.new(
   var ids = List.filled(cut.ends.size, nowhere), places = List.filled(cut.ends.size, Place(0))
 
   // A sentence is usually the one that follows the last, and then it needn't be looked up.
-  var missed = List<(u32, u32)>(), guess = 0, has_missed = true
+  var missed = List<(u32, u32)>(), own = List<u32>(), guess = 0, misses_in_a_row = 0
   for i, end in cut.ends {
     sentence = block.text[cut.start(i)..end]
-    if guess < before.count() and before.sentence(guess) == sentence {
-      (ids[i], places[i], has_missed) = (census.old_ids[guess], before.offset(guess), false)
-    } else {
-      hashed = hash(sentence)
-      missed.push((u32(i), hashed))
-      census.symbols.prefetch(hashed)
-      if has_missed { guess = census.symbols.find(hashed, _ => true) else guess }
-      has_missed = true
+    if guess < before.count() {
+      for line in 0..2 {
+        before.old_text.prefetch(before.offset(guess) + 2048 + 64 * line)
+      }
+
+      guessed = before.sentence(guess)
+      shared = overlap.head(guessed, sentence)
+      is_identical = (shared == guessed.size) & (shared == sentence.size)
+      if is_identical
+          or (parts_at_a_space(guessed, sentence, shared) and wording.is_same(guessed, sentence)) {
+        (ids[i], places[i]) = (census.old_ids[guess], before.offset(guess))
+        if not is_identical { own.push(u32(i)) }
+        (guess, misses_in_a_row) = (guess + 1, 0)
+        continue
+      }
     }
 
-    guess += 1
+    // Two misses are mostly edits. After more, the place is found again from the last but one,
+    // whose slot has had time to arrive.
+    hashed = hash(sentence)
+    census.symbols.prefetch(hashed)
+    if misses_in_a_row >= 2
+        and census.symbols.find(missed[missed.size - 1].1, _ => true) is some(id) {
+      (guess, misses_in_a_row) = (id + 1, 0)
+    }
+
+    missed.push((u32(i), hashed))
+    (guess, misses_in_a_row) = (guess + 1, misses_in_a_row + 1)
   }
 
-  var arrivals = Arrivals {}, own = List<u32>(), page_size = 0
-  for (i, hashed) in missed {
+  var arrivals = Arrivals {}
+  for k, (i, hashed) in missed {
+    if missed.get(k + 8) is some(later) { census.symbols.prefetch(later.1) }
     sentence = block.text[cut.start(i)..cut.ends[i]]
     if census.symbols.find(hashed, id => wording.is_same(before.sentence(id), sentence))
         is some(id) {
@@ -112,11 +131,10 @@ simd fn NewBlock.new(
     }
 
     own.push(i)
-    page_size += sentence.size
   }
 
   var page = List<u8>()
-  page.reserve_exact(page_size)
+  page.reserve_exact(own.sum(i => cut.ends[i] - cut.start(i)))
   for i in own {
     places[i] = page_place(page.size)
     page.extend(block.text[cut.start(i)..cut.ends[i]])
@@ -124,6 +142,11 @@ simd fn NewBlock.new(
 
   arrivals.ids = ids
   NewBlock { cut, arrivals, places, page }
+}
+
+// Returns whether either text has a space or has ended at the offset where they first differ.
+inline fn parts_at_a_space(a: [u8], b: [u8], at: Size) -> Bool {
+  (a.get(at) else ' ').is_space() | (b.get(at) else ' ').is_space()
 }
 
 // The new revision's sentences so far.

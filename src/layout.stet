@@ -43,7 +43,7 @@ pub fn Layout.new(take all: Splices, old_size: Size) -> Layout {
 
 // Returns what's kept before each cut, and in all.
 fn arrange_cuts(edit cuts: [Cut], old_size: Size) -> (List<Size>, Size) {
-  cuts.sort_by_int(cut => cut.at)
+  parallel.sort_by_int(edit cuts, cut => cut.at)
   var done = 0, kept = 0
   kept_before = cuts.map(cut => {
     if cut.at < done or cut.size < 0 { fail Error.does_not_fit(cut.line) }
@@ -56,7 +56,7 @@ fn arrange_cuts(edit cuts: [Cut], old_size: Size) -> (List<Size>, Size) {
 
 // Returns what would be kept before each put, and the size of them all.
 fn arrange_puts(edit puts: [Put]) -> (List<Int>, Size) {
-  puts.sort_by_int(put => put.at)
+  parallel.sort_by_int(edit puts, put => put.at)
   var added = 0
   kept_before = puts.map(put => put.at - replace(edit added, added + put.size))
   (kept_before, added)

@@ -2,6 +2,7 @@
 
 import masks
 import ./overlap
+import ./wording { without_gap }
 
 // A sentence's terms, and a bit for each, which rules out most pairs at a glance. If there are few,
 // `row` has them too. If not, they're sorted.
@@ -71,18 +72,24 @@ pub fn Bag.refill(edit self, sentence: [u8]) {
   @bits = [low, high]
 }
 
-// Returns true only if `percent` would reach the threshold, and does for most small edits. It
-// counts the words that the two start and end with, against the most that the rest could amount to.
-pub inline fn is_plainly_alike(first: [u8], second: [u8]) -> Bool {
-  (a, b) = (first.trim_end(), second.trim_end())
+// Returns a percentage that the two share at least, which is near the true one for most small
+// edits. It counts the words that they start and end with, against the most that the rest could
+// amount to.
+pub inline fn least_percent(first: [u8], second: [u8]) -> Int {
+  (a, b) = (without_gap(first), without_gap(second))
   head = overlap.head_but_for_spaces(a, b)
   tail = overlap.tail_but_for_spaces(a[head..], b[head..])
 
   // Each middle has one word more than it has spaces, and a word is at most two terms. Of the words
   // that start in the head, the last may reach into the middle.
-  shared = max(count_words(a[..head]) - 1, 0) + count_words(a[a.size - tail..])
-  others = 2 * (count_spaces(a[head..a.size - tail]) + count_spaces(b[head..b.size - tail]) + 2)
-  200 * shared >= threshold * (2 * shared + others)
+  words = max(count_words(a[..head]) - 1, 0) + count_words(a[a.size - tail..])
+  middles = count_spaces(a[head..a.size - tail]) + count_spaces(b[head..b.size - tail]) + 2
+  numbers = Int(has_digit_beside(a, head) & has_digit_beside(b, head))
+  100 * (words + numbers) / (words + middles)
+}
+
+inline fn has_digit_beside(text: [u8], at: Size) -> Bool {
+  (text.get(at) is some('0'..='9')) | (text.get(at - 1) is some('0'..='9'))
 }
 
 inline fn count_spaces(text: [u8]) -> Int { text.count(byte => byte.is_space()) }

@@ -26,17 +26,14 @@ test "sentences are as alike as the plain program finds them" (size: u8) {
   expect percent(Bag(a), Bag(b)) == plain.percent(plain.Bag(a), plain.Bag(b))
 }
 
-test "what's plainly alike is alike" (size: u8) {
+test "sentences are at least as alike as they seem at a glance" (size: u8) {
   (head, tail) = (any_words(size % 12), any_words(size / 32))
   (a, b) = ("{head}{any_words(Sim.below(6))}{tail}", "{head}{any_words(Sim.below(6))}{tail}")
-  if is_plainly_alike(a, b) { expect plain.percent(plain.Bag(a), plain.Bag(b)) is not none }
+  expect least_percent(a, b) <= (plain.percent(plain.Bag(a), plain.Bag(b)) else threshold - 1)
 }
 
 fn any_words(count: Int) -> Text {
   List.filled_by(count, _ => sim.one_of(odd_words) + sim.one_of([" ", " ", "\n", ""])).join("")
 }
 
-expect is_plainly_alike(
-  "1.2.3 The pump stops on a fault.\n\n",
-  "1.4.3 The pump\nstops on a fault. ",
-)
+expect least_percent("1.2.3 The pump stops at once.\n\n", "1.4.3 The pump\nstops at once. ") == 85

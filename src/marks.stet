@@ -18,6 +18,7 @@ pub simd fn Marks.new(text: [u8], size: Size) -> Marks {
   var rows = List.filled(size / row_size + 1, Row { newlines: 0, before: 0 }), lines = 0
   for index, edit row in rows {
     at = index * row_size
+    text.prefetch(at + 2048)
     var (found, newlines) = if at + reach <= text.size {
       read_row(text[at..at + reach])
     } else {
@@ -58,9 +59,9 @@ inline fn read_row(bytes: [u8]) -> (u64, u64) {
   stops = masks.bitmask_x64(k => (bytes[k] == '.') | (bytes[k] == '!') | (bytes[k] == '?'))
   before_digit = masks.bitmask_x64(k => bytes[k + 1] -% '0' < 10)
   before_letter = masks.bitmask_x64(k => (bytes[k + 1] | 32) -% 'a' < 26)
-  before_label = masks.bitmask_x64(
-    k => (bytes[k + 2] == ')') | (is_roman(bytes[k + 1]) & is_roman(bytes[k + 2]))
-  )
+  before_roman = masks.bitmask_x64(k => is_roman(bytes[k + 1]))
+  before_label =
+    masks.bitmask_x64(k => bytes[k + 2] == ')') | (before_roman & ((before_roman >> 1) | (1 << 63)))
   ((stops & ~before_digit) | (newlines & (~before_letter | before_label)), newlines)
 }
 

@@ -1,6 +1,7 @@
 // Finds the numbers in a sentence, to draw the reader's eye to those that changed.
 import unicode
 import ./overlap
+import ./wording { without_gap }
 
 const number_words: Set<List<u8>> = Set.of(
   """
@@ -65,7 +66,7 @@ fn is_number_word(word: [u8]) -> Bool {
 pub fn add_difference(edit out: List<u8>, before: [u8], after: [u8]) -> Bool {
   var head = overlap.head_but_for_spaces(before, after)
   while head > 0 and not before[head - 1].is_space() { head -= 1 }
-  (was, now) = (before[head..].trim_end(), after[head..].trim_end())
+  (was, now) = (without_gap(before[head..]), without_gap(after[head..]))
 
   // Most edits change one word.
   (old_word, new_word) = (was[..was.find_in_or_end(spaces)], now[..now.find_in_or_end(spaces)])

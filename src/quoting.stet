@@ -14,23 +14,25 @@ pub inline fn add_quoted(edit out: Buffer, source: [u8], size: Size) {
   out.add(`"`)
   var at = 0
   while at < size {
-    // A byte takes at most four to write, and a row's worth may be written after the last.
+    // A byte takes at most four to write, and a few rows may be written after the last.
     end = min(size, at + 1024)
-    out.add_with(4 * (end - at) + 2 * row_size, (edit room) => {
+    out.add_with(4 * (end - at) + 4 * row_size, (edit room) => {
       var written = 0
       while at < end {
-        if at + row_size < source.size {
-          (row, to) = (source[at..at + row_size + 1], written)
-          edit target = room[to..to + row_size + 2]
-          for k in 0..row_size { target[k] = row[k] }
-          special = masks.first_set_bit(~masks.bitmask_x64(k => is_plain(row[k])))
-          run = min(special, end - at)
+        if at + 2 * row_size < source.size {
+          rows = source[at..at + 2 * row_size + 1]
+          newlines = masks.bitmask_x64(k => rows[k] == '\n')
+          others = ~(masks.bitmask_x64(k => is_plain(rows[k])) | newlines)
+          run = min(end - at, row_size)
+          if others & low_bits(run) == 0 {
+            (at, written) =
+              (at + run, written + store_lines(edit room[written..], rows, run, newlines))
+            continue
+          }
 
-          // Most runs end with a line, so that's written without asking.
-          target.store_le16(run, escaped_newline)
-          is_newline = (row[run] == '\n') & (run < end - at)
-          (at, written) = (at + run + Int(is_newline), to + run + 2 * Int(is_newline))
-          if is_newline | (special == row_size) | (at == end) { continue }
+          plain_run = masks.first_set_bit(others)
+          (at, written) =
+            (at + plain_run, written + store_lines(edit room[written..], rows, plain_run, newlines))
         }
 
         (at, written) = store_char(edit room, written, source[..size], at)
@@ -41,6 +43,36 @@ pub inline fn add_quoted(edit out: Buffer, source: [u8], size: Size) {
   }
 
   out.add(`"`)
+}
+
+inline fn low_bits(count: Int) -> u64 {
+  if count >= 64 { u64.max_value() } else { (u64(1) << count) - 1 }
+}
+
+inline fn copy_row(edit out: [u8], to: Size, source: [u8], from: Size) {
+  edit target = out[to..to + row_size]
+  row = source[from..from + row_size]
+  for k in 0..row_size { target[k] = row[k] }
+}
+
+// Writes the first `size` bytes, which are plain but for newlines, and returns how many that took.
+// The row is copied again from each newline on. Most have one or none, so one is done without
+// asking.
+inline fn store_lines(edit room: [u8], rows: [u8], size: Size, newlines: u64) -> Size {
+  require rows.size > 2 * row_size, size <= row_size
+
+  edit out = room[..4 * row_size]
+  var left = newlines & low_bits(size)
+  count = left.count_ones()
+  copy_row(edit out, 0, rows, 0)
+  for added in 0..max(count, 1) {
+    at = masks.first_set_bit(left)
+    out.store_le16(at + added, escaped_newline)
+    copy_row(edit out, at + added + 2, rows, at + 1)
+    left = masks.clear_first_set_bit(left)
+  }
+
+  size + count
 }
 
 // Writes one character or byte. Returns where it ended in the text, and then in `out`.
@@ -82,32 +114,27 @@ pub fn add_unquoted(edit out: Buffer, quoted: [u8]) -> Bool {
   }
 }
 
-// A shortcut for a text that starts with a quotation and a newline, and goes on for a row after
+// A shortcut for a text that starts with a quotation and a newline, and goes on for two rows after
 // them. Adds what that stands for and returns its size, or else adds nothing.
 pub inline fn add_usual_line(edit out: Buffer, text: [u8]) -> Size? {
   if text is not ['"', ..] { return none }
   start = out.size
   var at: Size = 1
-  while at + row_size + 4 <= text.size {
-    row = text[at..at + row_size + 4]
-    run = masks.first_set_bit(
-      masks.bitmask_x64(k => (row[k] == '\\') | (row[k] == '"') | (row[k] == '\n'))
-    )
+  while at + 2 * row_size + 2 <= text.size {
+    rows = text[at..at + 2 * row_size + 2]
+    slashes = masks.bitmask_x64(k => rows[k] == '\\')
+    newlines = slashes & masks.bitmask_x64(k => rows[k + 1] == 'n')
+    others = masks.bitmask_x64(k => (rows[k] == '"') | (rows[k] == '\n')) | (slashes ^ newlines)
+    run = masks.first_set_bit(others)
+    out.add_with(3 * row_size, (edit room) => store_unescaped(edit room, rows, run, newlines))
+    if others == 0 {
+      at += row_size + Int(newlines >> 63)
+      continue
+    }
 
-    // Most runs end with an escaped newline, so that's written without asking.
-    pair = row.load_le16(run)
-    is_newline = pair == escaped_newline
-    out.add_with(row_size + 1, (edit room) => {
-      edit target = room[..row_size + 1]
-      for k in 0..row_size { target[k] = row[k] }
-      target[run] = '\n'
-      run + Int(is_newline)
-    })
-
-    at += run + 2 * Int(is_newline)
-    if is_newline | (run == row_size) { continue }
-    if pair == quote_and_newline { return at + 2 }
-    if row[run] != '\\' { break }
+    at += run
+    if rows.load_le16(run) == quote_and_newline { return at + 2 }
+    if rows[run] != '\\' { break }
     (byte, unread) = read_escape(text[at + 1..]) else break
     out.add([byte])
     at = text.size - unread.size
@@ -115,6 +142,24 @@ pub inline fn add_usual_line(edit out: Buffer, text: [u8]) -> Size? {
 
   out.truncate(start)
   none
+}
+
+// This undoes `store_lines`. `newlines` has the backslash of each.
+inline fn store_unescaped(edit room: [u8], rows: [u8], size: Size, newlines: u64) -> Size {
+  require room.size >= 3 * row_size, rows.size >= 2 * row_size + 2, size <= row_size
+  claim result <= row_size + 1
+
+  var left = newlines & low_bits(size)
+  (count, overhang) = (left.count_ones(), Int(left >> 63))
+  copy_row(edit room, 0, rows, 0)
+  for dropped in 0..max(count, 1) {
+    at = masks.first_set_bit(left)
+    room[at - dropped] = '\n'
+    copy_row(edit room, at - dropped + 1, rows, at + 2)
+    left = masks.clear_first_set_bit(left)
+  }
+
+  size + overhang - count
 }
 
 // Reads what follows a backslash, and returns its byte and the rest.

@@ -21,7 +21,7 @@ test "any bytes become safe to print" (text: List<u8>) {
 test "any bytes read back the same" (text: List<u8>) {
   var out = Buffer(), other = Buffer()
   expect add_unquoted(edit out, quoted(text)) and out.written() == text
-  expect add_usual_line(edit other, quoted(text) + "\n".repeat(80)) == quoted(text).size + 1
+  expect add_usual_line(edit other, quoted(text) + "\n".repeat(130)) == quoted(text).size + 1
   expect other.written() == text
 }
 
@@ -42,5 +42,14 @@ test "a text is quoted as the plain program quotes it, whatever follows it" (
 }
 
 test "a character that's cut short isn't finished by what follows it" {
-  expect quoted("µ".bytes[..1], concat(["µ".bytes[1..], "a".repeat(80)])) == `"\xc2"`
+  expect quoted("µ".bytes[..1], concat(["µ".bytes[1..], "a".repeat(130)])) == `"\xc2"`
+}
+
+test "escapes are written and read at any offset" {
+  text = "{"a".repeat(each(0, 1, 60, 61, 62, 63, 64, 65, 127))}{each("\n", "\n\n\n", "\\n", "\n\"", "µ\n")}{each("", "n")}"
+  var expected = List<u8>(), out = Buffer()
+  plain.add_quoted(edit expected, text)
+  expect quoted(text, "\n".repeat(130)).bytes == expected
+  expect add_usual_line(edit out, concat([expected, "\n".repeat(130)])) == expected.size + 1
+  expect out.written() == text.bytes
 }

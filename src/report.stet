@@ -6,6 +6,7 @@ import ./changes { Batch, Change, Kind }
 import ./header { Fingerprint, title }
 import ./quoting
 import ./revision { Revision }
+import ./wording { without_gap }
 
 // `firsts` has the number of each batch's first change.
 pub type Report {
@@ -127,8 +128,8 @@ inline fn row_of(revision: Revision, first: u32, index: u32) -> Row {
 // A sentence isn't written twice just because the space after it changed.
 inline fn add_rows(edit out: Buffer, before: Row, after: Row) {
   (was, now) = (before.text(), after.text())
-  body = was.trim_end()
-  kept = if body != now.trim_end() {
+  body = without_gap(was)
+  kept = if body != without_gap(now) {
     0
   } else if was[body.size..] == now[body.size..] {
     was.size

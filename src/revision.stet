@@ -59,11 +59,9 @@ pub inline fn Revision.sentence(self, at: Int) -> [u8] {
   @onward(at)[..@offset(at + 1) - @offset(at)]
 }
 
+// This is for two sentences with the same wording.
 pub inline fn has_same_bytes(before: Revision, old_at: Int, after: Revision, new_at: Int) -> Bool {
-  size = before.offset(old_at + 1) - before.offset(old_at)
-  size == after.offset(new_at + 1) - after.offset(new_at)
-    and (after.place(new_at) == before.offset(old_at)
-      or before.sentence(old_at) == after.sentence(new_at))
+  after.place(new_at) == before.offset(old_at) or before.sentence(old_at) == after.sentence(new_at)
 }
 
 pub inline fn Revision.prefetch(self, at: Int) {

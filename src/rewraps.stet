@@ -8,7 +8,7 @@ import ./matching { Matching }
 import ./overlap
 import ./revision { Revision }
 import ./stretch { Stretch }
-import ./wording
+import ./wording { body_of }
 
 // Where all the free sentences between two neighbors have the same words in both revisions, makes
 // them one matched sentence. That renumbers the sentences after them.
@@ -37,7 +37,7 @@ pub fn join(
 
 fn have_same_words(before: Revision, was: Stretch, after: Revision, now: Stretch) -> Bool {
   // Most gaps are edits, and differ before either of their first sentences ends.
-  (first, other) = (before.sentence(was.start).trim(), after.sentence(now.start).trim())
+  (first, other) = (body_of(before.sentence(was.start)), body_of(after.sentence(now.start)))
   shared = overlap.head_but_for_spaces(first, other)
   if shared < min(first.size, other.size)
       and not first[shared].is_space()
