@@ -129,7 +129,7 @@ inline fn Input.next_block(
       return Block { bytes, size, is_first: at == 0 }
     }
 
-    wanted *= 4
+    wanted *= 16
   }
 }
 

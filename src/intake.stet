@@ -43,6 +43,8 @@ pub fn read_old(
   hash: pure fn([u8]) -> u32,
 ) -> (List<u8>, Olds) {
   var olds = Olds { divider: Divider(block_size) }
+  olds.index.reserve(file.size() / 64)
+  olds.hashes.reserve(file.size() / 64)
   text = file.load(block_size, edit olds, (edit so_far, read_so_far, is_whole) => {
     blocks = so_far.divider.next_blocks(read_so_far, is_whole)
     edit print = so_far.print

@@ -29,8 +29,8 @@ pub type Layout {
 
 pub fn Layout.new(take all: Splices, old_size: Size) -> Layout {
   var Splices { cuts, puts, .. } = take all
-  ((kept_before_cuts, kept), (kept_before_puts, added)) =
-    parallel.both_complete(() => arrange_cuts(edit cuts, old_size), () => arrange_puts(edit puts))
+  (kept_before_cuts, kept) = arrange_cuts(edit cuts, old_size)
+  (kept_before_puts, added) = arrange_puts(edit puts)
 
   var end = kept + added
   for i, put in reverse puts {

@@ -28,16 +28,16 @@ pub simd fn Marks.new(text: [u8], size: Size) -> Marks {
     row = Row { newlines, before: lines }
     lines += newlines.count_ones()
 
-    // Most rows have up to three marks, so three are written without asking.
+    // Most rows have up to two marks, so two are written without asking.
     if count + row_size > offsets.size { offsets.grow_by(offsets.size, 0) }
     edit free = offsets[count..count + row_size]
     marked = found.count_ones()
-    for k in 0..3 {
+    for k in 0..2 {
       free[k] = at + masks.first_set_bit(found)
       found = masks.clear_first_set_bit(found)
     }
 
-    for k in 3..marked {
+    for k in 2..marked {
       free[k] = at + masks.first_set_bit(found)
       found = masks.clear_first_set_bit(found)
     }
@@ -51,7 +51,8 @@ pub simd fn Marks.new(text: [u8], size: Size) -> Marks {
 }
 
 // Returns a mask of the marks, and one of the newlines. A stop before a digit ends nothing. Nor
-// does a newline before a letter, unless that may start a label such as "a)" or "iv)".
+// does a newline before a letter, unless that may start a label such as "a)" or "iv)". A newline
+// right after a stop or another newline is in the gap that follows that.
 inline fn read_row(bytes: [u8]) -> (u64, u64) {
   require bytes.size == reach
 
@@ -62,7 +63,8 @@ inline fn read_row(bytes: [u8]) -> (u64, u64) {
   before_roman = masks.bitmask_x64(k => is_roman(bytes[k + 1]))
   before_label =
     masks.bitmask_x64(k => bytes[k + 2] == ')') | (before_roman & ((before_roman >> 1) | (1 << 63)))
-  ((stops & ~before_digit) | (newlines & (~before_letter | before_label)), newlines)
+  first_newlines = newlines & ~((newlines | stops) <<% 1)
+  ((stops & ~before_digit) | (first_newlines & (~before_letter | before_label)), newlines)
 }
 
 inline fn is_roman(byte: u8) -> Bool { (byte == 'i') | (byte == 'v') | (byte == 'x') }

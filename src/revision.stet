@@ -24,6 +24,11 @@ pub type Index {
 pub fn Index.new() -> Index { Index {} }
 pub fn Index.count(self) -> Size { @bounds.count() - 1 }
 
+pub fn Index.reserve(edit self, count: Size) {
+  @bounds.reserve(count)
+  @lines.reserve(count)
+}
+
 // Adds the next block of the old revision.
 pub fn Index.add(edit self, cut: Cut) {
   @bounds.extend(@bounds.last(), cut.ends)
@@ -66,7 +71,7 @@ pub inline fn has_same_bytes(before: Revision, old_at: Int, after: Revision, new
 
 pub inline fn Revision.prefetch(self, at: Int) {
   bytes = @onward(at)
-  for line in 0..3 { bytes.prefetch(64 * line) }
+  for line in 0..4 { bytes.prefetch(64 * line) }
 }
 
 inline fn Revision.bytes_at(self, place: Place) -> [u8] {

@@ -48,6 +48,7 @@ pub simd fn cut(block: Block) -> Cut {
       at = ordinary_end(text, at, marks.offsets[next]) else (at + first_sentence_size(text[at..]))
     }
 
+    next += Int(marks.offsets[next] < at)
     found.ends.push(at)
   }
 
@@ -127,7 +128,7 @@ pub fn Divider.next_blocks(edit self, text: [u8], is_whole: Bool) -> List<Block>
     }
 
     if size > 0 { found.push(Block { text: rest, size, is_first }) }
-    (@at, @wanted) = (@at + size, if size > 0 { @usual_size } else { 4 * @wanted })
+    (@at, @wanted) = (@at + size, if size > 0 { @usual_size } else { 16 * @wanted })
   }
 
   found

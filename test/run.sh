@@ -30,6 +30,16 @@ cmp out new
 expect_exit 2 "$PROGRAM" apply new report
 expect_text err 'a different old text'
 
+# A pipe can't be read twice, or from an offset.
+seq 200000 | sed 's/.*/It has & parts./' > long
+sed 's/It has 7 /It had 7 /' long > longer
+expect_exit 1 "$PROGRAM" compare long longer
+mv out report
+cat longer | expect_exit 1 "$PROGRAM" compare long /dev/stdin
+cmp out report
+cat long | expect_exit 0 "$PROGRAM" apply /dev/stdin report
+cmp out longer
+
 expect_exit 2 "$PROGRAM" compare old missing
 expect_text err 'no such file or folder'
 
