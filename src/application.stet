@@ -32,6 +32,9 @@ pub fn read_report(
 }
 
 pub fn apply(old_text: [u8], take parts: Parts, block_size: BlockSize) -> NewText {
+  // No text is returned unless it was found to be the one that the report names.
+  claim if succeeds { last has_name returned true }
+
   Parts { new_name, splices: all, pages } = take parts
   new_text = NewText(old_text, all, pages)
   if not has_name(new_text, new_name, block_size) { fail Error.wrong_result }

@@ -41,15 +41,17 @@ pub inline fn is_right(
 }
 
 // Fails if something that's put isn't in the new revision at that offset.
-fn read_checked(text: [u8], before: Revision, after: Revision) -> Splices {
-  var cursor = Cursor {}, are_puts_right = true
-  found = splices.read(text, before.old_text, (change, at) => {
-    are_puts_right &= after.has_text(edit cursor, at, change.put.written(), none)
-    0
-  })
+simd fn read_checked(text: [u8], before: Revision, after: Revision) -> Splices {
+  var cursor = Cursor {}, reader = splices.Reader(text)
+  while reader.next_put(before.old_text) is some(at) {
+    if not after.has_text(edit cursor, at, reader.change.put.written(), none) {
+      fail patch.Error.wrong_result
+    }
 
-  if not are_puts_right { fail patch.Error.wrong_result }
-  found
+    reader.add_put(at, 0)
+  }
+
+  reader.finish()
 }
 
 const bytes_per_job = 1024 * 1024

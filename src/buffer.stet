@@ -13,67 +13,38 @@ pub fn Buffer.into_bytes(take self) -> List<u8> {
   bytes
 }
 
-// Gives `write` at least `room` bytes, and keeps as many of them as it says.
-pub inline fn Buffer.add_with(edit self, room: Size, write: fn(edit [u8]) -> Size) {
-  if @bytes.size - @size < room { @bytes.grow_by(max(room, @bytes.size / 4), 0) }
-  @size += write(edit @bytes[@size..])
+// To write in place, make room, write at the start of `room`, and then keep what was meant.
+pub inline fn Buffer.make_room(edit self, size: Size) {
+  if @bytes.size - @size < size { @bytes.grow_by(max(size, @bytes.size / 4), 0) }
 }
+
+pub inline fn Buffer.room(self) -> edit [u8] { @bytes[@size..] }
+pub inline fn Buffer.keep(edit self, size: Size) { @size += size }
 
 pub inline fn Buffer.add(edit self, more: [u8]) {
-  @add_with(more.size, (edit out) => store(edit out, 0, more))
+  @make_room(more.size)
+  @keep(store(edit @room(), 0, more))
 }
 
-// These write at an offset, and return where they ended.
+// Writes at an offset, and returns where it ended.
 pub inline fn store(edit out: [u8], at: Size, text: [u8]) -> Size {
+  require at + text.size <= out.size
+
   out[at..at + text.size].copy_from(text)
   at + text.size
 }
 
-// It needs room for 24 bytes.
-pub inline fn store_number(edit out: [u8], at: Size, number: Size) -> Size {
-  if number < 100_000_000 { return store_short(edit out, at, number) }
-  end = store_long(edit out, at, number / 100_000_000)
-  out.store_le64(end, eight_digits(number % 100_000_000) | zeros)
-  end + 8
+// Long pieces are copied in rows of this size, and a mask has a bit for each byte of one.
+pub const row_size = 64
+
+pub inline fn low_bits(count: Size) -> u64 {
+  if count >= 64 { u64.max_value() } else { (u64(1) << count) - 1 }
 }
 
-fn store_long(edit out: [u8], at: Size, number: Size) -> Size {
-  if number < 100_000_000 {
-    store_short(edit out, at, number)
-  } else {
-    store(edit out, at, "{number}")
-  }
-}
+pub inline fn copy_row(edit out: [u8], to: Size, source: [u8], from: Size) {
+  require to + row_size <= out.size, from + row_size <= source.size
 
-const zeros: u64 = 0x3030_3030_3030_3030
-
-inline fn store_short(edit out: [u8], at: Size, number: Size) -> Size {
-  digits = eight_digits(number)
-  skipped = (digits | (1 << 56)).trailing_zeros() / 8
-  out.store_le64(at, (digits | zeros) >> (8 * skipped))
-  at + 8 - skipped
-}
-
-// Returns a digit in each byte, by halving the number three times, in all of its parts at once.
-inline fn eight_digits(number: Size) -> u64 {
-  fours = u64(number / 10_000) | (u64(number % 10_000) << 32)
-  hundreds = ((fours *% 10_486) >> 20) & 0x7f_0000_007f
-  twos = hundreds | ((fours -% hundreds *% 100) <<% 16)
-  tens = ((twos *% 103) >> 10) & 0x000f_000f_000f_000f
-  tens | ((twos -% tens *% 10) <<% 8)
-}
-
-fn stored(number: Size) -> Text {
-  var out = Buffer()
-  out.add_with(24, (edit room) => store_number(edit room, 0, number))
-  out.written().utf8_lossy()
-}
-
-test "numbers are written in decimal" (number: Size) { expect stored(number) == "{number}" }
-
-test "every group of four digits is written in every place" {
-  for group in 0..10_000 {
-    number = group * 1_0001_0001
-    expect stored(group) == "{group}" and stored(number) == "{number}"
-  }
+  edit target = out[to..to + row_size]
+  row = source[from..from + row_size]
+  for k in 0..row_size { target[k] = row[k] }
 }

@@ -5,6 +5,9 @@ import ./intake { Pair }
 import ./report { Report }
 
 pub fn compare(take pair: Pair) -> Report {
+  // No report is returned unless it was found to give the new text.
+  claim if succeeds { last rebuilds returned true }
+
   var Pair { before, after, census, old_print, new_print } = take pair
   found = changes.list(edit before, edit after, census)
   report = Report(old_print, new_print, before, after, found)

@@ -24,6 +24,8 @@ type Command =
 Options is cli.Cli { command as "COMMAND" }
 
 fn compare(old_file: Path, new_file: Path) -> u8 {
+  claim before io.write_stdout(_) { comparison.compare returned _ }
+
   (old_text, olds) =
     with_input(old_file, (take file) => intake.read_old(file, usual_block_size, wording.hash))
   counted = olds.count(old_text)
@@ -47,6 +49,8 @@ fn compare(old_file: Path, new_file: Path) -> u8 {
 }
 
 fn apply(old_file: Path, report: Path) -> u8 {
+  claim before io.write_stdout(_) { application.apply returned _ }
+
   (old_text, old_print) =
     with_input(old_file, (take input) => application.load(input, usual_block_size))
   parts = with_input(

@@ -40,12 +40,16 @@ pub fn read_header(text: [u8], old_print: Fingerprint) -> (List<u8>, Size) {
 // What's been read of one part of a report. `page` has a recipe for each put, at its place.
 pub data Part { new_name: List<u8>, splices: Splices, page: List<u8> }
 
-pub fn Part.new(text: [u8], is_first: Bool, old_text: [u8], old_print: Fingerprint) -> Part {
+pub simd fn Part.new(text: [u8], is_first: Bool, old_text: [u8], old_print: Fingerprint) -> Part {
   (new_name, start) = if is_first { read_header(text, old_print) } else { ([], 0) }
   var page = List<u8>()
   page.reserve(text.size / 4)
-  found = splices.read(text[start..], old_text, (change, _) => add_recipe(edit page, change))
-  Part { new_name, splices: found, page: copy page[..] }
+  var reader = splices.Reader(text[start..])
+  while reader.next_put(old_text) is some(at) {
+    reader.add_put(at, add_recipe(edit page, reader.change))
+  }
+
+  Part { new_name, splices: reader.finish(), page: copy page[..] }
 }
 
 // A recipe is four numbers and then a middle. The put starts with the first `head` bytes of the old

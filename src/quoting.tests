@@ -1,5 +1,6 @@
 import ./drafts { any_revisions }
 import ./plain/quoting as plain
+import ./unquoting { add_unquoted, add_usual_line }
 
 fn quoted(text: [u8], after: [u8] = []) -> Text {
   var out = Buffer()

@@ -1,8 +1,9 @@
 // Writes the changes as a report for people to read, which also has all that's needed to apply
 // them. Each batch of changes is a part of the report, and can be written by itself.
-import ./buffer { Buffer, store, store_number }
+import ./buffer { Buffer, store }
 import ./census { nowhere }
 import ./changes { Batch, Change, Kind }
+import ./decimal_digits { store_number }
 import ./header { Fingerprint, title }
 import ./quoting
 import ./revision { Revision }
@@ -86,20 +87,20 @@ inline fn size_of(revision: Revision, at: u32, count: u32) -> Size {
 }
 
 inline fn Report.add_heading(self, edit out: Buffer, number: Size, change: Change) {
-  out.add_with(256, (edit room) => {
-    var at = store_number(edit room, store(edit room, 0, "\n"), number)
-    at = store(edit room, store(edit room, at, ". "), change.kind.label)
-    at = store(edit room, at, ":")
-    if change.old_at != nowhere {
-      at = store_place(edit room, store(edit room, at, " old line "), @before, change.old_at)
-    }
+  out.make_room(256)
+  edit room = out.room()
+  var at = store_number(edit room, store(edit room, 0, "\n"), number)
+  at = store(edit room, store(edit room, at, ". "), change.kind.label)
+  at = store(edit room, at, ":")
+  if change.old_at != nowhere {
+    at = store_place(edit room, store(edit room, at, " old line "), @before, change.old_at)
+  }
 
-    if change.new_at != nowhere {
-      at = store_place(edit room, store(edit room, at, " new line "), @after, change.new_at)
-    }
+  if change.new_at != nowhere {
+    at = store_place(edit room, store(edit room, at, " new line "), @after, change.new_at)
+  }
 
-    store(edit room, at, "\n")
-  })
+  out.keep(store(edit room, at, "\n"))
 }
 
 inline fn store_place(edit out: [u8], start: Size, revision: Revision, sentence: u32) -> Size {

@@ -1,8 +1,10 @@
 // Reads the changes in a part of a report, as what each cuts out of the old text and puts into the
 // new one.
+must not panic
+
 import masks
 import ./buffer { Buffer }
-import ./quoting
+import ./unquoting
 
 // A change's "=" and "-" rows, which belong at offset `at` of the old text. `size` is -1 if the old
 // text doesn't have them there. `line` is in the report.
@@ -41,58 +43,86 @@ pub fn part_size(text: [u8]) -> Size? {
   none
 }
 
-// `keep` gets each change that puts something, along with where, and returns its place.
-pub simd fn read(text: [u8], old_text: [u8], keep: fn(Change, Size) -> Size) -> Splices {
-  var found = Splices {}, change = Change {}, rest = text
-  found.cuts.reserve(text.size / 256)
-  found.puts.reserve(text.size / 256)
-  while not rest.is_empty() {
-    found.lines += 1
-    if change.read_usual_line(rest) is some(size) {
-      rest = rest[size..]
-      continue
-    }
+// Reads a part one change at a time. It adds the cuts by itself, and its caller adds the puts.
+pub type Reader {
+  found: Splices = Splices {},
+  pub readonly change: Change = Change {},
+  rest: [u8],
+  next_heading: (Size?, Size?)? = some((none, none)),
+}
+  claim @found.lines + @rest.size <= 1 << 56  // Each line that's counted takes a byte or more.
 
-    (old_at, new_at, size) = read_usual_heading(rest) else {
-      end = rest.find_or_end('\n')
-      line = rest[..end].trim()
-      rest = rest[min(end + 1, rest.size)..]
-      if change.read_row(line) { continue }
-      (old_at, new_at) = read_heading(line) else return Splices { ..found, is_unreadable: true }
-      (old_at, new_at, 0)
-    }
+pub fn Reader.new(text: [u8]) -> Reader {
+  var reader = Reader { rest: text }
+  reader.found.cuts.reserve(text.size / 256)
+  reader.found.puts.reserve(text.size / 256)
+  reader
+}
 
-    rest = rest[size..]
+// Reads on until `change` is one that puts something, and returns where.
+pub inline fn Reader.next_put(edit self, old_text: [u8]) -> Size? {
+  while @next_heading is some((old_at, new_at)) {
+    (@change.old_at, @change.new_at, @change.line) = (old_at, new_at, @found.lines)
+    @change.cut.truncate(0)
+    @change.put.truncate(0)
     if old_at is some(at) {
       for line in 0..3 { old_text.prefetch(at + 64 * line) }
     }
 
-    found.finish(edit change, old_text, keep)
-    (change.old_at, change.new_at, change.line) = (old_at, new_at, found.lines)
+    @next_heading = @read_to_heading()
+    if old_at is some(at) {
+      fits = at <= old_text.size and old_text[at..].starts_with(@change.cut.written())
+      @found.cuts.push(Cut {
+        at,
+        size: if fits { @change.cut.size } else { -1 },
+        line: @change.line,
+      })
+    }
+
+    if new_at is not none { return new_at }
   }
 
-  found.finish(edit change, old_text, keep)
-  found
+  none
 }
 
-inline fn Splices.finish(
-  edit self,
-  edit change: Change,
-  old_text: [u8],
-  keep: fn(Change, Size) -> Size,
-) {
-  line = change.line
-  if change.old_at is some(at) {
-    fits = at <= old_text.size and old_text[at..].starts_with(change.cut.written())
-    @cuts.push(Cut { at, size: if fits { change.cut.size } else { -1 }, line })
+pub inline fn Reader.add_put(edit self, at: Size, place: Size) {
+  @found.puts.push(Put { at, size: @change.put.size, line: @change.line, place })
+}
+
+pub fn Reader.finish(take self) -> Splices { take @found }
+
+inline fn Reader.pass_line(edit self, size: Size) {
+  require 0 < size <= @rest.size
+
+  @rest = @rest[size..]
+  @found.lines += 1
+}
+
+// Adds rows to the change, and returns the heading after them.
+inline fn Reader.read_to_heading(edit self) -> (Size?, Size?)? {
+  while not @rest.is_empty() {
+    invariant @found.lines + @rest.size <= 1 << 56
+
+    if @change.read_usual_line(@rest) is some(size) {
+      @pass_line(size)
+      continue
+    }
+
+    if read_usual_heading(@rest) is some((old_at, new_at, size)) {
+      @pass_line(size)
+      return (old_at, new_at)
+    }
+
+    end = @rest.find_or_end('\n')
+    line = @rest[..end].trim()
+    @pass_line(min(end + 1, @rest.size))
+    if @change.read_row(line) { continue }
+    heading = read_heading(line)
+    @found.is_unreadable = heading is none
+    return heading
   }
 
-  if change.new_at is some(at) {
-    @puts.push(Put { at, size: change.put.size, line, place: keep(change, at) })
-  }
-
-  change.cut.truncate(0)
-  change.put.truncate(0)
+  none
 }
 
 // Returns false unless the line is blank, a comment, or a good row of this change.
@@ -102,10 +132,10 @@ fn Change.read_row(edit self, line: [u8]) -> Bool {
     [] | ['#', ..] => true
     ['=', ' ', ..] => has_cut
       and has_put
-      and quoting.add_unquoted(edit @cut, line[2..])
-      and quoting.add_unquoted(edit @put, line[2..])
-    ['-', ' ', ..] => has_cut and quoting.add_unquoted(edit @cut, line[2..])
-    ['+', ' ', ..] => has_put and quoting.add_unquoted(edit @put, line[2..])
+      and unquoting.add_unquoted(edit @cut, line[2..])
+      and unquoting.add_unquoted(edit @put, line[2..])
+    ['-', ' ', ..] => has_cut and unquoting.add_unquoted(edit @cut, line[2..])
+    ['+', ' ', ..] => has_put and unquoting.add_unquoted(edit @put, line[2..])
     else => false
   }
 }
@@ -139,9 +169,12 @@ inline fn Change.read_usual_line(edit self, text: [u8]) -> Size? {
   if mark == '#' { return 1 + try text.find('\n') }
 
   (has_cut, has_put, start) = (@old_at is not none, @new_at is not none, @cut.size)
-  if mark == '+' and has_put { return 4 + try quoting.add_usual_line(edit @put, text[4..]) }
+  if mark == '+' and has_put {
+    return 4 + try unquoting.add_usual_line(edit @put, text[4..])
+  }
+
   if not (has_cut and (mark == '-' or (mark == '=' and has_put))) { return none }
-  size = try quoting.add_usual_line(edit @cut, text[4..])
+  size = try unquoting.add_usual_line(edit @cut, text[4..])
   if mark == '=' { @put.add(@cut.written()[start..]) }
   4 + size
 }
