@@ -7,3 +7,20 @@ test "the report is the plain program's" (size: u8, block_size: u16) {
   expect runs.compare(old_text, new_text, block_size % 2000 + 1).utf8_lossy()
     == plain.compare(old_text, new_text).utf8_lossy()
 }
+
+// The cores divide the work every 16,384 sentences, and every 1,024 passages.
+test "a change is the same where the work is divided" {
+  set_time_limit(120s)
+  olds = List.filled_by(17_000, at => if at % 5 == 4 { "None. " } else { "It has {at} now. " })
+  var news = copy olds
+  for at in 0..3000 by 2 { news[at] = news[at].replace("now", "too") }
+  match each(0..4) {
+    0 => for edit sentence in news[16_380..16_390] { sentence = sentence.replace("now", "too") }
+    1 => news[16_383] = news[16_383].replace("has ", "has\n\n")
+    2 => news[16_300..16_400].rotate_left(80)
+    else => news.replace_range(16_384, 16_390, ["New. "])
+  }
+
+  (old_text, new_text) = (olds.join(""), news.join(""))
+  expect runs.compare(old_text, new_text, 100_000) == plain.compare(old_text, new_text)
+}

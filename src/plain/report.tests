@@ -11,10 +11,11 @@ pub fn write(before: Revision, after: Revision, all_changes: [Change]) -> List<u
   out.extend("{title}\nold: {fingerprint(before.text)}\nnew: {fingerprint(after.text)}\n")
   add_totals(edit out, all_changes)
 
+  (old_lines, new_lines) = (first_lines(before), first_lines(after))
   for index, change in all_changes {
     out.extend("\n{index + 1}. {change.kind.label}:")
-    if change.old_at is some(at) { add_place(edit out, "old", before.text, before.bounds[at]) }
-    if change.new_at is some(at) { add_place(edit out, "new", after.text, after.bounds[at]) }
+    if change.old_at is some(at) { add_place(edit out, "old", old_lines[at], before.bounds[at]) }
+    if change.new_at is some(at) { add_place(edit out, "new", new_lines[at], after.bounds[at]) }
     out.push('\n')
     for difference in change.new_numbers { add_numbers(edit out, difference) }
     for i in 0..change.count {
@@ -37,8 +38,17 @@ fn add_totals(edit out: List<u8>, all_changes: [Change]) {
   }
 }
 
-fn add_place(edit out: List<u8>, side: Str, text: [u8], offset: Size) {
-  line = 1 + text[..offset].count(byte => byte == '\n')
+// Returns the line that each sentence starts on.
+fn first_lines(revision: Revision) -> List<Int> {
+  var lines: List<Int> = [1]
+  for at in 0..revision.count() {
+    lines.push(lines[at] + revision.sentence(at).count(byte => byte == '\n'))
+  }
+
+  lines
+}
+
+fn add_place(edit out: List<u8>, side: Str, line: Int, offset: Size) {
   out.extend(" {side} line {line} (byte {offset})")
 }
 
