@@ -16,9 +16,3 @@ pub fn Fingerprint.add(edit self, piece: [u8]) {
 pub Fingerprint is Shown {
   fn text(self) -> Text { "{@size} bytes, xxh64 {@hash.digest().hex(16)}" }
 }
-
-pub fn fingerprint(text: [u8]) -> Fingerprint {
-  var print = Fingerprint()
-  print.add(text)
-  print
-}

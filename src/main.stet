@@ -35,8 +35,8 @@ fn compare(old_file: Path, new_file: Path) -> u8 {
   )
   report = comparison.compare(counted.pair_with(news))
 
-  // The report was written to be checked, but not kept. Writing it again costs no time, since the
-  // other cores would only be waiting for this one to print.
+  // The report was written to be checked, but not kept. Writing it again is as quick as keeping it,
+  // since only one core at a time can print.
   parts = List.filled_by(report.part_count(), index => index)
   _ = cores.fold(
     parts,

@@ -1,12 +1,18 @@
 // These tests run the real main on a simulated machine.
 import server/scenarios { CommandResult, run_command, start_command, write_file }
-import ./header { fingerprint }
+import ./header { Fingerprint }
 
 const old_text = "Scope\n\nIt pumps. It beeps.\n\nIt has a lid. It is blue. It is old.\n"
 const new_text = "Scope\n\nIt has a lid. It is\nblue. New model.\n\nIt pumps.\n"
 
 fn with_tool(scene: fn()) {
   scenarios.run(main, autostart: false, files: [("old", old_text), ("new", new_text)], scene)
+}
+
+fn fingerprint(text: [u8]) -> Fingerprint {
+  var print = Fingerprint()
+  print.add(text)
+  print
 }
 
 fn header(before: Str, after: Str) -> Text {
