@@ -11,6 +11,9 @@
 - **Does a short title go with its label or with its words?** When "1. Scope" and "2. Safety" swap
   places and numbers, either pairing shares as much. The one in the same place is taken, so they show
   as "1. Scope" edited to "1. Safety", with no changed number.
+- **Must a count lie in its hash slot?** The spec asks for one flat hash table with a count and a
+  position for each version. Both revisions go in one flat list of slots, but the counts and the new
+  position are in lists beside it, as in an ordered map, since that's read nearly in order.
 
 ## Rules that must always hold
 1. Applying the report to the old text gives the new text, byte for byte.

@@ -88,25 +88,42 @@ NOTES.md says what else counts as a sentence, a number and an edit.
 
 ## What's proved, checked and tested
 
-- **Proved:** no report or old text, however damaged, can make the code that applies it panic.
-- **Checked on every run:** `compare` applies its own report, and stops without printing unless that
-  gives the new text exactly. `apply` only gives a text that has the size and checksum that the
-  report names. It's proved that neither check can be skipped. The checksum catches accidents and
+- **Proved:** no report or old text, however damaged, can make the code that reads a report's changes
+  panic (src/splices.stet). Neither command prints its result until its check, below, has said yes.
+- **Checked on every run:** `compare` reads its own report with `apply`'s code, and stops without
+  printing unless that gives the new revision exactly, as it was taken in. `apply` only gives a text
+  that has the size and checksum that the report names. Neither result is held whole, so each is made
+  once to be checked, and again by the same code to be printed. The checksum catches accidents and
   not forgery, and doesn't cover the report's labels, line numbers or comments.
-- **Only tested:** that the anchors are exactly the sentences unique to both revisions, even when
-  hashes collide. That a changed number is never reported as merely moved. That rearranged sections
-  are reported as moves, and rewrapped text as respaced. That what's moved or respaced has the same
-  words in both revisions. Where sentences end, which ones are paired as edits, and the speed.
+- **Only tested:** that those two checks are right, and that the new revision is taken in byte for
+  byte. That a damaged report can't make the rest of `apply` panic, which reads the header and puts
+  the new text together. That the anchors are exactly the sentences unique to both revisions, even
+  when hashes collide. That a changed number is never reported as merely moved. That rearranged
+  sections are reported as moves, and rewrapped text as respaced. That what's moved or respaced has
+  the same words in both revisions. Where sentences end, which ones are paired as edits, and the speed.
+
+src/plain/ is the program as it was before it was tuned. The tests expect the same reports, texts and
+errors from both, so a rule has to be changed in both.
 
 ## Speed
 
-For a million sentences (about 100 MB in each revision), on four cores:
+On four cores, for a technical file of 206 MB in which a tenth of the sections moved and the clauses
+were renumbered. `python3 test/technical_file.py 2100 OLD NEW` makes it, and its report has 184 MB.
+
+| Command | Time | Memory |
+|-|-|-|
+| `compare` | 0.48 s | 400 MB |
+| `apply` | 0.19 s | 280 MB |
+
+Each holds the old text, and of the new one only what the old one lacks. A pipe is read whole first.
+
+`compare`, for a million sentences (about 100 MB in each revision):
 
 | The new revision | Time |
 |-|-|
-| A tenth of the sections moved, and 12,000 other changes | 0.4 s, in 330 MB |
-| Every sentence shuffled | 1.7 s |
-| Every sentence edited | 2.4 s |
-| Every sentence edited and shuffled | 4.6 s |
+| A tenth of the sections moved, and 12,000 other changes | 0.3 s |
+| Every sentence shuffled | 1.1 s |
+| Every sentence edited | 2.0 s |
+| Every sentence edited and shuffled | 3.6 s |
 
 `test/large.py` makes these files. Its argument is the number of sentences.
