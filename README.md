@@ -112,8 +112,8 @@ were renumbered. `python3 test/technical_file.py 2100 OLD NEW` makes it, and its
 
 | Command | Time | Memory |
 |-|-|-|
-| `compare` | 0.48 s | 400 MB |
-| `apply` | 0.19 s | 280 MB |
+| `compare` | 0.5 s | 400 MB |
+| `apply` | 0.2 s | 280 MB |
 
 Each holds the old text, and of the new one only what the old one lacks. A pipe is read whole first.
 

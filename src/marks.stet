@@ -1,5 +1,4 @@
 // Finds the few places in a text where a sentence may end, 64 bytes at a time.
-import hint
 import masks
 
 // `offsets` has every stop and newline that could matter, and then the size of the text.
@@ -70,7 +69,6 @@ inline fn read_row(bytes: [u8]) -> (u64, u64) {
 inline fn is_roman(byte: u8) -> Bool { (byte == 'i') | (byte == 'v') | (byte == 'x') }
 
 fn read_end(bytes: [u8]) -> (u64, u64) {
-  hint.no_inline()
   var padded = [u8(0); reach]
   padded[..bytes.size].copy_from(bytes)
   read_row(padded)

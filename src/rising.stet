@@ -1,5 +1,4 @@
 // A list of sizes that never fall, in four bytes each.
-import hint
 import ./stretch { Stretch, keep_firsts }
 
 // `low` has each one's low 32 bits. `wraps` has an index for each time that the rest rose by one.
@@ -18,10 +17,7 @@ pub inline fn Rising.at(self, index: Int) -> Size {
   if @wraps.is_empty() { @low[index] } else { @high(index) + @low[index] }
 }
 
-fn Rising.high(self, index: Int) -> Size {
-  hint.no_inline()
-  @wraps.partition_point(wrap => wrap <= index) << 32
-}
+fn Rising.high(self, index: Int) -> Size { @wraps.partition_point(wrap => wrap <= index) << 32 }
 
 pub fn Rising.reserve(edit self, more: Size) { @low.reserve(more) }
 

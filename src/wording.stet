@@ -1,5 +1,4 @@
 // A sentence's wording is its words with one space between them, so rewrapping doesn't change it.
-import hint
 import masks
 import ./overlap
 
@@ -67,7 +66,6 @@ inline fn hash_rows(body: [u8]) -> (u32, Bool) {
 }
 
 fn hash_short(body: [u8]) -> u32 {
-  hint.no_inline()
   var row = [u8(0); lanes]
   size = compact(body, edit row)
   row[size..].fill(0)
@@ -75,7 +73,6 @@ fn hash_short(body: [u8]) -> u32 {
 }
 
 fn hash_compacted(body: [u8]) -> u32 {
-  hint.no_inline()
   var words = List.filled(body.size, u8(0))
   words.truncate(compact(body, edit words))
   if words.size <= lanes { hash_short(words) } else { hash_rows(words).0 }
