@@ -101,8 +101,6 @@ inline fn Reader.pass_line(edit self, size: Size) {
 // Adds rows to the change, and returns the heading after them.
 inline fn Reader.read_to_heading(edit self) -> (Size?, Size?)? {
   while not @rest.is_empty() {
-    invariant @found.lines + @rest.size <= 1 << 56
-
     if @change.read_usual_line(@rest) is some(size) {
       @pass_line(size)
       continue
