@@ -21,3 +21,60 @@ test "what a report leaves alone has to be in the new text" {
   wanted = each("Aa. Bb. Cc. Dd. Ff. ", "Bb. Aa. Cc. Dd. Ee. ", "Aa. Bb. ", old_text + "Ff. ")
   expect not passes(compare(old_text, wanted).lines()[..3].join("\n"), wanted)
 }
+
+// A long sentence, so that a few make up a megabyte.
+fn clause(number: Int, last_word: Str) -> Text {
+  "Clause {number} has {"much to say and ".repeat(250)}{last_word}.\n\n"
+}
+
+// Two revisions of over two megabytes. One clause in each hundred is edited.
+fn long_revisions() -> (Text, Text) {
+  (
+    List.filled_by(600, at => clause(at, "ends")).join(""),
+    List.filled_by(600, at => clause(at, if at % 100 == 50 { "stops" } else { "ends" })).join(""),
+  )
+}
+
+// Returns a report with its opening and each of its changes as a part.
+fn in_parts(written: [u8]) -> List<List<u8>> {
+  written.utf8_lossy().split_text("\n\n").map(part => concat([part, "\n"]))
+}
+
+// The header is right for `named`, so only the changes can give a wrong report away.
+fn passes_in_parts(parts: [List<u8>], named: Pair, after: Revision) -> Bool {
+  Pair { before, old_print, new_print, .. } = named
+  is_right(before, after, old_print, new_print, parts.size, index => copy parts[index])
+}
+
+test "one wrong byte is noticed anywhere in a long text, whether it's kept or put" {
+  set_time_limit(120s)
+  (was, now) = long_revisions()
+  (parts, named) = (in_parts(compare(was, now, 100_000)), pair_of(was, now, 100_000))
+  expect parts.size == 7 and now.size > 2 * bytes_per_job
+  expect passes_in_parts(parts, named, named.after)
+
+  last_put = now.bytes.find_last_bytes("stops") else panic("a clause is edited")
+  for at in [0, bytes_per_job - 1, bytes_per_job, 2 * bytes_per_job, last_put, now.size - 1] {
+    var wanted = copy now.bytes
+    wanted[at] = '~'
+    expect not passes_in_parts(parts, named, pair_of(was, wanted, 100_000).after)
+  }
+}
+
+test "a wrong, missing or repeated part is noticed, whichever it is" {
+  olds = List.filled_by(8, at => clause(at, "ends") + "Aa{at}x. ")
+  (was, now) = (olds.join(""), olds.join("").replace("ends", "stops"))
+  var parts = in_parts(compare(was, now))
+  named = pair_of(was, now)
+  expect parts.size == 9 and passes_in_parts(parts, named, named.after)
+
+  index = each(1, 2, 8)
+  match each(0..4) {
+    0 => parts[index] = parts[index].replace("stops", "slips")
+    1 => parts[index] = parts[index].replace("ends", "adds")
+    2 => _ = parts.remove(index)
+    else => parts.push(parts[index])
+  }
+
+  expect not passes_in_parts(parts, named, named.after)
+}
