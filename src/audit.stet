@@ -23,7 +23,7 @@ pub inline fn is_right(
     all = cores.fold(
       List.filled_by(part_count, index => index),
       :in_order,
-      Splices {},
+      Splices(0),
       index => {
         text = part(index)
         if index > 0 { return read_checked(text, before, after) }
@@ -31,7 +31,9 @@ pub inline fn is_right(
         if new_name != new_print.text().bytes { fail patch.Error.wrong_result }
         read_checked(text[start..], before, after)
       },
-      (edit so_far, take next) => layout.add_part(edit so_far, next, 0),
+      (edit so_far, take next) => if not so_far.add(next, 0) {
+        fail patch.Error.unreadable(so_far.lines)
+      },
     )
 
     keeps_the_rest(Layout(all, before.old_text.size), after)
@@ -42,13 +44,11 @@ pub inline fn is_right(
 
 // Fails if something that's put isn't in the new revision at that offset.
 simd fn read_checked(text: [u8], before: Revision, after: Revision) -> Splices {
-  var cursor = Cursor {}, reader = splices.Reader(text)
-  while reader.next_put(before.old_text) is some(at) {
+  var cursor = Cursor {}, reader = splices.Reader(text, before.old_text)
+  while reader.next_put() is some((_, at)) {
     if not after.has_text(edit cursor, at, reader.change.put.written(), none) {
       fail patch.Error.wrong_result
     }
-
-    reader.add_put(at, 0)
   }
 
   reader.finish()

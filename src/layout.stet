@@ -6,17 +6,6 @@ import parallel
 import ./patch { Error }
 import ./splices { Cut, Put, Splices }
 
-// Adds the next part of a report. Its places go up by `first_place`.
-pub fn add_part(edit all: Splices, part: Splices, first_place: Size) {
-  first_line = all.lines
-  all.lines += part.lines
-  if part.is_unreadable { fail Error.unreadable(all.lines) }
-  for cut in part.cuts { all.cuts.push(Cut { ..cut, line: first_line + cut.line }) }
-  for put in part.puts {
-    all.puts.push(Put { ..put, line: first_line + put.line, place: first_place + put.place })
-  }
-}
-
 // The cuts and the puts are in order. Each has the number of kept bytes that come before it.
 pub type Layout {
   pub readonly size: Size,
@@ -28,7 +17,7 @@ pub type Layout {
 }
 
 pub fn Layout.new(take all: Splices, old_size: Size) -> Layout {
-  var Splices { cuts, puts, .. } = take all
+  var (cuts, puts) = all.into_lists()
   (kept_before_cuts, kept) = arrange_cuts(edit cuts, old_size)
   (kept_before_puts, added) = arrange_puts(edit puts)
 

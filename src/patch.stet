@@ -5,7 +5,7 @@
 import ./header { Fingerprint }
 import ./layout { Layout }
 import ./overlap
-import ./splices { Change, Put, Splices }
+import ./splices { Put, Splices }
 
 pub type Error = wrong_old_text | unreadable(line: Int) | does_not_fit(line: Int) | wrong_result
 
@@ -37,54 +37,54 @@ pub fn read_header(text: [u8], old_print: Fingerprint) -> (List<u8>, Size) {
   (copy new_name, size)
 }
 
-// What's been read of one part of a report. `page` has a recipe for each put, at its place.
-pub data Part { new_name: List<u8>, splices: Splices, page: List<u8> }
+// What's been read of one part of a report.
+pub data Part { new_name: List<u8>, splices: Splices, page: Page }
 
 pub simd fn Part.new(text: [u8], is_first: Bool, old_text: [u8], old_print: Fingerprint) -> Part {
   (new_name, start) = if is_first { read_header(text, old_print) } else { ([], 0) }
-  var page = List<u8>()
-  page.reserve(text.size / 4)
-  var reader = splices.Reader(text[start..])
-  while reader.next_put(old_text) is some(at) {
-    reader.add_put(at, add_recipe(edit page, reader.change))
+  var page = Page {}, reader = splices.Reader(text[start..], old_text)
+  page.recipes.reserve(text.size / 256)
+  page.middles.reserve(text.size / 8)
+  while reader.next_put() is some((old_at, _)) {
+    page.add(old_at, reader.change.cut.written(), reader.change.put.written())
   }
 
-  Part { new_name, splices: reader.finish(), page: copy page[..] }
+  page.recipes.shrink_to_fit()
+  page.middles.shrink_to_fit()
+  Part { new_name, splices: reader.finish(), page }
 }
 
-// A recipe is four numbers and then a middle. The put starts with the first `head` bytes of the old
-// text from `head_at`, and ends with `tail` bytes from `tail_at`.
-const recipe_size = 32
+// A recipe for each put of one part.
+pub data Page { recipes: List<Recipe> = [], middles: List<u8> = [] }
 
-// Returns the recipe's place.
-inline fn add_recipe(edit page: List<u8>, change: Change) -> Size {
-  (cut, put, head_at, place) =
-    (change.cut.written(), change.put.written(), change.old_at else 0, page.size)
+// A put starts with `head` bytes of the old text from `head_at`, and ends with `tail` bytes from
+// `tail_at`. The rest is in its page from `middle_at`.
+pub data Recipe { head_at: Size, head: Size, middle_at: Size, tail_at: Size, tail: Size }
+
+inline fn Page.add(edit self, old_at: Size, cut: [u8], put: [u8]) {
   head = overlap.head(cut, put)
   tail = overlap.tail(cut[head..], put[head..])
-  for number in [head_at, head, head_at + cut.size - tail, tail] { page.put_le64(u64(number)) }
-  page.extend(put[head..put.size - tail])
-  place
+  tail_at = old_at + cut.size - tail
+  @recipes.push(Recipe { head_at: old_at, head, middle_at: @middles.size, tail_at, tail })
+  @middles.extend(put[head..put.size - tail])
 }
-
-const page_bits = 40
 
 // The parts of a report so far.
 pub data Parts {
   new_name: List<u8> = [],
-  splices: Splices = Splices { lines: header_lines },
-  pages: List<List<u8>> = [],
+  splices: Splices = Splices(header_lines),
+  pages: List<Page> = [],
 }
 
 pub fn Parts.add(edit self, take part: Part) {
-  layout.add_part(edit @splices, part.splices, @pages.size << page_bits)
+  if not @splices.add(part.splices, @pages.size) { fail Error.unreadable(@splices.lines) }
   @new_name.extend(part.new_name)
   @pages.push(take part.page)
 }
 
-pub type NewText { old_text: [u8], pub readonly layout: Layout, pages: List<List<u8>> }
+pub type NewText { old_text: [u8], pub readonly layout: Layout, pages: List<Page> }
 
-pub fn NewText.new(old_text: [u8], take all: Splices, take pages: List<List<u8>>) -> NewText {
+pub fn NewText.new(old_text: [u8], take all: Splices, take pages: List<Page>) -> NewText {
   NewText { old_text, layout: Layout(all, old_text.size), pages }
 }
 
@@ -102,13 +102,13 @@ pub fn NewText.bytes(self, start: Size, end: Size) -> List<u8> {
 }
 
 inline fn NewText.add_put(self, edit out: Copier, put: Put, from: Size, to: Size) {
-  recipe = @pages[put.place >> page_bits][put.place & ((1 << page_bits) - 1)..]
-  (head_at, head) = (Size(recipe.load_le64(0)), Size(recipe.load_le64(8)))
-  (tail_at, middle_end) = (Size(recipe.load_le64(16)), put.size - Size(recipe.load_le64(24)))
+  page = @pages[put.part]
+  Recipe { head_at, head, middle_at, tail_at, tail } = page.recipes[put.place]
+  middle_end = put.size - tail
   if from < head { out.add_old(head_at + from, head_at + min(to, head)) }
   if max(from, head) < min(to, middle_end) {
     out.flush()
-    out.bytes.extend(recipe[recipe_size..][max(from, head) - head..min(to, middle_end) - head])
+    out.bytes.extend(page.middles[middle_at..][max(from, head) - head..min(to, middle_end) - head])
   }
 
   if to > middle_end {

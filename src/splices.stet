@@ -4,31 +4,119 @@ must not panic
 
 import masks
 import ./buffer { Buffer }
+import ./format { Changes, Entry, Splice, changes_in, first_line, later_lines }
 import ./unquoting
 
 // A change's "=" and "-" rows, which belong at offset `at` of the old text. `size` is -1 if the old
 // text doesn't have them there. `line` is in the report.
-pub data Cut { at: Size, size: Int, line: Size }
+pub data Cut { at: Size, size: Int, line: Size, text: ProofOnly<List<u8>> }
 
-// A change's "=" and "+" rows, which belong at offset `at` of the new text. `place` says where
-// they're kept.
-pub data Put { at: Size, size: Size, line: Size, place: Size }
+// A change's "=" and "+" rows, which belong at offset `at` of the new text. It's the put numbered
+// `place` in the part of the report that's numbered `part`.
+pub data Put {
+  at: Size,
+  size: Size,
+  line: Size,
+  part: Size,
+  place: Size,
+  text: ProofOnly<List<u8>>,
+}
 
-// Lines count from the start of the part. Reading stops at one that's unreadable.
-pub data Splices {
-  cuts: List<Cut> = [],
-  puts: List<Put> = [],
-  lines: Size = 0,
-  is_unreadable: Bool = false,
+pub spec fn Cut.splice(self) -> Splice { Splice { at: @at, text: @text } }
+pub spec fn Put.splice(self) -> Splice { Splice { at: @at, text: @text } }
+
+pub spec fn changes_of(cuts: [Cut], puts: [Put]) -> Changes {
+  Changes { cuts: cuts.map(cut => cut.splice()), puts: puts.map(put => put.splice()) }
+}
+
+pub spec fn Cut.is_sized_for(self, old_text: [u8]) -> Bool {
+  @size == -1 or (@size == @text.size and appears_at(old_text, @text, @at))
+}
+
+// What was read from `source`. Reading stops at a line that's unreadable.
+pub type Splices {
+  pub readonly cuts: List<Cut> = [],
+  pub readonly puts: List<Put> = [],
+  pub readonly lines: Size = 0,
+  pub readonly is_unreadable: Bool = false,
+  ends_line: Bool = true,
+  pub readonly source: ProofOnly<List<u8>> = proof_only([]),
+}
+  claim @is_unreadable or changes_in(@source, Entry {}) == changes_of(@cuts, @puts)
+  claim @ends_line == format.ends_line(@source)
+  claim every cut in @cuts { cut.line <= @lines }
+  claim every put in @puts { put.line <= @lines and put.size == put.text.size }
+
+// Starts after some lines that have no changes.
+pub fn Splices.new(lines: Size) -> Splices { Splices { lines } }
+
+// Adds the next part of a report, which has to start a line. Returns false if it's unreadable, and
+// then `lines` says where.
+pub fn Splices.add(edit self, part: Splices, number: Size) -> Bool {
+  claim if result {
+    @source == old @source + part.source and @is_unreadable == old @is_unreadable
+  }
+
+  claim if result {
+    @cuts.size == old @cuts.size + part.cuts.size
+      and @cuts[..old @cuts.size] == old @cuts
+      and every i, cut in part.cuts {
+        @cuts[old @cuts.size + i] == Cut { ..cut, line: @cuts[old @cuts.size + i].line }
+      }
+  }
+
+  claim if result {
+    @puts.size == old @puts.size + part.puts.size
+      and @puts[..old @puts.size] == old @puts
+      and every i, put in part.puts {
+        @puts[old @puts.size + i]
+          == Put { ..put, line: @puts[old @puts.size + i].line, part: number }
+      }
+  }
+
+  first = @lines
+  @lines = Size.of(first + part.lines) else return false
+  if part.is_unreadable or not @ends_line { return false }
+  spec (cuts, puts) = (@cuts, @puts)
+  for i, cut in part.cuts {
+    invariant @cuts == cuts + part.cuts[..i].map(each => Cut { ..each, line: first + each.line })
+
+    @cuts.push(Cut { ..cut, line: first + cut.line })
+  }
+
+  for i, put in part.puts {
+    invariant @puts
+      == puts + part.puts[..i].map(each => Put { ..each, line: first + each.line, part: number })
+
+    @puts.push(Put { ..put, line: first + put.line, part: number })
+  }
+
+  proof format.parts_join(@source, Entry {}, part.source)
+  prove changes_of(@cuts, @puts).cuts
+    == changes_of(cuts, puts).cuts + changes_of(part.cuts, part.puts).cuts
+  prove changes_of(@cuts, @puts).puts
+    == changes_of(cuts, puts).puts + changes_of(part.cuts, part.puts).puts
+  (@source, @ends_line) = (proof_only(@source + part.source), part.ends_line)
+  true
+}
+
+pub fn Splices.into_lists(take self) -> (List<Cut>, List<Put>) {
+  claim result == (@cuts, @puts)
+
+  Splices { cuts, puts, .. } = take self
+  (cuts, puts)
 }
 
 // The change that's being read, with its place and its rows on each side that it has.
 pub data Change {
   old_at: Size? = none,
   new_at: Size? = none,
-  line: Size = 0,
   cut: Buffer = Buffer(),
   put: Buffer = Buffer(),
+}
+
+spec fn Change.entry(self) -> Entry {
+  Entry { old_at: @old_at, new_at: @new_at, cut: @cut.written(), put: @put.written() }
 }
 
 // Given the start of what's left of a report, returns the size of a part that ends before a
@@ -43,88 +131,170 @@ pub fn part_size(text: [u8]) -> Size? {
   none
 }
 
-// Reads a part one change at a time. It adds the cuts by itself, and its caller adds the puts.
+// Reads a part one change at a time.
 pub type Reader {
-  found: Splices = Splices {},
+  pub readonly text: [u8],
+  pub readonly old_text: [u8],
+  pub readonly cuts: List<Cut> = [],
+  pub readonly puts: List<Put> = [],
   pub readonly change: Change = Change {},
-  rest: [u8],
-  next_heading: (Size?, Size?)? = some((none, none)),
+  lines: Lines,
+  next: Next = :heading(none, none),
 }
-  claim @found.lines + @rest.size <= 1 << 56  // Each line that's counted takes a byte or more.
+  claim match @next {
+    :heading(old_at, new_at) => changes_in(@text, Entry {})
+      == changes_of(@cuts, @puts).before(changes_in(@lines.rest, Entry { old_at, new_at }))
+    :end => changes_in(@text, Entry {}) == changes_of(@cuts, @puts)
+    :unreadable => true
+  }
+  claim every cut in @cuts { cut.line <= @lines.count and cut.is_sized_for(@old_text) }
+  claim every i, put in @puts {
+    put.line <= @lines.count and put.size == put.text.size and put.place == i
+  }
 
-pub fn Reader.new(text: [u8]) -> Reader {
-  var reader = Reader { rest: text }
-  reader.found.cuts.reserve(text.size / 256)
-  reader.found.puts.reserve(text.size / 256)
+// What follows a change's rows.
+type Next = heading(old_at: Size?, new_at: Size?) | end | unreadable
+
+pub fn Reader.new(text: [u8], old_text: [u8]) -> Reader {
+  claim result.text == text and result.old_text == old_text and result.puts.is_empty()
+
+  var reader = Reader { text, old_text, lines: Lines { rest: text } }
+  reader.cuts.reserve(text.size / 256)
+  reader.puts.reserve(text.size / 256)
   reader
 }
 
-// Reads on until `change` is one that puts something, and returns where.
-pub inline fn Reader.next_put(edit self, old_text: [u8]) -> Size? {
-  while @next_heading is some((old_at, new_at)) {
-    (@change.old_at, @change.new_at, @change.line) = (old_at, new_at, @found.lines)
+// Reads on until `change` is one that puts something. Returns where its cut is in the old text, and
+// where its put goes. A cut that doesn't fit is left empty.
+pub inline fn Reader.next_put(edit self) -> (Size, Size)? {
+  claim @text == old @text and @old_text == old @old_text
+  claim if result is some((old_at, new_at)) {
+    appears_at(@old_text, @change.cut.written(), old_at)
+      and @puts.last() is some(put)
+      and @puts == old @puts + [put]
+      and put.at == new_at
+      and put.text == @change.put.written()
+  } else {
+    @puts == old @puts and @has_ended()
+  }
+
+  while @next is :heading(old_at, new_at) {
+    invariant @text == old @text and @old_text == old @old_text and @puts == old @puts
+
+    line = @lines.count
+    (@change.old_at, @change.new_at) = (old_at, new_at)
     @change.cut.truncate(0)
     @change.put.truncate(0)
     if old_at is some(at) {
-      for line in 0..3 { old_text.prefetch(at + 64 * line) }
+      for row in 0..3 { @old_text.prefetch(at + 64 * row) }
     }
 
-    @next_heading = @read_to_heading()
+    spec found = changes_of(@cuts, @puts)
+    prove @change.entry() == Entry { old_at, new_at }
+    @next = @change.read_to_heading(edit @lines)
+    spec own = @change.entry().changes()
+    var cut_at: Size? = none
     if old_at is some(at) {
-      fits = at <= old_text.size and old_text[at..].starts_with(@change.cut.written())
-      @found.cuts.push(Cut {
+      cut = @change.cut.written()
+      if at <= @old_text.size and @old_text[at..].starts_with(cut) { cut_at = at }
+      size = if cut_at is none { -1 } else { cut.size }
+      @cuts.push(Cut { at, size, line, text: proof_only(cut) })
+    }
+
+    if new_at is some(at) {
+      put = @change.put.written()
+      @puts.push(Put {
         at,
-        size: if fits { @change.cut.size } else { -1 },
-        line: @change.line,
+        size: put.size,
+        line,
+        part: 0,
+        place: @puts.size,
+        text: proof_only(put),
       })
     }
 
-    if new_at is not none { return new_at }
+    prove changes_of(@cuts, @puts) == found.plus(own)
+    if cut_at is none { @change.cut.truncate(0) }
+    if new_at is some(at) { return (cut_at else 0, at) }
   }
 
   none
 }
 
-pub inline fn Reader.add_put(edit self, at: Size, place: Size) {
-  @found.puts.push(Put { at, size: @change.put.size, line: @change.line, place })
+pub spec fn Reader.has_ended(self) -> Bool { @next is not :heading(_, _) }
+
+pub fn Reader.finish(take self) -> Splices {
+  proved require @has_ended()
+  claim result.source == @text and result.cuts == @cuts and result.puts == @puts
+
+  Reader { text, cuts, puts, lines, next, .. } = take self
+  Splices {
+    cuts,
+    puts,
+    lines: lines.count,
+    is_unreadable: next is :unreadable,
+    ends_line: text.last() is none | some('\n'),
+    source: proof_only(text),
+  }
 }
 
-pub fn Reader.finish(take self) -> Splices { take @found }
+// What's left of a part, after `count` lines.
+type Lines { rest: [u8], count: Size = 0 }
+  claim @count + @rest.size <= 1 << 56  // Each line that's counted takes a byte or more.
 
-inline fn Reader.pass_line(edit self, size: Size) {
+inline fn Lines.pass(edit self, size: Size) {
   require 0 < size <= @rest.size
 
   @rest = @rest[size..]
-  @found.lines += 1
+  @count += 1
 }
 
-// Adds rows to the change, and returns the heading after them.
-inline fn Reader.read_to_heading(edit self) -> (Size?, Size?)? {
-  while not @rest.is_empty() {
-    if @change.read_usual_line(@rest) is some(size) {
-      @pass_line(size)
+// Adds rows to the change, and returns what's after them.
+inline fn Change.read_to_heading(edit self, edit lines: Lines) -> Next {
+  spec all = changes_in((old lines).rest, (old self).entry())
+  claim @old_at == old @old_at and @new_at == old @new_at and lines.count >= old lines.count
+  claim match result {
+    :heading(old_at, new_at) =>
+      all == @entry().changes().before(changes_in(lines.rest, Entry { old_at, new_at }))
+    :end => all == @entry().changes()
+    :unreadable => true
+  }
+
+  while not lines.rest.is_empty() {
+    invariant @old_at == old @old_at and @new_at == old @new_at and lines.count >= old lines.count
+    invariant all == changes_in(lines.rest, @entry())
+
+    if @read_usual_line(lines.rest) is some(size) {
+      lines.pass(size)
       continue
     }
 
-    if read_usual_heading(@rest) is some((old_at, new_at, size)) {
-      @pass_line(size)
-      return (old_at, new_at)
+    if read_usual_heading(lines.rest) is some((old_at, new_at, size)) {
+      lines.pass(size)
+      return :heading(old_at, new_at)
     }
 
-    end = @rest.find_or_end('\n')
-    line = @rest[..end].trim()
-    @pass_line(min(end + 1, @rest.size))
-    if @change.read_row(line) { continue }
-    heading = read_heading(line)
-    @found.is_unreadable = heading is none
-    return heading
+    end = lines.rest.find_or_end('\n')
+    line = lines.rest[..end].trim()
+    prove line == first_line(lines.rest).trim()
+    lines.pass(min(end + 1, lines.rest.size))
+    if line is [] | ['#', ..] | ['=' | '-' | '+', ' ', ..] {
+      if @read_row(line) { continue }
+      return :unreadable
+    }
+
+    (old_at, new_at) = read_heading(line) else return :unreadable
+    return :heading(old_at, new_at)
   }
 
-  none
+  :end
 }
 
 // Returns false unless the line is blank, a comment, or a good row of this change.
 fn Change.read_row(edit self, line: [u8]) -> Bool {
+  claim @old_at == old @old_at and @new_at == old @new_at
+  claim if result { format.with_row((old self).entry(), line) == @entry() }
+
   (has_cut, has_put) = (@old_at is not none, @new_at is not none)
   match line {
     [] | ['#', ..] => true
@@ -140,7 +310,8 @@ fn Change.read_row(edit self, line: [u8]) -> Bool {
 
 // Reads a line such as "3. moved: old line 5 (byte 40) new line 9 (byte 200)".
 fn read_heading(line: [u8]) -> (Size?, Size?)? {
-  if line is ['=' | '-' | '+', ' ', ..] { return none }
+  claim if result is some((old_at, new_at)) { format.heading(line) == Entry { old_at, new_at } }
+
   (old_at, after_old) = read_place(try line.cut(':').1, " old line ")
   (new_at, rest) = read_place(after_old, " new line ")
   if rest.is_empty() and (old_at is not none or new_at is not none) {
@@ -152,9 +323,11 @@ fn read_heading(line: [u8]) -> (Size?, Size?)? {
 
 // If the text starts with a place on this side, returns its offset. Also returns what's left.
 fn read_place(text: [u8], side: Str) -> (Size?, [u8]) {
+  claim result == format.place(text, side.bytes)
+
   (place, some(rest)) = text.cut(')') else return (none, text)
-  (_, some(digits)) = place.cut_bytes(" (byte ") else return (none, text)
-  offset = digits.parse_digits(10) else return (none, text)
+  start = place.find_bytes(" (byte ") else return (none, text)
+  offset = place[start + 7..].parse_digits(10) else return (none, text)
   if place.starts_with(side) and Size.of(offset) is some(at) { (at, rest) } else { (none, text) }
 }
 
@@ -162,8 +335,17 @@ fn read_place(text: [u8], side: Str) -> (Size?, [u8]) {
 // from the start of a line, and returns the line's size with its newline, or none to pass it up.
 
 inline fn Change.read_usual_line(edit self, text: [u8]) -> Size? {
+  claim @old_at == old @old_at and @new_at == old @new_at
+  claim if result is some(size) {
+    0 < size <= text.size
+      and changes_in(text, (old self).entry()) == changes_in(text[size..], @entry())
+  } else {
+    @entry() == (old self).entry()
+  }
+
   if text is ['\n', ..] { return 1 }
   [' ', ' ', mark, ' ', ..] = text else return none
+  proof format.usual_line(text, @entry())
   if mark == '#' { return 1 + try text.find('\n') }
 
   (has_cut, has_put, start) = (@old_at is not none, @new_at is not none, @cut.size)
@@ -178,32 +360,51 @@ inline fn Change.read_usual_line(edit self, text: [u8]) -> Size? {
 }
 
 inline fn read_usual_heading(text: [u8]) -> (Size?, Size?, Size)? {
+  claim if result is some((old_at, new_at, size)) {
+    0 < size <= text.size
+      and later_lines(text) == text[size..]
+      and not format.is_row(first_line(text).trim())
+      and format.heading(first_line(text).trim()) == Entry { old_at, new_at }
+  }
+
   if text.size < 256 or not text[0].is_digit() { return none }
   line = text[..256]
   colon = masks.first_set_bit(masks.bitmask_x64(k => (line[k] == ':') | (line[k] == '\n')))
   if line[colon] != ':' { return none }
   (old_at, after_old) = read_usual_place(line, colon + 1, " old line ")
   (new_at, end) = read_usual_place(line, after_old, " new line ")
-  if end > colon + 1 and line[end] == '\n' { (old_at, new_at, end + 1) } else { none }
+  if end == colon + 1 or line[end] != '\n' { return none }
+  prove every k in 0..colon { line[k] != ':' and line[k] != '\n' }
+  prove line[colon + 1..after_old] == text[colon + 1..after_old]
+    and line[after_old..end] == text[after_old..end]
+  proof format.usual_heading(text, colon, after_old, end, old_at, new_at)
+  (old_at, new_at, end + 1)
 }
 
 // If the line has a place on this side at `start`, returns its offset. Also returns where it ends.
 inline fn read_usual_place(line: [u8], start: Size, side: Str) -> (Size?, Size) {
   require line.size == 256, start <= 128, side.size == 10
+  proved require side == " old line " or side == " new line "
   claim start <= result.1 <= start + 50
+  claim format.is_place(line[start..result.1], side.bytes, result.0)
 
   if line[start..start + 10] != side.bytes { return (none, start) }
   middle = end_of_digits(line, start + 10)
   end = end_of_digits(line, middle + 7)
   if line[middle..middle + 7] != " (byte ".bytes or line[end] != ')' { return (none, start) }
   offset = line[middle + 7..end].parse_digits(10) else return (none, start)
-  (Size.of(offset) else return (none, start), end + 1)
+  at = Size.of(offset) else return (none, start)
+  prove line[start..end + 1][middle - start..middle - start + 7] == line[middle..middle + 7]
+  prove line[start..end + 1][middle - start + 7..end - start] == line[middle + 7..end]
+  proof format.usual_place(line[start..end + 1], side.bytes, middle - start, at)
+  (at, end + 1)
 }
 
 // Passes at most 16.
 inline fn end_of_digits(line: [u8], start: Size) -> Size {
   require start + 16 <= line.size
   claim start <= result <= start + 16
+  claim every i in start..result { '0' <= line[i] <= '9' }
 
   start + (~masks.bitmask_x16(k => line[start + k] -% '0' < 10)).trailing_zeros()
 }

@@ -1,78 +1,213 @@
 // Reads back what `quoting` writes.
 import masks
 import ./buffer { Buffer, copy_row, low_bits, row_size }
-
-const quote_and_newline = "\"\n".bytes.load_le16(0)
+import ./format { escape, unescaped, unquoted }
 
 // Adds the bytes that a quoted text stands for. Returns false if it's malformed.
 pub fn add_unquoted(edit out: Buffer, quoted: [u8]) -> Bool {
-  var rest = quoted.strip_prefix(`"`)?.strip_suffix(`"`) else return false
+  claim if result {
+    unquoted(quoted) is some(text) and out.written() == old out.written() + text
+  }
+
+  ['"', .., '"'] = quoted else return false
+  inside = quoted[1..quoted.size - 1]
+  var at: Size = 0
   loop {
-    (ordinary, escaped) = rest.cut('\\')
-    out.add(ordinary)
-    (byte, unread) = read_escape(escaped else return true) else return false
+    invariant at <= inside.size and has_added(old out.written(), out.written(), inside[..at])
+
+    slash = at + inside[at..].find_or_end('\\')
+    proof ordinary(inside[at..slash])
+    proof adding(old out.written(), out.written(), inside, 0, at, slash)
+    out.add(inside[at..slash])
+    if slash == inside.size { return true }
+    (byte, size) = read_escape(inside[slash..]) else return false
+    proof adding(old out.written(), out.written(), inside, 0, slash, slash + size)
     out.add([byte])
-    rest = unread
+    at = slash + size
   }
 }
 
 // A shortcut for a text that starts with a quotation and a newline, and goes on for two rows after
 // them. Adds what that stands for and returns its size, or else adds nothing.
 pub inline fn add_usual_line(edit out: Buffer, text: [u8]) -> Size? {
+  claim if result is some(size) {
+    3 <= size <= text.size
+      and text.find_or_end('\n') == size - 1
+      and unquoted(text[..size - 1]) is some(added)
+      and out.written() == old out.written() + added
+  } else {
+    out.written() == old out.written()
+  }
+
   if text is not ['"', ..] { return none }
   start = out.size
   var at: Size = 1
   while at + 2 * row_size + 2 <= text.size {
-    rows = text[at..at + 2 * row_size + 2]
-    slashes = masks.bitmask_x64(k => rows[k] == '\\')
-    newlines = slashes & masks.bitmask_x64(k => rows[k + 1] == 'n')
-    others = masks.bitmask_x64(k => (rows[k] == '"') | (rows[k] == '\n')) | (slashes ^ newlines)
-    run = masks.first_set_bit(others)
-    out.make_room(3 * row_size)
-    out.keep(store_unescaped(edit out.room(), rows, run, newlines))
-    if others == 0 {
-      at += row_size + Int(newlines >> 63)
-      continue
-    }
+    invariant 1 <= at <= text.size and has_added(old out.written(), out.written(), text[1..at])
+    invariant every i in 0..at { text[i] != '\n' }
 
-    at += run
-    if rows.load_le16(run) == quote_and_newline { return at + 2 }
-    if rows[run] != '\\' { break }
-    (byte, unread) = read_escape(text[at + 1..]) else break
+    spec (before, from) = (out.written(), at)
+    (size, is_whole) = add_run(edit out, text[at..at + 2 * row_size + 2])
+    at += size
+    proof adding(old out.written(), before, text, 1, from, at)
+    if is_whole { continue }
+
+    if text[at..] is ['"', '\n', ..] { return at + 2 }
+    if text[at] != '\\' { break }
+    (byte, escape_size) = read_escape(text[at..]) else break
+    proof adding(old out.written(), out.written(), text, 1, at, at + escape_size)
     out.add([byte])
-    at = text.size - unread.size
+    at += escape_size
   }
 
   out.truncate(start)
   none
 }
 
-// This undoes quoting's `store_lines`. `newlines` has the backslash of each.
-inline fn store_unescaped(edit room: [u8], rows: [u8], size: Size, newlines: u64) -> Size {
-  require room.size >= 3 * row_size, rows.size >= 2 * row_size + 2, size <= row_size
-  claim result <= row_size + 1
+// Adds a row, up to any quote, newline, or escape that isn't a newline's. Returns how much of it
+// that took, and whether it was all.
+inline fn add_run(edit out: Buffer, rows: [u8]) -> (Size, Bool) {
+  require rows.size == 2 * row_size + 2
+  claim result.0 <= row_size + 1
+  claim every i in 0..result.0 { rows[i] != '\n' }
+  claim unescaped(rows[..result.0]) is some(added) and out.written() == old out.written() + added
 
-  var left = newlines & low_bits(size)
-  (count, overhang) = (left.count_ones(), Int(left >> 63))
-  copy_row(edit room, 0, rows, 0)
-  for dropped in 0..max(count, 1) {
-    at = masks.first_set_bit(left)
-    room[at - dropped] = '\n'
-    copy_row(edit room, at - dropped + 1, rows, at + 2)
-    left = masks.clear_first_set_bit(left)
+  slashes = masks.bitmask_x64(k => rows[k] == '\\')
+  newlines = slashes & masks.bitmask_x64(k => rows[k + 1] == 'n')
+  others = masks.bitmask_x64(k => (rows[k] == '"') | (rows[k] == '\n')) | (slashes ^ newlines)
+  run = masks.first_set_bit(others)
+  escapes = newlines & low_bits(run)
+  prove every k in 0..64 {
+    has_bit(newlines, k) == (rows[k] == '\\' and rows[k + 1] == 'n')
   }
 
-  size + overhang - count
+  prove every k in 0..64 {
+    has_bit(others, k)
+      == (rows[k] == '"' or rows[k] == '\n' or (rows[k] == '\\' and rows[k + 1] != 'n'))
+  }
+
+  prove every k in 0..64 { has_bit(escapes, k) == (k < run and rows[k] == '\\') }
+  size = run + Int(escapes >> 63)
+  prove size == run + Int(has_bit(escapes, 63))
+  out.make_room(3 * row_size)
+  out.keep(store_unescaped(edit out.room(), rows, size, escapes))
+  (size, others == 0)
 }
 
-// Reads what follows a backslash, and returns its byte and the rest.
-fn read_escape(text: [u8]) -> (u8, [u8])? {
-  match try text.first() {
-    'n' => ('\n', text[1..])
-    'r' => ('\r', text[1..])
-    't' => ('\t', text[1..])
-    '"' | '\\' => (text[0], text[1..])
-    'x' if text.size >= 3 => (try u8.of(try text[1..3].parse_digits(16)), text[3..])
+// This undoes quoting's `store_lines`. `newlines` has the backslash of each. Most rows have one or
+// none, so one is done without asking.
+inline fn store_unescaped(edit room: [u8], rows: [u8], size: Size, newlines: u64) -> Size {
+  require room.size >= 3 * row_size, rows.size >= 2 * row_size + 2
+  proved require size <= row_size + Int(has_bit(newlines, 63))
+  proved require every k in 0..size { has_bit(newlines, k) == (rows[k] == '\\') }
+  proved require every k in 0..64 {
+    if has_bit(newlines, k) { k + 2 <= size and rows[k + 1] == 'n' }
+  }
+
+  claim result <= size and unescaped(rows[..size]) == room[..result]
+
+  var left = newlines, dropped = 0
+  copy_row(edit room, 0, rows, 0)
+  spec var from = 0
+  loop {
+    invariant 0 <= dropped <= from <= size and room.size == old room.size
+    invariant every k in 0..64 { has_bit(left, k) == (k >= from and has_bit(newlines, k)) }
+    invariant unescaped(rows[..from]) == room[..from - dropped]
+    invariant room[from - dropped..from - dropped + row_size] == rows[from..from + row_size]
+    invariant left != 0 or from == 0
+
+    at = masks.first_set_bit(left)
+    prove left == 0 or (has_bit(newlines, at) and at >= from)
+    spec before = room
+    room[at - dropped] = '\n'
+    copy_row(edit room, at - dropped + 1, rows, at + 2)
+    proof if left != 0 {
+      prove every k in from..at { not has_bit(left, k) and rows[k] != '\\' }
+      line_added(rows, from, at)
+      prove before[from - dropped..at - dropped] == rows[from..at]
+      prove room[..at - dropped + 1] == before[..from - dropped] + rows[from..at] + ['\n']
+    } else {
+      prove room[..row_size] == rows[..row_size]
+    }
+
+    spec from = if left == 0 { 0 } else { at + 2 }
+    dropped += Int(left != 0)
+    left = masks.clear_first_set_bit(left)
+    prove every k in 0..64 { has_bit(left, k) == (k >= from and has_bit(newlines, k)) }
+    if left == 0 { break }
+  }
+
+  prove every k in from..size { not has_bit(left, k) and rows[k] != '\\' }
+  proof ordinary(rows[from..size])
+  proof joining(rows[..from], rows[from..size])
+  prove rows[..from] + rows[from..size] == rows[..size]
+  prove room[from - dropped..size - dropped] == rows[from..size]
+  size - dropped
+}
+
+// For a text that starts with a backslash, returns the byte that's meant and the escape's size.
+fn read_escape(text: [u8]) -> (u8, Size)? {
+  proved require text.size > 0 and text[0] == '\\'
+  claim if result is some((byte, size)) {
+    size <= text.size
+      and unescaped(text[..size]) == [byte]
+      and every i in 0..size { text[i] != '\n' }
+  }
+
+  match try text.get(1) {
+    'n' => ('\n', 2)
+    'r' => ('\r', 2)
+    't' => ('\t', 2)
+    '"' | '\\' => (text[1], 2)
+    'x' if text.size >= 4 => (try u8.of(try text[2..4].parse_digits(16)), 4)
     else => none
   }
+}
+
+// Whether `now` is `was` and then what some escaped text stands for.
+spec fn has_added(was: [u8], now: [u8], escaped: [u8]) -> Bool {
+  unescaped(escaped) is some(added) and now == was + added
+}
+
+proof fn ordinary(text: [u8]) {
+  require every byte in text { byte != '\\' }
+  claim unescaped(text) == text
+
+  if text.size > 0 { ordinary(text[1..]) }
+}
+
+proof fn joining(a: [u8], b: [u8]) {
+  decreases a.size
+  claim if unescaped(a) is some(x) and unescaped(b) is some(y) { unescaped(a + b) == x + y }
+
+  if a.size > 0 and unescaped(a) is not none {
+    size = if a[0] == '\\' and escape(a) is some((_, n)) { n } else { 1 }
+    prove a.size < 4 or (a + b)[2..4] == a[2..4]
+    prove a[0] != '\\' or escape(a + b) == escape(a)
+    joining(a[size..], b)
+    prove (a + b)[size..] == a[size..] + b
+  }
+}
+
+proof fn adding(was: [u8], now: [u8], text: [u8], start: Int, at: Int, end: Int) {
+  require 0 <= start <= at <= end <= text.size, has_added(was, now, text[start..at])
+  claim if unescaped(text[at..end]) is some(more) { has_added(was, now + more, text[start..end]) }
+
+  joining(text[start..at], text[at..end])
+  prove text[start..at] + text[at..end] == text[start..end]
+}
+
+proof fn line_added(rows: [u8], from: Int, at: Int) {
+  require 0 <= from <= at <= rows.size - 2, rows[at] == '\\', rows[at + 1] == 'n'
+  require every k in from..at { rows[k] != '\\' }
+  claim if unescaped(rows[..from]) is some(done) {
+    unescaped(rows[..at + 2]) == done + rows[from..at] + ['\n']
+  }
+
+  ordinary(rows[from..at])
+  joining(rows[..from], rows[from..at])
+  prove rows[..from] + rows[from..at] == rows[..at]
+  prove unescaped(rows[at..at + 2]) == ['\n']
+  joining(rows[..at], rows[at..at + 2])
+  prove rows[..at] + rows[at..at + 2] == rows[..at + 2]
 }

@@ -1,0 +1,116 @@
+// Says what a report means, in words for claims to use. None of this is built or run, and it shares
+// no code with what reads and writes reports.
+part proofs/format
+
+// Some text, and the offset at which it belongs.
+pub spec data Splice { at: Int, text: List<u8> }
+
+// What a report cuts out of the old text, and what it puts into the new one.
+pub spec data Changes { cuts: List<Splice> = [], puts: List<Splice> = [] }
+
+pub spec fn Changes.before(self, later: Changes?) -> Changes? { @plus(try later) }
+
+pub spec fn Changes.plus(self, later: Changes) -> Changes {
+  Changes { cuts: @cuts + later.cuts, puts: @puts + later.puts }
+}
+
+// A heading's places, and the rows so far on each side. Before any heading, there are no places.
+pub spec data Entry {
+  old_at: Int? = none,
+  new_at: Int? = none,
+  cut: List<u8> = [],
+  put: List<u8> = [],
+}
+
+pub spec fn Entry.changes(self) -> Changes {
+  Changes {
+    cuts: if @old_at is some(at) { [Splice { at, text: @cut }] } else { [] },
+    puts: if @new_at is some(at) { [Splice { at, text: @put }] } else { [] },
+  }
+}
+
+pub spec fn first_line(text: [u8]) -> [u8] { text[..text.find_or_end('\n')] }
+
+pub spec fn later_lines(text: [u8]) -> [u8] { text[min(text.find_or_end('\n') + 1, text.size)..] }
+
+pub spec fn ends_line(text: [u8]) -> Bool { text.size == 0 or text[text.size - 1] == '\n' }
+
+// Returns the changes in some lines that follow an entry, or none if a line can't be read.
+pub spec fn changes_in(text: [u8], entry: Entry) -> Changes? {
+  decreases text.size
+
+  if text.size == 0 { return entry.changes() }
+  line = first_line(text).trim()
+  if is_row(line) {
+    return changes_in(later_lines(text), try with_row(entry, line))
+  }
+
+  entry.changes().before(changes_in(later_lines(text), try heading(line)))
+}
+
+// Blank lines and comments count as rows that add nothing.
+pub spec fn is_row(line: [u8]) -> Bool {
+  line.size == 0
+    or line[0] == '#'
+    or (line.size >= 2 and line[0] is '=' | '-' | '+' and line[1] == ' ')
+}
+
+pub spec fn with_row(entry: Entry, line: [u8]) -> Entry? {
+  if line.size < 2 or line[0] == '#' { return entry }
+  with_text(entry, line[0], try unquoted(line[2..]))
+}
+
+// A "-" row is cut, a "+" row is put, and a "=" row is both.
+pub spec fn with_text(entry: Entry, mark: u8, text: [u8]) -> Entry? {
+  (is_cut, is_put) = (mark != '+', mark != '-')
+  if (is_cut and entry.old_at is none) or (is_put and entry.new_at is none) { return none }
+  Entry {
+    ..entry,
+    cut: if is_cut { entry.cut + text } else { entry.cut },
+    put: if is_put { entry.put + text } else { entry.put },
+  }
+}
+
+pub spec fn unquoted(text: [u8]) -> List<u8>? {
+  if text.size < 2 or text[0] != '"' or text[text.size - 1] != '"' { return none }
+  unescaped(text[1..text.size - 1])
+}
+
+pub spec fn unescaped(text: [u8]) -> List<u8>? {
+  decreases text.size
+
+  if text.size == 0 { return [] }
+  (byte, size) = if text[0] == '\\' { try escape(text) } else { (text[0], 1) }
+  [byte] + try unescaped(text[size..])
+}
+
+// For a text that starts with a backslash, returns the byte that's meant and the escape's size.
+pub spec fn escape(text: [u8]) -> (u8, Int)? {
+  claim if result is some((_, size)) { 2 <= size <= text.size }
+
+  match try text.get(1) {
+    'n' => ('\n', 2)
+    'r' => ('\r', 2)
+    't' => ('\t', 2)
+    '"' | '\\' => (text[1], 2)
+    'x' if text.size >= 4 and text[2..4].parse_digits(16) is some(code) and 0 <= code < 256 =>
+      (u8(code), 4)
+    else => none
+  }
+}
+
+// Reads a line such as "3. moved: old line 5 (byte 40) new line 9 (byte 200)".
+pub spec fn heading(line: [u8]) -> Entry? {
+  (old_at, after_old) = place(try line.cut(':').1, " old line ".bytes)
+  (new_at, rest) = place(after_old, " new line ".bytes)
+  if rest.size > 0 or (old_at is none and new_at is none) { return none }
+  Entry { old_at, new_at }
+}
+
+// If the text starts with a place on this side, returns its offset. Also returns what's left.
+pub spec fn place(text: [u8], side: [u8]) -> (Int?, List<u8>) {
+  (inside, some(rest)) = text.cut(')') else return (none, text)
+  start = inside.find_bytes(" (byte ".bytes) else return (none, text)
+  offset = inside[start + 7..].parse_digits(10) else return (none, text)
+  if inside.starts_with(side) and offset <= 1 << 56 { (offset, rest) } else { (none, text) }
+}
