@@ -36,7 +36,7 @@ pub inline fn is_right(
       },
     )
 
-    keeps_the_rest(Layout(all, before.old_text.size), after)
+    keeps_the_rest(Layout(all, before.old_text), after)
   } catch patch.Error(_) {
     false
   }
@@ -61,19 +61,16 @@ fn keeps_the_rest(laid_out: Layout, after: Revision) -> Bool {
   size == after.offset(after.count())
     and not parallel
       .filled_by(size.ceil_div(bytes_per_job), job => {
-        var at = job * bytes_per_job, cursor = Cursor {}, is_kept = true
-        laid_out.for_each_piece(at, min(at + bytes_per_job, size), piece => match piece {
-          :kept(old_at, kept) => {
-            is_kept &= after.has_text(
-              edit cursor,
-              at,
-              after.old_text[old_at..old_at + kept],
-              old_at,
-            )
-            at += kept
-          }
-          :put(_, from, to) => at += to - from
-        })
+        start = job * bytes_per_job
+        end = min(start + bytes_per_job, size)
+        var walk = laid_out.walk_from(start), cursor = Cursor {}, is_kept = true
+        while walk.at < end {
+          invariant laid_out.has_walk(walk)
+
+          at = walk.at
+          :kept(old_at, kept) = laid_out.next_piece(edit walk, end) else continue
+          is_kept &= after.has_text(edit cursor, at, after.old_text[old_at..old_at + kept], old_at)
+        }
 
         is_kept
       })

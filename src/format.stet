@@ -1,9 +1,15 @@
 // Says what a report means, in words for claims to use. None of this is built or run, and it shares
 // no code with what reads and writes reports.
-part proofs/format
+part proofs/format, proofs/splicing
 
 // Some text, and the offset at which it belongs.
 pub spec data Splice { at: Int, text: List<u8> }
+
+pub spec fn Splice.end(self) -> Int { @at + @text.size }
+
+spec fn Splice.is_before(self, other: Splice) -> Bool {
+  @at < other.at or (@at == other.at and @text.size < other.text.size)
+}
 
 // What a report cuts out of the old text, and what it puts into the new one.
 pub spec data Changes { cuts: List<Splice> = [], puts: List<Splice> = [] }
@@ -12,6 +18,56 @@ pub spec fn Changes.before(self, later: Changes?) -> Changes? { @plus(try later)
 
 pub spec fn Changes.plus(self, later: Changes) -> Changes {
   Changes { cuts: @cuts + later.cuts, puts: @puts + later.puts }
+}
+
+// The cuts come out of the old text, and what's kept fills the gaps around the puts. Returns none
+// if a cut isn't in the old text, or if two changes overlap or a put lies beyond the end.
+pub spec fn Changes.applied_to(self, old_text: [u8]) -> List<u8>? {
+  with_puts(try without_cuts(old_text, in_order(@cuts)), in_order(@puts))
+}
+
+pub spec fn without_cuts(text: [u8], cuts: [Splice]) -> List<u8>? {
+  decreases cuts.size
+
+  last = cuts.last() else return text
+  if not appears_at(text, last.text, last.at) { return none }
+  (try without_cuts(text[..last.at], cuts[..cuts.size - 1])) + text[last.end()..]
+}
+
+pub spec fn with_puts(kept: [u8], puts: [Splice]) -> List<u8>? {
+  decreases puts.size
+
+  last = puts.last() else return kept
+  split = kept_before(puts, puts.size - 1)
+  if not (0 <= split <= kept.size) { return none }
+  (try with_puts(kept[..split], puts[..puts.size - 1])) + last.text + kept[split..]
+}
+
+// How many of the bytes before a splice aren't in an earlier one.
+pub spec fn kept_before(splices: [Splice], index: Int) -> Int {
+  require 0 <= index < splices.size
+
+  splices[index].at - total_size(splices[..index])
+}
+
+pub spec fn total_size(splices: [Splice]) -> Int { splices.sum(splice => splice.text.size) }
+
+// A report may list its changes in any order.
+pub spec fn in_order(splices: [Splice]) -> List<Splice> {
+  decreases splices.size
+
+  last = splices.last() else return []
+  inserted(in_order(splices[..splices.size - 1]), last)
+}
+
+spec fn inserted(sorted: [Splice], splice: Splice) -> List<Splice> {
+  decreases sorted.size
+
+  if sorted.last() is some(last) and splice.is_before(last) {
+    return inserted(sorted[..sorted.size - 1], splice) + [last]
+  }
+
+  sorted + [splice]
 }
 
 // A heading's places, and the rows so far on each side. Before any heading, there are no places.

@@ -61,6 +61,14 @@ pub data Page { recipes: List<Recipe> = [], middles: List<u8> = [] }
 // `tail_at`. The rest is in its page from `middle_at`.
 pub data Recipe { head_at: Size, head: Size, middle_at: Size, tail_at: Size, tail: Size }
 
+spec fn Page.makes(self, place: Int, old_text: [u8], text: [u8]) -> Bool {
+  Recipe { head_at, head, middle_at, tail_at, tail } = @recipes.get(place) else return false
+  head + tail <= text.size
+    and appears_at(old_text, text[..head], head_at)
+    and appears_at(@middles, text[head..text.size - tail], middle_at)
+    and appears_at(old_text, text[text.size - tail..], tail_at)
+}
+
 inline fn Page.add(edit self, old_at: Size, cut: [u8], put: [u8]) {
   head = overlap.head(cut, put)
   tail = overlap.tail(cut[head..], put[head..])
@@ -82,53 +90,96 @@ pub fn Parts.add(edit self, take part: Part) {
   @pages.push(take part.page)
 }
 
-pub type NewText { old_text: [u8], pub readonly layout: Layout, pages: List<Page> }
+// The text that a report gives, any block of which can be made on demand.
+pub type NewText { pub readonly layout: Layout, pages: List<Page> }
+  claim every put in @layout.puts { has_recipe(@pages, put, @layout.old_text) }
+
+spec fn has_recipe(pages: [Page], put: Put, old_text: [u8]) -> Bool {
+  put.part < pages.size and pages[put.part].makes(put.place, old_text, put.text)
+}
 
 pub fn NewText.new(old_text: [u8], take all: Splices, take pages: List<Page>) -> NewText {
-  NewText { old_text, layout: Layout(all, old_text.size), pages }
+  proved require every cut in all.cuts { cut.is_sized_for(old_text) }
+  proved require every put in all.puts { has_recipe(pages, put, old_text) }
+  claim if succeeds {
+    splices.changes_of(all.cuts, all.puts).applied_to(old_text) == result.layout.text
+  }
+
+  NewText { layout: Layout(all, old_text), pages }
 }
 
 // Returns the bytes from `start` up to `end`.
 pub fn NewText.bytes(self, start: Size, end: Size) -> List<u8> {
-  var out = Copier { old_text: @old_text }
+  require start <= end <= @layout.size
+  claim result == @layout.text[start..end]
+
+  var out = Copier { old_text: @layout.old_text }, walk = @layout.walk_from(start)
   out.bytes.reserve_exact(end - start)
-  @layout.for_each_piece(start, end, piece => match piece {
-    :kept(old_at, size) => out.add_old(old_at, old_at + size)
-    :put(put, from, to) => @add_put(edit out, put, from, to)
-  })
+  while walk.at < end {
+    invariant @layout.has_walk(walk)
+      and start <= walk.at <= end
+      and out.old_text == @layout.old_text
+    invariant out.copied() == @layout.text[start..walk.at]
+
+    spec at = walk.at
+    match @layout.next_piece(edit walk, end) {
+      :kept(old_at, size) => out.add_old(old_at, old_at + size)
+      :put(index, from, to) => {
+        put = @layout.puts[index]
+        @pages[put.part].add_put(edit out, put, from, to)
+      }
+    }
+
+    prove @layout.text[start..walk.at] == @layout.text[start..at] + @layout.text[at..walk.at]
+  }
 
   out.flush()
   take out.bytes
 }
 
-inline fn NewText.add_put(self, edit out: Copier, put: Put, from: Size, to: Size) {
-  page = @pages[put.part]
-  Recipe { head_at, head, middle_at, tail_at, tail } = page.recipes[put.place]
+inline fn Page.add_put(self, edit out: Copier, put: Put, from: Size, to: Size) {
+  proved require @makes(put.place, out.old_text, put.text)
+    and from <= to <= put.size == put.text.size
+  claim out.old_text == old out.old_text and out.copied() == (old out).copied() + put.text[from..to]
+
+  Recipe { head_at, head, middle_at, tail_at, tail } = @recipes[put.place]
   middle_end = put.size - tail
-  if from < head { out.add_old(head_at + from, head_at + min(to, head)) }
-  if max(from, head) < min(to, middle_end) {
+  (middle_from, middle_to) = (min(max(from, head), to), max(min(to, middle_end), from))
+  if from < middle_from { out.add_old(head_at + from, head_at + middle_from) }
+  prove out.copied() == (old out).copied() + put.text[from..middle_from]
+  if middle_from < middle_to {
     out.flush()
-    out.bytes.extend(page.middles[middle_at..][max(from, head) - head..min(to, middle_end) - head])
+    out.bytes.extend(@middles[middle_at + middle_from - head..middle_at + middle_to - head])
   }
 
-  if to > middle_end {
-    out.add_old(tail_at + max(from - middle_end, 0), tail_at + to - middle_end)
+  prove middle_from <= middle_to and out.copied() == (old out).copied() + put.text[from..middle_to]
+  if middle_to < to {
+    out.add_old(tail_at + middle_to - middle_end, tail_at + to - middle_end)
   }
 }
 
 // Pieces of the old text that follow one another are copied as one, from `start` up to `end`.
 data Copier { old_text: [u8], bytes: List<u8> = [], start: Size = 0, end: Size = 0 }
+  where start <= end <= old_text.size
+
+spec fn Copier.copied(self) -> List<u8> { @bytes + @old_text[@start..@end] }
 
 inline fn Copier.add_old(edit self, start: Size, end: Size) {
-  if start != @end {
-    @flush()
-    @start = start
+  require start <= end <= @old_text.size
+  claim @old_text == old @old_text and @copied() == (old self).copied() + @old_text[start..end]
+
+  if start == @end {
+    @end = end
+    return
   }
 
-  @end = end
+  @flush()
+  (@start, @end) = (start, end)
 }
 
 inline fn Copier.flush(edit self) {
+  claim @old_text == old @old_text and @bytes == (old self).copied() and @start == @end
+
   @bytes.extend(@old_text[@start..@end])
   @start = @end
 }
