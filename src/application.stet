@@ -1,19 +1,18 @@
 // The whole of applying a report, from two inputs to a new text that has been checked.
 import cores
+import ./format
 import ./header { Fingerprint }
 import ./input { BlockSize, Input }
+import ./output { Output }
 import ./patch { Error, NewText, Part, Parts }
 import ./splices
 
 // Returns the old text and its fingerprint.
 pub fn load(take old_input: Input, block_size: BlockSize) -> (List<u8>, Fingerprint) {
-  var print = Fingerprint()
-  text = old_input.load(
-    block_size,
-    edit print,
-    (edit so_far, read_so_far, _) => so_far.add(read_so_far[so_far.size..]),
-  )
-  (text, print)
+  claim if succeeds { result.1.bytes == result.0 }
+
+  var nothing = ()
+  old_input.load(block_size, edit nothing, (edit _, _, _) => {})
 }
 
 pub fn read_report(
@@ -22,45 +21,80 @@ pub fn read_report(
   old_print: Fingerprint,
   block_size: BlockSize,
 ) -> Parts {
-  report.fold_blocks(
+  proved require old_print.bytes == old_text
+  claim never panics
+  claim if succeeds { result.splices.old_text == old_text }
+  claim every contents: List<u8> {
+    if succeeds and report.holds(contents) { result.splices.source == contents }
+  }
+
+  (parts, progress) = report.fold_blocks(
     block_size,
     (text, _) => splices.part_size(text),
-    Parts {},
+    Parts(old_text),
     (take block) => Part(block.bytes[..block.size], block.is_first, old_text, old_print),
-    (edit parts, take part) => parts.add(part),
+    (edit so_far, take part) => so_far.add(part),
   )
+
+  prove parts.splices.source == progress.given and parts.splices.old_text == old_text
+  prove progress.is_done
+  prove every contents: List<u8> {
+    if report.holds(contents) { progress.is_within(contents) }
+  }
+
+  parts
 }
 
 pub fn apply(old_text: [u8], take parts: Parts, block_size: BlockSize) -> NewText {
-  // No text is returned unless it was found to be the one that the report names.
-  claim if succeeds { last has_name returned true }
+  proved require parts.splices.old_text == old_text
+  claim never panics
+  claim if succeeds {
+    format.applied(old_text, parts.splices.source) == result.layout.text
+  }
 
-  Parts { new_name, splices: all, pages } = take parts
-  new_text = NewText(old_text, all, pages)
-  if not has_name(new_text, new_name, block_size) { fail Error.wrong_result }
+  new_name = copy (parts.splices.new_name else fail Error.unreadable(1))
+  new_text = NewText(old_text, parts)
+  if fingerprint(new_text, block_size).name().bytes != new_name { fail Error.wrong_result }
   new_text
 }
 
-fn has_name(text: NewText, name: [u8], block_size: BlockSize) -> Bool {
-  print =
+fn fingerprint(text: NewText, block_size: BlockSize) -> Fingerprint {
+  claim if succeeds { result.bytes == text.layout.text }
+
+  (print, end) =
     fold_blocks(text, block_size, Fingerprint(), (edit so_far, take block) => so_far.add(block))
-  print.text().bytes == name
+  prove end <= text.layout.size and print.bytes == text.layout.text[..end]
+  print
 }
 
-// Makes the text's blocks on all cores, and adds them in order.
+pub fn print(text: NewText, block_size: BlockSize) -> Output {
+  claim never panics
+  claim if succeeds { result.bytes == text.layout.text }
+
+  (output, end) =
+    fold_blocks(text, block_size, Output(), (edit out, take block) => out.print(block))
+  prove end <= text.layout.size and output.bytes == text.layout.text[..end]
+  output
+}
+
+// Makes the text's blocks on all cores, and adds them in order. Also returns how far it got.
 pub inline fn fold_blocks<S: Owned, E: Copy>(
   text: NewText,
   block_size: BlockSize,
   take initial: S,
   add: concurrent fn(edit S, take List<u8>) fails E,
-) -> S {
+) -> (S, Size) {
   size = text.layout.size
-  starts = List.filled_by(size.ceil_div(block_size), i => i * block_size)
-  cores.fold(
-    starts,
+  cores.fold_stream(
+    Size(0),
+    (edit at) => {
+      if at >= size { return none }
+      start = replace(edit at, min(at + block_size, size))
+      some((start, at))
+    },
     :in_order,
     initial,
-    start => text.bytes(start, min(start + block_size, size)),
+    (take range) => text.bytes(range.0, range.1),
     add,
   )
 }

@@ -19,32 +19,35 @@ pub inline fn is_right(
   part_count: Size,
   part: pure fn(Int) -> List<u8>,
 ) -> Bool {
+  proved require old_print.bytes == before.old_text and after.old_text == before.old_text
+
   {
     all = cores.fold(
       List.filled_by(part_count, index => index),
       :in_order,
-      Splices(0),
-      index => {
-        text = part(index)
-        if index > 0 { return read_checked(text, before, after) }
-        (new_name, start) = patch.read_header(text, old_print)
-        if new_name != new_print.text().bytes { fail patch.Error.wrong_result }
-        read_checked(text[start..], before, after)
-      },
-      (edit so_far, take next) => if not so_far.add(next, 0) {
-        fail patch.Error.unreadable(so_far.lines)
-      },
+      Splices(before.old_text),
+      index => read_checked(part(index), index == 0, old_print, after),
+      (edit so_far, take next) => so_far.add(next, 0),
     )
 
-    keeps_the_rest(Layout(all, before.old_text), after)
+    prove all.old_text == before.old_text
+    all.new_name == new_print.name().bytes and keeps_the_rest(Layout(all, before.old_text), after)
   } catch patch.Error(_) {
     false
   }
 }
 
 // Fails if something that's put isn't in the new revision at that offset.
-simd fn read_checked(text: [u8], before: Revision, after: Revision) -> Splices {
-  var cursor = Cursor {}, reader = splices.Reader(text, before.old_text)
+simd fn read_checked(
+  text: [u8],
+  is_first: Bool,
+  old_print: Fingerprint,
+  after: Revision,
+) -> Splices {
+  proved require old_print.bytes == after.old_text
+  claim if succeeds { result.old_text == after.old_text }
+
+  var cursor = Cursor {}, reader = splices.Reader(text, is_first, after.old_text, old_print)
   while reader.next_put() is some((_, at)) {
     if not after.has_text(edit cursor, at, reader.change.put.written(), none) {
       fail patch.Error.wrong_result

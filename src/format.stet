@@ -2,6 +2,41 @@
 // no code with what reads and writes reports.
 part proofs/format, proofs/splicing
 
+import xxh
+
+// Returns the text that a report gives when it's applied to the old one, or none if it gives none.
+// Its header has to name both texts.
+pub spec fn applied(old_text: [u8], report: [u8]) -> List<u8>? {
+  Header { old_name, new_name, body } = try header(report)
+  new_text = try (try changes_in(body, Entry {})).applied_to(old_text)
+  if old_name == name_of(old_text) and new_name == name_of(new_text) { new_text } else { none }
+}
+
+// A text's size and checksum.
+pub spec fn name_of(text: [u8]) -> List<u8> {
+  "{text.size} bytes, xxh64 {xxh.xxh64_spec(text, 0).hex(16)}".bytes
+}
+
+// `body` is the rest of the report.
+pub spec data Header { old_name: List<u8>, new_name: List<u8>, body: List<u8> }
+
+pub spec fn header(report: [u8]) -> Header? {
+  if header_line(report) != "clausediff report 1".bytes { return none }
+  second = later_lines(report)
+  third = later_lines(second)
+  Header {
+    old_name: try header_line(second).strip_prefix("old: ".bytes),
+    new_name: try header_line(third).strip_prefix("new: ".bytes),
+    body: later_lines(third),
+  }
+}
+
+// A line may end with CR LF.
+pub spec fn header_line(text: [u8]) -> [u8] {
+  line = first_line(text)
+  if line.size < text.size and line.last() == '\r' { line[..line.size - 1] } else { line }
+}
+
 // Some text, and the offset at which it belongs.
 pub spec data Splice { at: Int, text: List<u8> }
 

@@ -3,6 +3,7 @@ import cores
 import io
 import parallel
 import system { Disk }
+import ./header { Fingerprint }
 
 pub type Input = file(read io.File, size: Size) | memory(List<u8>)
 
@@ -13,7 +14,10 @@ pub type BlockSize = Size where it > 0
 
 // Calls `work` with a file's contents. Only a long, regular file that holds still is read bit by
 // bit.
-pub fn with_input<T: Owned, E>(path: Path, work: fn(take Input) -> T fails E | io.Error) -> T {
+pub inline fn with_input<T: Owned, E>(
+  path: Path,
+  work: fn(take Input) -> T fails E | io.Error,
+) -> T {
   if io.stat(path) is some(stat) and stat.kind is :file and stat.size > usual_block_size {
     file = io.open(path)
     size = file.size()
@@ -27,6 +31,19 @@ pub fn with_input<T: Owned, E>(path: Path, work: fn(take Input) -> T fails E | i
   }
 
   work(:memory(io.read(path)))
+}
+
+// Whether every read of a file so far has agreed with `contents`.
+pub spec fn file_holds(path: Path, contents: [u8]) -> Bool {
+  io.holds(path.display(), contents)
+    and every io.read(from, _) returned got { from != path or got == contents }
+}
+
+pub spec fn Input.holds(self, contents: [u8]) -> Bool {
+  match self {
+    :file(file, size) => size == contents.size and io.holds(file.name, contents)
+    :memory(bytes) => bytes == contents
+  }
 }
 
 pub fn Input.size(self) -> Size {
@@ -44,22 +61,24 @@ fn read_into(file: io.File, at: Size, edit into: [u8]) {
   }
 }
 
-// Returns all of the input. Meanwhile `digest` gets all that's been read so far, again and again,
-// and last of all with `true` for the whole.
+// Returns all of the input, and its fingerprint. Meanwhile `digest` gets all that's been read so
+// far, again and again, and last of all with `true` for the whole.
 pub inline fn Input.load<S, E>(
   take self,
   block_size: BlockSize,
   edit state: S,
   digest: pure fn(edit S, [u8], Bool) fails E,
-) -> List<u8> {
-  var text = List<u8>()
+) -> (List<u8>, Fingerprint) {
+  var text = List<u8>(), print = Fingerprint(), hashed: Size = 0
   match take self {
     :memory(bytes) => text = bytes
     :file(file, size) => {
       text = List.filled(size, 0)
-      window = 16 * block_size
+      window = min(16 * block_size, size + 1)
       touch(edit text.first_items(window))
       for start in 0..size by window {
+        invariant text.size == size and hashed <= min(start, size) and print.bytes == text[..hashed]
+
         end = min(start + window, size)
         text.edit_split(
           start,
@@ -67,18 +86,22 @@ pub inline fn Input.load<S, E>(
             _ = parallel.both_complete(
               () => read_into(file, start, edit now),
               () => parallel.both_complete(
-                () => digest(edit state, done, false),
+                () => parallel.both_complete(
+                  () => print.add(done[hashed..]),
+                  () => digest(edit state, done, false),
+                ),
                 () => touch(edit later.first_items(window)),
               ),
             )
           }),
         )
+        hashed = start
       }
     }
   }
 
-  digest(edit state, text, true)
-  text
+  _ = parallel.both_complete(() => print.add(text[hashed..]), () => digest(edit state, text, true))
+  (text, print)
 }
 
 // The system clears each page when it's first written to, which costs as much as reading into it.
@@ -89,7 +112,18 @@ fn touch(edit bytes: [u8]) {
 }
 
 // The first `size` bytes are the block, and the rest are the start of the next.
-pub data Block { bytes: List<u8>, size: Size, is_first: Bool }
+pub data Block { bytes: List<u8>, size: Size, is_first: Bool } where size <= bytes.size
+
+// `given` is the blocks so far, which end at `at`.
+pub data Progress {
+  at: Size = 0,
+  is_done: Bool = false,
+  given: ProofOnly<List<u8>> = proof_only([]),
+}
+
+pub spec fn Progress.is_within(self, contents: [u8]) -> Bool {
+  @at <= contents.size and @given == contents[..@at] and (not @is_done or @at == contents.size)
+}
 
 // Goes through the input in blocks, of which there's at least one. `split` is given the start of
 // what's left and whether it's the first, and returns a block's size, or none to be given more.
@@ -101,39 +135,61 @@ pub inline fn Input.fold_blocks<S: Owned, R: Copy + Owned, E: Copy>(
   take initial: S,
   work: concurrent fn(take Block) -> R fails E | io.Error,
   add: concurrent fn(edit S, take R) fails E | io.Error,
-) -> S {
-  start: Size? = 0
+) -> (S, Progress) {
   cores.fold_stream(
-    start,
-    (edit next) => @next_block(edit next, block_size, split),
+    Progress {},
+    (edit progress) => @next_block(edit progress, block_size, split),
     :in_order,
     initial,
     work,
     add,
-  ).0
+  )
 }
 
 inline fn Input.next_block(
   self,
-  edit next: Size?,
+  edit progress: Progress,
   block_size: BlockSize,
   split: pure fn([u8], Bool) -> Size?,
 ) -> Block? {
-  at = try next
-  var wanted: Size = block_size
+  claim if succeeds {
+    match result {
+      some(block) => progress.given == old progress.given + block.bytes[..block.size]
+      none => progress == old progress and progress.is_done
+    }
+  }
+
+  claim every contents: List<u8> {
+    if succeeds and @holds(contents) and (old progress).is_within(contents) {
+      progress.is_within(contents)
+    }
+  }
+
+  if progress.is_done { return none }
+  at = min(progress.at, @size())
+  left = @size() - at
+  var wanted = min(block_size, left)
   loop {
-    bytes = @read(at, min(wanted, @size() - at))
-    is_last = at + bytes.size == @size()
-    if (if is_last { bytes.size } else { split(bytes, at == 0) }) is some(size) {
-      next = if is_last { none } else { at + size }
+    invariant 0 <= wanted <= left and progress == old progress
+
+    bytes = @read(at, wanted)
+    if (if wanted == left { wanted } else { split(bytes, at == 0) }) is some(size) {
+      given: ProofOnly<List<u8>> = proof_only(progress.given + bytes[..size])
+      progress = Progress { at: at + size, is_done: wanted == left, given }
       return Block { bytes, size, is_first: at == 0 }
     }
 
-    wanted *= 16
+    wanted = min(16 * wanted, left)
   }
 }
 
 fn Input.read(self, at: Size, size: Size) -> List<u8> {
+  require at + size <= @size()
+  claim if succeeds { result.size == size }
+  claim every contents: List<u8> {
+    if succeeds and @holds(contents) { result == contents[at..at + size] }
+  }
+
   match self {
     :file(file, _) => file.read_exact(at, size) else fail file.error(:changed)
     :memory(bytes) => copy bytes[at..at + size]

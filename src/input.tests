@@ -13,7 +13,7 @@ test "a file is loaded whole, and digested as it comes" {
   Fs.files["text"] = text
   var seen = List<(List<u8>, Bool)>()
   file = io.open("text")
-  loaded = Input.file(file, text.size)
+  (loaded, _) = Input.file(file, text.size)
     .load(block_size, edit seen, (edit all, so_far, is_whole) => all.push((copy so_far, is_whole)))
   expect loaded == text and seen.pop() == (text, true)
   expect seen.all(((so_far, is_whole)) => text.starts_with(so_far) and not is_whole)
@@ -23,7 +23,7 @@ test "a file's blocks are all of it, in order, even if a line is longer than a b
   (text, block_size) = (lines_of(each(0, 1, 50)), each(1, 30, 1000))
   Fs.files["text"] = text
   file = io.open("text")
-  blocks = Input.file(file, text.size).fold_blocks(
+  (blocks, _) = Input.file(file, text.size).fold_blocks(
     block_size,
     whole_lines,
     List<Block>(),
@@ -40,7 +40,7 @@ test "a long file that changes while it's read is read again" {
   loaded = with_input("text", (take input) => {
     Fs.files["text"] = rewritten
     var calls = 0
-    input.load(usual_block_size, edit calls, (edit count, _, _) => { count += 1 })
+    input.load(usual_block_size, edit calls, (edit count, _, _) => { count += 1 }).0
   })
 
   expect loaded == rewritten

@@ -29,48 +29,38 @@ simd fn OldBlock.new(block: Block, hash: fn([u8]) -> u32) -> OldBlock {
 }
 
 // The old revision's sentences so far.
-pub type Olds {
-  divider: Divider,
-  print: Fingerprint = Fingerprint(),
-  index: Index = Index(),
-  hashes: List<u32> = [],
-}
+pub type Olds { divider: Divider, index: Index = Index(), hashes: List<u32> = [] }
 
-// Returns the old text and its sentences. `hash` is wording.hash, except in tests of collisions.
+// Returns the old text, its fingerprint and its sentences. `hash` is wording.hash, except in tests
+// of collisions.
 pub fn read_old(
   take file: Input,
   block_size: BlockSize,
   hash: pure fn([u8]) -> u32,
-) -> (List<u8>, Olds) {
+) -> (List<u8>, Fingerprint, Olds) {
   var olds = Olds { divider: Divider(block_size) }
   olds.index.reserve(file.size() / 64)
   olds.hashes.reserve(file.size() / 64)
-  text = file.load(block_size, edit olds, (edit so_far, read_so_far, is_whole) => {
+  (text, print) = file.load(block_size, edit olds, (edit so_far, read_so_far, is_whole) => {
     blocks = so_far.divider.next_blocks(read_so_far, is_whole)
-    edit print = so_far.print
-    (_, found) = parallel.both_complete(
-      () => print.add(read_so_far[print.size..]),
-      () => parallel.map(blocks, block => OldBlock(block, hash)),
-    )
-
-    for block in found {
+    for block in parallel.map(blocks, each => OldBlock(each, hash)) {
       check_room(so_far.index, block.cut)
       so_far.index.add(block.cut)
       so_far.hashes.extend(block.hashes)
     }
   })
 
-  (text, olds)
+  (text, print, olds)
 }
 
 // The old revision, once it's in the table.
 pub type Counted { before: Revision, census: Census, old_print: Fingerprint }
 
-pub fn Olds.count(take self, old_text: [u8]) -> Counted {
-  Olds { print, index, hashes, .. } = take self
+pub fn Olds.count(take self, old_text: [u8], take old_print: Fingerprint) -> Counted {
+  Olds { index, hashes, .. } = take self
   before = Revision { old_text, index }
   census = Census(before, hashes)
-  Counted { before, census, old_print: print }
+  Counted { before, census, old_print }
 }
 
 // The positions in `arrivals` count from the start of the block.
@@ -182,7 +172,7 @@ pub fn read_new(
       news.print.add(raw.bytes[..raw.size])
       news.add(found)
     },
-  )
+  ).0
 }
 
 fn News.add(edit self, take block: NewBlock) {

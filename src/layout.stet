@@ -35,7 +35,7 @@ spec fn are_counted(counts: [Int], splices: [Splice]) -> Bool {
 }
 
 pub fn Layout.new(take all: Splices, old_text: [u8]) -> Layout {
-  proved require every cut in all.cuts { cut.is_sized_for(old_text) }
+  proved require all.old_text == old_text
   claim if succeeds {
     changes_of(all.cuts, all.puts).applied_to(old_text) == result.text
   }

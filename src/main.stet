@@ -8,7 +8,9 @@ import cores
 import io
 import ./application
 import ./comparison
-import ./input { usual_block_size, with_input }
+import ./format
+import ./output { Output }
+import ./input { file_holds, usual_block_size, with_input }
 import ./intake
 import ./wording
 
@@ -26,9 +28,9 @@ Options is cli.Cli { command as "COMMAND" }
 fn compare(old_file: Path, new_file: Path) -> u8 {
   claim before io.write_stdout(_) { comparison.compare returned _ }
 
-  (old_text, olds) =
+  (old_text, old_print, olds) =
     with_input(old_file, (take file) => intake.read_old(file, usual_block_size, wording.hash))
-  counted = olds.count(old_text)
+  counted = olds.count(old_text, old_print)
   news = with_input(
     new_file,
     (take file) => intake.read_new(file, counted, usual_block_size, wording.hash),
@@ -48,8 +50,21 @@ fn compare(old_file: Path, new_file: Path) -> u8 {
   u8(report.has_changes())
 }
 
-fn apply(old_file: Path, report: Path) -> u8 {
-  claim before io.write_stdout(_) { application.apply returned _ }
+// `old_text` is the old file, as it was loaded.
+data Run { old_text: ProofOnly<List<u8>>, output: Output, exit_code: u8 }
+
+fn apply(old_file: Path, report: Path) -> Run {
+  // What's printed is the text that the report gives, which has the size and checksum it names.
+  claim every written: List<u8> {
+    if succeeds and file_holds(report, written) {
+      format.applied(result.old_text, written) == result.output.bytes
+    }
+  }
+
+  // Nothing is printed if the report is refused.
+  claim before application.print(_, _) { application.apply returned _ }
+  claim application.print.calls.size <= 1
+  claim never uses Stdout except [application.print]
 
   (old_text, old_print) =
     with_input(old_file, (take input) => application.load(input, usual_block_size))
@@ -58,19 +73,14 @@ fn apply(old_file: Path, report: Path) -> u8 {
     (take input) => application.read_report(input, old_text, old_print, usual_block_size),
   )
   new_text = application.apply(old_text, parts, usual_block_size)
-  _ = application.fold_blocks(
-    new_text,
-    usual_block_size,
-    0,
-    (edit _, take block) => io.write_stdout(block),
-  )
-  0
+  output = application.print(new_text, usual_block_size)
+  Run { old_text: proof_only(old_text), output, exit_code: 0 }
 }
 
 fn run(command: Command) -> u8 {
   match command {
     :compare(old_file, new_file) => compare(old_file.path(), new_file.path())
-    :apply(old_file, report) => apply(old_file.path(), report.path())
+    :apply(old_file, report) => apply(old_file.path(), report.path()).exit_code
   }
 }
 

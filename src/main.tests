@@ -9,17 +9,17 @@ fn with_tool(scene: fn()) {
   scenarios.run(main, autostart: false, files: [("old", old_text), ("new", new_text)], scene)
 }
 
-fn fingerprint(text: [u8]) -> Fingerprint {
+fn fingerprint(text: [u8]) -> Text {
   var print = Fingerprint()
   print.add(text)
-  print
+  print.name()
 }
 
 fn header(before: Str, after: Str) -> Text {
   "clausediff report 1\nold: {fingerprint(before)}\nnew: {fingerprint(after)}\n"
 }
 
-expect fingerprint("").text() == "0 bytes, xxh64 ef46db3751d8e999"
+expect fingerprint("") == "0 bytes, xxh64 ef46db3751d8e999"
 
 const listed_changes = """
   # 1 moved

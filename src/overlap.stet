@@ -3,8 +3,17 @@ import masks
 
 const lanes = 32
 
-pub inline fn head(a: [u8], b: [u8]) -> Size { head_where(a, b, (x, y) => x == y) }
-pub inline fn tail(a: [u8], b: [u8]) -> Size { tail_where(a, b, (x, y) => x == y) }
+pub inline fn head(a: [u8], b: [u8]) -> Size {
+  claim result <= min(a.size, b.size) and a[..result] == b[..result]
+
+  head_where(a, b, (x, y) => x == y)
+}
+
+pub inline fn tail(a: [u8], b: [u8]) -> Size {
+  claim result <= min(a.size, b.size) and a[a.size - result..] == b[b.size - result..]
+
+  tail_where(a, b, (x, y) => x == y)
+}
 
 // These take any space for any other, so a line break that moved doesn't end the overlap.
 pub simd fn head_but_for_spaces(a: [u8], b: [u8]) -> Size { head_where(a, b, is_alike) }
@@ -14,6 +23,8 @@ inline fn is_alike(x: u8, y: u8) -> Bool { (x == y) | (x.is_space() & y.is_space
 
 inline fn head_where(a: [u8], b: [u8], agree: fn(u8, u8) -> Bool) -> Size {
   claim result <= a.size, result <= b.size
+  claim every i in 0..result { agree(a[i], b[i]) }
+  claim result == min(a.size, b.size) or not agree(a[result], b[result])
 
   size = min(a.size, b.size)
   if size < lanes {
@@ -34,6 +45,7 @@ inline fn head_where(a: [u8], b: [u8], agree: fn(u8, u8) -> Bool) -> Size {
 
 inline fn tail_where(a: [u8], b: [u8], agree: fn(u8, u8) -> Bool) -> Size {
   claim result <= a.size, result <= b.size
+  claim every i in a.size - result..a.size { agree(a[i], b[i + b.size - a.size]) }
 
   size = min(a.size, b.size)
   if size < lanes {

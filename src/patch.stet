@@ -20,46 +20,40 @@ Error is Shown {
   }
 }
 
-const header_lines = 3
-
-// Returns what a report calls its new text, and the size of its header.
-pub fn read_header(text: [u8], old_print: Fingerprint) -> (List<u8>, Size) {
-  var size: Size = 0
-  for _ in 0..header_lines {
-    size = min(size + text[size..].find_or_end('\n') + 1, text.size)
+// What's been read of one part of a report.
+pub type Part { pub readonly splices: Splices, page: Page }
+  claim if @splices.old_text is some(old_text) {
+    every put in @splices.puts { @page.makes(put.place, old_text, put.text) }
   }
 
-  lines = text[..size].lines()
-  if lines.first() != header.title.bytes { fail Error.unreadable(1) }
-  old_name = lines.get(1)?.strip_prefix("old: ") else fail Error.unreadable(2)
-  new_name = lines.get(2)?.strip_prefix("new: ") else fail Error.unreadable(3)
-  if old_print.text().bytes != old_name { fail Error.wrong_old_text }
-  (copy new_name, size)
-}
-
-// What's been read of one part of a report.
-pub data Part { new_name: List<u8>, splices: Splices, page: Page }
-
 pub simd fn Part.new(text: [u8], is_first: Bool, old_text: [u8], old_print: Fingerprint) -> Part {
-  (new_name, start) = if is_first { read_header(text, old_print) } else { ([], 0) }
-  var page = Page {}, reader = splices.Reader(text[start..], old_text)
+  proved require old_print.bytes == old_text
+  claim if succeeds {
+    result.splices.source == text and result.splices.old_text == old_text
+  }
+
+  var page = Page {}, reader = splices.Reader(text, is_first, old_text, old_print)
   page.recipes.reserve(text.size / 256)
   page.middles.reserve(text.size / 8)
   while reader.next_put() is some((old_at, _)) {
-    page.add(old_at, reader.change.cut.written(), reader.change.put.written())
+    invariant reader.text == text and reader.old_text == old_text
+    invariant page.recipes.size == reader.puts.size
+    invariant every i, put in reader.puts { page.makes(i, old_text, put.text) }
+
+    page.add(old_text, old_at, reader.change.cut.written(), reader.change.put.written())
   }
 
   page.recipes.shrink_to_fit()
   page.middles.shrink_to_fit()
-  Part { new_name, splices: reader.finish(), page }
+  Part { splices: reader.finish(), page }
 }
 
 // A recipe for each put of one part.
-pub data Page { recipes: List<Recipe> = [], middles: List<u8> = [] }
+data Page { recipes: List<Recipe> = [], middles: List<u8> = [] }
 
 // A put starts with `head` bytes of the old text from `head_at`, and ends with `tail` bytes from
 // `tail_at`. The rest is in its page from `middle_at`.
-pub data Recipe { head_at: Size, head: Size, middle_at: Size, tail_at: Size, tail: Size }
+data Recipe { head_at: Size, head: Size, middle_at: Size, tail_at: Size, tail: Size }
 
 spec fn Page.makes(self, place: Int, old_text: [u8], text: [u8]) -> Bool {
   Recipe { head_at, head, middle_at, tail_at, tail } = @recipes.get(place) else return false
@@ -69,7 +63,12 @@ spec fn Page.makes(self, place: Int, old_text: [u8], text: [u8]) -> Bool {
     and appears_at(old_text, text[text.size - tail..], tail_at)
 }
 
-inline fn Page.add(edit self, old_at: Size, cut: [u8], put: [u8]) {
+inline fn Page.add(edit self, old_text: [u8], old_at: Size, cut: [u8], put: [u8]) {
+  require old_at + cut.size <= old_text.size
+  proved require appears_at(old_text, cut, old_at)
+  claim @recipes.size == old @recipes.size + 1 and @makes(old @recipes.size, old_text, put)
+  claim (old @recipes).is_prefix_of(@recipes) and (old @middles).is_prefix_of(@middles)
+
   head = overlap.head(cut, put)
   tail = overlap.tail(cut[head..], put[head..])
   tail_at = old_at + cut.size - tail
@@ -78,16 +77,28 @@ inline fn Page.add(edit self, old_at: Size, cut: [u8], put: [u8]) {
 }
 
 // The parts of a report so far.
-pub data Parts {
-  new_name: List<u8> = [],
-  splices: Splices = Splices(header_lines),
-  pages: List<Page> = [],
+pub type Parts { pub readonly splices: Splices, pages: List<Page> = [] }
+  claim not @splices.is_unreadable
+  claim if @splices.old_text is some(old_text) {
+    every put in @splices.puts { has_recipe(@pages, put, old_text) }
+  }
+
+pub fn Parts.new(old_text: [u8]) -> Parts {
+  claim result.splices.old_text == old_text and result.splices.source == []
+
+  Parts { splices: Splices(old_text) }
 }
 
 pub fn Parts.add(edit self, take part: Part) {
-  if not @splices.add(part.splices, @pages.size) { fail Error.unreadable(@splices.lines) }
-  @new_name.extend(part.new_name)
-  @pages.push(take part.page)
+  claim if part.splices.old_text == old @splices.old_text {
+    @splices.old_text == old @splices.old_text
+  }
+
+  claim if succeeds { @splices.source == old @splices.source + part.splices.source }
+
+  Part { splices: read, page } = take part
+  @splices.add(read, @pages.size)
+  @pages.push(page)
 }
 
 // The text that a report gives, any block of which can be made on demand.
@@ -98,13 +109,14 @@ spec fn has_recipe(pages: [Page], put: Put, old_text: [u8]) -> Bool {
   put.part < pages.size and pages[put.part].makes(put.place, old_text, put.text)
 }
 
-pub fn NewText.new(old_text: [u8], take all: Splices, take pages: List<Page>) -> NewText {
-  proved require every cut in all.cuts { cut.is_sized_for(old_text) }
-  proved require every put in all.puts { has_recipe(pages, put, old_text) }
+pub fn NewText.new(old_text: [u8], take parts: Parts) -> NewText {
+  proved require parts.splices.old_text == old_text
   claim if succeeds {
-    splices.changes_of(all.cuts, all.puts).applied_to(old_text) == result.layout.text
+    splices.changes_of(parts.splices.cuts, parts.splices.puts).applied_to(old_text)
+      == result.layout.text
   }
 
+  Parts { splices: all, pages } = take parts
   NewText { layout: Layout(all, old_text), pages }
 }
 

@@ -34,7 +34,7 @@ pub fn Report.new(
     for change in batch.changes { totals[Int(change.kind)] += 1 }
   }
 
-  var opening = "{title}\nold: {old_print}\nnew: {new_print}\n"
+  var opening = "{title}\nold: {old_print.name()}\nnew: {new_print.name()}\n"
   if batches.is_empty() { opening.add("# no changes\n") }
   for i, kind in Kind.all {
     if totals[i] > 0 { opening.add("# {totals[i]} {kind.label}\n") }

@@ -13,7 +13,8 @@ pub fn pair_of(
   block_size: BlockSize = small_block,
   hash: pure fn([u8]) -> u32 = wording.hash,
 ) -> Pair {
-  counted = intake.read_old(:memory(copy old_text), block_size, hash).1.count(old_text)
+  (_, old_print, olds) = intake.read_old(:memory(copy old_text), block_size, hash)
+  counted = olds.count(old_text, old_print)
   news = intake.read_new(:memory(copy new_text), counted, block_size, hash)
   counted.pair_with(news)
 }
@@ -32,5 +33,5 @@ pub fn apply(old_text: [u8], written: [u8], block_size: BlockSize = small_block)
     block_size,
     List<u8>(),
     (edit all, take block) => all.append(block),
-  )
+  ).0
 }

@@ -5,6 +5,8 @@ must not panic
 import masks
 import ./buffer { Buffer }
 import ./format { Changes, Entry, Splice, changes_in, first_line, later_lines }
+import ./header { Fingerprint }
+import ./patch { Error }
 import ./unquoting
 
 // A change's "=" and "-" rows, which belong at offset `at` of the old text. `size` is -1 if the old
@@ -33,39 +35,55 @@ pub spec fn Cut.is_sized_for(self, old_text: [u8]) -> Bool {
   @size == -1 or (@size == @text.size and appears_at(old_text, @text, @at))
 }
 
-// What was read from `source`. Reading stops at a line that's unreadable.
+// What was read from `source`, for `old_text`. It has `new_name` if it starts with a header, and
+// `body` is the rest. Reading stops at a line that's unreadable.
 pub type Splices {
+  pub readonly new_name: List<u8>? = none,
   pub readonly cuts: List<Cut> = [],
   pub readonly puts: List<Put> = [],
-  pub readonly lines: Size = 0,
+  lines: Size = 0,
   pub readonly is_unreadable: Bool = false,
-  ends_line: Bool = true,
+  ending: Ending = :nothing,
+  pub readonly old_text: ProofOnly<List<u8>?>,  // This is none if parts for two texts were mixed.
   pub readonly source: ProofOnly<List<u8>> = proof_only([]),
+  pub readonly body: ProofOnly<List<u8>> = proof_only([]),
 }
-  claim @is_unreadable or changes_in(@source, Entry {}) == changes_of(@cuts, @puts)
-  claim @ends_line == format.ends_line(@source)
+  claim if @old_text is some(text) {
+    is_made_of(@source, text, @new_name, @body)
+      and (@is_unreadable or changes_in(@body, Entry {}) == changes_of(@cuts, @puts))
+      and every cut in @cuts { cut.is_sized_for(text) }
+  }
+  claim @ending != :nothing or @source.size == 0
+  claim @ending != :line or format.ends_line(@source)
   claim every cut in @cuts { cut.line <= @lines }
   claim every put in @puts { put.line <= @lines and put.size == put.text.size }
 
-// Starts after some lines that have no changes.
-pub fn Splices.new(lines: Size) -> Splices { Splices { lines } }
+// What was read last.
+type Ending = nothing | line | part_of_a_line
 
-// Adds the next part of a report, which has to start a line. Returns false if it's unreadable, and
-// then `lines` says where.
-pub fn Splices.add(edit self, part: Splices, number: Size) -> Bool {
-  claim if result {
-    @source == old @source + part.source and @is_unreadable == old @is_unreadable
+spec fn is_made_of(source: [u8], old_text: [u8], new_name: List<u8>?, body: [u8]) -> Bool {
+  name = new_name else return source == body
+  format.header(source)
+    == format.Header { old_name: format.name_of(old_text), new_name: name, body }
+}
+
+pub fn Splices.new(old_text: [u8]) -> Splices {
+  claim result.old_text == old_text and result.source == [] and not result.is_unreadable
+  claim result.puts == []
+
+  Splices { old_text: proof_only(old_text) }
+}
+
+// Adds the next part of a report. Only the first has a header, and each has to start a line.
+pub fn Splices.add(edit self, part: Splices, number: Size) {
+  claim @is_unreadable == old @is_unreadable
+  claim if fails { @puts == old @puts and @old_text == old @old_text }
+  claim if succeeds {
+    @old_text == if part.old_text == old @old_text { part.old_text } else { none }
   }
 
-  claim if result {
-    @cuts.size == old @cuts.size + part.cuts.size
-      and @cuts[..old @cuts.size] == old @cuts
-      and every i, cut in part.cuts {
-        @cuts[old @cuts.size + i] == Cut { ..cut, line: @cuts[old @cuts.size + i].line }
-      }
-  }
-
-  claim if result {
+  claim if succeeds { @source == old @source + part.source }
+  claim if succeeds {
     @puts.size == old @puts.size + part.puts.size
       and @puts[..old @puts.size] == old @puts
       and every i, put in part.puts {
@@ -75,8 +93,15 @@ pub fn Splices.add(edit self, part: Splices, number: Size) -> Bool {
   }
 
   first = @lines
-  @lines = Size.of(first + part.lines) else return false
-  if part.is_unreadable or not @ends_line { return false }
+  is_next = match part.new_name {
+    some(_) => @ending is :nothing and @new_name is none
+    none => @ending is :line and @new_name is not none
+  }
+
+  if not is_next { fail Error.unreadable(first + 1) }
+  @lines = Size.of(first + part.lines) else fail Error.unreadable(first + part.lines)
+  if part.is_unreadable { fail Error.unreadable(@lines) }
+
   spec (cuts, puts) = (@cuts, @puts)
   for i, cut in part.cuts {
     invariant @cuts == cuts + part.cuts[..i].map(each => Cut { ..each, line: first + each.line })
@@ -91,13 +116,16 @@ pub fn Splices.add(edit self, part: Splices, number: Size) -> Bool {
     @puts.push(Put { ..put, line: first + put.line, part: number })
   }
 
-  proof format.parts_join(@source, Entry {}, part.source)
+  proof format.header_stays(@source, part.source)
+  proof if @old_text is not none { format.parts_join(@body, Entry {}, part.body) }
   prove changes_of(@cuts, @puts).cuts
     == changes_of(cuts, puts).cuts + changes_of(part.cuts, part.puts).cuts
   prove changes_of(@cuts, @puts).puts
     == changes_of(cuts, puts).puts + changes_of(part.cuts, part.puts).puts
-  (@source, @ends_line) = (proof_only(@source + part.source), part.ends_line)
-  true
+  @old_text = proof_only(if part.old_text == @old_text { @old_text } else { none })
+  if part.new_name is some(name) { @new_name = name }
+  if part.ending is not :nothing { @ending = part.ending }
+  (@source, @body) = (proof_only(@source + part.source), proof_only(@body + part.body))
 }
 
 pub fn Splices.into_lists(take self) -> (List<Cut>, List<Put>) {
@@ -122,6 +150,8 @@ spec fn Change.entry(self) -> Entry {
 // Given the start of what's left of a report, returns the size of a part that ends before a
 // heading.
 pub fn part_size(text: [u8]) -> Size? {
+  claim if result is some(size) { size <= text.size }
+
   var end = text.size
   while text[..end].find_last('\n') is some(newline) {
     if text.get(newline + 1) is some('0'..='9') { return newline + 1 }
@@ -134,6 +164,8 @@ pub fn part_size(text: [u8]) -> Size? {
 // Reads a part one change at a time.
 pub type Reader {
   pub readonly text: [u8],
+  new_name: List<u8>?,
+  body: ProofOnly<List<u8>>,
   pub readonly old_text: [u8],
   pub readonly cuts: List<Cut> = [],
   pub readonly puts: List<Put> = [],
@@ -141,10 +173,11 @@ pub type Reader {
   lines: Lines,
   next: Next = :heading(none, none),
 }
+  claim is_made_of(@text, @old_text, @new_name, @body)
   claim match @next {
-    :heading(old_at, new_at) => changes_in(@text, Entry {})
+    :heading(old_at, new_at) => changes_in(@body, Entry {})
       == changes_of(@cuts, @puts).before(changes_in(@lines.rest, Entry { old_at, new_at }))
-    :end => changes_in(@text, Entry {}) == changes_of(@cuts, @puts)
+    :end => changes_in(@body, Entry {}) == changes_of(@cuts, @puts)
     :unreadable => true
   }
   claim every cut in @cuts { cut.line <= @lines.count and cut.is_sized_for(@old_text) }
@@ -155,10 +188,20 @@ pub type Reader {
 // What follows a change's rows.
 type Next = heading(old_at: Size?, new_at: Size?) | end | unreadable
 
-pub fn Reader.new(text: [u8], old_text: [u8]) -> Reader {
-  claim result.text == text and result.old_text == old_text and result.puts.is_empty()
+// The first part of a report starts with its header.
+pub fn Reader.new(text: [u8], is_first: Bool, old_text: [u8], old_print: Fingerprint) -> Reader {
+  proved require old_print.bytes == old_text
+  claim if succeeds {
+    result.text == text and result.old_text == old_text and result.puts == []
+  }
 
-  var reader = Reader { text, old_text, lines: Lines { rest: text } }
+  var new_name: List<u8>? = none, lines = Lines { rest: text }
+  if is_first {
+    (name, rest) = header.read(text, old_print)
+    (new_name, lines) = (name, Lines { rest, count: header.line_count })
+  }
+
+  var reader = Reader { text, new_name, body: proof_only(lines.rest), old_text, lines }
   reader.cuts.reserve(text.size / 256)
   reader.puts.reserve(text.size / 256)
   reader
@@ -225,16 +268,23 @@ pub spec fn Reader.has_ended(self) -> Bool { @next is not :heading(_, _) }
 
 pub fn Reader.finish(take self) -> Splices {
   proved require @has_ended()
-  claim result.source == @text and result.cuts == @cuts and result.puts == @puts
+  claim result.source == @text and result.old_text == @old_text and result.puts == @puts
 
-  Reader { text, cuts, puts, lines, next, .. } = take self
+  Reader { text, new_name, body, old_text, cuts, puts, lines, next, .. } = take self
   Splices {
+    new_name,
     cuts,
     puts,
     lines: lines.count,
     is_unreadable: next is :unreadable,
-    ends_line: text.last() is none | some('\n'),
+    ending: match text.last() {
+      none => :nothing
+      some('\n') => :line
+      some(_) => :part_of_a_line
+    },
+    old_text: proof_only(old_text),
     source: proof_only(text),
+    body,
   }
 }
 

@@ -22,7 +22,20 @@ pub proof fn parts_join(first: [u8], entry: Entry, second: [u8]) {
   }
 }
 
-pub proof fn line_stays_first(first: [u8], second: [u8]) {
+pub proof fn header_stays(first: [u8], second: [u8]) {
+  require ends_line(first)
+  claim if header(first) is some(read) {
+    ends_line(read.body) and header(first + second) == Header { ..read, body: read.body + second }
+  }
+
+  if header(first) is not none {
+    line_stays_first(first, second)
+    line_stays_first(later_lines(first), second)
+    line_stays_first(later_lines(later_lines(first)), second)
+  }
+}
+
+proof fn line_stays_first(first: [u8], second: [u8]) {
   require first.size > 0, ends_line(first)
   claim (first + second).find_or_end('\n') == first.find_or_end('\n')
   claim first_line(first + second) == first_line(first)
