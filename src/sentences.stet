@@ -8,6 +8,7 @@ import unicode
 import ./input { BlockSize }
 import ./markers
 import ./marks { Marks }
+import ./revision
 
 const spaces = ascii_set_where(byte => byte.is_space())
 const stops = ascii_set(".!?")
@@ -28,26 +29,45 @@ pub data Block { text: [u8], size: Size, is_first: Bool }
 // Sentence i of a block ends at ends[i], and the block has lines[i] newlines before that.
 pub data Cut { ends: List<Size> = [], lines: List<Size> = [] }
 
+// Whether the sentences are all of `size` bytes, in order, and none is empty.
+pub spec fn Cut.covers(self, size: Int) -> Bool {
+  (@ends.last() else 0) == size
+    and (every end in @ends { 0 < end <= size })
+    and @ends.strictly_sorted((a, b) => a < b)
+}
+
+pub spec fn Cut.sentence(self, text: [u8], at: Int) -> [u8] {
+  require 0 <= at < @ends.size
+
+  revision.piece(text, if at == 0 { 0 } else { @ends[at - 1] }, @ends[at])
+}
+
 pub inline fn Cut.start(self, at: Int) -> Size {
   if at == 0 { 0 } else { @ends[at - 1] }
 }
 
 // Any space or byte-order mark before a text's first sentence is a piece of its own.
 pub simd fn cut(block: Block) -> Cut {
+  claim result.covers(block.size)
+
   Block { text, size, is_first } = block
   marks = Marks(text, size)
   var found = Cut {}, next = 0
-  var at = if is_first { margin_size(text) } else { 0 }
+  var at = if is_first { min(margin_size(text), size) } else { 0 }
   found.ends.reserve(size / 64)
   if at > 0 { found.ends.push(at) }
   while at < size {
-    if starts_row(text[at..]) {
-      at = text.skip(at + text[at..].find_or_end('\n'), spaces)
+    invariant at <= size and found.covers(at)
+
+    end = if starts_row(text[at..]) {
+      text.skip(at + text[at..].find_or_end('\n'), spaces)
     } else {
       while marks.offsets[next] < at { next += 1 }
-      at = ordinary_end(text, at, marks.offsets[next]) else (at + first_sentence_size(text[at..]))
+      ordinary_end(text, at, marks.offsets[next]) else (at + first_sentence_size(text[at..]))
     }
 
+    prove end > at
+    at = min(end, size)  // A block's end is a sentence's.
     next += Int(marks.offsets[next] < at)
     found.ends.push(at)
   }
@@ -67,6 +87,8 @@ inline fn starts_row(text: [u8]) -> Bool {
 // Nearly every sentence ends at its first mark, which is a stop after three words or more. Returns
 // none if that's in any doubt.
 inline fn ordinary_end(text: [u8], start: Size, mark: Size) -> Size? {
+  claim if result is some(end) { end > mark }
+
   if mark < 16 or mark + 33 > text.size { return none }
   (head, around) = (text[start..start + 32], text[mark - 16..mark + 18])
 
@@ -94,6 +116,8 @@ inline fn filter_index(word: u64) -> Int { Int((word *% 0x9e37_79b9_7f4a_7c15) >
 // Given the start of what's left of a text, returns the size of a block that it has all of. Returns
 // none if there's no sentence that's sure to have ended.
 pub fn block_size(text: [u8], is_first: Bool) -> Size? {
+  claim if result is some(size) { size <= text.size }
+
   // The last word may be unfinished.
   var settled = text
   for _ in 0..3 {
@@ -112,13 +136,19 @@ pub fn block_size(text: [u8], is_first: Bool) -> Size? {
 
 // Divides a text into blocks of about `usual_size` bytes, as more of it is read. It has got as far
 // as `at`, and needs `wanted` bytes from there before it tries again.
-pub type Divider { usual_size: BlockSize, at: Size = 0, wanted: Size }
+pub type Divider { usual_size: BlockSize, pub readonly at: Size = 0, wanted: Size }
 
 pub fn Divider.new(usual_size: BlockSize) -> Divider { Divider { usual_size, wanted: usual_size } }
 
 pub fn Divider.next_blocks(edit self, text: [u8], is_whole: Bool) -> List<Block> {
+  require @at <= text.size
+  claim @at == old @at + result.sum(block => block.size)
+  claim if is_whole { @at == text.size }
+
   var found = List<Block>()
   while @at < text.size {
+    invariant @at <= text.size and @at == old @at + found.sum(block => block.size)
+
     (rest, is_first) = (text[@at..], @at == 0)
     if rest.size <= @wanted and not is_whole { break }
     size = if rest.size <= @wanted {
@@ -137,6 +167,8 @@ pub fn Divider.next_blocks(edit self, text: [u8], is_whole: Bool) -> List<Block>
 // Only a gap that follows a stop or holds a newline can end a sentence, so the search skips to
 // those.
 fn first_sentence_size(text: [u8]) -> Size {
+  claim result > 0 or text.is_empty()
+
   var at = 0, line_start = 0, item = markers.read(text)
   var line_marker = item
   loop {
