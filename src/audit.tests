@@ -5,8 +5,8 @@ const old_text = "Aa. Bb. Cc. Dd. Ee. "
 const new_text = "Cc. Dd.\nXx. Ee. Aa. "
 
 fn passes(written: [u8], wanted: Str = new_text) -> Bool {
-  Pair { before, after, old_print, new_print, .. } = pair_of(old_text, wanted)
-  is_right(before, after, old_print, new_print, 1, _ => copy written)
+  pair = pair_of(old_text, wanted)
+  passes_in_parts([copy written], pair, pair.after)
 }
 
 test "a report with a changed byte, or cut short, passes only if it still applies" {
@@ -42,8 +42,14 @@ fn in_parts(written: [u8]) -> List<List<u8>> {
 
 // The header is right for `named`, so only the changes can give a wrong report away.
 fn passes_in_parts(parts: [List<u8>], named: Pair, after: Revision) -> Bool {
-  Pair { before, old_print, new_print, .. } = named
-  is_right(before, after, old_print, new_print, parts.size, index => copy parts[index])
+  Pair { old_print, new_print, .. } = named
+  gives(
+    read_all(after, old_print, parts.size, index => copy parts[index]).0,
+    after,
+    new_print,
+  ) catch _ {
+    false
+  }
 }
 
 test "one wrong byte is noticed anywhere in a long text, whether it's kept or put" {

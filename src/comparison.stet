@@ -1,28 +1,51 @@
 // The whole comparison, from two revisions to a report that has been checked.
+import cores
 import ./audit
 import ./changes
+import ./format
 import ./intake { Pair }
+import ./output { Output }
 import ./report { Report }
 
 pub fn compare(take pair: Pair) -> Report {
-  // No report is returned unless it was found to give the new text.
-  claim if succeeds { last rebuilds returned true }
+  proved require pair.is_of(pair.before.text, pair.after.text)
+  claim if succeeds {
+    format.applied(pair.before.text, result.text()) == pair.after.text
+  }
 
   var Pair { before, after, census, old_print, new_print } = take pair
   found = changes.list(edit before, edit after, census)
   report = Report(old_print, new_print, before, after, found)
-  if not rebuilds(report) { panic("the report doesn't give the new text") }
+  if not (rebuilds(report) catch _ { false }) { panic("the report doesn't give the new text") }
   report
 }
 
 fn rebuilds(report: Report) -> Bool {
-  Report { before, after, old_print, new_print, .. } = report
-  audit.is_right(
-    before,
-    after,
-    old_print,
-    new_print,
-    report.part_count(),
+  proved require report.old_print.bytes == report.after.old_text
+  proved require report.new_print.bytes == report.after.text
+  claim if succeeds and result {
+    format.applied(report.after.old_text, report.text()) == report.after.text
+  }
+
+  Report { after, old_print, new_print, .. } = report
+  (all, _count) = audit.read_all(after, old_print, report.part_count(), index => report.part(index))
+  prove _count <= report.part_count() and all.source == report.text_before(_count)
+  prove all.old_text == after.old_text
+    and not all.is_unreadable
+    and audit.are_in(all.puts, after.text)
+  audit.gives(all, after, new_print)
+}
+
+// The report was written to be checked, but not kept. Writing it again is as quick as keeping it,
+// since only one core at a time can print.
+pub fn print(report: Report) -> Output {
+  claim if succeeds { result.bytes == report.text() }
+
+  cores.fold(
+    List.filled_by(report.part_count(), index => index),
+    :in_order,
+    Output(),
     index => report.part(index),
+    (edit output, take part) => output.print(part),
   )
 }

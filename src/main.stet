@@ -4,7 +4,6 @@
 // As with diff, compare exits with 0 if the revisions are the same and 1 if they differ. Either
 // command exits with 2 for trouble.
 import cli
-import cores
 import io
 import ./application
 import ./comparison
@@ -25,8 +24,25 @@ type Command =
 
 Options is cli.Cli { command as "COMMAND" }
 
-fn compare(old_file: Path, new_file: Path) -> u8 {
-  claim before io.write_stdout(_) { comparison.compare returned _ }
+// No file changes between two reads by this program's doing, and only an Output prints.
+claim never uses files except [files.read]
+claim never uses io.write_stdout except [Output.print]
+
+// `old_text` is the old file, as it was loaded.
+data Run { old_text: ProofOnly<List<u8>>, output: Output, exit_code: u8 }
+
+fn compare(old_file: Path, new_file: Path) -> Run {
+  // What's printed is a report that, applied to the old text, gives the new file exactly.
+  claim every new_text: List<u8> {
+    if succeeds and file_holds(new_file, new_text) {
+      format.applied(result.old_text, result.output.bytes) == new_text
+    }
+  }
+
+  // Nothing else is printed, and nothing at all until the report has passed its check.
+  claim before comparison.print(_) { comparison.compare returned _ }
+  claim comparison.print.calls.size <= 1
+  claim never uses Stdout except [comparison.print]
 
   (old_text, old_print, olds) =
     with_input(old_file, (take file) => intake.read_old(file, usual_block_size, wording.hash))
@@ -36,22 +52,9 @@ fn compare(old_file: Path, new_file: Path) -> u8 {
     (take file) => intake.read_new(file, counted, usual_block_size, wording.hash),
   )
   report = comparison.compare(counted.pair_with(news))
-
-  // The report was written to be checked, but not kept. Writing it again is as quick as keeping it,
-  // since only one core at a time can print.
-  parts = List.filled_by(report.part_count(), index => index)
-  _ = cores.fold(
-    parts,
-    :in_order,
-    0,
-    index => report.part(index),
-    (edit _, take part) => io.write_stdout(part),
-  )
-  u8(report.has_changes())
+  output = comparison.print(report)
+  Run { old_text: proof_only(old_text), output, exit_code: u8(report.has_changes()) }
 }
-
-// `old_text` is the old file, as it was loaded.
-data Run { old_text: ProofOnly<List<u8>>, output: Output, exit_code: u8 }
 
 fn apply(old_file: Path, report: Path) -> Run {
   // What's printed is the text that the report gives, which has the size and checksum it names.
@@ -79,7 +82,7 @@ fn apply(old_file: Path, report: Path) -> Run {
 
 fn run(command: Command) -> u8 {
   match command {
-    :compare(old_file, new_file) => compare(old_file.path(), new_file.path())
+    :compare(old_file, new_file) => compare(old_file.path(), new_file.path()).exit_code
     :apply(old_file, report) => apply(old_file.path(), report.path()).exit_code
   }
 }

@@ -46,6 +46,13 @@ pub fn Report.new(
 pub fn Report.has_changes(self) -> Bool { not @batches.is_empty() }
 pub fn Report.part_count(self) -> Size { @batches.size + 1 }
 
+// All of its parts, one after the other.
+pub spec fn Report.text(self) -> List<u8> { @text_before(@batches.size + 1) }
+
+pub spec fn Report.text_before(self, end: Size) -> List<u8> {
+  range_list(0, end).flat_map(index => @part(index))
+}
+
 // The first part is the opening.
 pub simd fn Report.part(self, index: Int) -> List<u8> {
   if index == 0 { return copy @opening.bytes }

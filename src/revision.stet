@@ -232,12 +232,19 @@ pub inline fn Revision.has_text(
   text: [u8],
   old_at: Size?,
 ) -> Bool {
+  proved require if old_at is some(first) { appears_at(@old_text, text, first) }
+  claim if result { appears_at(@text, text, offset) }
+
   end = offset + text.size
   if end > @offset(@count()) { return false }
   if text.is_empty() { return true }
 
   var at = @sentence_at(offset, cursor.at), done = offset
   while done < end {
+    invariant offset <= done <= end and @text[offset..done] == text[..done - offset]
+    invariant done == end
+      or (0 <= at < @offsets().size - 1 and @offsets()[at] <= done < @offsets()[at + 1])
+
     (skipped, next) = (done - @offset(at), min(@offset(at + 1), end))
     is_itself =
       old_at is some(first) and @place(at) >= 0 and @place(at) + skipped == first + done - offset
@@ -246,6 +253,8 @@ pub inline fn Revision.has_text(
       return false
     }
 
+    prove @text[done..next] == @bytes_of(at)[skipped..skipped + next - done]
+    prove @text[done..next] == text[done - offset..next - offset]
     (cursor.at, at, done) = (at, at + 1, next)
   }
 
@@ -254,6 +263,9 @@ pub inline fn Revision.has_text(
 
 // Returns the sentence that has the byte at an offset. It's usually a few after `near`.
 inline fn Revision.sentence_at(self, offset: Size, near: Size) -> Size {
+  proved require offset < @text.size
+  claim result < @offsets().size - 1 and @offsets()[result] <= offset < @offsets()[result + 1]
+
   var low = 0, high = @count()
   if near + 16 <= high and @offset(near) <= offset < @offset(near + 16) {
     (low, high) = (near, near + 16)
@@ -261,6 +273,9 @@ inline fn Revision.sentence_at(self, offset: Size, near: Size) -> Size {
 
   var size = high - low
   while size > 1 {
+    invariant 0 <= low and size >= 1 and low + size < @offsets().size
+    invariant @offsets()[low] <= offset < @offsets()[low + size]
+
     half = size / 2
     low += half * Int(@offset(low + half) <= offset)
     size -= half
@@ -286,9 +301,9 @@ pub fn Revision.text_of(self, stretch: Stretch) -> List<u8> {
 
 // Makes each stretch one sentence.
 pub fn Revision.join(edit self, stretches: [Stretch]) {
-  require are_among(stretches, @count())
   claim @text == old @text and @old_text == old @old_text
 
+  if not are_among(stretches, @count()) { panic("the stretches are in order") }
   spec was = self
   has_places = not @index.places.is_empty()
   if has_places {
@@ -344,7 +359,7 @@ pub spec fn Revision.whole(self, stretch: Stretch) -> [u8] {
 
 // Gives the first sentence of each stretch a new place.
 fn place_all(edit places: [Place], stretches: [Stretch], new_places: [Place]) {
-  require are_among(stretches, places.size), new_places.size == stretches.size
+  proved require are_among(stretches, places.size) and new_places.size == stretches.size
   claim every i, each in stretches { places[each.start] == new_places[i] }
   claim every at, place in places {
     place == (old places)[at] or any each in stretches { each.start == at }

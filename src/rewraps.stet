@@ -18,6 +18,9 @@ pub fn join(
   edit before: Revision,
   edit after: Revision,
 ) {
+  claim before.text == old before.text and after.text == old after.text
+  claim after.old_text == old after.old_text
+
   // If one sentence had the same words as another, they would have been matched.
   gaps = matching.gaps_where(
     (was, now) => was.count() + now.count() > 2 and have_same_words(before, was, after, now)

@@ -12,13 +12,13 @@ pub fn are_among(stretches: [Stretch], count: Size) -> Bool {
 
 // Of a list with an item for each sentence, drops all but the first item of each stretch.
 pub fn keep_firsts<T: Plain>(edit items: List<T>, stretches: [Stretch]) {
-  require are_among(stretches, items.size)
-  claim items.size == old items.size - dropped(stretches)
+  claim are_among(stretches, old items.size) and items.size == old items.size - dropped(stretches)
   claim every at in 0..items.size {
     0 <= source(stretches, at) < old items.size
       and identical(items[at], (old items)[source(stretches, at)])
   }
 
+  if not are_among(stretches, items.size) { panic("the stretches are in order") }
   var size = (stretches.first() else return).start + 1
   for i, stretch in stretches {
     spec reached = if i < stretches.size { stretches[i].start + 1 } else { old items.size }
