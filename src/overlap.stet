@@ -16,10 +16,16 @@ pub inline fn tail(a: [u8], b: [u8]) -> Size {
 }
 
 // These take any space for any other, so a line break that moved doesn't end the overlap.
-pub simd fn head_but_for_spaces(a: [u8], b: [u8]) -> Size { head_where(a, b, is_alike) }
+pub simd fn head_but_for_spaces(a: [u8], b: [u8]) -> Size {
+  claim result <= min(a.size, b.size) and every i in 0..result { is_alike(a[i], b[i]) }
+  claim result == min(a.size, b.size) or not is_alike(a[result], b[result])
+
+  head_where(a, b, is_alike)
+}
+
 pub simd fn tail_but_for_spaces(a: [u8], b: [u8]) -> Size { tail_where(a, b, is_alike) }
 
-inline fn is_alike(x: u8, y: u8) -> Bool { (x == y) | (x.is_space() & y.is_space()) }
+pub inline fn is_alike(x: u8, y: u8) -> Bool { (x == y) | (x.is_space() & y.is_space()) }
 
 inline fn head_where(a: [u8], b: [u8], agree: fn(u8, u8) -> Bool) -> Size {
   claim result <= a.size, result <= b.size

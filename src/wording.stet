@@ -1,11 +1,27 @@
 // A sentence's wording is its words with one space between them, so rewrapping doesn't change it.
+part proofs/wording
+
 import masks
 import ./overlap
+
+pub spec fn wording_of(sentence: [u8]) -> List<u8> { squeezed(sentence.trim(), true) }
+
+// Has one space for each run of them, and none for a run that goes on from before the text.
+spec fn squeezed(text: [u8], follows_space: Bool) -> List<u8> {
+  decreases text.size
+  claim result.size <= text.size
+
+  byte = text.first() else return []
+  rest = squeezed(text[1..], byte.is_space())
+  if not byte.is_space() { [byte] + rest } else if follows_space { rest } else { [' '] + rest }
+}
 
 const lanes = 32
 
 // This is `trim_end`, with no branch on whether there's one space or two.
 pub inline fn without_gap(sentence: [u8]) -> [u8] {
+  claim result == sentence.trim_end()
+
   if sentence.size < 3 { return sentence.trim_end() }
   var end = sentence.size - Int(is_space(sentence[sentence.size - 1]))
   end -= Int(is_space(sentence[end - 1]))
@@ -14,67 +30,116 @@ pub inline fn without_gap(sentence: [u8]) -> [u8] {
 
 const space_table: List<Bool> = List.filled_by(256, code => u8(code).is_space())
 
-inline fn is_space(byte: u8) -> Bool { space_table[byte] }
+inline fn is_space(byte: u8) -> Bool {
+  claim result == byte.is_space()
+
+  space_table[byte]
+}
 
 // This is `trim`.
 pub inline fn body_of(sentence: [u8]) -> [u8] {
+  claim result == sentence.trim()
+
   if (sentence.first() else 0) <= ' ' { sentence.trim() } else { without_gap(sentence) }
 }
 
 pub fn is_same(first: [u8], second: [u8]) -> Bool {
+  claim result == (wording_of(first) == wording_of(second))
+
   var a = body_of(first), b = body_of(second)
   loop {
+    invariant is_trimmed(a) and is_trimmed(b)
+    invariant (squeezed(a, true) == squeezed(b, true)) == (wording_of(first) == wording_of(second))
+
     shared = overlap.head_but_for_spaces(a, b)
+    proof comparing(a, b, shared)
     if shared == min(a.size, b.size) { return a.size == b.size }
 
     // Only a longer gap can explain a difference.
     if shared == 0 or not a[shared - 1].is_space() { return false }
+    proof {
+      skipping(a[shared..])
+      skipping(b[shared..])
+    }
+
     (a, b) = (a[shared..].trim_start(), b[shared..].trim_start())
   }
 }
 
 // Hashes the wording. Most sentences have no two spaces in a row, and are hashed where they lie.
 pub inline fn hash(sentence: [u8]) -> u32 {
+  claim result == hash_of(wording_of(sentence))
+
   body = body_of(sentence)
   if body.size <= lanes { return hash_short(body) }
   (hashed, has_long_gap) = hash_rows(body)
+  proof if not has_long_gap { blurring(body, true) }
+  prove has_long_gap or blurred(squeezed(body, true)) == blurred(body)
   if has_long_gap { hash_compacted(body) } else { hashed }
 }
 
 // Takes any control character for a space. Also returns whether two of those are in a row.
 inline fn hash_rows(body: [u8]) -> (u32, Bool) {
   require body.size > lanes
+  claim result.0 == long_hash(blurred(body), body[body.size - 1])
+  claim result.1 or every i in 1..body.size { body[i - 1] > ' ' or body[i] > ' ' }
 
   var state = [u32(0); lanes / 4], lowest_pair = [u8(255); lanes], row = [u8(0); lanes]
-  for start in 0..body.size - 1 by lanes {
-    at = min(start, body.size - 1 - lanes)  // The last row overlaps the one before it.
+  rows = (body.size - 1).ceil_div(lanes)
+  for index in 0..rows {
+    invariant state == state_after(blurred(body), index)
+    invariant (any pair in lowest_pair { pair <= ' ' })
+      or every i in 1..min(index * lanes + 1, body.size) { body[i - 1] > ' ' or body[i] > ' ' }
+
+    at = min(index * lanes, body.size - 1 - lanes)  // The last row overlaps the one before it.
     bytes = body[at..at + lanes + 1]
+    spec lowest = lowest_pair
     for k in 0..lanes {
       row[k] = max(bytes[k], ' ')
       lowest_pair[k] = min(lowest_pair[k], max(bytes[k], bytes[k + 1]))
     }
 
-    for k in 0..lanes / 4 {
-      product = row.load_le32(4 * k) *% 0x9e37_79b1
-      state[k] = state[k].rotate_left(7) +% (product ^ (product >> 15))
-    }
+    prove every k in 0..lanes { lowest_pair[k] <= lowest[k] }
+    prove every i in at + 1..at + lanes + 1 { lowest_pair[i - at - 1] <= max(body[i - 1], body[i]) }
+    prove row == row_at(blurred(body), at)
+    state = stirred(state, row)
   }
 
-  for k in 0..lanes / 4 { row.store_le32(4 * k, state[k]) }
   has_long_gap = masks.bitmask_x32(k => lowest_pair[k] <= ' ') != 0
-  (finish(row, (u64(body.size) <<% 8) | u64(body[body.size - 1])), has_long_gap)
+  (finish_long(state, body.size, body[body.size - 1]), has_long_gap)
+}
+
+inline fn stirred(take state: [u32; lanes / 4], row: [u8; lanes]) -> [u32; lanes / 4] {
+  for k in 0..lanes / 4 {
+    product = row.load_le32(4 * k) *% 0x9e37_79b1
+    state[k] = state[k].rotate_left(7) +% (product ^ (product >> 15))
+  }
+
+  state
+}
+
+inline fn finish_long(state: [u32; lanes / 4], size: Size, last: u8) -> u32 {
+  var row = [u8(0); lanes]
+  for k in 0..lanes / 4 { row.store_le32(4 * k, state[k]) }
+  finish(row, (u64(size) <<% 8) | u64(last))
 }
 
 fn hash_short(body: [u8]) -> u32 {
+  claim result == hash_of(squeezed(body, true))
+
   var row = [u8(0); lanes]
   size = compact(body, edit row)
   row[size..].fill(0)
+  prove row == row_at(squeezed(body, true), 0)
   finish(row, 0)
 }
 
 fn hash_compacted(body: [u8]) -> u32 {
+  claim result == hash_of(squeezed(body, true))
+
   var words = List.filled(body.size, u8(0))
   words.truncate(compact(body, edit words))
+  proof squeezing_twice(body, true)
   if words.size <= lanes { hash_short(words) } else { hash_rows(words).0 }
 }
 
@@ -89,9 +154,13 @@ inline fn mix(a: u64, b: u64) -> u64 { (a *% b) ^ a.mul_high(b) }
 // Copies the text with one space for each run of them. It has no branch on the bytes.
 fn compact(text: [u8], edit out: [u8]) -> Size {
   require out.size >= text.size
+  claim result <= text.size and out[..result] == squeezed(text, true)
 
-  var size = 0, was_space = false
-  for byte in text {
+  var size = 0, was_space = true
+  for i, byte in text {
+    invariant 0 <= size <= i and out.size == old out.size
+    invariant out[..size] + squeezed(text[i..], was_space) == squeezed(text, true)
+
     is_blank = is_space(byte)
     out[size] = if is_blank { ' ' } else { byte }
     size += Int(not (is_blank & was_space))
