@@ -1,14 +1,16 @@
-// Checks a report before it's printed: applied to the old text, it has to give the new one.
+// Checks a report before it's printed. Applied to the old text, it has to give the new one, and
+// what it calls moved or respaced has to have the same words.
 //
 // The report is read and laid out by the code that `apply` uses. Each piece is then compared with
 // the new revision, where `apply` would copy it.
 import cores
 import parallel
+import ./changes { Batch, Change }
 import ./format
 import ./header { Fingerprint }
 import ./layout { Layout }
 import ./patch
-import ./revision { Cursor, Revision }
+import ./revision { Cursor, Revision, has_same_wording }
 import ./splices { Put, Splices }
 
 // Reads a report, each of whose parts `part` writes. Fails if it puts what the new revision lacks.
@@ -113,6 +115,39 @@ fn keeps_a_share(laid_out: Layout, after: Revision, job: Size) -> Bool {
     }
 
     prove laid_out.text[at..walk.at] == after.text[at..walk.at]
+  }
+
+  true
+}
+
+// Whatever is called moved or respaced has the same words, and so the same numbers, in both
+// revisions.
+pub spec fn hide_no_edit(changes: [Change], before: Revision, after: Revision) -> Bool {
+  every change in changes {
+    if change.kind is :moved | :moved_onto_number | :respaced {
+      every k in 0..Int(change.count) {
+        before.wording(change.old_at + k) == after.wording(change.new_at + k)
+      }
+    }
+  }
+}
+
+pub fn has_true_labels(batches: [Batch], before: Revision, after: Revision) -> Bool {
+  proved require before.text == after.old_text
+  claim result == every batch in batches { hide_no_edit(batch.changes, before, after) }
+
+  not parallel.map(batches, batch => are_labeled_truly(batch.changes, before, after)).has(false)
+}
+
+simd fn are_labeled_truly(changes: [Change], before: Revision, after: Revision) -> Bool {
+  proved require before.text == after.old_text
+  claim result == hide_no_edit(changes, before, after)
+
+  for change in changes {
+    if change.kind is not :moved | :moved_onto_number | :respaced { continue }
+    for k in 0..Int(change.count) {
+      if not has_same_wording(before, change.old_at + k, after, change.new_at + k) { return false }
+    }
   }
 
   true

@@ -84,3 +84,12 @@ test "a wrong, missing or repeated part is noticed, whichever it is" {
 
   expect not passes_in_parts(parts, named, named.after)
 }
+
+test "a passage can't be called moved or respaced if any of its numbers changed" {
+  Pair { before, after, .. } = pair_of("Aa. Use 5 mg. Bb. Cc. ", "Aa.\nUse 6 mg. Bb. Cc.")
+  (kind, start, count) = (each(changes.Kind.all), each(0..3), each(1, 2))
+  change = Change { kind, old_at: u32(start), new_at: u32(start), count: u32(count) }
+  hides_an_edit = start <= 1 < start + count and kind is :moved | :moved_onto_number | :respaced
+  expect has_true_labels([Batch {}, Batch { changes: [change] }], before, after)
+    == not hides_an_edit
+}

@@ -13,8 +13,13 @@ pub fn compare(take pair: Pair) -> Report {
     format.applied(pair.before.text, result.text()) == pair.after.text
   }
 
+  claim if succeeds {
+    result.before.text == pair.before.text and result.after.text == pair.after.text
+  }
+
   var Pair { before, after, census, old_print, new_print } = take pair
   found = changes.list(edit before, edit after, census)
+  if not audit.has_true_labels(found, before, after) { panic("what's called moved was edited") }
   report = Report(old_print, new_print, before, after, found)
   if not (rebuilds(report) catch _ { false }) { panic("the report doesn't give the new text") }
   report

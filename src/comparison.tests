@@ -1,5 +1,6 @@
 import ./drafts { any_revisions }
 import ./plain/comparison as plain
+import ./plain/quoting
 import ./runs
 
 test "the report is the plain program's" (size: u8, block_size: u16) {
@@ -23,4 +24,26 @@ test "a change is the same where the work is divided" {
 
   (old_text, new_text) = (olds.join(""), news.join(""))
   expect runs.compare(old_text, new_text, 100_000) == plain.compare(old_text, new_text)
+}
+
+// Returns a printed change's text on one side, without any spacing.
+fn letters_of(rows: [Str], mark: Str) -> List<u8> {
+  var text = List<u8>()
+  for row in rows {
+    if row.starts_with("  = ") or row.starts_with("  {mark} ") {
+      expect quoting.add_unquoted(edit text, row[4..])
+    }
+  }
+
+  text.filter(byte => not byte.is_space())
+}
+
+test "what's printed as moved or respaced differs only in its spacing" (size: u8) {
+  (old_text, new_text) = any_revisions(size % 100)
+  for change in runs.compare(old_text, new_text).utf8_lossy().split_text("\n\n") {
+    rows = change.lines()
+    if [". moved:", ". moved, ", ". respaced:"].any(label => rows[0].contains(label)) {
+      expect letters_of(rows, "-") == letters_of(rows, "+")
+    }
+  }
 }

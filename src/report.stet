@@ -1,5 +1,6 @@
 // Writes the changes as a report for people to read, which also has all that's needed to apply
 // them. Each batch of changes is a part of the report, and can be written by itself.
+import ./audit { hide_no_edit }
 import ./buffer { Buffer, store }
 import ./census { nowhere }
 import ./changes { Batch, Change, Kind }
@@ -19,6 +20,8 @@ pub type Report {
   batches: List<Batch>,
   firsts: List<Size>,
 }
+  // No report calls a sentence moved or respaced if any of its words or numbers changed.
+  claim every batch in @batches { hide_no_edit(batch.changes, @before, @after) }
 
 pub fn Report.new(
   take old_print: Fingerprint,
@@ -27,6 +30,8 @@ pub fn Report.new(
   take after: Revision,
   take batches: List<Batch>,
 ) -> Report {
+  proved require every batch in batches { hide_no_edit(batch.changes, before, after) }
+
   var firsts = List<Size>(), first = 1, totals = List.filled(Kind.all.size, 0)
   for batch in batches {
     firsts.push(first)

@@ -4,6 +4,7 @@
 import ./rising { Rising }
 import ./sentences { Cut }
 import ./stretch { Stretch, are_among, keep_firsts, source }
+import ./wording { wording_of }
 
 // Where a sentence's bytes are kept: at an offset of the old text, or if it's negative, in a page.
 pub type Place = Int
@@ -207,6 +208,23 @@ pub inline fn Revision.sentence(self, at: Int) -> [u8] {
 // This is for two sentences with the same wording.
 pub inline fn has_same_bytes(before: Revision, old_at: Int, after: Revision, new_at: Int) -> Bool {
   after.place(new_at) == before.offset(old_at) or before.sentence(old_at) == after.sentence(new_at)
+}
+
+pub spec fn Revision.wording(self, at: Int) -> List<u8> { wording_of(@bytes_of(at)) }
+
+// Bytes that are kept in the old text needn't be compared with themselves.
+pub inline fn has_same_wording(
+  before: Revision,
+  old_at: Int,
+  after: Revision,
+  new_at: Int,
+) -> Bool {
+  proved require before.text == after.old_text
+  claim result == (before.wording(old_at) == after.wording(new_at))
+
+  (was, now) = (before.sentence(old_at), after.sentence(new_at))
+  (after.place(new_at) == before.offset(old_at) and was.size == now.size)
+    or wording.is_same(was, now)
 }
 
 pub inline fn Revision.prefetch(self, at: Int) {
