@@ -2,7 +2,7 @@
 import cores
 import ./format
 import ./header { Fingerprint }
-import ./input { BlockSize, Input }
+import ./input { BlockSize, Input, Loader }
 import ./output { Output }
 import ./patch { Error, NewText, Part, Parts }
 import ./splices
@@ -11,8 +11,12 @@ import ./splices
 pub fn load(take old_input: Input, block_size: BlockSize) -> (List<u8>, Fingerprint) {
   claim if succeeds { result.1.bytes == result.0 }
 
-  var nothing = ()
-  old_input.load(block_size, edit nothing, (edit _, _, _) => {})
+  var loader = Loader(old_input, block_size), nothing = ()
+  while loader.has_more() {
+    loader = loader.with_more(edit nothing, (edit _, _) => {})
+  }
+
+  loader.finish(edit nothing, (edit _, _) => {})
 }
 
 pub fn read_report(

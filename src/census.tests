@@ -8,12 +8,8 @@ test "the anchors are exactly the sentences that occur once in each revision" (
   block_size: u8,
 ) {
   (old_text, new_text) = (text_of(first), text_of(second))
-  var census = pair_of(
-    old_text,
-    new_text,
-    Int(block_size) + 1,
-    text => forced_hash else wording.hash(text),
-  ).census
+  var census =
+    pair_of(old_text, new_text, Int(block_size) + 1, Hashing { forced: forced_hash }).census
   (new_of, old_of) = census.take_anchors()
   olds = first.map(((sentence, _)) => words_of(sentence.text))
   news = second.map(((sentence, _)) => words_of(sentence.text))

@@ -34,6 +34,7 @@ const passages_per_job = 1024
 // Returns the changes in reading order, except that mere changes of spacing come last. Each
 // rewrapped stretch becomes one sentence of its revision, and the changes count it as one.
 pub fn list(edit before: Revision, edit after: Revision, take census: Census) -> List<Batch> {
+  proved require census.is_for(before, after)
   claim before.text == old before.text and after.text == old after.text
   claim after.old_text == old after.old_text
 

@@ -61,46 +61,71 @@ fn read_into(file: io.File, at: Size, edit into: [u8]) {
   }
 }
 
-// Returns all of the input, and its fingerprint. Meanwhile `digest` gets all that's been read so
-// far, again and again, and last of all with `true` for the whole.
-pub inline fn Input.load<S, E>(
-  take self,
-  block_size: BlockSize,
-  edit state: S,
-  digest: pure fn(edit S, [u8], Bool) fails E,
-) -> (List<u8>, Fingerprint) {
-  var text = List<u8>(), print = Fingerprint(), hashed: Size = 0
-  match take self {
-    :memory(bytes) => text = bytes
-    :file(file, size) => {
-      text = List.filled(size, 0)
-      window = min(16 * block_size, size + 1)
-      touch(edit text.first_items(window))
-      for start in 0..size by window {
-        invariant text.size == size and hashed <= min(start, size) and print.bytes == text[..hashed]
+// Loads all of an input, a window at a time. The first `size` bytes of `text` have been read, and
+// the first `hashed` are in the fingerprint.
+pub type Loader {
+  file: read io.File?,
+  window: Size,
+  text: List<u8>,
+  size: Size,
+  hashed: Size = 0,
+  print: Fingerprint = Fingerprint(),
+} where hashed <= size <= text.size
+  claim @print.bytes == @text[..@hashed]
 
-        end = min(start + window, size)
-        text.edit_split(
-          start,
-          (edit done, edit rest) => rest.edit_split(end - start, (edit now, edit later) => {
-            _ = parallel.both_complete(
-              () => read_into(file, start, edit now),
-              () => parallel.both_complete(
-                () => parallel.both_complete(
-                  () => print.add(done[hashed..]),
-                  () => digest(edit state, done, false),
-                ),
-                () => touch(edit later.first_items(window)),
-              ),
-            )
-          }),
-        )
-        hashed = start
-      }
+pub spec fn Loader.loaded(self) -> List<u8> { @text[..@size] }
+
+pub fn Loader.new(take input: Input, block_size: BlockSize) -> Loader {
+  match take input {
+    :memory(bytes) => Loader { file: none, window: 0, size: bytes.size, text: bytes }
+    :file(file, size) => {
+      var text = List.filled(size, u8(0))
+      window = min(16 * block_size, size)
+      touch(edit text[..window])
+      Loader { file, window, text, size: 0 }
     }
   }
+}
 
-  _ = parallel.both_complete(() => print.add(text[hashed..]), () => digest(edit state, text, true))
+pub fn Loader.has_more(self) -> Bool { @size < @text.size }
+
+// Meanwhile `digest` gets all that was read before.
+pub inline fn Loader.with_more<S, E>(
+  take self,
+  edit state: S,
+  digest: pure fn(edit S, [u8]) fails E,
+) -> Loader {
+  var Loader { file, window, text, size: start, hashed, print } = take self
+  source = file else panic("only a file has more to read")
+  end = min(start + window, text.size)
+  text.edit_split(
+    start,
+    (edit done, edit rest) => rest.edit_split(end - start, (edit now, edit later) => {
+      _ = parallel.both_complete(
+        () => read_into(source, start, edit now),
+        () => parallel.both_complete(
+          () => parallel.both_complete(
+            () => print.add(done[hashed..]),
+            () => digest(edit state, done),
+          ),
+          () => touch(edit later.first_items(window)),
+        ),
+      )
+    }),
+  )
+  Loader { file, window, text, size: end, hashed: start, print }
+}
+
+// Returns the text and its fingerprint. Meanwhile `digest` gets the text.
+pub inline fn Loader.finish<S, E>(
+  take self,
+  edit state: S,
+  digest: pure fn(edit S, [u8]) fails E,
+) -> (List<u8>, Fingerprint) {
+  require not @has_more()
+
+  var Loader { text, hashed, print, .. } = take self
+  _ = parallel.both_complete(() => print.add(text[hashed..]), () => digest(edit state, text))
   (text, print)
 }
 

@@ -1,4 +1,5 @@
 import system { FakeDisk }
+import ./application
 
 with Fs, Disk, FileInfo, FileControl = FakeDisk.new()
 
@@ -13,8 +14,12 @@ test "a file is loaded whole, and digested as it comes" {
   Fs.files["text"] = text
   var seen = List<(List<u8>, Bool)>()
   file = io.open("text")
-  (loaded, _) = Input.file(file, text.size)
-    .load(block_size, edit seen, (edit all, so_far, is_whole) => all.push((copy so_far, is_whole)))
+  var loader = Loader(:file(file, text.size), block_size)
+  while loader.has_more() {
+    loader = loader.with_more(edit seen, (edit all, so_far) => all.push((copy so_far, false)))
+  }
+
+  (loaded, _) = loader.finish(edit seen, (edit all, whole) => all.push((copy whole, true)))
   expect loaded == text and seen.pop() == (text, true)
   expect seen.all(((so_far, is_whole)) => text.starts_with(so_far) and not is_whole)
 }
@@ -39,8 +44,7 @@ test "a long file that changes while it's read is read again" {
   rewritten = List.filled(usual_block_size + each(5, 20), u8('b'))
   loaded = with_input("text", (take input) => {
     Fs.files["text"] = rewritten
-    var calls = 0
-    input.load(usual_block_size, edit calls, (edit count, _, _) => { count += 1 }).0
+    application.load(input, usual_block_size).0
   })
 
   expect loaded == rewritten

@@ -1,13 +1,13 @@
 // Takes in the two revisions a block at a time. Each block is cut and looked up by itself, on any
 // core, and the results are then added in order.
 import parallel
-import ./census { Arrivals, Census, nowhere }
+import ./census { Arrivals, Census, Hashing, nowhere }
 import ./header { Fingerprint }
-import ./input { BlockSize, Input }
+import ./input { BlockSize, Input, Loader }
 import ./overlap
 import ./revision { Index, Place, Placed, Revision, page_place }
 import ./sentences { Block, Cut, Divider }
-import ./wording
+import ./wording { wording_of }
 
 // The tables keep a sentence's position in 32 bits.
 pub data TooManySentences {}
@@ -22,71 +22,98 @@ fn check_room(index: Index, more: Int) {
 
 data OldBlock { cut: Cut, hashes: List<u32> }
 
-simd fn OldBlock.new(block: Block, hash: fn([u8]) -> u32) -> OldBlock {
-  claim result.cut.covers(block.size)
+spec fn OldBlock.is_of(self, bytes: [u8], hashing: Hashing) -> Bool {
+  @cut.covers(bytes.size)
+    and @hashes == @cut.wordings(bytes).map(words => hashing.of_wording(words))
+}
 
-  cut = sentences.cut(block)
-  hashes = List.filled_by(cut.ends.size, i => hash(block.text[cut.start(i)..cut.ends[i]]))
+simd fn OldBlock.new(block: Block, hashing: Hashing) -> OldBlock {
+  claim result.is_of(block.bytes(), hashing)
+
+  (cut, text) = (sentences.cut(block), block.text[..block.size])
+  hashes = List.filled_by(cut.ends.size, i => hashing.of(text[cut.start(i)..cut.ends[i]]))
   OldBlock { cut, hashes }
 }
 
-// The old revision's sentences so far.
-pub type Olds { divider: Divider, index: Index = Index(), hashes: List<u32> = [] }
-  claim @index.is_old(@divider.at)
+// The old revision's sentences so far, which make up `text`.
+pub type Olds {
+  divider: Divider,
+  hashing: Hashing,
+  index: Index = Index(),
+  hashes: List<u32> = [],
+  pub readonly text: ProofOnly<List<u8>> = proof_only([]),
+}
+  claim @divider.at == @text.size and @index.is_old(@text.size)
+  claim @hashes == @index.wordings(@text).map(words => @hashing.of_wording(words))
 
-pub spec fn Olds.size(self) -> Int { @divider.at }
-
-// Returns the old text, its fingerprint and its sentences. `hash` is wording.hash, except in tests
-// of collisions.
+// Returns the old text, its fingerprint and its sentences.
 pub fn read_old(
   take file: Input,
   block_size: BlockSize,
-  hash: pure fn([u8]) -> u32,
+  hashing: Hashing = Hashing {},
 ) -> (List<u8>, Fingerprint, Olds) {
-  claim if succeeds {
-    result.1.bytes == result.0 and result.2.size() == result.0.size
-  }
+  claim if succeeds { result.1.bytes == result.0 and result.2.text == result.0 }
 
-  var olds = Olds { divider: Divider(block_size) }
+  var olds = Olds { divider: Divider(block_size), hashing }
   olds.index.reserve(file.size() / 64)
   olds.hashes.reserve(file.size() / 64)
-  (text, print) = file.load(
-    block_size,
-    edit olds,
-    (edit so_far, read_so_far, is_whole) => so_far.take_in(read_so_far, is_whole, hash),
-  )
+  var loader = Loader(file, block_size)
+  while loader.has_more() {
+    invariant olds.text.is_prefix_of(loader.loaded())
+
+    spec was = loader.loaded()
+    loader = loader.with_more(edit olds, (edit so_far, loaded) => so_far.take_in(loaded, false))
+    prove olds.text.is_prefix_of(was)
+    prove was.is_prefix_of(loader.loaded())
+  }
+
+  (text, print) = loader.finish(edit olds, (edit so_far, whole) => so_far.take_in(whole, true))
   (text, print, olds)
 }
 
-fn Olds.take_in(edit self, text: [u8], is_whole: Bool, hash: pure fn([u8]) -> u32) {
-  claim if succeeds and is_whole { @size() == text.size }
-
-  var divider = copy @divider
-  blocks = divider.next_blocks(text, is_whole)
-  found = parallel.map(blocks, block => OldBlock(block, hash))
-  check_room(@index, found.sum(block => block.cut.ends.size))
-  prove every i, block in blocks { found[i].cut.covers(block.size) }
-  for i, block in found {
-    invariant @index.is_old(old @divider.at + blocks[..i].sum(each => each.size))
-
-    @index.add(block.cut)
-    @hashes.extend(block.hashes)
+// `text` is all that's been read so far.
+fn Olds.take_in(edit self, text: [u8], is_whole: Bool) {
+  claim if succeeds and (old @text).is_prefix_of(text) {
+    @text.is_prefix_of(text) and (not is_whole or @text == text)
   }
 
-  @divider = divider
+  var divider = copy @divider
+  (blocks, hashing) = (divider.next_blocks(text, is_whole), @hashing)
+  found = parallel.map(blocks, block => OldBlock(block, hashing))
+  check_room(@index, found.sum(block => block.cut.ends.size))
+  prove every i, block in blocks { found[i].is_of(block.bytes(), hashing) }
+  spec var seen = @text
+  for i, block in found {
+    invariant seen == @text + blocks[..i].flat_map(each => each.bytes())
+    invariant @index.is_old(seen.size)
+    invariant @hashes == @index.wordings(seen).map(words => hashing.of_wording(words))
+
+    spec was = @index
+    @index.add(block.cut)
+    @hashes.extend(block.hashes)
+    proof revision.wordings_grow(was, @index, seen, blocks[i].bytes(), block.cut)
+    spec seen = seen + blocks[i].bytes()
+  }
+
+  (@divider, @text) = (divider, proof_only(seen))
 }
 
 // The old revision, once it's in the table.
-pub type Counted { pub readonly before: Revision, census: Census, old_print: Fingerprint }
+pub type Counted {
+  pub readonly before: Revision,
+  pub readonly census: Census,
+  old_print: Fingerprint,
+}
   claim @before.text == @before.old_text and @old_print.bytes == @before.text
+  claim @census.is_of(@before)
 
 pub fn Olds.count(take self, old_text: [u8], take old_print: Fingerprint) -> Counted {
-  proved require @size() == old_text.size and old_print.bytes == old_text
+  proved require @text == old_text and old_print.bytes == old_text
   claim result.before.text == old_text
 
-  Olds { index, hashes, .. } = take self
+  Olds { hashing, index, hashes, .. } = take self
   before = Revision.old(old_text, index)
-  census = Census(before, hashes)
+  census = Census(before, hashes, hashing)
   Counted { before, census, old_print }
 }
 
@@ -103,24 +130,31 @@ spec fn are_found(places: [Place], cut: Cut, text: [u8], old_text: [u8]) -> Bool
   }
 }
 
-simd fn NewBlock.new(
-  block: Block,
-  before: Revision,
-  census: Census,
-  hash: fn([u8]) -> u32,
-) -> NewBlock {
-  require block.size <= block.text.size
-  claim result.placed.is_of(block.text[..block.size], before.text)
+spec fn NewBlock.is_of(self, bytes: [u8], olds: Counted) -> Bool {
+  @placed.is_of(bytes, olds.before.text)
+    and @arrivals.ids == @placed.cut.wordings(bytes).map(words => olds.census.id_of(words))
+}
 
+simd fn NewBlock.new(block: Block, olds: Counted) -> NewBlock {
+  claim result.is_of(block.bytes(), olds)
+
+  Counted { before, census, .. } = olds
   (cut, text) = (sentences.cut(block), block.text[..block.size])
   var ids = List.filled(cut.ends.size, nowhere), places = List.filled(cut.ends.size, unplaced)
+
+  spec wordings = cut.wordings(text)
 
   // A sentence is usually the one that follows the last, and then it needn't be looked up.
   var missed = List<(u32, u32)>(), guess = 0, misses_in_a_row = 0
   for i, end in cut.ends {
-    invariant are_found(places, cut, text, before.text)
+    invariant are_found(places, cut, text, before.text) and ids.size == wordings.size
+    invariant are_hashed(missed, wordings, census.hashing)
+    invariant every k in 0..i {
+      ids[k] == census.id_of(wordings[k]) or any miss in missed { miss.0 == k }
+    }
 
     sentence = text[cut.start(i)..end]
+    prove wording_of(sentence) == wordings[i]
     if guess < before.count() {
       for line in 0..2 {
         before.old_text.prefetch(before.offset(guess) + 2048 + 64 * line)
@@ -131,7 +165,7 @@ simd fn NewBlock.new(
       is_identical = (shared == guessed.size) & (shared == sentence.size)
       if is_identical
           or (parts_at_a_space(guessed, sentence, shared) and wording.is_same(guessed, sentence)) {
-        ids[i] = census.old_ids[guess]
+        ids[i] = census.id_at(before, guess)
         if is_identical { places[i] = before.offset(guess) }
         (guess, misses_in_a_row) = (guess + 1, 0)
         continue
@@ -140,10 +174,9 @@ simd fn NewBlock.new(
 
     // Two misses are mostly edits. After more, the place is found again from the last but one,
     // whose slot has had time to arrive.
-    hashed = hash(sentence)
+    hashed = census.hashing.of(sentence)
     census.symbols.prefetch(hashed)
-    if misses_in_a_row >= 2
-        and census.symbols.find(missed[missed.size - 1].1, _ => true) is some(id) {
+    if misses_in_a_row >= 2 and census.symbols.guess(missed[missed.size - 1].1) is some(id) {
       (guess, misses_in_a_row) = (id + 1, 0)
     }
 
@@ -153,15 +186,19 @@ simd fn NewBlock.new(
 
   var arrivals = Arrivals {}
   for k, (i, hashed) in missed {
-    invariant are_found(places, cut, text, before.text)
+    invariant are_found(places, cut, text, before.text) and ids.size == wordings.size
+    invariant every at, id in ids {
+      id == census.id_of(wordings[at]) or any miss in missed[k..] { miss.0 == at }
+    }
 
     if missed.get(k + 8) is some(later) { census.symbols.prefetch(later.1) }
     sentence = text[cut.start(i)..cut.ends[i]]
-    if census.symbols.find(hashed, id => wording.is_same(before.sentence(id), sentence))
-        is some(id) {
+    prove wording_of(sentence) == wordings[i]
+    if census.find(before, sentence, hashed) is some(id) {
       ids[i] = u32(id)
       if before.sentence(id) == sentence { places[i] = before.offset(id) }
     } else {
+      ids[i] = nowhere
       arrivals.strangers.push(i)
       arrivals.hashes.push(hashed)
     }
@@ -169,6 +206,12 @@ simd fn NewBlock.new(
 
   arrivals.ids = ids
   NewBlock { placed: with_page(cut, places, text, before.text), arrivals }
+}
+
+spec fn are_hashed(missed: [(u32, u32)], wordings: [List<u8>], hashing: Hashing) -> Bool {
+  every miss in missed {
+    wordings.get(miss.0) is some(words) and miss.1 == hashing.of_wording(words)
+  }
 }
 
 // Keeps the sentences that have no place in the old text.
@@ -212,15 +255,14 @@ pub type News {
 }
 
 pub spec fn News.text(self) -> List<u8> { @print.bytes }
-pub spec fn News.is_for(self, old_text: [u8]) -> Bool { @index.is_new(@text(), old_text) }
 
-pub fn read_new(
-  file: Input,
-  olds: Counted,
-  block_size: BlockSize,
-  hash: pure fn([u8]) -> u32,
-) -> News {
-  claim if succeeds { result.is_for(olds.before.text) }
+pub spec fn News.is_for(self, olds: Counted) -> Bool {
+  @index.is_new(@text(), olds.before.text)
+    and @arrivals.ids == @index.wordings(@text()).map(words => olds.census.id_of(words))
+}
+
+pub fn read_new(file: Input, olds: Counted, block_size: BlockSize) -> News {
+  claim if succeeds { result.is_for(olds) }
 
   // What's taken in is the file, byte for byte.
   claim every contents: List<u8> {
@@ -232,21 +274,16 @@ pub fn read_new(
     sentences.block_size,
     News {},
     (take raw) => {
-      found = NewBlock(
-        Block { text: raw.bytes, size: raw.size, is_first: raw.is_first },
-        olds.before,
-        olds.census,
-        hash,
-      )
+      found = NewBlock(Block { text: raw.bytes, size: raw.size, is_first: raw.is_first }, olds)
       (raw, found)
     },
     (edit so_far, take next) => {
       (raw, found) = take next
-      so_far.add(found, raw.bytes[..raw.size], olds.before.old_text)
+      so_far.add(found, raw.bytes[..raw.size], olds)
     },
   )
 
-  prove news.text() == progress.given and news.is_for(olds.before.text)
+  prove news.text() == progress.given and news.is_for(olds)
   prove progress.is_done
   prove every contents: List<u8> {
     if file.holds(contents) { progress.is_within(contents) }
@@ -255,19 +292,20 @@ pub fn read_new(
   news
 }
 
-fn News.add(edit self, take block: NewBlock, bytes: [u8], old_text: [u8]) {
+fn News.add(edit self, take block: NewBlock, bytes: [u8], olds: Counted) {
   claim if succeeds { @text() == (old self).text() + bytes }
-  claim if succeeds and (old self).is_for(old_text) and block.placed.is_of(bytes, old_text) {
-    @is_for(old_text)
-  }
+  claim if succeeds and (old self).is_for(olds) and block.is_of(bytes, olds) { @is_for(olds) }
 
+  spec (was, cut) = (@index, block.placed.cut)
+  spec is_right = @is_for(olds) and block.is_of(bytes, olds)
   NewBlock { placed, arrivals } = take block
   check_room(@index, placed.places.size)
   first = u32(@index.count())
   for at in arrivals.strangers { @arrivals.strangers.push(first + at) }
   @arrivals.hashes.extend(arrivals.hashes)
   @arrivals.ids.extend(arrivals.ids)
-  @index.add_placed(placed, @print.bytes, bytes, old_text)
+  @index.add_placed(placed, @print.bytes, bytes, olds.before.old_text)
+  proof if is_right { revision.wordings_grow(was, @index, @text(), bytes, cut) }
   @print.add(bytes)
 }
 
@@ -284,15 +322,16 @@ pub spec fn Pair.is_of(self, old_text: [u8], new_text: [u8]) -> Bool {
   (@before.text, @before.old_text, @after.old_text, @old_print.bytes)
       == (old_text, old_text, old_text, old_text)
     and (@after.text, @new_print.bytes) == (new_text, new_text)
+    and @census.is_for(@before, @after)
 }
 
 pub fn Counted.pair_with(take self, take news: News) -> Pair {
-  proved require news.is_for(@before.text)
+  proved require news.is_for(self)
   claim result.is_of(@before.text, news.text())
 
   var Counted { before, census, old_print } = take self
   News { print, index, arrivals } = take news
   after = Revision(print.bytes, before.old_text, index)
-  census.add_new(after, arrivals)
+  census.add_new(before, after, arrivals)
   Pair { before, after, census, old_print, new_print: print }
 }

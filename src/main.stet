@@ -11,7 +11,6 @@ import ./format
 import ./output { Output }
 import ./input { file_holds, usual_block_size, with_input }
 import ./intake
-import ./wording
 
 // Compares two revisions of a submission, and tells moved passages from rewritten ones.
 data Options { command: Command }
@@ -45,12 +44,9 @@ fn compare(old_file: Path, new_file: Path) -> Run {
   claim never uses Stdout except [comparison.print]
 
   (old_text, old_print, olds) =
-    with_input(old_file, (take file) => intake.read_old(file, usual_block_size, wording.hash))
+    with_input(old_file, (take file) => intake.read_old(file, usual_block_size))
   counted = olds.count(old_text, old_print)
-  news = with_input(
-    new_file,
-    (take file) => intake.read_new(file, counted, usual_block_size, wording.hash),
-  )
+  news = with_input(new_file, (take file) => intake.read_new(file, counted, usual_block_size))
   report = comparison.compare(counted.pair_with(news))
   output = comparison.print(report)
   Run { old_text: proof_only(old_text), output, exit_code: u8(report.has_changes()) }

@@ -24,6 +24,8 @@ const sentences_per_job = 16 * 1024
 
 // Heckel's method: pairs the anchors, and spreads each match to neighbors that are the same.
 pub fn Matching.new(edit census: Census) -> Matching {
+  proved require census.is_complete()
+
   (new_of, old_of) = census.take_anchors()
   var matching = Matching { new_of, old_of }
   matching.spread((so_far, frontiers) => {

@@ -57,6 +57,31 @@ spec fn Index.keeps(self, text: [u8], old_text: [u8]) -> Bool {
   }
 }
 
+pub spec fn Index.wordings(self, text: [u8]) -> List<List<u8>> {
+  range_list(0, max(@offsets().size - 1, 0))
+    .map(i => wording_of(piece(text, @offsets()[i], @offsets()[i + 1])))
+}
+
+// Whether it's `was` with a block's sentences added.
+pub spec fn Index.is_after(self, was: Index, size: Int, cut: Cut) -> Bool {
+  @offsets() == was.offsets() + cut.ends.map(end => size + end)
+}
+
+pub proof fn wordings_grow(was: Index, now: Index, text: [u8], bytes: [u8], cut: Cut) {
+  require was.covers(text.size), cut.covers(bytes.size), now.is_after(was, text.size, cut)
+  claim now.wordings(text + bytes) == was.wordings(text) + cut.wordings(bytes)
+
+  (count, offsets) = (was.offsets().size - 1, now.offsets())
+  prove every i in 0..count {
+    piece(text + bytes, offsets[i], offsets[i + 1])
+      == piece(text, was.offsets()[i], was.offsets()[i + 1])
+  }
+
+  prove every i in count..offsets.size - 1 {
+    piece(text + bytes, offsets[i], offsets[i + 1]) == cut.sentence(bytes, i - count)
+  }
+}
+
 pub spec fn piece(text: [u8], start: Int, end: Int) -> [u8] {
   if 0 <= start <= end <= text.size { text[start..end] } else { [] }
 }
@@ -82,9 +107,7 @@ pub fn Index.add(edit self, cut: Cut) {
   spec more = cut.ends.last() else 0
   claim @places == old @places and @pages == old @pages
   claim if (old self).covers(size) and (old @bounds).is_below(size) and cut.covers(more) {
-    @covers(size + more)
-      and @bounds.is_below(size + more)
-      and @offsets() == (old self).offsets() + cut.ends.map(end => size + end)
+    @covers(size + more) and @bounds.is_below(size + more) and @is_after(old self, size, cut)
   }
 
   @bounds.extend(@bounds.last(), cut.ends)
@@ -115,7 +138,7 @@ pub fn Index.add_placed(
 ) {
   require block.page.size < page_limit
   claim if (old self).is_new(text, old_text) and block.is_of(bytes, old_text) {
-    @is_new(text + bytes, old_text)
+    @is_new(text + bytes, old_text) and @is_after(old self, text.size, block.cut)
   }
 
   spec (was, added) = (self, block)
@@ -155,14 +178,18 @@ pub type Revision {
 
 pub fn Revision.old(text: [u8], take index: Index) -> Revision {
   proved require index.is_old(text.size)
-  claim result.text == text and result.old_text == text and result.offsets() == index.offsets()
+  claim result.text == text
+    and result.old_text == text
+    and result.wordings() == index.wordings(text)
 
   Revision { old_text: text, index, text: proof_only(text) }
 }
 
 pub fn Revision.new(text: ProofOnly<List<u8>>, old_text: [u8], take index: Index) -> Revision {
   proved require index.is_new(text, old_text)
-  claim result.text == text and result.old_text == old_text and result.offsets() == index.offsets()
+  claim result.text == text
+    and result.old_text == old_text
+    and result.wordings() == index.wordings(text)
 
   Revision { old_text, index, text }
 }
@@ -211,6 +238,8 @@ pub inline fn has_same_bytes(before: Revision, old_at: Int, after: Revision, new
 }
 
 pub spec fn Revision.wording(self, at: Int) -> List<u8> { wording_of(@bytes_of(at)) }
+
+pub spec fn Revision.wordings(self) -> List<List<u8>> { @index.wordings(@text) }
 
 // Bytes that are kept in the old text needn't be compared with themselves.
 pub inline fn has_same_wording(

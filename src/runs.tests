@@ -1,9 +1,9 @@
 // Runs either command on texts that are in memory, by the steps that main takes.
 import ./application
+import ./census { Hashing }
 import ./comparison
 import ./input { BlockSize }
 import ./intake { Pair }
-import ./wording
 
 const small_block = 1000
 
@@ -11,11 +11,11 @@ pub fn pair_of(
   old_text: [u8],
   new_text: [u8],
   block_size: BlockSize = small_block,
-  hash: pure fn([u8]) -> u32 = wording.hash,
+  hashing: Hashing = Hashing {},
 ) -> Pair {
-  (_, old_print, olds) = intake.read_old(:memory(copy old_text), block_size, hash)
+  (_, old_print, olds) = intake.read_old(:memory(copy old_text), block_size, hashing)
   counted = olds.count(old_text, old_print)
-  news = intake.read_new(:memory(copy new_text), counted, block_size, hash)
+  news = intake.read_new(:memory(copy new_text), counted, block_size)
   counted.pair_with(news)
 }
 

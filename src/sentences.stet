@@ -9,6 +9,7 @@ import ./input { BlockSize }
 import ./markers
 import ./marks { Marks }
 import ./revision
+import ./wording { wording_of }
 
 const spaces = ascii_set_where(byte => byte.is_space())
 const stops = ascii_set(".!?")
@@ -24,7 +25,9 @@ const abbreviations: List<u64> = """
 
 // Part of a text, from the start of one sentence to the start of another. `text` goes on for two
 // words after its `size`, if there are any, since no rule looks further ahead.
-pub data Block { text: [u8], size: Size, is_first: Bool }
+pub data Block { text: [u8], size: Size, is_first: Bool } where size <= text.size
+
+pub spec fn Block.bytes(self) -> List<u8> { @text[..@size] }
 
 // Sentence i of a block ends at ends[i], and the block has lines[i] newlines before that.
 pub data Cut { ends: List<Size> = [], lines: List<Size> = [] }
@@ -40,6 +43,10 @@ pub spec fn Cut.sentence(self, text: [u8], at: Int) -> [u8] {
   require 0 <= at < @ends.size
 
   revision.piece(text, if at == 0 { 0 } else { @ends[at - 1] }, @ends[at])
+}
+
+pub spec fn Cut.wordings(self, text: [u8]) -> List<List<u8>> {
+  range_list(0, @ends.size).map(at => wording_of(@sentence(text, at)))
 }
 
 pub inline fn Cut.start(self, at: Int) -> Size {
@@ -142,12 +149,14 @@ pub fn Divider.new(usual_size: BlockSize) -> Divider { Divider { usual_size, wan
 
 pub fn Divider.next_blocks(edit self, text: [u8], is_whole: Bool) -> List<Block> {
   require @at <= text.size
-  claim @at == old @at + result.sum(block => block.size)
+  claim old @at <= @at <= text.size
+    and text[..@at] == text[..old @at] + result.flat_map(block => block.bytes())
   claim if is_whole { @at == text.size }
 
   var found = List<Block>()
   while @at < text.size {
-    invariant @at <= text.size and @at == old @at + found.sum(block => block.size)
+    invariant old @at <= @at <= text.size
+      and text[..@at] == text[..old @at] + found.flat_map(block => block.bytes())
 
     (rest, is_first) = (text[@at..], @at == 0)
     if rest.size <= @wanted and not is_whole { break }
