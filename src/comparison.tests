@@ -47,3 +47,33 @@ test "what's printed as moved or respaced differs only in its spacing" (size: u8
     }
   }
 }
+
+// Drawn from with repeats, these make boilerplate, look-alikes, edits and rewrapped stretches.
+const pieces: List<Text> = ["Aa. ", "Use 5 mg. ", "Use 6 mg.\n", "It is red. ", "It is\n\nred. "]
+
+fn any_text(size: Int) -> Text { List.filled_by(size, _ => each(pieces)).join("") }
+
+// Nothing proves that compare passes its own checks, so this tries a small world in full.
+test "compare never stops on its own checks, for any short texts" {
+  set_time_limit(120s)
+  (old_text, new_text) = (any_text(each(0..=3)), any_text(each(0..=3)))
+  expect runs.apply(old_text, runs.compare(old_text, new_text)) == new_text.bytes
+}
+
+test "compare never stops on its own checks, with any bytes mixed in and blocks of any size" (
+  size: u8,
+  noise: List<(u16, List<u8>)>,
+  block_size: u8,
+) {
+  (first, second) = any_revisions(size % 20)
+  var texts = [first.into_bytes(), second.into_bytes()]
+  for (place, bytes) in noise {
+    edit text = texts[place % 2]
+    at = place / 2 % (text.size + 1)
+    text.replace_range(at, at, bytes)
+  }
+
+  report = runs.compare(texts[0], texts[1], Int(block_size) + 1)
+  expect report == plain.compare(texts[0], texts[1])
+  expect runs.apply(texts[0], report, Int(block_size) + 1) == texts[1]
+}

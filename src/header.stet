@@ -1,4 +1,6 @@
 // The first lines of a report, which say what it is and which two texts it's about.
+must not panic
+
 import xxh
 import ./format { Header, later_lines, name_of }
 import ./patch { Error }

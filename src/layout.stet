@@ -2,6 +2,8 @@
 //
 // Each change cuts some of the old text out, and puts some text into the new one. What's left of
 // the old text, which is called kept, fills the rest of the new one in order.
+must not panic
+
 import parallel
 import ./format { Splice, are_apart, gap_end, gap_start, kept_before, total_size, with_puts }
 import ./patch { Error }

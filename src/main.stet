@@ -23,7 +23,7 @@ type Command =
 
 Options is cli.Cli { command as "COMMAND" }
 
-// No file changes between two reads by this program's doing, and only an Output prints.
+// The program changes no file, and each command prints through an Output.
 claim never uses files except [files.read]
 claim never uses io.write_stdout except [Output.print]
 
@@ -40,7 +40,7 @@ fn compare(old_file: Path, new_file: Path) -> Run {
 
   // Nothing else is printed, and nothing at all until the report has passed its check.
   claim before comparison.print(_) { comparison.compare returned _ }
-  claim comparison.print.calls.size <= 1
+  claim Output.new.calls.size <= 1
   claim never uses Stdout except [comparison.print]
 
   (old_text, old_print, olds) =
@@ -62,7 +62,7 @@ fn apply(old_file: Path, report: Path) -> Run {
 
   // Nothing is printed if the report is refused.
   claim before application.print(_, _) { application.apply returned _ }
-  claim application.print.calls.size <= 1
+  claim Output.new.calls.size <= 1
   claim never uses Stdout except [application.print]
 
   (old_text, old_print) =
@@ -77,6 +77,8 @@ fn apply(old_file: Path, report: Path) -> Run {
 }
 
 fn run(command: Command) -> u8 {
+  claim never uses Stdout except [compare, apply]
+
   match command {
     :compare(old_file, new_file) => compare(old_file.path(), new_file.path()).exit_code
     :apply(old_file, report) => apply(old_file.path(), report.path()).exit_code

@@ -2,6 +2,8 @@
 //
 // The new text is never held whole. A put mostly repeats its own cut, so only the rest of it is
 // kept, and any block of the new text can be made from those and the old text.
+must not panic
+
 import ./header { Fingerprint }
 import ./layout { Layout }
 import ./overlap
