@@ -3,6 +3,8 @@
 // The table is laid out as an ordered map is. Its slots lead from a wording to an id, which is the
 // position of the first old sentence that has it. The counts and the new position are kept by id,
 // so going through a revision goes through them nearly in order.
+part proofs/census
+
 import parallel
 import ./revision { Revision }
 import ./stretch { Stretch, keep_firsts }
@@ -51,66 +53,6 @@ pub spec fn is_unique(wordings: [List<u8>], at: Int) -> Bool {
 // Whether two sentences have the same wording, and it occurs just once in each revision.
 pub spec fn are_anchors(olds: [List<u8>], old_at: Int, news: [List<u8>], new_at: Int) -> Bool {
   is_unique(olds, old_at) and is_unique(news, new_at) and olds[old_at] == news[new_at]
-}
-
-// Whether the old ids and counts are right.
-spec fn Census.has_olds(self) -> Bool {
-  @old_ids.size == @olds.size <= nowhere
-    and @counts.size == @olds.size + 1
-    and (every at, id in @old_ids { @old_ids.get(id) == id and @olds[id] == @olds[at] })
-    and (every a, first in @olds {
-      every b, second in @olds { first != second or @old_ids[a] == @old_ids[b] }
-    })
-    and every at, id in @old_ids {
-      id != at or (@counts[at].in_old == 1) == is_unique(@olds, at)
-    }
-}
-
-// Whether the old revision has been counted, and new sentences can be looked up.
-pub spec fn Census.is_of(self, before: Revision) -> Bool {
-  @olds == before.wordings()
-    and @has_olds()
-    and (every counts in @counts { counts.in_new == 0 })
-    and @old_hashes == @olds.map(words => @hashing.of_wording(words))
-    and @symbols.is_table_of(@old_hashes)
-    and every at, id in @old_ids { @symbols.has(@old_hashes, at) == (id == at) }
-}
-
-pub spec fn Census.id_of(self, words: [u8]) -> u32 {
-  opaque
-
-  @old_ids.get(@olds.find(words) else -1) else nowhere
-}
-
-// Whether both revisions have been counted.
-pub spec fn Census.is_complete(self) -> Bool {
-  @has_olds()
-    and @new_ids.size == @news.size <= nowhere
-    and (every at, id in @new_ids {
-      if id == nowhere {
-        not @olds.has(@news[at])
-      } else {
-        @old_ids.get(id) == id and @olds[id] == @news[at]
-      }
-    })
-    and @new_positions.size == @counts.size
-    and every id in 0..@olds.size {
-      is_tally(@counts[id].in_new, @new_positions[id], @new_ids, id)
-    }
-}
-
-pub spec fn Census.is_for(self, before: Revision, after: Revision) -> Bool {
-  @is_complete() and @olds == before.wordings() and @news == after.wordings()
-}
-
-// Whether `count` says how often an id occurs, and `position` where.
-spec fn is_tally(count: Int, position: Int, ids: [u32], id: Int) -> Bool {
-  if count == 0 {
-    return every other in ids { other != id }
-  }
-
-  ids.get(position) == id
-    and (count == 1) == every at, other in ids { at == position or other != id }
 }
 
 // Counts the old revision, given the hash of each sentence. Equal hashes aren't trusted: the words
@@ -327,32 +269,6 @@ inline fn if_anchor(counts: Counts, partner: u32) -> u32 {
   claim result == if is_anchor(counts) { partner } else { nowhere }
 
   partner | (u32((counts.in_old == 1) & (counts.in_new == 1)) -% 1)
-}
-
-proof fn anchor_rows(census: Census) {
-  require census.is_complete()
-
-  (olds, news, counts) = (census.olds, census.news, census.counts)
-  (old_ids, new_ids, new_positions) = (census.old_ids, census.new_ids, census.new_positions)
-  claim every at in 0..olds.size {
-    if is_anchor(counts[at]) { are_anchors(olds, at, news, new_positions[at]) }
-  }
-
-  claim every at, id in new_ids {
-    if id != nowhere and is_anchor(counts[id]) { new_positions[id] == at }
-  }
-
-  claim every old_at in 0..olds.size {
-    every new_at in 0..news.size {
-      if are_anchors(olds, old_at, news, new_at) {
-        is_anchor(counts[old_at]) and new_positions[old_at] == new_at and new_ids[new_at] == old_at
-      }
-    }
-  }
-
-  prove every a, id in old_ids {
-    every b, other in new_ids { (id == other) == (olds[a] == news[b]) }
-  }
 }
 
 // Makes olds[i] and news[i] one sentence each, with the same id. Nothing is counted again, since

@@ -8,9 +8,9 @@ import io
 import ./application
 import ./comparison
 import ./format
-import ./output { Output }
 import ./input { file_holds, usual_block_size, with_input }
 import ./intake
+import ./output { Output }
 
 // Compares two revisions of a submission, and tells moved passages from rewritten ones.
 data Options { command: Command }

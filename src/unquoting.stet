@@ -1,4 +1,6 @@
 // Reads back what `quoting` writes.
+part proofs/unquoting
+
 import masks
 import ./buffer { Buffer, copy_row, low_bits, row_size }
 import ./format { escape, unescaped, unquoted }
@@ -162,52 +164,4 @@ fn read_escape(text: [u8]) -> (u8, Size)? {
     'x' if text.size >= 4 => (try u8.of(try text[2..4].parse_digits(16)), 4)
     else => none
   }
-}
-
-// Whether `now` is `was` and then what some escaped text stands for.
-spec fn has_added(was: [u8], now: [u8], escaped: [u8]) -> Bool {
-  unescaped(escaped) is some(added) and now == was + added
-}
-
-proof fn ordinary(text: [u8]) {
-  require every byte in text { byte != '\\' }
-  claim unescaped(text) == text
-
-  if text.size > 0 { ordinary(text[1..]) }
-}
-
-proof fn joining(a: [u8], b: [u8]) {
-  decreases a.size
-  claim if unescaped(a) is some(x) and unescaped(b) is some(y) { unescaped(a + b) == x + y }
-
-  if a.size > 0 and unescaped(a) is not none {
-    size = if a[0] == '\\' and escape(a) is some((_, n)) { n } else { 1 }
-    prove a.size < 4 or (a + b)[2..4] == a[2..4]
-    prove a[0] != '\\' or escape(a + b) == escape(a)
-    joining(a[size..], b)
-    prove (a + b)[size..] == a[size..] + b
-  }
-}
-
-proof fn adding(was: [u8], now: [u8], text: [u8], start: Int, at: Int, end: Int) {
-  require 0 <= start <= at <= end <= text.size, has_added(was, now, text[start..at])
-  claim if unescaped(text[at..end]) is some(more) { has_added(was, now + more, text[start..end]) }
-
-  joining(text[start..at], text[at..end])
-  prove text[start..at] + text[at..end] == text[start..end]
-}
-
-proof fn line_added(rows: [u8], from: Int, at: Int) {
-  require 0 <= from <= at <= rows.size - 2, rows[at] == '\\', rows[at + 1] == 'n'
-  require every k in from..at { rows[k] != '\\' }
-  claim if unescaped(rows[..from]) is some(done) {
-    unescaped(rows[..at + 2]) == done + rows[from..at] + ['\n']
-  }
-
-  ordinary(rows[from..at])
-  joining(rows[..from], rows[from..at])
-  prove rows[..from] + rows[from..at] == rows[..at]
-  prove unescaped(rows[at..at + 2]) == ['\n']
-  joining(rows[..at], rows[at..at + 2])
-  prove rows[..at] + rows[at..at + 2] == rows[..at + 2]
 }
