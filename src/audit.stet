@@ -55,9 +55,6 @@ simd fn read_checked(
 
   var cursor = Cursor {}, reader = splices.Reader(text, is_first, after.old_text, old_print)
   while reader.next_put() is some((_, at)) {
-    invariant reader.text == text and reader.old_text == after.old_text
-    invariant are_in(reader.puts, after.text)
-
     if not after.has_text(edit cursor, at, reader.change.put.written(), none) {
       fail patch.Error.wrong_result
     }
@@ -105,16 +102,16 @@ fn keeps_a_share(laid_out: Layout, after: Revision, job: Size) -> Bool {
   end = min(start + bytes_per_job, laid_out.size)
   var walk = laid_out.walk_from(start), cursor = Cursor {}
   while walk.at < end {
-    invariant laid_out.has_walk(walk) and start <= walk.at <= end
-    invariant laid_out.text[start..walk.at] == after.text[start..walk.at]
+    // The puts were compared as they were read, so only the kept pieces are left.
+    invariant laid_out.has_walk(walk)
+      and start <= walk.at <= end
+      and laid_out.text[start..walk.at] == after.text[start..walk.at]
 
     at = walk.at
     if laid_out.next_piece(edit walk, end) is :kept(old_at, size)
         and not after.has_text(edit cursor, at, after.old_text[old_at..old_at + size], old_at) {
       return false
     }
-
-    prove laid_out.text[at..walk.at] == after.text[at..walk.at]
   }
 
   true

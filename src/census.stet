@@ -69,7 +69,6 @@ pub fn Census.new(before: Revision, hashes: [u32], hashing: Hashing) -> Census {
   var old_ids = parallel.filled_by(hashes.size, at => u32(at))
   var counts = List.filled(hashes.size + 1, Counts { in_old: 1 })
   for i, repeat in repeats {
-    invariant old_ids.size == hashes.size and counts.size == hashes.size + 1
     invariant every at, id in old_ids {
       id < olds.size and olds[id] == olds[at] and (id == at or symbols.has(hashes, id))
     }
@@ -111,7 +110,6 @@ pub inline fn Census.find(self, before: Revision, sentence: [u8], hash: u32) -> 
   prove every at, words in @olds { words == before.wording(at) }
   found = @symbols.find(hash, Keys { revision: before }, sentence, @old_hashes)
   prove found is not none or every id in @old_ids { @olds[id] != wording_of(sentence) }
-  proof unfold @id_of(wording_of(sentence))
   found
 }
 
@@ -120,10 +118,7 @@ pub inline fn Census.id_at(self, before: Revision, at: Int) -> u32 {
   proved require @is_of(before)
   claim result == @id_of(before.wording(at))
 
-  id = @old_ids[at]
-  prove @olds[at] == before.wording(at)
-  proof unfold @id_of(before.wording(at))
-  id
+  @old_ids[at]
 }
 
 // The id of each new sentence, and the position and the hash of each stranger.
@@ -143,8 +138,6 @@ pub fn Census.add_new(edit self, before: Revision, after: Revision, take arrival
     } else {
       @old_ids.get(id) == id and @olds[id] == news[at]
     }
-  } by {
-    unfold @id_of(news[at])
   }
 
   old_count = before.count()
@@ -186,8 +179,7 @@ fn count_new(ids: [u32], edit counts: [Counts]) -> List<u32> {
 
   var positions = List.filled(counts.size, u32(0))
   for at, id in ids {
-    invariant positions.size == counts.size == old counts.size
-    invariant every k, each in counts { each.in_old == (old counts)[k].in_old }
+    // Each row but the spare one is right for the ids so far.
     invariant every k in 0..counts.size - 1 {
       is_tally(counts[k].in_new, positions[k], ids[..at], k)
     }
@@ -241,7 +233,6 @@ pub fn Census.take_anchors(edit self) -> (List<u32>, List<u32>) {
   }
 
   spec positions = @new_positions
-  proof anchor_rows(self)
   var new_of = @new_positions.take()
   new_of.truncate(@old_ids.size)
   counts = @counts[..]
@@ -254,9 +245,6 @@ pub fn Census.take_anchors(edit self) -> (List<u32>, List<u32>) {
   }
 
   old_of = parallel.map(@new_ids, id => if_anchor(counts[min(Int(id), counts.size - 1)], id))
-  prove every at, id in @new_ids {
-    old_of[at] == if id != nowhere and is_anchor(counts[id]) { id } else { nowhere }
-  }
 
   (new_of, old_of)
 }

@@ -34,10 +34,9 @@ fn rebuilds(report: Report) -> Bool {
 
   Report { after, old_print, new_print, .. } = report
   (all, _count) = audit.read_all(after, old_print, report.part_count(), index => report.part(index))
+
+  // An invariant can't name what a fold adds to, so the prover takes one from this.
   prove _count <= report.part_count() and all.source == report.text_before(_count)
-  prove all.old_text == after.old_text
-    and not all.is_unreadable
-    and audit.are_in(all.puts, after.text)
   audit.gives(all, after, new_print)
 }
 

@@ -38,9 +38,6 @@ pub fn Fingerprint.add(edit self, piece: [u8]) {
 pub fn Fingerprint.name(self) -> Text {
   claim @bytes.size > 1 << 56 or result.bytes == name_of(@bytes)
 
-  proof xxh.adds_concatenate64(@start, @hash, @bytes, [])
-  proof xxh.new_matches_spec64(@start, 0, @bytes)
-  prove @bytes + [] == @bytes
   "{@size} bytes, xxh64 {@hash.digest().hex(16)}"
 }
 

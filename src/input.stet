@@ -195,8 +195,6 @@ inline fn Input.next_block(
   left = @size() - at
   var wanted = min(block_size, left)
   loop {
-    invariant 0 <= wanted <= left and progress == old progress
-
     bytes = @read(at, wanted)
     if (if wanted == left { wanted } else { split(bytes, at == 0) }) is some(size) {
       given: ProofOnly<List<u8>> = proof_only(progress.given + bytes[..size])

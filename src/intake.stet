@@ -61,10 +61,7 @@ pub fn read_old(
   while loader.has_more() {
     invariant olds.text.is_prefix_of(loader.loaded())
 
-    spec was = loader.loaded()
     loader = loader.with_more(edit olds, (edit so_far, loaded) => so_far.take_in(loaded, false))
-    prove olds.text.is_prefix_of(was)
-    prove was.is_prefix_of(loader.loaded())
   }
 
   (text, print) = loader.finish(edit olds, (edit so_far, whole) => so_far.take_in(whole, true))
@@ -284,7 +281,6 @@ pub fn read_new(file: Input, olds: Counted, block_size: BlockSize) -> News {
   )
 
   prove news.text() == progress.given and news.is_for(olds)
-  prove progress.is_done
   prove every contents: List<u8> {
     if file.holds(contents) { progress.is_within(contents) }
   }

@@ -55,8 +55,6 @@ pub fn Layout.new(take all: Splices, old_text: [u8]) -> Layout {
 
   spec kept = format.without_cuts(old_text, cut_splices(cuts)) else []
   proof {
-    permutation_map(cuts, listed_cuts, cut => cut.splice())
-    permutation_map(puts, listed_puts, put => put.splice())
     format.only_order(cut_splices(cuts), cut_splices(listed_cuts))
     format.only_order(put_splices(puts), put_splices(listed_puts))
     format.cutting(old_text, cut_splices(cuts))
@@ -93,7 +91,6 @@ fn count_cuts(cuts: [Cut], old_text: [u8]) -> (List<Int>, Size) {
   counts.reserve_exact(cuts.size)
   for i, cut in cuts {
     invariant done == gap_start(splices, i) and removed == total_size(splices[..i])
-    invariant 0 <= removed <= done <= old_text.size and are_apart(splices[..i])
     invariant counts.size == i
       and every k in 0..i { counts[k] == kept_before(splices, k) and cuts[k].size >= 0 }
 
@@ -138,8 +135,6 @@ fn count_puts(puts: [Put], kept: Size) -> (List<Int>, Size) {
     end = put.at
   }
 
-  prove puts.is_empty()
-    or total_size(splices) == total_size(splices[..puts.size - 1]) + puts[puts.size - 1].size
   (counts, size - kept)
 }
 
@@ -163,7 +158,6 @@ pub fn Layout.walk_from(self, start: Size) -> Walk {
   claim result.at == start and @has_walk(result)
 
   next_put = @puts.partition_point(put => put.at + put.size <= start)
-  proof format.gap_is_kept(@text, @kept, put_splices(@puts), next_put)
   kept = if @puts.get(next_put) is some(put) {
     @kept_before_puts[next_put] - max(put.at - start, 0)
   } else {

@@ -38,9 +38,7 @@ pub simd fn Part.new(text: [u8], is_first: Bool, old_text: [u8], old_print: Fing
   page.recipes.reserve(text.size / 256)
   page.middles.reserve(text.size / 8)
   while reader.next_put() is some((old_at, _)) {
-    invariant reader.text == text and reader.old_text == old_text
     invariant page.recipes.size == reader.puts.size
-    invariant every i, put in reader.puts { page.makes(i, old_text, put.text) }
 
     page.add(old_text, old_at, reader.change.cut.written(), reader.change.put.written())
   }
@@ -130,12 +128,6 @@ pub fn NewText.bytes(self, start: Size, end: Size) -> List<u8> {
   var out = Copier { old_text: @layout.old_text }, walk = @layout.walk_from(start)
   out.bytes.reserve_exact(end - start)
   while walk.at < end {
-    invariant @layout.has_walk(walk)
-      and start <= walk.at <= end
-      and out.old_text == @layout.old_text
-    invariant out.copied() == @layout.text[start..walk.at]
-
-    spec at = walk.at
     match @layout.next_piece(edit walk, end) {
       :kept(old_at, size) => out.add_old(old_at, old_at + size)
       :put(index, from, to) => {
@@ -143,8 +135,6 @@ pub fn NewText.bytes(self, start: Size, end: Size) -> List<u8> {
         @pages[put.part].add_put(edit out, put, from, to)
       }
     }
-
-    prove @layout.text[start..walk.at] == @layout.text[start..at] + @layout.text[at..walk.at]
   }
 
   out.flush()
@@ -160,13 +150,11 @@ inline fn Page.add_put(self, edit out: Copier, put: Put, from: Size, to: Size) {
   middle_end = put.size - tail
   (middle_from, middle_to) = (min(max(from, head), to), max(min(to, middle_end), from))
   if from < middle_from { out.add_old(head_at + from, head_at + middle_from) }
-  prove out.copied() == (old out).copied() + put.text[from..middle_from]
   if middle_from < middle_to {
     out.flush()
     out.bytes.extend(@middles[middle_at + middle_from - head..middle_at + middle_to - head])
   }
 
-  prove middle_from <= middle_to and out.copied() == (old out).copied() + put.text[from..middle_to]
   if middle_to < to {
     out.add_old(tail_at + middle_to - middle_end, tail_at + to - middle_end)
   }

@@ -70,16 +70,6 @@ pub spec fn Index.is_after(self, was: Index, size: Int, cut: Cut) -> Bool {
 pub proof fn wordings_grow(was: Index, now: Index, text: [u8], bytes: [u8], cut: Cut) {
   require was.covers(text.size), cut.covers(bytes.size), now.is_after(was, text.size, cut)
   claim now.wordings(text + bytes) == was.wordings(text) + cut.wordings(bytes)
-
-  (count, offsets) = (was.offsets().size - 1, now.offsets())
-  prove every i in 0..count {
-    piece(text + bytes, offsets[i], offsets[i + 1])
-      == piece(text, was.offsets()[i], was.offsets()[i + 1])
-  }
-
-  prove every i in count..offsets.size - 1 {
-    piece(text + bytes, offsets[i], offsets[i + 1]) == cut.sentence(bytes, i - count)
-  }
 }
 
 pub spec fn piece(text: [u8], start: Int, end: Int) -> [u8] {
@@ -158,9 +148,6 @@ pub fn Index.add_placed(
 
     prove every i in count..@places.size {
       is_kept(piece(text + bytes, @offsets()[i], @offsets()[i + 1]), @places[i], old_text, @pages)
-    } by {
-      k = i - count
-      prove piece(text + bytes, @offsets()[i], @offsets()[i + 1]) == added.cut.sentence(bytes, k)
     }
   }
 }
@@ -300,8 +287,6 @@ pub inline fn Revision.has_text(
       return false
     }
 
-    prove @text[done..next] == @bytes_of(at)[skipped..skipped + next - done]
-    prove @text[done..next] == text[done - offset..next - offset]
     (cursor.at, at, done) = (at, at + 1, next)
   }
 
@@ -320,7 +305,6 @@ inline fn Revision.sentence_at(self, offset: Size, near: Size) -> Size {
 
   var size = high - low
   while size > 1 {
-    invariant 0 <= low and size >= 1 and low + size < @offsets().size
     invariant @offsets()[low] <= offset < @offsets()[low + size]
 
     half = size / 2
@@ -337,11 +321,7 @@ pub fn Revision.text_of(self, stretch: Stretch) -> List<u8> {
 
   var text = List<u8>()
   text.reserve(@offset(stretch.end) - @offset(stretch.start))
-  for at in stretch.start..stretch.end {
-    invariant text == piece(@text, @offsets()[stretch.start], @offsets()[at])
-
-    text.extend(@sentence(at))
-  }
+  for at in stretch.start..stretch.end { text.extend(@sentence(at)) }
 
   text
 }
@@ -389,10 +369,7 @@ fn Revision.page_of(self, stretches: [Stretch]) -> (List<u8>, List<Size>) {
   claim every i, each in stretches { appears_at(result.0, @whole(each), result.1[i]) }
 
   var page = List<u8>(), starts = List<Size>()
-  for i, each in stretches {
-    invariant starts.size == i
-      and every k in 0..i { appears_at(page, @whole(stretches[k]), starts[k]) }
-
+  for each in stretches {
     starts.push(page.size)
     page.append(@text_of(each))
   }
@@ -412,6 +389,5 @@ fn place_all(edit places: [Place], stretches: [Stretch], new_places: [Place]) {
     place == (old places)[at] or any each in stretches { each.start == at }
   }
 
-  proof stretch.all_before(stretches)
   for i, each in stretches { places[each.start] = new_places[i] }
 }

@@ -71,7 +71,6 @@ pub fn Rising.extend(edit self, base: Size, values: [Size]) {
   edit added = @low[start..]
   for i, value in values { added[i] = u32.wrap(base + value) }
   @values = proof_only(@values + values.map(value => base + value))
-  prove every i in 0..values.size { @low[start + i] == (base + values[i]) % (1 << 32) }
 
   last = values.last() else return
   while (@wraps.size + 1) << 32 <= base + last {
@@ -86,9 +85,6 @@ pub fn Rising.extend(edit self, base: Size, values: [Size]) {
 
     limit = (@wraps.size + 1) << 32
     below = values.partition_point(value => base + value < limit)
-    prove if is_rising {
-      every i, value in @values { (start + below <= i) == (value >= limit) }
-    }
 
     @wraps.push(start + below)
   }
@@ -102,7 +98,6 @@ pub fn Rising.keep_firsts(edit self, stretches: [Stretch]) {
   keep_firsts(edit @low, stretches)
   @values = proof_only(range_list(0, @low.size).map(at => @values[source(stretches, at)]))
   for high in 0..@wraps.size {
-    invariant @wraps.size == old @wraps.size and @wraps[high..] == (old @wraps)[high..]
     invariant every k in 0..high {
       is_same_place(@wraps[k], (old @wraps)[k], stretches, @low.size)
     }
@@ -120,12 +115,7 @@ fn after_joining(count: Size, stretches: [Stretch]) -> Size {
   claim every at: Size { (result <= at) == (count <= source(stretches, at)) }
 
   var left = count
-  for i, stretch in reverse stretches {
-    invariant every at: Size {
-      (left <= source(stretches[..i], at)) == (count <= source(stretches, at))
-    }
-
-    prove stretches[..i + 1][..i] == stretches[..i]
+  for stretch in reverse stretches {
     if left > stretch.start { left = max(left - stretch.count(), stretch.start) + 1 }
   }
 

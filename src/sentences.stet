@@ -73,7 +73,6 @@ pub simd fn cut(block: Block) -> Cut {
       ordinary_end(text, at, marks.offsets[next]) else (at + first_sentence_size(text[at..]))
     }
 
-    prove end > at
     at = min(end, size)  // A block's end is a sentence's.
     next += Int(marks.offsets[next] < at)
     found.ends.push(at)
@@ -155,9 +154,6 @@ pub fn Divider.next_blocks(edit self, text: [u8], is_whole: Bool) -> List<Block>
 
   var found = List<Block>()
   while @at < text.size {
-    invariant old @at <= @at <= text.size
-      and text[..@at] == text[..old @at] + found.flat_map(block => block.bytes())
-
     (rest, is_first) = (text[@at..], @at == 0)
     if rest.size <= @wanted and not is_whole { break }
     size = if rest.size <= @wanted {

@@ -311,7 +311,6 @@ inline fn Change.read_to_heading(edit self, edit lines: Lines) -> Next {
   }
 
   while not lines.rest.is_empty() {
-    invariant @old_at == old @old_at and @new_at == old @new_at and lines.count >= old lines.count
     invariant all == changes_in(lines.rest, @entry())
 
     if @read_usual_line(lines.rest) is some(size) {
@@ -424,9 +423,6 @@ inline fn read_usual_heading(text: [u8]) -> (Size?, Size?, Size)? {
   (old_at, after_old) = read_usual_place(line, colon + 1, " old line ")
   (new_at, end) = read_usual_place(line, after_old, " new line ")
   if end == colon + 1 or line[end] != '\n' { return none }
-  prove every k in 0..colon { line[k] != ':' and line[k] != '\n' }
-  prove line[colon + 1..after_old] == text[colon + 1..after_old]
-    and line[after_old..end] == text[after_old..end]
   proof format.usual_heading(text, colon, after_old, end, old_at, new_at)
   (old_at, new_at, end + 1)
 }
@@ -444,8 +440,6 @@ inline fn read_usual_place(line: [u8], start: Size, side: Str) -> (Size?, Size) 
   if line[middle..middle + 7] != " (byte ".bytes or line[end] != ')' { return (none, start) }
   offset = line[middle + 7..end].parse_digits(10) else return (none, start)
   at = Size.of(offset) else return (none, start)
-  prove line[start..end + 1][middle - start..middle - start + 7] == line[middle..middle + 7]
-  prove line[start..end + 1][middle - start + 7..end - start] == line[middle + 7..end]
   proof format.usual_place(line[start..end + 1], side.bytes, middle - start, at)
   (at, end + 1)
 }

@@ -33,8 +33,6 @@ pub fn keep_firsts<T: Plain>(edit items: List<T>, stretches: [Stretch]) {
     }
 
     end = if stretches.get(i + 1) is some(next) { next.start + 1 } else { items.size }
-    prove stretches[..i + 1][..i] == stretches[..i]
-    prove every at in 0..size { source(stretches[..i + 1], at) == source(stretches[..i], at) }
     prove every at in size..size + end - stretch.end {
       source(stretches[..i + 1], at) == at - size + stretch.end
     } by {

@@ -91,9 +91,6 @@ inline fn probe(region: [u64], hash: u32, start: Int) -> Int {
   var index = start
   loop {
     invariant index == start or 0 <= start < region.size
-    invariant every at, slot in region {
-      if is_between(start, at, index) { slot != 0 and tag_in(slot) != hash >> 1 }
-    }
 
     slot = region[index]
     if slot == 0 or slot >> key_bits == u64(hash >> 1) { return index }
@@ -122,7 +119,6 @@ inline fn search(region: [u64], hash: u32, keys: Keys, sentence: [u8]) -> Int {
 
   var index = probe(region, hash, home(hash, region.size))
   while region[index] != 0 and not keys.has_wording(key_of(region[index]), sentence) {
-    invariant 0 <= index < region.size and 0 <= start < region.size
     invariant every at, slot in region {
       if is_between(start, at, index) {
         slot != 0
@@ -203,7 +199,6 @@ fn Batch.new(hashes: [u32], first: Size) -> Batch {
 
   var entries = List.filled(starts[regions], (u32(0), u32(0))), next = copy starts
   for i, hash in mine {
-    invariant entries.size == starts[regions]
     invariant every number in 0..regions {
       starts[number] <= next[number] <= starts[number + 1]
         and entries[starts[number]..next[number]] == entries_in(hashes, number, first, first + i)
@@ -211,14 +206,7 @@ fn Batch.new(hashes: [u32], first: Size) -> Batch {
 
     number = region_of(hash)
     proof entries_grow(hashes, number, first, first + i + 1, end)
-    prove next[number] < starts[number + 1]
-    spec (was, at) = (entries, next[number])
     entries[next[number]] = (hash, u32(first + i))
-    prove every k in 0..regions {
-      k == number or entries[starts[k]..next[k]] == was[starts[k]..next[k]]
-    }
-
-    prove entries[starts[number]..at + 1] == was[starts[number]..at] + [entries[at]]
     next[number] += 1
   }
 
@@ -299,7 +287,6 @@ fn Symbols.add_by_hash(edit self, hashes: [u32], first_key: Size) -> List<Repeat
   }
 
   batches = parallel.filled_by(hashes.size.ceil_div(batch_size), i => Batch(hashes, i * batch_size))
-  prove are_batches_of(batches, hashes)
   @make_room(batches)
   found = fill_all(edit @slots, @starts, batches, first_key, hashes)
   proof if is_first { filled_all(self, found, hashes) }
@@ -351,10 +338,6 @@ fn fill(
   var seen = List<Repeat>()
   for at in 0..region.size by 8 { region.prefetch(at) }
   for i, batch in batches {
-    invariant if is_first {
-      is_filled(region, number, seen, hashes, min(i * batch_size, hashes.size))
-    }
-
     spec (start, end) = (i * batch_size, min(i * batch_size + batch_size, hashes.size))
     entries = batch.region(number)
     proof entries_are(hashes, number, start, end)
@@ -394,11 +377,8 @@ inline fn enter(
   index = probe(region, hash, home(hash, region.size))
   if region[index] == 0 {
     region[index] = slot_of(hash, first_key + at)
-    proof placing(old region, index, region[index])
-    prove region == (old region).with_item_at(index, region[index])
   } else {
     seen.push(Repeat { at, first: key_of(region[index]) })
-    prove seen[seen.size - 1].at == at
   }
 }
 
@@ -441,19 +421,10 @@ fn Symbols.make_room(edit self, batches: [Batch]) {
 
   if has_room { return }
   var starts: List<Int> = [0]
-  for region, load in @loads {
-    invariant starts.size == region + 1 and starts.sorted((a, b) => a < b) and starts[0] == 0
-
-    starts.push(starts[region] + load + load / 2 + 1)
-  }
+  for region, load in @loads { starts.push(starts[region] + load + load / 2 + 1) }
 
   var slots = List.filled(starts[regions], u64(0))
   parallel.parts(edit slots, starts, (number, edit region) => {
-    invariant slots.size == starts[regions]
-    invariant if (old self).is_empty() {
-      every slot in slots { slot == 0 }
-    }
-
     move_slots(@slots[@starts[number]..@starts[number + 1]], edit region)
   })
 

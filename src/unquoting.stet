@@ -15,8 +15,6 @@ pub fn add_unquoted(edit out: Buffer, quoted: [u8]) -> Bool {
   inside = quoted[1..quoted.size - 1]
   var at: Size = 0
   loop {
-    invariant at <= inside.size and has_added(old out.written(), out.written(), inside[..at])
-
     slash = at + inside[at..].find_or_end('\\')
     proof ordinary(inside[at..slash])
     proof adding(old out.written(), out.written(), inside, 0, at, slash)
@@ -45,9 +43,6 @@ pub inline fn add_usual_line(edit out: Buffer, text: [u8]) -> Size? {
   start = out.size
   var at: Size = 1
   while at + 2 * row_size + 2 <= text.size {
-    invariant 1 <= at <= text.size and has_added(old out.written(), out.written(), text[1..at])
-    invariant every i in 0..at { text[i] != '\n' }
-
     spec (before, from) = (out.written(), at)
     (size, is_whole) = add_run(edit out, text[at..at + 2 * row_size + 2])
     at += size
@@ -112,7 +107,6 @@ inline fn store_unescaped(edit room: [u8], rows: [u8], size: Size, newlines: u64
   copy_row(edit room, 0, rows, 0)
   spec var from = 0
   loop {
-    invariant 0 <= dropped <= from <= size and room.size == old room.size
     invariant every k in 0..64 { has_bit(left, k) == (k >= from and has_bit(newlines, k)) }
     invariant unescaped(rows[..from]) == room[..from - dropped]
     invariant room[from - dropped..from - dropped + row_size] == rows[from..from + row_size]
@@ -124,26 +118,19 @@ inline fn store_unescaped(edit room: [u8], rows: [u8], size: Size, newlines: u64
     room[at - dropped] = '\n'
     copy_row(edit room, at - dropped + 1, rows, at + 2)
     proof if left != 0 {
-      prove every k in from..at { not has_bit(left, k) and rows[k] != '\\' }
       line_added(rows, from, at)
-      prove before[from - dropped..at - dropped] == rows[from..at]
       prove room[..at - dropped + 1] == before[..from - dropped] + rows[from..at] + ['\n']
-    } else {
-      prove room[..row_size] == rows[..row_size]
     }
 
     spec from = if left == 0 { 0 } else { at + 2 }
     dropped += Int(left != 0)
     left = masks.clear_first_set_bit(left)
-    prove every k in 0..64 { has_bit(left, k) == (k >= from and has_bit(newlines, k)) }
     if left == 0 { break }
   }
 
   prove every k in from..size { not has_bit(left, k) and rows[k] != '\\' }
   proof ordinary(rows[from..size])
   proof joining(rows[..from], rows[from..size])
-  prove rows[..from] + rows[from..size] == rows[..size]
-  prove room[from - dropped..size - dropped] == rows[from..size]
   size - dropped
 }
 

@@ -48,7 +48,6 @@ pub fn is_same(first: [u8], second: [u8]) -> Bool {
 
   var a = body_of(first), b = body_of(second)
   loop {
-    invariant is_trimmed(a) and is_trimmed(b)
     invariant (squeezed(a, true) == squeezed(b, true)) == (wording_of(first) == wording_of(second))
 
     shared = overlap.head_but_for_spaces(a, b)
@@ -93,14 +92,11 @@ inline fn hash_rows(body: [u8]) -> (u32, Bool) {
 
     at = min(index * lanes, body.size - 1 - lanes)  // The last row overlaps the one before it.
     bytes = body[at..at + lanes + 1]
-    spec lowest = lowest_pair
     for k in 0..lanes {
       row[k] = max(bytes[k], ' ')
       lowest_pair[k] = min(lowest_pair[k], max(bytes[k], bytes[k + 1]))
     }
 
-    prove every k in 0..lanes { lowest_pair[k] <= lowest[k] }
-    prove every i in at + 1..at + lanes + 1 { lowest_pair[i - at - 1] <= max(body[i - 1], body[i]) }
     prove row == row_at(blurred(body), at)
     state = stirred(state, row)
   }
@@ -158,7 +154,6 @@ fn compact(text: [u8], edit out: [u8]) -> Size {
 
   var size = 0, was_space = true
   for i, byte in text {
-    invariant 0 <= size <= i and out.size == old out.size
     invariant out[..size] + squeezed(text[i..], was_space) == squeezed(text, true)
 
     is_blank = is_space(byte)

@@ -60,29 +60,3 @@ spec fn is_tally(count: Int, position: Int, ids: [u32], id: Int) -> Bool {
   ids.get(position) == id
     and (count == 1) == every at, other in ids { at == position or other != id }
 }
-
-proof fn anchor_rows(census: Census) {
-  require census.is_complete()
-
-  (olds, news, counts) = (census.olds, census.news, census.counts)
-  (old_ids, new_ids, new_positions) = (census.old_ids, census.new_ids, census.new_positions)
-  claim every at in 0..olds.size {
-    if is_anchor(counts[at]) { are_anchors(olds, at, news, new_positions[at]) }
-  }
-
-  claim every at, id in new_ids {
-    if id != nowhere and is_anchor(counts[id]) { new_positions[id] == at }
-  }
-
-  claim every old_at in 0..olds.size {
-    every new_at in 0..news.size {
-      if are_anchors(olds, old_at, news, new_at) {
-        is_anchor(counts[old_at]) and new_positions[old_at] == new_at and new_ids[new_at] == old_at
-      }
-    }
-  }
-
-  prove every a, id in old_ids {
-    every b, other in new_ids { (id == other) == (olds[a] == news[b]) }
-  }
-}

@@ -10,7 +10,6 @@ pub proof fn parts_join(first: [u8], entry: Entry, second: [u8]) {
   }
 
   if first.size == 0 {
-    prove first + second == second
     follows_any_entry(second, entry)
     return
   }
@@ -31,7 +30,6 @@ pub proof fn header_stays(first: [u8], second: [u8]) {
   if header(first) is not none {
     line_stays_first(first, second)
     line_stays_first(later_lines(first), second)
-    line_stays_first(later_lines(later_lines(first)), second)
   }
 }
 
@@ -67,16 +65,6 @@ pub proof fn usual_line(text: [u8], entry: Entry) {
       and with_text(entry, text[2], added) is some(longer) {
     changes_in(text, entry) == changes_in(text[5 + end..], longer)
   }
-
-  if text[2] is '#' | '=' | '-' | '+' {
-    prove text.find_or_end('\n') == 4 + end
-    line = first_line(text)
-    prove line.trim().size > 0 and line.trim()[0] == text[2]
-    if unquoted(text[4..][..end]) is not none {
-      prove line.trim() == line[2..]
-      prove line[2..][2..] == text[4..][..end]
-    }
-  }
 }
 
 // Whether a text is just a place with this offset, or is empty if there's none.
@@ -98,29 +86,13 @@ pub proof fn usual_place(text: [u8], side: [u8], middle: Int, offset: Int) {
   claim is_place(text, side, offset)
 
   inside = text[..text.size - 1]
-  prove every i in middle + 7..inside.size {
-    digit_of(text[middle + 7..text.size - 1][i - middle - 7]) < 10
-  }
 
   prove every i in 0..inside.size { text[i] != ')' and text[i] != '\n' }
-  prove every i in 0..middle + 1 { inside[i] != '(' }
-  prove text.find(')') == inside.size
-  prove appears_at(inside, " (byte ".bytes, middle)
-  prove every i in 0..middle { not appears_at(inside, " (byte ".bytes, i) } by {
-    prove inside[i + 1] != " (byte ".bytes[1]
-  }
-
-  prove inside.find_bytes(" (byte ".bytes) == middle
-  prove inside[middle + 7..] == text[middle + 7..text.size - 1]
 }
 
 proof fn place_before(text: [u8], side: [u8], offset: Int, rest: [u8]) {
   require is_place(text, side, offset)
   claim place(text + rest, side) == (offset, rest)
-
-  prove text.find(')') == text.size - 1
-  prove (text + rest).find(')') == text.size - 1
-  prove (text + rest)[..text.size - 1] == text[..text.size - 1]
 }
 
 pub proof fn usual_heading(
@@ -141,13 +113,9 @@ pub proof fn usual_heading(
   claim heading(first_line(text).trim()) == Entry { old_at, new_at }
 
   (line, was, now) = (text[..end], text[colon + 1..middle], text[middle..end])
-  prove every k in colon + 1..middle { was[k - colon - 1] != '\n' and text[k] != '\n' }
-  prove every k in middle..end { now[k - middle] != '\n' and text[k] != '\n' }
   prove text.find_or_end('\n') == end
-  prove line[end - 1] == ')'
   prove line.trim() == line
   prove line.find(':') == colon
-  prove line[colon + 1..] == was + now
   if old_at is some(at) {
     place_before(was, " old line ".bytes, at, now)
   } else {
@@ -155,8 +123,5 @@ pub proof fn usual_heading(
     prove place(now, " old line ".bytes) == (none, now)
   }
 
-  if new_at is some(at) {
-    place_before(now, " new line ".bytes, at, [])
-    prove now + [] == now
-  }
+  if new_at is some(at) { place_before(now, " new line ".bytes, at, []) }
 }

@@ -34,8 +34,6 @@ pub proof fn only_order(sorted: [Splice], splices: [Splice]) {
   claim in_order(splices) == sorted
 
   sorting(splices)
-  permutation_transitive(in_order(splices), splices, sorted)
-  permutation_sorted(in_order(splices), sorted, (a, b) => a.is_before(b))
 }
 
 // Putting back what was cut gives the text again.
@@ -48,24 +46,8 @@ pub proof fn cutting(text: [u8], cuts: [Splice]) {
 
   if cuts.last() is some(last) {
     earlier = cuts[..cuts.size - 1]
-    all_before(cuts)
-    prove every cut in earlier { appears_at(text[..last.at], cut.text, cut.at) }
     cutting(text[..last.at], earlier)
-    if without_cuts(text[..last.at], earlier) is some(head) {
-      kept = head + text[last.end()..]
-      prove kept[..head.size] == head and kept[head.size..] == text[last.end()..]
-      prove text[last.at..last.end()] == last.text
-      prove text[..last.at] + last.text + text[last.end()..] == text
-    }
   }
-}
-
-proof fn all_before(splices: [Splice]) {
-  require are_apart(splices), splices.size > 0
-  decreases splices.size
-  claim every i in 0..splices.size - 1 { splices[i].end() <= splices[splices.size - 1].at }
-
-  if splices.size > 1 { all_before(splices[..splices.size - 1]) }
 }
 
 pub proof fn putting(kept: [u8], puts: [Splice]) {
@@ -77,10 +59,7 @@ pub proof fn putting(kept: [u8], puts: [Splice]) {
 
   if puts.size > 0 {
     (earlier, split) = (puts[..puts.size - 1], kept_before(puts, puts.size - 1))
-    if earlier.size > 0 {
-      prove kept_before(earlier, earlier.size - 1) <= split
-      putting(kept, earlier)
-    }
+    if earlier.size > 0 { putting(kept, earlier) }
 
     putting(kept[..split], earlier)
   }
@@ -126,14 +105,7 @@ pub proof fn gap_is_kept(text: [u8], kept: [u8], splices: [Splice], gap: Int) {
     (earlier, split) = (splices[..splices.size - 1], kept_before(splices, splices.size - 1))
     size_with_puts(kept[..split], earlier)
     if with_puts(kept[..split], earlier) is some(head) {
-      prove head.size == last.at and text == head + last.text + kept[split..]
-      if gap < splices.size {
-        gap_is_kept(head, kept[..split], earlier, gap)
-        prove earlier[..gap] == splices[..gap]
-        prove text[start..end] == head[start..end]
-      } else {
-        prove shift == total_size(earlier) + last.text.size
-      }
+      if gap < splices.size { gap_is_kept(head, kept[..split], earlier, gap) }
     }
   }
 }

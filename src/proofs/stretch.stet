@@ -38,7 +38,6 @@ pub proof fn next_source(stretches: [Stretch], at: Int) {
 
   claim end == start + 1 or any stretch in stretches { stretch.start == start }
 
-  all_before(stretches)
   if stretches.size > 0 { next_source(stretches[..stretches.size - 1], at) }
 }
 
@@ -49,7 +48,6 @@ pub proof fn ends_stay(stretches: [Stretch], count: Int) {
   claim dropped(stretches) + stretches.size <= count
   claim source(stretches, 0) == 0 and source(stretches, count - dropped(stretches)) == count
 
-  all_before(stretches)
   past_the_last(stretches, count - dropped(stretches))
   if stretches.last() is some(last) { ends_stay(stretches[..stretches.size - 1], last.start) }
 }

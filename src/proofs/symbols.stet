@@ -165,20 +165,6 @@ spec fn is_filled(region: [u64], number: Int, seen: [Repeat], hashes: [u32], end
     }
 }
 
-proof fn placing(region: [u64], index: Int, slot: u64) {
-  require 0 <= index < region.size, region[index] == 0, slot != 0
-
-  now = region.with_item_at(index, slot)
-  claim if is_chained(region) and is_reached(region, tag_in(slot), index) { is_chained(now) }
-  claim has_key(now, key_in(slot))
-  claim every key: Int {
-    has_key(now, key) == (has_key(region, key) or key == key_in(slot))
-  }
-
-  prove now[index] == slot
-  prove every at, each in region { each == 0 or now[at] == each }
-}
-
 proof fn adding(was: Symbols, now: Symbols, hashes: [u32], key: Int, index: Int, slot: u64) {
   require was.is_table_of(hashes), 0 <= key < hashes.size
 
@@ -196,9 +182,6 @@ proof fn adding(was: Symbols, now: Symbols, hashes: [u32], key: Int, index: Int,
   }
 
   prove every other in 0..regions { other == number or now.part(other) == was.part(other) }
-  prove now.part(number) == was.part(number).with_item_at(index, slot)
-  placing(was.part(number), index, slot)
-  prove is_region_of(now.part(number), number, hashes)
 }
 
 proof fn filled_all(symbols: Symbols, found: [List<Repeat>], hashes: [u32]) {
@@ -218,16 +201,6 @@ proof fn filled_all(symbols: Symbols, found: [List<Repeat>], hashes: [u32]) {
   claim every at in 0..hashes.size { symbols.has(hashes, at) or has_repeat(all, at) }
   claim every repeat in all {
     repeat.at < hashes.size and symbols.has(hashes, repeat.first)
-  }
-
-  prove every list in found {
-    every repeat in list { all.has(repeat) }
-  }
-
-  prove every list in found {
-    every repeat in list {
-      repeat.at < hashes.size and symbols.has(hashes, repeat.first)
-    }
   }
 
   prove every at in 0..hashes.size {

@@ -19,10 +19,7 @@ proof fn joining(a: [u8], b: [u8]) {
 
   if a.size > 0 and unescaped(a) is not none {
     size = if a[0] == '\\' and escape(a) is some((_, n)) { n } else { 1 }
-    prove a.size < 4 or (a + b)[2..4] == a[2..4]
-    prove a[0] != '\\' or escape(a + b) == escape(a)
     joining(a[size..], b)
-    prove (a + b)[size..] == a[size..] + b
   }
 }
 
@@ -31,7 +28,6 @@ proof fn adding(was: [u8], now: [u8], text: [u8], start: Int, at: Int, end: Int)
   claim if unescaped(text[at..end]) is some(more) { has_added(was, now + more, text[start..end]) }
 
   joining(text[start..at], text[at..end])
-  prove text[start..at] + text[at..end] == text[start..end]
 }
 
 proof fn line_added(rows: [u8], from: Int, at: Int) {
@@ -43,8 +39,5 @@ proof fn line_added(rows: [u8], from: Int, at: Int) {
 
   ordinary(rows[from..at])
   joining(rows[..from], rows[from..at])
-  prove rows[..from] + rows[from..at] == rows[..at]
-  prove unescaped(rows[at..at + 2]) == ['\n']
   joining(rows[..at], rows[at..at + 2])
-  prove rows[..at] + rows[at..at + 2] == rows[..at + 2]
 }

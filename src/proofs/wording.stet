@@ -14,19 +14,7 @@ proof fn sharing(a: [u8], b: [u8], shared: Int, follows_space: Bool) {
   claim (squeezed(a, follows_space) == squeezed(b, follows_space))
     == (squeezed(a[shared..], ends_space) == squeezed(b[shared..], ends_space))
 
-  if shared > 0 {
-    prove overlap.is_alike(a[0], b[0])
-    sharing(a[1..], b[1..], shared - 1, a[0].is_space())
-    prove a[1..][shared - 1..] == a[shared..] and b[1..][shared - 1..] == b[shared..]
-  }
-}
-
-proof fn last_stays(text: [u8], follows_space: Bool) {
-  require text.size > 0, not text[text.size - 1].is_space()
-  decreases text.size
-  claim squeezed(text, follows_space).last() == text[text.size - 1]
-
-  if text.size > 1 { last_stays(text[1..], text[0].is_space()) }
+  if shared > 0 { sharing(a[1..], b[1..], shared - 1, a[0].is_space()) }
 }
 
 proof fn comparing(a: [u8], b: [u8], shared: Int) {
@@ -43,12 +31,6 @@ proof fn comparing(a: [u8], b: [u8], shared: Int) {
     }
 
   sharing(a, b, shared, true)
-  ends_space = shared == 0 or a[shared - 1].is_space()
-  if shared < a.size { last_stays(a[shared..], ends_space) }
-  if shared < b.size { last_stays(b[shared..], ends_space) }
-  if shared < min(a.size, b.size) and (shared == 0 or not ends_space) {
-    prove squeezed(a[shared..], ends_space)[0] != squeezed(b[shared..], ends_space)[0]
-  }
 }
 
 proof fn skipping(text: [u8]) {
@@ -56,10 +38,7 @@ proof fn skipping(text: [u8]) {
   decreases text.size
   claim squeezed(text.trim_start(), true) == squeezed(text, true) and is_trimmed(text.trim_start())
 
-  if text[0].is_space() {
-    skipping(text[1..])
-    prove text.trim_start() == text[1..].trim_start()
-  }
+  if text[0].is_space() { skipping(text[1..]) }
 }
 
 proof fn squeezing_twice(text: [u8], follows_space: Bool) {
