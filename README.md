@@ -88,19 +88,42 @@ NOTES.md says what else counts as a sentence, a number and an edit.
 
 ## What's proved, checked and tested
 
-- **Proved:** no report or old text, however damaged, can make the code that reads a report's changes
-  panic (src/splices.stet). Neither command prints its result until its check, below, has said yes.
-- **Checked on every run:** `compare` reads its own report with `apply`'s code, and stops without
-  printing unless that gives the new revision exactly, as it was taken in. `apply` only gives a text
-  that has the size and checksum that the report names. Neither result is held whole, so each is made
-  once to be checked, and again by the same code to be printed. The checksum catches accidents and
-  not forgery, and doesn't cover the report's labels, line numbers or comments.
-- **Only tested:** that those two checks are right, and that the new revision is taken in byte for
-  byte. That a damaged report can't make the rest of `apply` panic, which reads the header and puts
-  the new text together. That the anchors are exactly the sentences unique to both revisions, even
-  when hashes collide. That a changed number is never reported as merely moved. That rearranged
-  sections are reported as moves, and rewrapped text as respaced. That what's moved or respaced has
-  the same words in both revisions. Where sentences end, which ones are paired as edits, and the speed.
+src/format.stet defines what applying a report means, and the claims about each command are in
+src/main.stet.
+
+**Proved**
+- When `compare` finishes, what it printed, applied to the old text, gives the new file byte for byte.
+  That rests on a check that's made on every run, before anything is printed: the check is proved to
+  be right, and the new revision is proved to be taken in exactly as the file has it.
+- When `apply` finishes, it printed just the text that the report gives, with the size and checksum
+  that the report names, and the old text had those that it names too. A report that it refuses
+  prints nothing.
+- No report, however damaged, can make `apply` panic as it reads the header and the changes, lays them
+  out, or makes and prints the new text.
+- The sentences cover each revision exactly, in order, and none is empty.
+- The anchors are exactly the sentences that occur once in each revision, spacing aside, even when
+  hashes collide. So boilerplate is never one.
+- No change is listed as `moved`, `respaced` or `moved, in place of another number` unless each of its
+  sentences has the same words and numbers in both revisions. This too is checked on every run, by a
+  check that's proved to be right and never skipped.
+
+**Where the proofs stop**
+- If one of `compare`'s two checks says no, it panics and prints nothing. That this never happens is
+  only tested, as is that `compare` has no other panic, and that `apply` accepts every report that
+  `compare` prints.
+- "The old text" is the old file as it was loaded. That loading gives the file's bytes, with no panic,
+  is only tested. The claims about the other file suppose that it doesn't change while it's read.
+- Each piece of output is proved to be printed whole, and the pieces to be the right ones in the right
+  order. That takes std's word that a fold on several cores adds its results one at a time, in order.
+- The checksum catches accidents and not forgery, and doesn't cover the report's labels, line numbers
+  or comments. That a change is printed under the label that it's listed with is only tested.
+
+**Only tested**
+- That matches spread only from an anchor, a likely edit, or either end of the text.
+- That an edit is labeled `number changed` when it should be, and that sentences which trade numbers
+  are labeled `in place of another number`.
+- That rearranged sections are reported as moves, and rewrapped text as respaced.
+- Where sentences end, which ones are paired as edits, the exit codes and messages, and the speed.
 
 src/plain/ is the program as it was before it was tuned. The tests expect the same reports, texts and
 errors from both, so a rule has to be changed in both.
@@ -113,7 +136,7 @@ were renumbered. `python3 test/technical_file.py 2100 OLD NEW` makes it, and its
 | Command | Time | Memory |
 |-|-|-|
 | `compare` | 0.5 s | 400 MB |
-| `apply` | 0.2 s | 280 MB |
+| `apply` | 0.2 s | 290 MB |
 
 Each holds the old text, and of the new one only what the old one lacks. A pipe is read whole first.
 
