@@ -94,7 +94,7 @@ src/main.stet.
 **Proved**
 - When `compare` finishes, what it printed, applied to the old text, gives the new file byte for byte.
   That rests on a check that's made on every run, before anything is printed: the check is proved to
-  be right, and the new revision is proved to be taken in exactly as the file has it.
+  pass no wrong report, and the new revision is proved to be taken in exactly as the file has it.
 - When `apply` finishes, it printed just the text that the report gives, with the size and checksum
   that the report names, and the old text had those that it names too. A report that it refuses
   prints nothing.
