@@ -171,6 +171,15 @@ test "whatever the doses become, nothing is merely moved" (doses: List<(Dose, Do
 
 type Dose = Int where 1 <= it <= 6
 
+test "a section that moves to where its new number stood isn't merely moved" {
+  found = summary(
+    "Aa. Use 5 mg. Bb. Mm. Nn. Oo. Pp. Use 9 mg. Qq. Xx. Yy. ",
+    "Yy. Xx. Mm. Nn. Oo. Aa. Use 9 mg. Bb. ",
+  )
+  expect found.last_items(3)
+    == ["moved: Aa.", "moved, in place of another number: Use 9 mg.", "moved: Bb."]
+}
+
 test "a long run of boilerplate survives changes at both of its ends" {
   run = "None. ".repeat(each(15, 16, 17, 40))
   expect summary(run, "Aa. {run}Zz. ") == ["inserted: Aa.", "inserted: Zz."]
