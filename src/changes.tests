@@ -180,6 +180,26 @@ test "a section that moves to where its new number stood isn't merely moved" {
     == ["moved: Aa.", "moved, in place of another number: Use 9 mg.", "moved: Bb."]
 }
 
+// A pump's section has its old dose and its new one. Sorting by the keys rearranges the sections.
+data Pump { was: Dose, now: Dose, key: u8 }
+type Pumps = List<Pump> where it.size <= 6
+
+test "however the sections move, each changed dose is listed, and not as merely moved" (
+  pumps: Pumps,
+) {
+  order = List.filled_by(pumps.size, i => i).sorted_by(i => pumps[i].key)
+  old_text = List.filled_by(pumps.size, i => pump_section(i, pumps[i].was)).join("")
+  found = compared(old_text, order.map(i => pump_section(i, pumps[i].now)).join("")).2
+  for place, i in order {
+    if pumps[i].was == pumps[i].now { continue }
+    expect found.any(change => change.new_at == 3 * place + 1 and change.kind != :moved)
+  }
+}
+
+fn pump_section(id: Int, dose: Dose) -> Text {
+  "Top{"x".repeat(id)}. Use {dose} mg. End{"x".repeat(id)}. "
+}
+
 test "a long run of boilerplate survives changes at both of its ends" {
   run = "None. ".repeat(each(15, 16, 17, 40))
   expect summary(run, "Aa. {run}Zz. ") == ["inserted: Aa.", "inserted: Zz."]
