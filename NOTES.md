@@ -49,7 +49,8 @@
 - Sentences are counted before rewrapped stretches are joined, so joining never makes an anchor. A
   stretch's two neighbors have to be in the same order in both revisions.
 - When passages pass each other, the one with fewer sentences is the one that moved. An edited
-  sentence counts for half.
+  sentence counts for half. One that now stands between the two neighbors of its look-alike is always
+  listed, even if it could be said to have stayed.
 - Two sentences are a likely edit if they share 50% of their words, within 16 sentences of a match.
   Elsewhere it takes 60%, and two words in a row that no other leftover sentence has. Two different
   numbers count as half alike. Of a sentence that was split or joined, one part at most is an edit.

@@ -85,8 +85,8 @@ inline fn sequel(origins: [u32], census: Census, new_at: Int) -> Int {
   (old_at + 1) | (Int(is_kept) - 1)
 }
 
-// An edit is a guess, so it counts for half a sentence. A passage that's in doubt has no say, since
-// its new numbers would go unreported if it stayed in place.
+// An edit is a guess, so it counts for half a sentence. A passage that's in doubt has no say and
+// never stays, even if a tie puts it in the chain, since its new numbers would go unreported.
 inline fn right_to_stay(passage: Passage) -> Int {
   (2 * Int(passage.count) - Int(passage.is_edited)) * Int(not passage.is_in_doubt)
 }
@@ -137,7 +137,10 @@ pub fn decide_moves(edit passages: [Passage]) {
 
   var kept = heaviest_before(tree, groups, tree.size)
   while kept != 0 {
-    for edit passage in passages[groups[kept].first..groups[kept].last + 1] { passage.stays = true }
+    for edit passage in passages[groups[kept].first..groups[kept].last + 1] {
+      passage.stays = not passage.is_in_doubt
+    }
+
     kept = groups[kept].previous
   }
 }

@@ -40,8 +40,8 @@ pub fn find(matching: Matching, census: Census) -> List<Passage> {
 
 pub fn decide_moves(edit passages: [Passage]) { keep_heaviest_chain(edit passages, right_to_stay) }
 
-// An edit is a guess, so it counts for half a sentence. A passage that's in doubt has no say, since
-// its new numbers would go unreported if it stayed in place.
+// An edit is a guess, so it counts for half a sentence. A passage that's in doubt has no say and
+// never stays, even if a tie puts it in the chain, since its new numbers would go unreported.
 fn right_to_stay(passage: Passage) -> Int {
   if passage.is_in_doubt { 0 } else if passage.is_edited { 1 } else { 2 * passage.count }
 }
@@ -70,7 +70,7 @@ fn keep_heaviest_chain(edit passages: [Passage], weight: fn(Passage) -> Int) {
 
   var kept = heaviest_before(tree, tree.size).last
   while kept is some(index) {
-    passages[index].is_moved = false
+    passages[index].is_moved = passages[index].is_in_doubt
     kept = previous[index]
   }
 }
