@@ -135,6 +135,15 @@ test "two sections that trade numbers aren't merely moves" {
     ]
 }
 
+test "a number that's spelled out counts inside curly quotes" {
+  expect summary("Set it to “two”.", "Set it to “six”.")
+    == ["edited, number changed: Set it to “two”. > Set it to “six”."]
+  expect summary("Aa. Set “two”. Bb. Set “six”. ", "Aa. Set “six”. Bb. Set “two”. ") == [
+    "moved, in place of another number: Set “six”.",
+    "moved, in place of another number: Set “two”.",
+  ]
+}
+
 test "a number that changes to one from another section isn't merely a move" {
   expect summary("Aa. Use 5 mg. Bb. Cc. Use 9 mg. Dd. ", "Aa. Use 9 mg. New. Bb. Cc. Dd. ")
     == ["removed: Use 5 mg.", "moved, in place of another number: Use 9 mg.", "inserted: New."]
