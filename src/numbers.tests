@@ -53,3 +53,15 @@ fn any_words(count: Int) -> Text {
 test "every number word gets past the filter, in any case" {
   for word in number_words { expect as_number(word.upper_ascii()) is not none }
 }
+
+// Signs and spaces that documents put right next to a word.
+const signs: List<Char> = "\"'()[]<>*_`~/|+=%&,;:-–—…“”‘’„«»±≤×·\u{a0}\u{202f}".char_list()
+
+test "a number word counts next to any sign, and never as part of a longer word" {
+  (sign, word) = (each(signs), each("", "mg", "é"))
+  (before, after) = each(("{word}{sign}", ""), ("", "{sign}{word}"), ("{sign}", "{sign}"))
+  expect shown("Use {before}two{after} now.", "Use {before}Six{after} now.") != "same"
+
+  longer = each("often", "tenth", "éten", "tené")
+  expect shown("Use {before}{longer}{after} now.", "Use it now.") == "same"
+}
