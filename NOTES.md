@@ -54,8 +54,9 @@
 - Two sentences are a likely edit if they share 50% of their words, within 16 sentences of a match.
   Elsewhere it takes 60%, and two words in a row that no other leftover sentence has. Two different
   numbers count as half alike. Of a sentence that was split or joined, one part at most is an edit.
-- A number is a word with a digit or another numeral in it, or an English number such as "two". A
-  unit or sign that stands apart isn't part of it, so "5 mg" to "5 g" is a plain edit.
+- A number is a word with a digit or another numeral in it, or with an English number such as "two"
+  that no other letter touches. A unit or sign that stands apart isn't part of it, so "5 mg" to "5 g"
+  is a plain edit.
 - A move is only said to be in place of another number if the whole passage reads like the one that
   it displaced, numbers and spacing aside. It may stop partway through a displaced sentence, as at a
   page break, but then a whole one must have the other number. Sections that differ only in their

@@ -8,6 +8,7 @@ pub const odd_words: List<Text> = """
   approx. Fig. no. e.g. U.S. II. A. iv. 4.2. 7. 3) (3) a) (iv) mg) 2.5 12 -20 ½ two Twenty-one
   - * • # ## | |a| |---| °C °C. µA Él. él. “Stop.” (See below.) "Yes!" why? has: so; ... . \\ \u{a0}
   X200. **2. sterilization. mL/h. \u{b} \u{1}x \u{feff} 文。 2.5.1 1.1 1.2 approximately V.
+  “two” **six** one/ten often tené
   """.words()
   .map(word => copy word)
 

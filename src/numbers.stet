@@ -25,7 +25,7 @@ pub fn as_number(word: [u8]) -> [u8]? {
   is_number = if is_simple {
     is_number_word(bare)
   } else {
-    has_numeral(bare) or bare.split('-').any(is_number_word)
+    has_numeral(bare) or has_number_word(bare)
   }
 
   if is_number { bare } else { none }
@@ -39,6 +39,22 @@ fn has_numeral(word: [u8]) -> Bool {
   }
 
   false
+}
+
+// Whatever isn't a letter sets a number word apart, as in "two-year", "**two**" and "“two”".
+fn has_number_word(word: [u8]) -> Bool {
+  var start = 0, at = 0
+  while at < word.size {
+    (char, size) = word.decode_char(at) else ('?', 1)
+    if not unicode.is_letter(char) {
+      if is_number_word(word[start..at]) { return true }
+      start = at + size
+    }
+
+    at += size
+  }
+
+  is_number_word(word[start..])
 }
 
 // This is true at the index of each number word, and of few other words.

@@ -16,7 +16,17 @@ const closers = ascii_set(".,;:!?)]\"'")
 // A number is a whole word, so it keeps any sign, unit or prefix that's joined to it.
 pub fn as_number(word: [u8]) -> [u8]? {
   bare = word.trim_start_chars(openers).trim_end_chars(closers)
-  if has_numeral(bare) or bare.split('-').any(is_number_word) { bare } else { none }
+  if has_numeral(bare) or letter_runs(bare).words().any(is_number_word) { bare } else { none }
+}
+
+// Puts a space for each character that isn't a letter.
+fn letter_runs(word: [u8]) -> List<u8> {
+  var runs = ""
+  for char in word.utf8_lossy().chars {
+    runs.push_char(if unicode.is_letter(char) { char } else { ' ' })
+  }
+
+  runs.into_bytes()
 }
 
 fn has_numeral(word: [u8]) -> Bool {
