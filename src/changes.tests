@@ -144,6 +144,12 @@ test "a number that's spelled out counts inside curly quotes" {
   ]
 }
 
+test "traded numbers aren't merely moves when their units go with them" {
+  (low, high) = each(("Use 500 mg.", "Use 1 g."), ("Wait 1 hour.", "Wait 2 hours."))
+  expect summary("Aa. {low} Bb. {high} Cc. ", "Aa. {high} Bb. {low} Cc. ")
+    == ["moved, in place of another number: {high}", "moved, in place of another number: {low}"]
+}
+
 test "a number that changes to one from another section isn't merely a move" {
   expect summary("Aa. Use 5 mg. Bb. Cc. Use 9 mg. Dd. ", "Aa. Use 9 mg. New. Bb. Cc. Dd. ")
     == ["removed: Use 5 mg.", "moved, in place of another number: Use 9 mg.", "inserted: New."]
