@@ -212,7 +212,8 @@ test "however the sections move, each changed dose is listed, and not as merely 
 }
 
 fn pump_section(id: Int, dose: Dose) -> Text {
-  "Top{"x".repeat(id)}. Use {dose} mg. End{"x".repeat(id)}. "
+  amount = ["1 tablet", "2 tablets", "3 tablets", "500 mg", "750 mg", "1.5 g"][dose - 1]
+  "Top{"x".repeat(id)}. Use {amount} daily. End{"x".repeat(id)}. "
 }
 
 test "a long run of boilerplate survives changes at both of its ends" {
