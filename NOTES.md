@@ -58,8 +58,9 @@
   that no other letter touches. A unit or sign that stands apart isn't part of it, so "5 mg" to "5 g"
   is a plain edit.
 - A move is only said to be in place of another number if the whole passage reads like the one that
-  it displaced, numbers and spacing aside. It may stop partway through a displaced sentence, as at a
-  page break, but then a whole one must have the other number. Sections that differ only in their
-  numbers get that label when swapped.
+  it displaced, but for spacing, numbers, and the word right after a changed number, which is taken
+  for its unit. It may stop partway through a displaced sentence, as at a page break, but then a whole
+  one must have the other number. Sections that differ only in their numbers get that label when
+  swapped.
 - The report escapes control characters, invisible characters and invalid UTF-8, as in `\n` and `\xa0`.
 - Hashes aren't keyed, so a file that's crafted to collide could be slow, though its report is right.

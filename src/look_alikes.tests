@@ -9,13 +9,22 @@ fn are_look_alikes(was: Str, now: Str) -> Bool {
   look_alike(elsewhere, edge, step, before, after) is not none
 }
 
-test "look-alikes differ in their numbers, and otherwise only in spacing" {
+test "look-alikes differ in their numbers, and otherwise only in spacing and those numbers' units" {
   expect are_look_alikes(
     "Use 5 mg for two days.",
     each("Use 7.5\nmg for 3 days. ", "Use 5\n\nmg for 3 days."),
   )
   expect not are_look_alikes(
     "Use 5 mg.",
-    each("Use 6 g.", "Use no mg.", "Use 6", "Use 6 mg. now", "Use (5) mg."),
+    each("Use 5 g.", "Use no mg.", "Use 6", "Use 6 mg. now", "Use (5) mg.", "Take 6 mg."),
   )
+}
+
+test "only the word right after a changed number may be another unit" {
+  expect are_look_alikes("Use 5 mg.", each("Use 6 g.", "Use 6\n\ng."))
+  expect not are_look_alikes(
+    "Use 5 mg now.",
+    each("Use 6 g soon.", "Use 6 mg soon.", "Use 6, g now."),
+  )
+  expect not are_look_alikes("## 2. Scope", "## 3. Safety")
 }

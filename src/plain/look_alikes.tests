@@ -26,9 +26,9 @@ pub fn mark(edit found: [Passage], before: Revision, after: Revision) {
   }
 }
 
-// Returns the old sentences that differ from the passage in their numbers, and only in them. They
-// start at `edge` if `step` is 1, and end there if it's -1. The two are read word by word, since a
-// page break may have cut them into different sentences.
+// Returns the old sentences that differ from the passage in their numbers, and otherwise only in
+// those numbers' units. They start at `edge` if `step` is 1, and end there if it's -1. The two are
+// read word by word, since a page break may have cut them into different sentences.
 fn look_alike(
   passage: Passage,
   edge: Int,
@@ -40,6 +40,7 @@ fn look_alike(
   if passage.is_edited or edge == own_edge { return none }
 
   var reached = edge, was: [u8] = [], has_new_number = false, is_look_alike = false
+  var last = Contrast.same
   for i in 0..passage.count {
     var now =
       after.sentence(if step > 0 { passage.new_at + i } else { passage.new_end() - 1 - i }).trim()
@@ -53,19 +54,40 @@ fn look_alike(
       (old_word, old_rest) = split_word(was, step)
       (new_word, new_rest) = split_word(now, step)
       (was, now) = (old_rest, new_rest)
-      if old_word != new_word {
-        (old_number, new_number) = (try as_number(old_word), try as_number(new_word))
-        has_new_number = has_new_number or old_number != new_number
+      next = contrast(old_word, new_word)
+      if not (if step > 0 { may_follow(last, next) } else { may_follow(next, last) }) {
+        return none
       }
+
+      has_new_number = has_new_number or next is :amount | :closed_number
+      last = next
 
       // The passage may stop partway through an old sentence, whose numbers then don't count.
       if was.is_empty() { is_look_alike = has_new_number }
     }
   }
 
-  if not is_look_alike { return none }
+  if not is_look_alike or (step < 0 and not may_follow(:same, last)) { return none }
   Stretch { start: min(edge, reached), end: max(edge, reached) }
 }
+
+// How two words in the same place differ.
+type Contrast =
+  | same
+  | amount         // Two different numbers, which a unit may follow.
+  | closed_number  // The same, but one has a stop, a comma or a bracket after it.
+  | word
+
+fn contrast(was: [u8], now: [u8]) -> Contrast {
+  if was == now { return :same }
+  old_number = as_number(was) else return :word
+  new_number = as_number(now) else return :word
+  if old_number == new_number { return :same }
+  if was.ends_with(old_number) and now.ends_with(new_number) { :amount } else { :closed_number }
+}
+
+// A unit often has to change with its amount, as from "500 mg" to "1 g", or "1 hour" to "2 hours".
+fn may_follow(first: Contrast, second: Contrast) -> Bool { second is not :word or first is :amount }
 
 // Returns the first word of a trimmed text, or the last if `step` is -1, and then the other words.
 fn split_word(text: [u8], step: Int) -> ([u8], [u8]) {
