@@ -133,3 +133,7 @@ endless = [text.lower() for text in unique]
 check("one long sentence", endless, endless + ["5"], {"edited, number changed": 1})
 for filler in ".", ". ", ".)", "(", "\n", "1.\n", "e.g. A", ". (", "I. ":
     check(f"only {filler!r}", ["A", filler * 10 * SENTENCES], ["B", filler * 10 * SENTENCES])
+
+# With no stops or blank lines, a listing is one sentence. Another converter may space it out.
+lots = [f"lot {number} passed at {number % 997} kPa" for number in range(SENTENCES)]
+check("a listing spaced out", ["\n".join(lots)], ["\n\n".join(lots + ["end"])], {"inserted": 1, "removed": 1})
