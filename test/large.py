@@ -5,6 +5,7 @@ Each report is applied both by the program and by a reader here that shares no c
 An argument sets the number of sentences. The default is about 5,000 pages.
 """
 import codecs
+import itertools
 import os
 import random
 import re
@@ -137,3 +138,14 @@ for filler in ".", ". ", ".)", "(", "\n", "1.\n", "e.g. A", ". (", "I. ":
 # With no stops or blank lines, a listing is one sentence. Another converter may space it out.
 lots = [f"lot {number} passed at {number % 997} kPa" for number in range(SENTENCES)]
 check("a listing spaced out", ["\n".join(lots)], ["\n\n".join(lots + ["end"])], {"inserted": 1, "removed": 1})
+
+
+def laid_out(lines, size):
+    """Makes each `size` lines one sentence."""
+    return ["\n".join(lines[at : at + size]) + "\n\n" for at in range(0, len(lines), size)]
+
+
+# However the same words are cut into sentences and ordered, no sentence is read over and over.
+for old_size, new_size in itertools.permutations([1, 3, 1000, SENTENCES], 2):
+    new = laid_out(lots + ["end"], new_size)
+    check(f"{old_size} lines to {new_size}", laid_out(lots, old_size), rng.sample(new, len(new)))
