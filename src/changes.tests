@@ -106,6 +106,13 @@ test "a sentence that was moved alone and edited is found, and takes its boilerp
   ) == ["moved and edited: The lid is red. > The lid is blue.", "moved: None."]
 }
 
+test "of two distant sentences that could be its edit, the closer is taken, or else the first" {
+  (was, first) = ("The lid is red and thin.", "The lid is red and wide.")
+  (second, is_closer) = each(("A lid is red and thin.", false), ("Lid is red and thin.", true))
+  expect summary("{was} Aa. Bb. Cc. ", "Aa. {first} Bb. {second} Cc. ")
+    .has("moved and edited: {was} > {if is_closer { second } else { first }}")
+}
+
 test "boilerplate isn't paired with something like it far away" {
   expect summary(
     "The lid is red. Aa. The lid is red. Bb. ",

@@ -69,30 +69,41 @@ fn pair_neighbors(edit matching: Matching, census: Census, before: Revision, aft
   })
 }
 
-// Pairs the sentences that clues point to, the most alike first. Returns whether there were any.
+// Pairs each old sentence with the most alike of the new ones whose clues point to it. Returns
+// whether there were any.
 fn pair_distant(
   edit matching: Matching,
   census: Census,
   before: Revision,
   after: Revision,
 ) -> Bool {
-  suggestions = clues.suggest(
+  var suggestions = clues.suggest(
     unrepeated(before, matching.new_of, at => census.is_old_repeated(at)),
     unrepeated(after, matching.old_of, at => census.is_new_repeated(at)),
   )
 
-  var pairs = parallel.map(suggestions, ((old_at, new_at)) => {
-    percent = likeness.percent(Bag(before.sentence(old_at)), Bag(after.sentence(new_at))) else 0
-    (percent, old_at, new_at)
-  })
+  // Any number of them may point to one long sentence, which is read just once.
+  suggestions.sort_by_int(pair => pair.0)
+  winners =
+    parallel.map(suggestions.chunks_by(pair => pair.0), rivals => most_alike(rivals, before, after))
 
-  pairs.retain(pair => pair.0 >= distant_threshold)
-  pairs.sort_by_int(pair => -pair.0)
-  for (_, old_at, new_at) in pairs {
-    if matching.are_free(old_at, new_at) { matching.pair(old_at, new_at) }
+  for winner in winners {
+    if winner is some((old_at, new_at)) { matching.pair(old_at, new_at) }
   }
 
-  not pairs.is_empty()
+  winners.any(winner => winner is not none)
+}
+
+// The rivals all have the same old sentence. A tie goes to the first.
+fn most_alike(rivals: [(Size, Size)], before: Revision, after: Revision) -> (Size, Size)? {
+  bag = Bag(before.sentence(rivals[0].0))
+  var winner: (Size, Size)? = none, best = distant_threshold - 1
+  for rival in rivals {
+    percent = likeness.percent(bag, Bag(after.sentence(rival.1))) else continue
+    if percent > best { (winner, best) = (rival, percent) }
+  }
+
+  winner
 }
 
 // Matches spread from a distant pair as they do from an anchor, so boilerplate can't be in one.
