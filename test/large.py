@@ -149,3 +149,9 @@ def laid_out(lines, size):
 for old_size, new_size in itertools.permutations([1, 3, 1000, SENTENCES], 2):
     new = laid_out(lots + ["end"], new_size)
     check(f"{old_size} lines to {new_size}", laid_out(lots, old_size), rng.sample(new, len(new)))
+
+# A PDF whose font has its own encoding gives control characters for its letters.
+GLYPHS = str.maketrans("0123456789", "\x0e\x0f\x10\x11\x12\x13\x14\x15\x16\x17")
+garbled = [f"The pump with serial number {'-'.join(f'{at:06}')} passed. ".translate(GLYPHS)
+           for at in range(2 * SENTENCES)]
+check("control characters", garbled, garbled[1:] + garbled[:1], {"moved": 1})
