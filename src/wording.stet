@@ -201,3 +201,13 @@ test "every byte of a word counts" {
   other[each(0..other.size)] = 'b'
   expect not is_same(sentence, other) and hash(sentence) != hash(other)
 }
+
+// Sentences with one hash are compared with each other, so many of them would take quadratic time.
+test "no two bytes in the same place give one hash, unless both are spaces" {
+  var sentence = "a".repeat(each(3, 32, 33, 70)).into_bytes(), hashes = Set<u32>()
+  at = each(0..sentence.size)
+  for code in 0..256 {
+    sentence[at] = u8(code)
+    if code == ' ' or not u8(code).is_space() { expect hashes.add(hash(sentence)) }
+  }
+}
