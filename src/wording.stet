@@ -77,7 +77,7 @@ pub inline fn hash(sentence: [u8]) -> u32 {
   if has_long_gap { hash_compacted(body) } else { hashed }
 }
 
-// Takes any control character for a space. Also returns whether two of those are in a row.
+// Also returns whether it has two spaces or control characters in a row.
 inline fn hash_rows(body: [u8]) -> (u32, Bool) {
   require body.size > lanes
   claim result.0 == long_hash(blurred(body), body[body.size - 1])
@@ -93,7 +93,7 @@ inline fn hash_rows(body: [u8]) -> (u32, Bool) {
     at = min(index * lanes, body.size - 1 - lanes)  // The last row overlaps the one before it.
     bytes = body[at..at + lanes + 1]
     for k in 0..lanes {
-      row[k] = max(bytes[k], ' ')
+      row[k] = if bytes[k].is_space() { ' ' } else { bytes[k] }
       lowest_pair[k] = min(lowest_pair[k], max(bytes[k], bytes[k + 1]))
     }
 
@@ -127,7 +127,7 @@ fn hash_short(body: [u8]) -> u32 {
   size = compact(body, edit row)
   row[size..].fill(0)
   prove row == row_at(squeezed(body, true), 0)
-  finish(row, 0)
+  finish(row, u64(size))
 }
 
 fn hash_compacted(body: [u8]) -> u32 {

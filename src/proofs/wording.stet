@@ -53,8 +53,7 @@ proof fn blurring(text: [u8], follows_space: Bool) {
   require every i in 1..text.size { text[i - 1] > ' ' or text[i] > ' ' }
   require text.size == 0 or not (follows_space and text[0].is_space())
   decreases text.size
-  claim squeezed(text, follows_space)
-    == text.map(byte => if byte.is_space() { u8(' ') } else { byte })
+  claim squeezed(text, follows_space) == blurred(text)
 
   if text.size > 0 { blurring(text[1..], text[0].is_space()) }
 }
@@ -62,11 +61,13 @@ proof fn blurring(text: [u8], follows_space: Bool) {
 pub spec fn hash_of(wording: [u8]) -> u32 {
   opaque
 
-  if wording.size <= lanes { return finish(row_at(wording, 0), 0) }
+  if wording.size <= lanes { return finish(row_at(wording, 0), u64(wording.size)) }
   long_hash(blurred(wording), wording[wording.size - 1])
 }
 
-spec fn blurred(text: [u8]) -> List<u8> { text.map(byte => max(byte, ' ')) }
+spec fn blurred(text: [u8]) -> List<u8> {
+  text.map(byte => if byte.is_space() { u8(' ') } else { byte })
+}
 
 spec fn long_hash(text: [u8], last: u8) -> u32 {
   finish_long(state_after(text, (text.size - 1).ceil_div(lanes)), min(text.size, 1 << 56), last)
