@@ -155,3 +155,7 @@ GLYPHS = str.maketrans("0123456789", "\x0e\x0f\x10\x11\x12\x13\x14\x15\x16\x17")
 garbled = [f"The pump with serial number {'-'.join(f'{at:06}')} passed. ".translate(GLYPHS)
            for at in range(2 * SENTENCES)]
 check("control characters", garbled, garbled[1:] + garbled[:1], {"moved": 1})
+
+# Each repeat of a sentence is compared with the first, which may be mostly spaces.
+PADDING = " " * 200 * SENTENCES
+check("padded boilerplate", [BOILERPLATE, PADDING] + repeated, repeated + ["End. "])
