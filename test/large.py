@@ -159,3 +159,11 @@ check("control characters", garbled, garbled[1:] + garbled[:1], {"moved": 1})
 # Each repeat of a sentence is compared with the first, which may be mostly spaces.
 PADDING = " " * 200 * SENTENCES
 check("padded boilerplate", [BOILERPLATE, PADDING] + repeated, repeated + ["End. "])
+
+# Wherever the spaces are, and whether the padded sentence is the repeated one or only starts like it.
+inside, behind = BOILERPLATE.replace(" is", PADDING + "is"), BOILERPLATE + PADDING
+longer = BOILERPLATE + "and so on " * 40 * SENTENCES + "it ends." + PADDING
+others = ["Aa. ", "Bb. ", BOILERPLATE] * SENTENCES
+for name, padded in ("inside", inside), ("behind", behind), ("behind a longer one", longer):
+    check(f"old padding {name}", ["Aa. Yy. ", padded, "Zz. "], ["Cc. "] + others)
+    check(f"new padding {name}", ["Aa. "], [padded] + others)
