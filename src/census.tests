@@ -35,3 +35,13 @@ test "a sentence that's repeated in either revision isn't an anchor" {
   (new_of, old_of) = census.take_anchors()
   expect (new_of + old_of).all(at => at == nowhere)
 }
+
+test "a sentence that's mostly spaces is counted by its words" {
+  padding = " ".repeat(each(1000, 2000))
+  padded = each("Not{padding}applicable. ", "Not applicable.{padding}")
+  var census = pair_of("{padded}It pumps. ", "It pumps. Not applicable. ").census
+  expect census.take_anchors().1 == [1, 0]
+
+  census = pair_of("{padded}Not applicable. ", "It{padding}pumps. It pumps. Not applicable.").census
+  expect census.is_new_repeated(0) and census.take_anchors().1.all(at => at == nowhere)
+}

@@ -161,7 +161,7 @@ simd fn NewBlock.new(block: Block, olds: Counted) -> NewBlock {
       shared = overlap.head(guessed, sentence)
       is_identical = (shared == guessed.size) & (shared == sentence.size)
       if is_identical
-          or (parts_at_a_space(guessed, sentence, shared) and wording.is_same(guessed, sentence)) {
+          or (may_be_respaced(guessed, sentence, shared) and wording.is_same(guessed, sentence)) {
         ids[i] = census.id_at(before, guess)
         if is_identical { places[i] = before.offset(guess) }
         (guess, misses_in_a_row) = (guess + 1, 0)
@@ -239,9 +239,11 @@ inline fn with_page(
   Placed { cut, places, page }
 }
 
-// Returns whether either text has a space or has ended at the offset where they first differ.
-inline fn parts_at_a_space(a: [u8], b: [u8], at: Size) -> Bool {
-  (a.get(at) else ' ').is_space() | (b.get(at) else ' ').is_space()
+// Returns whether either has a space or has ended at the offset where they first differ. A much
+// longer one is passed up, since it may be guessed any number of times.
+inline fn may_be_respaced(guessed: [u8], sentence: [u8], at: Size) -> Bool {
+  ((guessed.get(at) else ' ').is_space() | (sentence.get(at) else ' ').is_space())
+    & (guessed.size <= 2 * sentence.size)
 }
 
 // The new revision's sentences so far.

@@ -152,16 +152,19 @@ pub fn Index.add_placed(
   }
 }
 
-// `text` is the revision's own, which only the old revision holds whole.
+// `text` is the revision's own, which only the old revision holds whole. `padded` has the wordings
+// of the long sentences that are mostly spaces, so that those aren't read again for each repeat.
 pub type Revision {
   pub readonly old_text: [u8],
   index: Index,
   pub readonly text: ProofOnly<List<u8>>,
+  padded: Map<Int, List<u8>> = Map(),
 }
   // The sentences cover the text, in order, and none is empty.
   claim @index.covers(@text.size)
   // Each is kept byte for byte.
   claim (@index.places.is_empty() and @text == @old_text) or @index.keeps(@text, @old_text)
+  claim every at, words in @padded { words == @wording(at) }
 
 pub fn Revision.old(text: [u8], take index: Index) -> Revision {
   proved require index.is_old(text.size)
@@ -169,7 +172,7 @@ pub fn Revision.old(text: [u8], take index: Index) -> Revision {
     and result.old_text == text
     and result.wordings() == index.wordings(text)
 
-  Revision { old_text: text, index, text: proof_only(text) }
+  Revision { old_text: text, index, text: proof_only(text) }.with_padded()
 }
 
 pub fn Revision.new(text: ProofOnly<List<u8>>, old_text: [u8], take index: Index) -> Revision {
@@ -178,7 +181,25 @@ pub fn Revision.new(text: ProofOnly<List<u8>>, old_text: [u8], take index: Index
     and result.old_text == old_text
     and result.wordings() == index.wordings(text)
 
-  Revision { old_text, index, text }
+  Revision { old_text, index, text }.with_padded()
+}
+
+const long_sentence = 1024
+
+fn Revision.with_padded(take self) -> Revision {
+  claim (result.old_text, result.index, result.text) == (@old_text, @index, @text)
+
+  var padded = Map<Int, List<u8>>()
+  for at in 0..@count() {
+    invariant every other, words in padded { words == @wording(other) }
+
+    size = @offset(at + 1) - @offset(at)
+    if size > long_sentence and 2 * @sentence(at).count(byte => byte.is_space()) > size {
+      padded[at] = wording.of(@sentence(at))
+    }
+  }
+
+  Revision { ..self, padded }
 }
 
 // Where each sentence starts, and then the size of the text.
@@ -227,6 +248,18 @@ pub inline fn has_same_bytes(before: Revision, old_at: Int, after: Revision, new
 pub spec fn Revision.wording(self, at: Int) -> List<u8> { wording_of(@bytes_of(at)) }
 
 pub spec fn Revision.wordings(self) -> List<List<u8>> { @index.wordings(@text) }
+
+// If the answer is yes, this takes about as long as reading `other`.
+pub inline fn Revision.has_wording(self, at: Int, other: [u8]) -> Bool {
+  claim result == (@wording(at) == wording_of(other))
+
+  own = @sentence(at)
+  if own.size > long_sentence and @padded.get(at) is some(words) {
+    return words == wording.of(other)
+  }
+
+  wording.is_same(own, other)
+}
 
 // Bytes that are kept in the old text needn't be compared with themselves.
 pub inline fn has_same_wording(
@@ -331,6 +364,7 @@ pub fn Revision.join(edit self, stretches: [Stretch]) {
   claim @text == old @text and @old_text == old @old_text
 
   if not are_among(stretches, @count()) { panic("the stretches are in order") }
+  @padded = Map()  // The positions are about to change, and no more repeats are looked up.
   spec was = self
   has_places = not @index.places.is_empty()
   if has_places {

@@ -36,7 +36,7 @@ inline fn Keys.sentence(self, key: Size) -> [u8] { @revision.sentence(@position(
 inline fn Keys.has_wording(self, key: Size, sentence: [u8]) -> Bool {
   claim if @are_plain() { result == (@revision.wording(key) == wording_of(sentence)) }
 
-  key >= @first and wording.is_same(@sentence(key), sentence)
+  key >= @first and @revision.has_wording(@position(key), sentence)
 }
 
 pub fn Symbols.new() -> Symbols {

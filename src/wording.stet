@@ -65,6 +65,12 @@ pub fn is_same(first: [u8], second: [u8]) -> Bool {
   }
 }
 
+pub fn of(sentence: [u8]) -> List<u8> {
+  claim result == wording_of(sentence)
+
+  compacted(sentence.trim())
+}
+
 // Hashes the wording. Most sentences have no two spaces in a row, and are hashed where they lie.
 pub inline fn hash(sentence: [u8]) -> u32 {
   claim result == hash_of(wording_of(sentence))
@@ -133,8 +139,7 @@ fn hash_short(body: [u8]) -> u32 {
 fn hash_compacted(body: [u8]) -> u32 {
   claim result == hash_of(squeezed(body, true))
 
-  var words = List.filled(body.size, u8(0))
-  words.truncate(compact(body, edit words))
+  words = compacted(body)
   proof squeezing_twice(body, true)
   if words.size <= lanes { hash_short(words) } else { hash_rows(words).0 }
 }
@@ -146,6 +151,14 @@ inline fn finish(row: [u8; lanes], extra: u64) -> u32 {
 }
 
 inline fn mix(a: u64, b: u64) -> u64 { (a *% b) ^ a.mul_high(b) }
+
+fn compacted(text: [u8]) -> List<u8> {
+  claim result == squeezed(text, true)
+
+  var words = List.filled(text.size, u8(0))
+  words.truncate(compact(text, edit words))
+  words
+}
 
 // Copies the text with one space for each run of them. It has no branch on the bytes.
 fn compact(text: [u8], edit out: [u8]) -> Size {
@@ -183,6 +196,7 @@ test "the wording is the words, and only it is hashed" (pieces: List<Piece>, oth
     (pieces.map(piece => piece.text).join(""), others.map(piece => piece.text).join(""))
   expect is_same(sentence, plain_wording(sentence))
   expect hash(sentence) == hash(plain_wording(sentence))
+  expect of(sentence) == plain_wording(sentence).bytes
   expect without_gap(sentence) == sentence.bytes.trim_end()
     and body_of(sentence) == sentence.bytes.trim()
   expect is_same(sentence, other) == (plain_wording(sentence) == plain_wording(other))
