@@ -77,3 +77,22 @@ test "compare never stops on its own checks, with any bytes mixed in and blocks 
   expect report == plain.compare(texts[0], texts[1])
   expect runs.apply(texts[0], report, Int(block_size) + 1) == texts[1]
 }
+
+// Returns the report's lines about numbers, for its changes that are in place of another number.
+fn displaced_numbers(old_text: Str, new_text: Str) -> List<Text> {
+  runs.compare(old_text, new_text)
+    .utf8_lossy()
+    .split_text("\n\n")
+    .filter(change => change.contains(". moved, in place of"))
+    .flat_map(
+      change => change.lines()
+        .filter_map(line => line.strip_prefix("  # numbers: ").map(rest => copy rest))
+    )
+}
+
+test "a move that ends at a page break doesn't displace the numbers after it" {
+  expect displaced_numbers(
+    "Aa. Use 5 mg. Wait here for 3 h. Bb. Cc. Use 9 mg. Wait here\n\nDd. ",
+    "Aa. Use 9 mg. Wait here\n\nfor 3 h. Bb. Cc. Dd. ",
+  ) == [`"5" -> "9"`]
+}
