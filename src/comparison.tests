@@ -96,3 +96,20 @@ test "a move that ends at a page break doesn't displace the numbers after it" {
     "Aa. Use 9 mg. Wait here\n\nfor 3 h. Bb. Cc. Dd. ",
   ) == [`"5" -> "9"`]
 }
+
+test "wherever a move starts or ends, only the numbers that it replaced are listed" {
+  words = ["Wait", "1", "h", "or", "2", "h", "in", "room", "3", "now."]
+  (whole, cut) = (words.join(" "), each(1..words.size))
+  (head, tail) = (words[..cut].join(" "), words[cut..].join(" "))
+  (gap, is_after) = (each(" ", "\n\n"), each(true, false))
+  (was, moved) = if is_after {
+    ("Use{gap}5 mg. {whole}", "Use 9 mg. {head}")
+  } else {
+    ("{whole} Use{gap}5 mg.", "{tail} Use 9 mg.")
+  }
+
+  expect displaced_numbers(
+    "Aa.\n\n{was}\n\nBb. Cc. Dd.\n\n{moved}\n\nEe. ",
+    "Aa.\n\n{moved}\n\nBb. Cc. Dd.\n\nEe. ",
+  ) == [`"5" -> "9"`]
+}
