@@ -2,7 +2,7 @@
 import parallel
 import ./census { Census, nowhere }
 import ./edits
-import ./look_alikes
+import ./look_alikes { LookAlike }
 import ./matching { Matching }
 import ./numbers { add_difference }
 import ./passages { Passage }
@@ -63,7 +63,7 @@ type Lister {
   after: read Revision,
   matching: read Matching,
   found: [Passage],
-  displaced: read Map<Int, Stretch>,
+  displaced: read Map<Int, LookAlike>,
 }
 
 // Returns the changes in and around one job's passages, and then their respacings.
@@ -101,8 +101,11 @@ inline fn Lister.describe(self, edit batch: Batch, index: Int) {
   Passage { old_at, new_at, count, stays, is_edited, .. } = @found[index]
   differences = if is_edited {
     u32(add_difference(edit batch.numbers, @before.sentence(old_at), @after.sentence(new_at)))
-  } else if @displaced.get(index) is some(was) {
-    @add_differences(edit batch.numbers, was, Stretch { start: new_at, end: new_at + count })
+  } else if @displaced.get(index) is some(other) {
+    @add_differences(edit batch.numbers, other.pieces(@before), Stretch {
+      start: new_at,
+      end: new_at + count,
+    })
   } else {
     0
   }
@@ -112,16 +115,14 @@ inline fn Lister.describe(self, edit batch: Batch, index: Int) {
 }
 
 // Compares the numbers sentence by sentence, or all at once if the two were cut differently.
-fn Lister.add_differences(self, edit out: List<u8>, was: Stretch, now: Stretch) -> u32 {
-  if was.count() != now.count() {
-    return u32(add_difference(edit out, @before.text_of(was), @after.text_of(now)))
+fn Lister.add_differences(self, edit out: List<u8>, was: [[u8]], now: Stretch) -> u32 {
+  if was.size != now.count() {
+    return u32(add_difference(edit out, was.join(" "), @after.text_of(now)))
   }
 
   var count: u32 = 0
   for i in 0..now.count() {
-    count += u32(
-      add_difference(edit out, @before.sentence(was.start + i), @after.sentence(now.start + i))
-    )
+    count += u32(add_difference(edit out, was[i], @after.sentence(now.start + i)))
   }
 
   count

@@ -11,12 +11,27 @@ import ./stretch { Stretch }
 
 const passages_per_job = 2048
 
+// The old sentences whose place a passage took. It may not reach the first `head` bytes of their
+// words, or the last `tail`.
+pub data LookAlike { sentences: Stretch, head: Size, tail: Size }
+
+// Returns what was displaced of each sentence.
+pub fn LookAlike.pieces(self, before: Revision) -> List<[u8]> {
+  Stretch { start, end } = @sentences
+  List.filled_by(end - start, i => {
+    words = before.sentence(start + i).trim()
+    words[
+      (if i == 0 { @head } else { 0 })..words.size - (if start + i + 1 == end { @tail } else { 0 })
+    ]
+  })
+}
+
 // Finds each passage that took the place of a look-alike. That place is the one next to either of
 // its new neighbors, in the old revision. Returns the look-alikes by their passages' indexes.
-pub fn mark(edit found: [Passage], before: Revision, after: Revision) -> Map<Int, Stretch> {
+pub fn mark(edit found: [Passage], before: Revision, after: Revision) -> Map<Int, LookAlike> {
   direct = parallel
     .filled_by(found.size.ceil_div(passages_per_job), job => {
-      var displaced = List<(Int, Stretch)>()
+      var displaced = List<(Int, LookAlike)>()
       for index in job * passages_per_job..min((job + 1) * passages_per_job, found.size) {
         (passage, (start, end)) = (found[index], place_between_neighbors(found, index, before))
         if passage.is_edited | ((start == passage.old_at) & (end == passage.old_end())) { continue }
@@ -36,18 +51,18 @@ pub fn mark(edit found: [Passage], before: Revision, after: Revision) -> Map<Int
 
   // Failing that, it may be next to the look-alike that its neighbor displaced.
   var displaced = Map.of_pairs(direct)
-  for (first, stretch) in direct {
-    var index = first + 1, edge = stretch.end
+  for (first, other) in direct {
+    var index = first + 1, edge = other.sentences.end
     while index < found.size and not displaced.has(index) {
       next = look_alike(found[index], edge, 1, before, after) else break
       displaced[index] = next
-      (index, edge) = (index + 1, next.end)
+      (index, edge) = (index + 1, next.sentences.end)
     }
   }
 
-  for index, stretch in displaced {
+  for index, other in displaced {
     (start, end) = place_between_neighbors(found, index, before)
-    found[index].is_in_doubt = stretch.count() == end - start
+    found[index].is_in_doubt = other.sentences.count() == end - start
   }
 
   displaced
@@ -68,7 +83,7 @@ fn look_alike(
   step: Int,
   before: Revision,
   after: Revision,
-) -> Stretch? {
+) -> LookAlike? {
   own_edge = if step > 0 { Int(passage.old_at) } else { passage.old_end() }
   if passage.is_edited or edge == own_edge { return none }
 
@@ -101,7 +116,12 @@ fn look_alike(
   }
 
   if not is_look_alike or (step < 0 and not may_follow(:same, last)) { return none }
-  Stretch { start: min(edge, reached), end: max(edge, reached) }
+  (head, tail) = if step > 0 { (0, was.size) } else { (was.size, 0) }
+  LookAlike {
+    sentences: Stretch { start: min(edge, reached), end: max(edge, reached) },
+    head,
+    tail,
+  }
 }
 
 // How two words in the same place differ.

@@ -68,14 +68,14 @@ fn describe(passage: Passage, before: Revision, after: Revision) -> Change? {
   Passage { old_at, new_at, count, is_moved, is_edited, .. } = passage
   if not is_moved and not is_edited { return none }
 
-  replaced = if is_edited {
-    Stretch { start: old_at, end: passage.old_end() }
+  replaced: List<List<u8>>? = if is_edited {
+    [copy before.sentence(old_at)]
   } else {
-    passage.displaced
+    passage.displaced?.pieces
   }
 
   new_numbers = if replaced is some(was) {
-    changed_numbers(was, Stretch { start: new_at, end: passage.new_end() }, before, after)
+    changed_numbers(was, Stretch { start: new_at, end: passage.new_end() }, after)
   } else {
     []
   }
@@ -85,23 +85,15 @@ fn describe(passage: Passage, before: Revision, after: Revision) -> Change? {
 }
 
 // Compares the numbers sentence by sentence, or all at once if the two were cut differently.
-fn changed_numbers(
-  was: Stretch,
-  now: Stretch,
-  before: Revision,
-  after: Revision,
-) -> List<numbers.Difference> {
+fn changed_numbers(was: [List<u8>], now: Stretch, after: Revision) -> List<numbers.Difference> {
   var found = List<numbers.Difference>()
-  if was.count() != now.count() {
-    if numbers.difference(before.text_of(was), after.text_of(now)) is some(all) { found.push(all) }
+  if was.size != now.count() {
+    if numbers.difference(was.join(" "), after.text_of(now)) is some(all) { found.push(all) }
     return found
   }
 
   for i in 0..now.count() {
-    found.push(
-      numbers.difference(before.sentence(was.start + i), after.sentence(now.start + i))
-        else continue
-    )
+    found.push(numbers.difference(was[i], after.sentence(now.start + i)) else continue)
   }
 
   found

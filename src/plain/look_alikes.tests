@@ -8,6 +8,9 @@ import ./passages { Passage }
 import ./revision { Revision }
 import ./stretch { Stretch }
 
+// The old sentences whose place a passage took, and the words of each that it reached.
+pub data LookAlike { sentences: Stretch, pieces: List<List<u8>> }
+
 // Marks each passage that took the place of a look-alike. That place is the one next to either of
 // its new neighbors, in the old revision.
 pub fn mark(edit found: [Passage], before: Revision, after: Revision) {
@@ -20,9 +23,9 @@ pub fn mark(edit found: [Passage], before: Revision, after: Revision) {
       else look_alike(passage, after_displaced, 1, before, after)
 
     found[index].displaced = displaced
-    found[index].is_in_doubt = displaced?.count() == before_next - after_previous
+    found[index].is_in_doubt = displaced?.sentences.count() == before_next - after_previous
     after_previous = passage.old_end()
-    after_displaced = displaced?.end else passage.old_end()
+    after_displaced = displaced?.sentences.end else passage.old_end()
   }
 }
 
@@ -35,7 +38,7 @@ fn look_alike(
   step: Int,
   before: Revision,
   after: Revision,
-) -> Stretch? {
+) -> LookAlike? {
   own_edge = if step > 0 { passage.old_at } else { passage.old_end() }
   if passage.is_edited or edge == own_edge { return none }
 
@@ -68,7 +71,17 @@ fn look_alike(
   }
 
   if not is_look_alike or (step < 0 and not may_follow(:same, last)) { return none }
-  Stretch { start: min(edge, reached), end: max(edge, reached) }
+  sentences = Stretch { start: min(edge, reached), end: max(edge, reached) }
+  var pieces =
+    List.filled_by(sentences.count(), i => copy before.sentence(sentences.start + i).trim())
+  edit farthest = pieces[if step > 0 { pieces.size - 1 } else { 0 }]
+  if step > 0 {
+    farthest.truncate(farthest.size - was.size)
+  } else {
+    farthest.remove_range(0, was.size)
+  }
+
+  LookAlike { sentences, pieces }
 }
 
 // How two words in the same place differ.

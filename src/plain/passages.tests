@@ -1,7 +1,7 @@
 // Groups matched sentences into passages, and decides which of those moved.
 import ./census { Census }
+import ./look_alikes { LookAlike }
 import ./matching { Matching }
-import ./stretch { Stretch }
 
 // Sentences that follow one another in both revisions, with the same wording, or one edited
 // sentence.
@@ -11,8 +11,8 @@ pub data Passage {
   count: Size,
   is_edited: Bool = false,
   is_moved: Bool = true,
-  displaced: Stretch? = none,  // The look-alike in the old revision whose place this took.
-  is_in_doubt: Bool = false,   // Both of its neighbors say that it's really that look-alike.
+  displaced: LookAlike? = none,  // The look-alike in the old revision whose place this took.
+  is_in_doubt: Bool = false,     // Both of its neighbors say that it's really that look-alike.
 }
 
 pub fn Passage.old_end(self) -> Int { @old_at + @count }
