@@ -1,6 +1,23 @@
 # Notes
 
 ## Open questions
+- **May half of a sentence be called moved while the other half's number changes?** It is today, if
+  the sentence was cut at a page break, after an unlisted abbreviation ("Mod. X200") or after a label
+  that README.md's rule leaves out ("Annex Table 3. Currents"). The other half is listed as a change
+  of its own. Cutting less would join more real sentences, and call their moves edits.
+- **How far should traded numbers be chased?** A trade is still a plain move if another word differs
+  too ("1 alarm is" and "2 alarms are"), or if the sentences on both sides of it were removed. With
+  one neighbor gone, it may be taken to have stayed, and go unlisted. The other way, a row that's only
+  moved within a table of like rows is flagged, with the numbers of a row that's still there. Taking
+  any likely edit for a look-alike would miss fewer, and flag more.
+- **Should boilerplate be matched a second time?** A match spreads forward first, and can take the
+  boilerplate that opens another section. If three sections each start with "Confidential." and the
+  first goes last, it's listed as moved, with one "Confidential." removed and one inserted. That's
+  Heckel's method as the spec gives it. A further pass could pair those up.
+- **Can a file come from someone hostile?** Taken as no. Hashes aren't keyed, so a file that's crafted
+  to collide takes quadratic time (2 s for 1.3 MB), though its report is right.
+- **Is a blank line at the very start a respacing?** If only one revision has any space before its
+  first sentence, that's listed as inserted or removed, as a byte-order mark is.
 - **What is a sentence?** The spec doesn't say. Cutting one in two could report half of it as moved
   while its number changes in the other half, so a doubtful break isn't taken.
 - **Is a rewrapped sentence the same sentence?** Taken as yes. Its spacing is still reported, since
@@ -19,12 +36,13 @@
 1. Applying the report to the old text gives the new text, byte for byte.
 2. Repeated boilerplate is never an anchor. Every sentence that occurs once in each revision is one.
 3. A sentence with a changed number is never reported as merely moved.
-4. A passage that was only moved is reported as moved, and what stayed put isn't reported.
+4. A passage that was only moved is reported as moved, and what stayed put isn't reported. The open
+   questions give the exceptions, for boilerplate and look-alikes.
 5. A damaged report, or the wrong old text, never gives a wrong new text.
 6. A heading, caption, clause or row that's kept whole is never reported as merely moved, even in
    part, when its number changed.
 7. Whatever is called moved or respaced has the same words and numbers in both revisions.
-8. A file twice as long takes about twice as long, however it was rearranged.
+8. A file twice as long takes about twice as long, however it was rearranged, cut or spaced.
 
 ## Other rules that a user would notice
 - Any bytes can be compared, but sentences are found in UTF-8 or ASCII text. PDF and Word files have
@@ -63,4 +81,3 @@
   one must have the other number. Sections that differ only in their numbers get that label when
   swapped.
 - The report escapes control characters, invisible characters and invalid UTF-8, as in `\n` and `\xa0`.
-- Hashes aren't keyed, so a file that's crafted to collide could be slow, though its report is right.

@@ -41,13 +41,13 @@ for trouble. `apply` prints the new text, or nothing if it refuses the report.
       + "\n\n"
 
 A `-` row is only in the old text, a `+` row is only in the new one, and a `=` row is in both. Lines
-count from 1, and bytes from 0 at the start of the file. `apply` skips lines that start with `#`, so
-you can write your explanations into the report.
+count from 1, and bytes from 0 at the start of the file. After the first three lines, `apply` skips
+any that start with `#`, so you can write your explanations into the report.
 
 | Kind | Meaning |
 |-|-|
 | `moved` | The same words and numbers, somewhere else. Only the spacing may differ. |
-| `moved, in place of another number` | It now stands where the same words stood with other numbers, so it may really be an edit. |
+| `moved, in place of another number` | It now stands where the same words stood with other numbers, and perhaps other units, so it may really be an edit. |
 | `edited`, `moved and edited` | One sentence that was likely rewritten. `number changed` is added if its numbers differ. |
 | `inserted`, `removed` | Sentences with no counterpart. |
 | `respaced` | Only spaces and line breaks changed. These come last. |
@@ -121,7 +121,8 @@ src/main.stet.
 **Only tested**
 - That matches spread only from an anchor, a likely edit, or either end of the text.
 - That an edit is labeled `number changed` when it should be, and that sentences which trade numbers
-  are labeled `in place of another number`.
+  are labeled `in place of another number`. The proof above doesn't cover a trade, since each of its
+  sentences is in both revisions, and NOTES.md says which trades are missed.
 - That rearranged sections are reported as moves, and rewrapped text as respaced.
 - Where sentences end, which ones are paired as edits, the exit codes and messages, and the speed.
 
