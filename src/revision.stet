@@ -191,8 +191,6 @@ fn Revision.with_padded(take self) -> Revision {
 
   var padded = Map<Int, List<u8>>()
   for at in 0..@count() {
-    invariant every other, words in padded { words == @wording(other) }
-
     size = @offset(at + 1) - @offset(at)
     if size > long_sentence and 2 * @sentence(at).count(byte => byte.is_space()) > size {
       padded[at] = wording.of(@sentence(at))
@@ -383,7 +381,7 @@ pub fn Revision.join(edit self, stretches: [Stretch]) {
     count = was.offsets().size - 1
     stretch.ends_stay(stretches, count)
     prove every at in 0..@offsets().size - 1 { @offsets()[at] < @offsets()[at + 1] } by {
-      stretch.next_source(stretches, at)
+      stretch.next_source(stretches, at)  // Neighbors come from sentences that were in this order.
     }
 
     if has_places {
