@@ -286,3 +286,37 @@ test "a page break inside a sentence is only a respacing" with scenarios {
       """,
   )
 }
+
+test "a blank line at the start is a respacing" with scenarios {
+  expect_report(
+    "The pump is red.\n",
+    "\nThe pump is red.\n",
+    """
+      # 1 respaced
+
+      1. respaced: old line 1 (byte 0) new line 1 (byte 0)
+        + "\\n"
+
+      """,
+  )
+}
+
+test "space at the start is a respacing, even where another change starts" with scenarios {
+  expect_report(
+    "  The flow is at most 5 mL/h. The lid is red.\n",
+    "The flow is at most 8 mL/h. The lid is red.\n",
+    """
+      # 1 edited, number changed
+      # 1 respaced
+
+      1. edited, number changed: old line 1 (byte 2) new line 1 (byte 0)
+        # numbers: "5" -> "8"
+        - "The flow is at most 5 mL/h. "
+        + "The flow is at most 8 mL/h. "
+
+      2. respaced: old line 1 (byte 0) new line 1 (byte 0)
+        - "  "
+
+      """,
+  )
+}
