@@ -113,3 +113,30 @@ test "wherever a move starts or ends, only the numbers that it replaced are list
     "Aa.\n\n{moved}\n\nBb. Cc. Dd.\n\nEe. ",
   ) == [`"5" -> "9"`]
 }
+
+// Returns the printed changes of one kind.
+fn printed(report: [u8], label: Str) -> List<Text> {
+  report.utf8_lossy().split_text("\n\n").filter_map(change => {
+    rest = try change.cut(' ').1
+    if rest.starts_with("{label}: ") { copy rest } else { none }
+  })
+}
+
+const margins: List<Text> = ["", " ", "\n", "\r\n\t "]
+
+test "whatever follows it, other space at the start is respaced, and the report applies" {
+  set_time_limit(120s)
+  (old_margin, new_margin) = (each(margins), each(margins))
+  (old_text, new_text) = (old_margin + any_text(each(0..=2)), new_margin + any_text(each(0..=1)))
+  (was, now) = each((old_text, new_text), (new_text, old_text))
+  report = runs.compare(was, now)
+  expect report == plain.compare(was, now) and runs.apply(was, report) == now.bytes
+  for change in printed(report, "inserted") + printed(report, "removed") {
+    expect change.lines()[1..].all(row => row.bytes[5].is_letter())
+  }
+
+  if old_margin != new_margin {
+    expect printed(report, "respaced")
+      .any(change => change.starts_with("respaced: old line 1 (byte 0) new line 1 (byte 0)\n"))
+  }
+}

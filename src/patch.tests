@@ -71,6 +71,19 @@ test "a report that cuts sentences elsewhere than compare does now still applies
     == "## 1. Safety\n\n## 2. Scope\n\nIt pumps. It beeps.\n\n".bytes
 }
 
+test "a change with nothing on one side applies wherever it's listed" {
+  (bare, spaced) = ("Use 5 mg. ", "\nUse 6 mg. ")
+  (old_text, new_text) = each((bare, spaced), (spaced, bare))
+  (old_at, new_at, mark) = if old_text == bare { (0, 1, "+") } else { (1, 0, "-") }
+  edited = "1. edited: old line 1 (byte {old_at}) new line 1 (byte {new_at})\n"
+    + "  - \"{old_text.trim_start()}\"\n  + \"{new_text.trim_start()}\"\n"
+  respaced = "2. respaced: old line 1 (byte 0) new line 1 (byte 0)\n  {mark} \"\\n\"\n"
+  opening = compare(old_text, new_text).utf8_lossy().lines()[..3].join("\n")
+  written = "{opening}\n{each(edited + respaced, respaced + edited)}"
+  expect apply(old_text, written) == new_text.bytes
+  expect plain.apply(old_text, written) == new_text.bytes
+}
+
 // Each is text that means something in a report.
 const scraps: List<Text> = [
   "",
