@@ -16,8 +16,6 @@
   Heckel's method as the spec gives it. A further pass could pair those up.
 - **Can a file come from someone hostile?** Taken as no. Hashes aren't keyed, so a file that's crafted
   to collide takes quadratic time (2 s for 1.3 MB), though its report is right.
-- **Is a blank line at the very start a respacing?** If only one revision has any space before its
-  first sentence, that's listed as inserted or removed, as a byte-order mark is.
 - **What is a sentence?** The spec doesn't say. Cutting one in two could report half of it as moved
   while its number changes in the other half, so a doubtful break isn't taken.
 - **Is a rewrapped sentence the same sentence?** Taken as yes. Its spacing is still reported, since
@@ -62,6 +60,9 @@
   taken for the rest of a wrapped sentence. A row with no leading `|`, or an underlined heading, is
   ordinary text.
 - Sentences are the same if only their ASCII spacing differs. Case and punctuation count.
+- Space before the first word that only one revision has is respaced, at line 1 and byte 0 of both.
+  A byte-order mark that only one has is inserted or removed, and so is any space right after it. If
+  the other revision starts with space too, that's then removed or inserted.
 - Boilerplate is any sentence that occurs more than once in either revision. It's matched only from a
   nearby match, or from the start or end of the text. Otherwise it's removed and inserted.
 - Sentences are counted before rewrapped stretches are joined, so joining never makes an anchor. A

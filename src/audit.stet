@@ -5,6 +5,7 @@
 // the new revision, where `apply` would copy it.
 import cores
 import parallel
+import ./census { nowhere }
 import ./changes { Batch, Change }
 import ./format
 import ./header { Fingerprint }
@@ -123,10 +124,15 @@ pub spec fn hide_no_edit(changes: [Change], before: Revision, after: Revision) -
   every change in changes {
     if change.kind is :moved | :moved_onto_number | :respaced {
       every k in 0..Int(change.count) {
-        before.wording(change.old_at + k) == after.wording(change.new_at + k)
+        words_at(before, change.old_at, k) == words_at(after, change.new_at, k)
       }
     }
   }
+}
+
+// A side that a change lacks has no words.
+pub spec fn words_at(revision: Revision, first: u32, index: Int) -> List<u8> {
+  if first == nowhere { [] } else { revision.wording(first + index) }
 }
 
 pub fn has_true_labels(batches: [Batch], before: Revision, after: Revision) -> Bool {
@@ -143,9 +149,21 @@ simd fn are_labeled_truly(changes: [Change], before: Revision, after: Revision) 
   for change in changes {
     if change.kind is not :moved | :moved_onto_number | :respaced { continue }
     for k in 0..Int(change.count) {
-      if not has_same_wording(before, change.old_at + k, after, change.new_at + k) { return false }
+      is_same = if (change.old_at == nowhere) | (change.new_at == nowhere) {
+        has_no_words(before, change.old_at, k) and has_no_words(after, change.new_at, k)
+      } else {
+        has_same_wording(before, change.old_at + k, after, change.new_at + k)
+      }
+
+      if not is_same { return false }
     }
   }
 
   true
+}
+
+fn has_no_words(revision: Revision, first: u32, index: Int) -> Bool {
+  claim result == (words_at(revision, first, index) == [])
+
+  first == nowhere or revision.has_wording(first + index, [])
 }

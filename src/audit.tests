@@ -93,3 +93,11 @@ test "a passage can't be called moved or respaced if any of its numbers changed"
   expect has_true_labels([Batch {}, Batch { changes: [change] }], before, after)
     == not hides_an_edit
 }
+
+test "only space can be called respaced if one revision lacks it" {
+  Pair { before, after, .. } = pair_of("\nAa. ", " Bb. ")
+  (at, count) = each((0, 1), (0, 2), (1, 1))
+  (old_at, new_at) = each((u32(at), nowhere), (nowhere, u32(at)))
+  change = Change { kind: :respaced, old_at, new_at, count: u32(count) }
+  expect has_true_labels([Batch { changes: [change] }], before, after) == (at + count == 1)
+}

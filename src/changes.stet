@@ -8,6 +8,7 @@ import ./numbers { add_difference }
 import ./passages { Passage }
 import ./revision { Revision, has_same_bytes }
 import ./rewraps
+import ./sentences { starts_with_space }
 import ./stretch { Stretch }
 
 pub table Kind          | label: Str {
@@ -23,6 +24,7 @@ pub table Kind          | label: Str {
 }
 
 // `count` sentences, and where they start in each revision, which is `nowhere` if it lacks them.
+// A respacing only lacks one side if it's the space before the first word.
 pub data Change { kind: Kind, old_at: u32, new_at: u32, count: u32, differences: u32 = 0 }
 
 // Changes that follow one another. `numbers` has two lines for each of their differences, which
@@ -71,7 +73,19 @@ fn Lister.list(self, job: Int) -> (Batch, List<Change>) {
   (first, end) = (job * passages_per_job, (job + 1) * passages_per_job)
   var batch = Batch {}, respacings = List<Change>()
   var new_done = if first == 0 { 0 } else { @found[first - 1].new_end() }
-  if job == 0 { @add_removals(edit batch.changes, 0, @found) }
+  if job == 0 {
+    var old_done = 0
+    if @matching.is_old_free(0) and has_extra_margin(@before, @after) {
+      respacings.push(Change { kind: :respaced, old_at: 0, new_at: nowhere, count: 1 })
+      old_done = 1
+    } else if @matching.is_new_free(0) and has_extra_margin(@after, @before) {
+      respacings.push(Change { kind: :respaced, old_at: nowhere, new_at: 0, count: 1 })
+      new_done = 1
+    }
+
+    @add_removals(edit batch.changes, old_done, @found)
+  }
+
   for index in first..min(end, @found.size) {
     if @found.get(index + 8) is some(later) and later.is_edited {
       @before.prefetch(later.old_at)
@@ -95,6 +109,12 @@ fn Lister.list(self, job: Int) -> (Batch, List<Change>) {
   if end > @found.size { add_insertion(edit batch.changes, new_done, @after.count()) }
   batch.changes.shrink_to_fit()
   (batch, respacings)
+}
+
+// Returns whether a revision starts with space, and the other has none before its first word.
+fn has_extra_margin(revision: Revision, other: Revision) -> Bool {
+  revision.sentence(0)[0].is_space()
+    and not (other.count() > 0 and starts_with_space(other.sentence(0)))
 }
 
 inline fn Lister.describe(self, edit batch: Batch, index: Int) {

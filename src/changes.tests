@@ -53,6 +53,14 @@ test "changes of spacing come last" {
     == ["removed: Ff.", "respaced: A b. C d."]
 }
 
+test "a byte-order mark is inserted or removed, with any space after it" {
+  mark = "\u{feff}"
+  expect summary("Aa. ", mark + each("", "\n") + "Aa. ") == ["inserted: {mark}"]
+  expect summary("{mark}Aa. ", "{mark}\nAa. ") == ["respaced: {mark}"]
+  expect summary("{mark}Aa. ", "\nAa. ") == ["removed: {mark}", "respaced: "]
+  expect summary("{mark}\nAa. ", "\nAa. ") == ["removed: {mark}", "inserted: "]
+}
+
 test "what's reported as merely moved or respaced has the same words and numbers" (
   first: Sample,
   second: Sample,

@@ -48,8 +48,10 @@ pub fn Layout.new(take all: Splices, old_text: [u8]) -> Layout {
 
   spec (listed_cuts, listed_puts) = (all.cuts, all.puts)
   var (cuts, puts) = all.into_lists()
-  parallel.sort_by_int(edit cuts, cut => cut.at)
-  parallel.sort_by_int(edit puts, put => put.at)
+
+  // One that's empty goes before any other at the same byte.
+  parallel.sort_by_int(edit cuts, cut => 2 * cut.at + Int(cut.size != 0))
+  parallel.sort_by_int(edit puts, put => 2 * put.at + Int(put.size != 0))
   (kept_before_cuts, kept_size) = count_cuts(cuts, old_text)
   (kept_before_puts, added) = count_puts(puts, kept_size)
 

@@ -104,15 +104,20 @@ inline fn Report.add_heading(self, edit out: Buffer, number: Size, change: Chang
   var at = store_number(edit room, store(edit room, 0, "\n"), number)
   at = store(edit room, store(edit room, at, ". "), change.kind.label)
   at = store(edit room, at, ":")
-  if change.old_at != nowhere {
-    at = store_place(edit room, store(edit room, at, " old line "), @before, change.old_at)
+  if place_of(change.kind, change.old_at) is some(sentence) {
+    at = store_place(edit room, store(edit room, at, " old line "), @before, sentence)
   }
 
-  if change.new_at != nowhere {
-    at = store_place(edit room, store(edit room, at, " new line "), @after, change.new_at)
+  if place_of(change.kind, change.new_at) is some(sentence) {
+    at = store_place(edit room, store(edit room, at, " new line "), @after, sentence)
   }
 
   out.keep(store(edit room, at, "\n"))
+}
+
+// Space at the start has a place even in the revision that lacks it.
+inline fn place_of(kind: Kind, first: u32) -> u32? {
+  if first != nowhere { first } else if kind is :respaced { 0 } else { none }
 }
 
 inline fn store_place(edit out: [u8], start: Size, revision: Revision, sentence: u32) -> Size {

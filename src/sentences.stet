@@ -86,6 +86,11 @@ fn margin_size(text: [u8]) -> Size {
   text.skip(if text.starts_with(byte_order_mark) { byte_order_mark.size } else { 0 }, spaces)
 }
 
+// Returns whether there's space before a text's first word, after any byte-order mark.
+pub fn starts_with_space(text: [u8]) -> Bool {
+  text[..margin_size(text)].any(byte => byte.is_space())
+}
+
 inline fn starts_row(text: [u8]) -> Bool {
   text[0] == '|' or (text[0] == '#' and markers.read(text) is some(:row))
 }

@@ -42,8 +42,18 @@ pub fn list(edit before: Revision, edit after: Revision) -> List<Change> {
   look_alikes.mark(edit found, before, after)
   passages.decide_moves(edit found)
 
-  var changes = List<Change>(), respacings = List<Change>(), new_done = 0
-  add_removals(edit changes, matching, 0, found)
+  var changes = List<Change>(), respacings = List<Change>(), new_done = 0, old_done = 0
+  if matching.is_old_free(0) and has_extra_margin(before.text, after.text) {
+    respacings.push(Change { kind: :respaced, old_at: 0, new_at: none, count: 1 })
+    old_done = 1
+  }
+
+  if matching.is_new_free(0) and has_extra_margin(after.text, before.text) {
+    respacings.push(Change { kind: :respaced, old_at: none, new_at: 0, count: 1 })
+    new_done = 1
+  }
+
+  add_removals(edit changes, matching, old_done, found)
   for index, passage in found {
     add_insertion(edit changes, new_done, passage.new_at)
     new_done = passage.new_end()
@@ -61,6 +71,12 @@ pub fn list(edit before: Revision, edit after: Revision) -> List<Change> {
   add_insertion(edit changes, new_done, after.count())
   changes.append(respacings)
   changes
+}
+
+// Returns whether a text starts with space, and the other has none before its first word.
+fn has_extra_margin(text: [u8], other: [u8]) -> Bool {
+  first = (other.strip_prefix("\u{feff}") else other).first()
+  text[0].is_space() and not (first is some(byte) and byte.is_space())
 }
 
 // Returns none for a passage that kept its place and its wording.

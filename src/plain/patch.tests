@@ -41,8 +41,8 @@ pub fn apply(old_text: [u8], written: [u8]) -> List<u8> {
     if not patch.read_line(lines[index], index + 1) { fail Error.unreadable(index + 1) }
   }
 
-  patch.cuts.sort_by_int(cut => cut.at)
-  patch.puts.sort_by_int(put => put.at)
+  patch.cuts.sort_by(cut => (cut.at, not cut.text.is_empty()))
+  patch.puts.sort_by(put => (put.at, not put.text.is_empty()))
   var text = without_cuts(old_text, patch.cuts)
   insert_puts(edit text, patch.puts)
   if header.fingerprint(text).bytes != new_print { fail Error.wrong_result }

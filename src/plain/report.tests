@@ -14,8 +14,10 @@ pub fn write(before: Revision, after: Revision, all_changes: [Change]) -> List<u
   (old_lines, new_lines) = (first_lines(before), first_lines(after))
   for index, change in all_changes {
     out.extend("\n{index + 1}. {change.kind.label}:")
-    if change.old_at is some(at) { add_place(edit out, "old", old_lines[at], before.bounds[at]) }
-    if change.new_at is some(at) { add_place(edit out, "new", new_lines[at], after.bounds[at]) }
+    start: Size? = if change.kind is :respaced { 0 } else { none }
+    (old_at, new_at) = (change.old_at else start, change.new_at else start)
+    if old_at is some(at) { add_place(edit out, "old", old_lines[at], before.bounds[at]) }
+    if new_at is some(at) { add_place(edit out, "new", new_lines[at], after.bounds[at]) }
     out.push('\n')
     for difference in change.new_numbers { add_numbers(edit out, difference) }
     for i in 0..change.count {
