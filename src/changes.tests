@@ -251,6 +251,56 @@ test "rearranged sections are only ever moves" (keys: List<(u8, u8)>) {
   expect found.is_empty() == (old_text == new_text)
 }
 
+// The last two are alike enough to pass for an edit.
+table Notice | text: Str {
+  secret     | "Confidential. "
+  no_copies  | "Do not copy. "
+  no_prints  | "Do not print. "
+}
+
+// A sentence of its own, with boilerplate around it. Sorting by the keys rearranges these.
+data Framed { opening: List<Notice>, closing: List<Notice>, key: u8 }
+
+fn Framed.text(self, id: Int) -> Text {
+  (opening, closing) = (@opening.map(each => each.text), @closing.map(each => each.text))
+  "{opening.join("")}Tx{"x".repeat(id)}. {closing.join("")}"
+}
+
+test "whatever opens and closes them, rearranged passages are only moves" (passages: List<Framed>) {
+  ids = List.filled_by(passages.size, id => id)
+  margin = each("", "\n")
+  old_text = ids.map(id => passages[id].text(id)).join("")
+  new_text = ids.sorted_by(id => passages[id].key).map(id => passages[id].text(id)).join("")
+  found = summary(old_text, margin + new_text).filter(line => line != "respaced: ")
+  expect found.all(line => line.starts_with("moved: ") and line.contains("Tx"))
+  expect found.is_empty() == (old_text == new_text)
+}
+
+// Returns a section's sentences.
+fn framed_alike(name: Str, opening: [Text], closing: [Text]) -> List<Text> {
+  [copy opening, ["The {name} top{name} end. ", "Body{name}. "], copy closing].flatten()
+}
+
+test "among like sections, a change anywhere adds no removal or insertion to a move" {
+  set_time_limit(120s)
+  frame: List<Text> = ["Confidential. ", "Do not copy. "]
+  (opening, closing) = (frame[..each(0..=2)], frame[each(1, 2)..])
+  olds = ["a", "b", "c"].map(name => framed_alike(name, opening, closing))
+  var news = copy olds
+  news.insert(each(0..3), news.remove(each(0..3)))
+  (index, change) = (each(0..3), each(0..3))
+  match change {
+    0 => news[index][opening.size] = news[index][opening.size].replace("end", "tip")
+    1 => news[index].insert(each(0..=news[index].size), "New. ")
+    else => news.insert(index + each(0, 1), framed_alike("d", opening, closing))
+  }
+
+  (first, second) = (olds.flatten().join(""), news.flatten().join(""))
+  (old_text, new_text) = each((first, second), (second, first))
+  expect compared(old_text, new_text).2.count(found => found.kind is :inserted | :removed)
+    == Int(change > 0)
+}
+
 type Style = heading | bold | caption | annex | clause | letter | roman
 
 fn Style.label(self, index: Int) -> Text {

@@ -130,6 +130,14 @@ check("and halves swapped", unique, paged[SENTENCES // 2 :] + paged[: SENTENCES 
 repeated = [BOILERPLATE] * SENTENCES
 check("all boilerplate", repeated, ["Start. "] + repeated + ["End. "], {"inserted": 2})
 
+# One stray copy has to be handed on through every section, or a long run of them through a few.
+for copies in 1, SENTENCES // 10:
+    opened = [BOILERPLATE * copies + text for text in unique[: SENTENCES // (copies + 1)]]
+    totals = check(f"sections that open with {copies}", opened, opened[1::2] + opened[::2])
+    assert list(totals) == ["moved"], totals
+    totals = check("and more at the start", opened, [BOILERPLATE * copies] + rng.sample(opened, len(opened)))
+    assert "removed" not in totals, totals
+
 endless = [text.lower() for text in unique]
 check("one long sentence", endless, endless + ["5"], {"edited, number changed": 1})
 for filler in ".", ". ", ".)", "(", "\n", "1.\n", "e.g. A", ". (", "I. ":
