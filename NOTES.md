@@ -10,10 +10,6 @@
   one neighbor gone, it may be taken to have stayed, and go unlisted. The other way, a row that's only
   moved within a table of like rows is flagged, with the numbers of a row that's still there. Taking
   any likely edit for a look-alike would miss fewer, and flag more.
-- **Should boilerplate be matched a second time?** A match spreads forward first, and can take the
-  boilerplate that opens another section. If three sections each start with "Confidential." and the
-  first goes last, it's listed as moved, with one "Confidential." removed and one inserted. That's
-  Heckel's method as the spec gives it. A further pass could pair those up.
 - **Can a file come from someone hostile?** Taken as no. Hashes aren't keyed, so a file that's crafted
   to collide takes quadratic time (2 s for 1.3 MB), though its report is right.
 - **What is a sentence?** The spec doesn't say. Cutting one in two could report half of it as moved
@@ -34,8 +30,8 @@
 1. Applying the report to the old text gives the new text, byte for byte.
 2. Repeated boilerplate is never an anchor. Every sentence that occurs once in each revision is one.
 3. A sentence with a changed number is never reported as merely moved.
-4. A passage that was only moved is reported as moved, and what stayed put isn't reported. The open
-   questions give the exceptions, for boilerplate and look-alikes.
+4. A passage that was only moved is reported as moved, boilerplate and all, and what stayed put isn't
+   reported. The open questions give the exceptions, for look-alikes.
 5. A damaged report, or the wrong old text, never gives a wrong new text.
 6. A heading, caption, clause or row that's kept whole is never reported as merely moved, even in
    part, when its number changed.
@@ -65,6 +61,9 @@
   the other revision starts with space too, that's then removed or inserted.
 - Boilerplate is any sentence that occurs more than once in either revision. It's matched only from a
   nearby match, or from the start or end of the text. Otherwise it's removed and inserted.
+- Where passages were only rearranged, and each holds an anchor, nothing is removed or inserted.
+  Boilerplate that could close one passage or open the next closes the first, unless that would leave
+  a copy over. It goes with its passage past up to 15 sentences that were inserted or removed.
 - Sentences are counted before rewrapped stretches are joined, so joining never makes an anchor. A
   stretch's two neighbors have to be in the same order in both revisions.
 - When passages pass each other, the one with fewer sentences is the one that moved. An edited

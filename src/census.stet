@@ -206,6 +206,8 @@ pub fn Census.is_new_repeated(self, at: Int) -> Bool {
   @new_ids[at] != nowhere or @is_repeated_stranger[at]
 }
 
+pub inline fn Census.is_in_both(self, id: u32) -> Bool { id != nowhere and @counts[id].in_new > 0 }
+
 // Returns for each old sentence, and then for each new one, its position in the other revision if
 // it's an anchor, or else `nowhere`. Call it once, before `join`.
 pub fn Census.take_anchors(edit self) -> (List<u32>, List<u32>) {
@@ -259,10 +261,14 @@ inline fn if_anchor(counts: Counts, partner: u32) -> u32 {
   partner | (u32((counts.in_old == 1) & (counts.in_new == 1)) -% 1)
 }
 
-// Makes olds[i] and news[i] one sentence each, with the same id. Nothing is counted again, since
-// that could turn boilerplate into an anchor.
+// Makes olds[i] and news[i] one sentence each. They all get the spare row's id, so that none passes
+// for its first piece. Nothing is counted again, since that could turn boilerplate into an anchor.
 pub fn Census.join(edit self, olds: [Stretch], news: [Stretch]) {
-  for i in 0..olds.size { @new_ids[news[i].start] = @old_ids[olds[i].start] }
+  spare = u32(@counts.size - 1)
+  for i in 0..olds.size {
+    (@old_ids[olds[i].start], @new_ids[news[i].start]) = (spare, spare)
+  }
+
   keep_firsts(edit @old_ids, olds.sorted_by(stretch => stretch.start))
   keep_firsts(edit @new_ids, news)
   keep_firsts(edit @is_repeated_stranger, news)

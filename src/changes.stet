@@ -1,5 +1,6 @@
 // Lists the changes between two revisions.
 import parallel
+import ./boilerplate
 import ./census { Census, nowhere }
 import ./edits
 import ./look_alikes { LookAlike }
@@ -41,8 +42,10 @@ pub fn list(edit before: Revision, edit after: Revision, take census: Census) ->
   claim after.old_text == old after.old_text
 
   var matching = Matching(edit census)
+  boilerplate.settle_strays(edit matching, census, before, after)
   rewraps.join(edit matching, edit census, edit before, edit after)
   edits.pair_up(edit matching, census, before, after)
+  boilerplate.settle_rest(edit matching, census, before, after)
 
   var found = passages.find(matching, census)
   displaced = look_alikes.mark(edit found, before, after)

@@ -9,6 +9,33 @@ test "the report is the plain program's" (size: u8, block_size: u16) {
     == plain.compare(old_text, new_text).utf8_lossy()
 }
 
+// Few sentences, which repeat, make long chains of boilerplate. The last two are one, rewrapped.
+table Item | text: Str {
+  notice   | "Notice. "
+  caution  | "Caution. "
+  own      | "Own@ one@ a. "
+  edited   | "Own@ one@ b. "
+  whole    | "Notice. then. "
+  broken   | "Notice.\n\nthen. "
+}
+
+// Most items are the same in both texts, and sorting by the keys rearranges them.
+test "with boilerplate everywhere, the report is the plain program's" (
+  items: List<(Item, Item, u8)>,
+) {
+  var old_text = "", news = List<(u8, Text)>()
+  for id, (was, other, key) in items {
+    now = if key % 3 == 0 { other } else { was }
+    name = "x".repeat(id)
+    old_text.add(was.text.replace("@", name))
+    news.push((key % 4, now.text.replace("@", name)))
+  }
+
+  new_text = news.sorted_by(item => item.0).map(item => item.1).join("")
+  expect runs.compare(old_text, new_text).utf8_lossy()
+    == plain.compare(old_text, new_text).utf8_lossy()
+}
+
 // The cores divide the work every 16,384 sentences, and every 1,024 passages.
 test "a change is the same where the work is divided" {
   set_time_limit(120s)

@@ -8,7 +8,7 @@ import ./matching { Frontier, Match, Matching, free_positions }
 import ./revision { Revision }
 
 // How far an edit is looked for from a match, in sentences. A fixed limit keeps the time linear.
-const window = 16
+pub const window = 16
 
 const most_gain = 102 - likeness.threshold
 

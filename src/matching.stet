@@ -63,6 +63,13 @@ pub inline fn Matching.pair(edit self, old_at: Int, new_at: Int) {
   @old_of[new_at] = u32(old_at)
 }
 
+pub fn Matching.unpair(edit self, old_at: Int) {
+  @old_of[replace(edit @new_of[old_at], nowhere)] = nowhere
+}
+
+// Makes the old revision the new one, and the new one the old.
+pub fn Matching.swap_sides(edit self) { swap(edit @new_of, edit @old_of) }
+
 // Offers `grow` each place where two free sentences follow a pair, and then each place where two
 // precede one. The texts' two ends count as pairs. `grow` returns the matches that it finds among
 // the free sentences that lead on from those places. Going one way, no two places lead to the same
@@ -80,20 +87,17 @@ fn Matching.job_count(self) -> Size { @old_of.size.ceil_div(sentences_per_job) }
 
 fn Matching.frontiers(self, job: Int, step: Int) -> List<Frontier> {
   free_runs(@old_of, job).filter_map(run => {
-    old_at = if step > 0 { @old_start(run) } else { @old_end(run) - 1 }
     new_at = if step > 0 { run.start } else { run.end - 1 }
+    old_at = @old_beside(new_at, step)
     if @is_old_free(old_at) { Frontier { old_at, new_at, step } } else { none }
   })
 }
 
-// These return where a run of free new sentences would start and end in the old revision, going by
-// its neighbors.
-inline fn Matching.old_start(self, run: Stretch) -> Int {
-  if run.start == 0 { 0 } else { Int(@old_of[run.start - 1]) + 1 }
-}
-
-inline fn Matching.old_end(self, run: Stretch) -> Int {
-  if run.end == @old_of.size { @new_of.size } else { Int(@old_of[run.end]) }
+// Returns where a new sentence would be in the old revision, going by the pair that it follows, or
+// that it precedes if `step` is -1.
+pub inline fn Matching.old_beside(self, new_at: Int, step: Int) -> Int {
+  if @old_of.get(new_at - step) is some(neighbor) { return Int(neighbor) + step }
+  if step > 0 { 0 } else { @new_of.size - 1 }
 }
 
 // Returns the runs of free sentences that start among a job's sentences.
@@ -123,6 +127,16 @@ simd fn free_runs(partners: [u32], job: Int) -> List<Stretch> {
   runs
 }
 
+// Returns one revision's runs of free sentences that pass the test.
+pub inline fn free_runs_where(partners: [u32], test: pure fn(Stretch) -> Bool) -> List<Stretch> {
+  parallel
+    .filled_by(
+      partners.size.ceil_div(sentences_per_job),
+      job => free_runs(partners, job).filter(run => test(run)),
+    )
+    .flatten()
+}
+
 // Returns the positions of one revision's free sentences.
 pub fn free_positions(partners: [u32]) -> List<u32> {
   parallel
@@ -146,7 +160,7 @@ pub inline fn Matching.gaps_where(
 ) -> List<(Stretch, Stretch)> {
   parallel
     .filled_by(@job_count(), job => free_runs(@old_of, job).filter_map(now => {
-      (start, end) = (@old_start(now), @old_end(now))
+      (start, end) = (@old_beside(now.start, 1), @old_beside(now.end - 1, -1) + 1)
       if start >= end or not @new_of[start..end].all(partner => partner == nowhere) { return none }
       was = Stretch { start, end }
       if test(was, now) { (was, now) } else { none }

@@ -47,6 +47,11 @@ pub fn Census.is_repeated(self, id: Size) -> Bool {
   (slot.old_count, slot.new_count) is not (:one, :zero) | (:zero, :one)
 }
 
+pub fn Census.is_in_both(self, id: Size) -> Bool {
+  slot = @tally.slots.get(id) else return true
+  slot.old_count != :zero and slot.new_count != :zero
+}
+
 // If a sentence of the new revision is an anchor, returns its position in the old one.
 pub fn Census.anchor(self, new_at: Int) -> u32? {
   slot = @tally.slots[@new_ids[new_at]]

@@ -1,4 +1,5 @@
 // Lists the changes between two revisions.
+import ./boilerplate
 import ./census { Census }
 import ./edits
 import ./look_alikes
@@ -35,8 +36,10 @@ pub data Change {
 pub fn list(edit before: Revision, edit after: Revision) -> List<Change> {
   var census = Census(before, after)
   var matching = Matching(census)
+  boilerplate.settle_strays(edit matching, census, before, after)
   rewraps.join(edit matching, edit census, edit before, edit after)
   edits.pair_up(edit matching, census, before, after)
+  boilerplate.settle_rest(edit matching, census, before, after)
 
   var found = passages.find(matching, census)
   look_alikes.mark(edit found, before, after)

@@ -44,6 +44,12 @@ pub fn Matching.pair(edit self, old_at: Int, new_at: Int) {
   @old_of[new_at] = u32(old_at)
 }
 
+pub fn Matching.unpair(edit self, old_at: Int) {
+  if @new_of[old_at].take() is some(new_at) { @old_of[new_at] = none }
+}
+
+pub fn Matching.swap_sides(edit self) { swap(edit @new_of, edit @old_of) }
+
 // Offers `grow` each place where two free sentences follow a pair, and then each place where two
 // precede one. That includes the pairs that it adds. The texts' two ends count as pairs.
 pub fn Matching.spread(edit self, grow: fn(edit Matching, Frontier)) {
