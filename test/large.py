@@ -113,6 +113,9 @@ rows = [f"| Lot {number} | passed | {number % 97} N |\n" for number in range(SEN
 retested = [row.replace(" N", ".1 N") for row in rows]
 check("one long table", rows, retested, {"edited, number changed": SENTENCES})
 
+# Every row is alone and reads like all the others, and has the rank of the one across from it.
+check("a table reversed", rows, rows[::-1], {"moved, in place of another number": SENTENCES})
+
 long_row = ["| Air enters. It stops. "] * SENTENCES
 check("one long row", long_row, long_row + ["| 5 |"], {"edited, number changed": 1})
 

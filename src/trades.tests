@@ -1,0 +1,106 @@
+import ./plain/comparison as plain
+import ./runs
+
+// Returns each change as its label and then its rows, without places or quotes.
+fn listed(old_text: Str, new_text: Str) -> List<Text> {
+  report = runs.compare(old_text, new_text).utf8_lossy()
+  expect report == plain.compare(old_text, new_text).utf8_lossy()
+  report.split_text("\n\n")[1..].map(change => {
+    rows = change.lines()
+    label = (rows[0].cut(' ').1 else panic("a heading has a label")).cut(':').0
+    "{label}: {rows[1..].join(" ").replace("\"", "").words().list().join(" ")}"
+  })
+}
+
+fn as_traded(was: Str, now: Str, sentence: Str) -> Text {
+  "moved, in place of another number: # numbers: {was} -> {now} = {sentence.trim()}"
+}
+
+type Fate = kept | edited | removed
+
+// What becomes of the sentences beside a section's limit, and whether boilerplate comes between.
+data Section { above: Fate, below: Fate, has_note_above: Bool, has_note_below: Bool, key: u8 }
+type Sections = List<Section> where it.size <= 6
+
+fn limit(amount: Int) -> Text { "The limit is {amount} {["mg", "g"][amount % 2]}. " }
+
+// Returns a neighbor in the new text, and adds the change that's expected for it.
+fn Fate.revised(self, sentence: Str, edit expected: List<Text>) -> Text {
+  reworded = sentence.replace(".", " too.")
+  match self {
+    :kept => return sentence
+    :edited => expected.push("edited: - {sentence}+ {reworded.trim()}")
+    :removed => expected.push("removed: - {sentence.trim()}")
+  }
+
+  if self is :edited { reworded } else { "" }
+}
+
+// In the order of their keys, the sections trade limits two by two. Every section stays in place.
+test "whatever happens around them, trades are listed, and nothing else is disturbed" (
+  sections: Sections,
+) {
+  var amounts = List.filled_by(sections.size, id => id)
+  for pair in amounts.sorted_by(id => sections[id].key).chunks(2) {
+    amounts.swap(pair[0], pair[pair.size - 1])
+  }
+
+  var old_text = "Note. Note. ", new_text = copy old_text, expected = List<Text>()
+  for id, section in sections {
+    name = "G{"x".repeat(id + 1)}"
+    (above, below) = ("{name} is dosed by weight. ", "Watch {name} very closely. ")
+    (first, last) =
+      ("Note. ".repeat(Int(section.has_note_above)), "Note. ".repeat(Int(section.has_note_below)))
+    old_text.add("{name}. {above}{first}{limit(id)}{last}{below}")
+    new_text.add("{name}. {section.above.revised(above, edit expected)}{first}{limit(amounts[id])}")
+    new_text.add("{last}{section.below.revised(below, edit expected)}")
+    if amounts[id] != id {
+      expected.push(as_traded("{id}", "{amounts[id]}", limit(amounts[id])))
+    }
+  }
+
+  expect listed(old_text, new_text).sorted() == expected.sorted()
+}
+
+// Sentences read alike exactly if they're of one kind, and have different ids.
+table Kind | pattern: Str {
+  limit    | "The limit is @ mg. "
+  gives    | "Pump 2 gives @ mg. "
+  holds    | "Pump 2 holds @ mg. "
+  filler   | "Filler~. "
+  note     | "Note. "
+}
+
+// The ticket's rule, word for word. Sorting by the keys rearranges the sentences.
+test "however the sentences are shuffled, those that traded are listed" (drawn: List<(Kind, u8)>) {
+  olds = List.filled_by(drawn.size, id => id)
+  news = olds.sorted_by(id => drawn[id].1)
+  texts = olds.map(id => drawn[id].0.pattern.replace("@", "{id}").replace("~", "x".repeat(id)))
+  (was, now) = (copy texts, news.map(id => copy texts[id]))
+  found = listed(was.join(""), now.join(""))
+  expect found.all(change => change.starts_with("moved") or not change.contains("mg"))
+
+  for kind in [Kind.limit, Kind.gives, Kind.holds] {
+    old_ranks = olds.filter(id => drawn[id].0 == kind and is_alone(was, now, id))
+    new_ranks = news.filter(id => old_ranks.has(id))
+    for rank, id in new_ranks {
+      other = old_ranks[rank]
+      if other == id or new_ranks.find(other) != old_ranks.find(id) { continue }
+      opening = "moved, in place of another number: # numbers: {other} -> {id} = "
+      expect found.any(change => change.starts_with(opening) and change.contains(was[id].trim()))
+    }
+  }
+}
+
+fn is_alone(was: [Text], now: [Text], old_at: Int) -> Bool {
+  new_at = now.find(was[old_at]) else return false
+  for step in [1, -1] {
+    var distance = step
+    while was.get(old_at + distance) is some(next) and now.get(new_at + distance) == next {
+      if was.count(other => other == next) == 1 { return false }
+      distance += step
+    }
+  }
+
+  true
+}
