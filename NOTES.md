@@ -5,20 +5,14 @@
   the sentence was cut at a page break, after an unlisted abbreviation ("Mod. X200") or after a label
   that README.md's rule leaves out ("Annex Table 3. Currents"). The other half is listed as a change
   of its own. Cutting less would join more real sentences, and call their moves edits.
-- **How far should traded numbers be chased?** A trade is still a plain move if another word differs
-  too ("1 alarm is" and "2 alarms are"), or if the sentences on both sides of it were removed. With
-  one neighbor gone, it may be taken to have stayed, and go unlisted. The other way, a row that's only
-  moved within a table of like rows is flagged, with the numbers of a row that's still there. Taking
-  any likely edit for a look-alike would miss fewer, and flag more.
+- **May a row that only moved be flagged?** One that moves within a table of like rows is, with the
+  numbers of a row that's still there.
 - **Can a file come from someone hostile?** Taken as no. Hashes aren't keyed, so a file that's crafted
   to collide takes quadratic time (2 s for 1.3 MB), though its report is right.
 - **What is a sentence?** The spec doesn't say. Cutting one in two could report half of it as moved
   while its number changes in the other half, so a doubtful break isn't taken.
 - **Is a rewrapped sentence the same sentence?** Taken as yes. Its spacing is still reported, since
   the new text couldn't be rebuilt without it.
-- **What if two sentences trade numbers?** "The limit is 5 mg" and "The limit is 10 mg" then occur
-  once in each revision, so the spec makes them anchors, and yet says that they aren't merely moved.
-  They stay anchors, and their moves are reported with the numbers that they displaced.
 - **Does a short title go with its label or with its words?** When "1. Scope" and "2. Safety" swap
   places and numbers, either pairing shares as much. The one in the same place is taken, so they show
   as "1. Scope" edited to "1. Safety", with no changed number.
@@ -37,6 +31,8 @@
    part, when its number changed.
 7. Whatever is called moved or respaced has the same words and numbers in both revisions.
 8. A file twice as long takes about twice as long, however it was rearranged, cut or spaced.
+9. Two sentences that have traded, as README.md defines it, are both listed, each with the numbers
+   that it displaced. Neither is a guide to which others stayed, or were edited into which.
 
 ## Other rules that a user would notice
 - Any bytes can be compared, but sentences are found in UTF-8 or ASCII text. PDF and Word files have
@@ -68,14 +64,16 @@
   stretch's two neighbors have to be in the same order in both revisions.
 - When passages pass each other, the one with fewer sentences is the one that moved. An edited
   sentence counts for half. One that now stands between the two neighbors of its look-alike is always
-  listed, even if it could be said to have stayed.
+  listed, even if it could be said to have stayed, unless one of those neighbors has traded.
 - Two sentences are a likely edit if they share 50% of their words, within 16 sentences of a match.
   Elsewhere it takes 60%, and two words in a row that no other leftover sentence has. Two different
   numbers count as half alike. Of a sentence that was split or joined, one part at most is an edit.
 - A number is a word with a digit or another numeral in it, or with an English number such as "two"
   that no other letter touches. A unit or sign that stands apart isn't part of it, so "5 mg" to "5 g"
   is a plain edit.
-- A move is only said to be in place of another number if the whole passage reads like the one that
+- Sentences that have traded are still anchors. Boilerplate beside one stays in place if it can, and
+  is listed with it if it would otherwise be both removed and inserted.
+- Any other move is only said to be in place of another number if the whole passage reads like the one that
   it displaced, but for spacing, numbers, and the word right after a changed number, which is taken
   for its unit. It may stop partway through a displaced sentence, as at a page break, but then a whole
   one must have the other number. Sections that differ only in their numbers get that label when

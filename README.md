@@ -47,10 +47,27 @@ any that start with `#`, so you can write your explanations into the report.
 | Kind | Meaning |
 |-|-|
 | `moved` | The same words and numbers, somewhere else. Only the spacing may differ. |
-| `moved, in place of another number` | It now stands where the same words stood with other numbers, and perhaps other units, so it may really be an edit. |
+| `moved, in place of another number` | It now stands where the same words stood with other numbers, and perhaps other units, or has traded with them. So it may really be an edit. |
 | `edited`, `moved and edited` | One sentence that was likely rewritten. `number changed` is added if its numbers differ. |
 | `inserted`, `removed` | Sentences with no counterpart. |
 | `respaced` | Only spaces and line breaks changed. These come last. |
+
+## Traded numbers
+
+A sentence is *alone* if it occurs once in each revision, and nothing but boilerplate goes with it
+unchanged. Take those that are alone and read alike: they differ only in numbers, and in the word right
+after a changed number, which is taken for its unit. Two of them have *traded* if each now has the
+other's rank among these. Both are then listed as `moved, in place of another number`, whatever
+happened around them. Sections that change places whole, each with its own limit, are plain moves.
+
+Any other trade is only flagged if a neighbor shows whose place the sentence took. Otherwise it's a
+plain move, or is taken to have stayed and isn't listed. That goes for:
+
+- three or more sentences that pass their numbers round
+- a sentence that takes along another that occurs once, as when two limits in a row are traded
+- a trade whose ranks are shifted by a third like sentence that moved
+
+If another word differs too, as in "1 alarm is" and "2 alarms are", it's never flagged.
 
 ## Labels, headings and rows
 
@@ -122,8 +139,9 @@ src/main.stet.
 - That matches spread only from an anchor, a likely edit, or either end of the text.
 - That an edit is labeled `number changed` when it should be, and that sentences which trade numbers
   are labeled `in place of another number`. The proof above doesn't cover a trade, since each of its
-  sentences is in both revisions, and NOTES.md says which trades are missed.
-- That rearranged sections are reported as moves, and rewrapped text as respaced.
+  sentences is in both revisions.
+- That rearranged sections are reported as moves, with their boilerplate, and that rewrapped text and
+  space at the start are reported as respaced.
 - Where sentences end, which ones are paired as edits, the exit codes and messages, and the speed.
 
 src/plain/ is the program as it was before it was tuned. The tests expect the same reports, texts and

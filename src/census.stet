@@ -208,6 +208,10 @@ pub fn Census.is_new_repeated(self, at: Int) -> Bool {
 
 pub inline fn Census.is_in_both(self, id: u32) -> Bool { id != nowhere and @counts[id].in_new > 0 }
 
+pub inline fn Census.is_once_in_each(self, id: u32) -> Bool {
+  id != nowhere and @counts[id] == Counts { in_old: 1, in_new: 1 }
+}
+
 // Returns for each old sentence, and then for each new one, its position in the other revision if
 // it's an anchor, or else `nowhere`. Call it once, before `join`.
 pub fn Census.take_anchors(edit self) -> (List<u32>, List<u32>) {
@@ -265,6 +269,7 @@ inline fn if_anchor(counts: Counts, partner: u32) -> u32 {
 // for its first piece. Nothing is counted again, since that could turn boilerplate into an anchor.
 pub fn Census.join(edit self, olds: [Stretch], news: [Stretch]) {
   spare = u32(@counts.size - 1)
+  @counts[spare] = Counts { in_old: 1, in_new: 1 }  // A stretch isn't boilerplate.
   for i in 0..olds.size {
     (@old_ids[olds[i].start], @new_ids[news[i].start]) = (spare, spare)
   }

@@ -11,6 +11,7 @@ import ./revision { Revision, has_same_bytes }
 import ./rewraps
 import ./sentences { starts_with_space }
 import ./stretch { Stretch }
+import ./trades
 
 pub table Kind          | label: Str {
   moved_with_new_number | "moved and edited, number changed"
@@ -44,11 +45,14 @@ pub fn list(edit before: Revision, edit after: Revision, take census: Census) ->
   var matching = Matching(edit census)
   boilerplate.settle_strays(edit matching, census, before, after)
   rewraps.join(edit matching, edit census, edit before, edit after)
+  var aside = trades.set_aside(edit matching, census, after)
   edits.pair_up(edit matching, census, before, after)
+  trades.put_back(edit matching, edit aside)
   boilerplate.settle_rest(edit matching, census, before, after)
 
   var found = passages.find(matching, census)
-  displaced = look_alikes.mark(edit found, before, after)
+  traded = trades.set_apart(edit found, aside)
+  displaced = look_alikes.mark(edit found, traded, before, after)
   passages.decide_moves(edit found)
 
   lister = Lister { before, after, matching, found, displaced }
@@ -125,10 +129,7 @@ inline fn Lister.describe(self, edit batch: Batch, index: Int) {
   differences = if is_edited {
     u32(add_difference(edit batch.numbers, @before.sentence(old_at), @after.sentence(new_at)))
   } else if @displaced.get(index) is some(other) {
-    @add_differences(edit batch.numbers, other.pieces(@before), Stretch {
-      start: new_at,
-      end: new_at + count,
-    })
+    @add_differences(edit batch.numbers, other.pieces(@before), other.successors)
   } else {
     0
   }

@@ -15,9 +15,12 @@ table Item | text: Str {
   caution  | "Caution. "
   own      | "Own@ one@ a. "
   edited   | "Own@ one@ b. "
+  dose     | "Use # mg. "
   whole    | "Notice. then. "
   broken   | "Notice.\n\nthen. "
 }
+
+fn Item.written(self, id: Int) -> Text { @text.replace("@", "x".repeat(id)).replace("#", "{id}") }
 
 // Most items are the same in both texts, and sorting by the keys rearranges them.
 test "with boilerplate everywhere, the report is the plain program's" (
@@ -26,9 +29,8 @@ test "with boilerplate everywhere, the report is the plain program's" (
   var old_text = "", news = List<(u8, Text)>()
   for id, (was, other, key) in items {
     now = if key % 3 == 0 { other } else { was }
-    name = "x".repeat(id)
-    old_text.add(was.text.replace("@", name))
-    news.push((key % 4, now.text.replace("@", name)))
+    old_text.add(was.written(id))
+    news.push((key % 4, now.written(id)))
   }
 
   new_text = news.sorted_by(item => item.0).map(item => item.1).join("")

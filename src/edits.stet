@@ -39,8 +39,15 @@ type Aligner {
   found: List<Match> = [],
 }
 
+// A free sentence that occurs once in each revision has traded, and mustn't be paired here.
+inline fn Aligner.is_barred(self, at: Frontier) -> Bool {
+  @census.is_once_in_each(@census.old_ids[at.old_at])
+    or @census.is_once_in_each(@census.new_ids[at.new_at])
+}
+
 // What a pair is worth, or 0 if it isn't alike. One close pair outweighs several doubtful ones.
 inline fn Aligner.gain(self, at: Frontier) -> Int {
+  if @is_barred(at) { return 0 }
   if @census.is_same(at.old_at, at.new_at) { return most_gain }
   percent = likeness.percent(@olds.bag(at.old_at), @news.bag(at.new_at)) else return 0
   percent + 1 - likeness.threshold
@@ -122,7 +129,7 @@ fn unrepeated(
 // Returns the place after the last pair, unless there's nothing more to find from there.
 simd fn Aligner.align(edit self, start: Frontier) -> Frontier? {
   Frontier { old_at, new_at, step } = start
-  if @census.is_same(old_at, new_at) { return @pair(start) }
+  if @census.is_same(old_at, new_at) and not @is_barred(start) { return @pair(start) }
 
   var rows = 1, columns = 1
   while rows < window and @matching.is_old_free(old_at + rows * step) { rows += 1 }
@@ -167,6 +174,7 @@ simd fn Aligner.align(edit self, start: Frontier) -> Frontier? {
 inline fn Aligner.pair_in_order(edit self, start: Frontier, count: Int) -> Bool {
   var total = 0
   for i in 0..count {
+    if @is_barred(start.past(i, i)) { return false }
     Frontier { old_at, new_at, .. } = start.past(i, i)
     gain = if @census.is_same(old_at, new_at) {
       most_gain

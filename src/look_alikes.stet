@@ -11,9 +11,22 @@ import ./stretch { Stretch }
 
 const passages_per_job = 2048
 
-// The old sentences whose place a passage took. It may not reach the first `head` bytes of their
-// words, or the last `tail`.
-pub data LookAlike { sentences: Stretch, head: Size, tail: Size }
+// The old sentences whose place `successors` took. Those may not reach the first `head` bytes of
+// their words, or the last `tail`.
+pub data LookAlike { sentences: Stretch, successors: Stretch, head: Size = 0, tail: Size = 0 }
+
+pub fn one_for_one(old_at: Size, new_at: Size) -> LookAlike {
+  LookAlike {
+    sentences: Stretch { start: old_at, end: old_at + 1 },
+    successors: Stretch { start: new_at, end: new_at + 1 },
+  }
+}
+
+// Returns whether this puts the same sentence in the same one's place as `single` does.
+fn LookAlike.includes(self, single: LookAlike) -> Bool {
+  @sentences.count() == @successors.count()
+    and single.sentences.start - @sentences.start == single.successors.start - @successors.start
+}
 
 // Returns what was displaced of each sentence.
 pub fn LookAlike.pieces(self, before: Revision) -> List<[u8]> {
@@ -27,8 +40,14 @@ pub fn LookAlike.pieces(self, before: Revision) -> List<[u8]> {
 }
 
 // Finds each passage that took the place of a look-alike. That place is the one next to either of
-// its new neighbors, in the old revision. Returns the look-alikes by their passages' indexes.
-pub fn mark(edit found: [Passage], before: Revision, after: Revision) -> Map<Int, LookAlike> {
+// its new neighbors, in the old revision. Returns the look-alikes by their passages' indexes,
+// with those that are known to have been `traded`.
+pub fn mark(
+  edit found: [Passage],
+  traded: Map<Int, LookAlike>,
+  before: Revision,
+  after: Revision,
+) -> Map<Int, LookAlike> {
   direct = parallel
     .filled_by(found.size.ceil_div(passages_per_job), job => {
       var displaced = List<(Int, LookAlike)>()
@@ -63,6 +82,15 @@ pub fn mark(edit found: [Passage], before: Revision, after: Revision) -> Map<Int
   for index, other in displaced {
     (start, end) = place_between_neighbors(found, index, before)
     found[index].is_in_doubt = other.sentences.count() == end - start
+      and not (traded.has(index - 1) or traded.has(index + 1))
+  }
+
+  // The neighbors may say more than the trade does, if its boilerplate has other numbers too.
+  for index, other in traded {
+    found[index].is_in_doubt = true
+    if not (displaced.get(index) is some(wider) and wider.includes(other)) {
+      displaced[index] = other
+    }
   }
 
   displaced
@@ -119,9 +147,38 @@ fn look_alike(
   (head, tail) = if step > 0 { (0, was.size) } else { (was.size, 0) }
   LookAlike {
     sentences: Stretch { start: min(edge, reached), end: max(edge, reached) },
+    successors: Stretch { start: passage.new_at, end: passage.new_end() },
     head,
     tail,
   }
+}
+
+// Returns whether two whole sentences differ in their numbers, and otherwise only in their units.
+pub fn read_alike(was: [u8], now: [u8]) -> Bool {
+  var others = now.words(), last = Contrast.same, has_new_number = false
+  for word in was.words() {
+    next = contrast(word, others.next() else return false)
+    if not may_follow(last, next) { return false }
+    (last, has_new_number) = (next, has_new_number or next is :amount | :closed_number)
+  }
+
+  has_new_number and others.next() is none
+}
+
+// Returns the indexes of the words at which some two of the sentences have different amounts.
+pub fn changing_amounts(sentences: [[u8]]) -> Set<Int> {
+  var firsts = Map<Int, [u8]>(), changing = Set<Int>()
+  for sentence in sentences {
+    for index, word in sentence.words().list() {
+      if as_number(word) is some(number)
+          and word.ends_with(number)
+          and firsts.get_or_insert(index, number) != number {
+        changing.add(index)
+      }
+    }
+  }
+
+  changing
 }
 
 // How two words in the same place differ.

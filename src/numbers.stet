@@ -31,6 +31,11 @@ pub fn as_number(word: [u8]) -> [u8]? {
   if is_number { bare } else { none }
 }
 
+// Returns whether a word that counts as a number could be a unit, such as "cm³" or "mmH2O".
+pub fn is_like_unit(word: [u8]) -> Bool {
+  word.decode_char(0) is some((first, _)) and unicode.is_letter(first) and has_numeral(word)
+}
+
 fn has_numeral(word: [u8]) -> Bool {
   if word.is_ascii() { return word.any(byte => byte.is_digit()) }
 

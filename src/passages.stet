@@ -11,11 +11,16 @@ pub data Passage {
   count: u32,
   is_edited: Bool = false,
   stays: Bool = false,
-  is_in_doubt: Bool = false,  // Both of its neighbors say that it's really a look-alike.
+  is_in_doubt: Bool = false,  // It has traded, or both neighbors say that it's really a look-alike.
 }
 
 pub inline fn Passage.old_end(self) -> Int { Int(@old_at) + @count }
 pub inline fn Passage.new_end(self) -> Int { Int(@new_at) + @count }
+
+// Returns what a passage has between two positions of the new revision.
+pub fn Passage.part(self, start: Int, end: Int) -> Passage {
+  Passage { old_at: u32(@old_at + start - @new_at), new_at: u32(start), count: u32(end - start) }
+}
 
 const sentences_per_job = 16 * 1024
 

@@ -104,3 +104,57 @@ fn is_alone(was: [Text], now: [Text], old_at: Int) -> Bool {
 
   true
 }
+
+// Some of this boilerplate could pass for an edit or a look-alike of the rest.
+const notes: List<Text> = ["Note. ", "Do not copy. ", "Do not print. ", "Wait 1 h. ", "Wait 2 h. "]
+
+test "no boilerplate is left over when limits are rearranged with it" (
+  drawn: List<(List<u8>, List<u8>, u8)>,
+) {
+  framed = List.filled_by(drawn.size, id => {
+    (opening, closing, key) = drawn[id]
+    frames = [opening, closing].map(picks => picks.map(pick => copy notes[pick % 5]).join(""))
+    (key, frames[0] + limit(id) + frames[1])
+  })
+
+  // The notes come first in both, so that each is boilerplate.
+  top = notes.join("").repeat(2) + "Top. "
+  old_text = top + framed.map(passage => passage.1).join("")
+  new_text = top + framed.sorted_by(passage => passage.0).map(passage => passage.1).join("")
+  for change in listed(old_text, new_text) {
+    expect not change.starts_with("removed") and not change.starts_with("inserted")
+  }
+}
+
+test "boilerplate goes with a traded sentence if it has no other partner" {
+  top = "Keep. Keep. Shake. Shake. Aa. "
+  expect listed(
+    "{top}Use 1 mg. Keep. Bb. Use 2 mg. Shake. Cc. ",
+    "{top}Use 2 mg. Shake. Bb. Use 1 mg. Keep. Cc. ",
+  ) == [as_traded("1", "2", "Use 2 mg. = Shake."), as_traded("2", "1", "Use 1 mg. = Keep.")]
+}
+
+test "a trade is found whatever the units and the numbers beside them" {
+  (low, high, was, now) = each(
+    ("Use 5 mL now. ", "Use 9 cm³ now. ", "5", "9 cm³"),
+    ("Step 1: one dose. ", "Step 1: two doses. ", "one", "two"),
+    ("Set it to 5, then go. ", "Set it to (9) then go. ", "5", "9"),
+  )
+  expect listed("Aa. Xx. {low}Yy. Bb. Ww. {high}Zz. ", "Aa. {high}Bb. {low}")
+      .filter(change => change.starts_with("moved"))
+    == [as_traded(was, now, high), as_traded(now, was, low)]
+}
+
+test "sentences with the same numbers, or with other words, haven't traded" {
+  (low, high) = each(("Use 5 mg. ", "Use 5 g. "), ("Use 5 mg now. ", "Use 9 mg soon. "))
+  expect listed("{low}Aa. Bb. {high}", "{high}Aa. Bb. {low}")
+    == ["moved: = {high.trim()}", "moved: = {low.trim()}"]
+}
+
+test "a row that kept its rank between two trades stays" {
+  rows = List.filled_by(9, id => limit(2 * id))
+  found = listed(rows.join(""), [0, 5, 2, 7, 4, 1, 6, 3, 8].map(id => copy rows[id]).join(""))
+  expect found == [(1, 5), (3, 7), (5, 1), (7, 3)].map(
+    ((was, now)) => as_traded("{2 * was}", "{2 * now}", rows[now])
+  )
+}

@@ -116,6 +116,10 @@ check("one long table", rows, retested, {"edited, number changed": SENTENCES})
 # Every row is alone and reads like all the others, and has the rank of the one across from it.
 check("a table reversed", rows, rows[::-1], {"moved, in place of another number": SENTENCES})
 
+doses = [[text, text.replace(" mg.", ".5 g.")] for text in unique[: SENTENCES // 2]]
+check("every two traded", itertools.chain(*doses), itertools.chain(*map(reversed, doses)),
+      {"moved, in place of another number": 2 * len(doses)})
+
 long_row = ["| Air enters. It stops. "] * SENTENCES
 check("one long row", long_row, long_row + ["| 5 |"], {"edited, number changed": 1})
 

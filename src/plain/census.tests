@@ -52,6 +52,10 @@ pub fn Census.is_in_both(self, id: Size) -> Bool {
   slot.old_count != :zero and slot.new_count != :zero
 }
 
+pub fn Census.is_once_in_each(self, id: Size) -> Bool {
+  (@tally.slots.get(id) else return true).is_unique_to_both()
+}
+
 // If a sentence of the new revision is an anchor, returns its position in the old one.
 pub fn Census.anchor(self, new_at: Int) -> u32? {
   slot = @tally.slots[@new_ids[new_at]]

@@ -9,6 +9,7 @@ import ./passages { Passage }
 import ./revision { Revision }
 import ./rewraps
 import ./stretch { Stretch }
+import ./trades
 
 pub table Kind          | label: Str {
   moved_with_new_number | "moved and edited, number changed"
@@ -38,10 +39,12 @@ pub fn list(edit before: Revision, edit after: Revision) -> List<Change> {
   var matching = Matching(census)
   boilerplate.settle_strays(edit matching, census, before, after)
   rewraps.join(edit matching, edit census, edit before, edit after)
+  aside = trades.set_aside(edit matching, census, after)
   edits.pair_up(edit matching, census, before, after)
+  restored = trades.put_back(edit matching, aside)
   boilerplate.settle_rest(edit matching, census, before, after)
 
-  var found = passages.find(matching, census)
+  var found = trades.set_apart(passages.find(matching, census), aside, restored)
   look_alikes.mark(edit found, before, after)
   passages.decide_moves(edit found)
 
@@ -93,7 +96,9 @@ fn describe(passage: Passage, before: Revision, after: Revision) -> Change? {
     passage.displaced?.pieces
   }
 
-  new_numbers = if replaced is some(was) {
+  new_numbers = if passage.trade is some((other, own)) and not is_covered(passage, other, own) {
+    changed_numbers([copy before.sentence(other)], Stretch { start: own, end: own + 1 }, after)
+  } else if replaced is some(was) {
     changed_numbers(was, Stretch { start: new_at, end: passage.new_end() }, after)
   } else {
     []
@@ -101,6 +106,13 @@ fn describe(passage: Passage, before: Revision, after: Revision) -> Change? {
 
   kind = kind_of(is_edited, is_moved, not new_numbers.is_empty())
   Change { kind, old_at, new_at, count, new_numbers }
+}
+
+// Returns whether the passage's look-alike has the old sentence of a trade across from the new one.
+fn is_covered(passage: Passage, old_at: Int, new_at: Int) -> Bool {
+  start = old_at - (new_at - passage.new_at)
+  passage.displaced is some(other)
+    and (other.sentences.start, other.sentences.count()) == (start, passage.count)
 }
 
 // Compares the numbers sentence by sentence, or all at once if the two were cut differently.

@@ -32,6 +32,8 @@ type Scorer { census: read Census, olds: Leftovers, news: Leftovers }
 
 // What a pair is worth, or 0 if it isn't alike. One close pair outweighs several doubtful ones.
 fn Scorer.gain(self, old_at: Int, new_at: Int) -> Int {
+  ids = [@census.old_ids[old_at], @census.new_ids[new_at]]
+  if ids.any(id => @census.is_once_in_each(id)) { return 0 }  // It's free, so it has traded.
   if @census.is_same(old_at, new_at) { return 102 - likeness.threshold }
   percent = likeness.percent(@olds.bag(old_at), @news.bag(new_at)) else return 0
   percent + 1 - likeness.threshold
@@ -96,7 +98,9 @@ fn unrepeated(
 // keeps boilerplate that's between two edits from being reported as removed and inserted.
 fn align(edit matching: Matching, scorer: Scorer, start: Frontier) {
   Frontier { old_at, new_at, step } = start
-  if scorer.census.is_same(old_at, new_at) { return matching.pair(old_at, new_at) }
+  if scorer.census.is_same(old_at, new_at) and scorer.gain(old_at, new_at) > 0 {
+    return matching.pair(old_at, new_at)
+  }
 
   var rows = 0, columns = 0
   while rows < window and matching.is_old_free(old_at + rows * step) { rows += 1 }

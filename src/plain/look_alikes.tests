@@ -23,7 +23,9 @@ pub fn mark(edit found: [Passage], before: Revision, after: Revision) {
       else look_alike(passage, after_displaced, 1, before, after)
 
     found[index].displaced = displaced
-    found[index].is_in_doubt = displaced?.sentences.count() == before_next - after_previous
+    is_beside_trade = [index - 1, index + 1].any(other => found.get(other)?.trade is not none)
+    found[index].is_in_doubt = passage.trade is not none
+      or (displaced?.sentences.count() == before_next - after_previous and not is_beside_trade)
     after_previous = passage.old_end()
     after_displaced = displaced?.sentences.end else passage.old_end()
   }
@@ -82,6 +84,14 @@ fn look_alike(
   }
 
   LookAlike { sentences, pieces }
+}
+
+// Returns whether two sentences' words differ in their numbers, and otherwise only in their units.
+pub fn read_alike(was: [List<u8>], now: [List<u8>]) -> Bool {
+  if was.size != now.size { return false }
+  contrasts = List.filled_by(was.size, i => contrast(was[i], now[i]))
+  contrasts.any(each => each is :amount | :closed_number)
+    and every i, next in contrasts { may_follow(contrasts.get(i - 1) else :same, next) }
 }
 
 // How two words in the same place differ.

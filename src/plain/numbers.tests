@@ -29,7 +29,7 @@ fn letter_runs(word: [u8]) -> List<u8> {
   runs.into_bytes()
 }
 
-fn has_numeral(word: [u8]) -> Bool {
+pub fn has_numeral(word: [u8]) -> Bool {
   if word.is_ascii() { return word.any(byte => byte.is_digit()) }
 
   for char in word.utf8_lossy().chars {

@@ -13,6 +13,7 @@ pub data Passage {
   is_moved: Bool = true,
   displaced: LookAlike? = none,  // The look-alike in the old revision whose place this took.
   is_in_doubt: Bool = false,     // Both of its neighbors say that it's really that look-alike.
+  trade: (Size, Size)? = none,   // The old sentence that was displaced in a trade, and the new one.
 }
 
 pub fn Passage.old_end(self) -> Int { @old_at + @count }
