@@ -1,31 +1,22 @@
 # Notes
 
 ## Open questions
-- **May half of a sentence be called moved while the other half's number changes?** It is today, if
-  the sentence was cut at a page break, after an unlisted abbreviation ("Mod. X200") or after a label
-  that README.md's rule leaves out ("Annex Table 3. Currents"). The other half is listed as a change
-  of its own. Cutting less would join more real sentences, and call their moves edits.
-- **May a row that only moved be flagged?** One that moves within a table of like rows is, with the
-  numbers of a row that's still there.
-- **Can a file come from someone hostile?** Taken as no. Hashes aren't keyed, so a file that's crafted
-  to collide takes quadratic time (2 s for 1.3 MB), though its report is right.
-- **What is a sentence?** The spec doesn't say. Cutting one in two could report half of it as moved
-  while its number changes in the other half, so a doubtful break isn't taken.
-- **Is a rewrapped sentence the same sentence?** Taken as yes. Its spacing is still reported, since
-  the new text couldn't be rebuilt without it.
+- **Which sentences read alike, where that doesn't carry over?** "Use 5 mg" and "Use 5 g" each read
+  like "Use 9 mg", but not like each other. All three are ranked together, and two have only traded if
+  they also read like each other. A word such as "cm³" or "X200" right after a number is taken for a
+  unit, so two sentences aren't ranked together if the word after that differs too.
+- **Is a change right where a passage left or landed "elsewhere"?** Taken as yes. But if the sections
+  there have different boilerplate, a copy can still be removed and inserted, or paired as an edit.
 - **Does a short title go with its label or with its words?** When "1. Scope" and "2. Safety" swap
   places and numbers, either pairing shares as much. The one in the same place is taken, so they show
   as "1. Scope" edited to "1. Safety", with no changed number.
-- **Must a count lie in its hash slot?** The spec asks for one flat hash table with a count and a
-  position for each version. Both revisions go in one flat list of slots, but the counts and the new
-  position are in lists beside it, as in an ordered map, since that's read nearly in order.
 
 ## Rules that must always hold
 1. Applying the report to the old text gives the new text, byte for byte.
 2. Repeated boilerplate is never an anchor. Every sentence that occurs once in each revision is one.
 3. A sentence with a changed number is never reported as merely moved.
 4. A passage that was only moved is reported as moved, boilerplate and all, and what stayed put isn't
-   reported. The open questions give the exceptions, for look-alikes.
+   reported. The exception is a look-alike, which may be flagged as in place of another number.
 5. A damaged report, or the wrong old text, never gives a wrong new text.
 6. A heading, caption, clause or row that's kept whole is never reported as merely moved, even in
    part, when its number changed.
@@ -41,8 +32,7 @@
   starts with a digit or a small letter is joined to the one before it, and Chinese or Japanese text
   is compared by paragraphs.
 - A period after "e.g.", "U.S." or one of the abbreviations in src/sentences.stet doesn't end a
-  sentence. An unlisted abbreviation before a capital does, as in "Mod. X200", and so does a page
-  break with blank lines. Each half is then reported by itself, unless it was only rewrapped.
+  sentence. Any other before a capital does, and so does a page break with blank lines.
 - In the rule for labels, a word's brackets and quotes aren't part of it, so "2.)" is a label. Digits
   and capitals of any script count.
 - A list item, a numbered clause, and a Markdown heading or table row each start a sentence, unless
@@ -66,16 +56,28 @@
   sentence counts for half. One that now stands between the two neighbors of its look-alike is always
   listed, even if it could be said to have stayed, unless one of those neighbors has traded.
 - Two sentences are a likely edit if they share 50% of their words, within 16 sentences of a match.
-  Elsewhere it takes 60%, and two words in a row that no other leftover sentence has. Two different
-  numbers count as half alike. Of a sentence that was split or joined, one part at most is an edit.
+  Elsewhere it takes 60%, and two words in a row that no other leftover sentence has. Of a sentence
+  that was split or joined, one part at most is an edit.
+- In that score, a word with a digit from 0 to 9 weighs as much as two other words. Any two such words
+  share half of that weight, and equal ones all of it. "two" and "½" weigh the same as any word.
 - A number is a word with a digit or another numeral in it, or with an English number such as "two"
   that no other letter touches. A unit or sign that stands apart isn't part of it, so "5 mg" to "5 g"
   is a plain edit.
-- Sentences that have traded are still anchors. Boilerplate beside one stays in place if it can, and
-  is listed with it if it would otherwise be both removed and inserted.
-- Any other move is only said to be in place of another number if the whole passage reads like the one that
-  it displaced, but for spacing, numbers, and the word right after a changed number, which is taken
-  for its unit. It may stop partway through a displaced sentence, as at a page break, but then a whole
-  one must have the other number. Sections that differ only in their numbers get that label when
-  swapped.
+- Sentences that have traded are still anchors. Boilerplate beside one is matched or paired as an
+  edit from its other neighbors. It goes with the trade if it would otherwise be removed and inserted.
+- Any other move is only said to be in place of another number if the whole passage reads like the one
+  that it displaced, but for spacing, numbers and their units. It may stop partway through a displaced
+  sentence, as at a page break, but then a whole one must have the other number. Sections that differ
+  only in their numbers get that label when swapped.
 - The report escapes control characters, invisible characters and invalid UTF-8, as in `\n` and `\xa0`.
+
+### Decided by the owner
+- Half of a sentence may be called moved while the other half's number changes, if it was cut at a
+  page break or after an unlisted abbreviation ("Mod. X200"). The other half is listed by itself.
+- A row that moves among like rows may be flagged needlessly, with the numbers of a row that's still
+  there. That's safer than a miss.
+- Files don't come from someone hostile. Hashes aren't keyed, so a file that's crafted to collide takes
+  quadratic time.
+- Counts and positions may lie in lists beside the hash table's slots.
+- A sentence is what the rules above and README.md say, so a doubtful break isn't taken. A rewrapped
+  one is the same sentence, and its spacing is still reported.
