@@ -1,15 +1,11 @@
 # Notes
 
 ## Open questions
-- **Which sentences read alike, where that doesn't carry over?** "Use 5 mg" and "Use 5 g" each read
-  like "Use 9 mg", but not like each other. All three are ranked together, and two have only traded if
-  they also read like each other. A word such as "cm³" or "X200" right after a number is taken for a
-  unit, so two sentences aren't ranked together if the word after that differs too.
-- **Is a change right where a passage left or landed "elsewhere"?** Taken as yes. But if the sections
-  there have different boilerplate, a copy can still be removed and inserted, or paired as an edit.
-- **Does a short title go with its label or with its words?** When "1. Scope" and "2. Safety" swap
-  places and numbers, either pairing shares as much. The one in the same place is taken, so they show
-  as "1. Scope" edited to "1. Safety", with no changed number.
+- **Does a stop between the two words of a reference matter?** Taken as no, like any punctuation. So
+  the "2" of "in this section. 2 tablets are given" is a reference, as is that of "cross section 2 mm".
+- **Is a number that several clauses share only a doubt in the revision where it's looked up?** Taken as
+  no. A reference is neither kept up nor stale if either revision repeats its old number, or the number
+  that its clause became.
 
 ## Rules that must always hold
 1. Applying the report to the old text gives the new text, byte for byte.
@@ -24,6 +20,11 @@
 8. A file twice as long takes about twice as long, however it was rearranged, cut or spaced.
 9. Two sentences that have traded, as README.md defines it, are both listed, each with the numbers
    that it displaced. Neither is a guide to which others stayed, or were edited into which.
+10. Whatever is called renumbered differs only in spacing, clause numbers and references that kept up.
+    No other changed number or word ever hides there.
+
+With `--clauses`, rules 2, 4 and 9 count sentences without their clause numbers and references, and
+"moved and renumbered" isn't merely moved.
 
 ## Other rules that a user would notice
 - Any bytes can be compared, but sentences are found in UTF-8 or ASCII text. PDF and Word files have
@@ -37,7 +38,7 @@
   and capitals of any script count.
 - A list item, a numbered clause, and a Markdown heading or table row each start a sentence, unless
   the line may be the rest of a wrapped one. A clause's number is part of its first sentence, so
-  renumbering is a changed number.
+  without `--clauses` renumbering is a changed number.
 - A line that starts with `|`, or with `#`s and a space, is never cut within itself, even where it's
   taken for the rest of a wrapped sentence. A row with no leading `|`, or an underlined heading, is
   ordinary text.
@@ -71,7 +72,29 @@
   only in their numbers get that label when swapped.
 - The report escapes control characters, invisible characters and invalid UTF-8, as in `\n` and `\xa0`.
 
+### With `--clauses`
+- A numbering has the digits 0 to 9. Its parts follow by their values, so "1.10" follows "1.09", but a
+  reference has to spell its clause's number the same way. A capital is whatever can start a sentence.
+- A clause number's last period goes with it, so "4." to "4" is renumbered.
+- Both words of a reference are in one sentence, with only ASCII spaces and punctuation between them.
+  "of" counts in any case and with any punctuation, and in small letters even after a page break.
+- If a pair has more references on one side, the last of them are compared with nothing.
+- A sentence that both revisions have is matched with its numbering if only one takes that for a clause
+  number. A numbering that opens both sentences of an edit is never a changed number.
+- A sentence whose reference didn't keep up is an edit, so it splits a moved passage and counts for half.
+  If it has traded or displaced a look-alike, a second `# numbers` line gives the numbers it displaced.
+- A rewrapped stretch may be renumbered too. It's one change, and one sentence for a stale reference's
+  line. A clause that starts inside it became the one that holds the same words.
+
 ### Decided by the owner
+- "Use 5 mg" and "Use 5 g" each read like "Use 9 mg", but not like each other. All three are ranked
+  together, and two have only traded if they also read like each other. A word such as "cm³" or "X200"
+  right after a number is taken for a unit, so two sentences aren't ranked together if the word after
+  that differs too.
+- A change right where a passage left or landed counts as elsewhere. But if the sections there have
+  different boilerplate, a copy can still be removed and inserted, or paired as an edit.
+- With `--clauses`, a short title goes with its words. Without it, "1. Scope" and "2. Safety" that swap
+  places and numbers show as "1. Scope" edited to "1. Safety".
 - Half of a sentence may be called moved while the other half's number changes, if it was cut at a
   page break or after an unlisted abbreviation ("Mod. X200"). The other half is listed by itself.
 - A row that moves among like rows may be flagged needlessly, with the numbers of a row that's still
