@@ -2,12 +2,14 @@
 import cores
 import ./audit
 import ./changes
+import ./clauses { Outline }
 import ./format
 import ./intake { Pair }
 import ./output { Output }
+import ./renumbering { Renumbering }
 import ./report { Report }
 
-pub fn compare(take pair: Pair) -> Report {
+pub fn compare(take pair: Pair, by_clause: Bool) -> Report {
   proved require pair.is_of(pair.before.text, pair.after.text)
   claim if succeeds {
     format.applied(pair.before.text, result.text()) == pair.after.text
@@ -18,9 +20,15 @@ pub fn compare(take pair: Pair) -> Report {
   }
 
   var Pair { before, after, census, old_print, new_print } = take pair
+  renumbering = if by_clause {
+    Renumbering { olds: Outline(before), news: Outline(after) }
+  } else {
+    Renumbering {}
+  }
+
   found = changes.list(edit before, edit after, census)
   if not audit.has_true_labels(found, before, after) { panic("what's called moved was edited") }
-  report = Report(old_print, new_print, before, after, found)
+  report = Report(old_print, new_print, before, after, found, renumbering)
   if not (rebuilds(report) catch _ { false }) { panic("the report doesn't give the new text") }
   report
 }

@@ -1,4 +1,4 @@
-// clausediff compare OLD NEW
+// clausediff compare [--clauses] OLD NEW
 // clausediff apply OLD REPORT
 //
 // As with diff, compare exits with 0 if the revisions are the same and 1 if they differ. Either
@@ -17,11 +17,16 @@ data Options { command: Command }
 
 type Command =
   // report the changes from one file to the other
-  | compare(old_file: cli.File, new_file: cli.File)
+  | compare(old_file: cli.File, new_file: cli.File, CompareOptions)
   // print the new text, given the old one and a report
   | apply(old_file: cli.File, report: cli.File)
 
+data CompareOptions {
+  clauses: Bool,  // tell renumbering from real changes, and find stale references
+}
+
 Options is cli.Cli { command as "COMMAND" }
+CompareOptions is cli.Cli { clauses as "--clauses" }
 
 // The program changes no file, and each command prints through an Output.
 claim never uses files except [files.read]
@@ -30,7 +35,7 @@ claim never uses io.write_stdout except [Output.print]
 // `old_text` is the old file, as it was loaded.
 data Run { old_text: ProofOnly<List<u8>>, output: Output, exit_code: u8 }
 
-fn compare(old_file: Path, new_file: Path) -> Run {
+fn compare(old_file: Path, new_file: Path, by_clause: Bool) -> Run {
   // What's printed is a report that, applied to the old text, gives the new file exactly.
   claim every new_text: List<u8> {
     if succeeds and file_holds(new_file, new_text) {
@@ -47,7 +52,7 @@ fn compare(old_file: Path, new_file: Path) -> Run {
     with_input(old_file, (take file) => intake.read_old(file, usual_block_size))
   counted = olds.count(old_text, old_print)
   news = with_input(new_file, (take file) => intake.read_new(file, counted, usual_block_size))
-  report = comparison.compare(counted.pair_with(news))
+  report = comparison.compare(counted.pair_with(news), by_clause)
   output = comparison.print(report)
   Run { old_text: proof_only(old_text), output, exit_code: u8(report.has_changes()) }
 }
@@ -80,7 +85,8 @@ fn run(command: Command) -> u8 {
   claim never uses Stdout except [compare, apply]
 
   match command {
-    :compare(old_file, new_file) => compare(old_file.path(), new_file.path()).exit_code
+    :compare(old_file, new_file, options) =>
+      compare(old_file.path(), new_file.path(), options.clauses).exit_code
     :apply(old_file, report) => apply(old_file.path(), report.path()).exit_code
   }
 }

@@ -469,3 +469,67 @@ test "sections that change places with their limits are a plain move" with scena
 
     """)
 }
+
+fn expect_clause_report(before: Str, after: Str, listed: Str) {
+  with_tool(() => {
+    write_file("old", before)
+    write_file("new", after)
+    expect run_command("compare --clauses old new")
+      == CommandResult { exit_code: 1, stdout: header(before, after) + listed }
+    write_file("report", header(before, after) + listed)
+    expect run_command("apply old report") == CommandResult { stdout: after }
+  })
+}
+
+test "--clauses adds nothing to a file without any, and is only for compare" with scenarios {
+  expect_clause_report(old_text, new_text, listed_changes)
+  with_tool(() => {
+    expect run_command("compare --clauses old old")
+      == CommandResult { stdout: header(old_text, old_text) + "# no changes\n" }
+    write_file("report", header(old_text, new_text) + listed_changes)
+    expect run_command("apply --clauses old report").exit_code == 2
+  })
+}
+
+test "a quantity that opens a sentence isn't a clause number" with scenarios {
+  expect_clause_report(
+    "## 1. Power\n\n1.1 The cell is sealed.\n\n1.2 Its limits are these.\n\n"
+      + "3.6 V is the highest charge.\n\n1.3 mA is the idle drain.\n\n## 2. Labels\n\n"
+      + "2.1 Each is printed.\n",
+    "## 1. Power\n\n1.1 The cell is sealed.\n\n1.2 Its limits are these.\n\n"
+      + "4.2 V is the highest charge.\n\n1.4 mA is the idle drain.\n\n## 2. Labels\n\n"
+      + "2.1 Each is printed.\n",
+    """
+      # 2 edited, number changed
+
+      1. edited, number changed: old line 7 (byte 65) new line 7 (byte 65)
+        # clause: "1.2" -> "1.2"
+        # numbers: "3.6" -> "4.2"
+        - "3.6 V is the highest charge.\\n\\n"
+        + "4.2 V is the highest charge.\\n\\n"
+
+      2. edited, number changed: old line 9 (byte 95) new line 9 (byte 95)
+        # clause: "1.2" -> "1.2"
+        # numbers: "1.3" -> "1.4"
+        - "1.3 mA is the idle drain.\\n\\n"
+        + "1.4 mA is the idle drain.\\n\\n"
+
+      """,
+  )
+}
+
+test "a heading isn't listed because it became a clause" with scenarios {
+  expect_clause_report(
+    "## 1. Scope\n\nThe pump is for adults.\n\n",
+    "## 1. Scope\n\nThe pump is for adults.\n\n## 2. Safety\n\nKeep it dry.\n",
+    """
+      # 1 inserted
+
+      1. inserted: new line 5 (byte 38)
+        # clause: "" -> "2"
+        + "## 2. Safety\\n\\n"
+        + "Keep it dry.\\n"
+
+      """,
+  )
+}

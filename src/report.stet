@@ -4,9 +4,11 @@ import ./audit { hide_no_edit }
 import ./buffer { Buffer, store }
 import ./census { nowhere }
 import ./changes { Batch, Change, Kind }
+import ./clauses { Outline }
 import ./decimal_digits { store_number }
 import ./header { Fingerprint, title }
 import ./quoting
+import ./renumbering { Renumbering }
 import ./revision { Revision }
 import ./wording { without_gap }
 
@@ -19,6 +21,7 @@ pub type Report {
   opening: Text,
   batches: List<Batch>,
   firsts: List<Size>,
+  renumbering: Renumbering,
 }
   // No report calls a sentence moved or respaced if any of its words or numbers changed.
   claim every batch in @batches { hide_no_edit(batch.changes, @before, @after) }
@@ -29,6 +32,7 @@ pub fn Report.new(
   take before: Revision,
   take after: Revision,
   take batches: List<Batch>,
+  take renumbering: Renumbering,
 ) -> Report {
   proved require every batch in batches { hide_no_edit(batch.changes, before, after) }
 
@@ -45,7 +49,7 @@ pub fn Report.new(
     if totals[i] > 0 { opening.add("# {totals[i]} {kind.label}\n") }
   }
 
-  Report { old_print, new_print, before, after, opening, batches, firsts }
+  Report { old_print, new_print, before, after, opening, batches, firsts, renumbering }
 }
 
 pub fn Report.has_changes(self) -> Bool { not @batches.is_empty() }
@@ -72,6 +76,7 @@ pub simd fn Report.part(self, index: Int) -> List<u8> {
     }
 
     @add_heading(edit out, @firsts[index - 1] + i, change)
+    @add_clauses(edit out, change)
     for _ in 0..change.differences {
       out.add("  # numbers: ")
       numbers = add_quoted_line(edit out, numbers)
@@ -124,6 +129,21 @@ inline fn store_place(edit out: [u8], start: Size, revision: Revision, sentence:
   var at = store_number(edit out, start, revision.line(sentence))
   at = store_number(edit out, store(edit out, at, " (byte "), revision.offset(sentence))
   store(edit out, at, ")")
+}
+
+inline fn Report.add_clauses(self, edit out: Buffer, change: Change) {
+  was = clause_at(@renumbering.olds, @before, change.old_at)
+  now = clause_at(@renumbering.news, @after, change.new_at)
+  if was.is_empty() and now.is_empty() { return }
+  out.add(`  # clause: "`)
+  out.add(was)
+  out.add(`" -> "`)
+  out.add(now)
+  out.add("\"\n")
+}
+
+inline fn clause_at(outline: Outline, revision: Revision, first: u32) -> [u8] {
+  if first == nowhere { [] } else { outline.number_at(revision.offset(first)) }
 }
 
 // Adds the first line, and returns the others.

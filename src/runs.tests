@@ -4,6 +4,7 @@ import ./census { Hashing }
 import ./comparison
 import ./input { BlockSize }
 import ./intake { Pair }
+import ./report { Report }
 
 const small_block = 1000
 
@@ -20,7 +21,14 @@ pub fn pair_of(
 }
 
 pub fn compare(old_text: [u8], new_text: [u8], block_size: BlockSize = small_block) -> List<u8> {
-  report = comparison.compare(pair_of(old_text, new_text, block_size))
+  text_of(comparison.compare(pair_of(old_text, new_text, block_size), false))
+}
+
+pub fn compare_clauses(old_text: [u8], new_text: [u8]) -> List<u8> {
+  text_of(comparison.compare(pair_of(old_text, new_text), true))
+}
+
+fn text_of(report: Report) -> List<u8> {
   List.filled_by(report.part_count(), index => report.part(index)).flatten()
 }
 
