@@ -278,3 +278,8 @@ pub fn Census.join(edit self, olds: [Stretch], news: [Stretch]) {
   keep_firsts(edit @new_ids, news)
   keep_firsts(edit @is_repeated_stranger, news)
 }
+
+// Makes a pair count as the same or as different from now on, whatever their wordings.
+pub fn Census.overrule(edit self, old_at: Int, new_at: Int, is_same: Bool) {
+  @new_ids[new_at] = if is_same { @old_ids[old_at] } else { nowhere }
+}

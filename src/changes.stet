@@ -1,28 +1,36 @@
 // Lists the changes between two revisions.
 import parallel
+import ./bare
 import ./boilerplate
 import ./census { Census, nowhere }
+import ./clauses
 import ./edits
+import ./intake { Pair }
 import ./look_alikes { LookAlike }
 import ./matching { Matching }
 import ./numbers { add_difference }
 import ./passages { Passage }
+import ./renumbering { Renumbering, sentence_of }
 import ./revision { Revision, has_same_bytes }
 import ./rewraps
 import ./sentences { starts_with_space }
 import ./stretch { Stretch }
-import ./trades
+import ./trades { Trade }
+import ./wording
 
-pub table Kind          | label: Str {
-  moved_with_new_number | "moved and edited, number changed"
-  new_number            | "edited, number changed"
-  moved_onto_number     | "moved, in place of another number"
-  moved_and_edited      | "moved and edited"
-  edited                | "edited"
-  moved                 | "moved"
-  inserted              | "inserted"
-  removed               | "removed"
-  respaced              | "respaced"
+pub table Kind           | label: Str {
+  moved_with_new_number  | "moved and edited, number changed"
+  new_number             | "edited, number changed"
+  moved_onto_number      | "moved, in place of another number"
+  renumbered_onto_number | "moved and renumbered, in place of another number"
+  moved_and_edited       | "moved and edited"
+  edited                 | "edited"
+  moved                  | "moved"
+  moved_and_renumbered   | "moved and renumbered"
+  inserted               | "inserted"
+  removed                | "removed"
+  renumbered             | "renumbered"
+  respaced               | "respaced"
 }
 
 // `count` sentences, and where they start in each revision, which is `nowhere` if it lacks them.
@@ -44,41 +52,140 @@ pub fn list(edit before: Revision, edit after: Revision, take census: Census) ->
 
   var matching = Matching(edit census)
   boilerplate.settle_strays(edit matching, census, before, after)
-  rewraps.join(edit matching, edit census, edit before, edit after)
+  gaps = rewraps.find(matching, before, after)
+  rewraps.join(gaps, edit matching, edit census, edit before, edit after)
+  aside = pair_the_rest(edit matching, census, before, after)
+  (found, displaced) = arrange(matching, census, aside, before, after)
+  Lister {
+    before,
+    after,
+    bare_before: before,
+    bare_after: after,
+    matching,
+    found,
+    displaced,
+  }.batches()
+}
+
+// This is `list` for `--clauses`. It takes the same steps with bare copies of the revisions, and
+// then judges each pair by what the revisions really have.
+pub fn list_by_clause(edit before: Revision, edit after: Revision) -> (List<Batch>, Renumbering) {
+  claim before.text == old before.text and after.text == old after.text
+  claim after.old_text == old after.old_text
+
+  (olds, news) = (clauses.Outline(before), clauses.Outline(after))
+  (old_copy, new_copy) =
+    parallel.both_complete(() => bare.copy_of(before, olds), () => bare.copy_of(after, news))
+  var Pair { before: bare_before, after: bare_after, census, .. } =
+    intake.pair_precut(old_copy, new_copy)
+
+  var matching = Matching(edit census)
+  boilerplate.settle_strays(edit matching, census, bare_before, bare_after)
+  gaps = rewraps.find(matching, before, after)
+  rewraps.join(gaps, edit matching, edit census, edit bare_before, edit bare_after)
+  rewraps.join_sentences(gaps, edit before, edit after)
+  aside = pair_the_rest(edit matching, census, bare_before, bare_after)
+
+  renumbering = Renumbering { olds, news }
+  judge_pairs(edit census, matching, renumbering, before, after)
+  (found, displaced) = arrange(matching, census, aside, bare_before, bare_after)
+  batches = Lister {
+    before,
+    after,
+    bare_before,
+    bare_after,
+    matching,
+    found,
+    displaced,
+    renumbering,
+  }.batches()
+
+  (batches, renumbering)
+}
+
+// Pairs the edits and the last of the boilerplate. Returns the sentences that have traded.
+fn pair_the_rest(
+  edit matching: Matching,
+  census: Census,
+  before: Revision,
+  after: Revision,
+) -> List<Trade> {
   var aside = trades.set_aside(edit matching, census, after)
   edits.pair_up(edit matching, census, before, after)
   trades.put_back(edit matching, edit aside)
   boilerplate.settle_rest(edit matching, census, before, after)
+  aside
+}
 
+// Makes each pair count as the same if renumbering explains it, and otherwise as an edit.
+fn judge_pairs(
+  edit census: Census,
+  matching: Matching,
+  renumbering: Renumbering,
+  before: Revision,
+  after: Revision,
+) {
+  are_same = parallel.filled_by(after.count(), new_at => {
+    not matching.is_new_free(new_at)
+      and renumbering.explains(
+        sentence_of(before, matching.old_of[new_at]),
+        sentence_of(after, new_at),
+      )
+  })
+
+  for new_at, old_at in matching.old_of {
+    if old_at != nowhere { census.overrule(old_at, new_at, are_same[new_at]) }
+  }
+}
+
+// Returns the passages, and the look-alike that each has displaced.
+fn arrange(
+  matching: Matching,
+  census: Census,
+  aside: [Trade],
+  before: Revision,
+  after: Revision,
+) -> (List<Passage>, Map<Int, LookAlike>) {
   var found = passages.find(matching, census)
   traded = trades.set_apart(edit found, aside)
   displaced = look_alikes.mark(edit found, traded, before, after)
   passages.decide_moves(edit found)
-
-  lister = Lister { before, after, matching, found, displaced }
-  jobs = parallel.filled_by(found.size / passages_per_job + 1, job => lister.list(job))
-  var batches = List<Batch>(), last_batches = List<Batch>()
-  for (batch, respacings) in take jobs {
-    batches.push(batch)
-    last_batches.push(Batch { changes: respacings })
-  }
-
-  batches.append(last_batches)
-  batches.into_filtered(batch => not batch.changes.is_empty())
+  (found, displaced)
 }
 
+// Without `--clauses` there's no renumbering, and each revision is its own bare copy.
 type Lister {
   before: read Revision,
   after: read Revision,
+  bare_before: read Revision,
+  bare_after: read Revision,
   matching: read Matching,
   found: [Passage],
   displaced: read Map<Int, LookAlike>,
+  renumbering: read Renumbering? = none,
 }
 
-// Returns the changes in and around one job's passages, and then their respacings.
-fn Lister.list(self, job: Int) -> (Batch, List<Change>) {
+// What one job finds for each of the report's three lists.
+data Share { batch: Batch, renumberings: List<Change>, respacings: List<Change> }
+
+fn Lister.batches(self) -> List<Batch> {
+  shares = parallel.filled_by(@found.size / passages_per_job + 1, job => @list(job))
+  var batches = List<Batch>(), renumbered = List<Batch>(), respaced = List<Batch>()
+  for Share { batch, renumberings, respacings } in take shares {
+    batches.push(batch)
+    renumbered.push(Batch { changes: renumberings })
+    respaced.push(Batch { changes: respacings })
+  }
+
+  batches.append(renumbered)
+  batches.append(respaced)
+  batches.into_filtered(batch => not batch.changes.is_empty())
+}
+
+// Returns the changes in and around one job's passages.
+fn Lister.list(self, job: Int) -> Share {
   (first, end) = (job * passages_per_job, (job + 1) * passages_per_job)
-  var batch = Batch {}, respacings = List<Change>()
+  var batch = Batch {}, renumberings = List<Change>(), respacings = List<Change>()
   var new_done = if first == 0 { 0 } else { @found[first - 1].new_end() }
   if job == 0 {
     var old_done = 0
@@ -103,6 +210,7 @@ fn Lister.list(self, job: Int) -> (Batch, List<Change>) {
     add_insertion(edit batch.changes, new_done, passage.new_at)
     new_done = passage.new_end()
     if passage.stays and not passage.is_edited {
+      @add_renumberings(edit renumberings, passage)
       @add_respacings(edit respacings, passage)
     } else {
       @describe(edit batch, index)
@@ -115,7 +223,7 @@ fn Lister.list(self, job: Int) -> (Batch, List<Change>) {
 
   if end > @found.size { add_insertion(edit batch.changes, new_done, @after.count()) }
   batch.changes.shrink_to_fit()
-  (batch, respacings)
+  Share { batch, renumberings, respacings }
 }
 
 // Returns whether a revision starts with space, and the other has none before its first word.
@@ -127,38 +235,56 @@ fn has_extra_margin(revision: Revision, other: Revision) -> Bool {
 inline fn Lister.describe(self, edit batch: Batch, index: Int) {
   Passage { old_at, new_at, count, stays, is_edited, .. } = @found[index]
   differences = if is_edited {
-    u32(add_difference(edit batch.numbers, @before.sentence(old_at), @after.sentence(new_at)))
+    u32(@add_own_difference(edit batch.numbers, old_at, new_at))
   } else if @displaced.get(index) is some(other) {
-    @add_differences(edit batch.numbers, other.pieces(@before), other.successors)
+    @add_differences(edit batch.numbers, other.pieces(@bare_before), other.successors)
   } else {
     0
   }
 
-  kind = kind_of(is_edited, not stays, differences > 0)
+  is_renumbered = not is_edited
+    and @renumbering is not none
+    and any i in 0..count { @is_renumbered(old_at + i, new_at + i) }
+  kind = kind_of(is_edited, is_renumbered, not stays, differences > 0)
   batch.changes.push(Change { kind, old_at, new_at, count, differences })
+}
+
+// This is for a pair that isn't an edit.
+inline fn Lister.is_renumbered(self, old_at: Int, new_at: Int) -> Bool {
+  @renumbering is not none
+    and not has_same_bytes(@before, old_at, @after, new_at)
+    and not wording.is_same(@before.sentence(old_at), @after.sentence(new_at))
+}
+
+inline fn Lister.add_own_difference(self, edit out: List<u8>, old_at: Int, new_at: Int) -> Bool {
+  renumbering = @renumbering
+    else return add_difference(edit out, @before.sentence(old_at), @after.sentence(new_at))
+  renumbering.add_difference(edit out, sentence_of(@before, old_at), sentence_of(@after, new_at))
 }
 
 // Compares the numbers sentence by sentence, or all at once if the two were cut differently.
 fn Lister.add_differences(self, edit out: List<u8>, was: [[u8]], now: Stretch) -> u32 {
   if was.size != now.count() {
-    return u32(add_difference(edit out, was.join(" "), @after.text_of(now)))
+    return u32(add_difference(edit out, was.join(" "), @bare_after.text_of(now)))
   }
 
   var count: u32 = 0
   for i in 0..now.count() {
-    count += u32(add_difference(edit out, was[i], @after.sentence(now.start + i)))
+    count += u32(add_difference(edit out, was[i], @bare_after.sentence(now.start + i)))
   }
 
   count
 }
 
-table kind_of(is_edited: Bool, is_moved: Bool, has_new_number: Bool) -> Kind {
-  false | _     | false => :moved
-  false | _     | true  => :moved_onto_number
-  true  | false | false => :edited
-  true  | false | true  => :new_number
-  true  | true  | false => :moved_and_edited
-  true  | true  | true  => :moved_with_new_number
+table kind_of(is_edited: Bool, is_renumbered: Bool, is_moved: Bool, has_new_number: Bool) -> Kind {
+  false | false | _     | false => :moved
+  false | false | _     | true  => :moved_onto_number
+  false | true  | _     | false => :moved_and_renumbered
+  false | true  | _     | true  => :renumbered_onto_number
+  true  | _     | false | false => :edited
+  true  | _     | false | true  => :new_number
+  true  | _     | true  | false => :moved_and_edited
+  true  | _     | true  | true  => :moved_with_new_number
 }
 
 inline fn add_insertion(edit changes: List<Change>, start: Int, end: Int) {
@@ -184,11 +310,22 @@ inline fn Lister.add_removals(self, edit changes: List<Change>, start: Int, late
   )
 }
 
+inline fn Lister.add_renumberings(self, edit changes: List<Change>, passage: Passage) {
+  if @renumbering is none { return }
+  for i in 0..passage.count {
+    (old_at, new_at) = (passage.old_at + i, passage.new_at + i)
+    if @is_renumbered(old_at, new_at) {
+      changes.push(Change { kind: :renumbered, old_at, new_at, count: 1 })
+    }
+  }
+}
+
 inline fn Lister.add_respacings(self, edit changes: List<Change>, passage: Passage) {
   Passage { old_at, new_at, .. } = passage
   for_each_run(
     passage.count,
-    i => not has_same_bytes(@before, old_at + i, @after, new_at + i),
+    i => not has_same_bytes(@before, old_at + i, @after, new_at + i)
+      and not @is_renumbered(old_at + i, new_at + i),
     (first, count) => {
       changes.push(Change {
         kind: :respaced,

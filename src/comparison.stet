@@ -2,7 +2,6 @@
 import cores
 import ./audit
 import ./changes
-import ./clauses { Outline }
 import ./format
 import ./intake { Pair }
 import ./output { Output }
@@ -20,13 +19,12 @@ pub fn compare(take pair: Pair, by_clause: Bool) -> Report {
   }
 
   var Pair { before, after, census, old_print, new_print } = take pair
-  renumbering = if by_clause {
-    Renumbering { olds: Outline(before), news: Outline(after) }
+  (found, renumbering) = if by_clause {
+    changes.list_by_clause(edit before, edit after)
   } else {
-    Renumbering {}
+    (changes.list(edit before, edit after, census), Renumbering {})
   }
 
-  found = changes.list(edit before, edit after, census)
   if not audit.has_true_labels(found, before, after) { panic("what's called moved was edited") }
   report = Report(old_print, new_print, before, after, found, renumbering)
   if not (rebuilds(report) catch _ { false }) { panic("the report doesn't give the new text") }

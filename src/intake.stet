@@ -27,10 +27,10 @@ spec fn OldBlock.is_of(self, bytes: [u8], hashing: Hashing) -> Bool {
     and @hashes == @cut.wordings(bytes).map(words => hashing.of_wording(words))
 }
 
-simd fn OldBlock.new(block: Block, hashing: Hashing) -> OldBlock {
-  claim result.is_of(block.bytes(), hashing)
+simd fn OldBlock.new(text: [u8], take cut: Cut, hashing: Hashing) -> OldBlock {
+  proved require cut.covers(text.size)
+  claim result.is_of(text, hashing)
 
-  (cut, text) = (sentences.cut(block), block.text[..block.size])
   hashes = List.filled_by(cut.ends.size, i => hashing.of(text[cut.start(i)..cut.ends[i]]))
   OldBlock { cut, hashes }
 }
@@ -76,7 +76,8 @@ fn Olds.take_in(edit self, text: [u8], is_whole: Bool) {
 
   var divider = copy @divider
   (blocks, hashing) = (divider.next_blocks(text, is_whole), @hashing)
-  found = parallel.map(blocks, block => OldBlock(block, hashing))
+  found =
+    parallel.map(blocks, block => OldBlock(block.text[..block.size], sentences.cut(block), hashing))
   check_room(@index, found.sum(block => block.cut.ends.size))
   prove every i, block in blocks { found[i].is_of(block.bytes(), hashing) }
   spec var seen = @text
@@ -132,11 +133,11 @@ spec fn NewBlock.is_of(self, bytes: [u8], olds: Counted) -> Bool {
     and @arrivals.ids == @placed.cut.wordings(bytes).map(words => olds.census.id_of(words))
 }
 
-simd fn NewBlock.new(block: Block, olds: Counted) -> NewBlock {
-  claim result.is_of(block.bytes(), olds)
+simd fn NewBlock.new(text: [u8], take cut: Cut, olds: Counted) -> NewBlock {
+  proved require cut.covers(text.size)
+  claim result.is_of(text, olds)
 
   Counted { before, census, .. } = olds
-  (cut, text) = (sentences.cut(block), block.text[..block.size])
   var ids = List.filled(cut.ends.size, nowhere), places = List.filled(cut.ends.size, unplaced)
 
   spec wordings = cut.wordings(text)
@@ -273,7 +274,8 @@ pub fn read_new(file: Input, olds: Counted, block_size: BlockSize) -> News {
     sentences.block_size,
     News {},
     (take raw) => {
-      found = NewBlock(Block { text: raw.bytes, size: raw.size, is_first: raw.is_first }, olds)
+      cut = sentences.cut(Block { text: raw.bytes, size: raw.size, is_first: raw.is_first })
+      found = NewBlock(raw.bytes[..raw.size], cut, olds)
       (raw, found)
     },
     (edit so_far, take next) => {
@@ -332,4 +334,37 @@ pub fn Counted.pair_with(take self, take news: News) -> Pair {
   after = Revision(print.bytes, before.old_text, index)
   census.add_new(before, after, arrivals)
   Pair { before, after, census, old_print, new_print: print }
+}
+
+// A text that's made a sentence at a time, and so needn't be cut. It's all counted as one line.
+pub type Precut { text: List<u8> = [], cut: Cut = Cut {} }
+  claim @cut.covers(@text.size)
+
+pub fn Precut.new(room: Size) -> Precut {
+  var empty = Precut {}
+  empty.text.reserve(room)
+  empty
+}
+
+pub fn Precut.add(edit self, sentence: [u8]) {
+  require not sentence.is_empty()
+
+  @text.extend(sentence)
+  @cut.ends.push(@text.size)
+  @cut.lines.push(0)
+}
+
+// Takes in each text as one block.
+pub fn pair_precut(olds: Precut, news: Precut) -> Pair {
+  claim if succeeds { result.census.is_for(result.before, result.after) }
+
+  hashing = Hashing {}
+  var index = Index(), print = Fingerprint(), arrived = News {}
+  OldBlock { cut, hashes } = OldBlock(olds.text, olds.cut, hashing)
+  index.add(cut)
+  print.add(olds.text)
+  before = Revision.old(olds.text, index)
+  counted = Counted { census: Census(before, hashes, hashing), before, old_print: print }
+  arrived.add(NewBlock(news.text, news.cut, counted), news.text, counted)
+  counted.pair_with(arrived)
 }

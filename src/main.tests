@@ -533,3 +533,71 @@ test "a heading isn't listed because it became a clause" with scenarios {
       """,
   )
 }
+
+test "an edit's numbers leave out its clause number" with scenarios {
+  expect_clause_report(
+    "1. Dosing\n\n1.1 The flow is at most 5 mL/h.\n\n"
+      + "1.2 The pump is not MR safe. Prepare it thus:\n\n1. Prime the line.\n\n"
+      + "2. Close the door.\n\n2. Storage\n\n2.1 Keep it dry. Never freeze it.\n",
+    "1. Dosing\n\n1.1 Weigh each patient first.\n\n1.2 The flow is at most 8 mL/h.\n\n"
+      + "1.3 The pump is MR safe. Prepare it thus:\n\n1. Prime the line.\n\n"
+      + "2. Close the front door.\n\n2. Storage\n\n2.1 Keep it dry. Never\nfreeze it.\n",
+    """
+      # 1 edited, number changed
+      # 2 edited
+      # 1 inserted
+      # 1 respaced
+
+      1. inserted: new line 3 (byte 11)
+        # clause: "" -> "1.1"
+        + "1.1 Weigh each patient first.\\n\\n"
+
+      2. edited, number changed: old line 3 (byte 11) new line 5 (byte 42)
+        # clause: "1.1" -> "1.2"
+        # numbers: "5" -> "8"
+        - "1.1 The flow is at most 5 mL/h.\\n\\n"
+        + "1.2 The flow is at most 8 mL/h.\\n\\n"
+
+      3. edited: old line 5 (byte 44) new line 7 (byte 75)
+        # clause: "1.2" -> "1.3"
+        - "1.2 The pump is not MR safe. "
+        + "1.3 The pump is MR safe. "
+
+      4. edited: old line 9 (byte 111) new line 11 (byte 138)
+        # clause: "1.2" -> "1.3"
+        - "2. Close the door.\\n\\n"
+        + "2. Close the front door.\\n\\n"
+
+      5. respaced: old line 13 (byte 160) new line 15 (byte 193)
+        # clause: "2.1" -> "2.1"
+        - "Never freeze it.\\n"
+        + "Never\\nfreeze it.\\n"
+
+      """,
+  )
+}
+
+test "a traded dose is flagged though it's renumbered" with scenarios {
+  expect_clause_report(
+    "## 1. Adults\n\n1.1 The limit is 10 mg.\n\n1.2 Give it with food.\n\n## 2. Children\n\n"
+      + "2.1 The limit is 5 mg.\n\n2.2 Weigh the child first.\n",
+    "## 1. Adults\n\n1.1 The limit is 5 mg.\n\n1.2 Give it with food.\n\n## 2. Children\n\n"
+      + "2.1 The limit is 10 mg.\n\n2.2 Weigh the child first.\n",
+    """
+      # 2 moved and renumbered, in place of another number
+
+      1. moved and renumbered, in place of another number: old line 9 (byte 79) new line 3 (byte 14)
+        # clause: "2.1" -> "1.1"
+        # numbers: "10" -> "5"
+        - "2.1 The limit is 5 mg.\\n\\n"
+        + "1.1 The limit is 5 mg.\\n\\n"
+
+      2. moved and renumbered, in place of another number: old line 3 (byte 14) new line 9 (byte 78)
+        # clause: "1.1" -> "2.1"
+        # numbers: "5" -> "10"
+        - "1.1 The limit is 10 mg.\\n\\n"
+        + "2.1 The limit is 10 mg.\\n\\n"
+
+      """,
+  )
+}

@@ -1,5 +1,51 @@
-// How the clauses of one revision correspond to those of the other.
+// Tells a sentence that was only renumbered from one that was edited.
 import ./clauses { Outline }
+import ./numbers
+import ./revision { Revision }
+import ./roles { Word, bare_text, words_of }
+import ./wording
 
 // Without `--clauses`, neither revision has any.
 pub data Renumbering { olds: Outline = Outline {}, news: Outline = Outline {} }
+
+// A sentence of one revision, and its offset there.
+pub data Sentence { text: [u8], start: Size }
+
+pub inline fn sentence_of(revision: Revision, at: Int) -> Sentence {
+  Sentence { text: revision.sentence(at), start: revision.offset(at) }
+}
+
+fn Renumbering.words(self, was: Sentence, now: Sentence) -> (List<Word>, List<Word>) {
+  (words_of(was.text, was.start, @olds), words_of(now.text, now.start, @news))
+}
+
+// Returns whether a pair differs at most in its spacing and its clause numbers.
+pub fn Renumbering.explains(self, was: Sentence, now: Sentence) -> Bool {
+  if wording.is_same(was.text, now.text) { return true }
+  (olds, news) = @words(was, now)
+  line_up(olds, news, (old_word, new_word) => old_word.text == new_word.text)
+}
+
+// Returns whether the words agree one for one, but for clause numbers that the other side lacks.
+inline fn line_up(olds: [Word], news: [Word], agree: fn(Word, Word) -> Bool) -> Bool {
+  var i = 0, j = 0
+  while i < olds.size or j < news.size {
+    if i < olds.size and j < news.size and agree(olds[i], news[j]) {
+      (i, j) = (i + 1, j + 1)
+    } else if i < olds.size and olds[i].role is :clause_number {
+      i += 1
+    } else if j < news.size and news[j].role is :clause_number {
+      j += 1
+    } else {
+      return false
+    }
+  }
+
+  true
+}
+
+// This is `numbers.add_difference`, for an edited pair without its clause numbers.
+pub fn Renumbering.add_difference(self, edit out: List<u8>, was: Sentence, now: Sentence) -> Bool {
+  (olds, news) = @words(was, now)
+  numbers.add_difference(edit out, bare_text(olds), bare_text(news))
+}

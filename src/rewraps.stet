@@ -10,9 +10,20 @@ import ./revision { Revision }
 import ./stretch { Stretch }
 import ./wording { body_of }
 
-// Where all the free sentences between two neighbors have the same words in both revisions, makes
-// them one matched sentence. That renumbers the sentences after them.
+// An old stretch, and the new one between the same neighbors.
+pub type Gap = (Stretch, Stretch)
+
+// Returns each gap whose free sentences have the same words in both revisions.
+pub fn find(matching: Matching, before: Revision, after: Revision) -> List<Gap> {
+  // If one sentence had the same words as another, they would have been matched.
+  matching.gaps_where(
+    (was, now) => was.count() + now.count() > 2 and have_same_words(before, was, after, now)
+  )
+}
+
+// Makes each gap one matched sentence. That renumbers the sentences after them.
 pub fn join(
+  gaps: [Gap],
   edit matching: Matching,
   edit census: Census,
   edit before: Revision,
@@ -21,20 +32,22 @@ pub fn join(
   claim before.text == old before.text and after.text == old after.text
   claim after.old_text == old after.old_text
 
-  // If one sentence had the same words as another, they would have been matched.
-  gaps = matching.gaps_where(
-    (was, now) => was.count() + now.count() > 2 and have_same_words(before, was, after, now)
-  )
-
   if gaps.is_empty() { return }
   (olds, news) = (gaps.map(gap => gap.0), gaps.map(gap => gap.1))
   matching.join(olds, news)
   _ = parallel.both_complete(
-    () => after.join(news),
-    () => parallel.both_complete(
-      () => census.join(olds, news),
-      () => before.join(olds.sorted_by(stretch => stretch.start)),
-    ),
+    () => census.join(olds, news),
+    () => join_sentences(gaps, edit before, edit after),
+  )
+}
+
+pub fn join_sentences(gaps: [Gap], edit before: Revision, edit after: Revision) {
+  claim before.text == old before.text and after.text == old after.text
+  claim after.old_text == old after.old_text
+
+  _ = parallel.both_complete(
+    () => after.join(gaps.map(gap => gap.1)),
+    () => before.join(gaps.map(gap => gap.0).sorted_by(stretch => stretch.start)),
   )
 }
 
