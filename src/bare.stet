@@ -1,17 +1,67 @@
-// Makes a bare copy of a revision, which has the same sentences without their clause numbers. The
-// copies are what `--clauses` counts, matches and pairs.
-import ./clauses { Outline }
+// Makes a bare copy of each revision, which has the same sentences without their clause numbers.
+// The copies are what `--clauses` counts, matches and pairs.
+import parallel
+import ./census { Census }
+import ./clauses { Outline, opening_of }
 import ./intake { Precut }
 import ./revision { Revision }
 import ./roles
 
-pub fn copy_of(revision: Revision, outline: Outline) -> Precut {
-  var bare = Precut(revision.offset(revision.count())), later = outline.clauses[..]
-  for at in 0..revision.count() {
-    (sentence, start) = (revision.sentence(at), revision.offset(at))
-    if later.first()?.start == start {
-      bare.add(roles.bare_text(roles.words_of(sentence, start, outline)))
-      later = later[1..]
+// A revision, its clauses, and the census's id for each of its sentences.
+data Side { revision: read Revision, outline: read Outline, ids: [u32] }
+
+pub fn copies(
+  census: Census,
+  before: Revision,
+  olds: Outline,
+  after: Revision,
+  news: Outline,
+) -> (Precut, Precut) {
+  old_side = Side { revision: before, outline: olds, ids: census.old_ids }
+  new_side = Side { revision: after, outline: news, ids: census.new_ids }
+  (old_readings, new_readings) =
+    parallel.both_complete(() => old_side.readings(census), () => new_side.readings(census))
+
+  // If only one revision took a sentence's numbering out, it would no longer match itself.
+  var disputed = Set<u32>()
+  for id, was in old_readings {
+    now = new_readings[id]
+    if not (is_among(was, now) or is_among(now, was)) { disputed.add(id) }
+  }
+
+  parallel.both_complete(() => old_side.bare_copy(disputed), () => new_side.bare_copy(disputed))
+}
+
+// For each sentence that both revisions have and that opens with a numbering, returns whether each
+// of its occurrences starts a clause.
+fn Side.readings(self, census: Census) -> Map<u32, List<Bool>> {
+  var readings = Map<u32, List<Bool>>()
+  for at, id in @ids {
+    if census.is_in_both(id) and opening_of(@revision.sentence(at)) is not none {
+      start = @revision.offset(at)
+      readings.get_or_insert(id, []).push(@outline.holder(start) != @outline.holder(start - 1))
+    }
+  }
+
+  readings
+}
+
+// Returns whether `all` has each of `some_of` in the same order. A title that's also in a list of
+// contents is then in no dispute just because one revision lacks that list.
+fn is_among(some_of: [Bool], all: [Bool]) -> Bool {
+  var found = 0
+  for reading in all { found += Int(some_of.get(found) == reading) }
+  found == some_of.size
+}
+
+fn Side.bare_copy(self, disputed: Set<u32>) -> Precut {
+  var bare = Precut(@revision.offset(@revision.count())), later = @outline.clauses[..]
+  for at, id in @ids {
+    (sentence, start) = (@revision.sentence(at), @revision.offset(at))
+    starts_clause = later.first()?.start == start
+    if starts_clause { later = later[1..] }
+    if starts_clause and not disputed.has(id) {
+      bare.add(roles.bare_text(roles.words_of(sentence, start, @outline)))
     } else {
       bare.add(sentence)
     }

@@ -69,13 +69,16 @@ pub fn list(edit before: Revision, edit after: Revision, take census: Census) ->
 
 // This is `list` for `--clauses`. It takes the same steps with bare copies of the revisions, and
 // then judges each pair by what the revisions really have.
-pub fn list_by_clause(edit before: Revision, edit after: Revision) -> (List<Batch>, Renumbering) {
+pub fn list_by_clause(
+  edit before: Revision,
+  edit after: Revision,
+  real_census: Census,
+) -> (List<Batch>, Renumbering) {
   claim before.text == old before.text and after.text == old after.text
   claim after.old_text == old after.old_text
 
   (olds, news) = (clauses.Outline(before), clauses.Outline(after))
-  (old_copy, new_copy) =
-    parallel.both_complete(() => bare.copy_of(before, olds), () => bare.copy_of(after, news))
+  (old_copy, new_copy) = bare.copies(real_census, before, olds, after, news)
   var Pair { before: bare_before, after: bare_after, census, .. } =
     intake.pair_precut(old_copy, new_copy)
 

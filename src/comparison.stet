@@ -20,7 +20,7 @@ pub fn compare(take pair: Pair, by_clause: Bool) -> Report {
 
   var Pair { before, after, census, old_print, new_print } = take pair
   (found, renumbering) = if by_clause {
-    changes.list_by_clause(edit before, edit after)
+    changes.list_by_clause(edit before, edit after, census)
   } else {
     (changes.list(edit before, edit after, census), Renumbering {})
   }

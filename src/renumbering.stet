@@ -1,5 +1,5 @@
 // Tells a sentence that was only renumbered from one that was edited.
-import ./clauses { Outline }
+import ./clauses { Outline, opening_of }
 import ./numbers
 import ./revision { Revision }
 import ./roles { Word, bare_text, words_of }
@@ -46,6 +46,14 @@ inline fn line_up(olds: [Word], news: [Word], agree: fn(Word, Word) -> Bool) -> 
 
 // This is `numbers.add_difference`, for an edited pair without its clause numbers.
 pub fn Renumbering.add_difference(self, edit out: List<u8>, was: Sentence, now: Sentence) -> Bool {
-  (olds, news) = @words(was, now)
+  var (olds, news) = @words(was, now)
+
+  // If both open with one numbering, it didn't change, though only one may be a clause number.
+  if (opening_of(was.text), opening_of(now.text)) is (some(first), some(second))
+      and first.numbering == second.numbering {
+    olds[Int(first.is_heading)].role = :clause_number
+    news[Int(second.is_heading)].role = :clause_number
+  }
+
   numbers.add_difference(edit out, bare_text(olds), bare_text(news))
 }

@@ -52,3 +52,44 @@ test "clauses that are the same but for their numbers are boilerplate" {
   expect changes("1.1 Void./1.2 Aa./1.3 Bb./1.4 Void./", "1.1 Aa./1.2 Void./1.3 Bb./1.4 Void./")
     == ["removed; clause: 1.1 -> ", "inserted; clause:  -> 1.2", "renumbered; clause: 1.2 -> 1.1"]
 }
+
+test "an unchanged sentence stays or moves as it is, though only one revision has it for a clause" {
+  (alone, followed) = ("Aa./Bb./Cc./1.1 Scope/Dd./", "Aa./Bb./Cc./1.1 Scope/Dd./1.2 Ee./")
+  expect changes(alone, followed) == ["inserted; clause:  -> 1.2"]
+  expect changes(followed, alone) == ["removed; clause: 1.2 -> "]
+  expect changes("1.1 Scope/Dd./Aa./Bb./Cc./", followed)
+    == ["moved; clause:  -> 1.1", "inserted; clause:  -> 1.2"]
+  expect changes("1.1 Aa/Bb./1.1 Aa/1.2 Cc./", "1.1 Aa/1.2 Dd d./Bb./1.1 Aa/")
+    == ["inserted; clause:  -> 1.2", "removed; clause: 1.2 -> "]
+}
+
+test "a numbering that an edit kept isn't a changed number, whichever takes it for a clause's" {
+  expect changes("1.1 The lid is red./", "1.1 The lid is blue./1.2 Aa./")
+    == ["edited; clause:  -> 1.1", "inserted; clause:  -> 1.2"]
+}
+
+test "a quantity that comes to fit the sequence is still a changed number, or a trade" {
+  expect changes("1.1 Aa./1.2 Bb./3.6 V is the limit./", "1.1 Aa./1.2 Bb./1.3 V is the limit./")
+    == ["edited, number changed; clause: 1.2 -> 1.3; numbers: 3.6 -> "]
+  expect changes(
+    "1.1 Aa./1.2 Bb./1.3 V is all./Cc./7 V is all./# 7 Dd/# 8 Ee/",
+    "1.1 Aa./1.2 Bb./7 V is all./Cc./# 7 Dd/# 8 Ee/1.3 V is all./",
+  )
+    == [
+      "moved, in place of another number; clause: 1.3 -> 1.2; numbers: 1.3 -> 7",
+      "moved, in place of another number; clause: 1.3 -> 8; numbers: 7 -> 1.3",
+    ]
+}
+
+test "a title goes with its words though a list of contents still has its old number" {
+  contents = "1. Scope/2. Safety/Text./"
+  expect changes(
+    "{contents}1. Scope/1.1 Aa./2. Safety/2.1 Bb./",
+    "{contents}1. Safety/1.1 Bb./2. Scope/2.1 Aa./",
+  )
+    == [
+      "moved and renumbered; clause: 2 -> 1",
+      "renumbered; clause: 1 -> 2",
+      "renumbered; clause: 1.1 -> 2.1",
+    ]
+}
