@@ -1,11 +1,11 @@
-// Makes a bare copy of each revision, which has the same sentences without their clause numbers.
-// The copies are what `--clauses` counts, matches and pairs.
+// Makes a bare copy of each revision, which has the same sentences without their clause numbers
+// and references. The copies are what `--clauses` counts, matches and pairs.
 import parallel
 import ./census { Census }
 import ./clauses { Outline, opening_of }
 import ./intake { Precut }
 import ./revision { Revision }
-import ./roles
+import ./roles { Sentence, bare_text, may_have_reference, words_of }
 
 // A revision, its clauses, and the census's id for each of its sentences.
 data Side { revision: read Revision, outline: read Outline, ids: [u32] }
@@ -60,8 +60,11 @@ fn Side.bare_copy(self, disputed: Set<u32>) -> Precut {
     (sentence, start) = (@revision.sentence(at), @revision.offset(at))
     starts_clause = later.first()?.start == start
     if starts_clause { later = later[1..] }
+    whole = Sentence { text: sentence, start }
     if starts_clause and not disputed.has(id) {
-      bare.add(roles.bare_text(roles.words_of(sentence, start, @outline)))
+      bare.add(bare_text(words_of(whole, @outline)))
+    } else if may_have_reference(sentence) {
+      bare.add(bare_text(words_of(whole, Outline {})))
     } else {
       bare.add(sentence)
     }

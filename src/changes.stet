@@ -10,9 +10,10 @@ import ./look_alikes { LookAlike }
 import ./matching { Matching }
 import ./numbers { add_difference }
 import ./passages { Passage }
-import ./renumbering { Renumbering, sentence_of }
+import ./renumbering { Renumbering }
 import ./revision { Revision, has_same_bytes }
 import ./rewraps
+import ./roles { sentence_of }
 import ./sentences { starts_with_space }
 import ./stretch { Stretch }
 import ./trades { Trade }
@@ -237,12 +238,13 @@ fn has_extra_margin(revision: Revision, other: Revision) -> Bool {
 
 inline fn Lister.describe(self, edit batch: Batch, index: Int) {
   Passage { old_at, new_at, count, stays, is_edited, .. } = @found[index]
-  differences = if is_edited {
-    u32(@add_own_difference(edit batch.numbers, old_at, new_at))
-  } else if @displaced.get(index) is some(other) {
-    @add_differences(edit batch.numbers, other.pieces(@bare_before), other.successors)
-  } else {
-    0
+  var differences = u32(is_edited and @add_own_difference(edit batch.numbers, old_at, new_at))
+  if @displaced.get(index) is some(other) {
+    differences += @add_differences(
+      edit batch.numbers,
+      other.pieces(@bare_before),
+      other.successors,
+    )
   }
 
   is_renumbered = not is_edited

@@ -8,6 +8,7 @@ import ./numbers { as_number }
 import ./passages { Passage }
 import ./revision { Revision }
 import ./stretch { Stretch }
+import ./wording
 
 const passages_per_job = 2048
 
@@ -53,7 +54,7 @@ pub fn mark(
       var displaced = List<(Int, LookAlike)>()
       for index in job * passages_per_job..min((job + 1) * passages_per_job, found.size) {
         (passage, (start, end)) = (found[index], place_between_neighbors(found, index, before))
-        if passage.is_edited | ((start == passage.old_at) & (end == passage.old_end())) { continue }
+        if (start == passage.old_at) & (end == passage.old_end()) { continue }
         displaced.push(
           (
             index,
@@ -113,7 +114,7 @@ fn look_alike(
   after: Revision,
 ) -> LookAlike? {
   own_edge = if step > 0 { Int(passage.old_at) } else { passage.old_end() }
-  if passage.is_edited or edge == own_edge { return none }
+  if edge == own_edge or is_reworded(passage, before, after) { return none }
 
   var reached = edge, was: [u8] = [], has_new_number = false, is_look_alike = false
   var last = Contrast.same
@@ -151,6 +152,13 @@ fn look_alike(
     head,
     tail,
   }
+}
+
+// With `--clauses` these are the bare revisions, so an edit that only changed a reference has the
+// same words in both. It may have taken a look-alike's place as any move may.
+fn is_reworded(passage: Passage, before: Revision, after: Revision) -> Bool {
+  passage.is_edited
+    and not wording.is_same(before.sentence(passage.old_at), after.sentence(passage.new_at))
 }
 
 // Returns whether two whole sentences differ in their numbers, and otherwise only in their units.

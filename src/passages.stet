@@ -19,7 +19,12 @@ pub inline fn Passage.new_end(self) -> Int { Int(@new_at) + @count }
 
 // Returns what a passage has between two positions of the new revision.
 pub fn Passage.part(self, start: Int, end: Int) -> Passage {
-  Passage { old_at: u32(@old_at + start - @new_at), new_at: u32(start), count: u32(end - start) }
+  Passage {
+    ..self,
+    old_at: u32(@old_at + start - @new_at),
+    new_at: u32(start),
+    count: u32(end - start),
+  }
 }
 
 const sentences_per_job = 16 * 1024

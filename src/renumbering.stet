@@ -1,22 +1,14 @@
 // Tells a sentence that was only renumbered from one that was edited.
 import ./clauses { Outline, opening_of }
 import ./numbers
-import ./revision { Revision }
-import ./roles { Word, bare_text, words_of }
+import ./roles { Sentence, Word, bare_text, words_of }
 import ./wording
 
 // Without `--clauses`, neither revision has any.
 pub data Renumbering { olds: Outline = Outline {}, news: Outline = Outline {} }
 
-// A sentence of one revision, and its offset there.
-pub data Sentence { text: [u8], start: Size }
-
-pub inline fn sentence_of(revision: Revision, at: Int) -> Sentence {
-  Sentence { text: revision.sentence(at), start: revision.offset(at) }
-}
-
 fn Renumbering.words(self, was: Sentence, now: Sentence) -> (List<Word>, List<Word>) {
-  (words_of(was.text, was.start, @olds), words_of(now.text, now.start, @news))
+  (words_of(was, @olds), words_of(now, @news))
 }
 
 // Returns whether a pair differs at most in its spacing and its clause numbers.
@@ -53,6 +45,14 @@ pub fn Renumbering.add_difference(self, edit out: List<u8>, was: Sentence, now: 
       and first.numbering == second.numbering {
     olds[Int(first.is_heading)].role = :clause_number
     news[Int(second.is_heading)].role = :clause_number
+  }
+
+  for edit word in olds {
+    if word.role is :reference { word.role = :plain }
+  }
+
+  for edit word in news {
+    if word.role is :reference { word.role = :plain }
   }
 
   numbers.add_difference(edit out, bare_text(olds), bare_text(news))

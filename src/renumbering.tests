@@ -93,3 +93,35 @@ test "a title goes with its words though a list of contents still has its old nu
       "renumbered; clause: 1.1 -> 2.1",
     ]
 }
+
+test "a sentence is matched whatever its references, and a change to one is a changed number" {
+  expect changes("Section 7 and Clause 8. Aa. Bb. ", "Aa. Bb. Section 5 and Clause 6. ")
+    == ["moved and edited, number changed; numbers: 7 8 -> 5 6"]
+  expect changes("See Section 7 now.", "See Section now.")
+    == ["edited, number changed; numbers: 7 -> "]
+}
+
+test "a changed reference is set apart from the move around it" {
+  expect changes("Aa. See Clause 7. Bb. Ww. Xx. Yy. Zz. ", "Ww. Xx. Yy. Zz. Aa. See Clause 8. Bb. ")
+    == ["moved", "moved and edited, number changed; numbers: 7 -> 8", "moved"]
+}
+
+// Each dose is followed by a reference that stays where it is.
+fn dosing(doses: [Int]) -> Text {
+  List
+    .filled_by(doses.size, i => "Pump{"x".repeat(i)}. Use {doses[i]} mg, by Clause {i}. ")
+    .join("")
+}
+
+test "doses that trade or pass round are flagged, though their references stay behind" {
+  expect changes(dosing([5, 9]), dosing([9, 5])) == [
+    "moved and edited, number changed; numbers: 1 -> 0; numbers: 5 -> 9",
+    "moved and edited, number changed; numbers: 0 -> 1; numbers: 9 -> 5",
+  ]
+
+  expect changes(dosing([5, 7, 9]), dosing([7, 9, 5])) == [
+    "moved and edited, number changed; numbers: 1 -> 0; numbers: 5 -> 7",
+    "moved and edited, number changed; numbers: 2 -> 1; numbers: 7 -> 9",
+    "moved and edited, number changed; numbers: 0 -> 2; numbers: 9 -> 5",
+  ]
+}

@@ -1,15 +1,28 @@
-// Says which words of a sentence are clause numbers.
+// Says which words of a sentence are clause numbers, and which are references.
+import unicode
 import ./clauses { Outline }
+import ./numberings
+import ./revision { Revision }
 
 const spaces = ascii_set_where(byte => byte.is_space())
+const digits = ascii_set("0123456789")
 
-pub type Role = plain | clause_number
+// A sentence, its offset in its revision, and the one after it.
+pub data Sentence { text: [u8], start: Size, next: [u8] = [] }
+
+pub inline fn sentence_of(revision: Revision, at: Int) -> Sentence {
+  next = if at + 1 < revision.count() { revision.sentence(at + 1) } else { [] }
+  Sentence { text: revision.sentence(at), start: revision.offset(at), next }
+}
+
+pub type Role = plain | clause_number | reference
 
 // `offset` is in the word's revision.
 pub data Word { text: [u8], offset: Size, role: Role }
 
-// Returns the words of a text that's at offset `start` of a revision with this outline.
-pub fn words_of(text: [u8], start: Size, outline: Outline) -> List<Word> {
+// Returns the words of a sentence whose revision has this outline.
+pub fn words_of(sentence: Sentence, outline: Outline) -> List<Word> {
+  Sentence { text, start, next } = sentence
   var words = List<Word>(), at = 0
   var clauses = outline.clauses[outline.clauses.partition_point(each => each.number_at < start)..]
   for word in text.words() {
@@ -21,17 +34,102 @@ pub fn words_of(text: [u8], start: Size, outline: Outline) -> List<Word> {
     at += word.size
   }
 
+  if not may_have_reference(text) { return words }
+
+  // A page break may have cut the sentence just before its "of".
+  sequel = if next.starts_with("of") { next.words().first() else [] } else { [] }
+  for i in 1..words.size {
+    following = words.get(i + 1)?.text else sequel
+    if words[i].role is :plain and is_reference(words[i - 1].text, words[i].text, following) {
+      words[i].role = :reference
+    }
+  }
+
   words
 }
 
-// Returns a text of the words that have no role.
+fn is_reference(previous: [u8], word: [u8], next: [u8]) -> Bool {
+  numberings.of(parts_of(word).core) is not none
+    and (is_word(previous, "section") or is_word(previous, "clause"))
+    and not is_word(next, "of")
+}
+
+fn is_word(word: [u8], wanted: Str) -> Bool { parts_of(word).core.equals_no_case_ascii(wanted) }
+
+// Rules out most sentences at a glance.
+pub fn may_have_reference(text: [u8]) -> Bool {
+  if text.find_in(digits) is none { return false }
+  var found = false
+  for at in 3..text.size {
+    four = text.load_le32(at - 3) | 0x2020_2020
+    found |= (four == "sect".bytes.load_le32(0)) | (four == "clau".bytes.load_le32(0))
+  }
+
+  found
+}
+
+// A word, as the punctuation at either end of it and what's between.
+pub data Parts { head: [u8], core: [u8], tail: [u8] }
+
+pub fn parts_of(word: [u8]) -> Parts {
+  var start = word.size, end = word.size, at = 0
+  while at < word.size {
+    (char, size) = word.decode_char(at) else ('\u{fffd}', 1)
+    if not is_punctuation(char) { (start, end) = (min(start, at), at + size) }
+    at += size
+  }
+
+  Parts { head: word[..start], core: word[start..end], tail: word[end..] }
+}
+
+// Markdown's marks count. Signs such as "<" and "°" don't, since they make a quantity.
+fn is_punctuation(char: Char) -> Bool {
+  char is '`' | '|' or unicode.category(char).label.starts_with("P")
+}
+
+// Returns a text of the words without their clause numbers and references. The punctuation around a
+// reference is kept.
 pub fn bare_text(words: [Word]) -> List<u8> {
   var text = List<u8>()
   for word in words {
-    if word.role is :clause_number { continue }
-    text.extend(word.text)
+    match word.role {
+      :plain => text.extend(word.text)
+      :clause_number => continue
+      :reference => {
+        parts = parts_of(word.text)
+        text.extend(parts.head)
+        text.extend(parts.tail)
+      }
+    }
+
     text.push(' ')
   }
 
   text
+}
+
+fn references_in(text: Str, next: Str = "") -> List<Text> {
+  words_of(Sentence { text, start: 0, next }, Outline {})
+    .filter(word => word.role is :reference)
+    .map(word => parts_of(word.text).core.utf8_lossy())
+}
+
+test "a reference is a numbering after Section or Clause, whatever their case and punctuation" {
+  name = each("Section", "clause", "SECTION", "cLaUsE", "(Section", "**Clause**", "“Section:")
+  word = each("4.1", "4.1.", "4.1).", "(4.1)", "§4.1", "4.1”,", "`4.1`")
+  expect references_in("See {name}{each(" ", "\n  ")}{word} often") == ["4.1"]
+}
+
+test "what's only like a reference" {
+  expect references_in(each("Sections 4.1 and 4.2", "Subsection 4", "Table 4", "4 Section")) == []
+  expect references_in("Section {each("4a", "4.1(a)", "4-1", "4..1", "A.1", "<4", "4°", ".")}")
+    == []
+  expect references_in("Clause 4.1{each(" of", ", of", " (of", " OF")} it") == []
+  expect references_in("By Clause 4.1\n\n", "of the standard.") == []
+  expect references_in("By Clause 4.1.\n\n", each("Of course.", "often")) == ["4.1"]
+}
+
+test "a bare text keeps the punctuation around a reference" {
+  words = words_of(Sentence { text: "Use 5 mg (see\nSection 4.1).", start: 0 }, Outline {})
+  expect bare_text(words) == "Use 5 mg (see Section ). ".bytes
 }
