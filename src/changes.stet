@@ -90,7 +90,7 @@ pub fn list_by_clause(
   rewraps.join_sentences(gaps, edit before, edit after)
   aside = pair_the_rest(edit matching, census, bare_before, bare_after)
 
-  renumbering = Renumbering { olds, news }
+  renumbering = Renumbering(olds, news, matching, before, after)
   judge_pairs(edit census, matching, renumbering, before, after)
   (found, displaced) = arrange(matching, census, aside, bare_before, bare_after)
   batches = Lister {

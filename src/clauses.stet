@@ -85,3 +85,13 @@ pub fn Outline.holder(self, offset: Int) -> Int {
 pub fn Outline.number_at(self, offset: Int) -> [u8] {
   if @clauses.get(@holder(offset)) is some(clause) { clause.number } else { [] }
 }
+
+// Returns the numbers that several clauses have.
+pub fn Outline.shared_numbers(self) -> Set<List<u8>> {
+  var seen = Set<[u8]>(), shared = Set<List<u8>>()
+  for clause in @clauses {
+    if not seen.add(clause.number) { shared.add(clause.number) }
+  }
+
+  shared
+}

@@ -601,3 +601,48 @@ test "a traded dose is flagged though it's renumbered" with scenarios {
       """,
   )
 }
+
+test "renumbering doesn't split a moved section, and each clause that stayed is one change"
+    with scenarios {
+  expect_clause_report(
+    "## 1. Scope\n\n"
+      + "1.1 The pump is for adults. It is used in hospitals. Nurses operate it.\n\n"
+      + "1.2 The housing is plastic. This was reviewed.\n\n## 2. Safety\n\n"
+      + "2.1 Keep the battery dry. See Section 1.2 for materials. This was reviewed.\n\n",
+    "## 1. Safety\n\n"
+      + "1.1 Keep the battery dry. See Section 2.2 for materials. This was reviewed.\n\n"
+      + "## 2. Scope\n\n"
+      + "2.1 The pump is for adults. It is used in hospitals. Nurses operate it.\n\n"
+      + "2.2 The housing is plastic. This was reviewed.\n\n",
+    """
+      # 1 moved and renumbered
+      # 3 renumbered
+
+      1. moved and renumbered: old line 7 (byte 134) new line 1 (byte 0)
+        # clause: "2" -> "1"
+        - "## 2. Safety\\n\\n"
+        + "## 1. Safety\\n\\n"
+        - "2.1 Keep the battery dry. "
+        + "1.1 Keep the battery dry. "
+        - "See Section 1.2 for materials. "
+        + "See Section 2.2 for materials. "
+        = "This was reviewed.\\n\\n"
+
+      2. renumbered: old line 1 (byte 0) new line 5 (byte 91)
+        # clause: "1" -> "2"
+        - "## 1. Scope\\n\\n"
+        + "## 2. Scope\\n\\n"
+
+      3. renumbered: old line 3 (byte 13) new line 7 (byte 104)
+        # clause: "1.1" -> "2.1"
+        - "1.1 The pump is for adults. "
+        + "2.1 The pump is for adults. "
+
+      4. renumbered: old line 5 (byte 86) new line 9 (byte 177)
+        # clause: "1.2" -> "2.2"
+        - "1.2 The housing is plastic. "
+        + "2.2 The housing is plastic. "
+
+      """,
+  )
+}

@@ -1,21 +1,67 @@
-// Tells a sentence that was only renumbered from one that was edited.
+// Says what each clause became, and tells a sentence that was only renumbered from one that was
+// edited.
+import ./census { nowhere }
 import ./clauses { Outline, opening_of }
+import ./matching { Matching }
 import ./numbers
-import ./roles { Sentence, Word, bare_text, words_of }
+import ./revision { Revision }
+import ./roles { Sentence, Word, bare_text, parts_of, words_of }
 import ./wording
 
-// Without `--clauses`, neither revision has any.
-pub data Renumbering { olds: Outline = Outline {}, news: Outline = Outline {} }
+// `became` leads from an old clause's number to its new one, or to "". It leaves out the numbers
+// that are in doubt. Without `--clauses`, neither revision has any clauses.
+pub data Renumbering {
+  olds: Outline = Outline {},
+  news: Outline = Outline {},
+  became: Map<List<u8>, List<u8>> = Map(),
+}
+
+pub fn Renumbering.new(
+  take olds: Outline,
+  take news: Outline,
+  matching: Matching,
+  before: Revision,
+  after: Revision,
+) -> Renumbering {
+  // For each old clause, the new offset of the first of its sentences to have a counterpart.
+  var landings: List<Size?> = List.filled(olds.clauses.size, none)
+  for old_at, new_at in matching.new_of {
+    if new_at == nowhere { continue }
+    index = olds.holder(before.offset(old_at))
+    if index >= 0 and landings[index] is none { landings[index] = after.offset(new_at) }
+  }
+
+  shared = olds.shared_numbers().union(news.shared_numbers())
+  var became = Map<List<u8>, List<u8>>()
+  for i, clause in olds.clauses {
+    number = if landings[i] is some(offset) { news.number_at(offset) } else { [] }
+    if not (shared.has(clause.number) or shared.has(number)) { became[clause.number] = number }
+  }
+
+  Renumbering { olds, news, became }
+}
 
 fn Renumbering.words(self, was: Sentence, now: Sentence) -> (List<Word>, List<Word>) {
   (words_of(was, @olds), words_of(now, @news))
 }
 
-// Returns whether a pair differs at most in its spacing and its clause numbers.
+// Returns whether a reference now names what its clause became.
+fn Renumbering.kept_up(self, was: Word, now: Word) -> Bool {
+  @became.get(was.core()) is some(number) and number == now.core()
+}
+
+// Returns whether a pair differs at most in spacing, clause numbers and references that kept up.
 pub fn Renumbering.explains(self, was: Sentence, now: Sentence) -> Bool {
   if wording.is_same(was.text, now.text) { return true }
   (olds, news) = @words(was, now)
-  line_up(olds, news, (old_word, new_word) => old_word.text == new_word.text)
+  line_up(olds, news, (a, b) => a.text == b.text or (are_like_references(a, b) and @kept_up(a, b)))
+}
+
+// Returns whether both words are references, with the same punctuation.
+fn are_like_references(was: Word, now: Word) -> Bool {
+  if (was.role, now.role) is not (:reference, :reference) { return false }
+  (first, second) = (parts_of(was.text), parts_of(now.text))
+  first.head == second.head and first.tail == second.tail
 }
 
 // Returns whether the words agree one for one, but for clause numbers that the other side lacks.
@@ -36,7 +82,23 @@ inline fn line_up(olds: [Word], news: [Word], agree: fn(Word, Word) -> Bool) -> 
   true
 }
 
-// This is `numbers.add_difference`, for an edited pair without its clause numbers.
+// Returns the indexes of a pair's first references, then of its second ones, and so on.
+fn references_in_order(olds: [Word], news: [Word]) -> List<(Size, Size)> {
+  (was, now) = (references_among(olds), references_among(news))
+  List.filled_by(min(was.size, now.size), i => (was[i], now[i]))
+}
+
+fn references_among(words: [Word]) -> List<Size> {
+  var indexes = List<Size>()
+  for i, word in words {
+    if word.role is :reference { indexes.push(i) }
+  }
+
+  indexes
+}
+
+// This is `numbers.add_difference`, for an edited pair without its clause numbers and the
+// references that kept up.
 pub fn Renumbering.add_difference(self, edit out: List<u8>, was: Sentence, now: Sentence) -> Bool {
   var (olds, news) = @words(was, now)
 
@@ -47,13 +109,27 @@ pub fn Renumbering.add_difference(self, edit out: List<u8>, was: Sentence, now: 
     news[Int(second.is_heading)].role = :clause_number
   }
 
-  for edit word in olds {
-    if word.role is :reference { word.role = :plain }
+  pairs = references_in_order(olds, news)
+  kept = pairs.filter(((i, j)) => @kept_up(olds[i], news[j]))
+  old_text = bare_text(with_references_at(olds, Set.of(kept.map(pair => pair.0))))
+  new_text = bare_text(with_references_at(news, Set.of(kept.map(pair => pair.1))))
+  if numbers.add_difference(edit out, old_text, new_text) { return true }
+
+  // A reference can change though the numbers don't, as from "Section 1 has 2" to "1 is in Section
+  // 2".
+  others = pairs.filter(((i, j)) => not @kept_up(olds[i], news[j]))
+  numbers.add_difference(
+    edit out,
+    others.map(((i, _)) => olds[i].core()).join(" "),
+    others.map(((_, j)) => news[j].core()).join(" "),
+  )
+}
+
+// Makes each reference a plain word, but for those at these indexes.
+fn with_references_at(take words: List<Word>, indexes: Set<Size>) -> List<Word> {
+  for i, edit word in words {
+    if word.role is :reference and not indexes.has(i) { word.role = :plain }
   }
 
-  for edit word in news {
-    if word.role is :reference { word.role = :plain }
-  }
-
-  numbers.add_difference(edit out, bare_text(olds), bare_text(news))
+  words
 }

@@ -125,3 +125,59 @@ test "doses that trade or pass round are flagged, though their references stay b
     "moved and edited, number changed; numbers: 0 -> 2; numbers: 9 -> 5",
   ]
 }
+
+// Returns the changes to a sentence at the start, when clauses 1.1 and 1.2 become 1.2 and 1.3.
+fn after_shift(was: Str, now: Str) -> List<Text> {
+  found = changes("{was}/1.1 Aa./1.2 Bb./", "{now}/1.1 New./1.2 Aa./1.3 Bb./")
+  found.filter(change => not change.contains("clause: "))
+}
+
+test "a reference that kept up is renumbered, and any other change to one is a changed number" {
+  expect after_shift("See Section 1.1, Clause 1.2.", "See Section\n1.2, Clause 1.3.")
+    == ["renumbered"]
+  expect after_shift("See Section 1.1, Clause 1.2.", "See Section 1.3, Clause 1.2.")
+    == ["edited, number changed; numbers: 1.1 -> 1.3"]
+  expect after_shift("See Section 1.0.", "See Section 1.1.")
+    == ["edited, number changed; numbers: 1.0 -> 1.1"]
+  expect after_shift("Section 1.2 has 1.1 it.", "It has 1.2 Section 1.1.")
+    == ["edited, number changed; numbers: 1.2 -> 1.1"]
+}
+
+test "only a reference can keep up" {
+  form = each("See Sections # now.", "See Section # of it.", "Use # mg now.", "By Clause #/of it.")
+  expect after_shift(form.replace("#", "1.1"), form.replace("#", "1.2"))
+    == ["edited, number changed; numbers: 1.1 -> 1.2"]
+}
+
+test "no other change hides beside a reference that kept up" {
+  was = "Use 5 mg, by Section 1.1, for 2 h."
+  expect after_shift(was, "Use 6 mg, by Section 1.2, for 3 h.")
+    == ["edited, number changed; numbers: 5 2 -> 6 3"]
+  (word, other) = each(("mg", "g"), ("Section", "Clause"), ("Section", "section"), ("1.2,", "1.2;"))
+  expect after_shift(was, was.replace("1.1", "1.2").replace(word, other)) == ["edited"]
+  expect after_shift("See Section 1.1 or Section", "See Section or Section 1.2") == ["edited"]
+}
+
+test "a clause became the one that holds the first of its sentences to have a counterpart" {
+  expect changes(
+    "See Clause 1.2./1.1 Aa./1.2 Gone. It is red. Bb./",
+    "See Clause 1.1./1.1 Aa. It is blue./1.2 Bb./",
+  ).has("renumbered")
+}
+
+test "a reference can't keep up if several clauses of either revision have either number" {
+  (number, is_old) = (each("1.1", "2.1"), each(true, false))
+  twin = "{number} Cc./{number}.1 Dd./".repeat(2)
+  (old_twin, new_twin) = if is_old { (twin, "") } else { ("", twin) }
+  expect changes(
+    "See Section 1.1./1.1 Aa./1.2 Bb./{old_twin}",
+    "See Section 2.1./2.1 Aa./2.2 Bb./{new_twin}",
+  )[0] == "edited, number changed; numbers: 1.1 -> 2.1"
+}
+
+test "two trades are both flagged, though only a renumbering is between them" {
+  expect changes(
+    "Use 5 mg./7.1 By Clause 1.1./Wait 1 h./Aa./Use 9 mg./Bb./Wait 2 h./1.1 Cc./1.2 Dd./",
+    "Use 9 mg./Aa./Wait 2 h./Bb./Use 5 mg./7.1 By Clause 7.2./Wait 1 h./7.2 Cc./7.3 Dd./",
+  ).count(change => change.contains("in place of another number")) == 4
+}

@@ -20,6 +20,9 @@ pub type Role = plain | clause_number | reference
 // `offset` is in the word's revision.
 pub data Word { text: [u8], offset: Size, role: Role }
 
+// Returns the word without the punctuation around it, which for a reference is its numbering.
+pub fn Word.core(self) -> [u8] { parts_of(@text).core }
+
 // Returns the words of a sentence whose revision has this outline.
 pub fn words_of(sentence: Sentence, outline: Outline) -> List<Word> {
   Sentence { text, start, next } = sentence
@@ -111,7 +114,7 @@ pub fn bare_text(words: [Word]) -> List<u8> {
 fn references_in(text: Str, next: Str = "") -> List<Text> {
   words_of(Sentence { text, start: 0, next }, Outline {})
     .filter(word => word.role is :reference)
-    .map(word => parts_of(word.text).core.utf8_lossy())
+    .map(word => word.core().utf8_lossy())
 }
 
 test "a reference is a numbering after Section or Clause, whatever their case and punctuation" {

@@ -174,19 +174,17 @@ pub fn set_apart(edit found: List<Passage>, trades: [Trade]) -> Map<Int, look_al
   if trades.is_empty() { return displaced }
 
   for passage in take found.take() {
-    next = displaced.size
-    if next == trades.size or trades[next].loner.at.new_at >= passage.new_end() {
-      found.push(passage)
-      continue
+    // Two trades share a passage if what parted them turned out to be only renumbered.
+    var done = Int(passage.new_at)
+    while trades.get(displaced.size) is some(trade) and trade.loner.at.new_at < passage.new_end() {
+      (start, end) = (max(trade.carried.start, done), min(trade.carried.end, passage.new_end()))
+      if done < start { found.push(passage.part(done, start)) }
+      displaced[found.size] = look_alikes.one_for_one(trade.displaced, trade.loner.at.new_at)
+      found.push(passage.part(start, end))
+      done = end
     }
 
-    trade = trades[next]
-    (start, end) =
-      (max(trade.carried.start, passage.new_at), min(trade.carried.end, passage.new_end()))
-    if passage.new_at < start { found.push(passage.part(passage.new_at, start)) }
-    displaced[found.size] = look_alikes.one_for_one(trade.displaced, trade.loner.at.new_at)
-    found.push(passage.part(start, end))
-    if end < passage.new_end() { found.push(passage.part(end, passage.new_end())) }
+    if done < passage.new_end() { found.push(passage.part(done, passage.new_end())) }
   }
 
   displaced
