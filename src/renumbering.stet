@@ -1,11 +1,12 @@
 // Says what each clause became, and tells a sentence that was only renumbered from one that was
 // edited.
+import parallel
 import ./census { nowhere }
 import ./clauses { Outline, opening_of }
 import ./matching { Matching }
 import ./numbers
 import ./revision { Revision }
-import ./roles { Sentence, Word, bare_text, parts_of, words_of }
+import ./roles { Sentence, Word, bare_text, may_have_reference, parts_of, sentence_of, words_of }
 import ./wording
 
 // `became` leads from an old clause's number to its new one, or to "". It leaves out the numbers
@@ -14,7 +15,13 @@ pub data Renumbering {
   olds: Outline = Outline {},
   news: Outline = Outline {},
   became: Map<List<u8>, List<u8>> = Map(),
+  stale: List<Stale> = [],
 }
+
+// A reference that's unchanged though its clause became another, and its sentence's first line.
+pub data Stale { line: Size, number: Text, became: Text }
+
+const sentences_per_job = 16 * 1024
 
 pub fn Renumbering.new(
   take olds: Outline,
@@ -38,7 +45,39 @@ pub fn Renumbering.new(
     if not (shared.has(clause.number) or shared.has(number)) { became[clause.number] = number }
   }
 
-  Renumbering { olds, news, became }
+  var renumbering = Renumbering { olds, news, became }
+  renumbering.stale = renumbering.find_stale(matching, before, after)
+  renumbering
+}
+
+// Returns them in the new revision's order.
+fn Renumbering.find_stale(
+  self,
+  matching: Matching,
+  before: Revision,
+  after: Revision,
+) -> List<Stale> {
+  parallel
+    .filled_by(after.count().ceil_div(sentences_per_job), job => {
+      var found = List<Stale>()
+      for at in job * sentences_per_job..min((job + 1) * sentences_per_job, after.count()) {
+        if matching.is_new_free(at) or not may_have_reference(after.sentence(at)) { continue }
+        (olds, news) = @words(sentence_of(before, matching.old_of[at]), sentence_of(after, at))
+        for (i, j) in references_in_order(olds, news) {
+          number = olds[i].core()
+          if number == news[j].core() and @became.get(number) is some(became) and became != number {
+            found.push(Stale {
+              line: after.line(at),
+              number: number.utf8_lossy(),
+              became: became.utf8_lossy(),
+            })
+          }
+        }
+      }
+
+      found
+    })
+    .flatten()
 }
 
 fn Renumbering.words(self, was: Sentence, now: Sentence) -> (List<Word>, List<Word>) {

@@ -181,3 +181,43 @@ test "two trades are both flagged, though only a renumbering is between them" {
     "Use 9 mg./Aa./Wait 2 h./Bb./Use 5 mg./7.1 By Clause 7.2./Wait 1 h./7.2 Cc./7.3 Dd./",
   ).count(change => change.contains("in place of another number")) == 4
 }
+
+// Returns the report's lines about stale references. Each "/" is a blank line.
+fn stale(old_text: Str, new_text: Str) -> List<Text> {
+  report = runs.compare_clauses(old_text.replace("/", "\n\n"), new_text.replace("/", "\n\n"))
+  report.utf8_lossy()
+    .lines()
+    .filter_map(
+      line => line.strip_prefix("# stale reference, new line ").map(rest => rest.replace("\"", ""))
+    )
+}
+
+test "each stale reference gets a line in the new order, with its sentence's first line" {
+  (first, second) = ("See\nClause 1.2 and Clause 1.1./", "Note Clause 1.1 too./")
+  expect stale("{first}{second}1.1 Aa./1.2 Bb./", "{second}{first}1.1 Bb./1.2 Aa./")
+    == ["1: 1.1 -> 1.2", "3: 1.2 -> 1.1", "3: 1.1 -> 1.2"]
+}
+
+test "an edited sentence's references are compared in order" {
+  expect stale(
+    "See Clause 1.1 and Clause 1.2 for this./1.1 Aa./1.2 Bb./",
+    "See Clause 1.1 and Clause 2.2 or Clause 1.2 for this./2.1 Aa./2.2 Bb./",
+  ) == ["1: 1.1 -> 2.1"]
+}
+
+test "a clause whose sentences went before the first clause became nothing" {
+  expect stale("See Clause 1.1./1.1 Aa./1.2 Bb./", "See Clause 1.1./Aa./1.1 Bb./1.2 Cc./")
+    == ["1: 1.1 -> "]
+}
+
+test "a reference isn't stale if it's new, still right, or names no one clause" {
+  (was, now) = each(
+    ("1.1 Aa./1.2 Bb./", "See Clause 1.1./2.1 Aa./2.2 Bb./"),
+    ("See Clause 1.1./1.1 Aa./1.2 Bb./", "See Clause 1.1./1.1 Aa./1.2 Cc./1.3 Bb./"),
+    ("See Clause 2.1./1.1 Aa./1.2 Bb./", "See Clause 2.1./2.1 Aa./2.2 Bb./"),
+    ("See Clause 1.1 of it./1.1 Aa./1.2 Bb./", "See Clause 1.1 of it./2.1 Aa./2.2 Bb./"),
+    ("See Clause 1.1./1.1 Aa./1.2 Bb./1.1 Cc./1.2 Dd./", "See Clause 1.1./2.1 Aa./2.2 Bb./"),
+    ("See Clause 1.1./1.1 Aa./1.2 Bb./", "See Clause 1.1./2.1 Aa./2.2 Bb./2.1 Cc./2.2 Dd./"),
+  )
+  expect stale(was, now) == []
+}

@@ -8,7 +8,7 @@ import ./clauses { Outline }
 import ./decimal_digits { store_number }
 import ./header { Fingerprint, title }
 import ./quoting
-import ./renumbering { Renumbering }
+import ./renumbering { Renumbering, Stale }
 import ./revision { Revision }
 import ./wording { without_gap }
 
@@ -47,6 +47,10 @@ pub fn Report.new(
   if batches.is_empty() { opening.add("# no changes\n") }
   for i, kind in Kind.all {
     if totals[i] > 0 { opening.add("# {totals[i]} {kind.label}\n") }
+  }
+
+  for Stale { line, number, became } in renumbering.stale {
+    opening.add("# stale reference, new line {line}: \"{number}\" -> \"{became}\"\n")
   }
 
   Report { old_print, new_print, before, after, opening, batches, firsts, renumbering }
