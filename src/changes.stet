@@ -53,7 +53,7 @@ pub fn list(edit before: Revision, edit after: Revision, take census: Census) ->
 
   var matching = Matching(edit census)
   boilerplate.settle_strays(edit matching, census, before, after)
-  gaps = rewraps.find(matching, before, after)
+  gaps = rewraps.find(matching, (was, now) => rewraps.have_same_words(before, was, after, now))
   rewraps.join(gaps, edit matching, edit census, edit before, edit after)
   aside = pair_the_rest(edit matching, census, before, after)
   (found, displaced) = arrange(matching, census, aside, before, after)
@@ -78,19 +78,19 @@ pub fn list_by_clause(
   claim before.text == old before.text and after.text == old after.text
   claim after.old_text == old after.old_text
 
-  (olds, news) = (clauses.Outline(before), clauses.Outline(after))
-  (old_copy, new_copy) = bare.copies(real_census, before, olds, after, news)
+  var renumbering = Renumbering { olds: clauses.Outline(before), news: clauses.Outline(after) }
+  (old_copy, new_copy) = bare.copies(real_census, before, renumbering.olds, after, renumbering.news)
   var Pair { before: bare_before, after: bare_after, census, .. } =
     intake.pair_precut(old_copy, new_copy)
 
   var matching = Matching(edit census)
   boilerplate.settle_strays(edit matching, census, bare_before, bare_after)
-  gaps = rewraps.find(matching, before, after)
+  gaps = rewraps.find(matching, (was, now) => renumbering.is_rewrap(before, was, after, now))
   rewraps.join(gaps, edit matching, edit census, edit bare_before, edit bare_after)
   rewraps.join_sentences(gaps, edit before, edit after)
   aside = pair_the_rest(edit matching, census, bare_before, bare_after)
 
-  renumbering = Renumbering(olds, news, matching, before, after)
+  renumbering.follow(matching, before, after)
   judge_pairs(edit census, matching, renumbering, before, after)
   (found, displaced) = arrange(matching, census, aside, bare_before, bare_after)
   batches = Lister {

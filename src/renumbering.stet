@@ -4,9 +4,11 @@ import parallel
 import ./census { nowhere }
 import ./clauses { Outline, opening_of }
 import ./matching { Matching }
+import ./numberings
 import ./numbers
 import ./revision { Revision }
 import ./roles { Sentence, Word, bare_text, may_have_reference, parts_of, sentence_of, words_of }
+import ./stretch { Stretch }
 import ./wording
 
 // `became` leads from an old clause's number to its new one, or to "". It leaves out the numbers
@@ -23,31 +25,47 @@ pub data Stale { line: Size, number: Text, became: Text }
 
 const sentences_per_job = 16 * 1024
 
-pub fn Renumbering.new(
-  take olds: Outline,
-  take news: Outline,
+// Fills in what each clause became, and the references that are stale.
+pub fn Renumbering.follow(edit self, matching: Matching, before: Revision, after: Revision) {
+  shared = @olds.shared_numbers().union(@news.shared_numbers())
+  for i, landing in @landings(matching, before, after) {
+    was = @olds.clauses[i].number[..]
+    now = if landing is some(offset) { @news.number_at(offset) } else { [] }
+    if not (shared.has(was) or shared.has(now)) { @became[was] = now }
+  }
+
+  @stale = @find_stale(matching, before, after)
+}
+
+// For each old clause, returns the new offset of the first of its sentences to have a counterpart.
+fn Renumbering.landings(
+  self,
   matching: Matching,
   before: Revision,
   after: Revision,
-) -> Renumbering {
-  // For each old clause, the new offset of the first of its sentences to have a counterpart.
-  var landings: List<Size?> = List.filled(olds.clauses.size, none)
+) -> List<Size?> {
+  var landings: List<Size?> = List.filled(@olds.clauses.size, none)
   for old_at, new_at in matching.new_of {
     if new_at == nowhere { continue }
-    index = olds.holder(before.offset(old_at))
+    index = @olds.holder(before.offset(old_at))
     if index >= 0 and landings[index] is none { landings[index] = after.offset(new_at) }
+
+    // Other clauses may start inside a rewrapped stretch, whose words differ only in numberings.
+    if @olds.clauses.get(index + 1) is some(next) and next.start < before.offset(old_at + 1) {
+      (olds, news) = @words(sentence_of(before, old_at), sentence_of(after, new_at))
+      counterparts = without_numberings(news)
+      for i, word in without_numberings(olds) {
+        inner = @olds.holder(word.offset)
+        if inner > index and landings[inner] is none { landings[inner] = counterparts[i].offset }
+      }
+    }
   }
 
-  shared = olds.shared_numbers().union(news.shared_numbers())
-  var became = Map<List<u8>, List<u8>>()
-  for i, clause in olds.clauses {
-    number = if landings[i] is some(offset) { news.number_at(offset) } else { [] }
-    if not (shared.has(clause.number) or shared.has(number)) { became[clause.number] = number }
-  }
+  landings
+}
 
-  var renumbering = Renumbering { olds, news, became }
-  renumbering.stale = renumbering.find_stale(matching, before, after)
-  renumbering
+fn without_numberings(words: [Word]) -> List<Word> {
+  words.filter(word => numberings.of(word.text) is none)
 }
 
 // Returns them in the new revision's order.
@@ -94,6 +112,27 @@ pub fn Renumbering.explains(self, was: Sentence, now: Sentence) -> Bool {
   if wording.is_same(was.text, now.text) { return true }
   (olds, news) = @words(was, now)
   line_up(olds, news, (a, b) => a.text == b.text or (are_like_references(a, b) and @kept_up(a, b)))
+}
+
+// Returns whether two stretches differ at most in spacing, clause numbers and references. They're
+// read whole, since a page break may have come between "Section" and its numbering.
+pub fn Renumbering.is_rewrap(
+  self,
+  before: Revision,
+  was: Stretch,
+  after: Revision,
+  now: Stretch,
+) -> Bool {
+  (old_text, new_text) = (before.text_of(was), after.text_of(now))
+  if old_text.filter(byte => byte.is_letter()) != new_text.filter(byte => byte.is_letter()) {
+    return false
+  }
+
+  (olds, news) = @words(
+    Sentence { text: old_text, start: before.offset(was.start) },
+    Sentence { text: new_text, start: after.offset(now.start) },
+  )
+  line_up(olds, news, (a, b) => a.text == b.text or are_like_references(a, b))
 }
 
 // Returns whether both words are references, with the same punctuation.

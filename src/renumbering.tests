@@ -221,3 +221,39 @@ test "a reference isn't stale if it's new, still right, or names no one clause" 
   )
   expect stale(was, now) == []
 }
+
+test "wherever a page break falls, a renumbered sentence is only renumbered" {
+  words = "See Section # and Clause 7 of it.".words().list()
+  at = each(1..words.size)
+  (whole, broken) = (words.join(" "), "{words[..at].join(" ")}/{words[at..].join(" ")}")
+  (was, now) = each((whole, broken), (broken, whole))
+  expect changes("1.1 {was.replace("#", "1.2")}/1.2 Aa./", "2.1 {now.replace("#", "2.2")}/2.2 Aa./")
+    == ["renumbered; clause: 1.1 -> 2.1", "renumbered; clause: 1.2 -> 2.2"]
+  expect changes("1.1 {was.replace("#", "1.2")}/1.2 Aa./", "2.1 {now.replace("#", "2.1")}/2.2 Aa./")
+    == [
+      "edited, number changed; clause: 1.1 -> 2.1; numbers: 1.2 -> 2.1",
+      "renumbered; clause: 1.2 -> 2.2",
+    ]
+  expect stale("1.1 {was.replace("#", "1.2")}/1.2 Aa./", "2.1 {now.replace("#", "1.2")}/2.2 Aa./")
+    == ["1: 1.2 -> 2.2"]
+}
+
+test "a clause that starts inside a rewrapped stretch became the one that holds its words" {
+  references = "See Clause 1, Clause 2, Clause 2.1 and Clause 2.2./"
+  expect stale(
+    "{references}# 1. Aa/aa/2. Bb/bb/2.1 Cc/cc/2.2 Dd/dd/",
+    "{references}# 3. Aa aa/4. Bb bb/4.1 Cc cc Dd dd/",
+  ) == ["1: 1 -> 3", "1: 2 -> 4", "1: 2.1 -> 4.1", "1: 2.2 -> 4.1"]
+}
+
+test "a line break that makes a clause number of a word is only a respacing" {
+  expect changes(
+    "1.1 Aa./1.2 It is red. 1.3 It is hot./",
+    "1.1 Aa./1.2 It is red.\n1.3 It is hot./",
+  ) == ["respaced; clause: 1.2 -> 1.2"]
+}
+
+test "a rewrapped stretch doesn't hide a number that isn't a clause's" {
+  expect changes("1.1 Use at most/2.5 mg./1.2 Aa./", "2.1 Use at most 2.6 mg./2.2 Aa./")[..2]
+    == ["edited, number changed; clause: 1.1 -> 2.1; numbers:  -> 2.6", "removed; clause: 1.1 -> "]
+}

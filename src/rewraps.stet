@@ -13,12 +13,10 @@ import ./wording { body_of }
 // An old stretch, and the new one between the same neighbors.
 pub type Gap = (Stretch, Stretch)
 
-// Returns each gap whose free sentences have the same words in both revisions.
-pub fn find(matching: Matching, before: Revision, after: Revision) -> List<Gap> {
+// Returns each gap whose free sentences pass a test of having the same words in both revisions.
+pub inline fn find(matching: Matching, are_same: pure fn(Stretch, Stretch) -> Bool) -> List<Gap> {
   // If one sentence had the same words as another, they would have been matched.
-  matching.gaps_where(
-    (was, now) => was.count() + now.count() > 2 and have_same_words(before, was, after, now)
-  )
+  matching.gaps_where((was, now) => was.count() + now.count() > 2 and are_same(was, now))
 }
 
 // Makes each gap one matched sentence. That renumbers the sentences after them.
@@ -51,7 +49,7 @@ pub fn join_sentences(gaps: [Gap], edit before: Revision, edit after: Revision) 
   )
 }
 
-fn have_same_words(before: Revision, was: Stretch, after: Revision, now: Stretch) -> Bool {
+pub fn have_same_words(before: Revision, was: Stretch, after: Revision, now: Stretch) -> Bool {
   // Most gaps are edits, and differ before either of their first sentences ends.
   (first, other) = (body_of(before.sentence(was.start)), body_of(after.sentence(now.start)))
   shared = overlap.head_but_for_spaces(first, other)
