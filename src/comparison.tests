@@ -1,4 +1,5 @@
 import ./drafts { any_revisions }
+import ./filings { any_filings }
 import ./plain/comparison as plain
 import ./plain/quoting
 import ./runs
@@ -7,6 +8,13 @@ test "the report is the plain program's" (size: u8, block_size: u16) {
   (old_text, new_text) = any_revisions(size % 100)
   expect runs.compare(old_text, new_text, block_size % 2000 + 1).utf8_lossy()
     == plain.compare(old_text, new_text).utf8_lossy()
+}
+
+test "with --clauses, the report is the plain program's, and it applies" (size: u8, is_odd: Bool) {
+  (old_text, new_text) = if is_odd { any_revisions(size % 40) } else { any_filings(size % 24) }
+  report = runs.compare_clauses(old_text, new_text)
+  expect report.utf8_lossy() == plain.compare_clauses(old_text, new_text).utf8_lossy()
+  expect runs.apply(old_text, report) == new_text.bytes
 }
 
 // Few sentences, which repeat, make long chains of boilerplate. The last two are one, rewrapped.

@@ -6,21 +6,26 @@ import ./look_alikes
 import ./matching { Matching }
 import ./numbers
 import ./passages { Passage }
+import ./renumbering { Renumbering }
 import ./revision { Revision }
 import ./rewraps
 import ./stretch { Stretch }
 import ./trades
+import ./wording
 
-pub table Kind          | label: Str {
-  moved_with_new_number | "moved and edited, number changed"
-  new_number            | "edited, number changed"
-  moved_onto_number     | "moved, in place of another number"
-  moved_and_edited      | "moved and edited"
-  edited                | "edited"
-  moved                 | "moved"
-  inserted              | "inserted"
-  removed               | "removed"
-  respaced              | "respaced"
+pub table Kind           | label: Str {
+  moved_with_new_number  | "moved and edited, number changed"
+  new_number             | "edited, number changed"
+  moved_onto_number      | "moved, in place of another number"
+  renumbered_onto_number | "moved and renumbered, in place of another number"
+  moved_and_edited       | "moved and edited"
+  edited                 | "edited"
+  moved                  | "moved"
+  moved_and_renumbered   | "moved and renumbered"
+  inserted               | "inserted"
+  removed                | "removed"
+  renumbered             | "renumbered"
+  respaced               | "respaced"
 }
 
 // `count` sentences, and where they start in each revision that has them.
@@ -34,20 +39,57 @@ pub data Change {
 
 // Returns the changes in reading order, except that mere changes of spacing come last. Each
 // rewrapped stretch becomes one sentence of its revision, and the changes count it as one.
-pub fn list(edit before: Revision, edit after: Revision) -> List<Change> {
-  var census = Census(before, after)
+// Sentences are matched as `bare_before` and `bare_after` have them. Also returns the stale
+// references, each with its new sentence.
+pub fn list(
+  edit before: Revision,
+  edit after: Revision,
+  take bare_before: Revision,
+  take bare_after: Revision,
+  edit renumbering: Renumbering?,
+) -> (List<Change>, List<(Size, numbers.Difference)>) {
+  var census = Census(bare_before, bare_after)
   var matching = Matching(census)
-  boilerplate.settle_strays(edit matching, census, before, after)
-  rewraps.join(edit matching, edit census, edit before, edit after)
-  aside = trades.set_aside(edit matching, census, after)
-  edits.pair_up(edit matching, census, before, after)
-  restored = trades.put_back(edit matching, aside)
-  boilerplate.settle_rest(edit matching, census, before, after)
+  boilerplate.settle_strays(edit matching, census, bare_before, bare_after)
+  (olds, news) = rewraps.join(
+    edit matching,
+    edit census,
+    edit bare_before,
+    edit bare_after,
+    (was, now) => {
+      known =
+        renumbering else return rewraps.have_same_words(before.text_of(was), after.text_of(now))
+      was.count() + now.count() > 2 and known.is_rewrap(before, was, after, now)
+    },
+  )
 
-  var found = trades.set_apart(passages.find(matching, census), aside, restored)
-  look_alikes.mark(edit found, before, after)
+  before.join(olds)
+  after.join(news)
+  aside = trades.set_aside(edit matching, census, bare_after)
+  edits.pair_up(edit matching, census, bare_before, bare_after)
+  restored = trades.put_back(edit matching, aside)
+  boilerplate.settle_rest(edit matching, census, bare_before, bare_after)
+
+  var stale = List<(Size, numbers.Difference)>()
+  if edit renumbering is some(known) {
+    known.follow(matching, before, after)
+    for new_at, old_at in matching.old_of {
+      for each in known.stale(before, old_at else continue, after, new_at) {
+        stale.push((new_at, each))
+      }
+    }
+  }
+
+  whole = passages.find(matching, census, (old_at, new_at) => {
+    known = renumbering else return census.is_same(old_at, new_at)
+    known.explains(before, old_at, after, new_at)
+  })
+
+  var found = trades.set_apart(whole, aside, restored)
+  look_alikes.mark(edit found, bare_before, bare_after)
   passages.decide_moves(edit found)
 
+  var renumberings = List<Change>()
   var changes = List<Change>(), respacings = List<Change>(), new_done = 0, old_done = 0
   if matching.is_old_free(0) and has_extra_margin(before.text, after.text) {
     respacings.push(Change { kind: :respaced, old_at: 0, new_at: none, count: 1 })
@@ -63,10 +105,16 @@ pub fn list(edit before: Revision, edit after: Revision) -> List<Change> {
   for index, passage in found {
     add_insertion(edit changes, new_done, passage.new_at)
     new_done = passage.new_end()
-    if describe(passage, before, after) is some(change) {
+    displaced = displaced_numbers(passage, bare_before, bare_after)
+    if describe(passage, before, after, renumbering, displaced) is some(change) {
       changes.push(change)
     } else {
       add_respacings(edit respacings, before, after, passage)
+      for i in 0..passage.count {
+        if not differ_in_words(passage, i, before, after) { continue }
+        (old_at, new_at) = (passage.old_at + i, passage.new_at + i)
+        renumberings.push(Change { kind: :renumbered, old_at, new_at, count: 1 })
+      }
     }
 
     if not passage.is_moved {
@@ -75,8 +123,7 @@ pub fn list(edit before: Revision, edit after: Revision) -> List<Change> {
   }
 
   add_insertion(edit changes, new_done, after.count())
-  changes.append(respacings)
-  changes
+  (changes + renumberings + respacings, stale)
 }
 
 // Returns whether a text starts with space, and the other has none before its first word.
@@ -86,26 +133,50 @@ fn has_extra_margin(text: [u8], other: [u8]) -> Bool {
 }
 
 // Returns none for a passage that kept its place and its wording.
-fn describe(passage: Passage, before: Revision, after: Revision) -> Change? {
+fn describe(
+  passage: Passage,
+  before: Revision,
+  after: Revision,
+  renumbering: Renumbering?,
+  displaced: [numbers.Difference],
+) -> Change? {
   Passage { old_at, new_at, count, is_moved, is_edited, .. } = passage
   if not is_moved and not is_edited { return none }
 
-  replaced: List<List<u8>>? = if is_edited {
-    [copy before.sentence(old_at)]
+  own = if not is_edited {
+    none
+  } else if renumbering is some(known) {
+    known.difference(before, old_at, after, new_at)
   } else {
-    passage.displaced?.pieces
+    numbers.difference(before.sentence(old_at), after.sentence(new_at))
   }
 
-  new_numbers = if passage.trade is some((other, own)) and not is_covered(passage, other, own) {
+  var new_numbers = copy displaced
+  if own is some(difference) { new_numbers.insert(0, difference) }
+  is_renumbered = any i in 0..count { differ_in_words(passage, i, before, after) }
+  kind = kind_of(is_edited, is_renumbered, is_moved, not new_numbers.is_empty())
+  Change { kind, old_at, new_at, count, new_numbers }
+}
+
+fn differ_in_words(passage: Passage, index: Int, before: Revision, after: Revision) -> Bool {
+  not wording.is_same(
+    before.sentence(passage.old_at + index),
+    after.sentence(passage.new_at + index),
+  )
+}
+
+fn displaced_numbers(
+  passage: Passage,
+  before: Revision,
+  after: Revision,
+) -> List<numbers.Difference> {
+  if passage.trade is some((other, own)) and not is_covered(passage, other, own) {
     changed_numbers([copy before.sentence(other)], Stretch { start: own, end: own + 1 }, after)
-  } else if replaced is some(was) {
-    changed_numbers(was, Stretch { start: new_at, end: passage.new_end() }, after)
+  } else if passage.displaced is some(other) {
+    changed_numbers(other.pieces, Stretch { start: passage.new_at, end: passage.new_end() }, after)
   } else {
     []
   }
-
-  kind = kind_of(is_edited, is_moved, not new_numbers.is_empty())
-  Change { kind, old_at, new_at, count, new_numbers }
 }
 
 // Returns whether the passage's look-alike has the old sentence of a trade across from the new one.
@@ -130,13 +201,15 @@ fn changed_numbers(was: [List<u8>], now: Stretch, after: Revision) -> List<numbe
   found
 }
 
-table kind_of(is_edited: Bool, is_moved: Bool, has_new_number: Bool) -> Kind {
-  false | _     | false => :moved
-  false | _     | true  => :moved_onto_number
-  true  | false | false => :edited
-  true  | false | true  => :new_number
-  true  | true  | false => :moved_and_edited
-  true  | true  | true  => :moved_with_new_number
+table kind_of(is_edited: Bool, is_renumbered: Bool, is_moved: Bool, has_new_number: Bool) -> Kind {
+  false | false | _     | false => :moved
+  false | false | _     | true  => :moved_onto_number
+  false | true  | _     | false => :moved_and_renumbered
+  false | true  | _     | true  => :renumbered_onto_number
+  true  | _     | false | false => :edited
+  true  | _     | false | true  => :new_number
+  true  | _     | true  | false => :moved_and_edited
+  true  | _     | true  | true  => :moved_with_new_number
 }
 
 fn add_insertion(edit changes: List<Change>, start: Int, end: Int) {
@@ -160,7 +233,8 @@ fn add_respacings(edit changes: List<Change>, before: Revision, after: Revision,
   Passage { old_at, new_at, .. } = passage
   for_each_run(
     passage.count,
-    i => before.sentence(old_at + i) != after.sentence(new_at + i),
+    i => before.sentence(old_at + i) != after.sentence(new_at + i)
+      and not differ_in_words(passage, i, before, after),
     (first, count) => {
       changes.push(Change {
         kind: :respaced,

@@ -1,11 +1,36 @@
 // This folder is the program as it was before it was tuned. The tests hold the fast one to its
 // answers, so it shares no code with it. To change a rule, change it here first.
 import ./changes
+import ./clauses
+import ./renumbering { Renumbering, bare }
 import ./report
 import ./revision { Revision }
 
 pub fn compare(old_text: [u8], new_text: [u8]) -> List<u8> {
   var before = Revision(old_text), after = Revision(new_text)
-  found = changes.list(edit before, edit after)
-  report.write(before, after, found)
+  var no_renumbering: Renumbering? = none
+  (found, stale) = changes.list(
+    edit before,
+    edit after,
+    Revision(old_text),
+    Revision(new_text),
+    edit no_renumbering,
+  )
+  report.write(before, after, found, [], [], stale)
+}
+
+pub fn compare_clauses(old_text: [u8], new_text: [u8]) -> List<u8> {
+  var before = Revision(old_text), after = Revision(new_text)
+  (olds, news) = (clauses.find(before), clauses.find(after))
+  (old_bare, old_bounds) = bare(before, olds, after, news)
+  (new_bare, new_bounds) = bare(after, news, before, olds)
+  var known: Renumbering? = Renumbering { olds, news }
+  (found, stale) = changes.list(
+    edit before,
+    edit after,
+    Revision.cut_at(old_bare, old_bounds),
+    Revision.cut_at(new_bare, new_bounds),
+    edit known,
+  )
+  report.write(before, after, found, olds, news, stale)
 }

@@ -42,7 +42,7 @@ fn look_alike(
   after: Revision,
 ) -> LookAlike? {
   own_edge = if step > 0 { passage.old_at } else { passage.old_end() }
-  if passage.is_edited or edge == own_edge { return none }
+  if passage.is_reworded or edge == own_edge { return none }
 
   var reached = edge, was: [u8] = [], has_new_number = false, is_look_alike = false
   var last = Contrast.same

@@ -10,6 +10,7 @@ pub data Passage {
   new_at: Size,
   count: Size,
   is_edited: Bool = false,
+  is_reworded: Bool = false,  // The edit is to more than a reference.
   is_moved: Bool = true,
   displaced: LookAlike? = none,  // The look-alike in the old revision whose place this took.
   is_in_doubt: Bool = false,     // Both of its neighbors say that it's really that look-alike.
@@ -24,15 +25,16 @@ fn Passage.continues_at(self, old_at: Int, new_at: Int) -> Bool {
 }
 
 // Returns the passages in the order of the new revision.
-pub fn find(matching: Matching, census: Census) -> List<Passage> {
+pub fn find(matching: Matching, census: Census, is_kept: fn(Size, Size) -> Bool) -> List<Passage> {
   var passages = List<Passage>()
   for new_at, origin in matching.old_of {
     old_at = Int(origin else continue)
-    is_edited = not census.is_same(old_at, new_at)
+    is_edited = not is_kept(old_at, new_at)
+    is_reworded = is_edited and not census.is_same(old_at, new_at)
     if not is_edited and passages.last() is some(last) and last.continues_at(old_at, new_at) {
       passages[passages.size - 1].count += 1
     } else {
-      passages.push(Passage { old_at, new_at, count: 1, is_edited })
+      passages.push(Passage { old_at, new_at, count: 1, is_edited, is_reworded })
     }
   }
 

@@ -1,17 +1,29 @@
 // Writes the changes as a report for people to read, which also has all that's needed to apply
 // them.
 import ./changes { Change, Kind }
+import ./clauses { Clause, number_at }
 import ./header { fingerprint, title }
 import ./numbers
 import ./quoting
 import ./revision { Revision }
 
-pub fn write(before: Revision, after: Revision, all_changes: [Change]) -> List<u8> {
+pub fn write(
+  before: Revision,
+  after: Revision,
+  all_changes: [Change],
+  olds: [Clause],
+  news: [Clause],
+  stale: [(Size, numbers.Difference)],
+) -> List<u8> {
   var out = List<u8>()
   out.extend("{title}\nold: {fingerprint(before.text)}\nnew: {fingerprint(after.text)}\n")
   add_totals(edit out, all_changes)
 
   (old_lines, new_lines) = (first_lines(before), first_lines(after))
+  for (at, reference) in stale {
+    add_comment(edit out, "# stale reference, new line {new_lines[at]}", reference)
+  }
+
   for index, change in all_changes {
     out.extend("\n{index + 1}. {change.kind.label}:")
     start: Size? = if change.kind is :respaced { 0 } else { none }
@@ -19,7 +31,13 @@ pub fn write(before: Revision, after: Revision, all_changes: [Change]) -> List<u
     if old_at is some(at) { add_place(edit out, "old", old_lines[at], before.bounds[at]) }
     if new_at is some(at) { add_place(edit out, "new", new_lines[at], after.bounds[at]) }
     out.push('\n')
-    for difference in change.new_numbers { add_numbers(edit out, difference) }
+    was = change.old_at.map(at => number_at(olds, before.bounds[at])) else []
+    now = change.new_at.map(at => number_at(news, after.bounds[at])) else []
+    if was != [] or now != [] {
+      add_comment(edit out, "  # clause", numbers.Difference { before: was, after: now })
+    }
+
+    for difference in change.new_numbers { add_comment(edit out, "  # numbers", difference) }
     for i in 0..change.count {
       add_rows(
         edit out,
@@ -54,8 +72,8 @@ fn add_place(edit out: List<u8>, side: Str, line: Int, offset: Size) {
   out.extend(" {side} line {line} (byte {offset})")
 }
 
-fn add_numbers(edit out: List<u8>, difference: numbers.Difference) {
-  out.extend("  # numbers: ")
+fn add_comment(edit out: List<u8>, name: Str, difference: numbers.Difference) {
+  out.extend("{name}: ")
   quoting.add_quoted(edit out, difference.before)
   out.extend(" -> ")
   quoting.add_quoted(edit out, difference.after)

@@ -6,8 +6,9 @@ import ./wording
 // Sentence i is text[bounds[i]..bounds[i + 1]], and hashes[i] is the hash of its wording.
 pub data Revision { text: [u8], bounds: List<Size>, hashes: List<u64> }
 
-pub fn Revision.new(text: [u8]) -> Revision {
-  bounds = sentences.bounds(text)
+pub fn Revision.new(text: [u8]) -> Revision { Revision.cut_at(text, sentences.bounds(text)) }
+
+pub fn Revision.cut_at(text: [u8], take bounds: List<Size>) -> Revision {
   hashes = List.filled_by(bounds.size - 1, i => wording.hash(text[bounds[i]..bounds[i + 1]]))
   Revision { text, bounds, hashes }
 }

@@ -8,29 +8,31 @@ import ./revision { Revision }
 import ./stretch { Stretch }
 
 // Where all the free sentences between two neighbors have the same words in both revisions, makes
-// them one matched sentence. That renumbers the sentences after them.
+// them one matched sentence. That renumbers the sentences after them. Returns the stretches.
 pub fn join(
   edit matching: Matching,
   edit census: Census,
   edit before: Revision,
   edit after: Revision,
-) {
+  are_same: fn(Stretch, Stretch) -> Bool,
+) -> (List<Stretch>, List<Stretch>) {
   var olds = List<Stretch>(), news = List<Stretch>()
   matching.for_each_gap((was, now) => {
-    if not have_same_words(before.text_of(was), after.text_of(now)) { return }
+    if not are_same(was, now) { return }
     olds.push(was)
     news.push(now)
   })
 
-  if olds.is_empty() { return }
+  if olds.is_empty() { return (olds, news) }
   matching.join(olds, news)
   census.join(olds, news)
   before.join(olds)
   after.join(news)
+  (olds, news)
 }
 
 // A gap may be the whole text, so unlike `wording.is_same` this stops at the first difference.
-fn have_same_words(a: [u8], b: [u8]) -> Bool {
+pub fn have_same_words(a: [u8], b: [u8]) -> Bool {
   var others = b.words()
   for word in a.words() {
     if others.next() != word { return false }

@@ -104,7 +104,7 @@ fn skip_openers(text: [u8]) -> Size {
 }
 
 // A letter of a script that has no capitals counts as one.
-fn starts_with_capital(text: [u8]) -> Bool {
+pub fn starts_with_capital(text: [u8]) -> Bool {
   if text.first() is some('A'..='Z') { return true }
   (char, _) = text.decode_char(skip_openers(text)) else return false
   unicode.is_letter(char) and not unicode.is_lower(char)

@@ -15,13 +15,15 @@ pub data Trade { loner: Loner, displaced: Size }
 
 // Unpairs each sentence that has traded, and its boilerplate.
 pub fn set_aside(edit matching: Matching, census: Census, after: Revision) -> List<Trade> {
-  loners = passages.find(matching, census).filter_map(passage => {
-    offsets = List.filled_by(passage.count, i => i)
-    [i] = offsets.filter(k => census.is_once_in_each(census.new_ids[passage.new_at + k]))
-      else return none
-    words = after.sentence(passage.new_at + i).words().map(word => copy word)
-    Loner { old_at: passage.old_at + i, new_at: passage.new_at + i, passage, words }
-  })
+  loners = passages
+    .find(matching, census, (old_at, new_at) => census.is_same(old_at, new_at))
+    .filter_map(passage => {
+      offsets = List.filled_by(passage.count, i => i)
+      [i] = offsets.filter(k => census.is_once_in_each(census.new_ids[passage.new_at + k]))
+        else return none
+      words = after.sentence(passage.new_at + i).words().map(word => copy word)
+      Loner { old_at: passage.old_at + i, new_at: passage.new_at + i, passage, words }
+    })
 
   var found = List<Trade>()
   for family in families(loners, _ => true).flat_map(coarse => divided(coarse)) {
@@ -126,6 +128,7 @@ pub fn set_apart(found: [Passage], trades: [Trade], restored: [Int]) -> List<Pas
 
     var parts = [(passage.new_at, start), (start, end), (end, passage.new_end())].map(
       ((from, to)) => Passage {
+        ..passage,
         old_at: passage.old_at + from - passage.new_at,
         new_at: from,
         count: to - from,
@@ -133,6 +136,7 @@ pub fn set_apart(found: [Passage], trades: [Trade], restored: [Int]) -> List<Pas
     )
 
     parts[1].trade = (displaced, loner.new_at)
-    parts.filter(part => part.count > 0)
+    parts[..2].filter(part => part.count > 0)
+      + set_apart(parts[2..].filter(part => part.count > 0), trades, restored)
   })
 }

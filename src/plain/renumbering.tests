@@ -1,0 +1,203 @@
+// What `--clauses` adds: the revisions as they're matched, what each clause became, and how that
+// bears on a pair.
+import ./clauses { Clause, Word, as_numbering, is_clause_number, number_at, words_between }
+import ./matching { Matching }
+import ./numbers { Difference }
+import ./revision { Revision }
+import ./stretch { Stretch }
+import ./wording
+
+// Returns the text of a revision without its clause numbers and references, and its sentences'
+// bounds.
+pub fn bare(
+  revision: Revision,
+  own: [Clause],
+  other: Revision,
+  others: [Clause],
+) -> (List<u8>, List<Size>) {
+  var text = List<u8>(), bounds: List<Size> = [0]
+  for at in 0..revision.count() {
+    sentence = revision.sentence(at)
+    is_disputed = clauses.opening(revision, at) is not none
+      and are_at_odds(readings(revision, own, sentence), readings(other, others, sentence))
+    for word in words_of(revision, Stretch { start: at, end: at + 1 }, own, false) {
+      if is_clause_number(word, own) and not is_disputed { continue }
+      text.extend(if word.number is none { word.text } else { word.frame.replace("N", "") })
+      text.push(' ')
+    }
+
+    text.push(' ')
+    bounds.push(text.size)
+  }
+
+  (text, bounds)
+}
+
+// Returns whether each occurrence of a sentence starts a clause.
+fn readings(revision: Revision, all: [Clause], sentence: [u8]) -> List<Bool> {
+  List
+    .filled_by(revision.count(), at => at)
+    .filter(at => wording.is_same(revision.sentence(at), sentence))
+    .map(at => all.any(clause => clause.start == revision.bounds[at]))
+}
+
+// Whether neither list can be made by leaving items out of the other.
+fn are_at_odds(a: [Bool], b: [Bool]) -> Bool {
+  if a.is_empty() or b.is_empty() { return false }
+  if a[0] == b[0] { return are_at_odds(a[1..], b[1..]) }
+  a.size == b.size or if a.size > b.size { are_at_odds(a[1..], b) } else { are_at_odds(a, b[1..]) }
+}
+
+fn words_of(revision: Revision, stretch: Stretch, all: [Clause], looks_on: Bool) -> List<Word> {
+  end = revision.bounds[stretch.end]
+  sequel = if looks_on { revision.text[end..].words().first() else [] } else { [] }
+  clauses.with_references(
+    words_between(revision.text, revision.bounds[stretch.start], end),
+    all,
+    sequel,
+  )
+}
+
+pub data Renumbering {
+  olds: List<Clause> = [],
+  news: List<Clause> = [],
+  became: List<List<u8>> = [],
+}
+
+fn Renumbering.pair(
+  self,
+  before: Revision,
+  old_at: Size,
+  after: Revision,
+  new_at: Size,
+) -> (List<Word>, List<Word>) {
+  (
+    words_of(before, Stretch { start: old_at, end: old_at + 1 }, @olds, true),
+    words_of(after, Stretch { start: new_at, end: new_at + 1 }, @news, true),
+  )
+}
+
+// Whether leaving out some clause numbers makes the words agree. With `are_any`, any references do.
+fn Renumbering.agree(self, was: [Word], now: [Word], are_any: Bool) -> Bool {
+  if was.first() is some(a) and now.first() is some(b) {
+    are_references = a.number is not none and b.number is not none and a.frame == b.frame
+    if (a.text == b.text or (are_references and (are_any or @fate(a) == b.number)))
+        and @agree(was[1..], now[1..], are_any) {
+      return true
+    }
+  }
+
+  (was.is_empty() and now.is_empty())
+    or (was.first() is some(a) and is_clause_number(a, @olds) and @agree(was[1..], now, are_any))
+    or (now.first() is some(b) and is_clause_number(b, @news) and @agree(was, now[1..], are_any))
+}
+
+pub fn Renumbering.is_rewrap(
+  self,
+  before: Revision,
+  was: Stretch,
+  after: Revision,
+  now: Stretch,
+) -> Bool {
+  @agree(words_of(before, was, @olds, false), words_of(after, now, @news, false), true)
+}
+
+pub fn Renumbering.explains(
+  self,
+  before: Revision,
+  old_at: Size,
+  after: Revision,
+  new_at: Size,
+) -> Bool {
+  (was, now) = @pair(before, old_at, after, new_at)
+  @agree(was, now, false)
+}
+
+pub fn Renumbering.follow(edit self, matching: Matching, before: Revision, after: Revision) {
+  // The offset of each old word that has a counterpart, and where that is.
+  var moves = List<(Size, Size)>()
+  for old_at, partner in matching.new_of {
+    new_at = partner else continue
+    moves.push((before.bounds[old_at], after.bounds[new_at]))
+    if not @olds.any(clause => before.bounds[old_at] < clause.start < before.bounds[old_at + 1]) {
+      continue
+    }
+
+    (was, now) = @pair(before, old_at, after, new_at)
+    others = now.filter(word => as_numbering(word.text) is none)
+    for i, word in was.filter(each => as_numbering(each.text) is none) {
+      moves.push((word.offset, others[i].offset))
+    }
+  }
+
+  @became = List.filled_by(@olds.size, i => {
+    end = @olds.get(i + 1)?.start else before.text.size
+    first = moves.first_where(move => @olds[i].start <= move.0 < end) else return []
+    number_at(@news, first.1)
+  })
+}
+
+// Returns what the clause that a reference named became, unless that's in doubt.
+fn Renumbering.fate(self, reference: Word) -> List<u8>? {
+  index = try @olds.find_where(clause => reference.number == clause.number)
+  for number in [@olds[index].number, @became[index]] {
+    for side in [@olds, @news] {
+      if side.count(clause => clause.number == number) > 1 { return none }
+    }
+  }
+
+  @became[index]
+}
+
+fn in_order(was: [Word], now: [Word]) -> List<(Word, Word)> {
+  (olds, news) =
+    (was.filter(word => word.number is not none), now.filter(word => word.number is not none))
+  List.filled_by(min(olds.size, news.size), i => (olds[i], news[i]))
+}
+
+// Returns each stale reference of a pair, and what its clause became.
+pub fn Renumbering.stale(
+  self,
+  before: Revision,
+  old_at: Size,
+  after: Revision,
+  new_at: Size,
+) -> List<Difference> {
+  (was, now) = @pair(before, old_at, after, new_at)
+  in_order(was, now).filter_map(((a, b)) => {
+    (number, became) = (try a.number, try @fate(a))
+    if b.number == number and became != number {
+      Difference { before: number, after: became }
+    } else {
+      none
+    }
+  })
+}
+
+pub fn Renumbering.difference(
+  self,
+  before: Revision,
+  old_at: Size,
+  after: Revision,
+  new_at: Size,
+) -> Difference? {
+  var (was, now) = @pair(before, old_at, after, new_at)
+  pairs = in_order(was, now)
+  was.retain(word => not is_clause_number(word, @olds))
+  now.retain(word => not is_clause_number(word, @news))
+  var left_out = pairs.filter(((a, b)) => @fate(a) == b.number)
+  if clauses.opening(before, old_at) is some(a)
+      and clauses.opening(after, new_at) is some(b)
+      and a.number == b.number {
+    left_out.push((a.word, b.word))
+  }
+
+  was.retain(word => not left_out.any(pair => pair.0.offset == word.offset))
+  now.retain(word => not left_out.any(pair => pair.1.offset == word.offset))
+  others = pairs.filter(pair => not left_out.has(pair))
+  numbers.difference(was.map(word => word.text).join(" "), now.map(word => word.text).join(" "))
+    else numbers.difference(
+      others.filter_map(pair => pair.0.number).join(" "),
+      others.filter_map(pair => pair.1.number).join(" "),
+    )
+}
