@@ -257,3 +257,73 @@ test "a rewrapped stretch doesn't hide a number that isn't a clause's" {
   expect changes("1.1 Use at most/2.5 mg./1.2 Aa./", "2.1 Use at most 2.6 mg./2.2 Aa./")[..2]
     == ["edited, number changed; clause: 1.1 -> 2.1; numbers:  -> 2.6", "removed; clause: 1.1 -> "]
 }
+
+type Dose = Int where 1 <= it <= 4
+
+// Sorting by the keys rearranges the chapters. Each refers to the `target`th.
+data Chapter { key: u8, target: u8, is_updated: Bool, was: Dose, now: Dose }
+type Chapters = List<Chapter> where 2 <= it.size <= 8
+
+fn chapter_text(id: Int, place: Int, dose: Int, target: Int) -> Text {
+  name = "x".repeat(id + 1)
+  "## {place + 1}. T{name}\n\n{place + 1}.1 Use {dose} mg. Body{name}.\n\n"
+    + "{place + 1}.2 For {name} see Section {target + 1}.1.\n\n"
+}
+
+// Returns both revisions, and the ids in their new order.
+fn rearranged(chapters: Chapters, has_new_doses: Bool) -> (Text, Text, List<Int>) {
+  order = List.filled_by(chapters.size, id => id).sorted_by(id => chapters[id].key)
+  var old_text = "", new_text = ""
+  for place, id in order {
+    old_text.add(
+      chapter_text(place, place, chapters[place].was, chapters[place].target % order.size)
+    )
+    Chapter { target, is_updated, was, now, .. } = chapters[id]
+    old_target = target % order.size
+    new_target = if is_updated {
+      order.find(old_target) else panic("it's there")
+    } else {
+      old_target
+    }
+
+    new_text.add(chapter_text(id, place, if has_new_doses { now } else { was }, new_target))
+  }
+
+  (old_text, new_text, order)
+}
+
+test "rearranged chapters are only moved and renumbered, and each forgotten reference is stale" (
+  chapters: Chapters,
+) {
+  (old_text, new_text, order) = rearranged(chapters, false)
+  for change in listed(old_text, new_text) {
+    expect change.cut(';').0 is "moved and renumbered" | "renumbered" | "moved"
+  }
+
+  var expected = List<Text>()
+  for place, id in order {
+    was = chapters[id].target % order.size
+    now = order.find(was) else panic("it's there")
+    if was != now and not chapters[id].is_updated {
+      expected.push("{6 * place + 5}: {was + 1}.1 -> {now + 1}.1")
+    }
+  }
+
+  expect stale(old_text, new_text) == expected
+}
+
+test "however the chapters are renumbered, each changed dose is listed as more than that" (
+  chapters: Chapters,
+) {
+  (old_text, new_text, order) = rearranged(chapters, true)
+  found =
+    runs.compare_clauses(old_text, new_text).utf8_lossy().split_text("\n\n").map(each => copy each)
+  for place, id in order {
+    if chapters[id].was == chapters[id].now { continue }
+    row = "\"{place + 1}.1 Use {chapters[id].now} mg."
+    expect found.any(change => {
+      (change.contains("+ {row}") or change.contains("= {row}"))
+        and (change.contains("# numbers: ") or change.contains(". inserted: "))
+    })
+  }
+}
