@@ -1,5 +1,6 @@
 // Checks a report before it's printed. Applied to the old text, it has to give the new one, and
-// what it calls moved or respaced has to have the same words.
+// what it calls moved or respaced has to have the same words. What it calls renumbered may only
+// differ in clause numbers and references that kept up.
 //
 // The report is read and laid out by the code that `apply` uses. Each piece is then compared with
 // the new revision, where `apply` would copy it.
@@ -11,7 +12,9 @@ import ./format
 import ./header { Fingerprint }
 import ./layout { Layout }
 import ./patch
+import ./renumbering { Renumbering }
 import ./revision { Cursor, Revision, has_same_wording }
+import ./roles { sentence_of }
 import ./splices { Put, Splices }
 
 // Reads a report, each of whose parts `part` writes. Fails if it puts what the new revision lacks.
@@ -166,4 +169,58 @@ fn has_no_words(revision: Revision, first: u32, index: Int) -> Bool {
   claim result == (words_at(revision, first, index) == [])
 
   first == nowhere or revision.has_wording(first + index, [])
+}
+
+// Whatever is called renumbered differs only in spacing, clause numbers and references that kept
+// up.
+pub spec fn only_renumber(
+  changes: [Change],
+  renumbering: Renumbering,
+  before: Revision,
+  after: Revision,
+) -> Bool {
+  every change in changes {
+    if change.kind is :renumbered | :moved_and_renumbered | :renumbered_onto_number {
+      every k in 0..Int(change.count) {
+        renumbering.is_all_that_differs(
+          sentence_of(before, change.old_at + k),
+          sentence_of(after, change.new_at + k),
+        )
+      }
+    }
+  }
+}
+
+pub fn has_true_renumberings(
+  batches: [Batch],
+  renumbering: Renumbering,
+  before: Revision,
+  after: Revision,
+) -> Bool {
+  claim if result {
+    every batch in batches { only_renumber(batch.changes, renumbering, before, after) }
+  }
+
+  not parallel
+    .map(batches, batch => are_renumbered_truly(batch.changes, renumbering, before, after))
+    .has(false)
+}
+
+fn are_renumbered_truly(
+  changes: [Change],
+  renumbering: Renumbering,
+  before: Revision,
+  after: Revision,
+) -> Bool {
+  claim if result { only_renumber(changes, renumbering, before, after) }
+
+  for change in changes {
+    if change.kind is not :renumbered | :moved_and_renumbered | :renumbered_onto_number { continue }
+    for k in 0..Int(change.count) {
+      (was, now) = (sentence_of(before, change.old_at + k), sentence_of(after, change.new_at + k))
+      if not renumbering.explains(was, now) { return false }
+    }
+  }
+
+  true
 }

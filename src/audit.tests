@@ -101,3 +101,16 @@ test "only space can be called respaced if one revision lacks it" {
   change = Change { kind: :respaced, old_at, new_at, count: u32(count) }
   expect has_true_labels([Batch { changes: [change] }], before, after) == (at + count == 1)
 }
+
+test "a passage can't be called renumbered if any other number changed" {
+  var Pair { before, after, census, .. } = pair_of(
+    "1.1 Aa.\n\n1.2 Use 5 mg. See Section 1.1. Not Section 1.2.",
+    "2.1 Aa.\n\n2.2 Use 6 mg. See Section 2.1. Not Section 2.1.",
+  )
+  (_, known) = changes.list_by_clause(edit before, edit after, census)
+  (kind, start, count) = (each(changes.Kind.all), each(0..3), each(1, 2))
+  change = Change { kind, old_at: u32(start), new_at: u32(start), count: u32(count) }
+  hides_an_edit = (start == 1 or count == 2) and kind.label.contains("renumbered")
+  expect has_true_renumberings([Batch {}, Batch { changes: [change] }], known, before, after)
+    == not hides_an_edit
+}

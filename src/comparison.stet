@@ -26,6 +26,10 @@ pub fn compare(take pair: Pair, by_clause: Bool) -> Report {
   }
 
   if not audit.has_true_labels(found, before, after) { panic("what's called moved was edited") }
+  if not audit.has_true_renumberings(found, renumbering, before, after) {
+    panic("what's called renumbered was edited")
+  }
+
   report = Report(old_print, new_print, before, after, found, renumbering)
   if not (rebuilds(report) catch _ { false }) { panic("the report doesn't give the new text") }
   report

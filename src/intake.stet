@@ -27,6 +27,12 @@ spec fn OldBlock.is_of(self, bytes: [u8], hashing: Hashing) -> Bool {
     and @hashes == @cut.wordings(bytes).map(words => hashing.of_wording(words))
 }
 
+fn OldBlock.of(block: Block, hashing: Hashing) -> OldBlock {
+  claim result.is_of(block.bytes(), hashing)
+
+  OldBlock(block.text[..block.size], sentences.cut(block), hashing)
+}
+
 simd fn OldBlock.new(text: [u8], take cut: Cut, hashing: Hashing) -> OldBlock {
   proved require cut.covers(text.size)
   claim result.is_of(text, hashing)
@@ -76,8 +82,7 @@ fn Olds.take_in(edit self, text: [u8], is_whole: Bool) {
 
   var divider = copy @divider
   (blocks, hashing) = (divider.next_blocks(text, is_whole), @hashing)
-  found =
-    parallel.map(blocks, block => OldBlock(block.text[..block.size], sentences.cut(block), hashing))
+  found = parallel.map(blocks, block => OldBlock.of(block, hashing))
   check_room(@index, found.sum(block => block.cut.ends.size))
   prove every i, block in blocks { found[i].is_of(block.bytes(), hashing) }
   spec var seen = @text

@@ -7,9 +7,11 @@ import ./matching { Matching }
 import ./numberings
 import ./numbers
 import ./revision { Revision }
-import ./roles { Sentence, Word, bare_text, may_have_reference, parts_of, sentence_of, words_of }
+import ./roles {
+  Parts, Sentence, Word, bare_text, may_have_reference, parts_of, sentence_of, words_of,
+}
 import ./stretch { Stretch }
-import ./wording
+import ./wording { wording_of }
 
 // `became` leads from an old clause's number to its new one, or to "". It leaves out the numbers
 // that are in doubt. Without `--clauses`, neither revision has any clauses.
@@ -107,11 +109,39 @@ fn Renumbering.kept_up(self, was: Word, now: Word) -> Bool {
   @became.get(was.core()) is some(number) and number == now.core()
 }
 
-// Returns whether a pair differs at most in spacing, clause numbers and references that kept up.
+// Whether a pair differs at most in spacing, clause numbers and references that kept up.
+pub spec fn Renumbering.is_all_that_differs(self, was: Sentence, now: Sentence) -> Bool {
+  wording_of(was.text) == wording_of(now.text)
+    or @are_renumbered(words_of(was, @olds), words_of(now, @news))
+}
+
+// Whether some clause numbers can be left out so that each other word is the same or kept up.
+spec fn Renumbering.are_renumbered(self, olds: [Word], news: [Word]) -> Bool {
+  decreases olds.size + news.size
+
+  (olds.size == 0 and news.size == 0)
+    or (olds.size > 0 and olds[0].role is :clause_number and @are_renumbered(olds[1..], news))
+    or (news.size > 0 and news[0].role is :clause_number and @are_renumbered(olds, news[1..]))
+    or (olds.size > 0
+      and news.size > 0
+      and (olds[0].text == news[0].text or @is_updated(olds[0], news[0]))
+      and @are_renumbered(olds[1..], news[1..]))
+}
+
+spec fn Renumbering.is_updated(self, was: Word, now: Word) -> Bool {
+  Parts { head, core, tail } = parts_of(was.text)
+  was.role is :reference
+    and now.role is :reference
+    and @became.get(core) is some(number)
+    and now.text == head + number + tail
+}
+
 pub fn Renumbering.explains(self, was: Sentence, now: Sentence) -> Bool {
+  claim if result { @is_all_that_differs(was, now) }
+
   if wording.is_same(was.text, now.text) { return true }
   (olds, news) = @words(was, now)
-  line_up(olds, news, (a, b) => a.text == b.text or (are_like_references(a, b) and @kept_up(a, b)))
+  @line_up(olds, news, false)
 }
 
 // Returns whether two stretches differ at most in spacing, clause numbers and references. They're
@@ -132,7 +162,13 @@ pub fn Renumbering.is_rewrap(
     Sentence { text: old_text, start: before.offset(was.start) },
     Sentence { text: new_text, start: after.offset(now.start) },
   )
-  line_up(olds, news, (a, b) => a.text == b.text or are_like_references(a, b))
+  @line_up(olds, news, true)
+}
+
+fn Renumbering.agree(self, was: Word, now: Word, takes_any: Bool) -> Bool {
+  claim if result and not takes_any { was.text == now.text or @is_updated(was, now) }
+
+  was.text == now.text or (are_like_references(was, now) and (takes_any or @kept_up(was, now)))
 }
 
 // Returns whether both words are references, with the same punctuation.
@@ -143,10 +179,18 @@ fn are_like_references(was: Word, now: Word) -> Bool {
 }
 
 // Returns whether the words agree one for one, but for clause numbers that the other side lacks.
-inline fn line_up(olds: [Word], news: [Word], agree: fn(Word, Word) -> Bool) -> Bool {
+// Two references have to have kept up, unless `takes_any` is set.
+fn Renumbering.line_up(self, olds: [Word], news: [Word], takes_any: Bool) -> Bool {
+  claim if result and not takes_any { @are_renumbered(olds, news) }
+
   var i = 0, j = 0
   while i < olds.size or j < news.size {
-    if i < olds.size and j < news.size and agree(olds[i], news[j]) {
+    invariant i <= olds.size and j <= news.size
+    invariant if not takes_any and @are_renumbered(olds[i..], news[j..]) {
+      @are_renumbered(olds, news)
+    }
+
+    if i < olds.size and j < news.size and @agree(olds[i], news[j], takes_any) {
       (i, j) = (i + 1, j + 1)
     } else if i < olds.size and olds[i].role is :clause_number {
       i += 1

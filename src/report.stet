@@ -1,6 +1,6 @@
 // Writes the changes as a report for people to read, which also has all that's needed to apply
 // them. Each batch of changes is a part of the report, and can be written by itself.
-import ./audit { hide_no_edit }
+import ./audit { hide_no_edit, only_renumber }
 import ./buffer { Buffer, store }
 import ./census { nowhere }
 import ./changes { Batch, Change, Kind }
@@ -25,6 +25,8 @@ pub type Report {
 }
   // No report calls a sentence moved or respaced if any of its words or numbers changed.
   claim every batch in @batches { hide_no_edit(batch.changes, @before, @after) }
+  // Nor renumbered, if more changed than its spacing, clause numbers and references that kept up.
+  claim every batch in @batches { only_renumber(batch.changes, @renumbering, @before, @after) }
 
 pub fn Report.new(
   take old_print: Fingerprint,
@@ -35,6 +37,7 @@ pub fn Report.new(
   take renumbering: Renumbering,
 ) -> Report {
   proved require every batch in batches { hide_no_edit(batch.changes, before, after) }
+  proved require every batch in batches { only_renumber(batch.changes, renumbering, before, after) }
 
   var firsts = List<Size>(), first = 1, totals = List.filled(Kind.all.size, 0)
   for batch in batches {

@@ -11,6 +11,8 @@ const digits = ascii_set("0123456789")
 pub data Sentence { text: [u8], start: Size, next: [u8] = [] }
 
 pub inline fn sentence_of(revision: Revision, at: Int) -> Sentence {
+  claim result.text == revision.bytes_of(at)
+
   next = if at + 1 < revision.count() { revision.sentence(at + 1) } else { [] }
   Sentence { text: revision.sentence(at), start: revision.offset(at), next }
 }
@@ -25,6 +27,8 @@ pub fn Word.core(self) -> [u8] { parts_of(@text).core }
 
 // Returns the words of a sentence whose revision has this outline.
 pub fn words_of(sentence: Sentence, outline: Outline) -> List<Word> {
+  claim result.map(word => word.text) == sentence.text.words().list()
+
   Sentence { text, start, next } = sentence
   var words = List<Word>(), at = 0
   var clauses = outline.clauses[outline.clauses.partition_point(each => each.number_at < start)..]
@@ -75,6 +79,8 @@ pub fn may_have_reference(text: [u8]) -> Bool {
 pub data Parts { head: [u8], core: [u8], tail: [u8] }
 
 pub fn parts_of(word: [u8]) -> Parts {
+  claim result.head + result.core + result.tail == word
+
   var start = word.size, end = word.size, at = 0
   while at < word.size {
     (char, size) = word.decode_char(at) else ('\u{fffd}', 1)
