@@ -232,6 +232,7 @@ inline fn with_page(
   var page = List<u8>()
   page.reserve_exact(size)
   for i in 0..cut.ends.size {
+    // Each sentence so far has a place, in the old text or in the page.
     invariant are_found(places, cut, text, old_text)
     invariant every k in 0..i {
       places[k] >= 0 or appears_at(page, cut.sentence(text, k), -1 - places[k])

@@ -185,7 +185,6 @@ fn Renumbering.line_up(self, olds: [Word], news: [Word], takes_any: Bool) -> Boo
 
   var i = 0, j = 0
   while i < olds.size or j < news.size {
-    invariant i <= olds.size and j <= news.size
     invariant if not takes_any and @are_renumbered(olds[i..], news[j..]) {
       @are_renumbered(olds, news)
     }

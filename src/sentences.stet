@@ -64,7 +64,7 @@ pub simd fn cut(block: Block) -> Cut {
   found.ends.reserve(size / 64)
   if at > 0 { found.ends.push(at) }
   while at < size {
-    invariant at <= size and found.covers(at)
+    invariant at <= size and found.covers(at)  // The sentences so far end right here.
 
     end = if starts_row(text[at..]) {
       text.skip(at + text[at..].find_or_end('\n'), spaces)
