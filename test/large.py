@@ -53,7 +53,7 @@ def apply_plainly(old, report):
     return new + kept[done:]
 
 
-def check(name, old, new, expected=None):
+def check(name, old, new, expected=None, options=()):
     """Compares two lists of sentences. `expected` is the number of changes of each kind."""
     old, new = "".join(old).encode(), "".join(new).encode()
     for path, text in ("old", old), ("new", new):
@@ -62,13 +62,15 @@ def check(name, old, new, expected=None):
 
     with open("report", "w+b") as file:
         start = time.monotonic()
-        run = subprocess.run([PROGRAM, "compare", "old", "new"], stdout=file, timeout=60)
+        run = subprocess.run([PROGRAM, "compare", *options, "old", "new"], stdout=file, timeout=60)
         print(f"{name}: {len(old) / 1e6:.1f} MB in {time.monotonic() - start:.2f} s", flush=True)
         file.seek(0)
         report = file.read()
 
     assert run.returncode == 1
     totals = {kind.decode(): int(n) for n, kind in re.findall(rb"^# (\d+) (.*)", report, re.M)}
+    if stale := report.count(b"\n# stale reference, "):
+        totals["stale"] = stale
     assert expected is None or totals == expected, totals
     assert apply_plainly(old, report) == new
     assert subprocess.check_output([PROGRAM, "apply", "old", "report"], timeout=60) == new
@@ -182,3 +184,45 @@ others = ["Aa. ", "Bb. ", BOILERPLATE] * SENTENCES
 for name, padded in ("inside", inside), ("behind", behind), ("behind a longer one", longer):
     check(f"old padding {name}", ["Aa. Yy. ", padded, "Zz. "], ["Cc. "] + others)
     check(f"new padding {name}", ["Aa. "], [padded] + others)
+
+
+def check_clauses(name, old, new, expected=None):
+    return check(f"--clauses, {name}", old, new, expected, ["--clauses"])
+
+
+totals = check_clauses("technical file", *([text] for text in technical_file.revisions(SENTENCES // 1000)))
+assert totals["renumbered"] > 10 * totals["edited, number changed"], totals
+check_clauses("every heading renumbered", *outlines, {"renumbered": SENTENCES})
+check_clauses("unrelated", unique, unrelated, {"inserted": 1, "removed": 1})
+check_clauses("every number changed", unique, renumbered, {"edited, number changed": SENTENCES})
+
+
+def numbered(texts, chapter=1):
+    return [f"{chapter}.{at} {text}\n\n" for at, text in enumerate(texts, 1)]
+
+
+def citing(chapter):
+    return [f"{text}See Section {chapter}.{SENTENCES - at}." for at, text in enumerate(unique)]
+
+
+cited = numbered(citing(1))
+check_clauses("every reference kept up", cited, numbered(citing(2), 2), {"renumbered": 2 * SENTENCES})
+check_clauses("or stale", cited, numbered(citing(1), 2), {"renumbered": SENTENCES, "stale": SENTENCES})
+check_clauses("or wrong", cited, numbered(citing(3), 2),
+              {"edited, number changed": SENTENCES, "renumbered": SENTENCES})
+check_clauses("reversed", numbered(unique), numbered(unique[::-1]),
+              {"moved and renumbered": SENTENCES - 1, "renumbered": 1})
+check_clauses("every two traded", numbered(itertools.chain(*doses)),
+              numbered(itertools.chain(*map(reversed, doses))),
+              {"moved and renumbered, in place of another number": 2 * len(doses)})
+check_clauses("all boilerplate", numbered(repeated), numbered(["Start."] + repeated),
+              {"inserted": 1, "renumbered": SENTENCES})
+
+# One stretch holds every clause, and one sentence refers to them all.
+index = ["See " + "".join(f"Section 1.{at + 1}, " for at in range(SENTENCES)) + "and so on.\n\n"]
+check_clauses("every clause broken", index + numbered(unique), index + numbered(broken, 2),
+              {"renumbered": 1, "stale": SENTENCES})
+
+# Each repeat of the second is a clause in only one revision, and all those have one number.
+check_clauses("two numbers over and over", ["1.1 Aa.\n\n1.2 Bb.\n\n"] * SENTENCES,
+              ["1.2 Bb.\n\n"] * SENTENCES, {"removed": SENTENCES})
