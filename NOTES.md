@@ -77,12 +77,14 @@ With `--clauses`, rules 2, 4 and 9 count sentences without their clause numbers 
   reference has to spell its clause's number the same way. A capital is whatever can start a sentence.
 - A clause number's last period goes with it, so "4." to "4" is renumbered.
 - Both words of a reference are in one sentence, with only ASCII spaces and punctuation between them.
-  "of" counts in any case and with any punctuation, and in small letters even after a page break.
+  "of" counts in any case and with any punctuation, and in small letters even after a page break. Signs
+  such as "<" and "°" aren't punctuation.
 - If a pair has more references on one side, the last of them are compared with nothing.
 - A sentence that both revisions have is matched with its numbering if only one takes that for a clause
   number. A numbering that opens both sentences of an edit is never a changed number.
-- A sentence whose reference didn't keep up is an edit, so it splits a moved passage and counts for half.
-  If it has traded or displaced a look-alike, a second `# numbers` line gives the numbers it displaced.
+- A sentence whose reference changed without keeping up is an edit, so it splits a moved passage and
+  counts for half. If it has traded or displaced a look-alike, a second `# numbers` line gives the
+  numbers that it displaced.
 - A rewrapped stretch may be renumbered too. It's one change, and one sentence for a stale reference's
   line. A clause that starts inside it became the one that holds the same words.
 

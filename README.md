@@ -52,6 +52,58 @@ any that start with `#`, so you can write your explanations into the report.
 | `inserted`, `removed` | Sentences with no counterpart. |
 | `respaced` | Only spaces and line breaks changed. These come last. |
 
+## Renumbered clauses
+
+    tmp/clausediff compare --clauses OLD NEW
+
+Moving one section renumbers many. With `--clauses`, sentences are counted, matched and paired as if
+clause numbers and references weren't there, and renumbering is listed apart from real changes. `apply`
+takes these reports with no option.
+
+    # 1 edited, number changed
+    # 1 inserted
+    # 1 renumbered
+    # stale reference, new line 7: "1.1" -> "1.2"
+    ...
+    2. edited, number changed: old line 1 (byte 0) new line 3 (byte 31)
+      # clause: "1.1" -> "1.2"
+      # numbers: "5" -> "8"
+      - "1.1 The flow is at most 5 mL/h.\n\n"
+      + "1.2 The flow is at most 8 mL/h.\n\n"
+
+A change's first comment gives the clause where it starts in each revision, or "" for none. A stale
+reference's line gives its sentence's first line, and what its clause became.
+
+| Kind | Meaning |
+|-|-|
+| `renumbered` | One sentence that stayed, and differs only in its clause number, in references that kept up, and perhaps in spacing. These come just before `respaced`. |
+| `moved and renumbered` | A moved passage that has such a sentence. |
+| `moved and renumbered, in place of another number` | The same, where it traded with a look-alike or displaced one. |
+
+Any other change to a reference is an edit with a changed number. Clause numbers and references that
+kept up are left out of `# numbers` lines.
+
+- A *numbering* is a word such as "4", "4." or "4.1.2". It's a *clause number* if it opens a sentence,
+  after any heading's `#`s, comes before a capital, and follows the one before or is followed by the
+  next. To follow is to raise one part by one and drop the later ones, or to add ".1", or both. List
+  items are skipped: those of one part, outside a heading, unless the next adds ".1".
+- An old clause *became* the new one that holds the first of its sentences to have a counterpart, or
+  else "".
+- A *reference* is a numbering after "Section" or "Clause", unless "of" comes next. Case and punctuation
+  don't matter. It *kept up* if it now names what its clause became, and is *stale* if it's unchanged
+  though that's something else. It's neither if it named no old clause, or if several clauses of one
+  revision share either number.
+
+The rules have their limits:
+
+- A quantity that fits the sequence, such as "2.5 V" at the start of a sentence after clause 2.4, passes
+  for a clause number. One that doesn't fit breaks the sequence, so a clause beside it may be missed.
+- "Sections 4.1 and 4.2" holds no reference. Nor does "Section 4.1(a)", or "Section 4.1" with a no-break
+  space. If these change it's a changed number, but they're never called stale.
+- A reference in an inserted sentence isn't checked.
+- Sentences that differ only in clause numbers and references, such as "4.1 Reserved." and "7.2
+  Reserved.", are boilerplate.
+
 ## Traded numbers
 
 A sentence is *alone* if it occurs once in each revision, and nothing but boilerplate goes with it
@@ -81,8 +133,8 @@ does a line that starts an item, a clause, a heading or a row. The rule has its 
 - Words count from the start of the sentence, and not of the line. So put a blank line before a
   label, if the line above it has no stop or the label starts with `**`.
 - A real sentence that looks like a label, such as "Class II." or "See 4.2.", is joined to the next.
-- Titles are paired like any other sentences. If "1. Scope" and "2. Safety" swap places and numbers,
-  they're alike enough to show as "1. Scope" edited to "1. Safety".
+- Without `--clauses`, titles are paired with their numbers. If "1. Scope" and "2. Safety" swap places
+  and numbers, they're alike enough to show as "1. Scope" edited to "1. Safety".
 - A letter or a Roman numeral isn't a number, so "II" to "I" is a plain edit.
 
 A Markdown heading or table row is never cut within its line, whatever stops it holds.
@@ -119,13 +171,18 @@ src/main.stet.
   out, or makes and prints the new text.
 - The sentences cover each revision exactly, in order, and none is empty.
 - The anchors are exactly the sentences that occur once in each revision, spacing aside, even when
-  hashes collide. So boilerplate is never one.
+  hashes collide. So boilerplate is never one. With `--clauses` that holds of copies of the revisions,
+  and that those lack just the clause numbers and references is only tested.
 - No change is listed as `moved`, `respaced` or `moved, in place of another number` unless each of its
   sentences has the same words and numbers in both revisions. This too is checked on every run, by a
   check that's proved to be right and never skipped.
+- No change is listed as any kind of `renumbered` unless each of its sentences has the same words in
+  both revisions, but for those that were taken for clause numbers, or for references that now name what
+  their clause became. This is checked on every run, by a check that's proved to pass nothing else.
+  Finding the clause numbers, the references and what each clause became is only tested.
 
 **Where the proofs stop**
-- If one of `compare`'s two checks says no, it panics and prints nothing. That this never happens is
+- If one of `compare`'s three checks says no, it panics and prints nothing. That this never happens is
   only tested, as is that `compare` has no other panic, and that `apply` accepts every report that
   `compare` prints.
 - "The old text" is the old file as it was loaded. That loading gives the file's bytes, with no panic,
@@ -142,6 +199,8 @@ src/main.stet.
   sentences is in both revisions.
 - That rearranged sections are reported as moves, with their boilerplate, and that rewrapped text and
   space at the start are reported as respaced.
+- That whatever was only renumbered is called so, that each stale reference is listed, and the
+  `# clause` lines.
 - Where sentences end, which ones are paired as edits, the exit codes and messages, and the speed.
 
 src/plain/ is the program as it was before it was tuned. The tests expect the same reports, texts and
@@ -155,9 +214,11 @@ were renumbered. `python3 test/technical_file.py 2100 OLD NEW` makes it, and its
 | Command | Time | Memory |
 |-|-|-|
 | `compare` | 0.5 s | 400 MB |
+| `compare --clauses` | 1.5 s | 1,000 MB |
 | `apply` | 0.2 s | 290 MB |
 
-Each holds the old text, and of the new one only what the old one lacks. A pipe is read whole first.
+Each holds the old text, and of the new one only what the old one lacks. `--clauses` also holds a copy
+of both. A pipe is read whole first.
 
 `compare`, for a million sentences (about 100 MB in each revision):
 
