@@ -1,11 +1,9 @@
 # Notes
 
 ## Open questions
-- **Does a stop between the two words of a reference matter?** Taken as no, like any punctuation. So
-  the "2" of "in this section. 2 tablets are given" is a reference, as is that of "cross section 2 mm".
-- **Is a number that several clauses share only a doubt in the revision where it's looked up?** Taken as
-  no. A reference is neither kept up nor stale if either revision repeats its old number, or the number
-  that its clause became.
+- **May a break be closed up where that changes a number?** The ticket makes no exception, but then
+  "10-" and "20 mg" on two lines would be merely moved as "1020 mg", against rules 3 and 7. Taken as no.
+  A break before a numeral is only closed up after a letter, as in "X200", and not after the "e" of "1e-5".
 
 ## Rules that must always hold
 1. Applying the report to the old text gives the new text, byte for byte.
@@ -22,7 +20,9 @@
    that it displaced. Neither is a guide to which others stayed, or were edited into which.
 10. Whatever is called renumbered differs only in spacing, clause numbers and references that kept up.
     No other changed number or word ever hides there.
+11. A hyphen that comes or goes in the middle of a line is an edit.
 
+In these rules, sentences that differ only in breaks, as README.md defines them, have the same words.
 With `--clauses`, rules 2, 4 and 9 count sentences without their clause numbers and references, and
 "moved and renumbered" isn't merely moved.
 
@@ -42,7 +42,11 @@ With `--clauses`, rules 2, 4 and 9 count sentences without their clause numbers 
 - A line that starts with `|`, or with `#`s and a space, is never cut within itself, even where it's
   taken for the rest of a wrapped sentence. A row with no leading `|`, or an underlined heading, is
   ordinary text.
-- Sentences are the same if only their ASCII spacing differs. Case and punctuation count.
+- Sentences are the same if only their breaks and ASCII spacing differ. Case and punctuation count.
+- A break is an ASCII hyphen that ends a line inside a sentence and has no space before it, with the
+  spacing up to the next word. It matches "sterilized", "single-use" and "pre- and" alike. A line ends
+  at a line feed, and a blank line makes no break.
+- Breaks don't count in an edit's score, in its numbers, or in whether sentences read alike.
 - Space before the first word that only one revision has is respaced, at line 1 and byte 0 of both.
   A byte-order mark that only one has is inserted or removed, and so is any space right after it. If
   the other revision starts with space too, that's then removed or inserted.
@@ -78,7 +82,10 @@ With `--clauses`, rules 2, 4 and 9 count sentences without their clause numbers 
 - A clause number's last period goes with it, so "4." to "4" is renumbered.
 - Both words of a reference are in one sentence, with only ASCII spaces and punctuation between them.
   "of" counts in any case and with any punctuation, and in small letters even after a page break. Signs
-  such as "<" and "°" aren't punctuation.
+  such as "<" and "°" aren't punctuation. None follows a "Section" or "Clause" that's closed by ".", "!"
+  or "?", even beside a bracket or a quote.
+- In finding references, a broken word is read closed up. So "Sec-" and "tion" on two lines make one,
+  and "sub-" and "section" don't. A numbering with a break on either side of it isn't one.
 - If a pair has more references on one side, the last of them are compared with nothing.
 - A sentence that both revisions have is matched with its numbering if only one takes that for a clause
   number. A numbering that opens both sentences of an edit is never a changed number.
@@ -89,6 +96,9 @@ With `--clauses`, rules 2, 4 and 9 count sentences without their clause numbers 
   line. A clause that starts inside it became the one that holds the same words.
 
 ### Decided by the owner
+- A reference is neither kept up nor stale if either revision repeats its old number, or the number
+  that its clause became.
+- "cross section 2 mm" passes for a reference.
 - "Use 5 mg" and "Use 5 g" each read like "Use 9 mg", but not like each other. All three are ranked
   together, and two have only traded if they also read like each other. A word such as "cm³" or "X200"
   right after a number is taken for a unit, so two sentences aren't ranked together if the word after
