@@ -749,3 +749,40 @@ test "a reference to a clause that was removed is stale" with scenarios {
       """,
   )
 }
+
+test "a quantity after a sentence that ends with section is an ordinary number" with scenarios {
+  expect_clause_report(
+    "## 1. Dosing\n\n1.1 Follow the schedule in this section. 2 tablets are given each "
+      + "day.\n\n## 2. Storage\n\n2.1 Keep the bottle closed.\n",
+    "## 1. Dosing\n\n1.1 Follow the schedule in this section. 3 tablets are given each "
+      + "day.\n\n## 2. Warnings\n\n2.1 Never drive after a dose.\n\n## 3. Storage\n\n3.1 Keep "
+      + "the bottle closed.\n",
+    """
+      # 1 edited, number changed
+      # 1 inserted
+      # 2 renumbered
+
+      1. edited, number changed: old line 3 (byte 14) new line 3 (byte 14)
+        # clause: "1.1" -> "1.1"
+        # numbers: "2" -> "3"
+        - "1.1 Follow the schedule in this section. 2 tablets are given each day.\\n\\n"
+        + "1.1 Follow the schedule in this section. 3 tablets are given each day.\\n\\n"
+
+      2. inserted: new line 5 (byte 86)
+        # clause: "" -> "2"
+        + "## 2. Warnings\\n\\n"
+        + "2.1 Never drive after a dose.\\n\\n"
+
+      3. renumbered: old line 5 (byte 86) new line 9 (byte 133)
+        # clause: "2" -> "3"
+        - "## 2. Storage\\n\\n"
+        + "## 3. Storage\\n\\n"
+
+      4. renumbered: old line 7 (byte 101) new line 11 (byte 148)
+        # clause: "2.1" -> "3.1"
+        - "2.1 Keep the bottle closed.\\n"
+        + "3.1 Keep the bottle closed.\\n"
+
+      """,
+  )
+}

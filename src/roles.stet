@@ -5,6 +5,7 @@ import ./numberings
 import ./revision { Revision }
 
 const spaces = ascii_set_where(byte => byte.is_space())
+const stops = ascii_set(".!?")
 const digits = ascii_set("0123456789")
 
 // A sentence, its offset in its revision, and the one after it.
@@ -58,6 +59,7 @@ pub fn words_of(sentence: Sentence, outline: Outline) -> List<Word> {
 fn is_reference(previous: [u8], word: [u8], next: [u8]) -> Bool {
   numberings.of(parts_of(word).core) is not none
     and (is_word(previous, "section") or is_word(previous, "clause"))
+    and parts_of(previous).tail.find_in(stops) is none
     and not is_word(next, "of")
 }
 
@@ -136,6 +138,12 @@ test "what's only like a reference" {
   expect references_in("Clause 4.1{each(" of", ", of", " (of", " OF")} it") == []
   expect references_in("By Clause 4.1\n\n", "of the standard.") == []
   expect references_in("By Clause 4.1.\n\n", each("Of course.", "often")) == ["4.1"]
+}
+
+test "no reference follows a Section or Clause that's closed by a stop" {
+  closer = each(".", "!", "?", ".)", ").", ".”", "...")
+  expect references_in("Read this {each("section", "Clause")}{closer} 2 tablets help") == []
+  expect references_in("...Section, 2 helps") == ["2"]
 }
 
 test "a bare text keeps the punctuation around a reference" {

@@ -100,7 +100,9 @@ pub fn with_references(take words: List<Word>, clauses: [Clause], sequel: [u8]) 
     }
 
     name = unpunctuated(words[i - 1].text).lower_ascii().utf8_lossy()
+    closers = words[i - 1].text.lower_ascii().cut_bytes(name).1 else []
     if name is "section" | "clause"
+        and not closers.any(byte => byte is '.' | '!' | '?')
         and not is_before_of
         and not is_clause_number(words[i], clauses) {
       words[i].frame = words[i].text.replace(number, "N")
