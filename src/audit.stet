@@ -1,11 +1,12 @@
 // Checks a report before it's printed. Applied to the old text, it has to give the new one, and
-// what it calls moved or respaced has to have the same words. What it calls renumbered may only
-// differ in clause numbers and references that kept up.
+// what it calls moved or respaced has to have the same words, but for breaks. What it calls
+// renumbered may only differ in clause numbers and references that kept up.
 //
 // The report is read and laid out by the code that `apply` uses. Each piece is then compared with
 // the new revision, where `apply` would copy it.
 import cores
 import parallel
+import ./breaks
 import ./census { nowhere }
 import ./changes { Batch, Change }
 import ./format
@@ -156,6 +157,7 @@ simd fn are_labeled_truly(changes: [Change], before: Revision, after: Revision) 
         has_no_words(before, change.old_at, k) and has_no_words(after, change.new_at, k)
       } else {
         has_same_wording(before, change.old_at + k, after, change.new_at + k)
+          or breaks.are_same(before.sentence(change.old_at + k), after.sentence(change.new_at + k))
       }
 
       if not is_same { return false }

@@ -2,6 +2,7 @@
 import parallel
 import ./bare
 import ./boilerplate
+import ./breaks
 import ./census { Census, nowhere }
 import ./clauses
 import ./edits
@@ -17,7 +18,6 @@ import ./roles { sentence_of }
 import ./sentences { starts_with_space }
 import ./stretch { Stretch }
 import ./trades { Trade }
-import ./wording
 
 pub table Kind           | label: Str {
   moved_with_new_number  | "moved and edited, number changed"
@@ -51,11 +51,18 @@ pub fn list(edit before: Revision, edit after: Revision, take census: Census) ->
   claim before.text == old before.text and after.text == old after.text
   claim after.old_text == old after.old_text
 
+  has_breaks = breaks.are_in(before, after)
   var matching = Matching(edit census)
   boilerplate.settle_strays(edit matching, census, before, after)
   gaps = rewraps.find(matching, (was, now) => rewraps.have_same_words(before, was, after, now))
   rewraps.join(gaps, edit matching, edit census, edit before, edit after)
   aside = pair_the_rest(edit matching, census, before, after)
+  if has_breaks {
+    judge_pairs(edit census, matching, (was, now) => {
+      breaks.are_same(before.sentence(was), after.sentence(now))
+    })
+  }
+
   (found, displaced) = arrange(matching, census, aside, before, after)
   Lister {
     before,
@@ -91,7 +98,10 @@ pub fn list_by_clause(
   aside = pair_the_rest(edit matching, census, bare_before, bare_after)
 
   renumbering.follow(matching, before, after)
-  judge_pairs(edit census, matching, renumbering, before, after)
+  judge_pairs(edit census, matching, (was, now) => {
+    renumbering.explains(sentence_of(before, was), sentence_of(after, now))
+  })
+
   (found, displaced) = arrange(matching, census, aside, bare_before, bare_after)
   batches = Lister {
     before,
@@ -121,21 +131,12 @@ fn pair_the_rest(
   aside
 }
 
-// Makes each pair count as the same if renumbering explains it, and otherwise as an edit.
-fn judge_pairs(
-  edit census: Census,
-  matching: Matching,
-  renumbering: Renumbering,
-  before: Revision,
-  after: Revision,
-) {
-  are_same = parallel.filled_by(after.count(), new_at => {
-    not matching.is_new_free(new_at)
-      and renumbering.explains(
-        sentence_of(before, matching.old_of[new_at]),
-        sentence_of(after, new_at),
-      )
-  })
+// Makes each pair count as the same if it passes the test, and otherwise as an edit.
+inline fn judge_pairs(edit census: Census, matching: Matching, is_same: pure fn(Int, Int) -> Bool) {
+  are_same = parallel.filled_by(
+    matching.old_of.size,
+    new_at => not matching.is_new_free(new_at) and is_same(matching.old_of[new_at], new_at),
+  )
 
   for new_at, old_at in matching.old_of {
     if old_at != nowhere { census.overrule(old_at, new_at, are_same[new_at]) }
@@ -258,7 +259,7 @@ inline fn Lister.describe(self, edit batch: Batch, index: Int) {
 inline fn Lister.is_renumbered(self, old_at: Int, new_at: Int) -> Bool {
   @renumbering is not none
     and not has_same_bytes(@before, old_at, @after, new_at)
-    and not wording.is_same(@before.sentence(old_at), @after.sentence(new_at))
+    and not breaks.are_same(@before.sentence(old_at), @after.sentence(new_at))
 }
 
 inline fn Lister.add_own_difference(self, edit out: List<u8>, old_at: Int, new_at: Int) -> Bool {

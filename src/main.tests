@@ -786,3 +786,84 @@ test "a quantity after a sentence that ends with section is an ordinary number" 
       """,
   )
 }
+
+test "a word that's hyphenated at the end of a line is respaced" with scenarios {
+  expect_report(
+    "The set is sterilized by ethylene oxide. It is latex-free. The housing is made of "
+      + "poly-\ncarbonate.\n",
+    "The set is steril-\nized by ethylene oxide. It is latex-free. The housing is made of "
+      + "polycarbonate.\n",
+    """
+      # 2 respaced
+
+      1. respaced: old line 1 (byte 0) new line 1 (byte 0)
+        - "The set is sterilized by ethylene oxide. "
+        + "The set is steril-\\nized by ethylene oxide. "
+
+      2. respaced: old line 1 (byte 59) new line 2 (byte 61)
+        - "The housing is made of poly-\\ncarbonate.\\n"
+        + "The housing is made of polycarbonate.\\n"
+
+      """,
+  )
+}
+
+test "a break matches a hyphen with or without spacing, and a break elsewhere" with scenarios {
+  expect_report(
+    "The tubing is a single-use part. It has no valve. Keep all pre- and post-market data. "
+      + "Do not discard them. The pouch was ster-\nilized before the biocompatibility tests.\n",
+    "The tubing is a single-\nuse part. It has no valve. Keep all pre-\nand post-market "
+      + "data. Do not discard them. The pouch was steril- \r\n   ized before the bio-\n"
+      + "compatibility tests.\n",
+    """
+      # 3 respaced
+
+      1. respaced: old line 1 (byte 0) new line 1 (byte 0)
+        - "The tubing is a single-use part. "
+        + "The tubing is a single-\\nuse part. "
+
+      2. respaced: old line 1 (byte 50) new line 2 (byte 51)
+        - "Keep all pre- and post-market data. "
+        + "Keep all pre-\\nand post-market data. "
+
+      3. respaced: old line 1 (byte 107) new line 3 (byte 108)
+        - "The pouch was ster-\\nilized before the biocompatibility tests.\\n"
+        + "The pouch was steril- \\r\\n   ized before the bio-\\ncompatibility tests.\\n"
+
+      """,
+  )
+}
+
+test "a hyphen within a line is still an edit, and so is any other change beside a break"
+    with scenarios {
+  expect_report(
+    "Do not re-use the tubing after a test. It is clear. Flush the line with a hypo-\n"
+      + "tonic solution before use. It is clamped. Stop the pump -\nif it is running now. It "
+      + "is then safe. The validated shelf life of the set is 3 years.\n",
+    "Do not reuse the tubing after a test. It is clear. Flush the line with a hypertonic "
+      + "solution before use. It is clamped. Stop the pump if it is running now. It is then "
+      + "safe. The vali-\ndated shelf life of the set is 2 years.\n",
+    """
+      # 1 edited, number changed
+      # 3 edited
+
+      1. edited: old line 1 (byte 0) new line 1 (byte 0)
+        - "Do not re-use the tubing after a test. "
+        + "Do not reuse the tubing after a test. "
+
+      2. edited: old line 1 (byte 52) new line 1 (byte 51)
+        - "Flush the line with a hypo-\\ntonic solution before use. "
+        + "Flush the line with a hypertonic solution before use. "
+
+      3. edited: old line 2 (byte 122) new line 1 (byte 120)
+        - "Stop the pump -\\nif it is running now. "
+        + "Stop the pump if it is running now. "
+
+      4. edited, number changed: old line 3 (byte 177) new line 1 (byte 173)
+        # numbers: "3" -> "2"
+        - "The validated shelf life of the set is 3 years.\\n"
+        + "The vali-\\ndated shelf life of the set is 2 years.\\n"
+
+      """,
+  )
+}

@@ -1,6 +1,7 @@
 // Says what each clause became, and tells a sentence that was only renumbered from one that was
 // edited.
 import parallel
+import ./breaks
 import ./census { nowhere }
 import ./clauses { Outline, opening_of }
 import ./matching { Matching }
@@ -139,7 +140,7 @@ spec fn Renumbering.is_updated(self, was: Word, now: Word) -> Bool {
 pub fn Renumbering.explains(self, was: Sentence, now: Sentence) -> Bool {
   claim if result { @is_all_that_differs(was, now) }
 
-  if wording.is_same(was.text, now.text) { return true }
+  if breaks.are_same(was.text, now.text) { return true }
   (olds, news) = @words(was, now)
   @line_up(olds, news, false)
 }

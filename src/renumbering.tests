@@ -4,12 +4,7 @@ import ./runs
 fn listed(old_text: Str, new_text: Str) -> List<Text> {
   report = runs.compare_clauses(old_text, new_text)
   expect runs.apply(old_text, report) == new_text.bytes
-  report.utf8_lossy().split_text("\n\n").list()[1..].map(change => {
-    lines = change.lines()
-    label = (lines[0].cut(' ').1 else panic("a change has a number")).cut(':').0
-    comments = lines.filter_map(line => line.strip_prefix("  # ").map(rest => copy rest))
-    ([copy label] + comments).join("; ").replace("\"", "")
-  })
+  runs.labels(report)
 }
 
 // Each "/" is a blank line.

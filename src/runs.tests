@@ -43,3 +43,13 @@ pub fn apply(old_text: [u8], written: [u8], block_size: BlockSize = small_block)
     (edit all, take block) => all.append(block),
   ).0
 }
+
+// Returns each change of a report, as its label and then its comments.
+pub fn labels(report: [u8]) -> List<Text> {
+  report.utf8_lossy().split_text("\n\n").list()[1..].map(change => {
+    lines = change.lines()
+    label = (lines[0].cut(' ').1 else panic("a change has a number")).cut(':').0
+    comments = lines.filter_map(line => line.strip_prefix("  # ").map(rest => copy rest))
+    ([copy label] + comments).join("; ").replace("\"", "")
+  })
+}

@@ -1,5 +1,6 @@
 // Lists the changes between two revisions.
 import ./boilerplate
+import ./breaks
 import ./census { Census }
 import ./edits
 import ./look_alikes
@@ -11,7 +12,6 @@ import ./revision { Revision }
 import ./rewraps
 import ./stretch { Stretch }
 import ./trades
-import ./wording
 
 pub table Kind           | label: Str {
   moved_with_new_number  | "moved and edited, number changed"
@@ -81,8 +81,8 @@ pub fn list(
   }
 
   whole = passages.find(matching, census, (old_at, new_at) => {
-    known = renumbering else return census.is_same(old_at, new_at)
-    known.explains(before, old_at, after, new_at)
+    breaks.are_same(before.sentence(old_at), after.sentence(new_at))
+      or (renumbering is some(known) and known.explains(before, old_at, after, new_at))
   })
 
   var found = trades.set_apart(whole, aside, restored)
@@ -159,7 +159,7 @@ fn describe(
 }
 
 fn differ_in_words(passage: Passage, index: Int, before: Revision, after: Revision) -> Bool {
-  not wording.is_same(
+  not breaks.are_same(
     before.sentence(passage.old_at + index),
     after.sentence(passage.new_at + index),
   )

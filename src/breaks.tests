@@ -1,0 +1,78 @@
+import ./plain/breaks as plain
+import ./runs
+
+const line_ends: List<Text> = ["\n", "\r\n", " \n", "\n   ", " \r\n\t", "\n\u{c}"]
+
+// Tries both orders, and the plain program too.
+fn is_match(first: Str, second: Str) -> Bool {
+  found = are_same(first, second)
+  expect found == are_same(second, first) and found == plain.are_same(first, second)
+  found
+}
+
+test "a break matches each spelling of its place, and those don't match each other" {
+  spellings = ["", "-", "- "]
+  (one, other) = (each(spellings), each(spellings))
+  expect is_match("It is a-{each(line_ends)}b. ", "It  is a{one}b.\n")
+  expect is_match("It is a{one}b c-\nd.", "It is a{other}b cd.") == (one == other)
+}
+
+test "both sentences may have breaks, in different places" {
+  expect is_match(
+    "ster-\nilized single-\nuse",
+    each("steril-\nized single-use", "sterilized singleuse"),
+  )
+  expect is_match("single-use", each("single--\nuse", "single-\n-use", "sin-\ngle-u-\nse"))
+  expect is_match("стери-\nлизация", "стерилизация")
+}
+
+test "what's only like a break" {
+  expect not is_match(each("a -\nb", "a-\n\nb", "a-\r\n \r\nb", "a- b", "a–\nb", "a\nb"), "ab")
+  expect not is_match(each("a -\nb", "a-\nb"), "a b")
+  expect not is_match("a-\nb", each("a - b", "a -b", "a--b", "a--\nb", "a-", "aB", "abb"))
+  expect not is_match(each("ab-\n", "-\nab"), "ab")
+}
+
+test "a break isn't closed up where that would change a number" {
+  (head, tail) = each(
+    ("10", "20"),
+    ("1.", "5"),
+    ("1", ".5"),
+    ("10", "-5"),
+    ("(", "5)"),
+    ("10^", "3"),
+    ("1e", "5"),
+    ("¼", "½"),
+    ("١", "٢"),
+  )
+  expect not is_match("Use {head}-\n{tail} mg", "Use {head}{tail} mg")
+  expect is_match("Use {head}-\n{tail} mg", "Use {head}-{each("", " ")}{tail} mg")
+}
+
+test "any other break in a number is closed up" {
+  (head, tail) = each(("X", "200"), ("Type", "2"), ("Ø", "5"), ("5", "mg"), ("twen", "ty"))
+  expect is_match("Use {head}-\n{tail} now", "Use {head}{tail} now")
+}
+
+fn any_text(size: Int) -> Text {
+  List.filled_by(size, _ => each("a", "1", "-", " ", "\n")).join("")
+}
+
+test "any two short joints match as they do in the plain program" {
+  set_time_limit(120s)
+  (head, tail) = each(("a", "a"), ("1", "1"))
+  _ = is_match("{head}-\n{any_text(each(0..=2))}{tail}", "{head}{any_text(each(0..=3))}{tail}")
+}
+
+// Returns each change that `compare` prints, as its label and then its comments.
+fn changes(old_text: Str, new_text: Str) -> List<Text> {
+  report = runs.compare(old_text, new_text)
+  expect runs.apply(old_text, report) == new_text.bytes
+  runs.labels(report)
+}
+
+test "a sentence that differs only in breaks is respaced, or part of its move" {
+  (was, now) = ("It is ster-\nilized by the gas.", "It is steril-\nized by the gas.")
+  expect changes("Aa. {was} Bb. ", "Aa. {now} Bb. ") == ["respaced"]
+  expect changes("Aa. {was} Bb. Ww. Xx. Yy. Zz. ", "Ww. Xx. Yy. Zz. Aa. {now} Bb. ") == ["moved"]
+}
