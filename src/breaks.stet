@@ -7,7 +7,6 @@ import ./revision { Revision }
 import ./wording
 
 const spaces = ascii_set_where(byte => byte.is_space())
-const number_starts = ascii_set(".,+-")
 
 // If a break's hyphen is at this offset, returns where the next word starts.
 pub fn end_of(sentence: [u8], at: Int) -> Size? {
@@ -46,11 +45,15 @@ pub fn are_in(before: Revision, after: Revision) -> Bool {
 // Returns whether a hyphen between two texts can go without changing a number. Before a numeral
 // it's a range's dash or a minus sign, unless it follows a letter that isn't the "e" of "1e-5".
 pub fn may_close(head: [u8], tail: [u8]) -> Bool {
-  (first, _) = tail.trim_start_chars(number_starts).decode_char(0) else return true
+  sign = Int(tail.first() is some('+' | '-'))
+  point = Int(tail.get(sign) is some('.' | ','))
+  (first, _) = tail.decode_char(sign + point) else return true
   if unicode.category(first) is not :decimal_number | :letter_number | :other_number { return true }
   start = head.find_last_where(byte => byte & 0xc0 != 0x80) else return false
-  (last, _) = head.decode_char(start) else return false
-  unicode.is_letter(last) and not (last is 'e' | 'E' and head.get(start - 1) is some('0'..='9'))
+  (last, size) = head.decode_char(start) else return false
+  start + size == head.size
+    and unicode.is_letter(last)
+    and not (last is 'e' | 'E' and head.get(start - 1) is some('0'..='9'))
 }
 
 // Returns whether two sentences differ at most in breaks and spacing.

@@ -76,3 +76,32 @@ test "a sentence that differs only in breaks is respaced, or part of its move" {
   expect changes("Aa. {was} Bb. ", "Aa. {now} Bb. ") == ["respaced"]
   expect changes("Aa. {was} Bb. Ww. Xx. Yy. Zz. ", "Ww. Xx. Yy. Zz. Aa. {now} Bb. ") == ["moved"]
 }
+
+test "a sentence that moved alone is found, however short it is and however it's spelled" {
+  (was, now) = each(("Re-\nuse.", "Re{each("", "-", "- ")}use."), ("Re-\nuse.", "Reu-\nse."))
+  expect changes("{was} Aa. Bb. ", "Aa. Bb. {now} ") == ["moved"]
+  expect changes("{now} Aa. Bb. ", "Aa. Bb. {was} ") == ["moved"]
+}
+
+test "boilerplate is no anchor, though just one copy in each revision is whole" {
+  expect changes("None. Aa. Bb. Cc. No-\nne. Dd. ", "Aa. Bb. None. Cc. Non-\ne. Dd. ")
+    == ["removed", "inserted", "respaced"]
+}
+
+test "sentences that differ in a hyphen within a line are each an anchor, beside any other break" {
+  (first, second) = ("Re-use the tub-\ning. ", "Reuse the tubing. ")
+  expect changes(
+    "{first}Aa. Bb. {second}Cc. Re-\nuse it. ",
+    "Aa. Bb. {second}Cc. Reuse it. {first}",
+  ) == ["moved", "respaced"]
+}
+
+test "a break that matches two spellings doesn't make them match each other" {
+  expect changes("Aa. Re-use it. Bb. Re-\nuse it. ", "Aa. Reuse it. Bb. Re-use it. ")
+    == ["edited", "respaced"]
+}
+
+test "a range that's closed up is a changed number, and never merely moved" {
+  expect changes("Use 10-\n20 mg a day. Aa. Bb. ", "Aa. Bb. Use 1020 mg a day. ")
+    == ["moved and edited, number changed; numbers: 10- 20 -> 1020"]
+}

@@ -6,9 +6,10 @@ import ./breaks
 import ./census { Census, nowhere }
 import ./clauses
 import ./edits
-import ./intake { Pair }
+import ./intake { Pair, Precut }
 import ./look_alikes { LookAlike }
 import ./matching { Matching }
+import ./mending
 import ./numbers { add_difference }
 import ./passages { Passage }
 import ./renumbering { Renumbering }
@@ -51,18 +52,15 @@ pub fn list(edit before: Revision, edit after: Revision, take census: Census) ->
   claim before.text == old before.text and after.text == old after.text
   claim after.old_text == old after.old_text
 
-  has_breaks = breaks.are_in(before, after)
+  if breaks.are_in(before, after) {
+    return list_by_copies(edit before, edit after, mending.copies(before, after), none).0
+  }
+
   var matching = Matching(edit census)
   boilerplate.settle_strays(edit matching, census, before, after)
   gaps = rewraps.find(matching, (was, now) => rewraps.have_same_words(before, was, after, now))
   rewraps.join(gaps, edit matching, edit census, edit before, edit after)
   aside = pair_the_rest(edit matching, census, before, after)
-  if has_breaks {
-    judge_pairs(edit census, matching, (was, now) => {
-      breaks.are_same(before.sentence(was), after.sentence(now))
-    })
-  }
-
   (found, displaced) = arrange(matching, census, aside, before, after)
   Lister {
     before,
@@ -75,31 +73,52 @@ pub fn list(edit before: Revision, edit after: Revision, take census: Census) ->
   }.batches()
 }
 
-// This is `list` for `--clauses`. It takes the same steps with bare copies of the revisions, and
-// then judges each pair by what the revisions really have.
+// This is `list` for `--clauses`, which goes by bare copies.
 pub fn list_by_clause(
   edit before: Revision,
   edit after: Revision,
-  real_census: Census,
+  census: Census,
 ) -> (List<Batch>, Renumbering) {
   claim before.text == old before.text and after.text == old after.text
   claim after.old_text == old after.old_text
 
-  var renumbering = Renumbering { olds: clauses.Outline(before), news: clauses.Outline(after) }
-  (old_copy, new_copy) = bare.copies(real_census, before, renumbering.olds, after, renumbering.news)
+  (olds, news) = (clauses.Outline(before), clauses.Outline(after))
+  copies = bare.copies(census, before, olds, after, news)
+  (batches, renumbering) =
+    list_by_copies(edit before, edit after, copies, Renumbering { olds, news })
+  (batches, renumbering else panic("it's given back"))
+}
+
+// Takes the same steps as `list` with copies of the revisions, which are bare or mended or both,
+// and then judges each pair by what the revisions really have. Any renumbering is given back filled
+// in.
+fn list_by_copies(
+  edit before: Revision,
+  edit after: Revision,
+  copies: (Precut, Precut),
+  take renumbering: Renumbering?,
+) -> (List<Batch>, Renumbering?) {
+  claim before.text == old before.text and after.text == old after.text
+  claim after.old_text == old after.old_text
+
   var Pair { before: bare_before, after: bare_after, census, .. } =
-    intake.pair_precut(old_copy, new_copy)
+    intake.pair_precut(copies.0, copies.1)
 
   var matching = Matching(edit census)
   boilerplate.settle_strays(edit matching, census, bare_before, bare_after)
-  gaps = rewraps.find(matching, (was, now) => renumbering.is_rewrap(before, was, after, now))
+  gaps = rewraps.find(matching, (was, now) => {
+    known = renumbering else return rewraps.have_same_words(before, was, after, now)
+    known.is_rewrap(before, was, after, now)
+  })
+
   rewraps.join(gaps, edit matching, edit census, edit bare_before, edit bare_after)
   rewraps.join_sentences(gaps, edit before, edit after)
   aside = pair_the_rest(edit matching, census, bare_before, bare_after)
 
-  renumbering.follow(matching, before, after)
+  if edit renumbering is some(known) { known.follow(matching, before, after) }
   judge_pairs(edit census, matching, (was, now) => {
-    renumbering.explains(sentence_of(before, was), sentence_of(after, now))
+    known = renumbering else return breaks.are_same(before.sentence(was), after.sentence(now))
+    known.explains(sentence_of(before, was), sentence_of(after, now))
   })
 
   (found, displaced) = arrange(matching, census, aside, bare_before, bare_after)
@@ -158,7 +177,7 @@ fn arrange(
   (found, displaced)
 }
 
-// Without `--clauses` there's no renumbering, and each revision is its own bare copy.
+// Without `--clauses` there's no renumbering. With no breaks either, each revision is its own copy.
 type Lister {
   before: read Revision,
   after: read Revision,

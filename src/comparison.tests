@@ -1,4 +1,4 @@
-import ./drafts { any_revisions }
+import ./drafts { any_revisions, hyphenated }
 import ./filings { any_filings }
 import ./plain/comparison as plain
 import ./plain/quoting
@@ -14,6 +14,14 @@ test "with --clauses, the report is the plain program's, and it applies" (size: 
   (old_text, new_text) = if is_odd { any_revisions(size % 40) } else { any_filings(size % 24) }
   report = runs.compare_clauses(old_text, new_text)
   expect report.utf8_lossy() == plain.compare_clauses(old_text, new_text).utf8_lossy()
+  expect runs.apply(old_text, report) == new_text.bytes
+}
+
+test "with breaks, the report is the plain program's, and it applies" (size: u8) {
+  (first, second) = any_revisions(size % 24)
+  (old_text, new_text) = (hyphenated(first), hyphenated(second))
+  report = runs.compare(old_text, new_text)
+  expect report.utf8_lossy() == plain.compare(old_text, new_text).utf8_lossy()
   expect runs.apply(old_text, report) == new_text.bytes
 }
 

@@ -103,3 +103,18 @@ pub fn any_revisions(size: Size) -> (Text, Text) {
   for _ in 0..Sim.below(size / 2 + 2) { style.revise(edit news) }
   (written(olds), written(news))
 }
+
+// Breaks some words, at a hyphen or anywhere else. Now and then it's not quite a break.
+pub fn hyphenated(text: Str) -> Text {
+  (chars, rarity) = (text.char_list(), sim.one_of([4, 30, 200]))
+  var broken = ""
+  for i, char in chars {
+    broken.push_char(char)
+    if char.is_space() or Sim.below(if char == '-' { 2 } else { rarity }) > 0 { continue }
+    if (chars.get(i + 1) else ' ').is_space() and char != '-' { continue }
+    if char != '-' { broken.push('-') }
+    broken.add(if Sim.below(8) == 0 { sim.one_of([""] + odd_gaps) } else { "\n" })
+  }
+
+  broken
+}

@@ -867,3 +867,47 @@ test "a hyphen within a line is still an edit, and so is any other change beside
       """,
   )
 }
+
+test "a short sentence that differs only in breaks is respaced" with scenarios {
+  expect_report(
+    "The vial holds the drug. Keep refrigerated. Avoid contam-\nination. The label gives "
+      + "the lot.\n",
+    "The vial holds the drug. Keep refrig-\nerated. Avoid contamination. The label gives "
+      + "the lot.\n",
+    """
+      # 1 respaced
+
+      1. respaced: old line 1 (byte 25) new line 1 (byte 25)
+        - "Keep refrigerated. "
+        + "Keep refrig-\\nerated. "
+        - "Avoid contam-\\nination. "
+        + "Avoid contamination. "
+
+      """,
+  )
+}
+
+test "breaks don't split a moved passage, or part it from its boilerplate" with scenarios {
+  expect_report(
+    "Technical file\n\nThe pump is for adults. It runs on a battery. The housing is "
+      + "sealed. The display is backlit. The alarm is audible. This section was reviewed.\n\n"
+      + "The set is sterile. Its packaging was validated by accelerated aging. The pouch has a "
+      + "seal. This section was reviewed.\n\nEnd of file\n",
+    "Technical file\n\nThe set is sterile. Its packaging was vali-\ndated by accelerated "
+      + "aging. The pouch has a seal. This section was re-\nviewed.\n\nThe pump is for adults. "
+      + "It runs on a battery. The housing is sealed. The display is backlit. The alarm is "
+      + "audible. This section was reviewed.\n\nEnd of file\n",
+    """
+      # 1 moved
+
+      1. moved: old line 5 (byte 159) new line 3 (byte 16)
+        = "The set is sterile. "
+        - "Its packaging was validated by accelerated aging. "
+        + "Its packaging was vali-\\ndated by accelerated aging. "
+        = "The pouch has a seal. "
+        - "This section was reviewed.\\n\\n"
+        + "This section was re-\\nviewed.\\n\\n"
+
+      """,
+  )
+}

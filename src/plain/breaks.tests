@@ -30,7 +30,10 @@ pub fn marked(sentence: [u8]) -> List<u8> {
 // Whether a hyphen between these may be part of a number's value.
 pub fn is_in_number(head: [u8], tail: [u8]) -> Bool {
   var start = 0
-  while tail.get(start) is some('.' | ',' | '+' | '-') { start += 1 }
+  for marks in ["+-", ".,"] {
+    if tail.get(start) is some(byte) and marks.bytes.has(byte) { start += 1 }
+  }
+
   next = tail[start..].first_items(4).utf8_lossy().char_list().first() else return false
   before = head.last_items(5).utf8_lossy().char_list()
   has_numeral("{next}")

@@ -2,18 +2,21 @@
 // answers, so it shares no code with it. To change a rule, change it here first.
 import ./changes
 import ./clauses
+import ./mending { mended }
 import ./renumbering { Renumbering, bare }
 import ./report
 import ./revision { Revision }
 
 pub fn compare(old_text: [u8], new_text: [u8]) -> List<u8> {
   var before = Revision(old_text), after = Revision(new_text)
+  (old_copy, old_bounds) = mended(before, after)
+  (new_copy, new_bounds) = mended(after, before)
   var no_renumbering: Renumbering? = none
   (found, stale) = changes.list(
     edit before,
     edit after,
-    Revision(old_text),
-    Revision(new_text),
+    Revision.cut_at(old_copy, old_bounds),
+    Revision.cut_at(new_copy, new_bounds),
     edit no_renumbering,
   )
   report.write(before, after, found, [], [], stale)

@@ -1,0 +1,126 @@
+// Settles how each break is to be read, from other copies of the same text.
+//
+// A break matches spellings that don't match each other, so it can't be hashed as it is. But texts
+// that match have one skeleton, which is their wording without its hyphens.
+import ./breaks
+
+const hyphen_or_spaces = ascii_set_where(byte => byte == '-' or byte.is_space())
+
+// A hyphen with the hyphens and gaps after it, which stood `at` this offset of a skeleton. A
+// break's gap is written as a line feed, and any other as a space.
+data Joint { at: Size, text: List<u8> }
+
+// `text` only has a hyphen for a joint that can't be closed up. The joints are in order.
+pub type Skeleton { pub readonly text: List<u8> = [], joints: List<Joint> = [] }
+
+pub fn Skeleton.new(sentence: [u8]) -> Skeleton {
+  body = sentence.trim()
+  var text = List<u8>(), joints = List<Joint>(), at = 0
+  text.reserve(body.size)
+  while at < body.size {
+    if body[at] != '-' {
+      if not body[at].is_space() {
+        text.push(body[at])
+      } else if not body[at - 1].is_space() {
+        text.push(' ')
+      }
+
+      at += 1
+      continue
+    }
+
+    end = body.skip(at, hyphen_or_spaces)
+    joints.push(Joint { at: text.size, text: joint_text(body, at, end) })
+    if not breaks.may_close(text, body[end..]) { text.push('-') }
+    at = end
+  }
+
+  Skeleton { text, joints }
+}
+
+fn joint_text(body: [u8], start: Size, end: Size) -> List<u8> {
+  var text = List<u8>()
+  for at in start..end {
+    if body[at] == '-' {
+      text.push('-')
+    } else if body[at - 1] == '-' {
+      text.push(if breaks.end_of(body, at - 1) is none { ' ' } else { '\n' })
+    }
+  }
+
+  text
+}
+
+// Returns nothing if the text is closed up there.
+fn Skeleton.joint_at(self, at: Size) -> [u8] {
+  next = @joints.get(@joints.partition_point(joint => joint.at < at)) else return []
+  if next.at == at { next.text } else { [] }
+}
+
+fn Skeleton.with_joints(self, joints: [Joint]) -> List<u8> {
+  var text = List<u8>(), done = 0
+  text.reserve(@text.size + 8)
+  for joint in joints {
+    text.extend(@text[done..joint.at])
+    text.extend(joint.text)
+    done = joint.at + Int(@text.get(joint.at) == '-')
+  }
+
+  text.extend(@text[done..])
+  text
+}
+
+// For each skeleton, one joint for each place where some text with it has a break.
+pub type Spellings { places: Map<List<u8>, Map<Size, List<u8>>> }
+
+pub fn Spellings.new(skeletons: [Skeleton]) -> Spellings {
+  var places = Map<List<u8>, Map<Size, List<u8>>>()
+  for skeleton in skeletons {
+    for joint in skeleton.joints {
+      if joint.text.has('\n') {
+        places.get_or_insert(skeleton.text, Map())[joint.at] = joint.text
+      }
+    }
+  }
+
+  for skeleton in skeletons {
+    edit chosen = places.get(skeleton.text) else continue
+    for at, edit best in chosen {
+      own = skeleton.joint_at(at)
+      if (cost(own), own) < (cost(best), best[..]) { best = own }
+    }
+  }
+
+  Spellings { places }
+}
+
+// The shortest spelling is chosen. A break loses to any but a long dash, which could otherwise be
+// copied any number of times.
+fn cost(joint: [u8]) -> Int { joint.size + 3 * Int(joint.has('\n')) }
+
+// Returns the wording with the chosen joint at each place where some text has a break. So texts
+// that match come out the same, and a hyphen that's never broken still tells two apart.
+pub fn Spellings.unified(self, skeleton: Skeleton) -> List<u8> {
+  chosen = @places.get(skeleton.text) else return skeleton.with_joints(skeleton.joints)
+  var joints = skeleton.joints.filter(joint => not chosen.has(joint.at))
+  for at, text in chosen { joints.push(Joint { at, text }) }
+  joints.sort_by(joint => joint.at)
+  skeleton.with_joints(joints)
+}
+
+fn unified_among(texts: [Str]) -> List<Text> {
+  spellings = Spellings(texts.map(text => Skeleton(text)))
+  texts.map(text => spellings.unified(Skeleton(text)).utf8_lossy())
+}
+
+test "a break is spelled as another copy has it, and stays if none does" {
+  joint = each("", "-", "- ", "-\n")
+  expect unified_among(["A  b-\r\n c d-\ne. ", "A b{joint}c de.\n"])
+    == List.filled(2, "A b{joint}c de.")
+}
+
+test "spellings are only made one where some copy has a break" {
+  expect unified_among(["a-b c-\nd", "ab cd", "a-b"]) == ["a-b cd", "ab cd", "a-b"]
+  expect unified_among(["a-b", "ab", "a-\nb"]) == ["ab", "ab", "ab"]
+  expect unified_among(["1-2", "12", "1-\n2"]) == ["1-2", "12", "1-2"]
+}
