@@ -105,3 +105,44 @@ test "a range that's closed up is a changed number, and never merely moved" {
   expect changes("Use 10-\n20 mg a day. Aa. Bb. ", "Aa. Bb. Use 1020 mg a day. ")
     == ["moved and edited, number changed; numbers: 10- 20 -> 1020"]
 }
+
+// Returns a word whole, or broken at either of two places.
+fn any_form(word: Str) -> Text {
+  marked = each(word, word.replace_first("/", "-\n"), word.replace_first("|", "-\n"))
+  marked.replace("/", "").replace("|", "").replace("--", "-").replace("\n ", "\n")
+}
+
+test "wherever they're broken, sentences that trade numbers are both flagged" {
+  set_time_limit(120s)
+  word = each("ster/il|ized", "sin/gle-|use", "pre-/ and po|st", "ten/si|on")
+  (a, b, c, d) = (any_form(word), any_form(word), any_form(word), any_form(word))
+  expect changes(
+    "Aa. Use 5 mg {a}. Bb. Use 9 mg {b}. Cc. ",
+    "Aa. Use 9 mg {c}. Bb. Use 5 mg {d}. Cc. ",
+  )
+    == [
+      "moved, in place of another number; numbers: 5 -> 9",
+      "moved, in place of another number; numbers: 9 -> 5",
+    ]
+}
+
+test "a broken number is still seen to have traded" {
+  (low, high) = each(("two-\nyear", "six-year"), ("1-\n2", "3-4"), ("twen-\nty", "for-\nty"))
+  found = changes(
+    "Aa. Use {low} now. Bb. Use {high} now. Cc. ",
+    "Aa. Use {high} now. Bb. Use {low} now. Cc. ",
+  )
+  expect found.map(change => change.cut(';').0) == ["moved, in place of another number"; 2]
+}
+
+test "a move is flagged though the look-alike that it displaced was broken" {
+  expect changes(
+    "Aa. Use 5 mg single-\nuse. Bb. Cc. Use 9 mg single-use. Dd. ",
+    "Aa. Use 9 mg single-use. New. Bb. Cc. Dd. ",
+  ) == ["removed", "moved, in place of another number; numbers: 5 -> 9", "inserted"]
+}
+
+test "a broken word counts as shared in an edit" {
+  expect changes("Aa. Keep re-\nfrig-\nerated now. Zz.", "Aa. Keep refrigerated here. Zz.")
+    == ["edited"]
+}

@@ -4,8 +4,10 @@ import parallel
 import ./breaks
 import ./intake { Precut }
 import ./revision { Revision }
-import ./spellings { Skeleton, Spellings }
+import ./spellings { Skeleton, Spellings, for_each_word }
 import ./wording
+
+const sentences_per_job = 64 * 1024
 
 // The old revision's sentences, and then the new one's.
 data Both { before: read Revision, after: read Revision }
@@ -20,7 +22,15 @@ inline fn Both.sentence(self, at: Int) -> [u8] {
 data Mended { at: Size, text: List<u8> }
 
 pub fn copies(before: Revision, after: Revision) -> (Precut, Precut) {
-  mended = unified(Both { before, after })
+  both = Both { before, after }
+  var mended = unified(both)
+
+  // A break that no copy of its sentence spells would hide a likeness to other sentences.
+  words = spellings_of_words(both, mended)
+  mended.parallel_each((_, edit each) => {
+    if each.text.has('\n') { each.text = words.without_breaks(each.text) }
+  })
+
   first_new = mended.partition_point(each => each.at < before.count())
   parallel.both_complete(
     () => mended_copy(before, 0, mended[..first_new]),
@@ -57,6 +67,36 @@ fn Key.new(sentence: [u8], at: Size) -> Key {
   }
 
   Key { at, hash: wording.hash(Skeleton(sentence).text), has_break: breaks.is_in(sentence) }
+}
+
+// Returns how the revisions spell the words that are still broken.
+fn spellings_of_words(both: Both, mended: [Mended]) -> Spellings {
+  var broken = Set<[u8]>()
+  for each in mended {
+    if not each.text.has('\n') { continue }
+    for_each_word(each.text, (start, end) => {
+      if each.text[start..end].has('\n') { broken.add(each.text[start..end]) }
+    })
+  }
+
+  if broken.is_empty() { return Spellings([]) }
+  wanted = Set.of(broken.map(word => Skeleton(word).text))
+  jobs = parallel.filled_by(both.count().ceil_div(sentences_per_job), job => {
+    var found = Set<[u8]>()
+    for at in job * sentences_per_job..min((job + 1) * sentences_per_job, both.count()) {
+      sentence = both.sentence(at)
+      for_each_word(sentence, (start, end) => {
+        word = sentence[start..end]
+        is_wanted = if word.has('-') { wanted.has(Skeleton(word).text) } else { wanted.has(word) }
+        if is_wanted { found.add(word) }
+      })
+    }
+
+    found
+  })
+
+  for found in jobs { broken.add_all(found) }
+  Spellings(broken.map(word => Skeleton(word)))
 }
 
 // The revision's sentences start at position `first`.

@@ -75,7 +75,7 @@ inline fn filter_index(word: [u8]) -> Int {
   ) & 1023
 }
 
-fn is_number_word(word: [u8]) -> Bool {
+pub fn is_number_word(word: [u8]) -> Bool {
   if not (3 <= word.size <= 9 and word_filter[filter_index(word)]) { return false }
   var lower = [u8(0); 9]
   for i, byte in word { lower[i] = byte.lower_ascii() }

@@ -3,7 +3,10 @@
 // A break matches spellings that don't match each other, so it can't be hashed as it is. But texts
 // that match have one skeleton, which is their wording without its hyphens.
 import ./breaks
+import ./numbers { as_number, is_number_word }
 
+const spaces = ascii_set_where(byte => byte.is_space())
+const punctuation = ascii_set(".,;:!?()[]\"'*")
 const hyphen_or_spaces = ascii_set_where(byte => byte == '-' or byte.is_space())
 
 // A hyphen with the hyphens and gaps after it, which stood `at` this offset of a skeleton. A
@@ -108,6 +111,61 @@ pub fn Spellings.unified(self, skeleton: Skeleton) -> List<u8> {
   skeleton.with_joints(joints)
 }
 
+// Passes on where each word starts and ends, without the punctuation around it. A word that ends
+// with a hyphen goes on with the next.
+pub inline fn for_each_word(sentence: [u8], handle: fn(Size, Size)) {
+  var start = sentence.skip(0, spaces), at = start
+  while at < sentence.size {
+    end = at + sentence[at..].find_in_or_end(spaces)
+    at = sentence.skip(end, spaces)
+    if sentence[end - 1] == '-' and at < sentence.size { continue }
+
+    // A hyphen that has nothing before it is no break.
+    core = sentence.skip(start, punctuation)
+    if core < end and sentence[core] != '-' { start = core }
+    handle(start, start + sentence[start..end].trim_end_chars(punctuation).size)
+    start = at
+  }
+}
+
+// Returns the sentence with each break spelled as its word is, where these are words' spellings.
+pub fn Spellings.without_breaks(self, sentence: [u8]) -> List<u8> {
+  var text = List<u8>(), done = 0
+  for_each_word(sentence, (start, end) => {
+    if not sentence[start..end].has('\n') { return }
+    skeleton = Skeleton(sentence[start..end])
+    joints = List.filled_by(skeleton.joints.size, i => Joint {
+      at: skeleton.joints[i].at,
+      text: @spelling(skeleton, i),
+    })
+
+    text.extend(sentence[done..start])
+    text.append(skeleton.with_joints(joints))
+    done = end
+  })
+
+  text.extend(sentence[done..])
+  text
+}
+
+// Returns what to write for one of a word's joints. A break that's never spelled out is closed up,
+// unless that might spoil a number, as in "two-year" and "10-20".
+fn Spellings.spelling(self, word: Skeleton, index: Size) -> List<u8> {
+  Joint { at, text } = word.joints[index]
+  if text != "-\n".bytes { return text }
+  if @places.get(word.text)?.get(at) is some(seen) and seen.utf8() is some("" | "-" | "- ") {
+    return seen
+  }
+
+  start = word.joints.get(index - 1)?.at else 0
+  end = word.joints.get(index + 1)?.at else word.text.size
+  has_number =
+    as_number(word.text[start..at]) is not none or as_number(word.text[at..end]) is not none
+  is_spoiled =
+    word.text.get(at) == '-' or (has_number and not is_number_word(word.text[start..end]))
+  if is_spoiled { "-" } else { "" }
+}
+
 fn unified_among(texts: [Str]) -> List<Text> {
   spellings = Spellings(texts.map(text => Skeleton(text)))
   texts.map(text => spellings.unified(Skeleton(text)).utf8_lossy())
@@ -123,4 +181,19 @@ test "spellings are only made one where some copy has a break" {
   expect unified_among(["a-b c-\nd", "ab cd", "a-b"]) == ["a-b cd", "ab cd", "a-b"]
   expect unified_among(["a-b", "ab", "a-\nb"]) == ["ab", "ab", "ab"]
   expect unified_among(["1-2", "12", "1-\n2"]) == ["1-2", "12", "1-2"]
+}
+
+fn spelled_by(words: [Str], sentence: Str) -> Text {
+  Spellings(words.map(word => Skeleton(word))).without_breaks(sentence).utf8_lossy()
+}
+
+test "a break is spelled as its word is, whatever punctuation is around it" {
+  joint = each("", "-", "- ")
+  expect spelled_by(["ten{joint}sion", "ten-\nsion"], "It  (ten-\r\n sion).\n")
+    == "It  (ten{joint}sion).\n"
+}
+
+test "a word that's never spelled out is closed up, unless that might spoil a number" {
+  expect spelled_by([], "ster-\nil-\nized twen-\nty six-\nteen") == "sterilized twenty sixteen"
+  expect spelled_by([], "per-two-\nyear 5-\nday 1-\n2 (-\n5)") == "per-two-year 5-day 1-2 (-5)"
 }

@@ -1,5 +1,6 @@
 // Gives sentences that differ only in breaks the same wording.
 import ./breaks { is_in_number, marked }
+import ./numbers { as_number, is_number_word }
 import ./revision { Revision }
 
 // A text without its hyphens and the gaps after them, and what stood before each of its bytes and
@@ -51,6 +52,55 @@ fn unified(take own: Parted, all: [Parted]) -> List<u8> {
   own.text()
 }
 
+const punctuation = ascii_set(".,;:!?()[]\"'*")
+
+// Returns each word of a marked text, with the punctuation before and after it. A word that ends
+// with a hyphen goes on with the next.
+fn words_of(text: [u8]) -> List<([u8], [u8], [u8])> {
+  var words = List<([u8], [u8], [u8])>(), start = 0
+  for end in 1..=text.size {
+    if end < text.size and (text[end] != ' ' or text[end - 1] == '-') { continue }
+    whole = text[start..end]
+    rest = whole.trim_start_chars(punctuation)
+    first = if rest.is_empty() or rest[0] == '-' { 0 } else { whole.size - rest.size }
+    core = whole[first..].trim_end_chars(punctuation)
+    words.push((whole[..first], core, whole[first + core.size..]))
+    start = end + 1
+  }
+
+  words
+}
+
+// Spells each break of a marked text as the marked `sources` spell its word.
+pub fn spelled_out(text: [u8], sources: [List<u8>]) -> List<u8> {
+  if not text.has('\n') { return text }
+  known = sources.flat_map(source => words_of(source).map(word => parted(word.1)))
+  words_of(text)
+    .map(((head, word, tail)) => {
+      var own = parted(marked(word))
+      cuts = List.filled_by(own.joints.size, at => at).filter(at => not own.joints[at].is_empty())
+      for at, edit joint in own.joints {
+        if joint != "-\n".bytes { continue }
+        seen = known.filter(other => other.rest == own.rest).map(other => copy other.joints[at])
+        start = cuts.last_where(cut => cut < at) else 0
+        end = cuts.first_where(cut => cut > at) else own.rest.size
+        sides = [own.rest[start..at], own.rest[at..end]]
+        joint = if ["", "-", "- "].first_where(each => seen.has(each.bytes)) is some(spelling) {
+          copy spelling.bytes
+        } else if own.rest.get(at) == '-'
+            or (sides.any(side => as_number(side) is not none)
+              and not is_number_word(own.rest[start..end])) {
+          ['-']
+        } else {
+          []
+        }
+      }
+
+      concat([head, if word.has('\n') { own.text() } else { word }, tail])
+    })
+    .join(" ")
+}
+
 // Returns a revision's mended text, and its sentences' bounds.
 pub fn mended(revision: Revision, other: Revision) -> (List<u8>, List<Size>) {
   sentences = [revision, other].flat_map(
@@ -61,7 +111,7 @@ pub fn mended(revision: Revision, other: Revision) -> (List<u8>, List<Size>) {
   all = sentences.map(sentence => parted(sentence))
   var text = List<u8>(), bounds: List<Size> = [0]
   for own in all[..revision.count()] {
-    text.extend(unified(own, all))
+    text.extend(spelled_out(unified(own, all), sentences))
     text.push(' ')
     bounds.push(text.size)
   }

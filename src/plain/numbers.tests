@@ -39,7 +39,7 @@ pub fn has_numeral(word: [u8]) -> Bool {
   false
 }
 
-fn is_number_word(word: [u8]) -> Bool {
+pub fn is_number_word(word: [u8]) -> Bool {
   if not (3 <= word.size <= 9) { return false }
   var lower = [u8(0); 9]
   for i, byte in word { lower[i] = byte.lower_ascii() }
