@@ -146,3 +146,31 @@ test "a broken word counts as shared in an edit" {
   expect changes("Aa. Keep re-\nfrig-\nerated now. Zz.", "Aa. Keep refrigerated here. Zz.")
     == ["edited"]
 }
+
+// Returns the change to a sentence that stayed.
+fn edit_of(was: Str, now: Str) -> List<Text> {
+  changes("Aa. The lid of it is {was} now. Zz.", "Aa. The lid of it is {now} now. Zz.")
+}
+
+test "a break in an edited sentence isn't a changed number" {
+  (broken, whole) = each(
+    ("10-\n20", "10-20"),
+    ("X-\n200", each("X200", "X-200")),
+    ("of-\nten", each("often", "oft-\nen")),
+    ("twen-\nty", "twenty"),
+    ("5-\nand 6-mm", "5- and 6-mm"),
+  )
+  expect edit_of("{broken} red", "{whole}, blue") == ["edited"]
+  expect edit_of("{whole} at 5", "{broken} at 6") == ["edited, number changed; numbers: 5 -> 6"]
+}
+
+test "a break hides no changed number" {
+  (was, now, numbers) = each(
+    ("twen-\nty", "thir-\nty", "twenty -> thirty"),
+    ("two-\nyear", "six-\nyear", "two-year -> six-year"),
+    ("10-\n20", "10-\n30", "20 -> 30"),
+    ("(-\n5)", "(5)", "-5 -> 5"),
+    ("X-200 or X-\n200", "X200 or X200", "X-200 -> X200"),
+  )
+  expect edit_of(was, now) == ["edited, number changed; numbers: {numbers}"]
+}

@@ -17,6 +17,7 @@ import ./revision { Revision, has_same_bytes }
 import ./rewraps
 import ./roles { sentence_of }
 import ./sentences { starts_with_space }
+import ./spellings
 import ./stretch { Stretch }
 import ./trades { Trade }
 
@@ -282,8 +283,11 @@ inline fn Lister.is_renumbered(self, old_at: Int, new_at: Int) -> Bool {
 }
 
 inline fn Lister.add_own_difference(self, edit out: List<u8>, old_at: Int, new_at: Int) -> Bool {
-  renumbering = @renumbering
-    else return add_difference(edit out, @before.sentence(old_at), @after.sentence(new_at))
+  renumbering = @renumbering else return spellings.add_difference(
+    edit out,
+    @before.sentence(old_at),
+    @after.sentence(new_at),
+  )
   renumbering.add_difference(edit out, sentence_of(@before, old_at), sentence_of(@after, new_at))
 }
 

@@ -129,14 +129,15 @@ pub inline fn for_each_word(sentence: [u8], handle: fn(Size, Size)) {
 }
 
 // Returns the sentence with each break spelled as its word is, where these are words' spellings.
-pub fn Spellings.without_breaks(self, sentence: [u8]) -> List<u8> {
+// A range that's never spelled out gets `dash`.
+pub fn Spellings.without_breaks(self, sentence: [u8], dash: Str = "-") -> List<u8> {
   var text = List<u8>(), done = 0
   for_each_word(sentence, (start, end) => {
     if not sentence[start..end].has('\n') { return }
     skeleton = Skeleton(sentence[start..end])
     joints = List.filled_by(skeleton.joints.size, i => Joint {
       at: skeleton.joints[i].at,
-      text: @spelling(skeleton, i),
+      text: @spelling(skeleton, i, dash),
     })
 
     text.extend(sentence[done..start])
@@ -150,7 +151,7 @@ pub fn Spellings.without_breaks(self, sentence: [u8]) -> List<u8> {
 
 // Returns what to write for one of a word's joints. A break that's never spelled out is closed up,
 // unless that might spoil a number, as in "two-year" and "10-20".
-fn Spellings.spelling(self, word: Skeleton, index: Size) -> List<u8> {
+fn Spellings.spelling(self, word: Skeleton, index: Size, dash: Str) -> List<u8> {
   Joint { at, text } = word.joints[index]
   if text != "-\n".bytes { return text }
   if @places.get(word.text)?.get(at) is some(seen) and seen.utf8() is some("" | "-" | "- ") {
@@ -159,11 +160,33 @@ fn Spellings.spelling(self, word: Skeleton, index: Size) -> List<u8> {
 
   start = word.joints.get(index - 1)?.at else 0
   end = word.joints.get(index + 1)?.at else word.text.size
-  has_number =
-    as_number(word.text[start..at]) is not none or as_number(word.text[at..end]) is not none
-  is_spoiled =
-    word.text.get(at) == '-' or (has_number and not is_number_word(word.text[start..end]))
-  if is_spoiled { "-" } else { "" }
+  follows_number = as_number(word.text[start..at]) is not none
+  if word.text.get(at) == '-' {
+    return if follows_number { dash.bytes } else { "-" }
+  }
+
+  has_number = follows_number or as_number(word.text[at..end]) is not none
+  if has_number and not is_number_word(word.text[start..end]) { "-" } else { "" }
+}
+
+// This is `numbers.add_difference`, with each break spelled as the two sentences spell its word. A
+// range that neither spells is shown in two parts, as it's written.
+pub inline fn add_difference(edit out: List<u8>, was: [u8], now: [u8]) -> Bool {
+  if not (breaks.is_in(was) or breaks.is_in(now)) {
+    return numbers.add_difference(edit out, was, now)
+  }
+
+  known = spellings_in([was, now])
+  numbers.add_difference(edit out, known.without_breaks(was, "- "), known.without_breaks(now, "- "))
+}
+
+fn spellings_in(sentences: [[u8]]) -> Spellings {
+  var words = List<Skeleton>()
+  for sentence in sentences {
+    for_each_word(sentence, (start, end) => words.push(Skeleton(sentence[start..end])))
+  }
+
+  Spellings(words)
 }
 
 fn unified_among(texts: [Str]) -> List<Text> {

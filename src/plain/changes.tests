@@ -5,6 +5,7 @@ import ./census { Census }
 import ./edits
 import ./look_alikes
 import ./matching { Matching }
+import ./mending
 import ./numbers
 import ./passages { Passage }
 import ./renumbering { Renumbering }
@@ -149,7 +150,7 @@ fn describe(
   } else if renumbering is some(known) {
     known.difference(before, old_at, after, new_at)
   } else {
-    numbers.difference(before.sentence(old_at), after.sentence(new_at))
+    mending.difference(before.sentence(old_at), after.sentence(new_at))
   }
 
   var new_numbers = copy displaced

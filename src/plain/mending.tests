@@ -72,7 +72,7 @@ fn words_of(text: [u8]) -> List<([u8], [u8], [u8])> {
 }
 
 // Spells each break of a marked text as the marked `sources` spell its word.
-pub fn spelled_out(text: [u8], sources: [List<u8>]) -> List<u8> {
+fn spelled_out(text: [u8], sources: [List<u8>], dash: Str) -> List<u8> {
   if not text.has('\n') { return text }
   known = sources.flat_map(source => words_of(source).map(word => parted(word.1)))
   words_of(text)
@@ -87,6 +87,8 @@ pub fn spelled_out(text: [u8], sources: [List<u8>]) -> List<u8> {
         sides = [own.rest[start..at], own.rest[at..end]]
         joint = if ["", "-", "- "].first_where(each => seen.has(each.bytes)) is some(spelling) {
           copy spelling.bytes
+        } else if own.rest.get(at) == '-' and as_number(sides[0]) is not none {
+          copy dash.bytes
         } else if own.rest.get(at) == '-'
             or (sides.any(side => as_number(side) is not none)
               and not is_number_word(own.rest[start..end])) {
@@ -101,6 +103,12 @@ pub fn spelled_out(text: [u8], sources: [List<u8>]) -> List<u8> {
     .join(" ")
 }
 
+// Compares two sentences' numbers, with each break spelled as they spell its word.
+pub fn difference(was: [u8], now: [u8]) -> numbers.Difference? {
+  pair = [marked(was), marked(now)]
+  numbers.difference(spelled_out(pair[0], pair, "- "), spelled_out(pair[1], pair, "- "))
+}
+
 // Returns a revision's mended text, and its sentences' bounds.
 pub fn mended(revision: Revision, other: Revision) -> (List<u8>, List<Size>) {
   sentences = [revision, other].flat_map(
@@ -111,7 +119,7 @@ pub fn mended(revision: Revision, other: Revision) -> (List<u8>, List<Size>) {
   all = sentences.map(sentence => parted(sentence))
   var text = List<u8>(), bounds: List<Size> = [0]
   for own in all[..revision.count()] {
-    text.extend(spelled_out(unified(own, all), sentences))
+    text.extend(spelled_out(unified(own, all), sentences, "-"))
     text.push(' ')
     bounds.push(text.size)
   }
