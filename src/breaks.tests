@@ -174,3 +174,22 @@ test "a break hides no changed number" {
   )
   expect edit_of(was, now) == ["edited, number changed; numbers: {numbers}"]
 }
+
+test "a stretch that was cut elsewhere is respaced, or part of its move, though it has breaks" {
+  (was, now) = each(
+    ("It is ster-\nilized\n\nby gas.", "It is steril-\nized by gas."),
+    ("It is the cli-\nmax. Stop it.", "It is the climax. Stop it."),
+    ("Fig-\nure 3. Leaks.", "Figure 3. Leaks."),
+  )
+  expect changes("Aa. {was} Bb. ", "Aa. {now} Bb. ") == ["respaced"]
+  expect changes("Aa. {was} Bb. Ww. Xx. Yy. Zz. ", "Ww. Xx. Yy. Zz. Aa. {now} Bb. ") == ["moved"]
+}
+
+test "a hyphen that ends a sentence isn't a break" {
+  (was, now) = each(
+    ("It is steril-\n\nized now.", "It is sterilized now."),
+    ("# It is steril-\nized now.", "# It is sterilized now."),
+  )
+  expect changes("A-\na.\n\n{was}\n\nBb. ", "Aa.\n\n{now}\n\nBb. ")
+    == ["edited", "removed", "respaced"]
+}

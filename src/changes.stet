@@ -108,7 +108,7 @@ fn list_by_copies(
   var matching = Matching(edit census)
   boilerplate.settle_strays(edit matching, census, bare_before, bare_after)
   gaps = rewraps.find(matching, (was, now) => {
-    known = renumbering else return rewraps.have_same_words(before, was, after, now)
+    known = renumbering else return rewraps.are_same_but_for_breaks(before, was, after, now)
     known.is_rewrap(before, was, after, now)
   })
 

@@ -3,12 +3,13 @@
 // A page break, or a line break before "4.2.", can move a sentence's end though no word changed.
 // The pieces then match nothing, but the stretch that they make up still has the same words.
 import parallel
+import ./breaks
 import ./census { Census }
 import ./matching { Matching }
 import ./overlap
 import ./revision { Revision }
 import ./stretch { Stretch }
-import ./wording { body_of }
+import ./wording { body_of, without_gap }
 
 // An old stretch, and the new one between the same neighbors.
 pub type Gap = (Stretch, Stretch)
@@ -60,4 +61,28 @@ pub fn have_same_words(before: Revision, was: Stretch, after: Revision, now: Str
   }
 
   wording.is_same(before.text_of(was), after.text_of(now))
+}
+
+// This is `have_same_words` for revisions that have breaks.
+pub fn are_same_but_for_breaks(
+  before: Revision,
+  was: Stretch,
+  after: Revision,
+  now: Stretch,
+) -> Bool {
+  breaks.are_same(as_one_sentence(before, was), as_one_sentence(after, now))
+}
+
+// Returns a stretch's text with plain spaces after each sentence, since a hyphen that ends one
+// isn't a break.
+pub fn as_one_sentence(revision: Revision, stretch: Stretch) -> List<u8> {
+  var text = List<u8>()
+  for at in stretch.start..stretch.end {
+    sentence = revision.sentence(at)
+    body = without_gap(sentence)
+    text.extend(body)
+    text.grow_by(sentence.size - body.size, ' ')
+  }
+
+  text
 }

@@ -59,8 +59,7 @@ pub fn list(
     edit bare_after,
     (was, now) => {
       if was.count() + now.count() == 2 { return false }
-      known =
-        renumbering else return rewraps.have_same_words(before.text_of(was), after.text_of(now))
+      known = renumbering else return rewraps.have_same_words(before, was, after, now)
       known.is_rewrap(before, was, after, now)
     },
   )

@@ -2,6 +2,7 @@
 //
 // A page break, or a line break before "4.2.", can move a sentence's end though no word changed.
 // The pieces then match nothing, but the stretch that they make up still has the same words.
+import ./breaks
 import ./census { Census }
 import ./matching { Matching }
 import ./revision { Revision }
@@ -31,12 +32,13 @@ pub fn join(
   (olds, news)
 }
 
-// A gap may be the whole text, so unlike `wording.is_same` this stops at the first difference.
-pub fn have_same_words(a: [u8], b: [u8]) -> Bool {
-  var others = b.words()
-  for word in a.words() {
-    if others.next() != word { return false }
-  }
+// A hyphen that ends a sentence isn't a break.
+pub fn have_same_words(before: Revision, was: Stretch, after: Revision, now: Stretch) -> Bool {
+  breaks.are_same(marked_text(before, was), marked_text(after, now))
+}
 
-  others.next() is none
+fn marked_text(revision: Revision, stretch: Stretch) -> List<u8> {
+  List
+    .filled_by(stretch.count(), i => breaks.marked(revision.sentence(stretch.start + i)))
+    .join(" ")
 }
