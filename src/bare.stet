@@ -4,6 +4,7 @@ import parallel
 import ./census { Census }
 import ./clauses { Outline, opening_of }
 import ./intake { Precut }
+import ./mending
 import ./revision { Revision }
 import ./roles { Sentence, bare_text, may_have_reference, words_of }
 
@@ -30,6 +31,24 @@ pub fn copies(
   }
 
   parallel.both_complete(() => old_side.bare_copy(disputed), () => new_side.bare_copy(disputed))
+}
+
+// This is `copies` for revisions that have breaks. They're mended last, since a sentence that was
+// renumbered only meets its other copies once it's bare.
+pub fn mended_copies(
+  before: Revision,
+  olds: Outline,
+  after: Revision,
+  news: Outline,
+) -> (Precut, Precut) {
+  (old_copy, new_copy) = copies(mended_census(before, after), before, olds, after, news)
+  pair = intake.pair_precut(old_copy, new_copy)
+  mending.copies(pair.before, pair.after)
+}
+
+fn mended_census(before: Revision, after: Revision) -> Census {
+  (old_copy, new_copy) = mending.copies(before, after)
+  intake.pair_precut(old_copy, new_copy).census
 }
 
 // For each sentence that both revisions have and that opens with a numbering, returns whether each

@@ -84,7 +84,12 @@ pub fn list_by_clause(
   claim after.old_text == old after.old_text
 
   (olds, news) = (clauses.Outline(before), clauses.Outline(after))
-  copies = bare.copies(census, before, olds, after, news)
+  copies = if breaks.are_in(before, after) {
+    bare.mended_copies(before, olds, after, news)
+  } else {
+    bare.copies(census, before, olds, after, news)
+  }
+
   (batches, renumbering) =
     list_by_copies(edit before, edit after, copies, Renumbering { olds, news })
   (batches, renumbering else panic("it's given back"))

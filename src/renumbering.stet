@@ -11,6 +11,7 @@ import ./revision { Revision }
 import ./roles {
   Parts, Sentence, Word, bare_text, may_have_reference, parts_of, sentence_of, words_of,
 }
+import ./spellings
 import ./stretch { Stretch }
 import ./wording { wording_of }
 
@@ -235,7 +236,7 @@ pub fn Renumbering.add_difference(self, edit out: List<u8>, was: Sentence, now: 
   kept = pairs.filter(((i, j)) => @kept_up(olds[i], news[j]))
   old_text = bare_text(with_references_at(olds, Set.of(kept.map(pair => pair.0))))
   new_text = bare_text(with_references_at(news, Set.of(kept.map(pair => pair.1))))
-  if numbers.add_difference(edit out, old_text, new_text) { return true }
+  if spellings.add_difference(edit out, old_text, new_text) { return true }
 
   // A reference can change though the numbers don't, as from "Section 1 has 2" to "1 is in Section
   // 2".

@@ -322,3 +322,23 @@ test "however the chapters are renumbered, each changed dose is listed as more t
     })
   }
 }
+
+test "a sentence that differs only in breaks moves as one, whichever of its words are broken" {
+  (was, now) = each(
+    ("See Sec-\ntion 4.", "See Section 4."),
+    ("Sub-\nsection 4 holds.", "Subsection 4 holds."),
+    ("See Section 4 of-\nten.", "See Section 4 often."),
+    ("See Section 4-\n1 now.", "See Section 4-1 now."),
+  )
+  expect changes("{was} Aa. Bb. ", "Aa. Bb. {now} ") == ["moved"]
+}
+
+test "a broken sentence moves as it is, though only one revision has it for a clause" {
+  expect changes("1.1 Sco-\npe/Dd./Aa./Bb./Cc./", "Aa./Bb./Cc./1.1 Scope/Dd./1.2 Ee./")
+    == ["moved; clause:  -> 1.1", "inserted; clause:  -> 1.2"]
+}
+
+test "a break is no changed number beside a reference that kept up" {
+  expect after_shift("Use 1-\n2 mg of-\nten, by Section 1.1.", "Use 1-2 g often, by Section 1.2.")
+    == ["edited"]
+}

@@ -1,5 +1,6 @@
 // Says which words of a sentence are clause numbers, and which are references.
 import unicode
+import ./breaks
 import ./clauses { Outline }
 import ./numberings
 import ./revision { Revision }
@@ -20,8 +21,8 @@ pub inline fn sentence_of(revision: Revision, at: Int) -> Sentence {
 
 pub type Role = plain | clause_number | reference
 
-// `offset` is in the word's revision.
-pub data Word { text: [u8], offset: Size, role: Role }
+// `offset` is in the word's revision. If it's broken, it ends with a break's hyphen.
+pub data Word { text: [u8], offset: Size, role: Role, is_broken: Bool }
 
 // Returns the word without the punctuation around it, which for a reference is its numbering.
 pub fn Word.core(self) -> [u8] { parts_of(@text).core }
@@ -38,29 +39,46 @@ pub fn words_of(sentence: Sentence, outline: Outline) -> List<Word> {
     is_clause_number = clauses.first()?.number_at == start + at
     if is_clause_number { clauses = clauses[1..] }
     role: Role = if is_clause_number { :clause_number } else { :plain }
-    words.push(Word { text: word, offset: start + at, role })
+    is_broken = breaks.end_of(text, at + word.size - 1) is not none
+    words.push(Word { text: word, offset: start + at, role, is_broken })
     at += word.size
   }
 
   if not may_have_reference(text) { return words }
 
   // A page break may have cut the sentence just before its "of".
-  sequel = if next.starts_with("of") { next.words().first() else [] } else { [] }
+  sequel = if next.starts_with("of") and breaks.end_of(next, 2) is none {
+    next.words().first() else []
+  } else {
+    []
+  }
+
   for i in 1..words.size {
-    following = words.get(i + 1)?.text else sequel
-    if words[i].role is :plain and is_reference(words[i - 1].text, words[i].text, following) {
-      words[i].role = :reference
-    }
+    if words[i].role is :plain and is_reference(words, i, sequel) { words[i].role = :reference }
   }
 
   words
 }
 
-fn is_reference(previous: [u8], word: [u8], next: [u8]) -> Bool {
-  numberings.of(parts_of(word).core) is not none
-    and (is_word(previous, "section") or is_word(previous, "clause"))
+fn is_reference(words: [Word], index: Size, sequel: [u8]) -> Bool {
+  if numberings.of(words[index].core()) is none { return false }
+  if words[index - 1].is_broken or words[index].is_broken { return false }
+  previous = closed_up(words, index - 1)
+  (is_word(previous, "section") or is_word(previous, "clause"))
     and parts_of(previous).tail.find_in(stops) is none
-    and not is_word(next, "of")
+    and not is_word(if index + 1 < words.size { closed_up(words, index + 1) } else { sequel }, "of")
+}
+
+// Returns the whole of a word that may be broken, given any part of it.
+fn closed_up(words: [Word], index: Size) -> List<u8> {
+  start = (words[..index].find_last_where(word => not word.is_broken) else -1) + 1
+  var text = List<u8>()
+  for word in words[start..] {
+    text.extend(word.text[..word.text.size - Int(word.is_broken)])
+    if not word.is_broken { break }
+  }
+
+  text
 }
 
 fn is_word(word: [u8], wanted: Str) -> Bool { parts_of(word).core.equals_no_case_ascii(wanted) }
@@ -74,7 +92,7 @@ pub fn may_have_reference(text: [u8]) -> Bool {
     found |= (four == "sect".bytes.load_le32(0)) | (four == "clau".bytes.load_le32(0))
   }
 
-  found
+  found or breaks.is_in(text)
 }
 
 // A word, as the punctuation at either end of it and what's between.
@@ -99,7 +117,7 @@ fn is_punctuation(char: Char) -> Bool {
 }
 
 // Returns a text of the words without their clause numbers and references. The punctuation around a
-// reference is kept.
+// reference is kept, and so is each break.
 pub fn bare_text(words: [Word]) -> List<u8> {
   var text = List<u8>()
   for word in words {
@@ -113,7 +131,7 @@ pub fn bare_text(words: [Word]) -> List<u8> {
       }
     }
 
-    text.push(' ')
+    text.push(if word.is_broken { '\n' } else { ' ' })
   }
 
   text
@@ -144,6 +162,13 @@ test "no reference follows a Section or Clause that's closed by a stop" {
   closer = each(".", "!", "?", ".)", ").", ".”", "...")
   expect references_in("Read this {each("section", "Clause")}{closer} 2 tablets help") == []
   expect references_in("...Section, 2 helps") == ["2"]
+}
+
+test "a broken word is read closed up" {
+  expect references_in(each("Sec-\ntion 4", "C-\nlau-\nse 4", "Section 4 of-\nten")) == ["4"]
+  expect references_in("Section 4\n\n", "of-\nten") == ["4"]
+  expect references_in(each("Sub-\nsection 4", "Section-\n4", "Section 4-\n1", "Clause 4 o-\nf it"))
+    == []
 }
 
 test "a bare text keeps the punctuation around a reference" {

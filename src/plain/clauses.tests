@@ -22,7 +22,13 @@ fn follows(next: [u8], previous: [u8]) -> Bool {
 
 // `offset` is in the revision. `number` is the word's numbering if it's a reference, and `frame` is
 // then the rest of the word.
-pub data Word { text: List<u8>, offset: Size, number: List<u8>? = none, frame: List<u8> = [] }
+pub data Word {
+  text: List<u8>,
+  offset: Size,
+  number: List<u8>? = none,
+  frame: List<u8> = [],
+  is_broken: Bool = false,
+}
 
 // Returns the words between two offsets of a text.
 pub fn words_between(text: [u8], start: Size, end: Size) -> List<Word> {
@@ -89,18 +95,31 @@ fn unpunctuated(word: [u8]) -> List<u8> {
   chars.map(char => "{char}").join("").into_bytes()
 }
 
+// Returns each word as a whole, with its breaks closed up.
+fn wholes(words: [Word]) -> List<List<u8>> {
+  var all = List<List<u8>>(), whole = List<u8>()
+  for i, word in words {
+    whole.extend(if word.is_broken { word.text[..word.text.size - 1] } else { word.text })
+    if not word.is_broken { all.grow_to(i + 1, whole.take()) }
+  }
+
+  all
+}
+
 // Fills in each reference. `sequel` is the first word of the next sentence.
 pub fn with_references(take words: List<Word>, clauses: [Clause], sequel: [u8]) -> List<Word> {
+  whole = wholes(words)
   for i in 1..words.size {
+    if words[i - 1].is_broken or words[i].is_broken { continue }
     number = as_numbering(unpunctuated(words[i].text)) else continue
-    is_before_of = if words.get(i + 1) is some(next) {
-      unpunctuated(next.text).lower_ascii() == "of".bytes
+    is_before_of = if whole.get(i + 1) is some(next) {
+      unpunctuated(next).lower_ascii() == "of".bytes
     } else {
       sequel.starts_with("of") and unpunctuated(sequel) == "of".bytes
     }
 
-    name = unpunctuated(words[i - 1].text).lower_ascii().utf8_lossy()
-    closers = words[i - 1].text.lower_ascii().cut_bytes(name).1 else []
+    name = unpunctuated(whole[i - 1]).lower_ascii().utf8_lossy()
+    closers = whole[i - 1].lower_ascii().cut_bytes(name).1 else []
     if name is "section" | "clause"
         and not closers.any(byte => byte is '.' | '!' | '?')
         and not is_before_of

@@ -27,12 +27,16 @@ pub fn compare_clauses(old_text: [u8], new_text: [u8]) -> List<u8> {
   (olds, news) = (clauses.find(before), clauses.find(after))
   (old_bare, old_bounds) = bare(before, olds, after, news)
   (new_bare, new_bounds) = bare(after, news, before, olds)
+  (bare_before, bare_after) =
+    (Revision.cut_at(old_bare, old_bounds), Revision.cut_at(new_bare, new_bounds))
+  (old_copy, old_ends) = mended(bare_before, bare_after)
+  (new_copy, new_ends) = mended(bare_after, bare_before)
   var known: Renumbering? = Renumbering { olds, news }
   (found, stale) = changes.list(
     edit before,
     edit after,
-    Revision.cut_at(old_bare, old_bounds),
-    Revision.cut_at(new_bare, new_bounds),
+    Revision.cut_at(old_copy, old_ends),
+    Revision.cut_at(new_copy, new_ends),
     edit known,
   )
   report.write(before, after, found, olds, news, stale)

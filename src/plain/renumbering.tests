@@ -1,7 +1,9 @@
 // What `--clauses` adds: the revisions as they're matched, what each clause became, and how that
 // bears on a pair.
+import ./breaks
 import ./clauses { Clause, Word, as_numbering, is_clause_number, number_at, words_between }
 import ./matching { Matching }
+import ./mending
 import ./numbers { Difference }
 import ./revision { Revision }
 import ./stretch { Stretch }
@@ -15,15 +17,18 @@ pub fn bare(
   other: Revision,
   others: [Clause],
 ) -> (List<u8>, List<Size>) {
+  (mine, theirs) = (wordings(revision, other), wordings(other, revision))
   var text = List<u8>(), bounds: List<Size> = [0]
-  for at in 0..revision.count() {
-    sentence = revision.sentence(at)
+  for at, sentence in mine {
     is_disputed = clauses.opening(revision, at) is not none
-      and are_at_odds(readings(revision, own, sentence), readings(other, others, sentence))
+      and are_at_odds(
+        readings(revision, mine, own, sentence),
+        readings(other, theirs, others, sentence),
+      )
     for word in words_of(revision, Stretch { start: at, end: at + 1 }, own, false) {
       if is_clause_number(word, own) and not is_disputed { continue }
       text.extend(if word.number is none { word.text } else { word.frame.replace("N", "") })
-      text.push(' ')
+      text.push(if word.is_broken { '\n' } else { ' ' })
     }
 
     text.push(' ')
@@ -33,11 +38,16 @@ pub fn bare(
   (text, bounds)
 }
 
+fn wordings(revision: Revision, other: Revision) -> List<List<u8>> {
+  (text, bounds) = mending.mended(revision, other)
+  List.filled_by(revision.count(), at => copy text[bounds[at]..bounds[at + 1]])
+}
+
 // Returns whether each occurrence of a sentence starts a clause.
-fn readings(revision: Revision, all: [Clause], sentence: [u8]) -> List<Bool> {
+fn readings(revision: Revision, mended: [List<u8>], all: [Clause], sentence: [u8]) -> List<Bool> {
   List
     .filled_by(revision.count(), at => at)
-    .filter(at => wording.is_same(revision.sentence(at), sentence))
+    .filter(at => wording.is_same(mended[at], sentence))
     .map(at => all.any(clause => clause.start == revision.bounds[at]))
 }
 
@@ -49,13 +59,26 @@ fn are_at_odds(a: [Bool], b: [Bool]) -> Bool {
 }
 
 fn words_of(revision: Revision, stretch: Stretch, all: [Clause], looks_on: Bool) -> List<Word> {
-  end = revision.bounds[stretch.end]
-  sequel = if looks_on { revision.text[end..].words().first() else [] } else { [] }
-  clauses.with_references(
-    words_between(revision.text, revision.bounds[stretch.start], end),
-    all,
-    sequel,
-  )
+  var words = List<Word>()
+  for at in stretch.start..stretch.end {
+    gaps = breaks.marked(revision.sentence(at)).filter(byte => byte.is_space())
+    for i, word in words_between(revision.text, revision.bounds[at], revision.bounds[at + 1]) {
+      words.push(Word { ..word, is_broken: gaps.get(i) == '\n' })
+    }
+  }
+
+  next = if looks_on and stretch.end < revision.count() {
+    breaks.marked(revision.sentence(stretch.end))
+  } else {
+    []
+  }
+
+  sequel = if next.starts_with("of-\n") { [] } else { next.words().first() else [] }
+  clauses.with_references(words, all, sequel)
+}
+
+fn text_of(words: [Word]) -> List<u8> {
+  words.flat_map(word => concat([word.text, if word.is_broken { "\n" } else { " " }]))
 }
 
 pub data Renumbering {
@@ -195,9 +218,8 @@ pub fn Renumbering.difference(
   was.retain(word => not left_out.any(pair => pair.0.offset == word.offset))
   now.retain(word => not left_out.any(pair => pair.1.offset == word.offset))
   others = pairs.filter(pair => not left_out.has(pair))
-  numbers.difference(was.map(word => word.text).join(" "), now.map(word => word.text).join(" "))
-    else numbers.difference(
-      others.filter_map(pair => pair.0.number).join(" "),
-      others.filter_map(pair => pair.1.number).join(" "),
-    )
+  mending.difference(text_of(was), text_of(now)) else numbers.difference(
+    others.filter_map(pair => pair.0.number).join(" "),
+    others.filter_map(pair => pair.1.number).join(" "),
+  )
 }
