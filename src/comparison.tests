@@ -25,6 +25,17 @@ test "with breaks, the report is the plain program's, and it applies" (size: u8)
   expect runs.apply(old_text, report) == new_text.bytes
 }
 
+test "with breaks and --clauses, the report is the plain program's, and it applies" (
+  size: u8,
+  is_odd: Bool,
+) {
+  (first, second) = if is_odd { any_revisions(size % 16) } else { any_filings(size % 16) }
+  (old_text, new_text) = (hyphenated(first), hyphenated(second))
+  report = runs.compare_clauses(old_text, new_text)
+  expect report.utf8_lossy() == plain.compare_clauses(old_text, new_text).utf8_lossy()
+  expect runs.apply(old_text, report) == new_text.bytes
+}
+
 // Few sentences, which repeat, make long chains of boilerplate. The last two are one, rewrapped.
 table Item | text: Str {
   notice   | "Notice. "

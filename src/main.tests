@@ -911,3 +911,47 @@ test "breaks don't split a moved passage, or part it from its boilerplate" with 
       """,
   )
 }
+
+test "a sentence that has a break may also be renumbered" with scenarios {
+  expect_clause_report(
+    "## 1. Scope\n\n1.1 The pump is for adults. It runs on a battery. The housing is "
+      + "sealed. For the packaging see Section 2.1 below.\n\n## 2. Packaging\n\n2.1 The pouch "
+      + "was validated by aging.\n\n## 3. Labels\n\n3.1 Labels are printed in English.\n",
+    "## 1. Packaging\n\n1.1 The pouch was vali-\ndated by aging.\n\n## 2. Scope\n\n2.1 The "
+      + "pump is for adults. It runs on a battery. The housing is sealed. For the pack-\naging "
+      + "see Section 1.1 below.\n\n## 3. Labels\n\n3.1 Labels are printed in Eng-\nlish.\n",
+    """
+      # 1 moved and renumbered
+      # 3 renumbered
+      # 1 respaced
+
+      1. moved and renumbered: old line 5 (byte 128) new line 1 (byte 0)
+        # clause: "2" -> "1"
+        - "## 2. Packaging\\n\\n"
+        + "## 1. Packaging\\n\\n"
+        - "2.1 The pouch was validated by aging.\\n\\n"
+        + "1.1 The pouch was vali-\\ndated by aging.\\n\\n"
+
+      2. renumbered: old line 1 (byte 0) new line 6 (byte 58)
+        # clause: "1" -> "2"
+        - "## 1. Scope\\n\\n"
+        + "## 2. Scope\\n\\n"
+
+      3. renumbered: old line 3 (byte 13) new line 8 (byte 71)
+        # clause: "1.1" -> "2.1"
+        - "1.1 The pump is for adults. "
+        + "2.1 The pump is for adults. "
+
+      4. renumbered: old line 3 (byte 86) new line 8 (byte 144)
+        # clause: "1.1" -> "2.1"
+        - "For the packaging see Section 2.1 below.\\n\\n"
+        + "For the pack-\\naging see Section 1.1 below.\\n\\n"
+
+      5. respaced: old line 11 (byte 198) new line 13 (byte 202)
+        # clause: "3.1" -> "3.1"
+        - "3.1 Labels are printed in English.\\n"
+        + "3.1 Labels are printed in Eng-\\nlish.\\n"
+
+      """,
+  )
+}

@@ -5,9 +5,9 @@ import ./breaks
 import ./census { nowhere }
 import ./clauses { Outline, opening_of }
 import ./matching { Matching }
-import ./numberings
 import ./numbers
 import ./revision { Revision }
+import ./rewraps { as_one_sentence }
 import ./roles {
   Parts, Sentence, Word, bare_text, may_have_reference, parts_of, sentence_of, words_of,
 }
@@ -28,6 +28,9 @@ pub data Renumbering {
 pub data Stale { line: Size, number: Text, became: Text }
 
 const sentences_per_job = 16 * 1024
+
+// What numberings, breaks and spacing are made of.
+const may_differ = ascii_set_where(byte => byte.is_digit() or byte.is_space() or byte is '.' | '-')
 
 // Fills in what each clause became, and the references that are stale.
 pub fn Renumbering.follow(edit self, matching: Matching, before: Revision, after: Revision) {
@@ -54,22 +57,19 @@ fn Renumbering.landings(
     index = @olds.holder(before.offset(old_at))
     if index >= 0 and landings[index] is none { landings[index] = after.offset(new_at) }
 
-    // Other clauses may start inside a rewrapped stretch, whose words differ only in numberings.
+    // Other clauses may start inside a rewrapped stretch, whose two sides have the same letters.
     if @olds.clauses.get(index + 1) is some(next) and next.start < before.offset(old_at + 1) {
-      (olds, news) = @words(sentence_of(before, old_at), sentence_of(after, new_at))
-      counterparts = without_numberings(news)
-      for i, word in without_numberings(olds) {
-        inner = @olds.holder(word.offset)
-        if inner > index and landings[inner] is none { landings[inner] = counterparts[i].offset }
+      (was, now) = (before.sentence(old_at), after.sentence(new_at))
+      var i = was.skip(0, may_differ), j = now.skip(0, may_differ)
+      while i < was.size {
+        inner = @olds.holder(before.offset(old_at) + i)
+        if inner > index and landings[inner] is none { landings[inner] = after.offset(new_at) + j }
+        (i, j) = (was.skip(i + 1, may_differ), now.skip(j + 1, may_differ))
       }
     }
   }
 
   landings
-}
-
-fn without_numberings(words: [Word]) -> List<Word> {
-  words.filter(word => numberings.of(word.text) is none)
 }
 
 // Returns them in the new revision's order.
@@ -146,8 +146,8 @@ pub fn Renumbering.explains(self, was: Sentence, now: Sentence) -> Bool {
   @line_up(olds, news, false)
 }
 
-// Returns whether two stretches differ at most in spacing, clause numbers and references. They're
-// read whole, since a page break may have come between "Section" and its numbering.
+// Returns whether two stretches differ at most in breaks, spacing, clause numbers and references.
+// They're read whole, since a page break may have come between "Section" and its numbering.
 pub fn Renumbering.is_rewrap(
   self,
   before: Revision,
@@ -155,7 +155,7 @@ pub fn Renumbering.is_rewrap(
   after: Revision,
   now: Stretch,
 ) -> Bool {
-  (old_text, new_text) = (before.text_of(was), after.text_of(now))
+  (old_text, new_text) = (as_one_sentence(before, was), as_one_sentence(after, now))
   if old_text.filter(byte => byte.is_letter()) != new_text.filter(byte => byte.is_letter()) {
     return false
   }
@@ -180,8 +180,8 @@ fn are_like_references(was: Word, now: Word) -> Bool {
   first.head == second.head and first.tail == second.tail
 }
 
-// Returns whether the words agree one for one, but for clause numbers that the other side lacks.
-// Two references have to have kept up, unless `takes_any` is set.
+// Returns whether the words agree one for one, but for breaks, and for clause numbers that the
+// other side lacks. Two references have to have kept up, unless `takes_any` is set.
 fn Renumbering.line_up(self, olds: [Word], news: [Word], takes_any: Bool) -> Bool {
   claim if result and not takes_any { @are_renumbered(olds, news) }
 
@@ -198,12 +198,22 @@ fn Renumbering.line_up(self, olds: [Word], news: [Word], takes_any: Bool) -> Boo
     } else if j < news.size and news[j].role is :clause_number {
       j += 1
     } else {
-      return false
+      (was, now) = (hyphenated(olds[i..]), hyphenated(news[j..]))
+      if not breaks.are_same(text_of(was), text_of(now)) { return false }
+      (i, j) = (i + was.size, j + now.size)
     }
   }
 
   true
 }
+
+// Returns the first word, and those that hyphens join to it.
+fn hyphenated(words: [Word]) -> [Word] {
+  last = words.find_where(word => not word.text.ends_with("-")) else return words
+  words[..last + 1]
+}
+
+fn text_of(words: [Word]) -> List<u8> { words.flat_map(word => word.text + [word.gap()]) }
 
 // Returns the indexes of a pair's first references, then of its second ones, and so on.
 fn references_in_order(olds: [Word], news: [Word]) -> List<(Size, Size)> {

@@ -342,3 +342,36 @@ test "a break is no changed number beside a reference that kept up" {
   expect after_shift("Use 1-\n2 mg of-\nten, by Section 1.1.", "Use 1-2 g often, by Section 1.2.")
     == ["edited"]
 }
+
+test "wherever it's broken, a renumbered sentence is only renumbered" {
+  form = "See Sec|tion # for pre-| and sin|gle-|use sets. Zz."
+  (one, other) = (each(0..4), each(0..4))
+  (was, now) =
+    (broken_at(form, one).replace("#", "1.1"), broken_at(form, other).replace("#", "1.2"))
+  expect after_shift(was, now.replace(" for ", each(" for ", " for/"))) == ["renumbered"]
+}
+
+// Makes a break of one "|", and leaves out the others.
+fn broken_at(form: Str, index: Int) -> Text {
+  parts = form.split('|').list()
+  "{parts[..=index].join("").trim_suffix("-")}-\n{parts[index + 1..].join("").trim_start()}"
+}
+
+test "no other change hides beside a break and a reference that kept up" {
+  (was, now, change) = each(
+    ("re-use", "reuse", "edited"),
+    ("hypo-\ntonic", "hypertonic", "edited"),
+    ("10-\n20", "1020", "edited, number changed; numbers: 10- 20 -> 1020"),
+    ("sub-\nsection 1.1", "sub-\nsection 1.2", "edited, number changed; numbers: 1.1 -> 1.2"),
+  )
+  expect after_shift("See Sec-\ntion 1.1 for {was} now.", "See Section 1.2 for {now} now.")
+    == [change]
+}
+
+test "a clause that starts inside a broken stretch became the one that holds its words" {
+  references = "See Clause 1.1, Clause 1.2 and Clause 1.3./"
+  expect stale(
+    "{references}1.1 A-\na-\na-\na/aa/1.2 Bb/bb/1.3 C-\nc/cc/",
+    "{references}2.1 Aaaa aa/2.2 Bb bb/2.3 Cc cc/",
+  ) == ["1: 1.1 -> 2.1", "1: 1.2 -> 2.2", "1: 1.3 -> 2.3"]
+}

@@ -27,6 +27,11 @@ pub data Word { text: [u8], offset: Size, role: Role, is_broken: Bool }
 // Returns the word without the punctuation around it, which for a reference is its numbering.
 pub fn Word.core(self) -> [u8] { parts_of(@text).core }
 
+// Returns a gap to write after the word that keeps any break.
+pub fn Word.gap(self) -> u8 {
+  if @is_broken { '\n' } else { ' ' }
+}
+
 // Returns the words of a sentence whose revision has this outline.
 pub fn words_of(sentence: Sentence, outline: Outline) -> List<Word> {
   claim result.map(word => word.text) == sentence.text.words().list()
@@ -131,7 +136,7 @@ pub fn bare_text(words: [Word]) -> List<u8> {
       }
     }
 
-    text.push(if word.is_broken { '\n' } else { ' ' })
+    text.push(word.gap())
   }
 
   text

@@ -1,7 +1,7 @@
 // What `--clauses` adds: the revisions as they're matched, what each clause became, and how that
 // bears on a pair.
 import ./breaks
-import ./clauses { Clause, Word, as_numbering, is_clause_number, number_at, words_between }
+import ./clauses { Clause, Word, is_clause_number, number_at, words_between }
 import ./matching { Matching }
 import ./mending
 import ./numbers { Difference }
@@ -108,11 +108,22 @@ fn Renumbering.agree(self, was: [Word], now: [Word], are_any: Bool) -> Bool {
         and @agree(was[1..], now[1..], are_any) {
       return true
     }
+
+    (m, n) = (compound_size(was), compound_size(now))
+    if a.text != b.text
+        and breaks.are_same(text_of(was[..m]), text_of(now[..n]))
+        and @agree(was[m..], now[n..], are_any) {
+      return true
+    }
   }
 
   (was.is_empty() and now.is_empty())
     or (was.first() is some(a) and is_clause_number(a, @olds) and @agree(was[1..], now, are_any))
     or (now.first() is some(b) and is_clause_number(b, @news) and @agree(was, now[1..], are_any))
+}
+
+fn compound_size(words: [Word]) -> Size {
+  if words.size > 1 and words[0].text.ends_with("-") { 1 + compound_size(words[1..]) } else { 1 }
 }
 
 pub fn Renumbering.is_rewrap(
@@ -137,7 +148,7 @@ pub fn Renumbering.explains(
 }
 
 pub fn Renumbering.follow(edit self, matching: Matching, before: Revision, after: Revision) {
-  // The offset of each old word that has a counterpart, and where that is.
+  // The offset of each old letter that has a counterpart, and where that is.
   var moves = List<(Size, Size)>()
   for old_at, partner in matching.new_of {
     new_at = partner else continue
@@ -146,11 +157,8 @@ pub fn Renumbering.follow(edit self, matching: Matching, before: Revision, after
       continue
     }
 
-    (was, now) = @pair(before, old_at, after, new_at)
-    others = now.filter(word => as_numbering(word.text) is none)
-    for i, word in was.filter(each => as_numbering(each.text) is none) {
-      moves.push((word.offset, others[i].offset))
-    }
+    others = letters_of(after, new_at)
+    for i, offset in letters_of(before, old_at) { moves.push((offset, others[i])) }
   }
 
   @became = List.filled_by(@olds.size, i => {
@@ -158,6 +166,13 @@ pub fn Renumbering.follow(edit self, matching: Matching, before: Revision, after
     first = moves.first_where(move => @olds[i].start <= move.0 < end) else return []
     number_at(@news, first.1)
   })
+}
+
+// Returns the offset of each byte of a sentence that can't be in a numbering, a break or a gap.
+fn letters_of(revision: Revision, at: Size) -> List<Size> {
+  List
+    .filled_by(revision.sentence(at).size, i => Size(revision.bounds[at] + i))
+    .filter(offset => not "0123456789.- \t\r\n\u{c}".bytes.has(revision.text[offset]))
 }
 
 // Returns what the clause that a reference named became, unless that's in doubt.
