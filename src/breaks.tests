@@ -1,3 +1,4 @@
+import sim
 import ./plain/breaks as plain
 import ./runs
 
@@ -192,4 +193,50 @@ test "a hyphen that ends a sentence isn't a break" {
   )
   expect changes("A-\na.\n\n{was}\n\nBb. ", "Aa.\n\n{now}\n\nBb. ")
     == ["edited", "removed", "respaced"]
+}
+
+// Few words, so that sentences repeat, read alike and are edited. Each "|" may become a break.
+const vocabulary: List<Text> = [
+  "ster|il|ized", "single-|use", "pre-| and", "of|ten", "by", "5", "9", "1-|2",
+]
+
+fn any_sentence() -> Text {
+  words = List.filled_by(1 + Sim.below(3), _ => sim.one_of(vocabulary))
+  "{sim.one_of(["It", "Kee|ping"])} all {words.join(" ")} now. "
+}
+
+// Leaves out each "|", or writes a break for some of them.
+fn wrapped(text: Str, has_breaks: Bool) -> Text {
+  var out = ""
+  for part in text.split('|') {
+    if out.is_empty() or not has_breaks or Sim.below(3) > 0 {
+      out.add(part)
+    } else {
+      out.add(
+        "{if out.ends_with("-") { "" } else { "-" }}{sim.one_of(line_ends)}{part.trim_start()}"
+      )
+    }
+  }
+
+  out
+}
+
+test "whatever was changed, breaks add only respacings to the report" (size: u8, by_clause: Bool) {
+  olds = List.filled_by(size % 12 + 1, _ => any_sentence())
+  var news = copy olds
+  for _ in 0..Sim.below(4) {
+    at = Sim.below(news.size)
+    if Sim.below(2) == 0 { news[at] = any_sentence() } else { news.swap(at, Sim.below(news.size)) }
+  }
+
+  // Each word is spelled out somewhere, as in any long text.
+  glossary = vocabulary.join(" ").replace("|", "") + ".\n\n"
+  reports = [false, true].map(has_breaks => {
+    was = glossary + wrapped(olds.join(""), has_breaks)
+    now = glossary + wrapped(news.join(""), has_breaks)
+    report = if by_clause { runs.compare_clauses(was, now) } else { runs.compare(was, now) }
+    runs.labels(report).filter(change => change != "respaced").map(change => copy change.cut(';').0)
+  })
+
+  expect reports[0] == reports[1]
 }
