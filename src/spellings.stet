@@ -79,10 +79,10 @@ pub type Spellings { places: Map<List<u8>, Map<Size, List<u8>>> }
 pub fn Spellings.new(skeletons: [Skeleton]) -> Spellings {
   var places = Map<List<u8>, Map<Size, List<u8>>>()
   for skeleton in skeletons {
+    if not skeleton.joints.any(joint => joint.text.has('\n')) { continue }
+    edit chosen = places.get_or_insert(skeleton.text, Map())
     for joint in skeleton.joints {
-      if joint.text.has('\n') {
-        places.get_or_insert(skeleton.text, Map())[joint.at] = joint.text
-      }
+      if joint.text.has('\n') { chosen[joint.at] = joint.text }
     }
   }
 
@@ -135,9 +135,10 @@ pub fn Spellings.without_breaks(self, sentence: [u8], dash: Str = "-") -> List<u
   for_each_word(sentence, (start, end) => {
     if not sentence[start..end].has('\n') { return }
     skeleton = Skeleton(sentence[start..end])
+    chosen = @places.get(skeleton.text)
     joints = List.filled_by(skeleton.joints.size, i => Joint {
       at: skeleton.joints[i].at,
-      text: @spelling(skeleton, i, dash),
+      text: spelling(skeleton, i, chosen, dash),
     })
 
     text.extend(sentence[done..start])
@@ -151,12 +152,10 @@ pub fn Spellings.without_breaks(self, sentence: [u8], dash: Str = "-") -> List<u
 
 // Returns what to write for one of a word's joints. A break that's never spelled out is closed up,
 // unless that might spoil a number, as in "two-year" and "10-20".
-fn Spellings.spelling(self, word: Skeleton, index: Size, dash: Str) -> List<u8> {
+fn spelling(word: Skeleton, index: Size, chosen: read Map<Size, List<u8>>?, dash: Str) -> List<u8> {
   Joint { at, text } = word.joints[index]
   if text != "-\n".bytes { return text }
-  if @places.get(word.text)?.get(at) is some(seen) and seen.utf8() is some("" | "-" | "- ") {
-    return seen
-  }
+  if chosen?.get(at) is some(seen) and seen.utf8() is some("" | "-" | "- ") { return seen }
 
   start = word.joints.get(index - 1)?.at else 0
   end = word.joints.get(index + 1)?.at else word.text.size

@@ -1,80 +1,11 @@
 #!/usr/bin/env python3
-"""Runs the built program on long files, and on the shapes that would make a diff quadratic.
-
-Each report is applied both by the program and by a reader here that shares no code with it.
-An argument sets the number of sentences. The default is about 5,000 pages.
-"""
-import codecs
+"""Runs the built program on long files, and on the shapes that would make a diff quadratic."""
 import itertools
-import os
-import random
-import re
-import subprocess
-import sys
-import time
 
 import technical_file
+from checking import BOILERPLATE, SENTENCES, check, check_clauses, numbered, rng, sentence
 
-PROGRAM = os.environ["PROGRAM"]
-SENTENCES = int(sys.argv[1]) if len(sys.argv) > 1 else 100_000
 SECTION = 50
-BOILERPLATE = "This section is not applicable. "
-
-rng = random.Random(1)
-WORDS = ["".join(rng.choices("bdgklmnprstaeiou", k=rng.randint(2, 9))) for _ in range(20_000)]
-
-
-def sentence(number):
-    first, second = (" ".join(rng.choices(WORDS, k=rng.randint(4, 9))) for _ in range(2))
-    return f"The {first}\n{second} is {number} mg. "
-
-
-def apply_plainly(old, report):
-    cuts, puts = [], []
-    for change in report.split(b"\n\n")[1:]:
-        heading, *rows = change.splitlines()
-        rows = [(row[2], codecs.escape_decode(row[5:-1])[0]) for row in rows if row[2] != ord("#")]
-        for side, marks, splices in (b"old", b"=-", cuts), (b"new", b"=+", puts):
-            if place := re.search(side + rb" line \d+ \(byte (\d+)\)", heading):
-                splices.append((int(place[1]), b"".join(text for mark, text in rows if mark in marks)))
-
-    kept, done = bytearray(), 0
-    for at, text in sorted(cuts):
-        assert at >= done and old.startswith(text, at)
-        kept += old[done:at]
-        done = at + len(text)
-    kept += old[done:]
-
-    new, done = bytearray(), 0
-    for at, text in sorted(puts):
-        gap = at - len(new)
-        new += kept[done : done + gap] + text
-        done += gap
-    return new + kept[done:]
-
-
-def check(name, old, new, expected=None, options=()):
-    """Compares two lists of sentences. `expected` is the number of changes of each kind."""
-    old, new = "".join(old).encode(), "".join(new).encode()
-    for path, text in ("old", old), ("new", new):
-        with open(path, "wb") as file:
-            file.write(text)
-
-    with open("report", "w+b") as file:
-        start = time.monotonic()
-        run = subprocess.run([PROGRAM, "compare", *options, "old", "new"], stdout=file, timeout=60)
-        print(f"{name}: {len(old) / 1e6:.1f} MB in {time.monotonic() - start:.2f} s", flush=True)
-        file.seek(0)
-        report = file.read()
-
-    assert run.returncode == 1
-    totals = {kind.decode(): int(n) for n, kind in re.findall(rb"^# (\d+) (.*)", report, re.M)}
-    if stale := report.count(b"\n# stale reference, "):
-        totals["stale"] = stale
-    assert expected is None or totals == expected, totals
-    assert apply_plainly(old, report) == new
-    assert subprocess.check_output([PROGRAM, "apply", "old", "report"], timeout=60) == new
-    return totals
 
 
 def revise(old):
@@ -185,20 +116,11 @@ for name, padded in ("inside", inside), ("behind", behind), ("behind a longer on
     check(f"old padding {name}", ["Aa. Yy. ", padded, "Zz. "], ["Cc. "] + others)
     check(f"new padding {name}", ["Aa. "], [padded] + others)
 
-
-def check_clauses(name, old, new, expected=None):
-    return check(f"--clauses, {name}", old, new, expected, ["--clauses"])
-
-
 totals = check_clauses("technical file", *([text] for text in technical_file.revisions(SENTENCES // 1000)))
 assert totals["renumbered"] > 10 * totals["edited, number changed"], totals
 check_clauses("every heading renumbered", *outlines, {"renumbered": SENTENCES})
 check_clauses("unrelated", unique, unrelated, {"inserted": 1, "removed": 1})
 check_clauses("every number changed", unique, renumbered, {"edited, number changed": SENTENCES})
-
-
-def numbered(texts, chapter=1):
-    return [f"{chapter}.{at} {text}\n\n" for at, text in enumerate(texts, 1)]
 
 
 def citing(chapter):
