@@ -6,7 +6,7 @@
 // the new revision, where `apply` would copy it.
 import cores
 import parallel
-import ./breaks
+import ./breaks { differ_only_in_breaks }
 import ./census { nowhere }
 import ./changes { Batch, Change }
 import ./format
@@ -123,8 +123,25 @@ fn keeps_a_share(laid_out: Layout, after: Revision, job: Size) -> Bool {
 }
 
 // Whatever is called moved or respaced has the same words, and so the same numbers, in both
-// revisions.
+// revisions, but for breaks.
 pub spec fn hide_no_edit(changes: [Change], before: Revision, after: Revision) -> Bool {
+  every change in changes {
+    if change.kind is :moved | :moved_onto_number | :respaced {
+      every k in 0..Int(change.count) {
+        words_at(before, change.old_at, k) == words_at(after, change.new_at, k)
+          or (change.old_at != nowhere
+            and change.new_at != nowhere
+            and differ_only_in_breaks(
+              before.bytes_of(change.old_at + k),
+              after.bytes_of(change.new_at + k),
+            ))
+      }
+    }
+  }
+}
+
+// Whether that's so with no help from breaks. Then the check is sure to pass.
+pub spec fn keep_their_words(changes: [Change], before: Revision, after: Revision) -> Bool {
   every change in changes {
     if change.kind is :moved | :moved_onto_number | :respaced {
       every k in 0..Int(change.count) {
@@ -141,14 +158,19 @@ pub spec fn words_at(revision: Revision, first: u32, index: Int) -> List<u8> {
 
 pub fn has_true_labels(batches: [Batch], before: Revision, after: Revision) -> Bool {
   proved require before.text == after.old_text
-  claim result == every batch in batches { hide_no_edit(batch.changes, before, after) }
+  claim if result {
+    every batch in batches { hide_no_edit(batch.changes, before, after) }
+  }
+
+  claim if every batch in batches { keep_their_words(batch.changes, before, after) } { result }
 
   not parallel.map(batches, batch => are_labeled_truly(batch.changes, before, after)).has(false)
 }
 
 simd fn are_labeled_truly(changes: [Change], before: Revision, after: Revision) -> Bool {
   proved require before.text == after.old_text
-  claim result == hide_no_edit(changes, before, after)
+  claim if result { hide_no_edit(changes, before, after) }
+  claim if keep_their_words(changes, before, after) { result }
 
   for change in changes {
     if change.kind is not :moved | :moved_onto_number | :respaced { continue }
@@ -173,8 +195,8 @@ fn has_no_words(revision: Revision, first: u32, index: Int) -> Bool {
   first == nowhere or revision.has_wording(first + index, [])
 }
 
-// Whatever is called renumbered differs only in spacing, clause numbers and references that kept
-// up.
+// Whatever is called renumbered differs only in breaks, spacing, clause numbers and references that
+// kept up.
 pub spec fn only_renumber(
   changes: [Change],
   renumbering: Renumbering,

@@ -114,3 +114,14 @@ test "a passage can't be called renumbered if any other number changed" {
   expect has_true_renumberings([Batch {}, Batch { changes: [change] }], known, before, after)
     == not hides_an_edit
 }
+
+test "a passage can be called moved or respaced with another break, but not another hyphen" {
+  (was, now, is_true) = each(
+    ("It is ster-\nile.", "It is sterile.", true),
+    ("Do re-use it.", "Do reuse it.", false),
+    ("Use 10-\n20 mg.", "Use 1020 mg.", false),
+  )
+  Pair { before, after, .. } = pair_of(was, now)
+  change = Change { kind: each(:moved, :respaced), old_at: 0, new_at: 0, count: 1 }
+  expect has_true_labels([Batch { changes: [change] }], before, after) == is_true
+}

@@ -1,15 +1,20 @@
 // A break is a hyphen that ends a line inside a sentence and has no space before it, along with the
 // spacing up to the next word. It matches "sterilized", "single-use" and "pre- and" alike, though
 // those spellings don't match each other.
+part proofs/breaks
+
 import parallel
 import unicode
 import ./revision { Revision }
-import ./wording
+import ./wording { wording_of }
 
 const spaces = ascii_set_where(byte => byte.is_space())
 
 // If a break's hyphen is at this offset, returns where the next word starts.
 pub fn end_of(sentence: [u8], at: Int) -> Size? {
+  claim (result is not none) == is_break(sentence, at)
+  claim if result is some(end) { end == next_word(sentence, at + 1) }
+
   if not (0 < at < sentence.size) or sentence[at] != '-' or sentence[at - 1].is_space() {
     return none
   }
@@ -45,6 +50,8 @@ pub fn are_in(before: Revision, after: Revision) -> Bool {
 // Returns whether a hyphen between two texts can go without changing a number. Before a numeral
 // it's a range's dash or a minus sign, unless it follows a letter that isn't the "e" of "1e-5".
 pub fn may_close(head: [u8], tail: [u8]) -> Bool {
+  claim if head.last() is some('0'..='9') and tail.first() is some('0'..='9') { not result }
+
   sign = Int(tail.first() is some('+' | '-'))
   point = Int(tail.get(sign) is some('.' | ','))
   (first, _) = tail.decode_char(sign + point) else return true
@@ -58,12 +65,19 @@ pub fn may_close(head: [u8], tail: [u8]) -> Bool {
 
 // Returns whether two sentences differ at most in breaks and spacing.
 pub fn are_same(first: [u8], second: [u8]) -> Bool {
+  claim if result { differ_only_in_breaks(first, second) }
+  claim if wording_of(first) == wording_of(second) { result }
+
   wording.is_same(first, second) or agree(first.trim(), second.trim())
 }
 
 fn agree(a: [u8], b: [u8]) -> Bool {
+  claim if result { agree_from(a, 0, b, 0) }
+
   var i = 0, j = 0
   while i < a.size and j < b.size {
+    invariant 0 <= i and 0 <= j and if agree_from(a, i, b, j) { agree_from(a, 0, b, 0) }
+
     (i, j) = match (end_of(a, i), end_of(b, j)) {
       (some(end), none) => (end, past_spelling(a[..i], a[end..], b, j) else return false)
       (none, some(end)) => (past_spelling(b[..j], b[end..], a, i) else return false, end)

@@ -1,7 +1,7 @@
 // Says what each clause became, and tells a sentence that was only renumbered from one that was
 // edited.
 import parallel
-import ./breaks
+import ./breaks { differ_only_in_breaks }
 import ./census { nowhere }
 import ./clauses { Outline, opening_of }
 import ./matching { Matching }
@@ -13,7 +13,6 @@ import ./roles {
 }
 import ./spellings
 import ./stretch { Stretch }
-import ./wording { wording_of }
 
 // `became` leads from an old clause's number to its new one, or to "". It leaves out the numbers
 // that are in doubt. Without `--clauses`, neither revision has any clauses.
@@ -111,13 +110,14 @@ fn Renumbering.kept_up(self, was: Word, now: Word) -> Bool {
   @became.get(was.core()) is some(number) and number == now.core()
 }
 
-// Whether a pair differs at most in spacing, clause numbers and references that kept up.
+// Whether a pair differs at most in breaks, spacing, clause numbers and references that kept up.
 pub spec fn Renumbering.is_all_that_differs(self, was: Sentence, now: Sentence) -> Bool {
-  wording_of(was.text) == wording_of(now.text)
+  differ_only_in_breaks(was.text, now.text)
     or @are_renumbered(words_of(was, @olds), words_of(now, @news))
 }
 
-// Whether some clause numbers can be left out so that each other word is the same or kept up.
+// Whether some clause numbers can be left out so that each other word is the same, or kept up, or
+// differs only in breaks.
 spec fn Renumbering.are_renumbered(self, olds: [Word], news: [Word]) -> Bool {
   decreases olds.size + news.size
 
@@ -128,6 +128,20 @@ spec fn Renumbering.are_renumbered(self, olds: [Word], news: [Word]) -> Bool {
       and news.size > 0
       and (olds[0].text == news[0].text or @is_updated(olds[0], news[0]))
       and @are_renumbered(olds[1..], news[1..]))
+    or (olds.size + news.size > 0
+      and differ_only_in_breaks(written(olds[..joined(olds)]), written(news[..joined(news)]))
+      and @are_renumbered(olds[joined(olds)..], news[joined(news)..]))
+}
+
+// How many words hyphens join to the first, which counts too.
+spec fn joined(words: [Word]) -> Int {
+  claim min(words.size, 1) <= result <= words.size
+
+  (words.find_where(word => word.text.last() != '-') else words.size - 1) + 1
+}
+
+spec fn written(words: [Word]) -> List<u8> {
+  words.flat_map(word => word.text + [if word.is_broken { '\n' } else { ' ' }])
 }
 
 spec fn Renumbering.is_updated(self, was: Word, now: Word) -> Bool {
@@ -209,11 +223,17 @@ fn Renumbering.line_up(self, olds: [Word], news: [Word], takes_any: Bool) -> Boo
 
 // Returns the first word, and those that hyphens join to it.
 fn hyphenated(words: [Word]) -> [Word] {
-  last = words.find_where(word => not word.text.ends_with("-")) else return words
+  claim result == words[..joined(words)]
+
+  last = words.find_where(word => word.text.last() != '-') else return words
   words[..last + 1]
 }
 
-fn text_of(words: [Word]) -> List<u8> { words.flat_map(word => word.text + [word.gap()]) }
+fn text_of(words: [Word]) -> List<u8> {
+  claim result == written(words)
+
+  words.flat_map(word => word.text + [word.gap()])
+}
 
 // Returns the indexes of a pair's first references, then of its second ones, and so on.
 fn references_in_order(olds: [Word], news: [Word]) -> List<(Size, Size)> {

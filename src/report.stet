@@ -25,7 +25,8 @@ pub type Report {
 }
   // No report calls a sentence moved or respaced if any of its words or numbers changed.
   claim every batch in @batches { hide_no_edit(batch.changes, @before, @after) }
-  // Nor renumbered, if more changed than its spacing, clause numbers and references that kept up.
+  // Nor renumbered, if more changed than its breaks, spacing, clause numbers and references that
+  // kept up.
   claim every batch in @batches { only_renumber(batch.changes, @renumbering, @before, @after) }
 
 pub fn Report.new(
