@@ -61,7 +61,6 @@ pub proof fn breaks_hide_no_letter(a: [u8], i: Int, b: [u8], j: Int) {
   if 0 <= i < a.size and 0 <= j < b.size {
     (a_next, b_next) = (next_word(a, i + 1), next_word(b, j + 1))
     gaps_have_no_letter(a, i + 1)
-    gaps_have_no_letter(b, j + 1)
     breaks_hide_no_letter(a, i + 1, b, j + 1)
     breaks_hide_no_letter(a, a_next, b, b_next)
     breaks_hide_no_letter(a, a_next, b, j)
