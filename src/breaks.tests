@@ -165,6 +165,10 @@ test "a break in an edited sentence isn't a changed number" {
   expect edit_of("{whole} at 5", "{broken} at 6") == ["edited, number changed; numbers: 5 -> 6"]
 }
 
+test "a part that's a number counts as one, if neither sentence has its word whole" {
+  expect edit_of("of-\nten", "seldom") == ["edited, number changed; numbers: of-ten -> "]
+}
+
 test "a break hides no changed number" {
   (was, now, numbers) = each(
     ("twen-\nty", "thir-\nty", "twenty -> thirty"),
@@ -200,9 +204,10 @@ const vocabulary: List<Text> = [
   "ster|il|ized", "single-|use", "pre-| and", "of|ten", "by", "5", "9", "1-|2",
 ]
 
+// Each has "often" whole, since an edit's numbers go by its two sentences alone.
 fn any_sentence() -> Text {
   words = List.filled_by(1 + Sim.below(3), _ => sim.one_of(vocabulary))
-  "{sim.one_of(["It", "Kee|ping"])} all {words.join(" ")} now. "
+  "{sim.one_of(["It", "Kee|ping"])} often {words.join(" ")} now. "
 }
 
 // Leaves out each "|", or writes a break for some of them.
