@@ -26,7 +26,7 @@ pub fn copies(
   // If only one revision took a sentence's numbering out, it would no longer match itself.
   var disputed = Set<u32>()
   for id, was in old_readings {
-    now = new_readings[id]
+    now = new_readings.get(id) else continue  // A break may have spoiled the numbering.
     if not (is_among(was, now) or is_among(now, was)) { disputed.add(id) }
   }
 

@@ -207,14 +207,18 @@ fn Renumbering.line_up(self, olds: [Word], news: [Word], takes_any: Bool) -> Boo
 
     if i < olds.size and j < news.size and @agree(olds[i], news[j], takes_any) {
       (i, j) = (i + 1, j + 1)
+      continue
+    }
+
+    (was, now) = (hyphenated(olds[i..]), hyphenated(news[j..]))
+    if was.size + now.size > 2 and breaks.are_same(text_of(was), text_of(now)) {
+      (i, j) = (i + was.size, j + now.size)
     } else if i < olds.size and olds[i].role is :clause_number {
       i += 1
     } else if j < news.size and news[j].role is :clause_number {
       j += 1
     } else {
-      (was, now) = (hyphenated(olds[i..]), hyphenated(news[j..]))
-      if not breaks.are_same(text_of(was), text_of(now)) { return false }
-      (i, j) = (i + was.size, j + now.size)
+      return false
     }
   }
 

@@ -375,3 +375,8 @@ test "a clause that starts inside a broken stretch became the one that holds its
     "{references}2.1 Aaaa aa/2.2 Bb bb/2.3 Cc cc/",
   ) == ["1: 1.1 -> 2.1", "1: 1.2 -> 2.2", "1: 1.3 -> 2.3"]
 }
+
+test "a break that spoils a heading's number is only a respacing" {
+  expect changes("## 1 Aa a/## 2 Bb b/## 3 Cc c/", "## 1 Aa a/## 2 Bb b/#-\n# 3 Cc c/")
+    == ["respaced; clause: 3 -> 2"]
+}
