@@ -117,9 +117,14 @@ pub fn mended(revision: Revision, other: Revision) -> (List<u8>, List<Size>) {
   if not sentences.any(sentence => sentence.has('\n')) { return (revision.text, revision.bounds) }
 
   all = sentences.map(sentence => parted(sentence))
+  texts = all.map(own => unified(own, all))
+
+  // A word that's still broken may have had another of its breaks spelled.
+  broken =
+    texts.flat_map(each => words_of(each).map(word => copy word.1)).filter(word => word.has('\n'))
   var text = List<u8>(), bounds: List<Size> = [0]
-  for own in all[..revision.count()] {
-    text.extend(spelled_out(unified(own, all), sentences, "-"))
+  for own in texts[..revision.count()] {
+    text.extend(spelled_out(own, sentences + broken, "-"))
     text.push(' ')
     bounds.push(text.size)
   }

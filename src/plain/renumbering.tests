@@ -47,7 +47,9 @@ fn wordings(revision: Revision, other: Revision) -> List<List<u8>> {
 fn readings(revision: Revision, mended: [List<u8>], all: [Clause], sentence: [u8]) -> List<Bool> {
   List
     .filled_by(revision.count(), at => at)
-    .filter(at => wording.is_same(mended[at], sentence) and clauses.opening(revision, at) is not none)
+    .filter(
+      at => wording.is_same(mended[at], sentence) and clauses.opening(revision, at) is not none
+    )
     .map(at => all.any(clause => clause.start == revision.bounds[at]))
 }
 
