@@ -44,7 +44,7 @@ pub fn words_of(sentence: Sentence, outline: Outline) -> List<Word> {
     is_clause_number = clauses.first()?.number_at == start + at
     if is_clause_number { clauses = clauses[1..] }
     role: Role = if is_clause_number { :clause_number } else { :plain }
-    is_broken = breaks.end_of(text, at + word.size - 1) is not none
+    is_broken = word.ends_with("-") and breaks.end_of(text, at + word.size - 1) is not none
     words.push(Word { text: word, offset: start + at, role, is_broken })
     at += word.size
   }
