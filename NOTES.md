@@ -18,11 +18,12 @@
 8. A file twice as long takes about twice as long, however it was rearranged, cut or spaced.
 9. Two sentences that have traded, as README.md defines it, are both listed, each with the numbers
    that it displaced. Neither is a guide to which others stayed, or were edited into which.
-10. Whatever is called renumbered differs only in spacing, clause numbers and references that kept up.
-    No other changed number or word ever hides there.
+10. Whatever is called renumbered differs only in breaks, spacing, clause numbers and references that
+    kept up. No other changed number or word ever hides there.
 11. A hyphen that comes or goes in the middle of a line is an edit.
 
 In these rules, sentences that differ only in breaks, as README.md defines them, have the same words.
+Its limits say which spellings rules 2 and 9 then take together.
 With `--clauses`, rules 2, 4 and 9 count sentences without their clause numbers and references, and
 "moved and renumbered" isn't merely moved.
 
@@ -43,10 +44,10 @@ With `--clauses`, rules 2, 4 and 9 count sentences without their clause numbers 
   taken for the rest of a wrapped sentence. A row with no leading `|`, or an underlined heading, is
   ordinary text.
 - Sentences are the same if only their breaks and ASCII spacing differ. Case and punctuation count.
-- A break is an ASCII hyphen that ends a line inside a sentence and has no space before it, with the
-  spacing up to the next word. It matches "sterilized", "single-use" and "pre- and" alike. A line ends
-  at a line feed, and a blank line makes no break.
-- Breaks don't count in an edit's score, in its numbers, or in whether sentences read alike.
+- For a break, a line ends at a line feed. A form feed beside it is only spacing.
+- A broken word counts as one in an edit's score, in its numbers, and in whether sentences read alike.
+  One that's never spelled out is read closed up, unless a part of it is a number, as in "two-year". A
+  `# numbers` line shows a broken range in two parts, as in "10- 20", unless the edit has it whole too.
 - Space before the first word that only one revision has is respaced, at line 1 and byte 0 of both.
   A byte-order mark that only one has is inserted or removed, and so is any space right after it. If
   the other revision starts with space too, that's then removed or inserted.

@@ -46,11 +46,11 @@ any that start with `#`, so you can write your explanations into the report.
 
 | Kind | Meaning |
 |-|-|
-| `moved` | The same words and numbers, somewhere else. Only the spacing may differ. |
+| `moved` | The same words and numbers, somewhere else. Only the spacing and the breaks in words may differ. |
 | `moved, in place of another number` | It now stands where the same words stood with other numbers, and perhaps other units, or has traded with them. So it may really be an edit. |
 | `edited`, `moved and edited` | One sentence that was likely rewritten. `number changed` is added if its numbers differ. |
 | `inserted`, `removed` | Sentences with no counterpart. |
-| `respaced` | Only spaces and line breaks changed. These come last. |
+| `respaced` | Only spaces, line ends and the breaks in words changed. These come last. |
 
 ## Renumbered clauses
 
@@ -76,7 +76,7 @@ reference's line gives its sentence's first line, and what its clause became.
 
 | Kind | Meaning |
 |-|-|
-| `renumbered` | One sentence that stayed, and differs only in its clause number, in references that kept up, and perhaps in spacing. These come just before `respaced`. |
+| `renumbered` | One sentence that stayed, and differs only in its clause number, in references that kept up, and perhaps in spacing and breaks. These come just before `respaced`. |
 | `moved and renumbered` | A moved passage that has such a sentence. |
 | `moved and renumbered, in place of another number` | The same, where it traded with a look-alike or displaced one. |
 
@@ -90,9 +90,10 @@ kept up are left out of `# numbers` lines.
 - An old clause *became* the new one that holds the first of its sentences to have a counterpart, or
   else "".
 - A *reference* is a numbering after "Section" or "Clause", unless "of" comes next. Case and punctuation
-  don't matter. It *kept up* if it now names what its clause became, and is *stale* if it's unchanged
-  though that's something else. It's neither if it named no old clause, or if several clauses of one
-  revision share either number.
+  don't matter, but none follows a "Section" or "Clause" that's closed by ".", "!" or "?". It *kept up*
+  if it now names what its clause became, and is *stale* if it's unchanged though that's something
+  else. It's neither if it named no old clause, or if several clauses of one revision share either
+  number.
 
 The rules have their limits:
 
@@ -100,6 +101,8 @@ The rules have their limits:
   for a clause number. One that doesn't fit breaks the sequence, so a clause beside it may be missed.
 - "Sections 4.1 and 4.2" holds no reference. Nor does "Section 4.1(a)", or "Section 4.1" with a no-break
   space. If these change it's a changed number, but they're never called stale.
+- The 2 of "cross section 2 mm" passes for a reference. If clause 2 became 3 and that size did too, it's
+  called renumbered.
 - A reference in an inserted sentence isn't checked.
 - Sentences that differ only in clause numbers and references, such as "4.1 Reserved." and "7.2
   Reserved.", are boilerplate.
@@ -142,16 +145,50 @@ A Markdown heading or table row is never cut within its line, whatever stops it 
 ## Rewrapped text
 
 A line break or a page break can change where sentences are cut. So if the unmatched sentences between
-the same two matched neighbors have the same words in the same order, they count as one sentence. The
-start and the end of the text count as neighbors. Such a stretch is `respaced` where it stayed, and
-part of the move inside a passage that moved.
+the same two matched neighbors have the same words in the same order, but for breaks, they count as
+one sentence. The start and the end of the text count as neighbors. Such a stretch is `respaced` where it
+stayed, and part of the move inside a passage that moved.
 
 In these cases the pieces are compared one by one, and may show as edited, removed or inserted:
 
 - Any word between the two neighbors differs. An edited, inserted or removed sentence right next to
-  the rewrapped one is enough, and so is a page number or a hyphen that came with the break.
+  the rewrapped one is enough, and so is a page number, or a hyphen that came with a page break.
 - The neighbors differ, as when the stretch moved alone, or is at either end of a moved passage.
 - One of the pieces was matched with a sentence elsewhere that has the same words.
+
+## Hyphenated words
+
+A *break* is a hyphen ("-") that ends a line inside a sentence and has no space before it, along with
+the spacing up to the next word. That may have spaces on either side of the line's end, but no blank
+line. A break matches the same place in the other revision, written in any of these ways:
+
+- closed up, as in "sterilized"
+- with the hyphen, as in "single-use"
+- with the hyphen and spacing, as in "pre- and post-market"
+
+Both revisions may have breaks, in different places. Sentences that differ only in breaks and spacing
+are the same sentence: they're counted together, are `respaced` where they stayed, and are part of the
+move where they moved. With `--clauses` they may be renumbered too. The rows show the text as it is.
+A hyphen that comes or goes in the middle of a line is still an edit.
+
+The rule has its limits:
+
+- A break isn't closed up where that could change a number. So "10-" and "20 mg" on two lines match
+  "10-20 mg", but "1020 mg" is a changed number. That goes for any break before a numeral, unless it
+  follows a letter, as in "X200", that isn't the "e" of "1e-5".
+- A change of spelling right at a break can't be seen. "re-" and "use" on two lines match both "re-use"
+  and "reuse". Sentences that differ only in those two spellings are counted together if any copy is
+  broken there, and may then be boilerplate.
+- A hyphen before a blank line isn't a break, so a word that's split across pages may be an edit. Nor
+  is one that ends a heading or a row, or a soft hyphen or a dash. A break right before a dash of two
+  hyphens, or before a hyphen and a space, isn't closed up.
+- Sentences end where they would without the rule. "cli-" and "max." end like an abbreviation, and
+  "Fig-" and "ure 3." are too many words for a label. That's then rewrapped text, with its limits.
+- To find trades and edits, a break that no copy of its sentence spells is read as the revisions spell
+  its word, in the shortest way if they have several. A trade may be missed if that isn't how its
+  look-alike has the word.
+- An edit's numbers go by its two sentences alone. If neither has a broken word whole, a part that's a
+  number counts as one, as in "writ-" and "ten".
 
 NOTES.md says what else counts as a sentence, a number and an edit.
 
@@ -171,15 +208,20 @@ src/main.stet.
   out, or makes and prints the new text.
 - The sentences cover each revision exactly, in order, and none is empty.
 - The anchors are exactly the sentences that occur once in each revision, spacing aside, even when
-  hashes collide. So boilerplate is never one. With `--clauses` that holds of copies of the revisions,
-  and that those lack just the clause numbers and references is only tested.
+  hashes collide. So boilerplate is never one. With `--clauses`, or if there are any breaks, that holds
+  of copies of the revisions. That those lack just the clause numbers and references, and spell each
+  break as they should, is only tested.
 - No change is listed as `moved`, `respaced` or `moved, in place of another number` unless each of its
-  sentences has the same words and numbers in both revisions. This too is checked on every run, by a
-  check that's proved to be right and never skipped.
+  sentences has the same words and numbers in both revisions, but for breaks. Those can hide no letter
+  or digit, and none between two of the digits 0 to 9 is closed up. This too is checked on every run, by
+  a check that's proved to pass nothing else and is never skipped. That other breaks in a number are
+  kept, as in "1e-5", and that a hyphen between two pieces of a rewrapped stretch is no break, is only
+  tested.
 - No change is listed as any kind of `renumbered` unless each of its sentences has the same words in
-  both revisions, but for those that were taken for clause numbers, or for references that now name what
-  their clause became. This is checked on every run, by a check that's proved to pass nothing else.
-  Finding the clause numbers, the references and what each clause became is only tested.
+  both revisions, but for breaks, and for words that were taken for clause numbers, or for references
+  that now name what their clause became. This is checked on every run, by a check that's proved to pass
+  nothing else. Finding the clause numbers, the references, the broken words among them and what each
+  clause became is only tested.
 
 **Where the proofs stop**
 - If one of `compare`'s three checks says no, it panics and prints nothing. That this never happens is
@@ -197,8 +239,8 @@ src/main.stet.
 - That an edit is labeled `number changed` when it should be, and that sentences which trade numbers
   are labeled `in place of another number`. The proof above doesn't cover a trade, since each of its
   sentences is in both revisions.
-- That rearranged sections are reported as moves, with their boilerplate, and that rewrapped text and
-  space at the start are reported as respaced.
+- That rearranged sections are reported as moves, with their boilerplate, and that rewrapped text,
+  sentences that differ only in breaks, and space at the start are reported as respaced.
 - That whatever was only renumbered is called so, that each stale reference is listed, and the
   `# clause` lines.
 - Where sentences end, which ones are paired as edits, the exit codes and messages, and the speed.
@@ -220,6 +262,13 @@ were renumbered. `python3 test/technical_file.py 2100 OLD NEW` makes it, and its
 Each holds the old text, and of the new one only what the old one lacks. `--clauses` also holds a copy
 of both. A pipe is read whole first.
 
+If either revision has a break, `compare` makes a copy of both too. The same file then takes:
+
+| Breaks in each revision | `compare` | `compare --clauses` |
+|-|-|-|
+| One | 1.5 s, 1,000 MB | 4 s, 1,400 MB |
+| A million | 5 s, 1,300 MB | 12 s, 1,900 MB |
+
 `compare`, for a million sentences (about 100 MB in each revision):
 
 | The new revision | Time |
@@ -229,4 +278,5 @@ of both. A pipe is read whole first.
 | Every sentence edited | 2.0 s |
 | Every sentence edited and shuffled | 3.6 s |
 
-`test/large.py` makes these files. Its argument is the number of sentences.
+`test/large.py` makes these files. Its argument is the number of sentences. `test/large_breaks.py` does
+the same for hyphenated text.
