@@ -198,41 +198,43 @@ src/format.stet defines what applying a report means, and the claims about each 
 src/main.stet.
 
 **Proved**
-- When `compare` finishes, what it printed, applied to the old text, gives the new file byte for byte.
-  That rests on a check that's made on every run, before anything is printed: the check is proved to
-  pass no wrong report, and the new revision is proved to be taken in exactly as the file has it.
-- When `apply` finishes, it printed just the text that the report gives, with the size and checksum
-  that the report names, and the old text had those that it names too. A report that it refuses
-  prints nothing.
-- No report, however damaged, can make `apply` panic as it reads the header and the changes, lays them
-  out, or makes and prints the new text.
+- When `compare` finishes, its report, applied to the old text, gives the new file byte for byte.
+- When `apply` finishes, it has printed just the text that the report gives. That text and the old one
+  have the sizes and checksums that the report names. If it refuses a report, it prints nothing.
+- No report, however damaged, can make `apply` panic as it reads the report, or makes and prints the new
+  text.
 - The sentences cover each revision exactly, in order, and none is empty.
 - The anchors are exactly the sentences that occur once in each revision, spacing aside, even when
-  hashes collide. So boilerplate is never one. With `--clauses`, or if there are any breaks, that holds
-  of copies of the revisions. That those lack just the clause numbers and references, and spell each
-  break as they should, is only tested.
-- No change is listed as `moved`, `respaced` or `moved, in place of another number` unless each of its
-  sentences has the same words and numbers in both revisions, but for breaks. Those can hide no letter
-  or digit, and none between two of the digits 0 to 9 is closed up. This too is checked on every run, by
-  a check that's proved to pass nothing else and is never skipped. That other breaks in a number are
-  kept, as in "1e-5", and that a hyphen between two pieces of a rewrapped stretch is no break, is only
-  tested.
-- No change is listed as any kind of `renumbered` unless each of its sentences has the same words in
-  both revisions, but for breaks, and for words that were taken for clause numbers, or for references
-  that now name what their clause became. This is checked on every run, by a check that's proved to pass
-  nothing else. Finding the clause numbers, the references, the broken words among them and what each
-  clause became is only tested.
+  hashes collide. So boilerplate is never one.
+- A sentence that's listed as `moved`, `respaced` or `moved, in place of another number` has the same
+  words and numbers in both revisions, but for breaks. A break never hides a letter or a digit, and never
+  joins two of the digits 0 to 9, so "10-" and "20" on two lines don't pass for "1020".
+- A sentence that's listed as any kind of `renumbered` has the same words in both revisions, but for
+  breaks, clause numbers, and references that now name what their clause became.
+
+The first rule and the last two are checked on every run of `compare`, before anything is printed. It's
+the three checks that are proved: they're never skipped, and pass nothing that breaks those rules. If
+one says no, `compare` panics and prints nothing.
 
 **Where the proofs stop**
-- If one of `compare`'s three checks says no, it panics and prints nothing. That this never happens is
-  only tested, as is that `compare` has no other panic, and that `apply` accepts every report that
-  `compare` prints.
+- A "sentence" here is a piece as the program cut it, and where it cuts is only tested. If it cuts a real
+  sentence in two, one half can be listed as `moved` though the number in the other half is new to it.
+  That can happen at a page break, after an unlisted abbreviation, or where a wrapped line starts like a
+  clause or a list item.
+- Finding the clause numbers, the references, the broken words among them and what each clause became
+  is only tested. So a quantity that's taken for a clause number or a reference can change and be called
+  `renumbered`.
+- With `--clauses`, or if there are any breaks, the anchors are found in copies of the revisions, which
+  leave out clause numbers and references and mend broken words. Making those copies is only tested.
+- That a minus sign at the end of a line is kept, as in "1e-5", is only tested. So is that a hyphen
+  between two pieces of a rewrapped stretch is no break.
+- It's only tested that `compare` never panics, and that `apply` accepts every report that it prints.
 - "The old text" is the old file as it was loaded. That loading gives the file's bytes, with no panic,
-  is only tested. The claims about the other file suppose that it doesn't change while it's read.
-- Each piece of output is proved to be printed whole, and the pieces to be the right ones in the right
-  order. That takes std's word that a fold on several cores adds its results one at a time, in order.
+  is only tested. The proofs suppose that the other file doesn't change while it's read.
+- That the output's pieces are printed in order relies on Stet's standard library, which promises to
+  hand over the results of several cores one at a time, in order.
 - The checksum catches accidents and not forgery, and doesn't cover the report's labels, line numbers
-  or comments. That a change is printed under the label that it's listed with is only tested.
+  or comments. That the report prints each change under the label that was checked is only tested.
 
 **Only tested**
 - That matches spread only from an anchor, a likely edit, or either end of the text.
