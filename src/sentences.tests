@@ -177,3 +177,36 @@ test "no odd word misleads the shortcut for ordinary sentences" {
     + "{filler}{gap}{word} Next. It has:{gap}{word} Next. {filler} no\u{0}.{gap}{filler}."
   expect bounds(text) == plain.bounds(text)
 }
+
+// A clause is a title with no stop, or a sentence that's wrapped just before a numbering.
+type Body = title | dose(u8, u8) | voltage(u8) | count(u8) | bracketed(u8) | reference
+
+// Each line of the text starts a clause or goes on with one. `depth` is how many parts its number
+// has, if the sequence allows that many.
+data Clause { depth: u8, body: Body }
+
+test "clauses that have no blank lines are cut at their numbers, and nowhere else" (
+  clauses: List<Clause>,
+) {
+  var parts: List<Int> = [0], text = "", starts: List<Size> = [0]
+  for Clause { depth, body } in clauses {
+    size = min(Int(depth % 3) + 1, parts.size + 1)
+    parts.grow_to(size, 0)
+    parts.truncate(size)
+    parts[size - 1] += 1
+    number = parts.map(part => "{part}").join(".")
+    text.add(number + if size == 1 { ". " } else { " " })
+    text.add(match body {
+      :title => "Power supply\n"
+      :dose(whole, tenths) => "The dose is at most\n{whole % 4}.{tenths % 4} mg.\n"
+      :voltage(tenths) => "It is charged to\n9999.{tenths % 4} V.\n"
+      :count(count) => "The count is at most\n{count % 4}.{count / 64}.\n"
+      :bracketed(count) => "Each dose (of\n{number}.1 mg, at most\n{count % 4}) is logged.\n"
+      :reference => "Test it as in Section\n{number}.1 (Alarms) before use.\n"
+    })
+
+    starts.push(text.size)
+  }
+
+  expect bounds(text) == starts
+}
