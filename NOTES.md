@@ -1,9 +1,11 @@
 # Notes
 
 ## Open questions
-- **May a break be closed up where that changes a number?** The ticket makes no exception, but then
-  "10-" and "20 mg" on two lines would be merely moved as "1020 mg", against rules 3 and 7. Taken as no.
-  A break before a numeral is only closed up after a letter, as in "X200", and not after the "e" of "1e-5".
+- **Does a list item start a sentence after a bare "Section"?** The ticket says that a numbering never
+  does, and also that list items which count up by one do as before. Taken as yes, so "1. Open the front
+  section" and "2. Fill it" are two sentences. A reference that's wrapped in just that way is missed.
+- **Does a capital "come next" across a blank line?** Taken as no, by rule 3. Otherwise a "5." that's
+  wrapped at the end of clause 4.1 would be cut off whenever a paragraph follows.
 
 ## Rules that must always hold
 1. Applying the report to the old text gives the new text, byte for byte.
@@ -40,6 +42,10 @@ With `--clauses`, rules 2, 4 and 9 count sentences without their clause numbers 
 - A list item, a numbered clause, and a Markdown heading or table row each start a sentence, unless
   the line may be the rest of a wrapped one. A clause's number is part of its first sentence, so
   without `--clauses` renumbering is a changed number.
+- List items count up by one if both numbers have one part, as in "1." and "2)". So neither "2." nor
+  "2)" counts up from "4.1".
+- A bare "Section" or "Clause" is in any case, and may have punctuation before it but none after. A line
+  that's only a number, such as "20.", ends with a stop.
 - A line that starts with `|`, or with `#`s and a space, is never cut within itself, even where it's
   taken for the rest of a wrapped sentence. A row with no leading `|`, or an underlined heading, is
   ordinary text.
@@ -97,6 +103,8 @@ With `--clauses`, rules 2, 4 and 9 count sentences without their clause numbers 
   line. A clause that starts inside it became the one that holds the same words.
 
 ### Decided by the owner
+- A break is never closed up where that could change a number. Before a numeral it's only closed up after
+  a letter, as in "X200", and not after the "e" of "1e-5".
 - A reference is neither kept up nor stale if either revision repeats its old number, or the number
   that its clause became.
 - "cross section 2 mm" passes for a reference.

@@ -124,6 +124,29 @@ plain move, or is taken to have stayed and isn't listed. That goes for:
 
 If another word differs too, as in "1 alarm is" and "2 alarms are", it's never flagged.
 
+## Lines that open with a numbering
+
+A line that opens with a numbering that has a period, such as "2." or "2.1", may be a new clause or the
+rest of a wrapped sentence. With or without `--clauses`, it starts a sentence only if two or more of
+these hold:
+
+- The line before ends with a colon, a semicolon, or a stop that isn't an abbreviation's.
+- A capital comes next, before any blank line.
+- It follows, as clause numbers do, the last numbering that opened a line of the sentence so far. So "4.1"
+  follows "4 Power", and "2.2" doesn't follow "4.1".
+
+It never does after a line that ends with a bare "Section" or "Clause". Whatever this rule says, a
+sentence starts after a blank line, a heading or a row, and at a list item that counts up by one. The rule
+has its limits:
+
+- A wrapped quantity that fits the sequence can still be cut off, as "4.2 V" is in clause 4.1. So can one
+  between a colon and a capital. The words before it may then show as moved though the quantity changed.
+- A wrap before a sentence's last number, as in "20. The pump", can join two sentences. At the end of a
+  moved clause that shows as an edit and a removal, and it can hide a stale reference.
+- A clause with only one sign is joined to the sentence before it, as "2.1 The" is after a line that ends
+  with "5 min.", unless it follows that sentence's own number. It may then be listed as removed, and a
+  reference to it as stale.
+
 ## Labels, headings and rows
 
 A period doesn't end a sentence if it closes the sentence's first or second word, and that word has a

@@ -69,9 +69,16 @@ fn is_reference(words: [Word], index: Size, sequel: [u8]) -> Bool {
   if numberings.of(words[index].core()) is none { return false }
   if words[index - 1].is_broken or words[index].is_broken { return false }
   previous = closed_up(words, index - 1)
-  (is_word(previous, "section") or is_word(previous, "clause"))
+  is_section_or_clause(previous)
     and parts_of(previous).tail.find_in(stops) is none
     and not is_word(if index + 1 < words.size { closed_up(words, index + 1) } else { sequel }, "of")
+}
+
+fn is_section_or_clause(word: [u8]) -> Bool { is_word(word, "section") or is_word(word, "clause") }
+
+// A bare one has no punctuation after it.
+pub fn is_bare_section_or_clause(word: [u8]) -> Bool {
+  is_section_or_clause(word) and parts_of(word).tail.is_empty()
 }
 
 // Returns the whole of a word that may be broken, given any part of it.

@@ -8,7 +8,9 @@ import unicode
 import ./input { BlockSize }
 import ./markers
 import ./marks { Marks }
+import ./numberings
 import ./revision
+import ./roles
 import ./wording { wording_of }
 
 const spaces = ascii_set_where(byte => byte.is_space())
@@ -180,7 +182,7 @@ fn first_sentence_size(text: [u8]) -> Size {
   claim result > 0 or text.is_empty()
 
   var at = 0, line_start = 0, item = markers.read(text)
-  var line_marker = item
+  var line_marker = item, last_numbering = numberings.at_start(text)
   loop {
     mark = at + text[at..].find_in_or_end(stops_or_newline)
     if mark == text.size { return text.size }
@@ -204,16 +206,40 @@ fn first_sentence_size(text: [u8]) -> Size {
     if newlines == 0 { continue }
 
     if item is some(:row) { return at }
-    (line_start, line_marker) = (at, markers.read(text[at..]))
-    next = line_marker else continue
-    has_paused = has_stopped or word.ends_with(":") or word.ends_with(";")
-    if starts_item(next, text[at..], item, has_paused) { return at }
-    if next is not :row { item = next }
+    line = text[at..]
+    (line_start, line_marker) = (at, markers.read(line))
+    if line_marker is some(next) and item is some(last) and next.follows(last) { return at }
+
+    numbering = numberings.at_start(line)
+    if numbering is some(number) and first_word(line).has('.') {
+      if starts_clause(number, line, word, last_numbering) { return at }
+    } else if line_marker is some(next) {
+      if starts_item(next, line, item, has_stopped or ends_with_pause(word)) { return at }
+    }
+
+    if line_marker is some(next) and next is not :row { item = next }
+    last_numbering = numbering else last_numbering
   }
 }
 
-// Decides whether a line that starts with a marker is a new item, or the rest of a wrapped sentence
-// as in "at most\n2.5 mg". `current` is the latest marker of the sentence so far.
+// Decides whether a line that opens with a numbering such as "2." or "2.1" is a new clause, or the
+// rest of a wrapped sentence as in "at most\n2.5 mg". Any one sign could be chance, so it takes
+// two. `word` ends the line before, and `last` is the latest numbering to open a line of the
+// sentence.
+fn starts_clause(numbering: [u8], line: [u8], word: [u8], last: [u8]?) -> Bool {
+  rest = line[first_word(line).size..]
+  gap = rest.skip(0, spaces)
+  signs = [
+    is_final_word(word) or ends_with_pause(word),
+    starts_with_capital(rest[gap..]) and rest[..gap].count(byte => byte == '\n') < 2,
+    last is some(previous) and numberings.follows(numbering, previous),
+  ]
+
+  signs.count(holds => holds) >= 2 and not roles.is_bare_section_or_clause(word)
+}
+
+// Decides the same for a line that starts with any other marker. `current` is the latest marker of
+// the sentence so far.
 fn starts_item(
   next: markers.Marker,
   line: [u8],
@@ -223,11 +249,12 @@ fn starts_item(
   match next {
     :row if line[0] == '|' => true
     :row | :bullet => has_paused or current is not none
-    :number(_) => (current is some(marker) and next.follows(marker))
-      or (has_paused
-        and starts_with_capital(line[line.skip(line.find_in_or_end(spaces), spaces)..]))
+    :number(_) | :clause =>
+      has_paused and starts_with_capital(line[line.skip(first_word(line).size, spaces)..])
   }
 }
+
+fn ends_with_pause(word: [u8]) -> Bool { word.ends_with(":") or word.ends_with(";") }
 
 fn skip_closers(text: [u8], start: Size) -> Size {
   var at = start
@@ -250,6 +277,8 @@ pub fn starts_with_capital(text: [u8]) -> Bool {
   (char, _) = text.decode_char(skip_openers(text)) else return false
   unicode.is_letter(char) and not unicode.is_lower(char)
 }
+
+fn first_word(text: [u8]) -> [u8] { text[..text.find_in_or_end(spaces)] }
 
 fn last_word(text: [u8]) -> [u8] {
   var end = text.size

@@ -75,6 +75,8 @@ test "each item of a list is a sentence" {
     == "It has:\n/- steel\n/- glass, and\n/(a) tin"
   expect slashed("Steps\n1. Open\n2. Fill it\nup\n3) close")
     == "Steps\n1. Open\n/2. Fill it\nup\n/3) close"
+  expect slashed("1. Open the front section\n2. fill it with\n500 mL\n3. close it")
+    == "1. Open the front section\n/2. fill it with\n500 mL\n/3. close it"
 }
 
 test "a Markdown heading or table row is a sentence" {
@@ -209,4 +211,39 @@ test "clauses that have no blank lines are cut at their numbers, and nowhere els
   }
 
   expect bounds(text) == starts
+}
+
+test "a line that opens with a numbering starts a sentence on any two signs" {
+  (ending, has_paused) =
+    each(("is:", 1), ("is;", 1), ("is.", 1), ("is?”", 1), ("is", 0), ("is,", 0), ("approx.", 0))
+  (next, has_capital) = each((" It", 1), ("\n(It)", 1), (" mg", 0), (" 5", 0), ("\n\nIt", 0))
+  (first, numbering, follows) = each(
+    ("4", "4.1", 1),
+    ("4.", "4.1.", 1),
+    ("4.1", "5.", 1),
+    ("4.1 Use\n2.5", "2.6", 1),
+    ("10.10.10.10.10.10", "10.10.10.10.10.11", 1),
+    ("4.1", "2.2", 0),
+    ("4.1", "2.", 0),
+    ("1.", "2.2", 0),
+    ("4.1 Use\n500", "4.2", 0),
+    ("Use 4.1", "4.2", 0),
+  )
+
+  head = "{first} of it {ending}{each("\n", " \r\n  ")}"
+  expect bounds("{head}{numbering}{next}").has(head.size)
+    == (has_paused + has_capital + follows >= 2)
+}
+
+test "a line that's only a number still ends with a stop" {
+  expect slashed("4.1 The count is at most\n20.\n4.2 It is logged.")
+    == "4.1 The count is at most\n20.\n/4.2 It is logged."
+}
+
+test "no numbering starts a sentence after a bare Section or Clause" {
+  name = each("Section", "Clause", "section", "CLAUSE", "(Section", "*Clause")
+  expect bounds("4.1 See {name}\n4.2 (Alarms) now.").size == 2
+  other = each("Section.", "Clause:", "Sections", "Subsection", "cross-section", "Section\n")
+  expect bounds("4.1 See {other}\n4.2 (Alarms) now.").size == 3
+  expect slashed("## Last Section\n4.2 Alarms") == "## Last Section\n/4.2 Alarms"
 }

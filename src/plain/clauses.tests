@@ -14,7 +14,7 @@ pub fn as_numbering(word: [u8]) -> List<u8>? {
   if is_numbering { copy rest } else { none }
 }
 
-fn follows(next: [u8], previous: [u8]) -> Bool {
+pub fn follows(next: [u8], previous: [u8]) -> Bool {
   was = parts(previous)
   raised = List.filled_by(was.size, i => (copy was[..i]) + [was[i] + 1])
   (raised + raised.map(each => each + [1]) + [was + [1]]).has(parts(next))
@@ -81,7 +81,7 @@ pub fn is_clause_number(word: Word, clauses: [Clause]) -> Bool {
   clauses.any(clause => clause.word.offset == word.offset)
 }
 
-fn unpunctuated(word: [u8]) -> List<u8> {
+pub fn unpunctuated(word: [u8]) -> List<u8> {
   var chars = word.utf8_lossy().char_list()
   for _ in 0..2 {
     while chars.last() is some(char)

@@ -3,7 +3,8 @@
 pub type Marker =
   | row          // A Markdown heading or table row, which ends with its line.
   | bullet       // "-", "•", "(a)" or "iv)".
-  | number(Int)  // "3.", "(3)" or "4.2.3", with its last part.
+  | number(Int)  // A list item's "3.", "3)" or "(3)".
+  | clause       // "4.2" or "4.2.3."
 
 const longest = 16
 const first_bytes = ascii_set("|#-*(0123456789abcdefghijklmnopqrstuvwxyz")
@@ -27,7 +28,8 @@ pub fn read(line: [u8]) -> Marker? {
   if not first.is_digit() or not word.has('.') { return none }
   if not word.all(byte => byte.is_digit() or byte == '.') { return none }
   (head, tail) = (word.strip_suffix(".") else word).cut_last('.')
-  :number(try (tail else head).parse_digits(10))
+  last_part = try (tail else head).parse_digits(10)
+  if tail is none { :number(last_part) } else { :clause }
 }
 
 fn is_letter_label(label: [u8]) -> Bool {
@@ -35,7 +37,7 @@ fn is_letter_label(label: [u8]) -> Bool {
   is_roman or label is ['a'..='z']
 }
 
-// Returns whether this is the next number after `previous`.
+// Returns whether both are list items, and count up by one.
 pub fn Marker.follows(self, previous: Marker) -> Bool {
   self is :number(number) and previous is :number(last) and number > 0 and number - 1 == last
 }

@@ -4,6 +4,7 @@
 // A doubtful break isn't taken. If "at most approx. 5 mg" were cut in two, its first half could be
 // reported as moved while the number changed in the second.
 import unicode
+import ./clauses { as_numbering, follows, unpunctuated }
 import ./markers
 
 const spaces = ascii_set_where(byte => byte.is_space())
@@ -64,11 +65,35 @@ fn first_sentence_size(text: [u8]) -> Size {
 
     if item is some(:row) { return at }
     (line_start, line_marker) = (at, markers.read(text[at..]))
+    if starts_clause(text[..at], text[at..]) { return at }
     next = line_marker else continue
     has_paused = has_stopped or word.ends_with(":") or word.ends_with(";")
     if starts_item(next, text[at..], item, has_paused) { return at }
     if next is not :row { item = next }
   }
+}
+
+fn numbering_with_period(line: [u8]) -> List<u8>? {
+  word = try line.words().first()
+  if word.has('.') { as_numbering(word) } else { none }
+}
+
+// The rule for a line that opens with "2." or "2.1". `sentence` is all that comes before the line.
+fn starts_clause(sentence: [u8], line: [u8]) -> Bool {
+  numbering = numbering_with_period(line) else return false
+  word = last_word(sentence)
+  name = unpunctuated(word)
+  if word.ends_with(name) and name.lower_ascii().utf8_lossy() is "section" | "clause" {
+    return false
+  }
+
+  rest = line[line.find_in_or_end(spaces)..]
+  gap = rest[..rest.size - rest.trim_start().size]
+  earlier = sentence.split('\n').filter_map(each => as_numbering(try each.words().first()))
+  Int(word.ends_with(":") or word.ends_with(";") or is_final_word(word))
+      + Int(starts_with_capital(rest.trim_start()) and gap.split('\n').count() <= 2)
+      + Int(earlier.last() is some(last) and follows(numbering, last))
+    >= 2
 }
 
 // Decides whether a line that starts with a marker is a new item, or the rest of a wrapped sentence
@@ -82,8 +107,9 @@ fn starts_item(
   match next {
     :row if line[0] == '|' => true
     :row | :bullet => has_paused or current is not none
-    :number(_) => (current is some(marker) and next.follows(marker))
+    :number(_) | :clause => (current is some(marker) and next.follows(marker))
       or (has_paused
+        and numbering_with_period(line) is none
         and starts_with_capital(line[line.skip(line.find_in_or_end(spaces), spaces)..]))
   }
 }
