@@ -1063,3 +1063,22 @@ test "a wrapped voltage stays in its clause, and list items that count up are cu
       """,
   )
 }
+
+test "limits that trade are flagged though one is written with a space" with scenarios {
+  expect_report(
+    "## Pump A\n\nThe limit is 500 mg.\n\n## Pump B\n\nThe limit is 5 000 mg.\n\n## Care\n",
+    "## Pump A\n\nThe limit is 5 000 mg.\n\n## Pump B\n\nThe limit is 500 mg.\n\n## Care\n",
+    """
+      # 2 moved, in place of another number
+
+      1. moved, in place of another number: old line 7 (byte 44) new line 3 (byte 11)
+        # numbers: "500" -> "5 000"
+        = "The limit is 5 000 mg.\\n\\n"
+
+      2. moved, in place of another number: old line 3 (byte 11) new line 7 (byte 46)
+        # numbers: "5 000" -> "500"
+        = "The limit is 500 mg.\\n\\n"
+
+      """,
+  )
+}
