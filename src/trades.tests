@@ -158,3 +158,50 @@ test "a row that kept its rank between two trades stays" {
     ((was, now)) => as_traded("{2 * was}", "{2 * now}", rows[now])
   )
 }
+
+// Ways to write an amount. Some differ only in their last words, and some only in their first.
+const quantities: List<Text> = [
+  "5",
+  "500",
+  "5 000",
+  "6 000",
+  "5 000 000",
+  "five",
+  "five hundred",
+  "1/2",
+  "1 1/2",
+  "x5 000",
+]
+
+// Each "@" is an amount, and each "~" a unit.
+const forms: List<Text> = ["The limit is @ ~.", "@ ~ is the limit.", "Set it to (@).", "- Limit: @"]
+
+fn stated(form: Str, amount: Int) -> Text {
+  form.replace("@", quantities[amount]).replace("~", ["mg", "g"][amount % 2])
+}
+
+fn flagged(old_text: Str, new_text: Str) -> Int {
+  listed(old_text, new_text)
+    .count(change => change.starts_with("moved, in place of another number"))
+}
+
+test "however two amounts are written, their trade is flagged with no neighbor to show it" {
+  (form, one, other) = (each(forms), each(0..quantities.size), each(0..quantities.size))
+  (low, high) = (stated(form, one), stated(form, other))
+  expect flagged(
+    "Aa.\n\nXx.\n\n{low}\n\nYy.\n\nBb.\n\nWw.\n\n{high}\n\nZz.\n\n",
+    "Aa.\n\n{high}\n\nBb.\n\n{low}\n\n",
+  ) == 2 * Int(one != other)
+}
+
+test "however two amounts are written, either neighbor shows that one took the other's place" {
+  (form, one, other) = (each(forms), each(0..quantities.size), each(0..quantities.size))
+  if one == other { return }
+  (whole, now) = (stated(form, one), stated(form, other))
+  was = each(whole, whole.replace(" ", "\n\n"))
+  (above, below) = each(("Gone.\n\n", ""), ("", "Gone.\n\n"))
+  expect flagged(
+    "Aa.\n\n{above}{was}\n\n{below}Bb. Cc.\n\n{now}\n\nDd.",
+    "Aa.\n\n{now}\n\nBb. Cc.\n\nDd.",
+  ) == 1
+}
