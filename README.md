@@ -115,6 +115,9 @@ after a changed number, which is taken for its unit. Two of them have *traded* i
 other's rank among these. Both are then listed as `moved, in place of another number`, whatever
 happened around them. Sections that change places whole, each with its own limit, are plain moves.
 
+In reading alike, numbers with only spacing between them count as one. So "5 000", "five hundred" and
+"1 1/2" each read like "500".
+
 Any other trade is only flagged if a neighbor shows whose place the sentence took. Otherwise it's a
 plain move, or is taken to have stayed and isn't listed. That goes for:
 

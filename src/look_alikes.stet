@@ -4,13 +4,18 @@
 // then both sentences are anchors, and seem just to have changed places. What gives this away is
 // that each now stands where the same words stood with another number.
 import parallel
-import ./numbers { as_number }
+import ./numbers { as_number, terms_of }
 import ./passages { Passage }
+import ./reader { Reader }
 import ./revision { Revision }
 import ./stretch { Stretch }
 import ./wording
 
 const passages_per_job = 2048
+
+// How many more page breaks an old number may have than its look-alike. A fixed limit keeps the
+// time linear where each cell of a long table is a paragraph.
+const spare_cuts = 16
 
 // The old sentences whose place `successors` took. Those may not reach the first `head` bytes of
 // their words, or the last `tail`.
@@ -105,7 +110,7 @@ inline fn place_between_neighbors(found: [Passage], index: Int, before: Revision
 
 // Returns the old sentences that differ from the passage in their numbers, and otherwise only in
 // those numbers' units. They start at `edge` if `step` is 1, and end there if it's -1. The two are
-// read word by word, since a page break may have cut them into different sentences.
+// read term by term, since a page break may have cut them into different sentences.
 fn look_alike(
   passage: Passage,
   edge: Int,
@@ -116,42 +121,46 @@ fn look_alike(
   own_edge = if step > 0 { Int(passage.old_at) } else { passage.old_end() }
   if edge == own_edge or is_reworded(passage, before, after) { return none }
 
-  var reached = edge, was: [u8] = [], has_new_number = false, is_look_alike = false
-  var last = Contrast.same
-  for i in 0..Int(passage.count) {
-    var now =
-      after.sentence(if step > 0 { passage.new_at + i } else { passage.new_end() - 1 - i }).trim()
-    while not now.is_empty() {
-      if was.is_empty() {
-        if not (0 <= reached + step <= before.count()) { return none }
-        was = before.sentence(min(reached, reached + step)).trim()
-        reached += step
-      }
+  successors = Stretch { start: passage.new_at, end: passage.new_end() }
+  var olds = if step > 0 { Reader(before, edge, before.count()) } else { Reader(before, edge, 0) }
+  var news = if step > 0 {
+    Reader(after, successors.start, successors.end)
+  } else {
+    Reader(after, successors.end, successors.start)
+  }
 
-      (old_word, old_rest) = split_word(was, step)
-      (new_word, new_rest) = split_word(now, step)
-      (was, now) = (old_rest, new_rest)
-      next = contrast(old_word, new_word)
-      if not (if step > 0 { may_follow(last, next) } else { may_follow(next, last) }) {
-        return none
-      }
+  var has_new_number = false, is_look_alike = false, last = Contrast.same
+  while news.advance() {
+    if not olds.advance() { return none }
+    sentence = olds.reached
+    next = contrast_of_terms(edit olds, edit news)
+    if not (if step > 0 { may_follow(last, next) } else { may_follow(next, last) }) { return none }
+    has_new_number = has_new_number or next is :amount | :closed_number
+    last = next
 
-      has_new_number = has_new_number or next is :amount | :closed_number
-      last = next
-
-      // The passage may stop partway through an old sentence, whose numbers then don't count.
-      if was.is_empty() { is_look_alike = has_new_number }
-    }
+    // The passage may stop partway through an old sentence, whose numbers then don't count.
+    if olds.rest.is_empty() or olds.reached != sentence { is_look_alike = has_new_number }
   }
 
   if not is_look_alike or (step < 0 and not may_follow(:same, last)) { return none }
-  (head, tail) = if step > 0 { (0, was.size) } else { (was.size, 0) }
-  LookAlike {
-    sentences: Stretch { start: min(edge, reached), end: max(edge, reached) },
-    successors: Stretch { start: passage.new_at, end: passage.new_end() },
-    head,
-    tail,
+  (head, tail) = if step > 0 { (0, olds.rest.size) } else { (olds.rest.size, 0) }
+  sentences = Stretch { start: min(edge, olds.reached), end: max(edge, olds.reached) }
+  LookAlike { sentences, successors, head, tail }
+}
+
+// Compares the words that were just read, along with the rest of any number that they're part of.
+fn contrast_of_terms(edit olds: Reader, edit news: Reader) -> Contrast {
+  if not olds.is_inside_number() and not news.is_inside_number() {
+    return contrast(olds.word, news.word)
   }
+
+  start = news.reached
+  now = news.whole_number(Int.max_value())
+
+  // Page breaks may have cut the old number into more sentences. But at the passage's end, the next
+  // sentence is taken to open with a number of its own.
+  cuts = (news.reached - start).abs() + if news.is_done() { 0 } else { spare_cuts }
+  contrast(olds.whole_number(cuts), now)
 }
 
 // With `--clauses` these are the bare revisions, so an edit that only changed a reference has the
@@ -163,24 +172,26 @@ fn is_reworded(passage: Passage, before: Revision, after: Revision) -> Bool {
 
 // Returns whether two whole sentences differ in their numbers, and otherwise only in their units.
 pub fn read_alike(was: [u8], now: [u8]) -> Bool {
-  var others = now.words(), last = Contrast.same, has_new_number = false
-  for word in was.words() {
-    next = contrast(word, others.next() else return false)
+  (olds, news) = (terms_of(was), terms_of(now))
+  if olds.size != news.size { return false }
+  var last = Contrast.same, has_new_number = false
+  for i, term in olds {
+    next = contrast(term, news[i])
     if not may_follow(last, next) { return false }
     (last, has_new_number) = (next, has_new_number or next is :amount | :closed_number)
   }
 
-  has_new_number and others.next() is none
+  has_new_number
 }
 
-// Returns the indexes of the words at which some two of the sentences have different amounts.
+// Returns the indexes of the terms at which some two of the sentences have different amounts.
 pub fn changing_amounts(sentences: [[u8]]) -> Set<Int> {
   var firsts = Map<Int, [u8]>(), changing = Set<Int>()
   for sentence in sentences {
-    for index, word in sentence.words().list() {
-      if as_number(word) is some(number)
-          and word.ends_with(number)
-          and firsts.get_or_insert(index, number) != number {
+    for index, term in terms_of(sentence) {
+      if as_number(term) is some(number)
+          and term.ends_with(number)
+          and not wording.is_same(firsts.get_or_insert(index, number), number) {
         changing.add(index)
       }
     }
@@ -189,7 +200,7 @@ pub fn changing_amounts(sentences: [[u8]]) -> Set<Int> {
   changing
 }
 
-// How two words in the same place differ.
+// How two terms in the same place differ.
 type Contrast =
   | same
   | amount         // Two different numbers, which a unit may follow.
@@ -200,20 +211,9 @@ fn contrast(was: [u8], now: [u8]) -> Contrast {
   if was == now { return :same }
   old_number = as_number(was) else return :word
   new_number = as_number(now) else return :word
-  if old_number == new_number { return :same }
+  if wording.is_same(old_number, new_number) { return :same }
   if was.ends_with(old_number) and now.ends_with(new_number) { :amount } else { :closed_number }
 }
 
 // A unit often has to change with its amount, as from "500 mg" to "1 g", or "1 hour" to "2 hours".
 fn may_follow(first: Contrast, second: Contrast) -> Bool { second is not :word or first is :amount }
-
-// Returns the first word of a trimmed text, or the last if `step` is -1, and then the other words.
-fn split_word(text: [u8], step: Int) -> ([u8], [u8]) {
-  if step > 0 {
-    end = text.find_where(byte => byte.is_space()) else text.size
-    return (text[..end], text[end..].trim_start())
-  }
-
-  start = (text.find_last_where(byte => byte.is_space()) else -1) + 1
-  (text[start..], text[..start].trim_end())
-}

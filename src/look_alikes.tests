@@ -28,3 +28,15 @@ test "only the word right after a changed number may be another unit" {
   )
   expect not are_look_alikes("## 2. Scope", "## 3. Safety")
 }
+
+test "numbers with only spacing between them count as one" {
+  (was, now) = each(
+    ("Use 500 mg now.", "Use 5\n000 g now."),
+    ("Use 5 000 mg now.", "Use 6 000 g now."),
+    ("Use 5 mL twice a day.", "Use 9 cm³ twice a day."),
+  )
+  expect are_look_alikes(was, now) and read_alike(was, now)
+
+  other = each("Use 5\n000 mg.", "Use 5, 7 mg.", "Use 5 (7) mg.", "Use 5 to 7 mg.", "Use 5 000 g.")
+  expect not are_look_alikes("Use 5 000 mg.", other) and not read_alike("Use 5 000 mg.", other)
+}

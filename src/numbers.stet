@@ -33,7 +33,33 @@ pub fn as_number(word: [u8]) -> [u8]? {
 
 // Returns whether a word that counts as a number could be a unit, such as "cm³" or "mmH2O".
 pub fn is_like_unit(word: [u8]) -> Bool {
-  word.decode_char(0) is some((first, _)) and unicode.is_letter(first) and has_numeral(word)
+  word.decode_char(0) is some((first, _))
+    and unicode.is_letter(first)
+    and has_numeral(word[..word.find_in_or_end(spaces)])
+}
+
+// Returns whether two words are numbers with only spacing between them, as in "5 000". A unit is no
+// such number, and `earlier`, the word before both, shows whether the first is one.
+pub fn are_one(earlier: [u8], first: [u8], second: [u8]) -> Bool {
+  as_number(first) is some(head)
+    and as_number(second) is some(tail)
+    and first.ends_with(head)
+    and second.starts_with(tail)
+    and not is_like_unit(second)
+    and not (is_like_unit(first) and as_number(earlier) is not none)
+}
+
+// Returns a sentence's terms. A term is a word, or all the words that make one number.
+pub fn terms_of(sentence: [u8]) -> List<[u8]> {
+  var terms = List<[u8]>(), earlier: [u8] = [], last: [u8] = [], start = 0, end = 0
+  for word in sentence.words() {
+    at = sentence.skip(end, spaces)
+    if are_one(earlier, last, word) { _ = terms.pop() } else { start = at }
+    (earlier, last, end) = (last, word, at + word.size)
+    terms.push(sentence[start..end])
+  }
+
+  terms
 }
 
 fn has_numeral(word: [u8]) -> Bool {

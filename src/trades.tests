@@ -199,9 +199,41 @@ test "however two amounts are written, either neighbor shows that one took the o
   if one == other { return }
   (whole, now) = (stated(form, one), stated(form, other))
   was = each(whole, whole.replace(" ", "\n\n"))
+
+  // If the page breaks leave all of the other amount at either end, the rest is another sentence's.
+  (long, short) = (quantities[one], quantities[other])
+  is_cut_off = (form.starts_with("@") and long.ends_with(" {short}"))
+    or (not form.has('~') and long.starts_with("{short} "))
+  if is_cut_off and was != whole { return }
+
   (above, below) = each(("Gone.\n\n", ""), ("", "Gone.\n\n"))
   expect flagged(
     "Aa.\n\n{above}{was}\n\n{below}Bb. Cc.\n\n{now}\n\nDd.",
     "Aa.\n\n{now}\n\nBb. Cc.\n\nDd.",
   ) == 1
+}
+
+test "a displaced number doesn't run on into the next clause's" {
+  expect listed(
+    "Aa.\n\nLimit 500\n\n4.2 Gone.\n\nBb. Cc.\n\nLimit 5 000\n\nDd.",
+    "Aa.\n\nLimit 5 000\n\nBb. Cc.\n\nDd.",
+  ).has(as_traded("500", "5 000", `Limit 5 000\n\n`))
+}
+
+// Few words and many numbers, so that passages read alike wherever they're cut and moved.
+const cells: List<Text> = ["5", "7", "000", "(5", "7,", "two", "cm³", "mg", "g"]
+
+test "among runs of numbers, the report is the plain program's" (drawn: List<(u8, u8, u8)>) {
+  var pieces: List<(u8, Text)> = [(0, "")]
+  for (cell, gap, key) in drawn {
+    pieces[pieces.size - 1].1.add(
+      cells[cell % cells.size] + if gap % 3 == 0 { " " } else { "\n\n" }
+    )
+    if gap % 3 == 2 { pieces.push((key, "")) }
+  }
+
+  _ = listed(
+    pieces.map(piece => piece.1).join(""),
+    pieces.sorted_by(piece => piece.0).map(piece => piece.1).join(""),
+  )
 }

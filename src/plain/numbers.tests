@@ -19,6 +19,38 @@ pub fn as_number(word: [u8]) -> [u8]? {
   if has_numeral(bare) or letter_runs(bare).words().any(is_number_word) { bare } else { none }
 }
 
+pub fn is_like_unit(word: [u8]) -> Bool {
+  has_numeral(word) and word.utf8_lossy().char_list().first().map(unicode.is_letter) == true
+}
+
+// Returns whether `next` goes on with a number that a sentence's words so far end with.
+pub fn goes_on(so_far: [List<u8>], next: [u8]) -> Bool {
+  last = so_far.last() else return false
+  is_unit =
+    is_like_unit(last) and so_far.get(so_far.size - 2) is some(word) and as_number(word) is not none
+  as_number(last) is not none
+    and as_number(next) is not none
+    and last.trim_end_chars(closers) == last
+    and next.trim_start_chars(openers) == next
+    and not is_unit
+    and not is_like_unit(next)
+}
+
+// Returns a sentence's words, with those that make one number put together.
+pub fn terms_of(sentence: [u8]) -> List<List<u8>> {
+  words = sentence.words().map(word => copy word)
+  var terms = List<List<u8>>()
+  for i, word in words {
+    if goes_on(words[..i], word) {
+      terms[terms.size - 1].append(concat([" ", word]))
+    } else {
+      terms.push(word)
+    }
+  }
+
+  terms
+}
+
 // Puts a space for each character that isn't a letter.
 fn letter_runs(word: [u8]) -> List<u8> {
   var runs = ""

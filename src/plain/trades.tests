@@ -1,9 +1,8 @@
 // Finds sentences that have traded numbers, without asking their neighbors.
-import unicode
 import ./census { Census }
 import ./look_alikes
 import ./matching { Matching }
-import ./numbers { as_number, has_numeral }
+import ./numbers { as_number, is_like_unit, terms_of }
 import ./passages { Passage }
 import ./revision { Revision }
 
@@ -21,7 +20,7 @@ pub fn set_aside(edit matching: Matching, census: Census, after: Revision) -> Li
       offsets = List.filled_by(passage.count, i => i)
       [i] = offsets.filter(k => census.is_once_in_each(census.new_ids[passage.new_at + k]))
         else return none
-      words = after.sentence(passage.new_at + i).words().map(word => copy word)
+      words = terms_of(after.sentence(passage.new_at + i))
       Loner { old_at: passage.old_at + i, new_at: passage.new_at + i, passage, words }
     })
 
@@ -52,9 +51,7 @@ fn families(loners: [Loner], may_have_unit: fn(Int) -> Bool) -> List<List<Loner>
     for i, word in loner.words {
       is_number = as_number(word) is not none
       if is_number or (follows_number and may_have_unit(i - 1)) { shape[i] = [] }
-      is_unit = follows_number
-        and has_numeral(word)
-        and word.utf8_lossy().char_list().first().map(unicode.is_letter) == true
+      is_unit = follows_number and is_like_unit(word.cut(' ').0)
       follows_number = is_number and not is_unit
     }
 
