@@ -1082,3 +1082,27 @@ test "limits that trade are flagged though one is written with a space" with sce
       """,
   )
 }
+
+test "a reference to a clause that kept its number past a gap is right" with scenarios {
+  expect_clause_report(
+    "1.1 For alarms, see Section 1.4. Their tone is in Section 1.4 too.\n\n1.2 The case is "
+      + "blue.\n\n1.3 The cable is long.\n\n1.4 The alarm sounds.\n",
+    "1.1 For alarms, see Section 1.4. Their tone is in Section 1.2 too.\n\n1.2 The case is "
+      + "blue.\n\n1.4 The alarm sounds.\n",
+    """
+      # 1 edited, number changed
+      # 1 removed
+
+      1. edited, number changed: old line 1 (byte 33) new line 1 (byte 33)
+        # clause: "1.1" -> "1.1"
+        # numbers: "1.4" -> "1.2"
+        - "Their tone is in Section 1.4 too.\\n\\n"
+        + "Their tone is in Section 1.2 too.\\n\\n"
+
+      2. removed: old line 5 (byte 91)
+        # clause: "1.3" -> ""
+        - "1.3 The cable is long.\\n\\n"
+
+      """,
+  )
+}
