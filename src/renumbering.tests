@@ -380,3 +380,51 @@ test "a break that spoils a heading's number is only a respacing" {
   expect changes("## 1 Aa a/## 2 Bb b/## 3 Cc c/", "## 1 Aa a/## 2 Bb b/#-\n# 3 Cc c/")
     == ["respaced; clause: 3 -> 2"]
 }
+
+// What becomes of a clause. One that's `skipped` leaves its number unused.
+type Outcome = kept | deleted | skipped | in_small_letters | in_bold | number_apart
+type Outcomes = List<Outcome> where 2 <= it.size <= 6
+
+fn own_words(id: Int) -> Text {
+  ["Aa", "bb", "cc", "dd"].map(word => word + "x".repeat(id)).join(" ")
+}
+
+// Returns the clauses of both revisions, and each one's new number or "".
+fn revised(outcomes: Outcomes, mark: Str) -> (Text, Text, List<Text>) {
+  var old_text = "", new_text = "", now = List<Text>(), last = 0
+  for id, outcome in outcomes {
+    old_text.add("{mark}1.{id + 1} {own_words(id)}/")
+    last += Int(outcome != :deleted)
+    now.push(if outcome is :deleted | :skipped { "" } else { "1.{last}" })
+    new_text.add(match outcome {
+      :deleted | :skipped => ""
+      :kept => "{mark}1.{last} {own_words(id)}/"
+      :in_small_letters => "{mark}1.{last} pH {own_words(id)}/"
+      :in_bold => "{mark}1.{last} **New** {own_words(id)}/"
+      :number_apart => "{mark}1.{last}/{own_words(id)}/"
+    })
+  }
+
+  (old_text, new_text, now)
+}
+
+test "whatever breaks the sequence, no reference is led to another clause" (
+  outcomes: Outcomes,
+  target: u8,
+  is_heading: Bool,
+) {
+  (old_text, new_text, now) = revised(outcomes, if is_heading { "## " } else { "" })
+  id = target % outcomes.size
+  citing = "See Section 1.{id + 1} now./"
+  warnings = stale(citing + old_text, citing + new_text)
+  right = if now[id] == "1.{id + 1}" { [] } else { ["1: 1.{id + 1} -> {now[id]}"] }
+  is_in_sequence =
+    outcomes.all(each => each is :kept | :deleted) and outcomes.count(each => each is :kept) > 1
+  expect warnings == right or (warnings.is_empty() and not is_in_sequence)
+
+  for other in 1..=outcomes.size {
+    if other == id + 1 or now[id] == "1.{other}" { continue }
+    expect changes(citing + old_text, "See Section 1.{other} now./{new_text}")[0]
+      == "edited, number changed; numbers: 1.{id + 1} -> 1.{other}"
+  }
+}
