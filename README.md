@@ -94,6 +94,9 @@ kept up are left out of `# numbers` lines.
   if it now names what its clause became, and is *stale* if it's unchanged though that's something
   else. It's neither if it named no old clause, or if several clauses of one revision share either
   number.
+- Nor is it either if its clause may have been missed in the new revision, as 1.4 is once 1.3 is deleted.
+  That goes by the sentence that shows what the clause became, and the nearest numbering that opens a
+  sentence at or above it, list items aside. That has to be a clause number.
 
 The rules have their limits:
 

@@ -9,25 +9,36 @@ import ./revision { Revision }
 import ./sentences { starts_with_capital }
 
 // A numbering that opens a sentence, `at` this many bytes into it.
-pub data Opening { numbering: [u8], at: Size, is_heading: Bool }
+pub data Opening { numbering: [u8], at: Size, is_heading: Bool, has_capital: Bool }
 
-// Returns the numbering that opens a sentence, after any heading's #s, if a capital comes next.
+// Returns the numbering that opens a sentence, if a capital comes next.
 pub fn opening_of(sentence: [u8]) -> Opening? {
+  opening = try any_opening_of(sentence)
+  if opening.has_capital { opening } else { none }
+}
+
+// Returns the numbering that opens a sentence, after any heading's #s.
+fn any_opening_of(sentence: [u8]) -> Opening? {
   is_heading = sentence.starts_with("#") and markers.read(sentence) is some(:row)
   rest = if is_heading { sentence.trim_start_chars("#").trim_start() } else { sentence }
   if rest.first() is not some('0'..='9') { return none }
 
   word = try rest.words().first()
-  if not starts_with_capital(rest[word.size..].trim_start()) { return none }
-  Opening { numbering: try numberings.of(word), at: sentence.size - rest.size, is_heading }
+  Opening {
+    numbering: try numberings.of(word),
+    at: sentence.size - rest.size,
+    is_heading,
+    has_capital: starts_with_capital(rest[word.size..].trim_start()),
+  }
 }
 
 // A clause starts at offset `start` of its revision, and its number at `number_at`. Offsets still
 // hold once rewrapped sentences have been joined.
 pub data Clause { start: Size, number_at: Size, number: List<u8> }
 
-// A revision's clauses, in order. Each runs to the next.
-pub data Outline { clauses: List<Clause> = [] }
+// A revision's clauses, in order. Each runs to the next. `numbered` has the offset of each sentence
+// that opens with a numbering, whether or not that's a clause number, but for list items.
+pub data Outline { clauses: List<Clause> = [], numbered: List<Size> = [] }
 
 data Candidate { start: Size, opening: Opening }
 
@@ -38,7 +49,7 @@ pub fn Outline.new(revision: Revision) -> Outline {
     .filled_by(revision.count().ceil_div(sentences_per_job), job => {
       var found = List<Size>()
       for at in job * sentences_per_job..min((job + 1) * sentences_per_job, revision.count()) {
-        if opening_of(revision.sentence(at)) is not none { found.push(at) }
+        if any_opening_of(revision.sentence(at)) is not none { found.push(at) }
       }
 
       found
@@ -46,14 +57,10 @@ pub fn Outline.new(revision: Revision) -> Outline {
     .flatten()
     .filter_map(at => Candidate {
       start: revision.offset(at),
-      opening: try opening_of(revision.sentence(at)),
+      opening: try any_opening_of(revision.sentence(at)),
     })
 
-  var rest = List<Candidate>()
-  for i, candidate in all {
-    if not is_list_item(candidate.opening, all.get(i + 1)?.opening) { rest.push(candidate) }
-  }
-
+  rest = without_list_items(all.filter(candidate => candidate.opening.has_capital))
   follows = parallel.filled_by(
     rest.size + 1,
     i => 0 < i < rest.size
@@ -67,7 +74,16 @@ pub fn Outline.new(revision: Revision) -> Outline {
     }
   }
 
-  Outline { clauses }
+  Outline { clauses, numbered: without_list_items(all).map(candidate => candidate.start) }
+}
+
+fn without_list_items(all: [Candidate]) -> List<Candidate> {
+  var rest = List<Candidate>()
+  for i, candidate in all {
+    if not is_list_item(candidate.opening, all.get(i + 1)?.opening) { rest.push(candidate) }
+  }
+
+  rest
 }
 
 fn is_list_item(opening: Opening, next: Opening?) -> Bool {
@@ -84,6 +100,13 @@ pub fn Outline.holder(self, offset: Int) -> Int {
 // Returns the number of the clause that holds a byte, or "" before the first.
 pub fn Outline.number_at(self, offset: Int) -> [u8] {
   if @clauses.get(@holder(offset)) is some(clause) { clause.number } else { [] }
+}
+
+// Returns whether the nearest numbering at or above a byte isn't taken for a clause number. The
+// byte may then be in a clause that was missed.
+pub fn Outline.is_in_doubt(self, offset: Int) -> Bool {
+  nearest = @numbered.get(@numbered.partition_point(start => start <= offset) - 1) else return false
+  nearest > (@clauses.get(@holder(offset))?.start else -1)
 }
 
 // Returns the numbers that several clauses have.

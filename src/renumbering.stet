@@ -35,6 +35,7 @@ const may_differ = ascii_set_where(byte => byte.is_digit() or byte.is_space() or
 pub fn Renumbering.follow(edit self, matching: Matching, before: Revision, after: Revision) {
   shared = @olds.shared_numbers().union(@news.shared_numbers())
   for i, landing in @landings(matching, before, after) {
+    if landing is some(offset) and @news.is_in_doubt(offset) { continue }
     was = @olds.clauses[i].number[..]
     now = if landing is some(offset) { @news.number_at(offset) } else { [] }
     if not (shared.has(was) or shared.has(now)) { @became[was] = now }

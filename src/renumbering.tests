@@ -428,3 +428,14 @@ test "whatever breaks the sequence, no reference is led to another clause" (
       == "edited, number changed; numbers: 1.{id + 1} -> 1.{other}"
   }
 }
+
+test "a list item or a later quantity leaves no doubt about what a clause became" {
+  clause = each("New./1. Aa./2. Bb.", "New./500 mg is all./Aa.", "Aa./3.6 mV is all.")
+  expect stale("See Clause 1.1./1.1 Aa./1.2 Zz./", "See Clause 1.1./2.1 {clause}/2.2 Zz./")
+    == ["1: 1.1 -> 2.1"]
+}
+
+test "a title whose first clause is missed isn't passed over as a list item" {
+  head = "See Clause 2./1. Aa/1.1 Bb./2. Cc/"
+  expect stale("{head}2.1 It is kept at 7./", "{head}2.1 pH is kept at 7./") == []
+}

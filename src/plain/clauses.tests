@@ -46,23 +46,41 @@ pub fn words_between(text: [u8], start: Size, end: Size) -> List<Word> {
 pub data Clause { start: Size, word: Word, number: List<u8>, is_heading: Bool }
 
 pub fn opening(revision: Revision, at: Int) -> Clause? {
+  found = try any_opening(revision, at)
+  words = words_between(revision.text, found.word.offset, revision.bounds[at + 1])
+  if starts_with_capital((try words.get(1)).text) { found } else { none }
+}
+
+fn any_opening(revision: Revision, at: Int) -> Clause? {
   start = revision.bounds[at]
   words = words_between(revision.text, start, revision.bounds[at + 1])
   first = (try words.first()).text
   is_heading = first.size <= 16 and first.all(byte => byte == '#')
-  [word, next, ..] = words[Int(is_heading)..] else return none
-  if not starts_with_capital(next.text) { return none }
+  word = try words.get(Int(is_heading))
   Clause { start, word, number: try as_numbering(word.text), is_heading }
 }
 
-pub fn find(revision: Revision) -> List<Clause> {
-  all = List.filled_by(revision.count(), at => at).filter_map(at => opening(revision, at))
-  var rest = List<Clause>(), found = List<Clause>()
+fn without_list_items(all: [Clause]) -> List<Clause> {
+  var rest = List<Clause>()
   for i, each in all {
     is_opened = all.get(i + 1) is some(next) and parts(next.number) == parts(each.number) + [1]
     if each.is_heading or parts(each.number).size > 1 or is_opened { rest.push(each) }
   }
 
+  rest
+}
+
+// Returns the numberings that open a sentence, and are neither list items nor clause numbers.
+pub fn strays(revision: Revision) -> List<Clause> {
+  all = List.filled_by(revision.count(), at => at).filter_map(at => any_opening(revision, at))
+  found = find(revision)
+  without_list_items(all).filter(each => not found.has(each))
+}
+
+pub fn find(revision: Revision) -> List<Clause> {
+  all = List.filled_by(revision.count(), at => at).filter_map(at => opening(revision, at))
+  rest = without_list_items(all)
+  var found = List<Clause>()
   for i, each in rest {
     if (rest.get(i - 1) is some(previous) and follows(each.number, previous.number))
         or (rest.get(i + 1) is some(next) and follows(next.number, each.number)) {

@@ -31,7 +31,7 @@ pub fn compare_clauses(old_text: [u8], new_text: [u8]) -> List<u8> {
     (Revision.cut_at(old_bare, old_bounds), Revision.cut_at(new_bare, new_bounds))
   (old_copy, old_ends) = mended(bare_before, bare_after)
   (new_copy, new_ends) = mended(bare_after, bare_before)
-  var known: Renumbering? = Renumbering { olds, news }
+  var known: Renumbering? = Renumbering { olds, news, strays: clauses.strays(after) }
   (found, stale) = changes.list(
     edit before,
     edit after,

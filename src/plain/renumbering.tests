@@ -86,7 +86,8 @@ fn text_of(words: [Word]) -> List<u8> {
 pub data Renumbering {
   olds: List<Clause> = [],
   news: List<Clause> = [],
-  became: List<List<u8>> = [],
+  strays: List<Clause> = [],  // In the new revision.
+  became: List<List<u8>?> = [],
 }
 
 fn Renumbering.pair(
@@ -165,8 +166,9 @@ pub fn Renumbering.follow(edit self, matching: Matching, before: Revision, after
 
   @became = List.filled_by(@olds.size, i => {
     end = @olds.get(i + 1)?.start else before.text.size
-    first = moves.first_where(move => @olds[i].start <= move.0 < end) else return []
-    number_at(@news, first.1)
+    first = moves.first_where(move => @olds[i].start <= move.0 < end) else return some([])
+    nearest = (@news + @strays).filter(each => each.start <= first.1).max_by(each => each.start)
+    if nearest is some(each) and @strays.has(each) { none } else { number_at(@news, first.1) }
   })
 }
 
@@ -180,13 +182,14 @@ fn letters_of(revision: Revision, at: Size) -> List<Size> {
 // Returns what the clause that a reference named became, unless that's in doubt.
 fn Renumbering.fate(self, reference: Word) -> List<u8>? {
   index = try @olds.find_where(clause => reference.number == clause.number)
-  for number in [@olds[index].number, @became[index]] {
+  became = try @became[index]
+  for number in [@olds[index].number, became] {
     for side in [@olds, @news] {
       if side.count(clause => clause.number == number) > 1 { return none }
     }
   }
 
-  @became[index]
+  became
 }
 
 fn in_order(was: [Word], now: [Word]) -> List<(Word, Word)> {
