@@ -1106,3 +1106,57 @@ test "a reference to a clause that kept its number past a gap is right" with sce
       """,
   )
 }
+
+test "a deleted clause is removed whole, though its neighbor ends the same way" with scenarios {
+  expect_clause_report(
+    "1.1 For alarms, see Section 1.3.\n\n1.2 The case is blue. This was verified by test.\n\n"
+      + "1.3 An alarm sounds at once. This was verified by test.\n\n1.4 Keep it dry.\n",
+    "1.1 For alarms, see Section 1.3.\n\n1.2 The case is red. This was verified by test.\n\n"
+      + "1.3 Keep it dry.\n",
+    """
+      # 1 edited
+      # 1 removed
+      # 1 renumbered
+      # stale reference, new line 1: "1.3" -> ""
+
+      1. edited: old line 3 (byte 34) new line 3 (byte 34)
+        # clause: "1.2" -> "1.2"
+        - "1.2 The case is blue. "
+        + "1.2 The case is red. "
+
+      2. removed: old line 5 (byte 84)
+        # clause: "1.3" -> ""
+        - "1.3 An alarm sounds at once. "
+        - "This was verified by test.\\n\\n"
+
+      3. renumbered: old line 7 (byte 141) new line 5 (byte 83)
+        # clause: "1.4" -> "1.3"
+        - "1.4 Keep it dry.\\n"
+        + "1.3 Keep it dry.\\n"
+
+      """,
+  )
+}
+
+test "a clause that was replaced became nothing, though its boilerplate stayed" with scenarios {
+  expect_clause_report(
+    "1.1 For alarms, see Section 1.3.\n\n1.2 The case is blue. This was verified by test.\n\n"
+      + "1.3 An alarm sounds at once. This was verified by test.\n\n1.4 Keep it dry.\n",
+    "1.1 For alarms, see Section 1.3.\n\n1.2 The case is blue. This was verified by test.\n\n"
+      + "1.3 Its cable has three cores. This was verified by test.\n\n1.4 Keep it dry.\n",
+    """
+      # 1 inserted
+      # 1 removed
+      # stale reference, new line 1: "1.3" -> ""
+
+      1. removed: old line 5 (byte 84)
+        # clause: "1.3" -> ""
+        - "1.3 An alarm sounds at once. "
+
+      2. inserted: new line 5 (byte 84)
+        # clause: "" -> "1.3"
+        + "1.3 Its cable has three cores. "
+
+      """,
+  )
+}
