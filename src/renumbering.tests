@@ -439,3 +439,79 @@ test "a title whose first clause is missed isn't passed over as a list item" {
   head = "See Clause 2./1. Aa/1.1 Bb./2. Cc/"
   expect stale("{head}2.1 It is kept at 7./", "{head}2.1 pH is kept at 7./") == []
 }
+
+// What happens to a clause's own sentence, or to all of it if it's `dropped`.
+type Lot = kept | edited | extended | dropped | replaced
+
+// Every clause opens and closes with this many sentences of boilerplate.
+data Form { opening: Int, closing: Int } where 0 <= opening <= 2 and 0 <= closing <= 2
+
+fn Form.clause(self, number: Int, body: Str) -> Text {
+  (head, tail) = (["Test report. ", "In force. "], [" It was verified.", " Signed."])
+  "1.{number} {head[..@opening].join("")}{body}{tail[..@closing].join("")}/"
+}
+
+// Returns both revisions, and each clause's new number or "". Two more clauses always come first.
+fn Form.revised(self, lots: [Lot]) -> (Text, Text, List<Text>) {
+  var old_text = @clause(1, "First.") + @clause(2, "Second."), now = List<Text>(), last = 2
+  var new_text = copy old_text
+  for id, lot in lots {
+    own = own_words(id)
+    old_text.add(@clause(id + 3, "{own}."))
+    last += Int(lot != :dropped)
+    now.push(if lot is :dropped | :replaced { "" } else { "1.{last}" })
+    new_text.add(match lot {
+      :dropped => ""
+      :kept => @clause(last, "{own}.")
+      :edited => @clause(last, "{own} too.")
+      :extended => @clause(last, "{own}. More{"x".repeat(id)}.")
+      :replaced => @clause(last, "Other{"x".repeat(id)}.")
+    })
+  }
+
+  (old_text, new_text, now)
+}
+
+type Lots = List<Lot> where it.size <= 5
+
+test "whatever boilerplate they share, each clause became itself or nothing" (
+  form: Form,
+  lots: Lots,
+) {
+  (old_text, new_text, now) = form.revised(lots)
+  var citing = "See", expected = List<Text>()
+  for id, number in now {
+    citing.add(" Section 1.{id + 3}")
+    if number != "1.{id + 3}" { expected.push("1: 1.{id + 3} -> {number}") }
+  }
+
+  expect stale("{citing}/{old_text}", "{citing}/{new_text}") == expected
+}
+
+// Returns the text of each change that has this label, with a "/" for each blank line.
+fn texts_of(label: Str, old_text: Str, new_text: Str) -> List<Text> {
+  report = runs.compare_clauses(old_text.replace("/", "\n\n"), new_text.replace("/", "\n\n"))
+  report.utf8_lossy()
+    .split_text("\n\n")
+    .filter(change => change.contains(". {label}: "))
+    .map(change => {
+      rows = change.lines()[1..].filter(row => not row.starts_with("  #"))
+      rows.map(row => row[5..row.size - 1].replace(`\n\n`, "/")).join("")
+    })
+}
+
+test "whatever boilerplate they share, clauses are removed and inserted whole" (
+  form: Form,
+  lots: Lots,
+) {
+  // A clause that was replaced keeps the boilerplate, and is left to the test above.
+  unreplaced = lots.map(lot => if lot is :replaced { Lot.edited } else { lot })
+  (long, short, _) = form.revised(unreplaced)
+  var expected = ""
+  for id, lot in lots {
+    if lot is :dropped { expected.add(form.clause(id + 3, "{own_words(id)}.")) }
+  }
+
+  expect texts_of("removed", long, short).join("") == expected
+  expect texts_of("inserted", short, long).join("") == expected
+}
