@@ -88,7 +88,7 @@ kept up are left out of `# numbers` lines.
   next. To follow is to raise one part by one and drop the later ones, or to add ".1", or both. List
   items are skipped: those of one part, outside a heading, unless the next adds ".1".
 - An old clause *became* the new one that holds the first of its sentences to have a counterpart, or
-  else "".
+  else "". Boilerplate only counts for that if the clause has nothing else.
 - A *reference* is a numbering after "Section" or "Clause", unless "of" comes next. Case and punctuation
   don't matter, but none follows a "Section" or "Clause" that's closed by ".", "!" or "?". It *kept up*
   if it now names what its clause became, and is *stale* if it's unchanged though that's something

@@ -206,6 +206,12 @@ pub fn Census.is_new_repeated(self, at: Int) -> Bool {
   @new_ids[at] != nowhere or @is_repeated_stranger[at]
 }
 
+// Returns whether either revision has more than one sentence with an old sentence's wording.
+pub inline fn Census.is_old_boilerplate(self, at: Int) -> Bool {
+  counts = @counts[@old_ids[at]]
+  counts.in_old > 1 or counts.in_new > 1
+}
+
 pub inline fn Census.is_in_both(self, id: u32) -> Bool { id != nowhere and @counts[id].in_new > 0 }
 
 pub inline fn Census.is_once_in_each(self, id: u32) -> Bool {

@@ -121,7 +121,7 @@ fn list_by_copies(
   rewraps.join_sentences(gaps, edit before, edit after)
   aside = pair_the_rest(edit matching, census, bare_before, bare_after)
 
-  if edit renumbering is some(known) { known.follow(matching, before, after) }
+  if edit renumbering is some(known) { known.follow(matching, census, before, after) }
   judge_pairs(edit census, matching, (was, now) => {
     known = renumbering else return breaks.are_same(before.sentence(was), after.sentence(now))
     known.explains(sentence_of(before, was), sentence_of(after, now))

@@ -2,7 +2,7 @@
 // edited.
 import parallel
 import ./breaks { differ_only_in_breaks }
-import ./census { nowhere }
+import ./census { Census, nowhere }
 import ./clauses { Outline, opening_of }
 import ./matching { Matching }
 import ./numbers
@@ -32,9 +32,15 @@ const sentences_per_job = 16 * 1024
 const may_differ = ascii_set_where(byte => byte.is_digit() or byte.is_space() or byte is '.' | '-')
 
 // Fills in what each clause became, and the references that are stale.
-pub fn Renumbering.follow(edit self, matching: Matching, before: Revision, after: Revision) {
+pub fn Renumbering.follow(
+  edit self,
+  matching: Matching,
+  census: Census,
+  before: Revision,
+  after: Revision,
+) {
   shared = @olds.shared_numbers().union(@news.shared_numbers())
-  for i, landing in @landings(matching, before, after) {
+  for i, landing in @landings(matching, census, before, after) {
     if landing is some(offset) and @news.is_in_doubt(offset) { continue }
     was = @olds.clauses[i].number[..]
     now = if landing is some(offset) { @news.number_at(offset) } else { [] }
@@ -45,16 +51,26 @@ pub fn Renumbering.follow(edit self, matching: Matching, before: Revision, after
 }
 
 // For each old clause, returns the new offset of the first of its sentences to have a counterpart.
+// Boilerplate only counts if the clause has nothing else, since its counterpart may be any
+// clause's.
 fn Renumbering.landings(
   self,
   matching: Matching,
+  census: Census,
   before: Revision,
   after: Revision,
 ) -> List<Size?> {
   var landings: List<Size?> = List.filled(@olds.clauses.size, none)
+  var has_own_words = List.filled(@olds.clauses.size, false)
   for old_at, new_at in matching.new_of {
-    if new_at == nowhere { continue }
     index = @olds.holder(before.offset(old_at))
+    if index >= 0 and census.is_old_boilerplate(old_at) {
+      if has_own_words[index] { continue }
+    } else if index >= 0 and not has_own_words[index] {
+      (has_own_words[index], landings[index]) = (true, none)
+    }
+
+    if new_at == nowhere { continue }
     if index >= 0 and landings[index] is none { landings[index] = after.offset(new_at) }
 
     // Other clauses may start inside a rewrapped stretch, whose two sides have the same letters.
@@ -63,7 +79,10 @@ fn Renumbering.landings(
       var i = was.skip(0, may_differ), j = now.skip(0, may_differ)
       while i < was.size {
         inner = @olds.holder(before.offset(old_at) + i)
-        if inner > index and landings[inner] is none { landings[inner] = after.offset(new_at) + j }
+        if inner > index and not has_own_words[inner] {
+          (has_own_words[inner], landings[inner]) = (true, after.offset(new_at) + j)
+        }
+
         (i, j) = (was.skip(i + 1, may_differ), now.skip(j + 1, may_differ))
       }
     }

@@ -515,3 +515,10 @@ test "whatever boilerplate they share, clauses are removed and inserted whole" (
   expect texts_of("removed", long, short).join("") == expected
   expect texts_of("inserted", short, long).join("") == expected
 }
+
+test "a clause that has nothing but boilerplate goes by that" {
+  expect stale(
+    "See Clause 1.2./1.1 Aa./1.2 Void./1.3 Bb./1.4 Void./",
+    "See Clause 1.2./2.1 Aa./2.2 Void./2.3 Bb./2.4 Void./",
+  ) == ["1: 1.2 -> 2.2"]
+}

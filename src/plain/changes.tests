@@ -73,7 +73,7 @@ pub fn list(
 
   var stale = List<(Size, numbers.Difference)>()
   if edit renumbering is some(known) {
-    known.follow(matching, before, after)
+    known.follow(matching, census, before, after)
     for new_at, old_at in matching.old_of {
       for each in known.stale(before, old_at else continue, after, new_at) {
         stale.push((new_at, each))

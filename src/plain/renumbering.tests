@@ -1,6 +1,7 @@
 // What `--clauses` adds: the revisions as they're matched, what each clause became, and how that
 // bears on a pair.
 import ./breaks
+import ./census { Census }
 import ./clauses { Clause, Word, is_clause_number, number_at, words_between }
 import ./matching { Matching }
 import ./mending
@@ -150,7 +151,13 @@ pub fn Renumbering.explains(
   @agree(was, now, false)
 }
 
-pub fn Renumbering.follow(edit self, matching: Matching, before: Revision, after: Revision) {
+pub fn Renumbering.follow(
+  edit self,
+  matching: Matching,
+  census: Census,
+  before: Revision,
+  after: Revision,
+) {
   // The offset of each old letter that has a counterpart, and where that is.
   var moves = List<(Size, Size)>()
   for old_at, partner in matching.new_of {
@@ -166,7 +173,17 @@ pub fn Renumbering.follow(edit self, matching: Matching, before: Revision, after
 
   @became = List.filled_by(@olds.size, i => {
     end = @olds.get(i + 1)?.start else before.text.size
-    first = moves.first_where(move => @olds[i].start <= move.0 < end) else return some([])
+    own = List.filled_by(before.count(), at => at).filter(at => {
+      before.bounds[at] < end
+        and @olds[i].start < before.bounds[at + 1]
+        and not census.is_boilerplate(census.old_ids[at])
+    })
+
+    first = moves.first_where(move => {
+      @olds[i].start <= move.0 < end
+        and (own.is_empty() or own.any(at => before.bounds[at] <= move.0 < before.bounds[at + 1]))
+    }) else return some([])
+
     nearest = (@news + @strays).filter(each => each.start <= first.1).max_by(each => each.start)
     if nearest is some(each) and @strays.has(each) { none } else { number_at(@news, first.1) }
   })
