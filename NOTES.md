@@ -98,6 +98,9 @@ With `--clauses`, rules 2, 4 and 9 count sentences without their clause numbers 
   and "sub-" and "section" don't. A numbering with a break on either side of it isn't one.
 - A numbering leaves in doubt what a clause became even with no capital after it, as in "1.3 pH". For
   telling whether it's a list item, the next numbering needs no capital either.
+- A removal or insertion is shifted as little as it takes to cover whole clauses, and forward in a tie.
+  It isn't shifted if that would part boilerplate from a passage that moved with it, or from a look-alike
+  whose place it shows.
 - If a pair has more references on one side, the last of them are compared with nothing.
 - A sentence that both revisions have is matched with its numbering if only one takes that for a clause
   number. A numbering that opens both sentences of an edit is never a changed number.

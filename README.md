@@ -98,6 +98,9 @@ kept up are left out of `# numbers` lines.
   That goes by the sentence that shows what the clause became, and the nearest numbering that opens a
   sentence at or above it, list items aside. That has to be a clause number.
 
+A removal or insertion that could as well be shifted over repeated sentences to cover whole clauses is
+listed as those clauses. So if two clauses end alike and one is deleted, it's removed with its own ending.
+
 The rules have their limits:
 
 - A quantity that fits the sequence, such as "2.5 V" at the start of a sentence after clause 2.4, passes

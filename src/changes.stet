@@ -17,6 +17,7 @@ import ./revision { Revision, has_same_bytes }
 import ./rewraps
 import ./roles { sentence_of }
 import ./sentences { starts_with_space }
+import ./shifts { Side }
 import ./spellings
 import ./stretch { Stretch }
 import ./trades { Trade }
@@ -121,7 +122,16 @@ fn list_by_copies(
   rewraps.join_sentences(gaps, edit before, edit after)
   aside = pair_the_rest(edit matching, census, bare_before, bare_after)
 
-  if edit renumbering is some(known) { known.follow(matching, census, before, after) }
+  if edit renumbering is some(known) {
+    shifts.cover_clauses(
+      edit matching,
+      Side { revision: before, outline: known.olds, bare: bare_before, ids: census.old_ids },
+      Side { revision: after, outline: known.news, bare: bare_after, ids: census.new_ids },
+      so_far => arrange(so_far, census, aside, bare_before, bare_after),
+    )
+    known.follow(matching, census, before, after)
+  }
+
   judge_pairs(edit census, matching, (was, now) => {
     known = renumbering else return breaks.are_same(before.sentence(was), after.sentence(now))
     known.explains(sentence_of(before, was), sentence_of(after, now))

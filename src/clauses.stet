@@ -97,6 +97,11 @@ pub fn Outline.holder(self, offset: Int) -> Int {
   @clauses.partition_point(clause => clause.start <= offset) - 1
 }
 
+// Returns whether a clause starts at a byte.
+pub fn Outline.has_start(self, offset: Int) -> Bool {
+  @clauses.get(@holder(offset))?.start == offset
+}
+
 // Returns the number of the clause that holds a byte, or "" before the first.
 pub fn Outline.number_at(self, offset: Int) -> [u8] {
   if @clauses.get(@holder(offset)) is some(clause) { clause.number } else { [] }

@@ -65,6 +65,38 @@ test "with boilerplate everywhere, the report is the plain program's" (
     == plain.compare(old_text, new_text).utf8_lossy()
 }
 
+// Any item may start a clause. Those that one text lacks make removals that can be shifted.
+test "with boilerplate in every clause, the report is the plain program's" (
+  items: List<(Item, u8, u8)>,
+) {
+  var olds = List<(Bool, Text)>(), news = List<(u8, (Bool, Text))>()
+  for id, (item, kind, key) in items {
+    parts = [(true, item.written(id)), (false, Item.own.written(id + 100)), (false, "Caution. ")]
+    for i, part in parts[..1 + kind % 3] {
+      if key % 4 != 0 { olds.push(part) }
+      is_edited = i == 1 and kind >= 128
+      now = (part.0, if is_edited { Item.edited.written(id + 100) } else { copy part.1 })
+      if key % 4 != 1 { news.push((key / 200, now)) }
+    }
+  }
+
+  (old_text, new_text) =
+    (as_clauses(olds), as_clauses(news.sorted_by(each => each.0).map(each => each.1)))
+  report = runs.compare_clauses(old_text, new_text)
+  expect report.utf8_lossy() == plain.compare_clauses(old_text, new_text).utf8_lossy()
+  expect runs.apply(old_text, report) == new_text.bytes
+}
+
+fn as_clauses(sentences: [(Bool, Text)]) -> Text {
+  var text = "Top.", count = 0
+  for (starts_clause, sentence) in sentences {
+    count += Int(starts_clause)
+    text.add(if starts_clause { "\n\n1.{count} {sentence}" } else { sentence })
+  }
+
+  text
+}
+
 // The cores divide the work every 16,384 sentences, and every 1,024 passages.
 test "a change is the same where the work is divided" {
   set_time_limit(120s)

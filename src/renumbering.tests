@@ -522,3 +522,37 @@ test "a clause that has nothing but boilerplate goes by that" {
     "See Clause 1.2./2.1 Aa./2.2 Void./2.3 Bb./2.4 Void./",
   ) == ["1: 1.2 -> 2.2"]
 }
+
+test "an inserted clause is listed whole though its title is the next one's" {
+  head = "See Section 4.2./## 4.1 Report/Aa./## 4.2 Report/"
+  (old_text, new_text) = ("{head}Bb./", "{head}Cc./## 4.3 Report/Bb./")
+  expect texts_of("inserted", old_text, new_text) == ["## 4.2 Report/Cc./"]
+  expect stale(old_text, new_text) == ["1: 4.2 -> 4.3"]
+
+  reworded = new_text.replace("Report", "Report form")
+  expect texts_of("inserted", old_text, reworded) == ["## 4.2 Report form/Cc./"]
+}
+
+test "a clause is removed whole inside a moved section, and where a sentence left or landed" {
+  (old_text, new_text) = each(
+    (
+      "1.1 It is red. End./1.2 Gone. End./1.3 Yy./1.4 A. Bb. Cc. Dd. Ee. Ff./",
+      "1.1 A. Bb. Cc. Dd. Ee. Ff./1.2 It is blue. End./1.3 Yy./",
+    ),
+    ("1.1 Aa. Mm. End./1.2 Gone. End./1.3 Yy. Zz./", "1.1 Aa. End./1.2 Yy. Zz. Mm./"),
+    ("1.1 Aa. End./1.2 Gone. End./1.3 Yy. Zz. Mm./", "1.1 Aa. Mm. End./1.2 Yy. Zz./"),
+  )
+  expect texts_of("removed", old_text, new_text) == ["1.2 Gone. End./"]
+  expect texts_of("inserted", new_text, old_text) == ["1.2 Gone. End./"]
+}
+
+test "a removal isn't shifted if that would split a move, or hide a displaced number" {
+  expect changes(
+    "1.1 Aa. End./1.2 Gone. End./1.3 Yy./1.4 Bb. Cc. Dd./",
+    "1.1 Aa./1.2 Bb. Cc. Dd. End./1.3 Yy./",
+  ).filter(change => not change.starts_with("re")) == ["moved; clause: 1.2 -> 1.2"]
+  expect changes(
+    "1.1 Aa./1.2 Dose. Use 5 mg./1.3 Dose. Bb. Cc./1.4 Dd. Use 9 mg./",
+    "1.1 Aa./1.2 Dose. Use 9 mg. Bb. Cc./1.3 Dd./",
+  ).has("moved, in place of another number; clause: 1.4 -> 1.2; numbers: 5 -> 9")
+}

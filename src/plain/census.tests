@@ -47,6 +47,8 @@ pub fn Census.is_repeated(self, id: Size) -> Bool {
   (slot.old_count, slot.new_count) is not (:one, :zero) | (:zero, :one)
 }
 
+pub fn Census.is_joined(self, id: Size) -> Bool { id >= @tally.slots.size }
+
 pub fn Census.is_boilerplate(self, id: Size) -> Bool {
   slot = @tally.slots.get(id) else return false
   [slot.old_count, slot.new_count].any(count => count is not :zero | :one)

@@ -11,6 +11,7 @@ import ./passages { Passage }
 import ./renumbering { Renumbering }
 import ./revision { Revision }
 import ./rewraps
+import ./shifts { Side }
 import ./stretch { Stretch }
 import ./trades
 
@@ -73,6 +74,39 @@ pub fn list(
 
   var stale = List<(Size, numbers.Difference)>()
   if edit renumbering is some(known) {
+    var so_far = trades.set_apart(
+      passages.find(matching, census, (old_at, new_at) => census.is_same(old_at, new_at)),
+      aside,
+      restored,
+    )
+
+    look_alikes.mark(edit so_far, bare_before, bare_after)
+    passages.decide_moves(edit so_far)
+    kept = staying(so_far)
+    shifts.cover_clauses(edit matching, Side {
+      revision: before,
+      bare: bare_before,
+      all: known.olds,
+      is_joined: census.old_ids.map(id => census.is_joined(id)),
+      stays: List.filled_by(
+        before.count(),
+        at => kept.any(each => each.old_at <= at < each.old_end()),
+      ),
+    })
+
+    matching.swap_sides()
+    shifts.cover_clauses(edit matching, Side {
+      revision: after,
+      bare: bare_after,
+      all: known.news,
+      is_joined: census.new_ids.map(id => census.is_joined(id)),
+      stays: List.filled_by(
+        after.count(),
+        at => kept.any(each => each.new_at <= at < each.new_end()),
+      ),
+    })
+
+    matching.swap_sides()
     known.follow(matching, census, before, after)
     for new_at, old_at in matching.old_of {
       for each in known.stale(before, old_at else continue, after, new_at) {
@@ -125,6 +159,17 @@ pub fn list(
 
   add_insertion(edit changes, new_done, after.count())
   (changes + renumberings + respacings, stale)
+}
+
+// Returns the passages that stayed, but for those beside one that took a look-alike's place.
+fn staying(found: [Passage]) -> List<Passage> {
+  List.filled_by(found.size, i => i).filter_map(i => {
+    is_beside = [i - 1, i + 1].any(
+      at => found.get(at) is some(other)
+        and (other.displaced is not none or other.trade is not none)
+    )
+    if found[i].is_moved or is_beside { none } else { copy found[i] }
+  })
 }
 
 // Returns whether a text starts with space, and the other has none before its first word.
