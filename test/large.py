@@ -1,6 +1,7 @@
 #!/usr/bin/env python3
 """Runs the built program on long files, and on the shapes that would make a diff quadratic."""
 import itertools
+import re
 
 import technical_file
 from checking import BOILERPLATE, SENTENCES, check, check_clauses, numbered, rng, sentence
@@ -148,3 +149,30 @@ check_clauses("every clause broken", index + numbered(unique), index + numbered(
 # Each repeat of the second is a clause in only one revision, and all those have one number.
 check_clauses("two numbers over and over", ["1.1 Aa.\n\n1.2 Bb.\n\n"] * SENTENCES,
               ["1.2 Bb.\n\n"] * SENTENCES, {"removed": SENTENCES})
+
+# With no blank lines, every clause is cut off by its number, and no wrapped dose is.
+tight = [[f"{chapter}.{at} {title}\n" for at, title in enumerate(titles, 1)] for chapter in (1, 2)]
+check_clauses("titles on end", *tight, {"renumbered": SENTENCES})
+wrapped = [f"\n{at % 7}.{at} mg" for at in range(SENTENCES)]
+check("one sentence of wrapped doses", ["Use"] + wrapped, ["Take"] + wrapped, {"edited": 1})
+
+grouped = [[text, text.replace(" mg.", " 000 mg.")] for text in unique[: SENTENCES // 2]]
+check("every two traded by thousands", itertools.chain(*grouped), itertools.chain(*map(reversed, grouped)),
+      {"moved, in place of another number": 2 * len(grouped)})
+
+# Each dose lands among cells that all run on as one number, in many sentences or in one.
+cells, strays = [f"{at}\n\n" for at in range(SENTENCES)], [f"{at} mg.\n\n" for at in range(SENTENCES)]
+check("doses among cells", cells + strays, itertools.chain(*zip(cells, strays)))
+row = [" ".join(map(str, range(SENTENCES))) + "\n\n"]
+check("and beside one long number", cells + row + strays, row + list(itertools.chain(*zip(cells, strays))))
+
+# Each removal or insertion has to be shifted, over one sentence or over a long run of them.
+for copies in 1, SENTENCES // 10:
+    count = SENTENCES // (3 * copies)
+    ending = BOILERPLATE * copies
+    full = numbered(text + ending for text in unique[: 3 * count])
+    thinned = numbered(text + ending for at in range(0, 3 * count, 3) for text in (unique[at], renumbered[at + 1]))
+    for kind, old, new in ("removed", full, thinned), ("inserted", thinned, full):
+        totals = check_clauses(f"every third {kind} with {copies}", old, new)
+        with open("report") as report:
+            assert len(re.findall(rf'{kind}: .*\n.*\n  . "1\.\d+ ', report.read())) == totals[kind] == count
