@@ -150,6 +150,7 @@ fn look_alike(
 
 // Compares the words that were just read, along with the rest of any number that they're part of.
 fn contrast_of_terms(edit olds: Reader, edit news: Reader) -> Contrast {
+  if olds.word == news.word and as_number(news.word) is none { return :same }
   if not olds.is_inside_number() and not news.is_inside_number() {
     return contrast(olds.word, news.word)
   }
@@ -172,25 +173,23 @@ fn is_reworded(passage: Passage, before: Revision, after: Revision) -> Bool {
 
 // Returns whether two whole sentences differ in their numbers, and otherwise only in their units.
 pub fn read_alike(was: [u8], now: [u8]) -> Bool {
-  (olds, news) = (terms_of(was), terms_of(now))
-  if olds.size != news.size { return false }
-  var last = Contrast.same, has_new_number = false
-  for i, term in olds {
-    next = contrast(term, news[i])
+  var others = terms_of(now), last = Contrast.same, has_new_number = false
+  for term in terms_of(was) {
+    next = contrast(term.text, (others.next() else return false).text)
     if not may_follow(last, next) { return false }
     (last, has_new_number) = (next, has_new_number or next is :amount | :closed_number)
   }
 
-  has_new_number
+  has_new_number and others.next() is none
 }
 
 // Returns the indexes of the terms at which some two of the sentences have different amounts.
 pub fn changing_amounts(sentences: [[u8]]) -> Set<Int> {
   var firsts = Map<Int, [u8]>(), changing = Set<Int>()
   for sentence in sentences {
-    for index, term in terms_of(sentence) {
-      if as_number(term) is some(number)
-          and term.ends_with(number)
+    for index, term in terms_of(sentence).list() {
+      if term.number is some(number)
+          and term.text.ends_with(number)
           and not wording.is_same(firsts.get_or_insert(index, number), number) {
         changing.add(index)
       }

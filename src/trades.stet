@@ -64,12 +64,13 @@ fn opening(sentence: [u8]) -> u64 {
 // Returns a hash of a sentence's terms without its numbers. The word after a number is left out
 // too, if `may_have_unit` says so of that number's index.
 inline fn shape(sentence: [u8], may_have_unit: fn(Int) -> Bool) -> u64 {
-  var hash: u64 = 0, follows_number = false
-  for index, term in numbers.terms_of(sentence) {
-    is_number = as_number(term) is not none
+  var hash: u64 = 0, index = 0, follows_number = false
+  for term in numbers.terms_of(sentence) {
+    is_number = term.number is not none
     is_left_out = is_number or (follows_number and may_have_unit(index - 1))
-    hash = xxh.xxh64(if is_left_out { [] } else { term }, hash)
-    follows_number = is_number and not (follows_number and numbers.is_like_unit(term))
+    hash = xxh.xxh64(if is_left_out { [] } else { term.text }, hash)
+    follows_number = is_number and not (follows_number and numbers.is_like_unit(term.text))
+    index += 1
   }
 
   hash
