@@ -81,9 +81,10 @@ With `--clauses`, rules 2, 4 and 9 count sentences without their clause numbers 
   that it displaced, but for spacing, numbers and their units. It may stop partway through a displaced
   sentence, as at a page break, but then a whole one must have the other number. Sections that differ
   only in their numbers get that label when swapped.
-- In reading alike, a unit such as "cm³" is no part of the number before or after it. A number runs on
-  across page breaks, up to 16 more than its look-alike's has, but no more at the end of a moved passage.
-  A `# numbers` line still goes word by word, so "1" to "1 1/2" shows as `"" -> "1/2"`.
+- In reading alike, a unit such as "cm³" is no part of the number before or after it. A displaced number
+  may have up to 16 more page breaks in it than the one that took its place, or none more at either end
+  of the moved passage. A `# numbers` line still goes word by word, so "1" to
+  "1 1/2" shows as `"" -> "1/2"`.
 - The report escapes control characters, invisible characters and invalid UTF-8, as in `\n` and `\xa0`.
 
 ### With `--clauses`

@@ -42,7 +42,8 @@ for trouble. `apply` prints the new text, or nothing if it refuses the report.
 
 A `-` row is only in the old text, a `+` row is only in the new one, and a `=` row is in both. Lines
 count from 1, and bytes from 0 at the start of the file. After the first three lines, `apply` skips
-any that start with `#`, so you can write your explanations into the report.
+any that start with `#`, so you can write your explanations into the report. Save it without a byte-order
+mark, or `apply` refuses it.
 
 | Kind | Meaning |
 |-|-|
@@ -51,6 +52,9 @@ any that start with `#`, so you can write your explanations into the report.
 | `edited`, `moved and edited` | One sentence that was likely rewritten. `number changed` is added if its numbers differ. |
 | `inserted`, `removed` | Sentences with no counterpart. |
 | `respaced` | Only spaces, line ends and the breaks in words changed. These come last. |
+
+Read every edit, since `number changed` only goes by the words that are numbers. These are plain edits:
+`6'` to `6"`, "second use" to "tenth use", "- 5 °C" to "+ 5 °C", and a 5 that moves to an empty cell of its row.
 
 ## Renumbered clauses
 
@@ -103,10 +107,20 @@ listed as those clauses. So if two clauses end alike and one is deleted, it's re
 
 The rules have their limits:
 
+- A table of contents that repeats the clause numbers turns off the check for stale references, and the
+  report doesn't say so.
 - A quantity that fits the sequence, such as "2.5 V" at the start of a sentence after clause 2.4, passes
-  for a clause number. One that doesn't fit breaks the sequence, so a clause beside it may be missed.
-- "Sections 4.1 and 4.2" holds no reference. Nor does "Section 4.1(a)", or "Section 4.1" with a no-break
-  space. If these change it's a changed number, but they're never called stale.
+  for a clause number, and a change to it is merely `renumbered`. So do cells such as "1.1 V" and "1.2 V"
+  that are paragraphs of their own. One that doesn't fit breaks the sequence, so a clause beside it may be
+  missed.
+- "Sections 4.1 and 4.2" holds no reference. Nor does "Section 4.1(a)", "Section 4.1 of this file", or
+  "Section 4.1" with a no-break space. If these change it's a changed number, but they're never called
+  stale.
+- "IEC 60601-1, Clause 1.2" passes for a reference to the file's own clause. Write "Clause 1.2 of IEC
+  60601-1".
+- An edit's references are compared in order, so one that's added before another may be called stale.
+- If just a clause's first sentence moves to another clause, it became that one, and a right reference to
+  it is called stale.
 - The 2 of "cross section 2 mm" passes for a reference. If clause 2 became 3 and that size did too, it's
   called renumbered.
 - A reference in an inserted sentence isn't checked.
@@ -131,7 +145,12 @@ plain move, or is taken to have stayed and isn't listed. That goes for:
 - a sentence that takes along another that occurs once, as when two limits in a row are traded
 - a trade whose ranks are shifted by a third like sentence that moved
 
-If another word differs too, as in "1 alarm is" and "2 alarms are", it's never flagged.
+If another word differs too, as in "1 alarm is" and "2 alarms are", it's never flagged. Nor is it if only
+the unit does, as in "5 mg" and "5 g".
+
+A trade can be missed if a third section shares one of its limits, since that limit is then boilerplate.
+If the sections move too, the report may have just one plain move. Likewise, a limit that changes to the
+next section's value, as that section is deleted, shows only as a removal.
 
 ## Lines that open with a numbering
 
@@ -150,8 +169,9 @@ has its limits:
 
 - A wrapped quantity that fits the sequence can still be cut off, as "4.2 V" is in clause 4.1. So can one
   between a colon and a capital. The words before it may then show as moved though the quantity changed.
-- A wrap before a sentence's last number, as in "20. The pump", can join two sentences. At the end of a
-  moved clause that shows as an edit and a removal, and it can hide a stale reference.
+- A wrap before a sentence's last number, as in "20. The pump", can join two sentences. That goes for a
+  reference's number too. At the end of a moved clause it shows as an edit and a removal, and it can hide
+  a stale reference.
 - A clause with only one sign is joined to the sentence before it, as "2.1 The" is after a line that ends
   with "5 min.", unless it follows that sentence's own number. It may then be listed as removed, and a
   reference to it as stale.
@@ -275,8 +295,8 @@ one says no, `compare` panics and prints nothing.
   sentences is in both revisions.
 - That rearranged sections are reported as moves, with their boilerplate, and that rewrapped text,
   sentences that differ only in breaks, and space at the start are reported as respaced.
-- That whatever was only renumbered is called so, that each stale reference is listed, and the
-  `# clause` lines.
+- That whatever was only renumbered is called so, that each stale reference is listed, that clauses are
+  removed and inserted whole, and the `# clause` lines.
 - Where sentences end, which ones are paired as edits, the exit codes and messages, and the speed.
 
 src/plain/ is the program as it was before it was tuned. The tests expect the same reports, texts and
