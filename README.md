@@ -332,5 +332,5 @@ If either revision has a break, `compare` makes a copy of both too. The same fil
 | Every sentence edited | 2.0 s |
 | Every sentence edited and shuffled | 3.6 s |
 
-`test/large.py` makes these files. Its argument is the number of sentences. `test/large_breaks.py` does
-the same for hyphenated text.
+`test/large.py` makes these files. Its argument is the number of sentences. `test/large_clauses.py` and
+`test/large_breaks.py` do the same for `--clauses` and for hyphenated text.
