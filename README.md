@@ -2,7 +2,8 @@
 
 Compares two revisions of a long plain-text submission, and tells moved passages from rewritten
 ones. It follows Heckel's method: sentences that occur once in each revision are anchors, and matches
-spread to their neighbors. Leftover sentences that share most of their words are likely edits.
+spread to their neighbors. Leftover sentences that share most of their words are likely edits. A sentence
+that occurs more than once in either revision is boilerplate. PDF and Word files have to be converted first.
 
     stet build -o tmp/clausediff
     tmp/clausediff compare example/old.txt example/new.txt > tmp/report.txt
@@ -159,7 +160,7 @@ rest of a wrapped sentence. With or without `--clauses`, it starts a sentence on
 these hold:
 
 - The line before ends with a colon, a semicolon, or a stop that isn't an abbreviation's.
-- A capital comes next, before any blank line.
+- A capital comes next.
 - It follows, as clause numbers do, the last numbering that opened a line of the sentence so far. So "4.1"
   follows "4 Power", and "2.2" doesn't follow "4.1".
 
@@ -271,8 +272,8 @@ one says no, `compare` panics and prints nothing.
 **Where the proofs stop**
 - A "sentence" here is a piece as the program cut it, and where it cuts is only tested. If it cuts a real
   sentence in two, one half can be listed as `moved` though the number in the other half is new to it.
-  That can happen at a page break, after an unlisted abbreviation, or where a wrapped line starts like a
-  clause or a list item.
+  That half is listed by itself. This can happen at a page break, after an unlisted abbreviation such as
+  "Mod.", or where a wrapped line starts like a clause or a list item.
 - Finding the clause numbers, the references, the broken words among them and what each clause became
   is only tested. So a quantity that's taken for a clause number or a reference can change and be called
   `renumbered`.
