@@ -99,12 +99,16 @@ test "the report names the numbers that changed" with scenarios {
   })
 }
 
-fn expect_report(before: Str, after: Str, listed: Str) {
+// Expects `compare` to print these lines after its header, and `apply` to give the new text.
+fn expect_report(before: Str, after: Str, listed: Str, by_clause: Bool = false) {
   with_tool(() => {
+    report = header(before, after) + listed
     write_file("old", before)
     write_file("new", after)
-    expect run_command("compare old new")
-      == CommandResult { exit_code: 1, stdout: header(before, after) + listed }
+    expect run_command(if by_clause { "compare --clauses old new" } else { "compare old new" })
+      == CommandResult { exit_code: 1, stdout: report }
+    write_file("report", report)
+    expect run_command("apply old report") == CommandResult { stdout: after }
   })
 }
 
@@ -470,19 +474,8 @@ test "sections that change places with their limits are a plain move" with scena
     """)
 }
 
-fn expect_clause_report(before: Str, after: Str, listed: Str) {
-  with_tool(() => {
-    write_file("old", before)
-    write_file("new", after)
-    expect run_command("compare --clauses old new")
-      == CommandResult { exit_code: 1, stdout: header(before, after) + listed }
-    write_file("report", header(before, after) + listed)
-    expect run_command("apply old report") == CommandResult { stdout: after }
-  })
-}
-
 test "--clauses adds nothing to a file without any, and is only for compare" with scenarios {
-  expect_clause_report(old_text, new_text, listed_changes)
+  expect_report(old_text, new_text, listed_changes, by_clause: true)
   with_tool(() => {
     expect run_command("compare --clauses old old")
       == CommandResult { stdout: header(old_text, old_text) + "# no changes\n" }
@@ -492,7 +485,7 @@ test "--clauses adds nothing to a file without any, and is only for compare" wit
 }
 
 test "a quantity that opens a sentence isn't a clause number" with scenarios {
-  expect_clause_report(
+  expect_report(
     "## 1. Power\n\n1.1 The cell is sealed.\n\n1.2 Its limits are these.\n\n"
       + "3.6 V is the highest charge.\n\n1.3 mA is the idle drain.\n\n## 2. Labels\n\n"
       + "2.1 Each is printed.\n",
@@ -515,11 +508,12 @@ test "a quantity that opens a sentence isn't a clause number" with scenarios {
         + "1.4 mA is the idle drain.\\n\\n"
 
       """,
+    by_clause: true,
   )
 }
 
 test "a heading isn't listed because it became a clause" with scenarios {
-  expect_clause_report(
+  expect_report(
     "## 1. Scope\n\nThe pump is for adults.\n\n",
     "## 1. Scope\n\nThe pump is for adults.\n\n## 2. Safety\n\nKeep it dry.\n",
     """
@@ -531,11 +525,12 @@ test "a heading isn't listed because it became a clause" with scenarios {
         + "Keep it dry.\\n"
 
       """,
+    by_clause: true,
   )
 }
 
 test "an edit's numbers leave out its clause number" with scenarios {
-  expect_clause_report(
+  expect_report(
     "1. Dosing\n\n1.1 The flow is at most 5 mL/h.\n\n"
       + "1.2 The pump is not MR safe. Prepare it thus:\n\n1. Prime the line.\n\n"
       + "2. Close the door.\n\n2. Storage\n\n2.1 Keep it dry. Never freeze it.\n",
@@ -574,11 +569,12 @@ test "an edit's numbers leave out its clause number" with scenarios {
         + "Never\\nfreeze it.\\n"
 
       """,
+    by_clause: true,
   )
 }
 
 test "a traded dose is flagged though it's renumbered" with scenarios {
-  expect_clause_report(
+  expect_report(
     "## 1. Adults\n\n1.1 The limit is 10 mg.\n\n1.2 Give it with food.\n\n## 2. Children\n\n"
       + "2.1 The limit is 5 mg.\n\n2.2 Weigh the child first.\n",
     "## 1. Adults\n\n1.1 The limit is 5 mg.\n\n1.2 Give it with food.\n\n## 2. Children\n\n"
@@ -599,12 +595,13 @@ test "a traded dose is flagged though it's renumbered" with scenarios {
         + "2.1 The limit is 10 mg.\\n\\n"
 
       """,
+    by_clause: true,
   )
 }
 
 test "renumbering doesn't split a moved section, and each clause that stayed is one change"
     with scenarios {
-  expect_clause_report(
+  expect_report(
     "## 1. Scope\n\n"
       + "1.1 The pump is for adults. It is used in hospitals. Nurses operate it.\n\n"
       + "1.2 The housing is plastic. This was reviewed.\n\n## 2. Safety\n\n"
@@ -644,11 +641,12 @@ test "renumbering doesn't split a moved section, and each clause that stayed is 
         + "2.2 The housing is plastic. "
 
       """,
+    by_clause: true,
   )
 }
 
 test "references keep up, go stale or are changed" with scenarios {
-  expect_clause_report(
+  expect_report(
     "## 1. Tests\n\n1.1 Leakage was measured.\n\n1.2 Alarms were triggered.\n\n"
       + "## 2. Claims\n\n"
       + "2.1 It is safe (see section 1.1). Warnings are loud, as Clause 1.2 shows. "
@@ -703,11 +701,12 @@ test "references keep up, go stale or are changed" with scenarios {
         + "2.1 It is safe (see section 1.2). "
 
       """,
+    by_clause: true,
   )
 }
 
 test "a reference to a clause that was removed is stale" with scenarios {
-  expect_clause_report(
+  expect_report(
     "Revision C\n\n1.1 The tubing is sterile.\n\n1.2 No latex was found.\n\n"
       + "1.3 Shelf life is 3 years.\n\n1.4 For allergies see Section 1.2.\n",
     "Revision D\n\n1.1 Open each pouch by hand. The tubing is sterile.\n\n"
@@ -747,11 +746,12 @@ test "a reference to a clause that was removed is stale" with scenarios {
         + "1.3 For allergies see Section 1.2.\\n"
 
       """,
+    by_clause: true,
   )
 }
 
 test "a quantity after a sentence that ends with section is an ordinary number" with scenarios {
-  expect_clause_report(
+  expect_report(
     "## 1. Dosing\n\n1.1 Follow the schedule in this section. 2 tablets are given each "
       + "day.\n\n## 2. Storage\n\n2.1 Keep the bottle closed.\n",
     "## 1. Dosing\n\n1.1 Follow the schedule in this section. 3 tablets are given each "
@@ -784,6 +784,7 @@ test "a quantity after a sentence that ends with section is an ordinary number" 
         + "3.1 Keep the bottle closed.\\n"
 
       """,
+    by_clause: true,
   )
 }
 
@@ -913,7 +914,7 @@ test "breaks don't split a moved passage, or part it from its boilerplate" with 
 }
 
 test "a sentence that has a break may also be renumbered" with scenarios {
-  expect_clause_report(
+  expect_report(
     "## 1. Scope\n\n1.1 The pump is for adults. It runs on a battery. The housing is "
       + "sealed. For the packaging see Section 2.1 below.\n\n## 2. Packaging\n\n2.1 The pouch "
       + "was validated by aging.\n\n## 3. Labels\n\n3.1 Labels are printed in English.\n",
@@ -953,6 +954,7 @@ test "a sentence that has a break may also be renumbered" with scenarios {
         + "3.1 Labels are printed in Eng-\\nlish.\\n"
 
       """,
+    by_clause: true,
   )
 }
 
@@ -980,7 +982,7 @@ test "a dose that's wrapped onto its own line changes with its clause" with scen
 }
 
 test "a reference that's wrapped after Section can go stale" with scenarios {
-  expect_clause_report(
+  expect_report(
     "4.1 Test it as in Section\n4.2 (Alarms) before use.\n\n4.2 The alarm sounds.\n",
     "4.1 Test it as in Section\n4.2 (Alarms) before use.\n\n4.2 Charge the battery.\n\n4.3 "
       + "The alarm sounds.\n",
@@ -999,11 +1001,12 @@ test "a reference that's wrapped after Section can go stale" with scenarios {
         + "4.3 The alarm sounds.\\n"
 
       """,
+    by_clause: true,
   )
 }
 
 test "clauses are found right under their titles" with scenarios {
-  expect_clause_report(
+  expect_report(
     "1. Design\n1.1 For the label, see Section 2.1.\n1.2 The case is blue.\n\n2. Labels\n2.1 "
       + "The label is white.\n2.2 It is glued on.\n",
     "1. Design\n1.1 For the label, see Section 2.1.\n1.2 The case is blue.\n\n2. Power\n2.1 "
@@ -1036,11 +1039,12 @@ test "clauses are found right under their titles" with scenarios {
         + "3.2 It is glued on.\\n"
 
       """,
+    by_clause: true,
   )
 }
 
 test "a wrapped voltage stays in its clause, and list items that count up are cut" with scenarios {
-  expect_clause_report(
+  expect_report(
     "4 Power\n4.1 The cell is charged to at most\n3.2 V.\n4.2 Before use, do this:\n1. open "
       + "the lid\n2. check the seal\n3. close the door\n",
     "4 Power\n4.1 The cell is charged to at most\n3.6 V.\n4.2 Before use, do this:\n1. open "
@@ -1061,6 +1065,7 @@ test "a wrapped voltage stays in its clause, and list items that count up are cu
         + "2. check the red seal\\n"
 
       """,
+    by_clause: true,
   )
 }
 
@@ -1084,7 +1089,7 @@ test "limits that trade are flagged though one is written with a space" with sce
 }
 
 test "a reference to a clause that kept its number past a gap is right" with scenarios {
-  expect_clause_report(
+  expect_report(
     "1.1 For alarms, see Section 1.4. Their tone is in Section 1.4 too.\n\n1.2 The case is "
       + "blue.\n\n1.3 The cable is long.\n\n1.4 The alarm sounds.\n",
     "1.1 For alarms, see Section 1.4. Their tone is in Section 1.2 too.\n\n1.2 The case is "
@@ -1104,11 +1109,12 @@ test "a reference to a clause that kept its number past a gap is right" with sce
         - "1.3 The cable is long.\\n\\n"
 
       """,
+    by_clause: true,
   )
 }
 
 test "a deleted clause is removed whole, though its neighbor ends the same way" with scenarios {
-  expect_clause_report(
+  expect_report(
     "1.1 For alarms, see Section 1.3.\n\n1.2 The case is blue. This was verified by test.\n\n"
       + "1.3 An alarm sounds at once. This was verified by test.\n\n1.4 Keep it dry.\n",
     "1.1 For alarms, see Section 1.3.\n\n1.2 The case is red. This was verified by test.\n\n"
@@ -1135,11 +1141,12 @@ test "a deleted clause is removed whole, though its neighbor ends the same way" 
         + "1.3 Keep it dry.\\n"
 
       """,
+    by_clause: true,
   )
 }
 
 test "a clause that was replaced became nothing, though its boilerplate stayed" with scenarios {
-  expect_clause_report(
+  expect_report(
     "1.1 For alarms, see Section 1.3.\n\n1.2 The case is blue. This was verified by test.\n\n"
       + "1.3 An alarm sounds at once. This was verified by test.\n\n1.4 Keep it dry.\n",
     "1.1 For alarms, see Section 1.3.\n\n1.2 The case is blue. This was verified by test.\n\n"
@@ -1158,5 +1165,6 @@ test "a clause that was replaced became nothing, though its boilerplate stayed" 
         + "1.3 Its cable has three cores. "
 
       """,
+    by_clause: true,
   )
 }
