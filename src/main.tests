@@ -83,6 +83,45 @@ test "apply prints the new text, or nothing at all" with scenarios {
   })
 }
 
+test "a file that has a clause number has no changes from itself" with scenarios {
+  with_tool(() => {
+    text = "1.1 The pump is for adults. It is used on wards.\n"
+    write_file("old", text)
+    write_file("new", text)
+    expect run_command("compare old new")
+      == CommandResult { stdout: header(text, text) + "# no changes\n" }
+  })
+}
+
+test "apply takes a report with comments and CR LF, but only for its own old text" with scenarios {
+  with_tool(() => {
+    report = """
+      clausediff report 1
+      old: 47 bytes, xxh64 52eea3b62b433796
+      new: 47 bytes, xxh64 6ce025052ee04688
+      # 1 edited, number changed
+
+      1. edited, number changed: old line 1 (byte 0) new line 1 (byte 0)
+        # numbers: "5" -> "8"
+        - "The flow is at most 5 mL/h. "
+        + "The flow is at most 8 mL/h. "
+
+      """
+    explained = report + "  # The new motor allows this. See the test report.\n"
+    write_file("old", "The flow is at most 5 mL/h. The lid is sealed.\n")
+    write_file("report", explained.replace("\n", "\r\n"))
+    expect run_command("apply old report")
+      == CommandResult { stdout: "The flow is at most 8 mL/h. The lid is sealed.\n" }
+
+    write_file("old", "The flow is at most 5 mL/h. The lid is closed.\n")
+    write_file("report", report)
+    expect run_command("apply old report") == CommandResult {
+      exit_code: 2,
+      stderr: "clausediff: the report was made from a different old text\n",
+    }
+  })
+}
+
 test "the report names the numbers that changed" with scenarios {
   with_tool(() => {
     (before, after) = ("Pump 2 gives 5 mg.", "Pump 2 gives 5.5 mg.")

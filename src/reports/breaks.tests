@@ -171,3 +171,19 @@ test "a sentence that has a break may also be renumbered" with scenarios {
     by_clause: true,
   )
 }
+
+test "a broken range that's closed up is a changed number" with scenarios {
+  expect_report(
+    "Give the adult 10-\n20 mg a day. The vial is clear. It has a cap. The label is white. ",
+    "The vial is clear. It has a cap. The label is white. Give the adult 1020 mg a day. ",
+    """
+      # 1 moved and edited, number changed
+
+      1. moved and edited, number changed: old line 1 (byte 0) new line 1 (byte 53)
+        # numbers: "10- 20" -> "1020"
+        - "Give the adult 10-\\n20 mg a day. "
+        + "Give the adult 1020 mg a day. "
+
+      """,
+  )
+}

@@ -112,3 +112,27 @@ test "a wrapped voltage stays in its clause, and list items that count up are cu
     by_clause: true,
   )
 }
+
+test "no capital comes next beyond a blank line, and an item counts up after Section"
+    with scenarios {
+  expect_report(
+    "4.1 The count of alarms is at most\n5.\n\nPrepare it thus:\n1. Open the front "
+      + "section\n2. Fill it with water\n",
+    "4.1 The count of alarms is at most\n6.\n\nPrepare it thus:\n1. Open the front "
+      + "section\n2. Fill it with saline\n",
+    """
+      # 1 edited, number changed
+      # 1 edited
+
+      1. edited, number changed: old line 1 (byte 0) new line 1 (byte 0)
+        # numbers: "5" -> "6"
+        - "4.1 The count of alarms is at most\\n5.\\n\\n"
+        + "4.1 The count of alarms is at most\\n6.\\n\\n"
+
+      2. edited: old line 6 (byte 82) new line 6 (byte 82)
+        - "2. Fill it with water\\n"
+        + "2. Fill it with saline\\n"
+
+      """,
+  )
+}

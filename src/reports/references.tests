@@ -193,3 +193,30 @@ test "a quantity after a sentence that ends with section is an ordinary number" 
     by_clause: true,
   )
 }
+
+test "a reference goes stale though the inserted clause has its clause's title" with scenarios {
+  expect_report(
+    "The leakage is in Section 4.2.\n\n## 4.1 Test report\n\nThe drop test was "
+      + "passed.\n\n## 4.2 Test report\n\nThe leakage was low.\n",
+    "The leakage is in Section 4.2.\n\n## 4.1 Test report\n\nThe drop test was "
+      + "passed.\n\n## 4.2 Test report\n\nThe alarm was heard across the ward.\n\n## 4.3 Test "
+      + "report\n\nThe leakage was low.\n",
+    """
+      # 1 inserted
+      # 1 renumbered
+      # stale reference, new line 1: "4.2" -> "4.3"
+
+      1. inserted: new line 7 (byte 79)
+        # clause: "" -> "4.2"
+        + "## 4.2 Test report\\n\\n"
+        + "The alarm was heard across the ward.\\n\\n"
+
+      2. renumbered: old line 7 (byte 79) new line 11 (byte 137)
+        # clause: "4.2" -> "4.3"
+        - "## 4.2 Test report\\n\\n"
+        + "## 4.3 Test report\\n\\n"
+
+      """,
+    by_clause: true,
+  )
+}

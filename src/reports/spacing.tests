@@ -75,3 +75,18 @@ test "space at the start is a respacing, even where another change starts" with 
       """,
   )
 }
+
+test "a no-break space isn't spacing, and the report escapes it" with scenarios {
+  expect_report(
+    "Press the \"Stop\" key to end the run.\n",
+    "Press the \"Stop\" key\tto end the\u{a0}run.\n",
+    """
+      # 1 edited
+
+      1. edited: old line 1 (byte 0) new line 1 (byte 0)
+        - "Press the \\"Stop\\" key to end the run.\\n"
+        + "Press the \\"Stop\\" key\\tto end the\\xc2\\xa0run.\\n"
+
+      """,
+  )
+}

@@ -138,3 +138,24 @@ test "a traded dose is flagged though it's renumbered" with scenarios {
     by_clause: true,
   )
 }
+
+test "a limit that takes another's place is flagged, though they didn't trade" with scenarios {
+  expect_report(
+    "## Adults\n\nThe limit is 5 mg. Weigh them first.\n\n## Children\n\nAsk a parent. The "
+      + "limit is 9 mg. Watch them closely.\n",
+    "## Adults\n\nThe limit is 9 mg. Weigh them first.\n\n## Children\n\nAsk a parent. "
+      + "Watch them closely.\n",
+    """
+      # 1 moved, in place of another number
+      # 1 removed
+
+      1. removed: old line 3 (byte 11)
+        - "The limit is 5 mg. "
+
+      2. moved, in place of another number: old line 7 (byte 76) new line 3 (byte 11)
+        # numbers: "5" -> "9"
+        = "The limit is 9 mg. "
+
+      """,
+  )
+}
