@@ -1,4 +1,5 @@
 import ./intake { Pair }
+import ./printed
 import ./runs { compare, pair_of }
 
 const old_text = "Aa. Bb. Cc. Dd. Ee. "
@@ -37,7 +38,7 @@ fn long_revisions() -> (Text, Text) {
 
 // Returns a report with its opening and each of its changes as a part.
 fn in_parts(written: [u8]) -> List<List<u8>> {
-  written.utf8_lossy().split_text("\n\n").map(part => concat([part, "\n"]))
+  printed.paragraphs(written).map(part => concat([part, "\n"]))
 }
 
 // The header is right for `named`, so only the changes can give a wrong report away.

@@ -1,6 +1,6 @@
 import sim
 import ./plain/breaks as plain
-import ./runs
+import ./runs { summaries }
 
 const line_ends: List<Text> = ["\n", "\r\n", " \n", "\n   ", " \r\n\t", "\n\u{c}"]
 
@@ -65,45 +65,38 @@ test "any two short joints match as they do in the plain program" {
   _ = is_match("{head}-\n{any_text(each(0..=2))}{tail}", "{head}{any_text(each(0..=3))}{tail}")
 }
 
-// Returns each change that `compare` prints, as its label and then its comments.
-fn changes(old_text: Str, new_text: Str) -> List<Text> {
-  report = runs.compare(old_text, new_text)
-  expect runs.apply(old_text, report) == new_text.bytes
-  runs.labels(report)
-}
-
 test "a sentence that differs only in breaks is respaced, or part of its move" {
   (was, now) = ("It is ster-\nilized by the gas.", "It is steril-\nized by the gas.")
-  expect changes("Aa. {was} Bb. ", "Aa. {now} Bb. ") == ["respaced"]
-  expect changes("Aa. {was} Bb. Ww. Xx. Yy. Zz. ", "Ww. Xx. Yy. Zz. Aa. {now} Bb. ") == ["moved"]
+  expect summaries("Aa. {was} Bb. ", "Aa. {now} Bb. ") == ["respaced"]
+  expect summaries("Aa. {was} Bb. Ww. Xx. Yy. Zz. ", "Ww. Xx. Yy. Zz. Aa. {now} Bb. ") == ["moved"]
 }
 
 test "a sentence that moved alone is found, however short it is and however it's spelled" {
   (was, now) = each(("Re-\nuse.", "Re{each("", "-", "- ")}use."), ("Re-\nuse.", "Reu-\nse."))
-  expect changes("{was} Aa. Bb. ", "Aa. Bb. {now} ") == ["moved"]
-  expect changes("{now} Aa. Bb. ", "Aa. Bb. {was} ") == ["moved"]
+  expect summaries("{was} Aa. Bb. ", "Aa. Bb. {now} ") == ["moved"]
+  expect summaries("{now} Aa. Bb. ", "Aa. Bb. {was} ") == ["moved"]
 }
 
 test "boilerplate is no anchor, though just one copy in each revision is whole" {
-  expect changes("None. Aa. Bb. Cc. No-\nne. Dd. ", "Aa. Bb. None. Cc. Non-\ne. Dd. ")
+  expect summaries("None. Aa. Bb. Cc. No-\nne. Dd. ", "Aa. Bb. None. Cc. Non-\ne. Dd. ")
     == ["removed", "inserted", "respaced"]
 }
 
 test "sentences that differ in a hyphen within a line are each an anchor, beside any other break" {
   (first, second) = ("Re-use the tub-\ning. ", "Reuse the tubing. ")
-  expect changes(
+  expect summaries(
     "{first}Aa. Bb. {second}Cc. Re-\nuse it. ",
     "Aa. Bb. {second}Cc. Reuse it. {first}",
   ) == ["moved", "respaced"]
 }
 
 test "a break that matches two spellings doesn't make them match each other" {
-  expect changes("Aa. Re-use it. Bb. Re-\nuse it. ", "Aa. Reuse it. Bb. Re-use it. ")
+  expect summaries("Aa. Re-use it. Bb. Re-\nuse it. ", "Aa. Reuse it. Bb. Re-use it. ")
     == ["edited", "respaced"]
 }
 
 test "a range that's closed up is a changed number, and never merely moved" {
-  expect changes("Use 10-\n20 mg a day. Aa. Bb. ", "Aa. Bb. Use 1020 mg a day. ")
+  expect summaries("Use 10-\n20 mg a day. Aa. Bb. ", "Aa. Bb. Use 1020 mg a day. ")
     == ["moved and edited, number changed; numbers: 10- 20 -> 1020"]
 }
 
@@ -117,7 +110,7 @@ test "wherever they're broken, sentences that trade numbers are both flagged" {
   set_time_limit(120s)
   word = each("ster/il|ized", "sin/gle-|use", "pre-/ and po|st", "ten/si|on")
   (a, b, c, d) = (any_form(word), any_form(word), any_form(word), any_form(word))
-  expect changes(
+  expect summaries(
     "Aa. Use 5 mg {a}. Bb. Use 9 mg {b}. Cc. ",
     "Aa. Use 9 mg {c}. Bb. Use 5 mg {d}. Cc. ",
   )
@@ -129,7 +122,7 @@ test "wherever they're broken, sentences that trade numbers are both flagged" {
 
 test "a broken number is still seen to have traded" {
   (low, high) = each(("two-\nyear", "six-year"), ("1-\n2", "3-4"), ("twen-\nty", "for-\nty"))
-  found = changes(
+  found = summaries(
     "Aa. Use {low} now. Bb. Use {high} now. Cc. ",
     "Aa. Use {high} now. Bb. Use {low} now. Cc. ",
   )
@@ -137,20 +130,20 @@ test "a broken number is still seen to have traded" {
 }
 
 test "a move is flagged though the look-alike that it displaced was broken" {
-  expect changes(
+  expect summaries(
     "Aa. Use 5 mg single-\nuse. Bb. Cc. Use 9 mg single-use. Dd. ",
     "Aa. Use 9 mg single-use. New. Bb. Cc. Dd. ",
   ) == ["removed", "moved, in place of another number; numbers: 5 -> 9", "inserted"]
 }
 
 test "a broken word counts as shared in an edit" {
-  expect changes("Aa. Keep re-\nfrig-\nerated now. Zz.", "Aa. Keep refrigerated here. Zz.")
+  expect summaries("Aa. Keep re-\nfrig-\nerated now. Zz.", "Aa. Keep refrigerated here. Zz.")
     == ["edited"]
 }
 
 // Returns the change to a sentence that stayed.
 fn edit_of(was: Str, now: Str) -> List<Text> {
-  changes("Aa. The lid of it is {was} now. Zz.", "Aa. The lid of it is {now} now. Zz.")
+  summaries("Aa. The lid of it is {was} now. Zz.", "Aa. The lid of it is {now} now. Zz.")
 }
 
 test "a break in an edited sentence isn't a changed number" {
@@ -186,8 +179,8 @@ test "a stretch that was cut elsewhere is respaced, or part of its move, though 
     ("It is the cli-\nmax. Stop it.", "It is the climax. Stop it."),
     ("Fig-\nure 3. Leaks.", "Figure 3. Leaks."),
   )
-  expect changes("Aa. {was} Bb. ", "Aa. {now} Bb. ") == ["respaced"]
-  expect changes("Aa. {was} Bb. Ww. Xx. Yy. Zz. ", "Ww. Xx. Yy. Zz. Aa. {now} Bb. ") == ["moved"]
+  expect summaries("Aa. {was} Bb. ", "Aa. {now} Bb. ") == ["respaced"]
+  expect summaries("Aa. {was} Bb. Ww. Xx. Yy. Zz. ", "Ww. Xx. Yy. Zz. Aa. {now} Bb. ") == ["moved"]
 }
 
 test "a hyphen that ends a sentence isn't a break" {
@@ -195,7 +188,7 @@ test "a hyphen that ends a sentence isn't a break" {
     ("It is steril-\n\nized now.", "It is sterilized now."),
     ("# It is steril-\nized now.", "# It is sterilized now."),
   )
-  expect changes("A-\na.\n\n{was}\n\nBb. ", "Aa.\n\n{now}\n\nBb. ")
+  expect summaries("A-\na.\n\n{was}\n\nBb. ", "Aa.\n\n{now}\n\nBb. ")
     == ["edited", "removed", "respaced"]
 }
 
@@ -239,8 +232,9 @@ test "whatever was changed, breaks add only respacings to the report" (size: u8,
   reports = [false, true].map(has_breaks => {
     was = glossary + wrapped(olds.join(""), has_breaks)
     now = glossary + wrapped(news.join(""), has_breaks)
-    report = if by_clause { runs.compare_clauses(was, now) } else { runs.compare(was, now) }
-    runs.labels(report).filter(change => change != "respaced").map(change => copy change.cut(';').0)
+    runs.changes(was, now, by_clause)
+      .filter(change => change.summary() != "respaced")
+      .map(change => copy change.label)
   })
 
   expect reports[0] == reports[1]

@@ -1,7 +1,7 @@
 import ./drafts { any_revisions, hyphenated }
 import ./filings { any_filings }
 import ./plain/comparison as plain
-import ./plain/quoting
+import ./printed
 import ./runs
 
 test "the report is the plain program's" (size: u8, block_size: u16) {
@@ -114,24 +114,13 @@ test "a change is the same where the work is divided" {
   expect runs.compare(old_text, new_text, 100_000) == plain.compare(old_text, new_text)
 }
 
-// Returns a printed change's text on one side, without any spacing.
-fn letters_of(rows: [Str], mark: Str) -> List<u8> {
-  var text = List<u8>()
-  for row in rows {
-    if row.starts_with("  = ") or row.starts_with("  {mark} ") {
-      expect quoting.add_unquoted(edit text, row[4..])
-    }
-  }
-
-  text.filter(byte => not byte.is_space())
-}
+fn without_spacing(text: [u8]) -> List<u8> { text.filter(byte => not byte.is_space()) }
 
 test "what's printed as moved or respaced differs only in its spacing" (size: u8) {
   (old_text, new_text) = any_revisions(size % 100)
-  for change in runs.compare(old_text, new_text).utf8_lossy().split_text("\n\n") {
-    rows = change.lines()
-    if [". moved:", ". moved, ", ". respaced:"].any(label => rows[0].contains(label)) {
-      expect letters_of(rows, "-") == letters_of(rows, "+")
+  for change in runs.changes(old_text, new_text) {
+    if change.label[..] is "moved" | "moved, in place of another number" | "respaced" {
+      expect without_spacing(change.text("=-")) == without_spacing(change.text("=+"))
     }
   }
 }
@@ -166,23 +155,18 @@ test "compare never stops on its own checks, with any bytes mixed in and blocks 
   expect runs.apply(texts[0], report, Int(block_size) + 1) == texts[1]
 }
 
-// Returns the report's lines about numbers, for its changes that are in place of another number.
+// Returns the comments of the changes that are in place of another number.
 fn displaced_numbers(old_text: Str, new_text: Str) -> List<Text> {
-  runs.compare(old_text, new_text)
-    .utf8_lossy()
-    .split_text("\n\n")
-    .filter(change => change.contains(". moved, in place of"))
-    .flat_map(
-      change => change.lines()
-        .filter_map(line => line.strip_prefix("  # numbers: ").map(rest => copy rest))
-    )
+  runs.changes(old_text, new_text)
+    .filter(change => change.label == "moved, in place of another number")
+    .flat_map(change => copy change.comments)
 }
 
 test "a move that ends at a page break doesn't displace the numbers after it" {
   expect displaced_numbers(
     "Aa. Use 5 mg. Wait here for 3 h. Bb. Cc. Use 9 mg. Wait here\n\nDd. ",
     "Aa. Use 9 mg. Wait here\n\nfor 3 h. Bb. Cc. Dd. ",
-  ) == [`"5" -> "9"`]
+  ) == [`numbers: "5" -> "9"`]
 }
 
 test "wherever a move starts or ends, only the numbers that it replaced are listed" {
@@ -199,15 +183,7 @@ test "wherever a move starts or ends, only the numbers that it replaced are list
   expect displaced_numbers(
     "Aa.\n\n{was}\n\nBb. Cc. Dd.\n\n{moved}\n\nEe. ",
     "Aa.\n\n{moved}\n\nBb. Cc. Dd.\n\nEe. ",
-  ) == [`"5" -> "9"`]
-}
-
-// Returns the printed changes of one kind.
-fn printed(report: [u8], label: Str) -> List<Text> {
-  report.utf8_lossy().split_text("\n\n").filter_map(change => {
-    rest = try change.cut(' ').1
-    if rest.starts_with("{label}: ") { copy rest } else { none }
-  })
+  ) == [`numbers: "5" -> "9"`]
 }
 
 const margins: List<Text> = ["", " ", "\n", "\r\n\t "]
@@ -219,12 +195,17 @@ test "whatever follows it, other space at the start is respaced, and the report 
   (was, now) = each((old_text, new_text), (new_text, old_text))
   report = runs.compare(was, now)
   expect report == plain.compare(was, now) and runs.apply(was, report) == now.bytes
-  for change in printed(report, "inserted") + printed(report, "removed") {
-    expect change.lines()[1..].all(row => row.bytes[5].is_letter())
+  found = printed.changes(report)
+  for change in found {
+    if change.label[..] is "inserted" | "removed" {
+      expect change.rows.all(row => row.quoted.bytes[1].is_letter())
+    }
   }
 
   if old_margin != new_margin {
-    expect printed(report, "respaced")
-      .any(change => change.starts_with("respaced: old line 1 (byte 0) new line 1 (byte 0)\n"))
+    expect found.any(
+      change => change.label == "respaced"
+        and change.places == "old line 1 (byte 0) new line 1 (byte 0)"
+    )
   }
 }

@@ -1,6 +1,7 @@
 import sim
 import ./drafts { any_revisions }
 import ./plain/patch as plain
+import ./printed
 import ./runs { apply, compare }
 import ./samples { Sample, text_of }
 
@@ -116,7 +117,7 @@ fn damaged(take report: List<u8>) -> List<u8> {
     return report
   }
 
-  var changes = report.split_bytes("\n\n")
+  var changes = printed.paragraphs(report)
   (at, other) = (Sim.below(changes.size), Sim.below(changes.size))
   match Sim.below(3) {
     0 => changes.swap(at, other)

@@ -1,24 +1,23 @@
 import ./runs
 
-// Returns each change that `compare --clauses` prints, as its label and then its comments.
-fn listed(old_text: Str, new_text: Str) -> List<Text> {
-  report = runs.compare_clauses(old_text, new_text)
-  expect runs.apply(old_text, report) == new_text.bytes
-  runs.labels(report)
-}
+// In these tests, each "/" is a blank line.
+fn spaced(text: Str) -> Text { text.replace("/", "\n\n") }
 
-// Each "/" is a blank line.
-fn changes(old_text: Str, new_text: Str) -> List<Text> {
-  listed(old_text.replace("/", "\n\n"), new_text.replace("/", "\n\n"))
+// Returns each change that `compare --clauses` prints, as its label and then its comments.
+fn clause_summaries(old_text: Str, new_text: Str) -> List<Text> {
+  runs.summaries(spaced(old_text), spaced(new_text), by_clause: true)
 }
 
 test "a title goes with its words" {
-  expect changes("# 1. Scope/# 2. Safety/", "# 1. Safety/# 2. Scope/")
+  expect clause_summaries("# 1. Scope/# 2. Safety/", "# 1. Safety/# 2. Scope/")
     == ["moved and renumbered; clause: 2 -> 1", "renumbered; clause: 1 -> 2"]
 }
 
 test "each renumbered pair is one change whatever its spacing, and respacings come after them" {
-  expect changes("1.1 Aa a. Bb b./1.2 Cc c./1.3 Dd d.", "2.1 Aa a. Bb\nb./2.2\tCc\nc./2.3. Dd d.")
+  expect clause_summaries(
+    "1.1 Aa a. Bb b./1.2 Cc c./1.3 Dd d.",
+    "2.1 Aa a. Bb\nb./2.2\tCc\nc./2.3. Dd d.",
+  )
     == [
       "renumbered; clause: 1.1 -> 2.1",
       "renumbered; clause: 1.2 -> 2.2",
@@ -29,44 +28,50 @@ test "each renumbered pair is one change whatever its spacing, and respacings co
 
 test "a sentence that gains or loses a clause number is renumbered" {
   (plain, numbered) = ("# Scope/# Safety/", "# 1. Scope/# 2. Safety/")
-  expect changes(plain, numbered) == ["renumbered; clause:  -> 1", "renumbered; clause:  -> 2"]
-  expect changes(numbered, plain) == ["renumbered; clause: 1 -> ", "renumbered; clause: 2 -> "]
+  expect clause_summaries(plain, numbered)
+    == ["renumbered; clause:  -> 1", "renumbered; clause:  -> 2"]
+  expect clause_summaries(numbered, plain)
+    == ["renumbered; clause: 1 -> ", "renumbered; clause: 2 -> "]
 }
 
 test "a passage that moves within its clause is a plain move" {
-  expect changes("1.1 Aa a. Bb. Cc. Dd./1.2 Ee./", "1.1 Aa a. Cc. Dd. Bb./1.2 Ee./")
+  expect clause_summaries("1.1 Aa a. Bb. Cc. Dd./1.2 Ee./", "1.1 Aa a. Cc. Dd. Bb./1.2 Ee./")
     == ["moved; clause: 1.1 -> 1.1", "respaced; clause: 1.1 -> 1.1"]
 }
 
 test "a list item's number is a changed number" {
-  expect changes("1. Prime it./2. Close it./", "2. Prime it./3. Close it./")
+  expect clause_summaries("1. Prime it./2. Close it./", "2. Prime it./3. Close it./")
     == ["edited, number changed; numbers: 1 -> 2", "edited, number changed; numbers: 2 -> 3"]
 }
 
 test "clauses that are the same but for their numbers are boilerplate" {
-  expect changes("1.1 Void./1.2 Aa./1.3 Bb./1.4 Void./", "1.1 Aa./1.2 Void./1.3 Bb./1.4 Void./")
-    == ["removed; clause: 1.1 -> ", "inserted; clause:  -> 1.2", "renumbered; clause: 1.2 -> 1.1"]
+  expect clause_summaries(
+    "1.1 Void./1.2 Aa./1.3 Bb./1.4 Void./",
+    "1.1 Aa./1.2 Void./1.3 Bb./1.4 Void./",
+  ) == ["removed; clause: 1.1 -> ", "inserted; clause:  -> 1.2", "renumbered; clause: 1.2 -> 1.1"]
 }
 
 test "an unchanged sentence stays or moves as it is, though only one revision has it for a clause" {
   (alone, followed) = ("Aa./Bb./Cc./1.1 Scope/Dd./", "Aa./Bb./Cc./1.1 Scope/Dd./1.2 Ee./")
-  expect changes(alone, followed) == ["inserted; clause:  -> 1.2"]
-  expect changes(followed, alone) == ["removed; clause: 1.2 -> "]
-  expect changes("1.1 Scope/Dd./Aa./Bb./Cc./", followed)
+  expect clause_summaries(alone, followed) == ["inserted; clause:  -> 1.2"]
+  expect clause_summaries(followed, alone) == ["removed; clause: 1.2 -> "]
+  expect clause_summaries("1.1 Scope/Dd./Aa./Bb./Cc./", followed)
     == ["moved; clause:  -> 1.1", "inserted; clause:  -> 1.2"]
-  expect changes("1.1 Aa/Bb./1.1 Aa/1.2 Cc./", "1.1 Aa/1.2 Dd d./Bb./1.1 Aa/")
+  expect clause_summaries("1.1 Aa/Bb./1.1 Aa/1.2 Cc./", "1.1 Aa/1.2 Dd d./Bb./1.1 Aa/")
     == ["inserted; clause:  -> 1.2", "removed; clause: 1.2 -> "]
 }
 
 test "a numbering that an edit kept isn't a changed number, whichever takes it for a clause's" {
-  expect changes("1.1 The lid is red./", "1.1 The lid is blue./1.2 Aa./")
+  expect clause_summaries("1.1 The lid is red./", "1.1 The lid is blue./1.2 Aa./")
     == ["edited; clause:  -> 1.1", "inserted; clause:  -> 1.2"]
 }
 
 test "a quantity that comes to fit the sequence is still a changed number, or a trade" {
-  expect changes("1.1 Aa./1.2 Bb./3.6 V is the limit./", "1.1 Aa./1.2 Bb./1.3 V is the limit./")
-    == ["edited, number changed; clause: 1.2 -> 1.3; numbers: 3.6 -> "]
-  expect changes(
+  expect clause_summaries(
+    "1.1 Aa./1.2 Bb./3.6 V is the limit./",
+    "1.1 Aa./1.2 Bb./1.3 V is the limit./",
+  ) == ["edited, number changed; clause: 1.2 -> 1.3; numbers: 3.6 -> "]
+  expect clause_summaries(
     "1.1 Aa./1.2 Bb./1.3 V is all./Cc./7 V is all./# 7 Dd/# 8 Ee/",
     "1.1 Aa./1.2 Bb./7 V is all./Cc./# 7 Dd/# 8 Ee/1.3 V is all./",
   )
@@ -78,7 +83,7 @@ test "a quantity that comes to fit the sequence is still a changed number, or a 
 
 test "a title goes with its words though a list of contents still has its old number" {
   contents = "1. Scope/2. Safety/Text./"
-  expect changes(
+  expect clause_summaries(
     "{contents}1. Scope/1.1 Aa./2. Safety/2.1 Bb./",
     "{contents}1. Safety/1.1 Bb./2. Scope/2.1 Aa./",
   )
@@ -90,15 +95,17 @@ test "a title goes with its words though a list of contents still has its old nu
 }
 
 test "a sentence is matched whatever its references, and a change to one is a changed number" {
-  expect changes("Section 7 and Clause 8. Aa. Bb. ", "Aa. Bb. Section 5 and Clause 6. ")
+  expect clause_summaries("Section 7 and Clause 8. Aa. Bb. ", "Aa. Bb. Section 5 and Clause 6. ")
     == ["moved and edited, number changed; numbers: 7 8 -> 5 6"]
-  expect changes("See Section 7 now.", "See Section now.")
+  expect clause_summaries("See Section 7 now.", "See Section now.")
     == ["edited, number changed; numbers: 7 -> "]
 }
 
 test "a changed reference is set apart from the move around it" {
-  expect changes("Aa. See Clause 7. Bb. Ww. Xx. Yy. Zz. ", "Ww. Xx. Yy. Zz. Aa. See Clause 8. Bb. ")
-    == ["moved", "moved and edited, number changed; numbers: 7 -> 8", "moved"]
+  expect clause_summaries(
+    "Aa. See Clause 7. Bb. Ww. Xx. Yy. Zz. ",
+    "Ww. Xx. Yy. Zz. Aa. See Clause 8. Bb. ",
+  ) == ["moved", "moved and edited, number changed; numbers: 7 -> 8", "moved"]
 }
 
 // Each dose is followed by a reference that stays where it is.
@@ -109,12 +116,12 @@ fn dosing(doses: [Int]) -> Text {
 }
 
 test "doses that trade or pass round are flagged, though their references stay behind" {
-  expect changes(dosing([5, 9]), dosing([9, 5])) == [
+  expect clause_summaries(dosing([5, 9]), dosing([9, 5])) == [
     "moved and edited, number changed; numbers: 1 -> 0; numbers: 5 -> 9",
     "moved and edited, number changed; numbers: 0 -> 1; numbers: 9 -> 5",
   ]
 
-  expect changes(dosing([5, 7, 9]), dosing([7, 9, 5])) == [
+  expect clause_summaries(dosing([5, 7, 9]), dosing([7, 9, 5])) == [
     "moved and edited, number changed; numbers: 1 -> 0; numbers: 5 -> 7",
     "moved and edited, number changed; numbers: 2 -> 1; numbers: 7 -> 9",
     "moved and edited, number changed; numbers: 0 -> 2; numbers: 9 -> 5",
@@ -123,7 +130,7 @@ test "doses that trade or pass round are flagged, though their references stay b
 
 // Returns the changes to a sentence at the start, when clauses 1.1 and 1.2 become 1.2 and 1.3.
 fn after_shift(was: Str, now: Str) -> List<Text> {
-  found = changes("{was}/1.1 Aa./1.2 Bb./", "{now}/1.1 New./1.2 Aa./1.3 Bb./")
+  found = clause_summaries("{was}/1.1 Aa./1.2 Bb./", "{now}/1.1 New./1.2 Aa./1.3 Bb./")
   found.filter(change => not change.contains("clause: "))
 }
 
@@ -154,7 +161,7 @@ test "no other change hides beside a reference that kept up" {
 }
 
 test "a clause became the one that holds the first of its sentences to have a counterpart" {
-  expect changes(
+  expect clause_summaries(
     "See Clause 1.2./1.1 Aa./1.2 Gone. It is red. Bb./",
     "See Clause 1.1./1.1 Aa. It is blue./1.2 Bb./",
   ).has("renumbered")
@@ -164,22 +171,22 @@ test "a reference can't keep up if several clauses of either revision have eithe
   (number, is_old) = (each("1.1", "2.1"), each(true, false))
   twin = "{number} Cc./{number}.1 Dd./".repeat(2)
   (old_twin, new_twin) = if is_old { (twin, "") } else { ("", twin) }
-  expect changes(
+  expect clause_summaries(
     "See Section 1.1./1.1 Aa./1.2 Bb./{old_twin}",
     "See Section 2.1./2.1 Aa./2.2 Bb./{new_twin}",
   )[0] == "edited, number changed; numbers: 1.1 -> 2.1"
 }
 
 test "two trades are both flagged, though only a renumbering is between them" {
-  expect changes(
+  expect clause_summaries(
     "Use 5 mg./7.1 By Clause 1.1./Wait 1 h./Aa./Use 9 mg./Bb./Wait 2 h./1.1 Cc./1.2 Dd./",
     "Use 9 mg./Aa./Wait 2 h./Bb./Use 5 mg./7.1 By Clause 7.2./Wait 1 h./7.2 Cc./7.3 Dd./",
   ).count(change => change.contains("in place of another number")) == 4
 }
 
-// Returns the report's lines about stale references. Each "/" is a blank line.
+// Returns the report's lines about stale references.
 fn stale(old_text: Str, new_text: Str) -> List<Text> {
-  report = runs.compare_clauses(old_text.replace("/", "\n\n"), new_text.replace("/", "\n\n"))
+  report = runs.compare_clauses(spaced(old_text), spaced(new_text))
   report.utf8_lossy()
     .lines()
     .filter_map(
@@ -222,9 +229,14 @@ test "wherever a page break falls, a renumbered sentence is only renumbered" {
   at = each(1..words.size)
   (whole, broken) = (words.join(" "), "{words[..at].join(" ")}/{words[at..].join(" ")}")
   (was, now) = each((whole, broken), (broken, whole))
-  expect changes("1.1 {was.replace("#", "1.2")}/1.2 Aa./", "2.1 {now.replace("#", "2.2")}/2.2 Aa./")
-    == ["renumbered; clause: 1.1 -> 2.1", "renumbered; clause: 1.2 -> 2.2"]
-  expect changes("1.1 {was.replace("#", "1.2")}/1.2 Aa./", "2.1 {now.replace("#", "2.1")}/2.2 Aa./")
+  expect clause_summaries(
+    "1.1 {was.replace("#", "1.2")}/1.2 Aa./",
+    "2.1 {now.replace("#", "2.2")}/2.2 Aa./",
+  ) == ["renumbered; clause: 1.1 -> 2.1", "renumbered; clause: 1.2 -> 2.2"]
+  expect clause_summaries(
+    "1.1 {was.replace("#", "1.2")}/1.2 Aa./",
+    "2.1 {now.replace("#", "2.1")}/2.2 Aa./",
+  )
     == [
       "edited, number changed; clause: 1.1 -> 2.1; numbers: 1.2 -> 2.1",
       "renumbered; clause: 1.2 -> 2.2",
@@ -242,14 +254,17 @@ test "a clause that starts inside a rewrapped stretch became the one that holds 
 }
 
 test "a line break that makes a clause number of a word is only a respacing" {
-  expect changes(
+  expect clause_summaries(
     "1.1 Aa./1.2 It is red. 1.3 It is hot./",
     "1.1 Aa./1.2 It is red.\n1.3 It is hot./",
   ) == ["respaced; clause: 1.2 -> 1.2"]
 }
 
 test "a rewrapped stretch doesn't hide a number that isn't a clause's" {
-  expect changes("1.1 Use at most/2.5 mg./1.2 Aa./", "2.1 Use at most 2.6 mg./2.2 Aa./")[..2]
+  expect clause_summaries(
+    "1.1 Use at most/2.5 mg./1.2 Aa./",
+    "2.1 Use at most 2.6 mg./2.2 Aa./",
+  )[..2]
     == ["edited, number changed; clause: 1.1 -> 2.1; numbers:  -> 2.6", "removed; clause: 1.1 -> "]
 }
 
@@ -291,8 +306,8 @@ test "rearranged chapters are only moved and renumbered, and each forgotten refe
   chapters: Chapters,
 ) {
   (old_text, new_text, order) = rearranged(chapters, false)
-  for change in listed(old_text, new_text) {
-    expect change.cut(';').0 is "moved and renumbered" | "renumbered" | "moved"
+  for change in runs.changes(old_text, new_text, by_clause: true) {
+    expect change.label[..] is "moved and renumbered" | "renumbered" | "moved"
   }
 
   var expected = List<Text>()
@@ -311,14 +326,14 @@ test "however the chapters are renumbered, each changed dose is listed as more t
   chapters: Chapters,
 ) {
   (old_text, new_text, order) = rearranged(chapters, true)
-  found =
-    runs.compare_clauses(old_text, new_text).utf8_lossy().split_text("\n\n").map(each => copy each)
+  found = runs.changes(old_text, new_text, by_clause: true)
   for place, id in order {
     if chapters[id].was == chapters[id].now { continue }
-    row = "\"{place + 1}.1 Use {chapters[id].now} mg."
+    opening = "\"{place + 1}.1 Use {chapters[id].now} mg."
     expect found.any(change => {
-      (change.contains("+ {row}") or change.contains("= {row}"))
-        and (change.contains("# numbers: ") or change.contains(". inserted: "))
+      change.rows.any(row => row.mark != "-" and row.quoted.starts_with(opening))
+        and (change.label == "inserted"
+          or change.comments.any(each => each.starts_with("numbers: ")))
     })
   }
 }
@@ -330,11 +345,11 @@ test "a sentence that differs only in breaks moves as one, whichever of its word
     ("See Section 4 of-\nten.", "See Section 4 often."),
     ("See Section 4-\n1 now.", "See Section 4-1 now."),
   )
-  expect changes("{was} Aa. Bb. ", "Aa. Bb. {now} ") == ["moved"]
+  expect clause_summaries("{was} Aa. Bb. ", "Aa. Bb. {now} ") == ["moved"]
 }
 
 test "a broken sentence moves as it is, though only one revision has it for a clause" {
-  expect changes("1.1 Sco-\npe/Dd./Aa./Bb./Cc./", "Aa./Bb./Cc./1.1 Scope/Dd./1.2 Ee./")
+  expect clause_summaries("1.1 Sco-\npe/Dd./Aa./Bb./Cc./", "Aa./Bb./Cc./1.1 Scope/Dd./1.2 Ee./")
     == ["moved; clause:  -> 1.1", "inserted; clause:  -> 1.2"]
 }
 
@@ -377,7 +392,7 @@ test "a clause that starts inside a broken stretch became the one that holds its
 }
 
 test "a break that spoils a heading's number is only a respacing" {
-  expect changes("## 1 Aa a/## 2 Bb b/## 3 Cc c/", "## 1 Aa a/## 2 Bb b/#-\n# 3 Cc c/")
+  expect clause_summaries("## 1 Aa a/## 2 Bb b/## 3 Cc c/", "## 1 Aa a/## 2 Bb b/#-\n# 3 Cc c/")
     == ["respaced; clause: 3 -> 2"]
 }
 
@@ -424,7 +439,7 @@ test "whatever breaks the sequence, no reference is led to another clause" (
 
   for other in 1..=outcomes.size {
     if other == id + 1 or now[id] == "1.{other}" { continue }
-    expect changes(citing + old_text, "See Section 1.{other} now./{new_text}")[0]
+    expect clause_summaries(citing + old_text, "See Section 1.{other} now./{new_text}")[0]
       == "edited, number changed; numbers: 1.{id + 1} -> 1.{other}"
   }
 }
@@ -488,16 +503,11 @@ test "whatever boilerplate they share, each clause became itself or nothing" (
   expect stale("{citing}/{old_text}", "{citing}/{new_text}") == expected
 }
 
-// Returns the text of each change that has this label, with a "/" for each blank line.
+// Returns the text of each change that has this label.
 fn texts_of(label: Str, old_text: Str, new_text: Str) -> List<Text> {
-  report = runs.compare_clauses(old_text.replace("/", "\n\n"), new_text.replace("/", "\n\n"))
-  report.utf8_lossy()
-    .split_text("\n\n")
-    .filter(change => change.contains(". {label}: "))
-    .map(change => {
-      rows = change.lines()[1..].filter(row => not row.starts_with("  #"))
-      rows.map(row => row[5..row.size - 1].replace(`\n\n`, "/")).join("")
-    })
+  runs.changes(spaced(old_text), spaced(new_text), by_clause: true)
+    .filter(change => change.label == label)
+    .map(change => change.text().utf8_lossy().replace("\n\n", "/"))
 }
 
 test "whatever boilerplate they share, clauses are removed and inserted whole" (
@@ -547,11 +557,11 @@ test "a clause is removed whole inside a moved section, and where a sentence lef
 }
 
 test "a removal isn't shifted if that would split a move, or hide a displaced number" {
-  expect changes(
+  expect clause_summaries(
     "1.1 Aa. End./1.2 Gone. End./1.3 Yy./1.4 Bb. Cc. Dd./",
     "1.1 Aa./1.2 Bb. Cc. Dd. End./1.3 Yy./",
   ).filter(change => not change.starts_with("re")) == ["moved; clause: 1.2 -> 1.2"]
-  expect changes(
+  expect clause_summaries(
     "1.1 Aa./1.2 Dose. Use 5 mg./1.3 Dose. Bb. Cc./1.4 Dd. Use 9 mg./",
     "1.1 Aa./1.2 Dose. Use 9 mg. Bb. Cc./1.3 Dd./",
   ).has("moved, in place of another number; clause: 1.4 -> 1.2; numbers: 5 -> 9")

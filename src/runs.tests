@@ -4,6 +4,7 @@ import ./census { Hashing }
 import ./comparison
 import ./input { BlockSize }
 import ./intake { Pair }
+import ./printed
 import ./report { Report }
 
 const small_block = 1000
@@ -44,12 +45,14 @@ pub fn apply(old_text: [u8], written: [u8], block_size: BlockSize = small_block)
   ).0
 }
 
-// Returns each change of a report, as its label and then its comments.
-pub fn labels(report: [u8]) -> List<Text> {
-  report.utf8_lossy().split_text("\n\n").list()[1..].map(change => {
-    lines = change.lines()
-    label = (lines[0].cut(' ').1 else panic("a change has a number")).cut(':').0
-    comments = lines.filter_map(line => line.strip_prefix("  # ").map(rest => copy rest))
-    ([copy label] + comments).join("; ").replace("\"", "")
-  })
+// Returns the changes that `compare` prints, once `apply` has made the new text of them.
+pub fn changes(old_text: [u8], new_text: [u8], by_clause: Bool = false) -> List<printed.Change> {
+  report = text_of(comparison.compare(pair_of(old_text, new_text), by_clause))
+  expect apply(old_text, report) == new_text
+  printed.changes(report)
+}
+
+// Returns each of those changes as its label and then its comments.
+pub fn summaries(old_text: [u8], new_text: [u8], by_clause: Bool = false) -> List<Text> {
+  changes(old_text, new_text, by_clause).map(change => change.summary())
 }

@@ -1,19 +1,20 @@
 import ./plain/comparison as plain
+import ./printed
 import ./runs
 
-// Returns each change as its label and then its rows, without places or quotes.
-fn listed(old_text: Str, new_text: Str) -> List<Text> {
-  report = runs.compare(old_text, new_text).utf8_lossy()
-  expect report == plain.compare(old_text, new_text).utf8_lossy()
-  report.split_text("\n\n")[1..].map(change => {
-    rows = change.lines()
-    label = (rows[0].cut(' ').1 else panic("a heading has a label")).cut(':').0
-    "{label}: {rows[1..].join(" ").replace("\"", "").words().list().join(" ")}"
+// Returns each change as its label, its comments and its rows, without places or quotes. The plain
+// program has to print the same report.
+fn with_rows(old_text: Str, new_text: Str) -> List<Text> {
+  report = runs.compare(old_text, new_text)
+  expect report.utf8_lossy() == plain.compare(old_text, new_text).utf8_lossy()
+  printed.changes(report).map(change => {
+    rows = change.rows.map(row => "{row.mark} {row.quoted}").join(" ")
+    "{change.summary()}: {rows.replace("\"", "").words().list().join(" ")}"
   })
 }
 
 fn as_traded(was: Str, now: Str, sentence: Str) -> Text {
-  "moved, in place of another number: # numbers: {was} -> {now} = {sentence.trim()}"
+  "moved, in place of another number; numbers: {was} -> {now}: = {sentence.trim()}"
 }
 
 type Fate = kept | edited | removed
@@ -59,7 +60,7 @@ test "whatever happens around them, trades are listed, and nothing else is distu
     }
   }
 
-  expect listed(old_text, new_text).sorted() == expected.sorted()
+  expect with_rows(old_text, new_text).sorted() == expected.sorted()
 }
 
 // Sentences read alike exactly if they're of one kind, and have different ids.
@@ -71,13 +72,13 @@ table Kind | pattern: Str {
   note     | "Note. "
 }
 
-// The ticket's rule, word for word. Sorting by the keys rearranges the sentences.
+// README.md's rule for trades, word for word. Sorting by the keys rearranges the sentences.
 test "however the sentences are shuffled, those that traded are listed" (drawn: List<(Kind, u8)>) {
   olds = List.filled_by(drawn.size, id => id)
   news = olds.sorted_by(id => drawn[id].1)
   texts = olds.map(id => drawn[id].0.pattern.replace("@", "{id}").replace("~", "x".repeat(id)))
   (was, now) = (copy texts, news.map(id => copy texts[id]))
-  found = listed(was.join(""), now.join(""))
+  found = with_rows(was.join(""), now.join(""))
   expect found.all(change => change.starts_with("moved") or not change.contains("mg"))
 
   for kind in [Kind.limit, Kind.gives, Kind.holds] {
@@ -86,7 +87,7 @@ test "however the sentences are shuffled, those that traded are listed" (drawn: 
     for rank, id in new_ranks {
       other = old_ranks[rank]
       if other == id or new_ranks.find(other) != old_ranks.find(id) { continue }
-      opening = "moved, in place of another number: # numbers: {other} -> {id} = "
+      opening = "moved, in place of another number; numbers: {other} -> {id}: = "
       expect found.any(change => change.starts_with(opening) and change.contains(was[id].trim()))
     }
   }
@@ -121,14 +122,14 @@ test "no boilerplate is left over when limits are rearranged with it" (
   top = notes.join("").repeat(2) + "Top. "
   old_text = top + framed.map(passage => passage.1).join("")
   new_text = top + framed.sorted_by(passage => passage.0).map(passage => passage.1).join("")
-  for change in listed(old_text, new_text) {
+  for change in with_rows(old_text, new_text) {
     expect not change.starts_with("removed") and not change.starts_with("inserted")
   }
 }
 
 test "boilerplate goes with a traded sentence if it has no other partner" {
   top = "Keep. Keep. Shake. Shake. Aa. "
-  expect listed(
+  expect with_rows(
     "{top}Use 1 mg. Keep. Bb. Use 2 mg. Shake. Cc. ",
     "{top}Use 2 mg. Shake. Bb. Use 1 mg. Keep. Cc. ",
   ) == [as_traded("1", "2", "Use 2 mg. = Shake."), as_traded("2", "1", "Use 1 mg. = Keep.")]
@@ -140,20 +141,20 @@ test "a trade is found whatever the units and the numbers beside them" {
     ("Step 1: one dose. ", "Step 1: two doses. ", "one", "two"),
     ("Set it to 5, then go. ", "Set it to (9) then go. ", "5", "9"),
   )
-  expect listed("Aa. Xx. {low}Yy. Bb. Ww. {high}Zz. ", "Aa. {high}Bb. {low}")
+  expect with_rows("Aa. Xx. {low}Yy. Bb. Ww. {high}Zz. ", "Aa. {high}Bb. {low}")
       .filter(change => change.starts_with("moved"))
     == [as_traded(was, now, high), as_traded(now, was, low)]
 }
 
 test "sentences with the same numbers, or with other words, haven't traded" {
   (low, high) = each(("Use 5 mg. ", "Use 5 g. "), ("Use 5 mg now. ", "Use 9 mg soon. "))
-  expect listed("{low}Aa. Bb. {high}", "{high}Aa. Bb. {low}")
+  expect with_rows("{low}Aa. Bb. {high}", "{high}Aa. Bb. {low}")
     == ["moved: = {high.trim()}", "moved: = {low.trim()}"]
 }
 
 test "a row that kept its rank between two trades stays" {
   rows = List.filled_by(9, id => limit(2 * id))
-  found = listed(rows.join(""), [0, 5, 2, 7, 4, 1, 6, 3, 8].map(id => copy rows[id]).join(""))
+  found = with_rows(rows.join(""), [0, 5, 2, 7, 4, 1, 6, 3, 8].map(id => copy rows[id]).join(""))
   expect found == [(1, 5), (3, 7), (5, 1), (7, 3)].map(
     ((was, now)) => as_traded("{2 * was}", "{2 * now}", rows[now])
   )
@@ -181,7 +182,7 @@ fn stated(form: Str, amount: Int) -> Text {
 }
 
 fn flagged(old_text: Str, new_text: Str) -> Int {
-  listed(old_text, new_text)
+  with_rows(old_text, new_text)
     .count(change => change.starts_with("moved, in place of another number"))
 }
 
@@ -214,7 +215,7 @@ test "however two amounts are written, either neighbor shows that one took the o
 }
 
 test "a displaced number doesn't run on into the next clause's" {
-  expect listed(
+  expect with_rows(
     "Aa.\n\nLimit 500\n\n4.2 Gone.\n\nBb. Cc.\n\nLimit 5 000\n\nDd.",
     "Aa.\n\nLimit 5 000\n\nBb. Cc.\n\nDd.",
   ).has(as_traded("500", "5 000", `Limit 5 000\n\n`))
@@ -232,7 +233,7 @@ test "among runs of numbers, the report is the plain program's" (drawn: List<(u8
     if gap % 3 == 2 { pieces.push((key, "")) }
   }
 
-  _ = listed(
+  _ = with_rows(
     pieces.map(piece => piece.1).join(""),
     pieces.sorted_by(piece => piece.0).map(piece => piece.1).join(""),
   )
