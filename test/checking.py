@@ -1,27 +1,14 @@
-"""Makes long files, and checks what the built program reports for them.
+"""Checks what the built program reports for long files.
 
 Each report is applied both by the program and by a reader here that shares no code with it.
-A script's argument sets the number of sentences. The default is about 5,000 pages.
 """
 import codecs
 import os
-import random
 import re
 import subprocess
-import sys
 import time
 
 PROGRAM = os.environ["PROGRAM"]
-SENTENCES = int(sys.argv[1]) if len(sys.argv) > 1 else 100_000
-BOILERPLATE = "This section is not applicable. "
-
-rng = random.Random(1)
-WORDS = ["".join(rng.choices("bdgklmnprstaeiou", k=rng.randint(2, 9))) for _ in range(20_000)]
-
-
-def sentence(number):
-    first, second = (" ".join(rng.choices(WORDS, k=rng.randint(4, 9))) for _ in range(2))
-    return f"The {first}\n{second} is {number} mg. "
 
 
 def apply_plainly(old, report):
@@ -74,7 +61,3 @@ def check(name, old, new, expected=None, options=()):
 
 def check_clauses(name, old, new, expected=None):
     return check(f"--clauses, {name}", old, new, expected, ["--clauses"])
-
-
-def numbered(texts, chapter=1):
-    return [f"{chapter}.{at} {text}\n\n" for at, text in enumerate(texts, 1)]

@@ -3,7 +3,9 @@
 import itertools
 
 import technical_file
-from checking import BOILERPLATE, SENTENCES, check, rng, sentence
+from checking import check
+from inputs import (BOILERPLATE, SENTENCES, new_doses, outlines, page_broken, repeated, rng, sentence, traded,
+                    unique, unrelated)
 
 SECTION = 50
 
@@ -24,7 +26,6 @@ def revise(old):
     return new
 
 
-unique = [sentence(number) for number in range(SENTENCES)]
 filed = [BOILERPLATE if at % 10 == 9 else text for at, text in enumerate(unique)]
 kinds = ["moved", "edited", "inserted", "removed", "respaced"]
 kinds += ["edited, number changed", "moved and edited, number changed"]
@@ -34,12 +35,10 @@ check("technical file", *([text] for text in technical_file.revisions(SENTENCES 
 check("reversed", unique, unique[::-1], {"moved": SENTENCES - 1})
 check("shuffled", filed, rng.sample(filed, SENTENCES))
 
-renumbered = [text.replace(" mg", ".5 mg") for text in unique]
-check("every number changed", unique, renumbered, {"edited, number changed": SENTENCES})
-totals = check("and shuffled too", unique, rng.sample(renumbered, SENTENCES))
+check("every number changed", unique, new_doses, {"edited, number changed": SENTENCES})
+totals = check("and shuffled too", unique, rng.sample(new_doses, SENTENCES))
 assert "moved" not in totals and totals["moved and edited, number changed"] > 0.9 * SENTENCES
 
-unrelated = [sentence(0) for _ in range(SENTENCES)]
 check("unrelated", unique, unrelated, {"inserted": 1, "removed": 1})
 
 rows = [f"| Lot {number} | passed | {number % 97} N |\n" for number in range(SENTENCES)]
@@ -49,25 +48,20 @@ check("one long table", rows, retested, {"edited, number changed": SENTENCES})
 # Every row is alone and reads like all the others, and has the rank of the one across from it.
 check("a table reversed", rows, rows[::-1], {"moved, in place of another number": SENTENCES})
 
-doses = [[text, text.replace(" mg.", ".5 g.")] for text in unique[: SENTENCES // 2]]
-check("every two traded", itertools.chain(*doses), itertools.chain(*map(reversed, doses)),
-      {"moved, in place of another number": 2 * len(doses)})
+old, new = traded(".5 g.")
+check("every two traded", old, new, {"moved, in place of another number": len(old)})
 
 long_row = ["| Air enters. It stops. "] * SENTENCES
 check("one long row", long_row, long_row + ["| 5 |"], {"edited, number changed": 1})
 
-titles = [text.replace("\n", " ").rsplit(" is ", 1)[0] for text in unique]
-outlines = [[f"## {at + first}. {title}\n" for at, title in enumerate(titles)] for first in (1, 2)]
 check("every heading renumbered", *outlines, {"edited, number changed": SENTENCES})
 
-broken = [text.replace("\n", "\n\n") for text in unique]
-check("every sentence broken", unique, broken, {"respaced": 1})
-paged = [broken[at] if at % 10 == 5 else text for at, text in enumerate(unique)]
+check("every sentence broken", unique, page_broken, {"respaced": 1})
+paged = [page_broken[at] if at % 10 == 5 else text for at, text in enumerate(unique)]
 check("page breaks", unique, paged, {"respaced": SENTENCES // 10})
 check("and halves swapped", unique, paged[SENTENCES // 2 :] + paged[: SENTENCES // 2],
       {"moved": 1, "respaced": SENTENCES // 20})
 
-repeated = [BOILERPLATE] * SENTENCES
 check("all boilerplate", repeated, ["Start. "] + repeated + ["End. "], {"inserted": 2})
 
 # One stray copy has to be handed on through every section, or a long run of them through a few.
@@ -119,9 +113,8 @@ for name, padded in ("inside", inside), ("behind", behind), ("behind a longer on
 wrapped = [f"\n{at % 7}.{at} mg" for at in range(SENTENCES)]
 check("one sentence of wrapped doses", ["Use"] + wrapped, ["Take"] + wrapped, {"edited": 1})
 
-grouped = [[text, text.replace(" mg.", " 000 mg.")] for text in unique[: SENTENCES // 2]]
-check("every two traded by thousands", itertools.chain(*grouped), itertools.chain(*map(reversed, grouped)),
-      {"moved, in place of another number": 2 * len(grouped)})
+old, new = traded(" 000 mg.")
+check("every two traded by thousands", old, new, {"moved, in place of another number": len(old)})
 
 # Each dose lands among cells that all run on as one number, in many sentences or in one.
 cells, strays = [f"{at}\n\n" for at in range(SENTENCES)], [f"{at} mg.\n\n" for at in range(SENTENCES)]

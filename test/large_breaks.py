@@ -1,10 +1,10 @@
 #!/usr/bin/env python3
 """Runs the built program on long hyphenated files, and on the shapes that could make them slow."""
-import itertools
 import re
 
 import technical_file
-from checking import BOILERPLATE, SENTENCES, check, check_clauses, numbered, sentence
+from checking import check, check_clauses
+from inputs import BOILERPLATE, SENTENCES, numbered, repeated, traded, unique, with_new_doses
 
 
 def hyphenated(text, width):
@@ -23,20 +23,17 @@ def other_than_respaced(totals):
     return {kind: count for kind, count in totals.items() if kind != "respaced"}
 
 
-unique = [sentence(number) for number in range(SENTENCES)]
 narrow, wide = ([hyphenated(text, width) for text in unique] for width in (12, 19))
 assert list(check_breaks("two widths", narrow, wide)) == ["respaced"]
 check_breaks("reversed", narrow, wide[::-1], {"moved": SENTENCES - 1, "respaced": 1})
-check_breaks("every number changed", narrow, [text.replace(" mg", ".5 mg") for text in wide],
-             {"edited, number changed": SENTENCES})
+check_breaks("every number changed", narrow, with_new_doses(wide), {"edited, number changed": SENTENCES})
 check_breaks("every sentence cut", narrow, [text.replace(" mg", "\n\nmg") for text in wide], {"respaced": 1})
 check_breaks("one long sentence", [text.lower() for text in narrow], [text.lower() for text in wide], {"respaced": 1})
-check_breaks("all boilerplate", [BOILERPLATE] * SENTENCES, [hyphenated(BOILERPLATE, 6)] * SENTENCES, {"respaced": 1})
+check_breaks("all boilerplate", repeated, [hyphenated(BOILERPLATE, 6)] * SENTENCES, {"respaced": 1})
 
-doses = [[text, text.replace(" mg.", ".5 g.")] for text in unique[: SENTENCES // 2]]
-check_breaks("every two traded", [hyphenated(text, 12) for text in itertools.chain(*doses)],
-             [hyphenated(text, 19) for text in itertools.chain(*map(reversed, doses))],
-             {"moved, in place of another number": 2 * len(doses)})
+old, new = traded(".5 g.")
+check_breaks("every two traded", [hyphenated(text, 12) for text in old], [hyphenated(text, 19) for text in new],
+             {"moved, in place of another number": len(old)})
 
 revisions = technical_file.revisions(SENTENCES // 1000)
 whole = [re.sub(r"\n(?=[a-z]{4,} )", " ", text) for text in revisions]
@@ -48,7 +45,7 @@ for options in [], ["--clauses"]:
 
 check_clauses("every clause renumbered", numbered(narrow), numbered(wide, 2), {"renumbered": SENTENCES})
 
-# One word has all the or one long dash stands where many sentences have one.
+# One endless word has all the hyphens, or one long dash stands where many sentences have a break.
 for filler in "a-\n", "1-\n", "--\n", "-.", "a- ", "ten-\n":
     check_breaks(f"only {filler!r}", ["A b-\nc", filler * 2 * SENTENCES, "z"], ["B bc", filler * 2 * SENTENCES, "z"])
 check_breaks("a long dash", ["It is a", "-" * 10 * SENTENCES, "b. "], ["It is a-\nb. "] * SENTENCES)
