@@ -61,3 +61,10 @@ def check(name, old, new, expected=None, options=()):
 
 def check_clauses(name, old, new, expected=None):
     return check(f"--clauses, {name}", old, new, expected, ["--clauses"])
+
+
+def check_breaks(name, old, new, expected=None):
+    """Compares hyphenated texts that have no clauses, so --clauses mustn't matter."""
+    totals = check(name, old, new, expected)
+    check_clauses(name, old, new, totals)
+    return totals

@@ -3,6 +3,7 @@
 A script's argument sets the number of sentences. The default is about 5,000 pages.
 """
 import random
+import re
 import sys
 
 SENTENCES = int(sys.argv[1]) if len(sys.argv) > 1 else 100_000
@@ -23,6 +24,15 @@ def with_new_doses(texts):
 
 def numbered(texts, chapter=1):
     return [f"{chapter}.{at} {text}\n\n" for at, text in enumerate(texts, 1)]
+
+
+def hyphenated(text, width):
+    """Breaks a word at the end of each line, if it isn't a sentence's last."""
+    return re.sub(rf"(.{{{width},}}?[a-z]{{2}})(?=[a-z]{{2,}} )", "\\1-\n", text)
+
+
+def at_two_widths(texts):
+    return [[hyphenated(text, width) for text in texts] for width in (12, 19)]
 
 
 def traded(ending):
