@@ -3,8 +3,8 @@
 // those spellings don't match each other.
 part proofs/breaks
 
-import parallel
 import unicode
+import ./jobs
 import ./revision { Revision }
 import ./wording { wording_of }
 
@@ -33,16 +33,12 @@ pub fn is_in(sentence: [u8]) -> Bool {
   at < sentence.size
 }
 
-const sentences_per_job = 16 * 1024
-
 // A new sentence that's kept in the old text needn't be read again.
 pub fn are_in(before: Revision, after: Revision) -> Bool {
-  parallel
-    .filled_by(max(before.count(), after.count()).ceil_div(sentences_per_job), job => {
-      any at in job * sentences_per_job..(job + 1) * sentences_per_job {
-        (at < before.count() and is_in(before.sentence(at)))
-          or (at < after.count() and after.place(at) < 0 and is_in(after.sentence(at)))
-      }
+  jobs
+    .map(max(before.count(), after.count()), (start, end) => any at in start..end {
+      (at < before.count() and is_in(before.sentence(at)))
+        or (at < after.count() and after.place(at) < 0 and is_in(after.sentence(at)))
     })
     .has(true)
 }

@@ -3,6 +3,7 @@
 // A quantity can open a sentence too, as in "3.6 V is the limit". So a numbering only counts if it
 // fits the sequence.
 import parallel
+import ./jobs
 import ./markers
 import ./numberings
 import ./revision { Revision }
@@ -42,23 +43,15 @@ pub data Outline { clauses: List<Clause> = [], numbered: List<Size> = [] }
 
 data Candidate { start: Size, opening: Opening }
 
-const sentences_per_job = 16 * 1024
-
 pub fn Outline.new(revision: Revision) -> Outline {
-  all = parallel
-    .filled_by(revision.count().ceil_div(sentences_per_job), job => {
-      var found = List<Size>()
-      for at in job * sentences_per_job..min((job + 1) * sentences_per_job, revision.count()) {
-        if any_opening_of(revision.sentence(at)) is not none { found.push(at) }
-      }
+  positions = jobs.gather<Size>(revision.count(), (edit found, at) => {
+    if any_opening_of(revision.sentence(at)) is not none { found.push(at) }
+  })
 
-      found
-    })
-    .flatten()
-    .filter_map(at => Candidate {
-      start: revision.offset(at),
-      opening: try any_opening_of(revision.sentence(at)),
-    })
+  all = positions.filter_map(at => Candidate {
+    start: revision.offset(at),
+    opening: try any_opening_of(revision.sentence(at)),
+  })
 
   rest = without_list_items(all.filter(candidate => candidate.opening.has_capital))
   follows = parallel.filled_by(

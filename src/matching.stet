@@ -2,6 +2,7 @@
 import masks
 import parallel
 import ./census { Census, nowhere }
+import ./jobs { sentences_per_job }
 import ./stretch { Stretch, keep_firsts }
 
 // A free sentence has `nowhere` for its partner.
@@ -19,8 +20,6 @@ pub data Match { old_at: u32, new_at: u32 }
 pub inline fn Frontier.as_match(self) -> Match {
   Match { old_at: u32(@old_at), new_at: u32(@new_at) }
 }
-
-const sentences_per_job = 16 * 1024
 
 // Heckel's method: pairs the anchors, and spreads each match to neighbors that are the same.
 pub fn Matching.new(edit census: Census) -> Matching {
@@ -76,17 +75,15 @@ pub fn Matching.swap_sides(edit self) { swap(edit @new_of, edit @old_of) }
 // sentence, so they're shared among the cores.
 pub inline fn Matching.spread(edit self, grow: pure fn(Matching, [Frontier]) -> List<Match>) {
   for step in [1, -1] {
-    found = parallel.filled_by(@job_count(), job => grow(self, @frontiers(job, step)))
+    found = jobs.map(@old_of.size, (first, limit) => grow(self, @frontiers(first, limit, step)))
     for matches in found {
       for Match { old_at, new_at } in matches { @pair(old_at, new_at) }
     }
   }
 }
 
-fn Matching.job_count(self) -> Size { @old_of.size.ceil_div(sentences_per_job) }
-
-fn Matching.frontiers(self, job: Int, step: Int) -> List<Frontier> {
-  free_runs(@old_of, job).filter_map(run => {
+fn Matching.frontiers(self, first: Size, limit: Size, step: Int) -> List<Frontier> {
+  free_runs(@old_of, first, limit).filter_map(run => {
     new_at = if step > 0 { run.start } else { run.end - 1 }
     old_at = @old_beside(new_at, step)
     if @is_old_free(old_at) { Frontier { old_at, new_at, step } } else { none }
@@ -100,11 +97,11 @@ pub inline fn Matching.old_beside(self, new_at: Int, step: Int) -> Int {
   if step > 0 { 0 } else { @new_of.size - 1 }
 }
 
-// Returns the runs of free sentences that start among a job's sentences.
-simd fn free_runs(partners: [u32], job: Int) -> List<Stretch> {
-  first = job * sentences_per_job
+// Returns the runs of free sentences that start among a job's sentences. They're read 64 at a time,
+// which divides `sentences_per_job`.
+simd fn free_runs(partners: [u32], first: Size, limit: Size) -> List<Stretch> {
   var runs = List<Stretch>(), was_free = u64(first > 0 and partners[first - 1] == nowhere)
-  for at in first..min(first + sentences_per_job, partners.size) by 64 {
+  for at in first..limit by 64 {
     row = partners[at..].first_items(64)
     free = if row.size == 64 {
       masks.bitmask_x64(k => row[k] == nowhere)
@@ -129,20 +126,20 @@ simd fn free_runs(partners: [u32], job: Int) -> List<Stretch> {
 
 // Returns one revision's runs of free sentences that pass the test.
 pub inline fn free_runs_where(partners: [u32], test: pure fn(Stretch) -> Bool) -> List<Stretch> {
-  parallel
-    .filled_by(
-      partners.size.ceil_div(sentences_per_job),
-      job => free_runs(partners, job).filter(run => test(run)),
+  jobs
+    .map(
+      partners.size,
+      (first, limit) => free_runs(partners, first, limit).filter(run => test(run)),
     )
     .flatten()
 }
 
 // Returns the positions of one revision's free sentences.
 pub fn free_positions(partners: [u32]) -> List<u32> {
-  parallel
-    .filled_by(partners.size.ceil_div(sentences_per_job), job => {
+  jobs
+    .map(partners.size, (first, limit) => {
       var positions = List<u32>()
-      for run in free_runs(partners, job) {
+      for run in free_runs(partners, first, limit) {
         for at in run.start..run.end { positions.push(u32(at)) }
       }
 
@@ -158,8 +155,8 @@ pub inline fn Matching.gaps_where(
   self,
   test: pure fn(Stretch, Stretch) -> Bool,
 ) -> List<(Stretch, Stretch)> {
-  parallel
-    .filled_by(@job_count(), job => free_runs(@old_of, job).filter_map(now => {
+  jobs
+    .map(@old_of.size, (first, limit) => free_runs(@old_of, first, limit).filter_map(now => {
       (start, end) = (@old_beside(now.start, 1), @old_beside(now.end - 1, -1) + 1)
       if start >= end or not @new_of[start..end].all(partner => partner == nowhere) { return none }
       was = Stretch { start, end }

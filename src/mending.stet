@@ -3,11 +3,10 @@
 import parallel
 import ./breaks
 import ./intake { Precut }
+import ./jobs { sentences_per_job }
 import ./revision { Revision }
 import ./spellings { Skeleton, Spellings, for_each_word }
 import ./wording
-
-const sentences_per_job = 64 * 1024
 
 // The old revision's sentences, and then the new one's.
 data Both { before: read Revision, after: read Revision }
@@ -81,9 +80,11 @@ fn spellings_of_words(both: Both, mended: [Mended]) -> Spellings {
 
   if broken.is_empty() { return Spellings([]) }
   wanted = Set.of(broken.map(word => Skeleton(word).text))
-  jobs = parallel.filled_by(both.count().ceil_div(sentences_per_job), job => {
+
+  // Each job finds most of the words again, and one core merges them, so the jobs are long ones.
+  sets = jobs.map(both.count(), (first, limit) => {
     var found = Set<[u8]>()
-    for at in job * sentences_per_job..min((job + 1) * sentences_per_job, both.count()) {
+    for at in first..limit {
       sentence = both.sentence(at)
       for_each_word(sentence, (start, end) => {
         word = sentence[start..end]
@@ -93,9 +94,9 @@ fn spellings_of_words(both: Both, mended: [Mended]) -> Spellings {
     }
 
     found
-  })
+  }, per_job: 4 * sentences_per_job)
 
-  for found in jobs { broken.add_all(found) }
+  for found in sets { broken.add_all(found) }
   Spellings(broken.map(word => Skeleton(word)))
 }
 

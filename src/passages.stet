@@ -1,6 +1,7 @@
 // Groups matched sentences into passages, and decides which of those moved.
 import parallel
 import ./census { Census, nowhere }
+import ./jobs { sentences_per_job }
 import ./matching { Matching }
 
 // Sentences that follow one another in both revisions, with the same wording, or one edited
@@ -27,26 +28,21 @@ pub fn Passage.part(self, start: Int, end: Int) -> Passage {
   }
 }
 
-const sentences_per_job = 16 * 1024
-
 // Returns the passages in the order of the new revision.
 pub fn find(matching: Matching, census: Census) -> List<Passage> {
   origins = matching.old_of[..]
-  jobs = parallel.filled_by(
-    origins.size.ceil_div(sentences_per_job),
-    job => edges_of(origins, census, job * sentences_per_job),
-  )
+  shares = jobs.map(origins.size, (start, end) => edges_of(origins, census, start, end))
 
   var starts: List<Int> = [0]
-  for i, edges in jobs { starts.push(starts[i] + edges.passage_count) }
-  var passages = List.filled(starts[jobs.size], Passage { old_at: 0, new_at: 0, count: 0 })
+  for i, edges in shares { starts.push(starts[i] + edges.passage_count) }
+  var passages = List.filled(starts[shares.size], Passage { old_at: 0, new_at: 0, count: 0 })
   parallel.parts(edit passages, starts, (job, edit part) => {
-    edges = jobs[job].positions[..]
+    edges = shares[job].positions[..]
     var next = 0
     for i, new_at in edges {
       old_at = origins[new_at]
       if old_at == nowhere { continue }
-      end = edges.get(i + 1) else first_edge(jobs[job + 1..]) else u32(origins.size)
+      end = edges.get(i + 1) else first_edge(shares[job + 1..]) else u32(origins.size)
       part[next] = Passage {
         old_at,
         new_at,
@@ -65,17 +61,17 @@ pub fn find(matching: Matching, census: Census) -> List<Passage> {
 // one.
 data Edges { positions: List<u32>, passage_count: Size }
 
-fn first_edge(jobs: [Edges]) -> u32? {
-  jobs.first_where(edges => not edges.positions.is_empty())?.positions.first()
+fn first_edge(shares: [Edges]) -> u32? {
+  shares.first_where(edges => not edges.positions.is_empty())?.positions.first()
 }
 
 // This has no branch on the data.
-fn edges_of(origins: [u32], census: Census, first: Size) -> Edges {
+fn edges_of(origins: [u32], census: Census, first: Size, end: Size) -> Edges {
   var positions = List.filled(sentences_per_job, u32(0)), count = 0, passage_count = 0
   if census.old_ids.is_empty() { return Edges { positions: [], passage_count } }
 
   var expected = if first == 0 { -1 } else { sequel(origins, census, first - 1) }
-  for new_at in first..min(first + sentences_per_job, origins.size) {
+  for new_at in first..end {
     next = sequel(origins, census, new_at)
     is_edge = (next < 0) | (origins[new_at] != expected)
     positions[count] = u32(new_at)

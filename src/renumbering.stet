@@ -1,9 +1,9 @@
 // Says what each clause became, and tells a sentence that was only renumbered from one that was
 // edited.
-import parallel
 import ./breaks { differ_only_in_breaks }
 import ./census { Census, nowhere }
 import ./clauses { Outline, opening_of }
+import ./jobs
 import ./matching { Matching }
 import ./numbers
 import ./revision { Revision }
@@ -25,8 +25,6 @@ pub data Renumbering {
 
 // A reference that's unchanged though its clause became another, and its sentence's first line.
 pub data Stale { line: Size, number: Text, became: Text }
-
-const sentences_per_job = 16 * 1024
 
 // What numberings, breaks and spacing are made of.
 const may_differ = ascii_set_where(byte => byte.is_digit() or byte.is_space() or byte is '.' | '-')
@@ -98,27 +96,20 @@ fn Renumbering.find_stale(
   before: Revision,
   after: Revision,
 ) -> List<Stale> {
-  parallel
-    .filled_by(after.count().ceil_div(sentences_per_job), job => {
-      var found = List<Stale>()
-      for at in job * sentences_per_job..min((job + 1) * sentences_per_job, after.count()) {
-        if matching.is_new_free(at) or not may_have_reference(after.sentence(at)) { continue }
-        (olds, news) = @words(sentence_of(before, matching.old_of[at]), sentence_of(after, at))
-        for (i, j) in references_in_order(olds, news) {
-          number = olds[i].core()
-          if number == news[j].core() and @became.get(number) is some(became) and became != number {
-            found.push(Stale {
-              line: after.line(at),
-              number: number.utf8_lossy(),
-              became: became.utf8_lossy(),
-            })
-          }
-        }
+  jobs.gather<Stale>(after.count(), (edit found, at) => {
+    if matching.is_new_free(at) or not may_have_reference(after.sentence(at)) { return }
+    (olds, news) = @words(sentence_of(before, matching.old_of[at]), sentence_of(after, at))
+    for (i, j) in references_in_order(olds, news) {
+      number = olds[i].core()
+      if number == news[j].core() and @became.get(number) is some(became) and became != number {
+        found.push(Stale {
+          line: after.line(at),
+          number: number.utf8_lossy(),
+          became: became.utf8_lossy(),
+        })
       }
-
-      found
-    })
-    .flatten()
+    }
+  })
 }
 
 fn Renumbering.words(self, was: Sentence, now: Sentence) -> (List<Word>, List<Word>) {
