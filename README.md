@@ -300,7 +300,7 @@ one says no, `compare` panics and prints nothing.
   removed and inserted whole, and the `# clause` lines.
 - Where sentences end, which ones are paired as edits, the exit codes and messages, and the speed.
 
-src/plain/ is the program as it was before it was tuned. The tests expect the same reports, texts and
+src/plain/ is a slow, plain version of the program. The tests expect the same reports, texts and
 errors from both, so a rule has to be changed in both.
 
 ## Speed

@@ -6,9 +6,7 @@ part proofs/breaks
 import unicode
 import ./jobs
 import ./revision { Revision }
-import ./wording { wording_of }
-
-const spaces = ascii_set_where(byte => byte.is_space())
+import ./wording { spaces, wording_of }
 
 // If a break's hyphen is at this offset, returns where the next word starts.
 pub fn end_of(sentence: [u8], at: Int) -> Size? {

@@ -87,7 +87,7 @@ fn mix(first: u32, second: u32) -> u64 {
 fn Keys.find_each(self, sentence: Size, edit tally: Tally, handle: fn(edit Tally, Size, u64)) {
   for index in @bounds[sentence]..@bounds[sentence + 1] {
     tally.prefetch(@hashes, index)
-    slot = tally.find(@hashes[index], _ => true)
+    slot = tally.find(@hashes[index])
     handle(edit tally, slot, @hashes[index])
   }
 }

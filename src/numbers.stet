@@ -1,7 +1,7 @@
 // Finds the numbers in a sentence, to draw the reader's eye to those that changed.
 import unicode
 import ./overlap
-import ./wording { without_gap }
+import ./wording { spaces, without_gap }
 
 const number_words: Set<List<u8>> = Set.of(
   """
@@ -12,7 +12,6 @@ const number_words: Set<List<u8>> = Set.of(
     .map(word => copy word.bytes)
 )
 
-const spaces = ascii_set_where(byte => byte.is_space())
 const openers = ascii_set("([\"'")
 const closers = ascii_set(".,;:!?)]\"'")
 

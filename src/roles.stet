@@ -4,8 +4,8 @@ import ./breaks
 import ./clauses { Outline }
 import ./numberings
 import ./revision { Revision }
+import ./wording { spaces }
 
-const spaces = ascii_set_where(byte => byte.is_space())
 const stops = ascii_set(".!?")
 const digits = ascii_set("0123456789")
 

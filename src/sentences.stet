@@ -11,9 +11,8 @@ import ./marks { Marks }
 import ./numberings
 import ./revision
 import ./roles
-import ./wording { wording_of }
+import ./wording { spaces, wording_of }
 
-const spaces = ascii_set_where(byte => byte.is_space())
 const stops = ascii_set(".!?")
 const stops_or_newline = ascii_set(".!?\n")
 const byte_order_mark = "\u{feff}"

@@ -4,8 +4,8 @@
 // that match have one skeleton, which is their wording without its hyphens.
 import ./breaks
 import ./numbers { as_number, is_number_word }
+import ./wording { spaces }
 
-const spaces = ascii_set_where(byte => byte.is_space())
 const punctuation = ascii_set(".,;:!?()[]\"'*")
 const hyphen_or_spaces = ascii_set_where(byte => byte == '-' or byte.is_space())
 

@@ -1,6 +1,7 @@
 // A flat hash table with a count and a position for each revision, for the clues.
 //
-// It uses linear probing, and never grows. It stores no keys, since a position leads back to one.
+// It uses linear probing, and never grows. It stores no keys, so two that share a slot's tag may be
+// counted as one.
 
 pub type Count = zero | one | many
 
@@ -32,13 +33,12 @@ pub fn Tally.prefetch(self, hashes: [u64], at: Int) {
   if hashes.get(at + lookahead) is some(hash) { @slots.prefetch(@home(hash)) }
 }
 
-// Returns the index of a key's slot, or of the empty one where it belongs. `has_key` is only asked
-// about slots with the right tag.
-pub inline fn Tally.find(self, hash: u64, has_key: fn(Slot) -> Bool) -> Size {
+// Returns the index of a key's slot, or of the empty one where it belongs.
+pub inline fn Tally.find(self, hash: u64) -> Size {
   var index = @home(hash)
   loop {
     slot = @slots[index]
-    if slot.is_empty() or (slot.tag == u32.wrap(hash) and has_key(slot)) { return index }
+    if slot.is_empty() or slot.tag == u32.wrap(hash) { return index }
     index = if index + 1 == @slots.size { 0 } else { index + 1 }
   }
 }

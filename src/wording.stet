@@ -4,6 +4,8 @@ part proofs/wording
 import masks
 import ./overlap
 
+pub const spaces = ascii_set_where(byte => byte.is_space())
+
 pub spec fn wording_of(sentence: [u8]) -> List<u8> { squeezed(sentence.trim(), true) }
 
 // Has one space for each run of them, and none for a run that goes on from before the text.

@@ -1,5 +1,5 @@
-// This folder is the program as it was before it was tuned. The tests hold the fast one to its
-// answers, so it shares no code with it. To change a rule, change it here first.
+// This folder is a slow, plain version of the program, with all of its rules. The tests hold the
+// fast one to its answers, so the two share no code. To change a rule, change it here first.
 import ./changes
 import ./clauses
 import ./mending { mended }
