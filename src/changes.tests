@@ -1,6 +1,7 @@
 import ./intake { Pair }
 import ./runs { pair_of }
 import ./samples { Gap, Sample, text_of, words_of }
+import ./stretch { Stretch }
 
 // Returns both revisions and their changes.
 fn compared(old_text: Str, new_text: Str) -> (Revision, Revision, List<Change>) {
