@@ -196,20 +196,21 @@ fn has_no_words(revision: Revision, first: u32, index: Int) -> Bool {
 }
 
 // Whatever is called renumbered differs only in breaks, spacing, clause numbers and references that
-// kept up.
+// kept up. Without `--clauses`, nothing is called so.
 pub spec fn only_renumber(
   changes: [Change],
-  renumbering: Renumbering,
+  renumbering: Renumbering?,
   before: Revision,
   after: Revision,
 ) -> Bool {
   every change in changes {
     if change.kind is :renumbered | :moved_and_renumbered | :renumbered_onto_number {
       every k in 0..Int(change.count) {
-        renumbering.is_all_that_differs(
-          sentence_of(before, change.old_at + k),
-          sentence_of(after, change.new_at + k),
-        )
+        renumbering is some(known)
+          and known.is_all_that_differs(
+            sentence_of(before, change.old_at + k),
+            sentence_of(after, change.new_at + k),
+          )
       }
     }
   }
@@ -217,7 +218,7 @@ pub spec fn only_renumber(
 
 pub fn has_true_renumberings(
   batches: [Batch],
-  renumbering: Renumbering,
+  renumbering: Renumbering?,
   before: Revision,
   after: Revision,
 ) -> Bool {
@@ -232,7 +233,7 @@ pub fn has_true_renumberings(
 
 fn are_renumbered_truly(
   changes: [Change],
-  renumbering: Renumbering,
+  renumbering: Renumbering?,
   before: Revision,
   after: Revision,
 ) -> Bool {
@@ -242,7 +243,7 @@ fn are_renumbered_truly(
     if change.kind is not :renumbered | :moved_and_renumbered | :renumbered_onto_number { continue }
     for k in 0..Int(change.count) {
       (was, now) = (sentence_of(before, change.old_at + k), sentence_of(after, change.new_at + k))
-      if not renumbering.explains(was, now) { return false }
+      if not (renumbering is some(known) and known.explains(was, now)) { return false }
     }
   }
 

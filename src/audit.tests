@@ -108,12 +108,19 @@ test "a passage can't be called renumbered if any other number changed" {
     "1.1 Aa.\n\n1.2 Use 5 mg. See Section 1.1. Not Section 1.2.",
     "2.1 Aa.\n\n2.2 Use 6 mg. See Section 2.1. Not Section 2.1.",
   )
-  (_, known) = changes.list_by_clause(edit before, edit after, census)
+  (_, known) = changes.list(edit before, edit after, census, by_clause: true)
   (kind, start, count) = (each(changes.Kind.all), each(0..3), each(1, 2))
   change = Change { kind, old_at: u32(start), new_at: u32(start), count: u32(count) }
   hides_an_edit = (start == 1 or count == 2) and kind.label.contains("renumbered")
   expect has_true_renumberings([Batch {}, Batch { changes: [change] }], known, before, after)
     == not hides_an_edit
+}
+
+test "without --clauses, nothing can be called renumbered" {
+  Pair { before, after, .. } = pair_of("Aa. ", "Aa. ")
+  change = Change { kind: each(changes.Kind.all), old_at: 0, new_at: 0, count: 1 }
+  expect has_true_renumberings([Batch { changes: [change] }], none, before, after)
+    == not change.kind.label.contains("renumbered")
 }
 
 test "a passage can be called moved or respaced with another break, but not another hyphen" {

@@ -6,7 +6,7 @@ import ./stretch { Stretch }
 // Returns both revisions and their changes.
 fn compared(old_text: Str, new_text: Str) -> (Revision, Revision, List<Change>) {
   var Pair { before, after, census, .. } = pair_of(old_text, new_text)
-  found = list(edit before, edit after, census).flat_map(batch => copy batch.changes)
+  found = list(edit before, edit after, census).0.flat_map(batch => copy batch.changes)
   (before, after, found)
 }
 

@@ -5,7 +5,6 @@ import ./changes
 import ./format
 import ./intake { Pair }
 import ./output { Output }
-import ./renumbering { Renumbering }
 import ./report { Report }
 
 pub fn compare(take pair: Pair, by_clause: Bool) -> Report {
@@ -19,12 +18,7 @@ pub fn compare(take pair: Pair, by_clause: Bool) -> Report {
   }
 
   var Pair { before, after, census, old_print, new_print } = take pair
-  (found, renumbering) = if by_clause {
-    changes.list_by_clause(edit before, edit after, census)
-  } else {
-    (changes.list(edit before, edit after, census), Renumbering {})
-  }
-
+  (found, renumbering) = changes.list(edit before, edit after, census, by_clause)
   if not audit.has_true_labels(found, before, after) { panic("what's called moved was edited") }
   if not audit.has_true_renumberings(found, renumbering, before, after) {
     panic("what's called renumbered was edited")

@@ -12,18 +12,18 @@ import ./revision { Revision, has_same_bytes }
 import ./roles { sentence_of }
 import ./sentences { starts_with_space }
 import ./spellings
+import ./stand_ins { StandIns }
 import ./stretch { Stretch }
 
-// Without `--clauses` there's no renumbering. With no breaks either, each revision is its own copy.
+// Without `--clauses` there's no renumbering.
 pub data Lister {
   before: read Revision,
   after: read Revision,
-  bare_before: read Revision,
-  bare_after: read Revision,
+  stand_ins: StandIns,
   matching: read Matching,
   found: [Passage],
   displaced: read Map<Int, LookAlike>,
-  renumbering: read Renumbering? = none,
+  renumbering: read Renumbering?,
 }
 
 const passages_per_job = 1024
@@ -101,7 +101,7 @@ inline fn Lister.describe(self, edit batch: Batch, index: Int) {
   if @displaced.get(index) is some(other) {
     differences += @add_differences(
       edit batch.numbers,
-      other.pieces(@bare_before),
+      other.pieces(@stand_ins.before),
       other.successors,
     )
   }
@@ -132,12 +132,12 @@ inline fn Lister.add_own_difference(self, edit out: List<u8>, old_at: Int, new_a
 // Compares the numbers sentence by sentence, or all at once if the two were cut differently.
 fn Lister.add_differences(self, edit out: List<u8>, was: [[u8]], now: Stretch) -> u32 {
   if was.size != now.count() {
-    return u32(add_difference(edit out, was.join(" "), @bare_after.text_of(now)))
+    return u32(add_difference(edit out, was.join(" "), @stand_ins.after.text_of(now)))
   }
 
   var count: u32 = 0
   for i in 0..now.count() {
-    count += u32(add_difference(edit out, was[i], @bare_after.sentence(now.start + i)))
+    count += u32(add_difference(edit out, was[i], @stand_ins.after.sentence(now.start + i)))
   }
 
   count

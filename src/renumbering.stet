@@ -15,10 +15,10 @@ import ./spellings
 import ./stretch { Stretch }
 
 // `became` leads from an old clause's number to its new one, or to "". It leaves out the numbers
-// that are in doubt. Without `--clauses`, neither revision has any clauses.
+// that are in doubt.
 pub data Renumbering {
-  olds: Outline = Outline {},
-  news: Outline = Outline {},
+  olds: Outline,
+  news: Outline,
   became: Map<List<u8>, List<u8>> = Map(),
   stale: List<Stale> = [],
 }
@@ -28,6 +28,11 @@ pub data Stale { line: Size, number: Text, became: Text }
 
 // What numberings, breaks and spacing are made of.
 const may_differ = ascii_set_where(byte => byte.is_digit() or byte.is_space() or byte is '.' | '-')
+
+// Finds the clauses of both revisions. `follow` fills in the rest.
+pub fn Renumbering.new(before: Revision, after: Revision) -> Renumbering {
+  Renumbering { olds: Outline(before), news: Outline(after) }
+}
 
 // Fills in what each clause became, and the references that are stale.
 pub fn Renumbering.follow(

@@ -12,7 +12,7 @@ import ./renumbering { Renumbering, Stale }
 import ./revision { Revision }
 import ./wording { without_gap }
 
-// `firsts` has the number of each batch's first change.
+// `firsts` has the number of each batch's first change. Without `--clauses` there's no renumbering.
 pub type Report {
   pub readonly old_print: Fingerprint,
   pub readonly new_print: Fingerprint,
@@ -21,7 +21,7 @@ pub type Report {
   opening: Text,
   batches: List<Batch>,
   firsts: List<Size>,
-  renumbering: Renumbering,
+  renumbering: Renumbering?,
 }
   // No report calls a sentence moved or respaced if any of its words or numbers changed.
   claim every batch in @batches { hide_no_edit(batch.changes, @before, @after) }
@@ -35,7 +35,7 @@ pub fn Report.new(
   take before: Revision,
   take after: Revision,
   take batches: List<Batch>,
-  take renumbering: Renumbering,
+  take renumbering: Renumbering?,
 ) -> Report {
   proved require every batch in batches { hide_no_edit(batch.changes, before, after) }
   proved require every batch in batches { only_renumber(batch.changes, renumbering, before, after) }
@@ -53,8 +53,10 @@ pub fn Report.new(
     if totals[i] > 0 { opening.add("# {totals[i]} {kind.label}\n") }
   }
 
-  for Stale { line, number, became } in renumbering.stale {
-    opening.add("# stale reference, new line {line}: \"{number}\" -> \"{became}\"\n")
+  if renumbering is some(known) {
+    for Stale { line, number, became } in known.stale {
+      opening.add("# stale reference, new line {line}: \"{number}\" -> \"{became}\"\n")
+    }
   }
 
   Report { old_print, new_print, before, after, opening, batches, firsts, renumbering }
@@ -140,8 +142,9 @@ inline fn store_place(edit out: [u8], start: Size, revision: Revision, sentence:
 }
 
 inline fn Report.add_clauses(self, edit out: Buffer, change: Change) {
-  was = clause_at(@renumbering.olds, @before, change.old_at)
-  now = clause_at(@renumbering.news, @after, change.new_at)
+  known = @renumbering else return
+  was = clause_at(known.olds, @before, change.old_at)
+  now = clause_at(known.news, @after, change.new_at)
   if was.is_empty() and now.is_empty() { return }
   out.add(`  # clause: "`)
   out.add(was)
