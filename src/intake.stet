@@ -1,12 +1,13 @@
 // Takes in the two revisions a block at a time. Each block is cut and looked up by itself, on any
 // core, and the results are then added in order.
 import parallel
+import ./blocks { Divider }
 import ./census { Arrivals, Census, Hashing, nowhere }
 import ./header { Fingerprint }
 import ./input { BlockSize, Input, Loader }
 import ./overlap
 import ./revision { Index, Place, Placed, Revision, page_place }
-import ./sentences { Block, Cut, Divider }
+import ./sentences { Block, Cut }
 import ./wording { wording_of }
 
 // The tables keep a sentence's position in 32 bits.
@@ -277,7 +278,7 @@ pub fn read_new(file: Input, olds: Counted, block_size: BlockSize) -> News {
 
   (news, progress) = file.fold_blocks(
     block_size,
-    sentences.block_size,
+    blocks.block_size,
     News {},
     (take raw) => {
       cut = sentences.cut(Block { text: raw.bytes, size: raw.size, is_first: raw.is_first })

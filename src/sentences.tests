@@ -1,4 +1,6 @@
+import ./blocks { Divider }
 import ./drafts { any_revisions, odd_words }
+import ./input { BlockSize }
 import ./plain/sentences as plain
 
 // Returns the offset at which each sentence starts, and then the size of the text.
