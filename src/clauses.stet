@@ -4,7 +4,7 @@
 // fits the sequence.
 import parallel
 import ./jobs
-import ./markers
+import ./line_starts
 import ./numberings
 import ./revision { Revision }
 import ./sentences { starts_with_capital }
@@ -20,7 +20,7 @@ pub fn opening_of(sentence: [u8]) -> Opening? {
 
 // Returns the numbering that opens a sentence, after any heading's #s.
 fn any_opening_of(sentence: [u8]) -> Opening? {
-  is_heading = sentence.starts_with("#") and markers.read(sentence) is some(:row)
+  is_heading = sentence.starts_with("#") and line_starts.read(sentence).kind is :heading
   rest = if is_heading { sentence.trim_start_chars("#").trim_start() } else { sentence }
   if rest.first() is not some('0'..='9') { return none }
 

@@ -10,12 +10,6 @@ pub fn of(word: [u8]) -> [u8]? {
   if is_numbering { numbering } else { none }
 }
 
-// Returns the numbering that a text starts with, if that's all of its first word.
-pub fn at_start(text: [u8]) -> [u8]? {
-  if text.first() is not some('0'..='9') { return none }
-  of(try text.words().first())
-}
-
 // Returns whether `next` only adds ".1".
 pub fn opens(next: [u8], previous: [u8]) -> Bool {
   parts_of(next) == parts_of(previous) + ["1".bytes]

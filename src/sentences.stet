@@ -5,9 +5,8 @@
 // reported as moved while the number changed in the second.
 import masks
 import unicode
-import ./markers
+import ./line_starts { LineStart }
 import ./marks { Marks }
-import ./numberings
 import ./revision
 import ./roles
 import ./wording { spaces, wording_of }
@@ -92,7 +91,7 @@ pub fn starts_with_space(text: [u8]) -> Bool {
 }
 
 inline fn starts_row(text: [u8]) -> Bool {
-  text[0] == '|' or (text[0] == '#' and markers.read(text) is some(:row))
+  text[0] == '|' or (text[0] == '#' and line_starts.read(text).kind is :heading)
 }
 
 // Nearly every sentence ends at its first mark, which is a stop after three words or more. Returns
@@ -124,13 +123,13 @@ const abbreviation_filter: List<Bool> =
 
 inline fn filter_index(word: u64) -> Int { Int((word *% 0x9e37_79b9_7f4a_7c15) >> 52) }
 
-// Only a gap that follows a stop or holds a newline can end a sentence, so the search skips to
-// those.
+// This is for a sentence that isn't a heading or a row. Only a gap that follows a stop or holds a
+// newline can end it, so the search skips to those.
 fn first_sentence_size(text: [u8]) -> Size {
   claim result > 0 or text.is_empty()
 
-  var at = 0, line_start = 0, item = markers.read(text)
-  var line_marker = item, last_numbering = numberings.at_start(text)
+  var at = 0, line_at = 0, lines = Lines {}
+  lines.add(line_starts.read(text))
   loop {
     mark = at + text[at..].find_in_or_end(stops_or_newline)
     if mark == text.size { return text.size }
@@ -141,11 +140,11 @@ fn first_sentence_size(text: [u8]) -> Size {
 
     newlines = text[gap_start..at].count(byte => byte == '\n')
     if newlines >= 2 { return at }
-    if newlines == 0 and line_marker is some(:row) { continue }
+    if newlines == 0 and lines.last.kind is :row | :heading { continue }
 
     // The period of a line's "4.2." belongs to the marker.
     word = last_word(text[..gap_start])
-    is_marker = word.size == gap_start - line_start and line_marker is not none
+    is_marker = word.size == gap_start - line_at and lines.last.is_marker()
     has_stopped = not is_marker and is_final_word(word)
     if has_stopped and starts_with_capital(text[at..]) and not is_label(text[..gap_start], word) {
       return at
@@ -153,53 +152,60 @@ fn first_sentence_size(text: [u8]) -> Size {
 
     if newlines == 0 { continue }
 
-    if item is some(:row) { return at }
-    line = text[at..]
-    (line_start, line_marker) = (at, markers.read(line))
-    if line_marker is some(next) and item is some(last) and next.follows(last) { return at }
-
-    numbering = numberings.at_start(line)
-    if numbering is some(number) and first_word(line).has('.') {
-      if starts_clause(number, line, word, last_numbering) { return at }
-    } else if line_marker is some(next) {
-      if starts_item(next, line, item, has_stopped or ends_with_pause(word)) { return at }
+    start = line_starts.read(text[at..])
+    if lines.end_before(Line { start, rest: text[at + start.word.size..] }, word, has_stopped) {
+      return at
     }
 
-    if line_marker is some(next) and next is not :row { item = next }
-    last_numbering = numbering else last_numbering
+    lines.add(start)
+    line_at = at
   }
 }
 
-// Decides whether a line that opens with a numbering such as "2." or "2.1" is a new clause, or the
-// rest of a wrapped sentence as in "at most\n2.5 mg". Any one sign could be chance, so it takes
-// two. `word` ends the line before, and `last` is the latest numbering to open a line of the
-// sentence.
-fn starts_clause(numbering: [u8], line: [u8], word: [u8], last: [u8]?) -> Bool {
-  rest = line[first_word(line).size..]
-  gap = rest.skip(0, spaces)
+// How the lines of a sentence have started so far: the last one, the last that was marked as an
+// item or a clause, and the last that had a numbering. Each is plain if there's none.
+data Lines {
+  last: LineStart = LineStart {},
+  last_marked: LineStart = LineStart {},
+  last_numbered: LineStart = LineStart {},
+}
+
+inline fn Lines.add(edit self, start: LineStart) {
+  from start
+
+  @last = start
+  if start.is_marker() and start.kind is not :row | :heading { @last_marked = start }
+  if start.kind is :numbering | :bare_numbering { @last_numbered = start }
+}
+
+// A line's start, and all the text after that.
+data Line { start: LineStart, rest: [u8] }
+
+// Decides whether the next line starts a sentence, or is the rest of a wrapped one. `word` ends the
+// line before it.
+inline fn Lines.end_before(self, next: Line, word: [u8], has_stopped: Bool) -> Bool {
+  if next.start.counts_up_from(@last_marked) { return true }
+  has_paused = has_stopped or ends_with_pause(word)
+  match next.start.kind {
+    :plain | :bare_numbering => false
+    :row => true
+    :heading | :bullet => has_paused or @last_marked.is_marker()
+    :item => has_paused and starts_with_capital(next.rest.trim_start())
+    :numbering => @has_two_signs(next, word) and not roles.is_bare_section_or_clause(word)
+  }
+}
+
+// README.md's rule for a line that opens with a numbering, which may be a new clause or a wrapped
+// quantity, as in "at most\n2.5 mg". Any one sign of a clause could be chance, so it takes two.
+fn Lines.has_two_signs(self, next: Line, word: [u8]) -> Bool {
+  gap = next.rest.skip(0, spaces)
   signs = [
     is_final_word(word) or ends_with_pause(word),
-    starts_with_capital(rest[gap..]) and rest[..gap].count(byte => byte == '\n') < 2,
-    last is some(previous) and numberings.follows(numbering, previous),
+    starts_with_capital(next.rest[gap..]) and next.rest[..gap].count(byte => byte == '\n') < 2,
+    next.start.follows(@last_numbered),
   ]
 
-  signs.count(holds => holds) >= 2 and not roles.is_bare_section_or_clause(word)
-}
-
-// Decides the same for a line that starts with any other marker. `current` is the latest marker of
-// the sentence so far.
-fn starts_item(
-  next: markers.Marker,
-  line: [u8],
-  current: markers.Marker?,
-  has_paused: Bool,
-) -> Bool {
-  match next {
-    :row if line[0] == '|' => true
-    :row | :bullet => has_paused or current is not none
-    :number(_) | :clause =>
-      has_paused and starts_with_capital(line[line.skip(first_word(line).size, spaces)..])
-  }
+  signs.count(holds => holds) >= 2
 }
 
 fn ends_with_pause(word: [u8]) -> Bool { word.ends_with(":") or word.ends_with(";") }
@@ -226,8 +232,6 @@ pub fn starts_with_capital(text: [u8]) -> Bool {
   unicode.is_letter(char) and not unicode.is_lower(char)
 }
 
-fn first_word(text: [u8]) -> [u8] { text[..text.find_in_or_end(spaces)] }
-
 pub fn last_word(text: [u8]) -> [u8] {
   var end = text.size
   while end > 0 and text[end - 1].is_space() { end -= 1 }
@@ -248,11 +252,11 @@ fn is_final_word(word: [u8]) -> Bool {
 fn is_label(sentence: [u8], word: [u8]) -> Bool {
   (head, some(tail)) = word.cut_last('.') else return false
   name = head[skip_openers(head)..]
-  is_numbering(name) and skip_closers(tail, 0) == tail.size and sentence.words().get(2) is none
+  is_label_mark(name) and skip_closers(tail, 0) == tail.size and sentence.words().get(2) is none
 }
 
 // Returns whether a word has a digit, or is one capital letter, or is made of I, V and X.
-fn is_numbering(word: [u8]) -> Bool {
+fn is_label_mark(word: [u8]) -> Bool {
   if has_digit(word) { return true }
   (first, size) = word.decode_char(0) else return false
   (size == word.size and unicode.is_upper(first)) or word.all(byte => byte is 'I' | 'V' | 'X')

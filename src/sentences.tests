@@ -249,3 +249,22 @@ test "no numbering starts a sentence after a bare Section or Clause" {
   expect bounds("4.1 See {other}\n4.2 (Alarms) now.").size == 3
   expect slashed("## Last Section\n4.2 Alarms") == "## Last Section\n/4.2 Alarms"
 }
+
+// Some of these are a marker but no numbering, and some are the reverse.
+const first_words: List<Text> = """
+  It # | - a) 1 1. 2. 2) (2) 1.1 1.2. 1..2 1..2. 1.. 0000000000000001. 0000000000000002.
+  """.words()
+  .map(word => copy word)
+
+test "however three lines start, they're cut as the plain program cuts them" {
+  set_time_limit(120s)
+  (first, second) = (each(first_words), each(first_words))
+  for third in first_words {
+    for ending in ["", " is", " is:"] {
+      for next in [" mg", " It", "\n\nIt"] {
+        text = "{first} of\n{second}{ending}\n{third}{next}"
+        expect bounds(text) == plain.bounds(text)
+      }
+    }
+  }
+}

@@ -156,11 +156,11 @@ fn is_final_word(word: [u8]) -> Bool {
 fn is_label(sentence: [u8], word: [u8]) -> Bool {
   (head, some(tail)) = word.cut_last('.') else return false
   name = head[skip_openers(head)..]
-  is_numbering(name) and skip_closers(tail, 0) == tail.size and sentence.words().get(2) is none
+  is_label_mark(name) and skip_closers(tail, 0) == tail.size and sentence.words().get(2) is none
 }
 
 // Returns whether a word has a digit, or is one capital letter, or is made of I, V and X.
-fn is_numbering(word: [u8]) -> Bool {
+fn is_label_mark(word: [u8]) -> Bool {
   if has_digit(word) { return true }
   (first, size) = word.decode_char(0) else return false
   (size == word.size and unicode.is_upper(first)) or word.all(byte => byte is 'I' | 'V' | 'X')
