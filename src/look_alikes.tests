@@ -9,6 +9,11 @@ fn are_look_alikes(was: Str, now: Str) -> Bool {
   look_alike(elsewhere, edge, step, before, after) is not none
 }
 
+fn read_alike(was: Str, now: Str) -> Bool {
+  text = "{was}\n\n{now}"
+  alike.are_alike(pair_of(text, "").before, 0, 1)
+}
+
 test "look-alikes differ in their numbers, and otherwise only in spacing and those numbers' units" {
   expect are_look_alikes(
     "Use 5 mg for two days.",

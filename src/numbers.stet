@@ -37,41 +37,6 @@ pub fn is_like_unit(word: [u8]) -> Bool {
     and has_numeral(word[..word.find_in_or_end(spaces)])
 }
 
-// Returns whether two words are numbers with only spacing between them, as in "5 000". A unit is no
-// such number, and `earlier`, the word before both, shows whether the first is one.
-pub fn are_one(earlier: [u8], first: [u8], second: [u8]) -> Bool {
-  as_number(second) is some(tail)
-    and as_number(first) is some(head)
-    and first.ends_with(head)
-    and second.starts_with(tail)
-    and not is_like_unit(second)
-    and not (is_like_unit(first) and as_number(earlier) is not none)
-}
-
-// A word, or all the words that make one number. `number` is what `as_number` gives for it.
-pub data Term { text: [u8], number: [u8]? }
-
-// `last` is the word before `rest`.
-pub type Terms { rest: [u8], last: [u8] = [] }
-
-pub inline fn terms_of(sentence: [u8]) -> Terms { Terms { rest: sentence } }
-
-pub Terms is Iterator {
-  inline fn next(edit self) -> Term? {
-    text = @rest.trim_start()
-    var word = try text.words().first()
-    var end = word.size, number = as_number(word)
-    while number is not none and text[end..].words().first() is some(other) {
-      if not are_one(@last, word, other) { break }
-      (@last, word, end) = (word, other, text.skip(end, spaces) + other.size)
-    }
-
-    if end > word.size { number = as_number(text[..end]) }
-    (@rest, @last) = (text[end..], word)
-    Term { text: text[..end], number }
-  }
-}
-
 fn has_numeral(word: [u8]) -> Bool {
   if word.is_ascii() { return word.any(byte => byte.is_digit()) }
 

@@ -5,6 +5,7 @@
 // paired, since they'd lead each section's sentences to the other's.
 import parallel
 import xxh
+import ./alike
 import ./census { Census, nowhere }
 import ./look_alikes
 import ./matching { Match, Matching }
@@ -30,8 +31,8 @@ pub fn set_aside(edit matching: Matching, census: Census, after: Revision) -> Li
     .flatten()
 
   // A glance at their first words rules out most.
-  suspects = disordered(loners, after, opening).flatten()
-  families = disordered(suspects, after, sentence => shape(sentence, _ => true))
+  suspects = disordered(loners, after, at => opening(after.sentence(at))).flatten()
+  families = disordered(suspects, after, at => alike.shape(after, at, _ => true))
   var found = parallel.map(families, family => trades_among(family, after)).flatten()
   found.sort_by_int(trade => trade.loner.at.new_at)
   for trade in found {
@@ -61,26 +62,12 @@ fn opening(sentence: [u8]) -> u64 {
   hash
 }
 
-// Returns a hash of a sentence's terms without its numbers. The word after a number is left out
-// too, if `may_have_unit` says so of that number's index.
-inline fn shape(sentence: [u8], may_have_unit: fn(Int) -> Bool) -> u64 {
-  var hash: u64 = 0, index = 0, follows_number = false
-  for term in numbers.terms_of(sentence) {
-    is_number = term.number is not none
-    is_left_out = is_number or (follows_number and may_have_unit(index - 1))
-    hash = xxh.xxh64(if is_left_out { [] } else { term.text }, hash)
-    follows_number = is_number and not (follows_number and numbers.is_like_unit(term.text))
-    index += 1
-  }
-
-  hash
-}
-
-// Groups the loners by a hash, and returns each family that's no longer in its old order.
-fn disordered(loners: [Loner], after: Revision, hash: pure fn([u8]) -> u64) -> List<List<Loner>> {
+// Groups the loners by a hash of their new sentences, and returns each family that's no longer in
+// its old order.
+fn disordered(loners: [Loner], after: Revision, hash: pure fn(u32) -> u64) -> List<List<Loner>> {
   var keyed = parallel.filled_by(loners.size, i => {
     if loners.get(i + 8) is some(later) { after.prefetch(later.at.new_at) }
-    (Int(hash(after.sentence(loners[i].at.new_at)) >> 1), i)
+    (Int(hash(loners[i].at.new_at) >> 1), i)
   })
 
   parallel.sort_by_int(edit keyed, entry => entry.0)
@@ -98,11 +85,10 @@ fn disordered(loners: [Loner], after: Revision, hash: pure fn([u8]) -> u64) -> L
 fn trades_among(whole: [Loner], after: Revision) -> List<Trade> {
   var found = List<Trade>(), families: List<List<Loner>> = [copy whole]
   while families.pop() is some(family) {
-    sentences = family.map(loner => after.sentence(loner.at.new_at))
-    amounts = look_alikes.changing_amounts(sentences)
-    parts = disordered(family, after, sentence => shape(sentence, index => amounts.has(index)))
+    amounts = alike.changing_amounts(after, family.map(loner => loner.at.new_at))
+    parts = disordered(family, after, at => alike.shape(after, at, index => amounts.has(index)))
     if parts is [part] and part.size == family.size {
-      add_trades(edit found, family, sentences)
+      add_trades(edit found, family, after)
     } else {
       families.append(parts)
     }
@@ -112,12 +98,13 @@ fn trades_among(whole: [Loner], after: Revision) -> List<Trade> {
 }
 
 // The family is in the new order.
-fn add_trades(edit found: List<Trade>, family: [Loner], sentences: [[u8]]) {
+fn add_trades(edit found: List<Trade>, family: [Loner], after: Revision) {
   var old_order = List.filled_by(family.size, rank => rank)
   old_order.sort_by_int(rank => family[rank].at.old_at)
   for rank, loner in family {
     other = old_order[rank]
-    if old_order[other] == rank and look_alikes.read_alike(sentences[other], sentences[rank]) {
+    if old_order[other] == rank
+        and alike.are_alike(after, family[other].at.new_at, loner.at.new_at) {
       carried = Stretch { start: loner.at.new_at, end: loner.at.new_at + 1 }
       found.push(Trade { loner, displaced: family[other].at.old_at, carried })
     }
