@@ -3,8 +3,8 @@
 // If pump A's "The limit is 5 mg." becomes "The limit is 10 mg.", and pump B's goes the other way,
 // then both sentences are anchors, and seem just to have changed places. What gives this away is
 // that each now stands where the same words stood with another number.
-import parallel
 import ./alike
+import ./jobs
 import ./passages { Passage }
 import ./revision { Revision }
 import ./stretch { Stretch }
@@ -41,36 +41,41 @@ pub fn LookAlike.pieces(self, before: Revision) -> List<[u8]> {
   })
 }
 
-// Finds each passage that took the place of a look-alike. That place is the one next to either of
-// its new neighbors, in the old revision. Returns the look-alikes by their passages' indexes,
-// with those that are known to have been `traded`.
+// Finds each passage that took the place of a look-alike, and marks those that can't be said to
+// have stayed. Returns the look-alikes by their passages' indexes, with those that are known to
+// have been `traded`.
 pub fn mark(
   edit found: [Passage],
   traded: Map<Int, LookAlike>,
   before: Revision,
   after: Revision,
 ) -> Map<Int, LookAlike> {
-  direct = parallel
-    .filled_by(found.size.ceil_div(passages_per_job), job => {
-      var displaced = List<(Int, LookAlike)>()
-      for index in job * passages_per_job..min((job + 1) * passages_per_job, found.size) {
-        (passage, (start, end)) = (found[index], place_between_neighbors(found, index, before))
-        if (start == passage.old_at) & (end == passage.old_end()) { continue }
-        displaced.push(
-          (
-            index,
-            look_alike(passage, start, 1, before, after)
-              else look_alike(passage, end, -1, before, after)
-              else continue,
-          )
-        )
-      }
+  direct = beside_neighbors(found, before, after)
+  var displaced = with_followers(direct, found, before, after)
+  mark_doubts(edit found, displaced, traded, before)
+  add_trades(edit displaced, traded)
+  displaced
+}
 
-      displaced
-    })
-    .flatten()
+// Returns each passage's index and look-alike, if that stood next to either of its new neighbors.
+fn beside_neighbors(found: [Passage], before: Revision, after: Revision) -> List<(Int, LookAlike)> {
+  jobs.gather<(Int, LookAlike)>(found.size, (edit direct, index) => {
+    (passage, (start, end)) = (found[index], place_between_neighbors(found, index, before))
+    if (start == passage.old_at) & (end == passage.old_end()) { return }
+    other = look_alike(passage, start, 1, before, after)
+      else look_alike(passage, end, -1, before, after)
+      else return
+    direct.push((index, other))
+  }, per_job: passages_per_job)
+}
 
-  // Failing that, it may be next to the look-alike that its neighbor displaced.
+// Adds each passage whose look-alike stood right after the one that its neighbor displaced.
+fn with_followers(
+  direct: [(Int, LookAlike)],
+  found: [Passage],
+  before: Revision,
+  after: Revision,
+) -> Map<Int, LookAlike> {
   var displaced = Map.of_pairs(direct)
   for (first, other) in direct {
     var index = first + 1, edge = other.sentences.end
@@ -81,21 +86,33 @@ pub fn mark(
     }
   }
 
+  displaced
+}
+
+// A passage is in doubt if it has traded, or if its look-alike was all that stood between its two
+// neighbors and neither of those has traded.
+fn mark_doubts(
+  edit found: [Passage],
+  displaced: Map<Int, LookAlike>,
+  traded: Map<Int, LookAlike>,
+  before: Revision,
+) {
   for index, other in displaced {
     (start, end) = place_between_neighbors(found, index, before)
     found[index].is_in_doubt = other.sentences.count() == end - start
       and not (traded.has(index - 1) or traded.has(index + 1))
   }
 
-  // The neighbors may say more than the trade does, if its boilerplate has other numbers too.
+  for index, _ in traded { found[index].is_in_doubt = true }
+}
+
+// The neighbors may say more than a trade does, if its boilerplate has other numbers too.
+fn add_trades(edit displaced: Map<Int, LookAlike>, traded: Map<Int, LookAlike>) {
   for index, other in traded {
-    found[index].is_in_doubt = true
     if not (displaced.get(index) is some(wider) and wider.includes(other)) {
       displaced[index] = other
     }
   }
-
-  displaced
 }
 
 // Returns where the previous passage ends in the old revision, and where the next one starts.
