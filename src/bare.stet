@@ -57,8 +57,7 @@ fn Side.readings(self, census: Census) -> Map<u32, List<Bool>> {
   var readings = Map<u32, List<Bool>>()
   for at, id in @ids {
     if census.is_in_both(id) and opening_of(@revision.sentence(at)) is not none {
-      start = @revision.offset(at)
-      readings.get_or_insert(id, []).push(@outline.holder(start) != @outline.holder(start - 1))
+      readings.get_or_insert(id, []).push(@outline.has_start(@revision.offset(at)))
     }
   }
 

@@ -85,26 +85,27 @@ fn is_list_item(opening: Opening, next: Opening?) -> Bool {
     and not (next is some(other) and numberings.opens(other.numbering, opening.numbering))
 }
 
-// Returns the index of the clause that holds a byte, or -1 before the first.
-pub fn Outline.holder(self, offset: Int) -> Int {
-  @clauses.partition_point(clause => clause.start <= offset) - 1
+// Returns how many clauses start at or above a byte.
+pub fn Outline.count_started(self, offset: Int) -> Size {
+  @clauses.partition_point(clause => clause.start <= offset)
 }
 
+// Returns the clause that holds a byte, or none before the first.
+fn Outline.holder(self, offset: Int) -> read Clause? { @clauses.get(@count_started(offset) - 1) }
+
 // Returns whether a clause starts at a byte.
-pub fn Outline.has_start(self, offset: Int) -> Bool {
-  @clauses.get(@holder(offset))?.start == offset
-}
+pub fn Outline.has_start(self, offset: Int) -> Bool { @holder(offset)?.start == offset }
 
 // Returns the number of the clause that holds a byte, or "" before the first.
 pub fn Outline.number_at(self, offset: Int) -> [u8] {
-  if @clauses.get(@holder(offset)) is some(clause) { clause.number } else { [] }
+  if @holder(offset) is some(clause) { clause.number } else { [] }
 }
 
 // Returns whether the nearest numbering at or above a byte isn't taken for a clause number. The
 // byte may then be in a clause that was missed.
 pub fn Outline.is_in_doubt(self, offset: Int) -> Bool {
   nearest = @numbered.get(@numbered.partition_point(start => start <= offset) - 1) else return false
-  nearest > (@clauses.get(@holder(offset))?.start else -1)
+  nearest > (@holder(offset)?.start else -1)
 }
 
 // Returns the numbers that several clauses have.

@@ -1,9 +1,10 @@
 // Says what each clause became, and tells a sentence that was only renumbered from one that was
 // edited.
 import ./breaks { differ_only_in_breaks }
-import ./census { Census, nowhere }
+import ./census { Census }
 import ./clauses { Outline, opening_of }
 import ./jobs
+import ./landings
 import ./matching { Matching }
 import ./numbers
 import ./revision { Revision }
@@ -26,9 +27,6 @@ pub data Renumbering {
 // A reference that's unchanged though its clause became another, and its sentence's first line.
 pub data Stale { line: Size, number: Text, became: Text }
 
-// What numberings, breaks and spacing are made of.
-const may_differ = ascii_set_where(byte => byte.is_digit() or byte.is_space() or byte is '.' | '-')
-
 // Finds the clauses of both revisions. `follow` fills in the rest.
 pub fn Renumbering.new(before: Revision, after: Revision) -> Renumbering {
   Renumbering { olds: Outline(before), news: Outline(after) }
@@ -43,7 +41,7 @@ pub fn Renumbering.follow(
   after: Revision,
 ) {
   shared = @olds.shared_numbers().union(@news.shared_numbers())
-  for i, landing in @landings(matching, census, before, after) {
+  for i, landing in landings.find(@olds, matching, census, before, after) {
     if landing is some(offset) and @news.is_in_doubt(offset) { continue }
     was = @olds.clauses[i].number[..]
     now = if landing is some(offset) { @news.number_at(offset) } else { [] }
@@ -51,47 +49,6 @@ pub fn Renumbering.follow(
   }
 
   @stale = @find_stale(matching, before, after)
-}
-
-// For each old clause, returns the new offset of the first of its sentences to have a counterpart.
-// Boilerplate only counts if the clause has nothing else, since its counterpart may be any
-// clause's.
-fn Renumbering.landings(
-  self,
-  matching: Matching,
-  census: Census,
-  before: Revision,
-  after: Revision,
-) -> List<Size?> {
-  var landings: List<Size?> = List.filled(@olds.clauses.size, none)
-  var has_own_words = List.filled(@olds.clauses.size, false)
-  for old_at, new_at in matching.new_of {
-    index = @olds.holder(before.offset(old_at))
-    if index >= 0 and census.is_old_boilerplate(old_at) {
-      if has_own_words[index] { continue }
-    } else if index >= 0 and not has_own_words[index] {
-      (has_own_words[index], landings[index]) = (true, none)
-    }
-
-    if new_at == nowhere { continue }
-    if index >= 0 and landings[index] is none { landings[index] = after.offset(new_at) }
-
-    // Other clauses may start inside a rewrapped stretch, whose two sides have the same letters.
-    if @olds.clauses.get(index + 1) is some(next) and next.start < before.offset(old_at + 1) {
-      (was, now) = (before.sentence(old_at), after.sentence(new_at))
-      var i = was.skip(0, may_differ), j = now.skip(0, may_differ)
-      while i < was.size {
-        inner = @olds.holder(before.offset(old_at) + i)
-        if inner > index and not has_own_words[inner] {
-          (has_own_words[inner], landings[inner]) = (true, after.offset(new_at) + j)
-        }
-
-        (i, j) = (was.skip(i + 1, may_differ), now.skip(j + 1, may_differ))
-      }
-    }
-  }
-
-  landings
 }
 
 // Returns them in the new revision's order.
