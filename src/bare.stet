@@ -7,9 +7,7 @@ import ./intake { Precut }
 import ./mending
 import ./revision { Revision }
 import ./roles { Sentence, bare_text, may_have_reference, words_of }
-
-// A revision, its clauses, and the census's id for each of its sentences.
-data Side { revision: read Revision, outline: read Outline, ids: [u32] }
+import ./side { Side }
 
 pub fn copies(
   census: Census,
@@ -18,10 +16,9 @@ pub fn copies(
   after: Revision,
   news: Outline,
 ) -> (Precut, Precut) {
-  old_side = Side { revision: before, outline: olds, ids: census.old_ids }
-  new_side = Side { revision: after, outline: news, ids: census.new_ids }
+  (old_side, new_side) = (Side.old(census, before), Side.new(census, after))
   (old_readings, new_readings) =
-    parallel.both_complete(() => old_side.readings(census), () => new_side.readings(census))
+    parallel.both_complete(() => readings_of(old_side, olds), () => readings_of(new_side, news))
 
   // If only one revision took a sentence's numbering out, it would no longer match itself.
   var disputed = Set<u32>()
@@ -30,7 +27,10 @@ pub fn copies(
     if not (is_among(was, now) or is_among(now, was)) { disputed.add(id) }
   }
 
-  parallel.both_complete(() => old_side.bare_copy(disputed), () => new_side.bare_copy(disputed))
+  parallel.both_complete(
+    () => bare_copy(old_side, olds, disputed),
+    () => bare_copy(new_side, news, disputed),
+  )
 }
 
 // This is `copies` for revisions that have breaks. They're mended last, since a sentence that was
@@ -53,11 +53,12 @@ fn mended_census(before: Revision, after: Revision) -> Census {
 
 // For each sentence that both revisions have and that opens with a numbering, returns whether each
 // of its occurrences starts a clause.
-fn Side.readings(self, census: Census) -> Map<u32, List<Bool>> {
+fn readings_of(side: Side, outline: Outline) -> Map<u32, List<Bool>> {
+  Side { census, revision, ids } = side
   var readings = Map<u32, List<Bool>>()
-  for at, id in @ids {
-    if census.is_in_both(id) and opening_of(@revision.sentence(at)) is not none {
-      readings.get_or_insert(id, []).push(@outline.has_start(@revision.offset(at)))
+  for at, id in ids {
+    if census.is_in_both(id) and opening_of(revision.sentence(at)) is not none {
+      readings.get_or_insert(id, []).push(outline.has_start(revision.offset(at)))
     }
   }
 
@@ -72,15 +73,14 @@ fn is_among(some_of: [Bool], all: [Bool]) -> Bool {
   found == some_of.size
 }
 
-fn Side.bare_copy(self, disputed: Set<u32>) -> Precut {
-  var bare = Precut(@revision.offset(@revision.count())), later = @outline.clauses[..]
-  for at, id in @ids {
-    (sentence, start) = (@revision.sentence(at), @revision.offset(at))
-    starts_clause = later.first()?.start == start
-    if starts_clause { later = later[1..] }
+fn bare_copy(side: Side, outline: Outline, disputed: Set<u32>) -> Precut {
+  Side { revision, ids, .. } = side
+  var bare = Precut(revision.offset(revision.count()))
+  for at, id in ids {
+    (sentence, start) = (revision.sentence(at), revision.offset(at))
     whole = Sentence { text: sentence, start }
-    if starts_clause and not disputed.has(id) {
-      bare.add(bare_text(words_of(whole, @outline)))
+    if opening_of(sentence) is not none and outline.has_start(start) and not disputed.has(id) {
+      bare.add(bare_text(words_of(whole, outline)))
     } else if may_have_reference(sentence) {
       bare.add(bare_text(words_of(whole, Outline {})))
     } else {

@@ -8,6 +8,7 @@ import ./census { Census, nowhere }
 import ./edits { window }
 import ./matching { Match, Matching, free_runs_where }
 import ./revision { Revision }
+import ./side { Side }
 import ./stretch { Stretch }
 
 // Settles the boilerplate that has no other change beside it, before any can be taken for an edit.
@@ -45,22 +46,6 @@ pub fn settle_rest(edit matching: Matching, census: Census, before: Revision, af
     matching.swap_sides()
     swap(edit olds, edit news)
   }
-}
-
-data Side { census: read Census, revision: read Revision, ids: [u32] }
-
-fn Side.old(census: Census, before: Revision) -> Side {
-  Side { census, revision: before, ids: census.old_ids }
-}
-
-fn Side.new(census: Census, after: Revision) -> Side {
-  Side { census, revision: after, ids: census.new_ids }
-}
-
-// Returns whether both revisions have each sentence of a free run, apart from space at the start.
-fn Side.is_stray(self, run: Stretch) -> Bool {
-  start = run.start + Int(run.start == 0 and @revision.has_wording(0, []))
-  @ids[start..run.end].all(id => @census.is_in_both(id))
 }
 
 // Spreads matches one way, and looks `reach` sentences beyond each.

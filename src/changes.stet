@@ -12,7 +12,8 @@ import ./renumbering { Renumbering }
 import ./revision { Revision }
 import ./rewraps
 import ./roles { sentence_of }
-import ./shifts { Side }
+import ./shifts { Shifter }
+import ./side { Side }
 import ./stand_ins { StandIns }
 import ./trades { Trade }
 
@@ -76,8 +77,8 @@ pub fn list(
   if edit renumbering is some(known) {
     shifts.cover_clauses(
       edit matching,
-      Side { revision: before, outline: known.olds, bare: joined.before, ids: census.old_ids },
-      Side { revision: after, outline: known.news, bare: joined.after, ids: census.new_ids },
+      Shifter { revision: before, outline: known.olds, bare: Side.old(census, joined.before) },
+      Shifter { revision: after, outline: known.news, bare: Side.new(census, joined.after) },
       so_far => arrange(so_far, census, aside, joined),
     )
     known.follow(matching, census, before, after)

@@ -8,11 +8,11 @@ import ./look_alikes { LookAlike }
 import ./matching { Matching, free_runs_where }
 import ./passages { Passage }
 import ./revision { Revision }
+import ./side { Side }
 import ./stretch { Stretch }
-import ./wording
 
-// A revision, its clauses, its bare copy, and the census's id for each sentence of that.
-pub data Side { revision: read Revision, outline: read Outline, bare: read Revision, ids: [u32] }
+// Finds the shifts in one revision. Sentences are compared as its bare copy has them.
+pub data Shifter { revision: read Revision, outline: read Outline, bare: Side }
 
 // A run of free sentences that passes `count` matched ones, going on if `step` is 1 and back if
 // it's -1. The run's sentences take over their partners in turn.
@@ -27,8 +27,8 @@ fn Shift.passed(self, i: Int) -> Int { @taker(i) + @step * @run.count() }
 // `arrange` returns a matching's passages, and the look-alike that each has displaced.
 pub fn cover_clauses(
   edit matching: Matching,
-  olds: Side,
-  news: Side,
+  olds: Shifter,
+  news: Shifter,
   arrange: fn(Matching) -> (List<Passage>, Map<Int, LookAlike>),
 ) {
   (removals, insertions) = (olds.choices(matching.new_of), news.choices(matching.old_of))
@@ -36,7 +36,8 @@ pub fn cover_clauses(
 
   // A look-alike is found by its neighbors' old places, so those mustn't be shifted away from it.
   (found, displaced) = arrange(matching)
-  var old_stays = List.filled(olds.ids.size, false), new_stays = List.filled(news.ids.size, false)
+  var old_stays = List.filled(matching.new_of.size, false)
+  var new_stays = List.filled(matching.old_of.size, false)
   for index, passage in found {
     if not passage.stays or displaced.has(index - 1) or displaced.has(index + 1) { continue }
     old_stays[passage.old_at..passage.old_end()].fill(true)
@@ -51,7 +52,7 @@ pub fn cover_clauses(
 
 // For each free run that doesn't cover whole clauses but could, returns the shortest shift either
 // way, with the shorter first.
-fn Side.choices(self, partners: [u32]) -> List<List<Shift>> {
+fn Shifter.choices(self, partners: [u32]) -> List<List<Shift>> {
   free_runs_where(partners, _ => true).filter_map(run => {
     shifts = [1, -1].filter_map(step => @shortest_shift(partners, run, step))
     if shifts.is_empty() or @covers_clauses(run, 0) { return none }
@@ -59,24 +60,18 @@ fn Side.choices(self, partners: [u32]) -> List<List<Shift>> {
   })
 }
 
-fn Side.shortest_shift(self, partners: [u32], run: Stretch, step: Int) -> Shift? {
+fn Shifter.shortest_shift(self, partners: [u32], run: Stretch, step: Int) -> Shift? {
   var shift = Shift { run, step, count: 0 }
   loop {
     passed = shift.passed(shift.count)
     if (try partners.get(passed)) == nowhere { return none }
-    if not @is_repeat(shift.taker(shift.count), passed) { return none }
+    if not @bare.is_repeat(shift.taker(shift.count), passed) { return none }
     shift.count += 1
     if @covers_clauses(run, step * shift.count) { return shift }
   }
 }
 
-// All strangers have one id, so their words are compared.
-fn Side.is_repeat(self, at: Int, other: Int) -> Bool {
-  @ids[at] == @ids[other]
-    and (@ids[at] != nowhere or wording.is_same(@bare.sentence(at), @bare.sentence(other)))
-}
-
-fn Side.covers_clauses(self, run: Stretch, distance: Int) -> Bool {
+fn Shifter.covers_clauses(self, run: Stretch, distance: Int) -> Bool {
   [run.start + distance, run.end + distance].all(
     at => at == @revision.count() or @outline.has_start(@revision.offset(at))
   )
