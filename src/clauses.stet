@@ -33,9 +33,9 @@ fn any_opening_of(sentence: [u8]) -> Opening? {
   }
 }
 
-// A clause starts at offset `start` of its revision, and its number at `number_at`. Offsets still
-// hold once rewrapped sentences have been joined.
-pub data Clause { start: Size, number_at: Size, number: List<u8> }
+// A clause starts at offset `start` of its revision, and its number at `number_start`. Offsets
+// still hold once rewrapped sentences have been joined.
+pub data Clause { start: Size, number_start: Size, number: List<u8> }
 
 // A revision's clauses, in order. Each runs to the next. `numbered` has the offset of each sentence
 // that opens with a numbering, whether or not that's a clause number, but for list items.
@@ -63,7 +63,7 @@ pub fn Outline.new(revision: Revision) -> Outline {
   var clauses = List<Clause>()
   for i, Candidate { start, opening } in rest {
     if follows[i] or follows[i + 1] {
-      clauses.push(Clause { start, number_at: start + opening.at, number: opening.numbering })
+      clauses.push(Clause { start, number_start: start + opening.at, number: opening.numbering })
     }
   }
 

@@ -130,7 +130,7 @@ pub fn Renumbering.explains(self, was: Sentence, now: Sentence) -> Bool {
 
   if breaks.are_same(was.text, now.text) { return true }
   (olds, news) = @words(was, now)
-  @line_up(olds, news, false)
+  @line_up(olds, news, :if_kept_up)
 }
 
 // Returns whether two stretches differ at most in breaks, spacing, clause numbers and references.
@@ -151,13 +151,17 @@ pub fn Renumbering.is_rewrap(
     Sentence { text: old_text, start: before.offset(was.start) },
     Sentence { text: new_text, start: after.offset(now.start) },
   )
-  @line_up(olds, news, true)
+  @line_up(olds, news, :whatever_they_name)
 }
 
-fn Renumbering.agree(self, was: Word, now: Word, takes_any: Bool) -> Bool {
-  claim if result and not takes_any { was.text == now.text or @is_updated(was, now) }
+// When two references with different numberings agree.
+type References = if_kept_up | whatever_they_name
 
-  was.text == now.text or (are_like_references(was, now) and (takes_any or @kept_up(was, now)))
+fn Renumbering.agree(self, was: Word, now: Word, references: References) -> Bool {
+  claim if result and references is :if_kept_up { was.text == now.text or @is_updated(was, now) }
+
+  was.text == now.text
+    or (are_like_references(was, now) and (references is :whatever_they_name or @kept_up(was, now)))
 }
 
 // Returns whether both words are references, with the same punctuation.
@@ -168,17 +172,17 @@ fn are_like_references(was: Word, now: Word) -> Bool {
 }
 
 // Returns whether the words agree one for one, but for breaks, and for clause numbers that the
-// other side lacks. Two references have to have kept up, unless `takes_any` is set.
-fn Renumbering.line_up(self, olds: [Word], news: [Word], takes_any: Bool) -> Bool {
-  claim if result and not takes_any { @are_renumbered(olds, news) }
+// other side lacks.
+fn Renumbering.line_up(self, olds: [Word], news: [Word], references: References) -> Bool {
+  claim if result and references is :if_kept_up { @are_renumbered(olds, news) }
 
   var i = 0, j = 0
   while i < olds.size or j < news.size {
-    invariant if not takes_any and @are_renumbered(olds[i..], news[j..]) {
+    invariant if references is :if_kept_up and @are_renumbered(olds[i..], news[j..]) {
       @are_renumbered(olds, news)
     }
 
-    if i < olds.size and j < news.size and @agree(olds[i], news[j], takes_any) {
+    if i < olds.size and j < news.size and @agree(olds[i], news[j], references) {
       (i, j) = (i + 1, j + 1)
       continue
     }

@@ -21,8 +21,8 @@ pub inline fn sentence_of(revision: Revision, at: Int) -> Sentence {
 
 pub type Role = plain | clause_number | reference
 
-// `offset` is in the word's revision. If it's broken, it ends with a break's hyphen.
-pub data Word { text: [u8], offset: Size, role: Role, is_broken: Bool }
+// A word that's broken ends with a break's hyphen.
+pub data Word { text: [u8], role: Role, is_broken: Bool }
 
 // Returns the word without the punctuation around it, which for a reference is its numbering.
 pub fn Word.core(self) -> [u8] { parts_of(@text).core }
@@ -38,14 +38,15 @@ pub fn words_of(sentence: Sentence, outline: Outline) -> List<Word> {
 
   Sentence { text, start, next } = sentence
   var words = List<Word>(), at = 0
-  var clauses = outline.clauses[outline.clauses.partition_point(each => each.number_at < start)..]
+  var clauses =
+    outline.clauses[outline.clauses.partition_point(each => each.number_start < start)..]
   for word in text.words() {
     at = text.skip(at, spaces)
-    is_clause_number = clauses.first()?.number_at == start + at
+    is_clause_number = clauses.first()?.number_start == start + at
     if is_clause_number { clauses = clauses[1..] }
     role: Role = if is_clause_number { :clause_number } else { :plain }
     is_broken = word.ends_with("-") and breaks.end_of(text, at + word.size - 1) is not none
-    words.push(Word { text: word, offset: start + at, role, is_broken })
+    words.push(Word { text: word, role, is_broken })
     at += word.size
   }
 
