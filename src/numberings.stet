@@ -12,34 +12,40 @@ pub fn of(word: [u8]) -> [u8]? {
 
 // Returns whether `next` only adds ".1".
 pub fn opens(next: [u8], previous: [u8]) -> Bool {
-  parts_of(next) == parts_of(previous) + ["1".bytes]
+  without_shared_parts(next, previous) is (some(added), none) and is_one(added)
 }
 
 // Returns whether `next` raises one part by one and drops the later ones, or adds ".1", or both.
 pub fn follows(next: [u8], previous: [u8]) -> Bool {
-  (now, was) = (parts_of(next), parts_of(previous))
-  var shared = 0
-  while shared < min(now.size, was.size) and now[shared] == was[shared] { shared += 1 }
-  if shared == was.size { return opens(next, previous) }
-
-  now.get(shared) is some(part)
-    and part == raised(was[shared])
-    and (now[shared + 1..].is_empty() or now[shared + 1..] == ["1".bytes])
+  (some(now), rest) = without_shared_parts(next, previous) else return false
+  was = rest else return is_one(now)
+  (part, added) = now.cut('.')
+  is_one_more(value_of(part), value_of(was.cut('.').0)) and (added.map(is_one) else true)
 }
 
-// A part may be too long for an Int, so it stays as its digits, less any leading zeros.
-fn parts_of(numbering: [u8]) -> List<[u8]> {
-  numbering.split('.').map(part => part.trim_start_chars("0"))
-}
-
-fn raised(part: [u8]) -> List<u8> {
-  var digits = copy part
-  for at in reverse 0..digits.size {
-    digits[at] = if part[at] == '9' { '0' } else { part[at] + 1 }
-    if part[at] != '9' { return digits }
+// Returns each numbering from its first part that differs, or none if it has no more.
+fn without_shared_parts(first: [u8], second: [u8]) -> ([u8]?, [u8]?) {
+  var rests: ([u8]?, [u8]?) = (first, second)
+  while rests is (some(one), some(other)) {
+    ((part, later), (other_part, other_later)) = (one.cut('.'), other.cut('.'))
+    if value_of(part) != value_of(other_part) { break }
+    rests = (later, other_later)
   }
 
-  concat(["1", digits])
+  rests
+}
+
+// A part may be too long for an Int, so its value is its digits, less any leading zeros.
+fn value_of(part: [u8]) -> [u8] { part.trim_start_chars("0") }
+
+fn is_one(parts: [u8]) -> Bool { value_of(parts) == "1" }
+
+// Adding one turns a value's last nines into zeros, and raises the digit before them.
+fn is_one_more(value: [u8], previous: [u8]) -> Bool {
+  (head, was) = (value.trim_end_chars("0"), previous.trim_end_chars("9"))
+  if value.size - head.size != previous.size - was.size { return false }
+  digit = was.last() else return head == "1"
+  head.strip_prefix(was[..was.size - 1]) is some([raised]) and raised == digit + 1
 }
 
 test "a numbering is digits with single periods, less any last one" {
@@ -60,4 +66,12 @@ test "parts follow by their values, however long they are" {
     each(("0", "1"), ("9", "10"), ("1.09", "1.10"), ("1.09", "2.01"), ("199", "200"))
   expect follows(next, previous) and not follows(previous, next)
   expect follows("1{"0".repeat(30)}", "9".repeat(30)) and not follows("1.1", "1.9")
+}
+
+test "a part follows just the one that's one less" {
+  for previous in 0..220 {
+    for next in 0..220 {
+      expect follows("{next}", "{previous}") == (next == previous + 1)
+    }
+  }
 }
