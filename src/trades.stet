@@ -103,12 +103,17 @@ fn add_trades(edit found: List<Trade>, family: [Loner], after: Revision) {
   old_order.sort_by_int(rank => family[rank].at.old_at)
   for rank, loner in family {
     other = old_order[rank]
-    if old_order[other] == rank
-        and alike.are_alike(after, family[other].at.new_at, loner.at.new_at) {
-      carried = Stretch { start: loner.at.new_at, end: loner.at.new_at + 1 }
-      found.push(Trade { loner, displaced: family[other].at.old_at, carried })
+    if other <= rank or old_order[other] != rank { continue }
+    partner = family[other]
+    if alike.are_alike(after, partner.at.new_at, loner.at.new_at) {
+      found.extend([loner.in_place_of(partner), partner.in_place_of(loner)])
     }
   }
+}
+
+fn Loner.in_place_of(self, other: Loner) -> Trade {
+  carried = Stretch { start: @at.new_at, end: @at.new_at + 1 }
+  Trade { loner: self, displaced: other.at.old_at, carried }
 }
 
 // Pairs the traded sentences again. Their boilerplate only goes back to them where it would
