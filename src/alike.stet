@@ -34,9 +34,15 @@ const spare_cuts = 16
 pub fn read_on(edit olds: Reader, take news: Reader) -> Bool {
   var has_new_number = false, is_alike = false, last = Contrast.same
   while news.advance() {
-    // At the end of `news`, the next old sentence is taken to open with a number of its own.
-    if not olds.advance(news.cuts + if news.is_done() { 0 } else { spare_cuts }) { return false }
-    next = contrast(olds.term(), news.term())
+    now = news.term()
+    next: Contrast = if now.number is none and olds.pass(now.text) {
+      :same
+    } else {
+      // At the end of `news`, the next old sentence is taken to open with a number of its own.
+      if not olds.advance(news.cuts + if news.is_done() { 0 } else { spare_cuts }) { return false }
+      contrast(olds.term(), now)
+    }
+
     (first, second) = if news.cursor.step > 0 { (last, next) } else { (next, last) }
     if not may_follow(first, second) { return false }
     (last, has_new_number) = (next, has_new_number or next is :amount | :closed_number)

@@ -25,10 +25,10 @@ pub fn find(
   after: Revision,
 ) -> List<Size?> {
   // The text above the first clause has a landing too, which is dropped.
-  var landings = List.filled(1 + olds.clauses.size, Landing {})
+  var landings = List.filled(1 + olds.clauses.size, Landing {}), started = 0
   for old_at, new_at in matching.new_of {
     start = before.offset(old_at)
-    started = olds.count_started(start)
+    while olds.clauses.get(started) is some(next) and next.start <= start { started += 1 }
     counterpart: Size? = if new_at == nowhere { none } else { after.offset(new_at) }
     landings[started].add(counterpart, census.is_old_boilerplate(old_at))
 

@@ -1,5 +1,5 @@
 // Reads the first word of a line, which may open a list item, a clause, a heading or a table's row.
-import ./numberings
+import ./numberings { has_period }
 import ./wording { spaces }
 
 pub type Kind =
@@ -27,7 +27,7 @@ pub fn read(line: [u8]) -> LineStart {
   word = head[..head.find_in_or_end(spaces)]
   if first.is_digit() and numberings.of(word) is some(number) {
     return LineStart {
-      kind: if word.has('.') { :numbering } else { :bare_numbering },
+      kind: if has_period(word) { :numbering } else { :bare_numbering },
       word,
       number,
     }
@@ -74,7 +74,7 @@ pub fn LineStart.counts_up_from(self, previous: LineStart) -> Bool {
 }
 
 fn LineStart.is_list_item(self) -> Bool {
-  @kind is :item | :numbering and @is_marker() and not @number.has('.')
+  @kind is :item | :numbering and @is_marker() and not has_period(@number)
 }
 
 test "markers" {

@@ -1,14 +1,23 @@
 // Reads numberings such as "4" and "4.1.2", and says which follows which.
 
-const digits_or_period = ascii_set("0123456789.")
-
 // Returns the word less any last period, if it's a numbering.
 pub fn of(word: [u8]) -> [u8]? {
-  numbering = word.strip_suffix(".") else word
-  is_numbering = numbering.skip(0, digits_or_period) == numbering.size
-    and numbering.split('.').all(part => not part.is_empty())
-  if is_numbering { numbering } else { none }
+  var needs_digit = true
+  for byte in word {
+    if not (byte.is_digit() or (byte == '.' and not needs_digit)) { return none }
+    needs_digit = byte == '.'
+  }
+
+  if word.is_empty() { none } else { word.strip_suffix(".") else word }
 }
+
+// This is `cut('.')`, which is slower for so few bytes.
+inline fn first_part(numbering: [u8]) -> ([u8], [u8]?) {
+  end = numbering.find_where(byte => byte == '.') else return (numbering, none)
+  (numbering[..end], numbering[end + 1..])
+}
+
+pub inline fn has_period(word: [u8]) -> Bool { word.any(byte => byte == '.') }
 
 // Returns whether `next` only adds ".1".
 pub fn opens(next: [u8], previous: [u8]) -> Bool {
@@ -19,15 +28,15 @@ pub fn opens(next: [u8], previous: [u8]) -> Bool {
 pub fn follows(next: [u8], previous: [u8]) -> Bool {
   (some(now), rest) = without_shared_parts(next, previous) else return false
   was = rest else return is_one(now)
-  (part, added) = now.cut('.')
-  is_one_more(value_of(part), value_of(was.cut('.').0)) and (added.map(is_one) else true)
+  (part, added) = first_part(now)
+  is_one_more(value_of(part), value_of(first_part(was).0)) and (added.map(is_one) else true)
 }
 
 // Returns each numbering from its first part that differs, or none if it has no more.
-fn without_shared_parts(first: [u8], second: [u8]) -> ([u8]?, [u8]?) {
+inline fn without_shared_parts(first: [u8], second: [u8]) -> ([u8]?, [u8]?) {
   var rests: ([u8]?, [u8]?) = (first, second)
   while rests is (some(one), some(other)) {
-    ((part, later), (other_part, other_later)) = (one.cut('.'), other.cut('.'))
+    ((part, later), (other_part, other_later)) = (first_part(one), first_part(other))
     if value_of(part) != value_of(other_part) { break }
     rests = (later, other_later)
   }
@@ -36,7 +45,7 @@ fn without_shared_parts(first: [u8], second: [u8]) -> ([u8]?, [u8]?) {
 }
 
 // A part may be too long for an Int, so its value is its digits, less any leading zeros.
-fn value_of(part: [u8]) -> [u8] { part.trim_start_chars("0") }
+inline fn value_of(part: [u8]) -> [u8] { part.trim_start_chars("0") }
 
 fn is_one(parts: [u8]) -> Bool { value_of(parts) == "1" }
 

@@ -48,6 +48,16 @@ pub inline fn Reader.advance(edit self, most_cuts: Int = Int.max_value()) -> Boo
   true
 }
 
+// Reads the next term if it's this word, which is known to be no number. That's quicker than
+// `advance`.
+pub inline fn Reader.pass(edit self, word: [u8]) -> Bool {
+  var ahead = @cursor
+  if not ahead.advance() or ahead.word != word { return false }
+  @joined.clear()
+  (@cursor, @number, @cuts) = (ahead, none, 0)
+  true
+}
+
 fn Reader.join_number(edit self, most_cuts: Int) {
   var words: List<[u8]> = [@cursor.word]
   while @cuts < most_cuts or not @cursor.rest.is_empty() {
