@@ -134,7 +134,8 @@ fn first_sentence_size(text: [u8]) -> Size {
     mark = at + text[at..].find_in_or_end(stops_or_newline)
     if mark == text.size { return text.size }
 
-    gap_start = if text[mark] == '\n' { mark } else { skip_closers(text, mark + 1) }
+    is_stop = text[mark] != '\n'
+    gap_start = if is_stop { skip_closers(text, mark + 1) } else { mark }
     at = text.skip(gap_start, spaces)
     if at == gap_start { continue }
 
@@ -145,7 +146,7 @@ fn first_sentence_size(text: [u8]) -> Size {
     // The period of a line's "4.2." belongs to the marker.
     word = last_word(text[..gap_start])
     is_marker = word.size == gap_start - line_at and lines.last.is_marker()
-    has_stopped = not is_marker and is_final_word(word)
+    has_stopped = is_stop and not is_marker and is_final_word(word)
     if has_stopped and starts_with_capital(text[at..]) and not is_label(text[..gap_start], word) {
       return at
     }

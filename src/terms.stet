@@ -58,7 +58,7 @@ pub inline fn Reader.pass(edit self, word: [u8]) -> Bool {
   true
 }
 
-fn Reader.join_number(edit self, most_cuts: Int) {
+inline fn Reader.join_number(edit self, most_cuts: Int) {
   var words: List<[u8]> = [@cursor.word]
   while @cuts < most_cuts or not @cursor.rest.is_empty() {
     @cuts += Int(@cursor.rest.is_empty())
@@ -84,7 +84,7 @@ pub type Cursor {
 }
 
 // Returns whether the next word makes one number with this one.
-fn Cursor.is_inside_number(self) -> Bool {
+inline fn Cursor.is_inside_number(self) -> Bool {
   (next, beyond) = split_word(@upcoming(), @step)
   if @step > 0 {
     are_one(@previous, @word, next)
