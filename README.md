@@ -1,18 +1,22 @@
 # clausediff
 
-Compares two revisions of a long plain-text submission, and tells moved passages from rewritten
-ones. It follows Heckel's method: sentences that occur once in each revision are anchors, and matches
-spread to their neighbors. Leftover sentences that share most of their words are likely edits. A sentence
-that occurs more than once in either revision is boilerplate. PDF and Word files have to be converted first.
+clausediff lists what changed between two revisions of a long document, and tells the passages that only
+moved from those that were rewritten. It's for regulatory staff, who have to explain every change to a
+device's technical file, even after whole sections have been rearranged. It reads plain text and Markdown,
+so convert PDF and Word files first.
+
+It follows Heckel's method. A sentence that occurs once in each revision is an *anchor*, and matches spread
+from the anchors to their neighbors. A sentence that occurs more than once in either revision is
+*boilerplate*. Leftover sentences that share most of their words are likely edits.
+
+## Comparing two revisions
+
+Build the program, and compare the two files in example/:
 
     stet build -o tmp/clausediff
-    tmp/clausediff compare example/old.txt example/new.txt > tmp/report.txt
-    tmp/clausediff apply example/old.txt tmp/report.txt | cmp - example/new.txt
+    tmp/clausediff compare example/old.txt example/new.txt
 
-`compare` exits with 0 if the files are the same and 1 if they differ. Either command exits with 2
-for trouble. `apply` prints the new text, or nothing if it refuses the report.
-
-## Reading a report
+It prints this report:
 
     clausediff report 1
     old: 138 bytes, xxh64 96b27c31a3f07b1a
@@ -42,9 +46,122 @@ for trouble. `apply` prints the new text, or nothing if it refuses the report.
       + "\n\n"
 
 A `-` row is only in the old text, a `+` row is only in the new one, and a `=` row is in both. Lines
-count from 1, and bytes from 0 at the start of the file. After the first three lines, `apply` skips
-any that start with `#`, so you can write your explanations into the report. Save it without a byte-order
-mark, or `apply` refuses it.
+count from 1, and bytes from 0 at the start of the file. `compare` exits with 0 if the files are the same
+and 1 if they differ.
+
+To confirm that a report leaves nothing out, `apply` makes the new text from it and the old one:
+
+    tmp/clausediff compare example/old.txt example/new.txt > tmp/report.txt
+    tmp/clausediff apply example/old.txt tmp/report.txt | cmp - example/new.txt
+
+After the first three lines, `apply` skips any that start with `#`, so you can write your explanations into
+the report. Save it without a byte-order mark, or `apply` refuses it. Either command exits with 2 for
+trouble.
+
+## Comparing numbered clauses
+
+Adding or moving one clause renumbers many. The option `--clauses` lists that renumbering apart from the
+real changes, and warns of references that weren't brought up to date:
+
+    tmp/clausediff compare --clauses example/old_clauses.txt example/new_clauses.txt
+
+Here a new clause came first, and the last one still says "see Section 1.1":
+
+    clausediff report 1
+    old: 103 bytes, xxh64 e98752d3874d4998
+    new: 134 bytes, xxh64 e7ddd425ec2c1654
+    # 1 edited, number changed
+    # 1 inserted
+    # 2 renumbered
+    # stale reference, new line 7: "1.1" -> "1.2"
+
+    1. inserted: new line 1 (byte 0)
+      # clause: "" -> "1.1"
+      + "1.1 Weigh each patient first.\n\n"
+
+    2. edited, number changed: old line 1 (byte 0) new line 3 (byte 31)
+      # clause: "1.1" -> "1.2"
+      # numbers: "5" -> "8"
+      - "1.1 The flow is at most 5 mL/h.\n\n"
+      + "1.2 The flow is at most 8 mL/h.\n\n"
+
+    3. renumbered: old line 3 (byte 33) new line 5 (byte 64)
+      # clause: "1.2" -> "1.3"
+      - "1.2 An alarm sounds on occlusion.\n\n"
+      + "1.3 An alarm sounds on occlusion.\n\n"
+
+    4. renumbered: old line 5 (byte 68) new line 7 (byte 99)
+      # clause: "1.3" -> "1.4"
+      - "1.3 For the flow, see Section 1.1.\n"
+      + "1.4 For the flow, see Section 1.1.\n"
+
+`apply` takes these reports with no option.
+
+## What's proved, and what's only tested
+
+### Proved
+- When `compare` finishes, its report, applied to the old text, gives the new file byte for byte.
+- A sentence that's listed as `moved`, `respaced` or `moved, in place of another number` has the same
+  words and numbers in both revisions, but for *breaks*, where a word is hyphenated at the end of a line. A
+  break never hides a letter or a digit, and never joins two of the digits 0 to 9, so "10-" and "20" on two
+  lines don't pass for "1020".
+- A sentence that's listed as any kind of `renumbered` has the same words in both revisions, but for
+  breaks, clause numbers, and references that now name what their clause became.
+
+Those three rules are checked on every run of `compare`, before anything is printed. It's the checks that
+are proved: they're never skipped, and pass nothing that breaks the rules. If one says no, `compare` panics
+and prints nothing. These are proved too:
+
+- When `apply` finishes, it has printed just the text that the report gives. That text and the old one
+  have the sizes and checksums that the report names. If it refuses a report, it prints nothing.
+- No report, however damaged, can make `apply` panic as it reads the report, or makes and prints the new
+  text.
+- The sentences cover each revision exactly, in order, and none is empty.
+- The anchors are exactly the sentences that occur once in each revision, spacing aside, even when
+  hashes collide. So boilerplate is never one.
+
+src/format.stet defines what applying a report means, and the claims about each command are in
+src/main.stet.
+
+### Only tested
+- Matches spread only from an anchor, a likely edit, or either end of the text.
+- Rearranged sections are reported as moves, with their boilerplate. Rewrapped text, sentences that differ
+  only in breaks, and space at the start are reported as respaced.
+- The right sentences are paired as edits, and an edit is labeled `number changed` when it should be.
+- Sentences that trade numbers are labeled `in place of another number`. The proof about moves doesn't
+  cover a trade, since each of its sentences is in both revisions.
+- Whatever was only renumbered is called so, each stale reference is listed, clauses are removed and
+  inserted whole, and the `# clause` lines are right.
+- `compare` never panics, and `apply` accepts every report that it prints.
+- The exit codes, the messages and the speed are as this page says.
+
+src/plain/ is a slow, plain version of the program. The tests expect the same reports, texts and errors
+from both, so a rule has to be changed in both. `stet prove` runs the proofs, and `stet test --scripts` the
+tests.
+
+### Where the proofs stop
+- A "sentence" here is a piece as the program cut it, and where it cuts is only tested. If it cuts a real
+  sentence in two, one half can be listed as `moved` though the number in the other half is new to it.
+  That other half is listed by itself. This can happen at a page break, after an unlisted abbreviation such
+  as "Mod.", or where a wrapped line starts like a clause or a list item.
+- Finding the clause numbers, the references, the broken words among them and what each clause became
+  is only tested. So a quantity that's taken for a clause number or a reference can change and be called
+  `renumbered`.
+- With `--clauses`, or if there are any breaks, the anchors are found in copies of the revisions, which
+  leave out clause numbers and references and mend broken words. Making those copies is only tested.
+- It's only tested that a minus sign at the end of a line is kept, as in "1e-5", and that a hyphen between
+  two pieces of a rewrapped stretch is no break.
+- "The old text" is the old file as it was loaded. It's only tested that loading gives the file's bytes,
+  with no panic. The proofs suppose that the other file doesn't change while it's read.
+- Stet's standard library is trusted to print the output's pieces in order. It promises to hand over the
+  results of several cores one at a time, in order.
+- The checksum catches accidents and not forgery, and doesn't cover the report's labels, line numbers
+  or comments. It's only tested that the report prints each change under the label that was checked.
+
+## Kinds of change
+
+This section and those after it give the rules and their limits. NOTES.md has the finer points, such as
+just what counts as a sentence, a number and an edit.
 
 | Kind | Meaning |
 |-|-|
@@ -59,25 +176,9 @@ Read every edit, since `number changed` only goes by the words that are numbers.
 
 ## Renumbered clauses
 
-    tmp/clausediff compare --clauses OLD NEW
-
-Moving one section renumbers many. With `--clauses`, sentences are counted, matched and paired as if
-clause numbers and references weren't there, and renumbering is listed apart from real changes. `apply`
-takes these reports with no option.
-
-    # 1 edited, number changed
-    # 1 inserted
-    # 1 renumbered
-    # stale reference, new line 7: "1.1" -> "1.2"
-    ...
-    2. edited, number changed: old line 1 (byte 0) new line 3 (byte 31)
-      # clause: "1.1" -> "1.2"
-      # numbers: "5" -> "8"
-      - "1.1 The flow is at most 5 mL/h.\n\n"
-      + "1.2 The flow is at most 8 mL/h.\n\n"
-
-A change's first comment gives the clause where it starts in each revision, or "" for none. A stale
-reference's line gives its sentence's first line, and what its clause became.
+With `--clauses`, sentences are counted, matched and paired as if clause numbers and references weren't
+there. A change's first comment gives the clause where it starts in each revision, or "" for none. A stale
+reference's line gives its sentence's first line, and what its clause became. There are three more kinds:
 
 | Kind | Meaning |
 |-|-|
@@ -97,8 +198,8 @@ kept up are left out of `# numbers` lines.
 - A *reference* is a numbering after "Section" or "Clause", unless "of" comes next. Case and punctuation
   don't matter, but none follows a "Section" or "Clause" that's closed by ".", "!" or "?". It *kept up*
   if it now names what its clause became, and is *stale* if it's unchanged though that's something
-  else. It's neither if it named no old clause, or if several clauses of one revision share either
-  number.
+  else. It's neither if it named no old clause, or if either revision has several clauses with its
+  old number, or with the number that its clause became.
 - Nor is it either if its clause may have been missed in the new revision, as 1.4 is once 1.3 is deleted.
   That goes by the sentence that shows what the clause became, and the nearest numbering that opens a
   sentence at or above it, list items aside. That has to be a clause number.
@@ -243,76 +344,17 @@ The rule has its limits:
 - An edit's numbers go by its two sentences alone. If neither has a broken word whole, a part that's a
   number counts as one, as in "writ-" and "ten".
 
-NOTES.md says what else counts as a sentence, a number and an edit.
-
-## What's proved, checked and tested
-
-src/format.stet defines what applying a report means, and the claims about each command are in
-src/main.stet.
-
-**Proved**
-- When `compare` finishes, its report, applied to the old text, gives the new file byte for byte.
-- When `apply` finishes, it has printed just the text that the report gives. That text and the old one
-  have the sizes and checksums that the report names. If it refuses a report, it prints nothing.
-- No report, however damaged, can make `apply` panic as it reads the report, or makes and prints the new
-  text.
-- The sentences cover each revision exactly, in order, and none is empty.
-- The anchors are exactly the sentences that occur once in each revision, spacing aside, even when
-  hashes collide. So boilerplate is never one.
-- A sentence that's listed as `moved`, `respaced` or `moved, in place of another number` has the same
-  words and numbers in both revisions, but for breaks. A break never hides a letter or a digit, and never
-  joins two of the digits 0 to 9, so "10-" and "20" on two lines don't pass for "1020".
-- A sentence that's listed as any kind of `renumbered` has the same words in both revisions, but for
-  breaks, clause numbers, and references that now name what their clause became.
-
-The first rule and the last two are checked on every run of `compare`, before anything is printed. It's
-the three checks that are proved: they're never skipped, and pass nothing that breaks those rules. If
-one says no, `compare` panics and prints nothing.
-
-**Where the proofs stop**
-- A "sentence" here is a piece as the program cut it, and where it cuts is only tested. If it cuts a real
-  sentence in two, one half can be listed as `moved` though the number in the other half is new to it.
-  That half is listed by itself. This can happen at a page break, after an unlisted abbreviation such as
-  "Mod.", or where a wrapped line starts like a clause or a list item.
-- Finding the clause numbers, the references, the broken words among them and what each clause became
-  is only tested. So a quantity that's taken for a clause number or a reference can change and be called
-  `renumbered`.
-- With `--clauses`, or if there are any breaks, the anchors are found in copies of the revisions, which
-  leave out clause numbers and references and mend broken words. Making those copies is only tested.
-- That a minus sign at the end of a line is kept, as in "1e-5", is only tested. So is that a hyphen
-  between two pieces of a rewrapped stretch is no break.
-- It's only tested that `compare` never panics, and that `apply` accepts every report that it prints.
-- "The old text" is the old file as it was loaded. That loading gives the file's bytes, with no panic,
-  is only tested. The proofs suppose that the other file doesn't change while it's read.
-- That the output's pieces are printed in order relies on Stet's standard library, which promises to
-  hand over the results of several cores one at a time, in order.
-- The checksum catches accidents and not forgery, and doesn't cover the report's labels, line numbers
-  or comments. That the report prints each change under the label that was checked is only tested.
-
-**Only tested**
-- That matches spread only from an anchor, a likely edit, or either end of the text.
-- That an edit is labeled `number changed` when it should be, and that sentences which trade numbers
-  are labeled `in place of another number`. The proof above doesn't cover a trade, since each of its
-  sentences is in both revisions.
-- That rearranged sections are reported as moves, with their boilerplate, and that rewrapped text,
-  sentences that differ only in breaks, and space at the start are reported as respaced.
-- That whatever was only renumbered is called so, that each stale reference is listed, that clauses are
-  removed and inserted whole, and the `# clause` lines.
-- Where sentences end, which ones are paired as edits, the exit codes and messages, and the speed.
-
-src/plain/ is a slow, plain version of the program. The tests expect the same reports, texts and
-errors from both, so a rule has to be changed in both.
-
 ## Speed
 
-On four cores, for a technical file of 206 MB in which a tenth of the sections moved and the clauses
-were renumbered. `python3 test/technical_file.py 2100 OLD NEW` makes it, and its report has 184 MB.
+These are median times on four cores. The first table is for a technical file of 206 MB, in which a tenth
+of the sections moved and the clauses were renumbered. `python3 test/technical_file.py 2100 OLD NEW` makes
+it, and its report has 184 MB.
 
 | Command | Time | Memory |
 |-|-|-|
-| `compare` | 0.5 s | 400 MB |
-| `compare --clauses` | 1.5 s | 1,000 MB |
-| `apply` | 0.2 s | 290 MB |
+| `compare` | 0.7 s | 410 MB |
+| `compare --clauses` | 3.2 s | 1,100 MB |
+| `apply` | 0.2 s | 300 MB |
 
 Each holds the old text, and of the new one only what the old one lacks. `--clauses` also holds a copy
 of both. A pipe is read whole first.
@@ -321,17 +363,17 @@ If either revision has a break, `compare` makes a copy of both too. The same fil
 
 | Breaks in each revision | `compare` | `compare --clauses` |
 |-|-|-|
-| One | 1.5 s, 1,000 MB | 4 s, 1,400 MB |
-| A million | 5 s, 1,300 MB | 12 s, 1,900 MB |
+| One | 1.7 s, 1,000 MB | 5 s, 1,500 MB |
+| 1.5 million | 9 s, 1,500 MB | 21 s, 2,200 MB |
 
-`compare`, for a million sentences (about 100 MB in each revision):
+For a million sentences, which is about 100 MB in each revision, `compare` takes:
 
 | The new revision | Time |
 |-|-|
 | A tenth of the sections moved, and 12,000 other changes | 0.3 s |
-| Every sentence shuffled | 1.1 s |
-| Every sentence edited | 2.0 s |
-| Every sentence edited and shuffled | 3.6 s |
+| Every sentence shuffled | 1.6 s |
+| Every sentence edited | 2.8 s |
+| Every sentence edited and shuffled | 4.5 s |
 
-`test/large.py` makes these files. Its argument is the number of sentences. `test/large_clauses.py` and
-`test/large_breaks.py` do the same for `--clauses` and for hyphenated text.
+`test/large.py` makes these files, and its argument is the number of sentences. The other scripts whose
+names start with `large` do the same for `--clauses`, for hyphenated text and for awkward shapes.
